@@ -1,0 +1,72 @@
+// The master menu, and what the kitchen will make from it.
+import json { Json }
+
+pub type Cents = Int where it >= 0
+
+// An order of one dish is the names of all the options that it comes with. No two of a dish's
+// options have the same name.
+pub type Order = Set<Text>
+
+pub data Menu { restaurant: Text, currency: Text, dishes: List<Dish> }
+
+pub data Dish {
+  name: Text,
+  section: Text = "",
+  description: Text = "",
+  price: Cents,
+  allergy_notes: List<Text> = [],
+  hours: Hours? = none,
+  choices: List<Choice> = [],
+  // The kitchen refuses an order that has all the options in one of these lists.
+  forbidden: List<List<Text>> = [],
+}
+
+// The customer picks from `min` to `max` different options.
+pub data Choice { name: Text, min: Size, max: Size, options: List<Option> }
+
+pub data Option { name: Text, price: Cents = 0, allergy_notes: List<Text> = [] }
+
+// The part of each day, in the restaurant's own time, when a dish can be ordered.
+pub data Hours is Json { from: TimeOfDay, until: TimeOfDay }
+  where from < until, "`from` has to be before `until`"
+
+pub type TimeOfDay = Text where is_time_of_day(it), "must be a time such as 09:30"
+
+fn is_time_of_day(text: Str) -> Bool {
+  text == "24:00"
+    or (text.bytes is ['0'..='2', '0'..='9', ':', '0'..='5', '0'..='9'] and text < "24:00")
+}
+
+pub fn Choice.count_in(self, order: Order) -> Int {
+  @options.count(option => order.has(option.name))
+}
+
+// What the options picked from this choice add to the price.
+pub fn Choice.price_in(self, order: Order) -> Int {
+  @options.sum(option => if order.has(option.name) { option.price } else { 0 })
+}
+
+pub fn Dish.options(self) -> List<Option> { @choices.flat_map(choice => choice.options) }
+
+pub fn Dish.allows(self, order: Order) -> Bool {
+  order.all(name => @choices.any(choice => choice.options.any(option => option.name == name)))
+    and @choices.all(choice => choice.min <= choice.count_in(order) <= choice.max)
+    and not @forbidden.any(rule => rule.all(name => order.has(name)))
+}
+
+pub fn Dish.price_of(self, order: Order) -> Int {
+  @price + @choices.sum(choice => choice.price_in(order))
+}
+
+// The dish's own notes and those of the options in the order, without repeats.
+pub fn Dish.allergy_notes_of(self, order: Order) -> List<Text> {
+  var notes = copy @allergy_notes
+  for choice in @choices {
+    for option in choice.options {
+      if not order.has(option.name) { continue }
+      for note in option.allergy_notes { notes.push_unique(note) }
+    }
+  }
+
+  notes
+}
