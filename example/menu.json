@@ -37,6 +37,33 @@
       "forbidden": [["Small", "Stuffed"]]
     },
     {
+      "name": "Lunch for one",
+      "section": "Lunch",
+      "description": "A starter and a small pizza.",
+      "price": 13.00,
+      "hours": {"from": "11:30", "until": "14:30"},
+      "choices": [
+        {
+          "name": "Starter",
+          "options": [
+            {"name": "Soup", "price": 0.50, "serves": {"dish": "Minestrone"}},
+            {"name": "Salad", "serves": {"dish": "Green salad"}}
+          ]
+        },
+        {
+          "name": "Main",
+          "options": [
+            {"name": "Plain pizza", "serves": {"dish": "Pizza", "options": ["Small", "Thin"]}},
+            {
+              "name": "Anchovy pizza",
+              "price": 1.50,
+              "serves": {"dish": "Pizza", "options": ["Small", "Thin", "Anchovies"]}
+            }
+          ]
+        }
+      ]
+    },
+    {
       "name": "Almond cake",
       "section": "Desserts",
       "description": "Rosa's grandmother's recipe.",

@@ -27,7 +27,10 @@ data DishEntry {
 }
 
 data ChoiceEntry { name: Line, min: Size = 1, max: Size = 1, options: List<OptionEntry> }
-data OptionEntry { name: Line, price: Price = 0, allergy_note: Line? }
+data OptionEntry { name: Line, price: Price = 0, allergy_note: Line?, serves: Serving? }
+
+// An option of a lunch combination may be another dish on the menu, made in one particular way.
+data Serving { dish: Text, options: List<Text> = [] }
 
 pub data Mistake { message: Text }
 
@@ -38,7 +41,9 @@ pub fn parse(source: [u8]) -> Menu {
     fail Mistake { message: "two dishes are called {name}" }
   }
 
-  dishes = entry.dishes.map(dish => read_dish(dish))
+  // A combination is read after the dishes that it serves, wherever it stands in the file.
+  plain = entry.dishes.filter(dish => not dish.is_combination()).map(dish => read_dish(dish, []))
+  dishes = entry.dishes.map(dish => read_dish(dish, plain))
   Menu { restaurant: entry.restaurant, currency: entry.currency, dishes }
 }
 
@@ -51,7 +56,15 @@ pub fn repeated(names: [Text]) -> Text? {
   none
 }
 
-fn read_dish(entry: DishEntry) -> Dish {
+fn DishEntry.is_combination(self) -> Bool {
+  @choices.any(choice => choice.options.any(option => option.serves is not none))
+}
+
+fn read_dish(entry: DishEntry, servable: [Dish]) -> Dish {
+  choices = entry.choices.map(choice => read_choice(choice, entry.hours, servable)) catch e {
+    fail Mistake { message: "{entry.name}: {e.message}" }
+  }
+
   dish = Dish {
     name: entry.name,
     section: entry.section,
@@ -59,7 +72,7 @@ fn read_dish(entry: DishEntry) -> Dish {
     price: entry.price.units,
     allergy_notes: notes(entry.allergy_note),
     hours: entry.hours,
-    choices: entry.choices.map(choice => read_choice(choice)),
+    choices,
     forbidden: entry.forbidden,
   }
 
@@ -68,14 +81,38 @@ fn read_dish(entry: DishEntry) -> Dish {
   dish
 }
 
-fn read_choice(entry: ChoiceEntry) -> Choice {
-  options = entry.options.map(option => Option {
-    name: option.name,
-    price: option.price.units,
-    allergy_notes: notes(option.allergy_note),
-  })
+fn read_choice(entry: ChoiceEntry, hours: Hours?, servable: [Dish]) -> Choice {
+  var options = List<Option>()
+  for option in entry.options {
+    var allergy_notes = notes(option.allergy_note)
+    if option.serves is some(serving) {
+      for note in served_notes(serving, hours, servable) { allergy_notes.push_unique(note) }
+    }
+
+    options.push(Option { name: option.name, price: option.price.units, allergy_notes })
+  }
 
   Choice { name: entry.name, min: entry.min, max: entry.max, options }
+}
+
+// Returns the allergy notes of a dish that a combination serves during these hours. It fails unless
+// the kitchen would make that dish, in that way and at those times, if it were ordered by itself.
+fn served_notes(serving: Serving, hours: Hours?, servable: [Dish]) -> List<Text> {
+  dish = servable.first_where(each => each.name == serving.dish)
+    else fail Mistake { message: "{serving.dish} isn't on the menu, or is a combination itself" }
+  order = Set.of(serving.options)
+  if not dish.allows(order) {
+    fail Mistake {
+      message: "the kitchen doesn't make {dish.name} with [{serving.options.join(", ")}]",
+    }
+  }
+
+  if dish.hours is some(made)
+      and not (hours is some(served) and made.from <= served.from and served.until <= made.until) {
+    fail Mistake { message: "{dish.name} is only made from {made.from} until {made.until}" }
+  }
+
+  dish.allergy_notes_of(order)
 }
 
 fn notes(note: Line?) -> List<Text> {

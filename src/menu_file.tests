@@ -1,4 +1,4 @@
-import ./fixtures { example_menu_json }
+import ./fixtures { example_dish, example_menu_json, order_of }
 
 fn mistake_with(dishes: Str) -> Text {
   _ = parse(`{"restaurant": "R", "dishes": [` + dishes + "]}") catch e { return e.message }
@@ -47,4 +47,37 @@ test "choices and forbidden combinations have to make sense" {
   expect mistake_with_choice(big, `[["Bgi"]]`)
     == "A: Bgi is forbidden, but isn't one of its options"
   expect mistake_with_choice(big, `[[]]`) == "A: a forbidden combination is empty"
+}
+
+test "a combination has its own price, and the allergy notes of the dishes that it serves" {
+  lunch = example_dish("Lunch for one")
+  order = order_of(["Soup", "Anchovy pizza"])
+  expect lunch.price_of(order) == 1500
+  expect lunch.allergy_notes_of(order)
+    == ["Contains celery.", "Contains wheat and milk.", "Contains fish."]
+}
+
+// The combination comes first, before the dish that it serves.
+fn mistake_serving(serving: Str, hours: Str) -> Text {
+  dishes = `
+    {"name": "Lunch", "price": 9, "hours": HOURS,
+     "choices": [{"name": "Main", "options": [{"name": "Pie", "serves": SERVING}]}]},
+    {"name": "Pie", "price": 5, "hours": {"from": "11:00", "until": "15:00"},
+     "choices": [{"name": "Top", "min": 0, "max": 2, "options": [{"name": "Jam"}, {"name": "Ham"}]}],
+     "forbidden": [["Jam", "Ham"]]}
+    `
+  mistake_with(dishes.replace("HOURS", hours).replace("SERVING", serving))
+}
+
+test "a combination is no way around the kitchen's rules" {
+  noon = `{"from": "12:00", "until": "15:00"}`
+  expect mistake_serving(`{"dish": "Pie", "options": ["Jam"]}`, noon) == "no mistake"
+  expect mistake_serving(`{"dish": "Pie", "options": ["Jam", "Ham"]}`, noon)
+    == "Lunch: the kitchen doesn't make Pie with [Jam, Ham]"
+  expect mistake_serving(`{"dish": "Lunch"}`, noon)
+    == "Lunch: Lunch isn't on the menu, or is a combination itself"
+
+  hours = each("null", noon.replace("12:00", "10:59"), noon.replace("15:00", "15:01"))
+  expect mistake_serving(`{"dish": "Pie"}`, hours)
+    == "Lunch: Pie is only made from 11:00 until 15:00"
 }
