@@ -1,5 +1,6 @@
 // The master menu, and what the kitchen will make from it.
 import json { Json }
+import ./rules
 
 pub type Cents = Int where it >= 0
 
@@ -49,17 +50,30 @@ pub fn Choice.price_in(self, order: Order) -> Int {
 pub fn Dish.options(self) -> List<Option> { @choices.flat_map(choice => choice.options) }
 
 pub fn Dish.allows(self, order: Order) -> Bool {
+  claim result == rules.kitchen_makes(self, order)
+
   order.all(name => @choices.any(choice => choice.options.any(option => option.name == name)))
     and @choices.all(choice => choice.min <= choice.count_in(order) <= choice.max)
     and not @forbidden.any(rule => rule.all(name => order.has(name)))
 }
 
-pub fn Dish.price_of(self, order: Order) -> Int {
+pub fn Dish.price_of(self, order: Order) -> Cents {
+  claim result == @price + rules.options_price(@choices, order)
+
   @price + @choices.sum(choice => choice.price_in(order))
 }
 
 // The dish's own notes and those of the options in the order, without repeats.
 pub fn Dish.allergy_notes_of(self, order: Order) -> List<Text> {
+  claim every note in @allergy_notes { result.has(note) }
+  claim every choice in @choices {
+    every option in choice.options {
+      if order.has(option.name) {
+        every note in option.allergy_notes { result.has(note) }
+      }
+    }
+  }
+
   var notes = copy @allergy_notes
   for choice in @choices {
     for option in choice.options {
