@@ -1,14 +1,16 @@
 // The owner's rules, as the proofs understand them. None of this runs, and it calls none of the
 // code that it judges.
-import ./menu { Choice, Dish, Order }
+import ./limits { Limits }
+import ./listing { Listing }
+import ./menu { Choice, Dish, Option, Order }
 import ./pricing { Markup }
 
-pub spec fn picked(choice: Choice, order: Order) -> Int {
-  choice.options.count(option => order.has(option.name))
+pub spec fn picked(options: [Option], order: Order) -> Int {
+  options.count(option => order.has(option.name))
 }
 
 pub spec fn counts_fit(choices: [Choice], order: Order) -> Bool {
-  every choice in choices { choice.min <= picked(choice, order) <= choice.max }
+  every choice in choices { choice.min <= picked(choice.options, order) <= choice.max }
 }
 
 pub spec fn has_option(choices: [Choice], name: Text) -> Bool {
@@ -25,12 +27,12 @@ pub spec fn kitchen_makes(dish: Dish, order: Order) -> Bool {
     }
 }
 
-pub spec fn choice_price(choice: Choice, order: Order) -> Int {
-  choice.options.sum(option => if order.has(option.name) { option.price } else { 0 })
+pub spec fn price_sum(options: [Option], order: Order) -> Int {
+  options.sum(option => if order.has(option.name) { option.price } else { 0 })
 }
 
 pub spec fn options_price(choices: [Choice], order: Order) -> Int {
-  choices.sum(choice => choice_price(choice, order))
+  choices.sum(choice => price_sum(choice.options, order))
 }
 
 // Adds the markup's percentage, and rounds to the nearest cent, with half a cent going up.
@@ -38,16 +40,12 @@ pub spec fn raised(markup: Markup, cents: Int) -> Int {
   (cents * (10_000 + markup.basis_points) + 5_000) / 10_000
 }
 
-pub spec fn raised_choice_price(markup: Markup, choice: Choice, order: Order) -> Int {
-  choice.options.sum(option => if order.has(option.name) {
-    raised(markup, option.price)
-  } else {
-    0
-  })
+pub spec fn raised_sum(markup: Markup, options: [Option], order: Order) -> Int {
+  options.sum(option => if order.has(option.name) { raised(markup, option.price) } else { 0 })
 }
 
 pub spec fn raised_options_price(markup: Markup, choices: [Choice], order: Order) -> Int {
-  choices.sum(choice => raised_choice_price(markup, choice, order))
+  choices.sum(choice => raised_sum(markup, choice.options, order))
 }
 
 // What the master menu says, plus the service's stated markup.
@@ -55,5 +53,45 @@ pub spec fn right_price(dish: Dish, markup: Markup, order: Order) -> Int {
   markup.per_dish + match markup.rounding {
     :total => raised(markup, dish.price + options_price(dish.choices, order))
     :each_price => raised(markup, dish.price) + raised_options_price(markup, dish.choices, order)
+  }
+}
+
+// Whether a customer can get this order from a listing that always comes with `included`.
+pub spec fn can_order(listing: Listing, included: Order, order: Order) -> Bool {
+  every name in included { order.has(name) }
+    and every name in order { included.has(name) or has_option(listing.choices, name) }
+    and counts_fit(listing.choices, order)
+}
+
+pub spec fn notes_fit(limits: Limits, notes: [Text]) -> Bool {
+  notes.sum(note => note.char_count() + 1) - 1 <= limits.max_allergy_note_length
+}
+
+// Whether the customer sees a note, either on the listing or beside the option that's named.
+pub spec fn sees_note(listing: Listing, option_name: Text, note: Text) -> Bool {
+  listing.allergy_notes.has(note) or any choice in listing.choices {
+    any option in choice.options {
+      option.name == option_name and option.allergy_notes.has(note)
+    }
+  }
+}
+
+pub spec fn has_every_note(listing: Listing, dish: Dish, order: Order) -> Bool {
+  every note in dish.allergy_notes { listing.allergy_notes.has(note) }
+    and every choice in dish.choices {
+      every option in choice.options {
+        if order.has(option.name) {
+          every note in option.allergy_notes { sees_note(listing, option.name, note) }
+        }
+      }
+    }
+}
+
+pub spec fn can_show_notes(limits: Limits, listing: Listing) -> Bool {
+  notes_fit(limits, listing.allergy_notes) and every choice in listing.choices {
+    every option in choice.options {
+      option.allergy_notes.is_empty()
+        or (limits.option_allergy_notes and notes_fit(limits, option.allergy_notes))
+    }
   }
 }

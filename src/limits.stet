@@ -1,0 +1,28 @@
+// What an ordering service can show. It's taken to lack any feature that isn't mentioned.
+import json { Json }
+import ./rules
+
+pub data Limits is Json {
+  // The characters that a dish's allergy notes may take up together. With 0 it can't show any.
+  max_allergy_note_length: Size,
+  option_allergy_notes: Bool = false,  // An option can have notes of its own, of the same length.
+  priced_options: Bool = false,        // An option can add to the price.
+  multiple_picks: Bool = false,        // A customer can pick several options of one choice.
+  hours: Bool = false,                 // A dish can be on sale for just a part of the day.
+  max_choices: Size? = none,
+  max_options: Size? = none,
+  max_name_length: Size? = none,
+}
+
+// Notes are shown with a space between them.
+pub fn Limits.shows_on_dish(self, notes: [Text]) -> Bool {
+  claim result == rules.notes_fit(self, notes)
+
+  notes.sum(note => note.char_count() + 1) - 1 <= @max_allergy_note_length
+}
+
+pub fn Limits.shows_on_option(self, notes: [Text]) -> Bool {
+  claim result == (notes.is_empty() or (@option_allergy_notes and rules.notes_fit(self, notes)))
+
+  notes.is_empty() or (@option_allergy_notes and @shows_on_dish(notes))
+}

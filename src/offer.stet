@@ -1,0 +1,209 @@
+// A listing that's proved to keep the owner's rules. Only this module can make one.
+part offer_proof
+
+import ./limits { Limits }
+import ./listing { Listing }
+import ./menu { Choice, Dish, Option, Order }
+import ./pricing { Markup }
+import ./rules {
+  can_order, counts_fit, options_price, picked, price_sum, raised, raised_options_price, raised_sum,
+}
+import ./variant { Variant }
+
+pub type Offer {
+  pub readonly dish: Frozen<Dish>,
+  pub readonly markup: Markup,
+  pub readonly limits: Limits,
+  pub readonly included: Order,
+  pub readonly listing: Listing,
+}
+  // Whatever can be ordered costs what the menu says, plus the markup.
+  claim every order: Order {
+    if can_order(@listing, @included, order) {
+      @listing.price + options_price(@listing.choices, order)
+        == rules.right_price(@dish.value, @markup, order)
+    }
+  }
+  // It comes with all of its allergy notes, and the service can show them.
+  claim every order: Order {
+    if can_order(@listing, @included, order) { rules.has_every_note(@listing, @dish.value, order) }
+  }
+  claim rules.can_show_notes(@limits, @listing)
+  // The kitchen makes it, and at the times when it can be ordered.
+  claim every order: Order {
+    if can_order(@listing, @included, order) { rules.kitchen_makes(@dish.value, order) }
+  }
+  claim @listing.hours == @dish.hours and (@limits.hours or @dish.hours is none)
+
+pub fn Offer.new(variant: Variant, markup: Markup, limits: Limits) -> Offer {
+  proved require variant.is_listable(markup, limits)
+
+  dish = variant.dish
+  listing = Listing {
+    name: variant.name(),
+    section: dish.section,
+    description: dish.description,
+    price: markup.charge(dish.value, variant.included),
+    allergy_notes: variant.allergy_notes(),
+    hours: dish.hours,
+    choices: listed_choices(dish.choices, variant, markup),
+  }
+
+  prove every order: Order {
+    if can_order(listing, variant.included, order) { covers(variant, order) }
+  }
+
+  prove every order: Order {
+    if covers(variant, order) {
+      listing.price + options_price(listing.choices, order)
+        == rules.right_price(dish.value, markup, order)
+    }
+  } by {
+    if markup.rounding is :total and covers(variant, order) {
+      total_rounds_once(dish.value, variant, markup, order)
+    }
+  }
+
+  prove every choice in dish.choices {
+    every option in choice.options {
+      if variant.open.has(option.name) {
+        picked(choice.options, variant.open) > 0
+          and every note in option.allergy_notes { rules.sees_note(listing, option.name, note) }
+      }
+    }
+  }
+
+  Offer { dish, markup, limits, included: variant.included, listing }
+}
+
+// What's left of the choices for the customer to decide.
+fn listed_choices(choices: [Choice], variant: Variant, markup: Markup) -> List<Choice> {
+  proved require every choice in choices { can_complete(variant, choice) }
+  claim every order: Order {
+    if covers(variant, order) and counts_fit(result, order) { counts_fit(choices, order) }
+  }
+
+  claim every order: Order {
+    if covers(variant, order) {
+      options_price(result, order) + raised_options_price(markup, choices, variant.included)
+        == raised_options_price(markup, choices, order)
+    }
+  }
+
+  claim every listed in result {
+    any choice in choices { has_only_open(listed, choice, variant) }
+  }
+
+  claim every choice in choices {
+    picked(choice.options, variant.open) == 0
+      or any listed in result { has_all_open(listed, choice, variant) }
+  }
+
+  var all_listed = List<Choice>()
+  for at, choice in choices {
+    invariant every order: Order {
+      if covers(variant, order) and counts_fit(all_listed, order) {
+        counts_fit(choices[..at], order)
+      }
+    }
+
+    invariant every order: Order {
+      if covers(variant, order) {
+        options_price(all_listed, order)
+            + raised_options_price(markup, choices[..at], variant.included)
+          == raised_options_price(markup, choices[..at], order)
+      }
+    }
+
+    invariant every listed in all_listed {
+      any each in choices { has_only_open(listed, each, variant) }
+    }
+
+    invariant every each in choices[..at] {
+      picked(each.options, variant.open) == 0
+        or any listed in all_listed { has_all_open(listed, each, variant) }
+    }
+
+    listed = listed_choice(choice, variant, markup)
+    if not listed.options.is_empty() { all_listed.push(listed) }
+  }
+
+  all_listed
+}
+
+fn listed_choice(choice: Choice, variant: Variant, markup: Markup) -> Choice {
+  proved require can_complete(variant, choice)
+  claim result.options.size == picked(choice.options, variant.open)
+  claim has_only_open(result, choice, variant) and has_all_open(result, choice, variant)
+  claim result.options.size > 0 or result.min == 0
+  claim every order: Order {
+    if covers(variant, order) and result.min <= picked(result.options, order) <= result.max {
+      choice.min <= picked(choice.options, order) <= choice.max
+    }
+  }
+
+  claim every order: Order {
+    if covers(variant, order) {
+      price_sum(result.options, order) + raised_sum(markup, choice.options, variant.included)
+        == raised_sum(markup, choice.options, order)
+    }
+  }
+
+  taken = choice.count_in(variant.included)
+  options = listed_options(choice.options, variant, markup)
+  Choice {
+    name: choice.name,
+    min: max(choice.min - taken, 0),
+    max: min(choice.max - taken, options.size),
+    options,
+  }
+}
+
+fn listed_options(options: [Option], variant: Variant, markup: Markup) -> List<Option> {
+  claim result.size == picked(options, variant.open)
+  claim every order: Order {
+    if covers(variant, order) {
+      picked(result, order) + picked(options, variant.included) == picked(options, order)
+    }
+  }
+
+  claim every order: Order {
+    if covers(variant, order) {
+      price_sum(result, order) + raised_sum(markup, options, variant.included)
+        == raised_sum(markup, options, order)
+    }
+  }
+
+  claim every listed in result {
+    variant.open.has(listed.name) and any option in options { is_copy(listed, option) }
+  }
+
+  claim every option in options {
+    if variant.open.has(option.name) {
+      any listed in result { is_copy(listed, option) }
+    }
+  }
+
+  var all_listed = List<Option>()
+  for at, option in options {
+    invariant every order: Order {
+      if covers(variant, order) {
+        picked(all_listed, order) + picked(options[..at], variant.included)
+          == picked(options[..at], order)
+      }
+    }
+
+    invariant every order: Order {
+      if covers(variant, order) {
+        price_sum(all_listed, order) + raised_sum(markup, options[..at], variant.included)
+          == raised_sum(markup, options[..at], order)
+      }
+    }
+
+    if variant.open.has(option.name) {
+      all_listed.push(Option { ..option, price: markup.raise(option.price) })
+    }
+  }
+
+  all_listed
+}
