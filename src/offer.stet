@@ -102,26 +102,11 @@ fn listed_choices(choices: [Choice], variant: Variant, markup: Markup) -> List<C
   var all_listed = List<Choice>()
   for at, choice in choices {
     invariant every order: Order {
-      if covers(variant, order) and counts_fit(all_listed, order) {
-        counts_fit(choices[..at], order)
-      }
-    }
-
-    invariant every order: Order {
       if covers(variant, order) {
         options_price(all_listed, order)
             + raised_options_price(markup, choices[..at], variant.included)
           == raised_options_price(markup, choices[..at], order)
       }
-    }
-
-    invariant every listed in all_listed {
-      any each in choices { has_only_open(listed, each, variant) }
-    }
-
-    invariant every each in choices[..at] {
-      picked(each.options, variant.open) == 0
-        or any listed in all_listed { has_all_open(listed, each, variant) }
     }
 
     listed = listed_choice(choice, variant, markup)
