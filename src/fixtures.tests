@@ -1,4 +1,5 @@
 // What the tests of several modules share.
+import ./limits { Limits }
 import ./menu { Dish, Menu, Order }
 import ./menu_file
 
@@ -12,3 +13,12 @@ pub fn example_dish(name: Str) -> Dish {
 }
 
 pub fn order_of(names: [Text]) -> Order { Set.of(names) }
+
+// A service that can show anything but a forbidden combination.
+pub const roomy = Limits {
+  max_allergy_note_length: 100,
+  option_allergy_notes: true,
+  priced_options: true,
+  multiple_picks: true,
+  hours: true,
+}

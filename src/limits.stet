@@ -9,10 +9,13 @@ pub data Limits is Json {
   priced_options: Bool = false,        // An option can add to the price.
   multiple_picks: Bool = false,        // A customer can pick several options of one choice.
   hours: Bool = false,                 // A dish can be on sale for just a part of the day.
-  max_choices: Size? = none,
-  max_options: Size? = none,
-  max_name_length: Size? = none,
+  max_choices: Size? = none,           // for one listing
+  max_options: Size? = none,           // for one choice
+  max_name_length: Size? = none,       // in characters
 }
+
+// A limit of none is no limit.
+pub fn exceeds(count: Int, limit: Size?) -> Bool { limit is some(most) and count > most }
 
 // Notes are shown with a space between them.
 pub fn Limits.shows_on_dish(self, notes: [Text]) -> Bool {

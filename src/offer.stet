@@ -36,7 +36,9 @@ pub type Offer {
   claim @listing.hours == @dish.hours and (@limits.hours or @dish.hours is none)
 
 pub fn Offer.new(variant: Variant, markup: Markup, limits: Limits) -> Offer {
-  proved require variant.is_listable(markup, limits)
+  proved require variant.is_possible() and variant.needs_no_split(markup, limits)
+  proved require limits.shows_on_dish(variant.allergy_notes())
+  proved require limits.hours or variant.dish.hours is none
 
   dish = variant.dish
   listing = Listing {

@@ -1,11 +1,4 @@
-import ./fixtures { example_dish }
-
-const roomy = Limits {
-  max_allergy_note_length: 100,
-  option_allergy_notes: true,
-  priced_options: true,
-  multiple_picks: true,
-}
+import ./fixtures { example_dish, roomy }
 
 fn large_pizza() -> Variant {
   var pizza = Variant.whole(Frozen.of(example_dish("Pizza")))
@@ -24,13 +17,6 @@ test "included options go into the name, the price and the notes, and use up pic
   expect listing.choices.map(choice => choice.name) == ["Crust", "Extras"]
   options = [Option { name: "Olives", price: 110 }, Option { name: "Mushrooms", price: 165 }]
   expect listing.choices[1] == Choice { name: "Extras", min: 0, max: 2, options }
-}
-
-test "a variant that would break a rule can't be listed" {
-  expect large_pizza().is_listable(Markup {}, roomy)
-  expect not Variant.whole(Frozen.of(example_dish("Pizza"))).is_listable(Markup {}, roomy)
-  expect not large_pizza().is_listable(Markup { basis_points: 1500 }, roomy)
-  expect not large_pizza().is_listable(Markup {}, Limits { ..roomy, option_allergy_notes: false })
 }
 
 test "notes fit up to their last character" {

@@ -34,6 +34,31 @@ pub fn Variant.open_options(self, choice: Choice) -> List<Option> {
   choice.options.filter(option => @open.has(option.name))
 }
 
+// Decides every option about which the customer would have no say.
+pub fn Variant.narrow(edit self) {
+  dish = @dish
+  loop {
+    open_before = @open.size
+    for choice in dish.choices {
+      taken = choice.count_in(@included)
+      options = @open_options(choice)
+      for option in options {
+        if taken >= choice.max {
+          @exclude(option.name)
+        } else if taken + options.size == choice.min {
+          @include(option.name)
+        }
+      }
+    }
+
+    for rule in dish.forbidden {
+      if rule.filter(name => not @included.has(name)) is [last] { @exclude(last) }
+    }
+
+    if @open.size == open_before { return }
+  }
+}
+
 // The kitchen reads the included options from this name, as in "Pizza (Large, Olives)".
 pub fn Variant.name(self) -> Text {
   names = @dish.options().map(option => option.name).filter(name => @included.has(name))
@@ -62,13 +87,11 @@ pub fn can_stay_open(option: Option, markup: Markup, limits: Limits) -> Bool {
     and limits.shows_on_option(option.allergy_notes)
 }
 
-// Whether one listing can sell all of this variant's orders without breaking any of the rules.
-pub fn Variant.is_listable(self, markup: Markup, limits: Limits) -> Bool {
-  @is_possible()
-    and (limits.hours or @dish.hours is none)
-    and limits.shows_on_dish(@allergy_notes())
-    and not @dish.forbidden.any(rule => @risks(rule))
-    and @dish.choices.all(choice => choice.options.all(option => {
-      not @open.has(option.name) or can_stay_open(option, markup, limits)
-    }))
+// Whether a service can leave all the open options to the customer.
+pub spec fn Variant.needs_no_split(self, markup: Markup, limits: Limits) -> Bool {
+  every rule in @dish.forbidden { not @risks(rule) } and every choice in @dish.choices {
+    every option in choice.options {
+      if @open.has(option.name) { can_stay_open(option, markup, limits) }
+    }
+  }
 }

@@ -1,0 +1,66 @@
+import ./fixtures { example_dish, roomy }
+import ./menu { Dish, Option }
+
+// One line for each listing, with its price and choices, and one for each omission.
+fn outline(dish: Dish, limits: Limits, markup: Markup = Markup {}) -> List<Text> {
+  translation = expand(Variant.whole(Frozen.of(dish)), markup, limits, 50) else return ["too many"]
+  listed = translation.offers.map(offer => {
+    choices = offer.listing.choices.map(choice => {
+      " [{choice.options.map(option => option.name).join(" ")}]"
+    })
+
+    "{offer.listing.name} {offer.listing.price}{choices.join("")}"
+  })
+
+  listed + translation.left_out.map(each => "no {each.variant.name()}: {each.reason.name}")
+}
+
+test "a dish that fits stays whole" {
+  expect outline(example_dish("Lunch for one"), roomy)
+    == ["Lunch for one 1300 [Soup Salad] [Plain pizza Anchovy pizza]"]
+}
+
+test "a dish is split just enough to keep a forbidden combination off the menu" {
+  expect outline(example_dish("Pizza"), roomy) == [
+    "Pizza (Small, Thin) 1000 [Olives Mushrooms Anchovies]",
+    "Pizza (Large) 1400 [Thin Stuffed] [Olives Mushrooms Anchovies]",
+  ]
+}
+
+test "with no choices at all, each order is a dish of its own" {
+  expect outline(example_dish("Lunch for one"), Limits { ..roomy, max_choices: 0 }) == [
+    "Lunch for one (Soup, Plain pizza) 1350",
+    "Lunch for one (Soup, Anchovy pizza) 1500",
+    "Lunch for one (Salad, Plain pizza) 1300",
+    "Lunch for one (Salad, Anchovy pizza) 1450",
+  ]
+}
+
+test "an option moves into the dish if its note or its marked-up price can't stand beside it" {
+  pizza = example_dish("Pizza")
+  expect outline(pizza, Limits { ..roomy, option_allergy_notes: false }).first_items(2) == [
+    "Pizza (Small, Thin, Anchovies) 1200 [Olives Mushrooms]",
+    "Pizza (Small, Thin) 1000 [Olives Mushrooms]",
+  ]
+  expect outline(pizza, roomy, Markup { basis_points: 1500 }).first_items(2) == [
+    "Pizza (Small, Thin, Mushrooms) 1323 [Olives Anchovies]",
+    "Pizza (Small, Thin) 1150 [Olives Anchovies]",
+  ]
+}
+
+test "what can't be shown is left out, with the reason" {
+  lunch = example_dish("Lunch for one")
+  expect outline(example_dish("Minestrone"), Limits { max_allergy_note_length: 15 })
+    == ["no Minestrone: allergy_note"]
+  expect outline(lunch, Limits { ..roomy, hours: false }) == ["no Lunch for one: hours"]
+  expect outline(lunch, Limits { ..roomy, max_name_length: 12 }) == ["no Lunch for one: long_name"]
+  expect outline(Dish { ..lunch, forbidden: [["Soup"], ["Salad"]] }, roomy)
+    == ["no Lunch for one: forbidden"]
+}
+
+test "a billion combinations are given up on at once" {
+  options = List.filled_by(30, n => Option { name: "Topping {n}" })
+  choices: List<Choice> = [Choice { name: "Toppings", min: 0, max: 30, options }]
+  limits = Limits { ..roomy, max_choices: 0, max_name_length: each(30, 1000) }
+  expect outline(Dish { name: "Pizza", price: 900, choices }, limits) == ["too many"]
+}
