@@ -12,6 +12,9 @@ pub data Limits is Json {
   max_choices: Size? = none,           // for one listing
   max_options: Size? = none,           // for one choice
   max_name_length: Size? = none,       // in characters
+  max_listings: Size? = none,
+  // Keeps one dish with many extras from burying the rest of the menu.
+  max_listings_per_dish: Size = 50,
 }
 
 // A limit of none is no limit.

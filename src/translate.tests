@@ -1,9 +1,9 @@
 import ./fixtures { example_dish, roomy }
-import ./menu { Dish, Option }
+import ./menu { Option }
 
 // One line for each listing, with its price and choices, and one for each omission.
 fn outline(dish: Dish, limits: Limits, markup: Markup = Markup {}) -> List<Text> {
-  translation = expand(Variant.whole(Frozen.of(dish)), markup, limits, 50) else return ["too many"]
+  translation = translate(Frozen.of(dish), markup, limits, 8)
   listed = translation.offers.map(offer => {
     choices = offer.listing.choices.map(choice => {
       " [{choice.options.map(option => option.name).join(" ")}]"
@@ -12,7 +12,7 @@ fn outline(dish: Dish, limits: Limits, markup: Markup = Markup {}) -> List<Text>
     "{offer.listing.name} {offer.listing.price}{choices.join("")}"
   })
 
-  listed + translation.left_out.map(each => "no {each.variant.name()}: {each.reason.name}")
+  listed + translation.left_out.map(each => "no {each.name}: {each.reason.name}")
 }
 
 test "a dish that fits stays whole" {
@@ -58,9 +58,26 @@ test "what can't be shown is left out, with the reason" {
     == ["no Lunch for one: forbidden"]
 }
 
+test "an option whose note fits nowhere is left out, and the rest of the dish is sold" {
+  limits = Limits { ..roomy, max_allergy_note_length: 30, option_allergy_notes: false }
+  expect outline(example_dish("Pizza"), limits) == [
+    "Pizza (Small, Thin) 1000 [Olives Mushrooms]",
+    "Pizza (Large) 1400 [Thin Stuffed] [Olives Mushrooms]",
+    "no Pizza (Anchovies): allergy_note",
+  ]
+}
+
+test "a dish that would take too many listings keeps its first extras" {
+  lines = outline(example_dish("Pizza"), Limits { ..roomy, max_choices: 0 })
+  expect lines.size == 8 and lines[0] == "Pizza (Small, Thin, Olives) 1100"
+  expect lines.last_items(2)
+    == ["no Pizza (Mushrooms): too_many_listings", "no Pizza (Anchovies): too_many_listings"]
+}
+
 test "a billion combinations are given up on at once" {
   options = List.filled_by(30, n => Option { name: "Topping {n}" })
-  choices: List<Choice> = [Choice { name: "Toppings", min: 0, max: 30, options }]
+  choices: List<Choice> = [Choice { name: "Toppings", min: 1, max: 30, options }]
   limits = Limits { ..roomy, max_choices: 0, max_name_length: each(30, 1000) }
-  expect outline(Dish { name: "Pizza", price: 900, choices }, limits) == ["too many"]
+  expect outline(Dish { name: "Pizza", price: 900, choices }, limits)
+    == ["no Pizza: too_many_listings"]
 }

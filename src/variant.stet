@@ -30,6 +30,12 @@ pub fn Variant.include(edit self, name: Text) {
 
 pub fn Variant.exclude(edit self, name: Text) { @open.swap_remove(name) }
 
+pub fn Variant.without(self, names: [Text]) -> Variant {
+  var rest = copy self
+  for name in names { rest.exclude(name) }
+  rest
+}
+
 pub fn Variant.open_options(self, choice: Choice) -> List<Option> {
   choice.options.filter(option => @open.has(option.name))
 }
@@ -61,8 +67,12 @@ pub fn Variant.narrow(edit self) {
 
 // The kitchen reads the included options from this name, as in "Pizza (Large, Olives)".
 pub fn Variant.name(self) -> Text {
-  names = @dish.options().map(option => option.name).filter(name => @included.has(name))
-  if names.is_empty() { @dish.name } else { "{@dish.name} ({names.join(", ")})" }
+  names = @dish.options().map(option => option.name)
+  name_with(@dish.name, names.filter(name => @included.has(name)))
+}
+
+pub fn name_with(dish: Text, options: [Text]) -> Text {
+  if options.is_empty() { dish } else { "{dish} ({options.join(", ")})" }
 }
 
 pub fn Variant.allergy_notes(self) -> List<Text> { @dish.allergy_notes_of(@included) }

@@ -1,0 +1,24 @@
+import ./fixtures { example_dish, example_menu, roomy }
+
+fn flat_names(max_listings: Size) -> List<Text> {
+  limits = Limits { ..roomy, max_choices: 0, max_listings }
+  plan(example_menu().dishes, Markup {}, limits).offers.map(offer => offer.listing.name)
+}
+
+test "every dish gets room before any gets its extras" {
+  expect flat_names(10).size == 10 and flat_names(12).size == 10 and flat_names(13).size == 13
+  expect flat_names(10).has("Almond cake") and not flat_names(10).has("Pizza (Small, Thin, Olives)")
+  expect flat_names(13).has("Almond cake") and flat_names(13).has("Pizza (Small, Thin, Olives)")
+}
+
+test "a dish that has no room is skipped for later ones that do" {
+  expect flat_names(3) == ["Minestrone", "Green salad", "Almond cake"]
+  expect flat_names(0).is_empty()
+}
+
+test "a variant never takes the name of another dish" {
+  dishes = [example_dish("Pizza"), Dish { name: "Pizza (large)", price: 100 }]
+  planned = plan(dishes, Markup {}, roomy)
+  expect planned.offers.map(offer => offer.listing.name) == ["Pizza (Small, Thin)", "Pizza (large)"]
+  expect planned.left_out == [Omission { name: "Pizza (Large)", reason: :name_taken }]
+}
