@@ -1,0 +1,193 @@
+// Checks translations against the spec's words, by trying every order of small random menus. It
+// looks only at what a customer and the kitchen see, and calls none of the code's helpers.
+import random
+import ./limits { Limits }
+import ./listing { Listing }
+import ./menu { Choice, Dish, Hours, Option }
+import ./plan
+import ./pricing { Markup }
+import ./translate { Translation }
+
+// ## Random menus
+
+fn one_of<T: Copy + Owned>(edit rng: random.Rng, items: [T]) -> T { items[rng.below(items.size)] }
+
+fn random_notes(edit rng: random.Rng) -> List<Text> {
+  one_of<List<Text>>(edit rng, [[], [], [], ["Nuts."], ["Fish and shellfish."], ["Egg.", "Nuts."]])
+}
+
+fn random_dish(edit rng: random.Rng, name: Str) -> Dish {
+  var dish = Dish { name, price: rng.below(2000), allergy_notes: random_notes(edit rng) }
+  var names = List<Text>()
+  for group in 0..rng.below(4) {
+    var options = List<Option>()
+    for _ in 0..=rng.below(3) {
+      price = one_of(edit rng, [0, 0, 100, 150, 33])
+      options.push(Option { name: "o{names.size}", price, allergy_notes: random_notes(edit rng) })
+      names.push("o{names.size}")
+    }
+
+    least = rng.below(min(options.size, 2) + 1)
+    dish.choices.push(Choice { name: "c{group}", min: least, max: least + rng.below(3), options })
+  }
+
+  for _ in 0..rng.below(min(names.size, 3) + 1) {
+    var rule = List<Text>()
+    for _ in 0..=rng.below(3) { rule.push(one_of(edit rng, names)) }
+    dish.forbidden.push(rule)
+  }
+
+  if rng.below(8) == 0 { dish.hours = Hours { from: "11:00", until: "14:00" } }
+  dish
+}
+
+fn random_limits(edit rng: random.Rng) -> Limits {
+  Limits {
+    max_allergy_note_length: one_of(edit rng, [0, 5, 19, 25, 99, 99]),
+    option_allergy_notes: rng.below(2) == 0,
+    priced_options: rng.below(4) > 0,
+    multiple_picks: rng.below(2) == 0,
+    hours: rng.below(2) == 0,
+    max_choices: one_of<Size?>(edit rng, [none, none, 0, 1, 2]),
+    max_options: one_of<Size?>(edit rng, [none, none, none, 0, 1, 2]),
+    max_name_length: one_of<Size?>(edit rng, [none, none, 10, 18]),
+    max_listings: one_of<Size?>(edit rng, [none, none, 1, 4, 12]),
+    max_listings_per_dish: one_of(edit rng, [2, 50, 600]),
+  }
+}
+
+// ## The model
+
+// Every set of options that has the right number from each choice.
+fn selections(choices: [Choice]) -> List<List<Option>> {
+  last = choices.last() else return [[]]
+  var picks: List<List<Option>> = [[]]
+  for option in last.options { picks += picks.map(others => others + [option]) }
+  picks.retain(some_picks => last.min <= some_picks.size <= last.max)
+  selections(choices[..choices.size - 1]).flat_map(earlier => picks.map(more => earlier + more))
+}
+
+// Reads "A (o1, o2)" as the kitchen would.
+fn ticket(name: Str, picks: [Option]) -> (Text, Set<Text>) {
+  (dish, rest) = name.cut_text(" (")
+  var options = Set.of(picks.map(option => option.name))
+  if rest is some(listed) {
+    for option in listed.trim_suffix(")").split_text(", ") { options.add(option) }
+  }
+
+  (dish, options)
+}
+
+fn with_percentage(markup: Markup, cents: Int) -> Int {
+  cents.mul_div(10_000 + markup.basis_points, 10_000, :half_up) else panic("prices are small")
+}
+
+fn expect_within(limits: Limits, listing: Listing) {
+  expect listing.name.size <= (limits.max_name_length else 99)
+  expect listing.choices.size <= (limits.max_choices else 99)
+  expect listing.allergy_notes.join(" ").size <= limits.max_allergy_note_length
+  expect limits.hours or listing.hours is none
+  for choice in listing.choices {
+    expect choice.min <= choice.max <= choice.options.size <= (limits.max_options else 99)
+    expect choice.max == 1 or (choice.max > 1 and limits.multiple_picks)
+    for option in choice.options {
+      expect option.price == 0 or limits.priced_options
+      room = if limits.option_allergy_notes { limits.max_allergy_note_length } else { 0 }
+      expect option.allergy_notes.join(" ").size <= room
+    }
+  }
+}
+
+fn expect_faithful(dish: Dish, markup: Markup, planned: Translation) {
+  var sales = List<(Listing, List<Option>, Set<Text>)>()
+  for offer in planned.offers {
+    for picks in selections(offer.listing.choices) {
+      (name, options) = ticket(offer.listing.name, picks)
+      if name == dish.name { sales.push((offer.listing, picks, options)) }
+    }
+  }
+
+  var sold = 0
+  for options in selections(dish.choices) {
+    order = Set.of(options.map(option => option.name))
+    if dish.forbidden.any(rule => order.has_all(Set.of(rule))) { continue }
+
+    ways = sales.filter(sale => sale.2 == order)
+    [(listing, picks, _)] = ways else {
+      expect ways.is_empty() and planned.left_out.any(omission => {
+        (name, included) = ticket(omission.name, [])
+        name == dish.name and order.has_all(included)
+      })
+
+      continue
+    }
+
+    sold += 1
+    prices = options.map(option => Int(option.price)) + [Int(dish.price)]
+    expect listing.price + picks.sum(pick => pick.price)
+      == markup.per_dish + match markup.rounding {
+        :total => with_percentage(markup, prices.sum())
+        :each_price => prices.sum(price => with_percentage(markup, price))
+      }
+
+    expect Set.of(listing.allergy_notes + picks.flat_map(pick => pick.allergy_notes))
+      == Set.of(dish.allergy_notes + options.flat_map(option => option.allergy_notes))
+    expect listing.hours == dish.hours
+  }
+
+  expect sold == sales.size  // So nothing is sold that the kitchen doesn't make.
+}
+
+// ## Tests
+
+fn checked_plan(dishes: [Dish], limits: Limits, edit rng: random.Rng) -> Translation {
+  markup = Markup {
+    basis_points: one_of(edit rng, [0, 1000, 1500, 1234]),
+    per_dish: rng.below(50),
+    rounding: if rng.below(2) == 0 { :total } else { :each_price },
+  }
+
+  planned = plan.plan(dishes, markup, limits)
+
+  expect planned.offers.size <= (limits.max_listings else 9999)
+  for offer in planned.offers { expect_within(limits, offer.listing) }
+  for dish in dishes {
+    expect_faithful(dish, markup, planned)
+    expect planned.offers.count(offer => offer.dish.name == dish.name)
+      <= limits.max_listings_per_dish
+  }
+
+  planned
+}
+
+test "each order is sold once, at its price and with its notes, or is reported as left out" (
+  seed: u64,
+) {
+  var rng = random.new(seed)
+  dishes = [random_dish(edit rng, "A"), random_dish(edit rng, "B"), random_dish(edit rng, "C")]
+  limits = random_limits(edit rng)
+  _ = checked_plan(dishes, limits, edit rng)
+}
+
+test "given room, nothing that the kitchen makes is left out, however plain the service" (
+  seed: u64,
+) {
+  var rng = random.new(seed)
+  dish = random_dish(edit rng, "A")
+  limits = Limits {
+    ..random_limits(edit rng),
+    max_allergy_note_length: 99,
+    hours: true,
+    max_name_length: none,
+    max_listings: none,
+    max_listings_per_dish: 600,
+  }
+
+  planned = checked_plan([dish], limits, edit rng)
+
+  can_be_made = selections(dish.choices).any(options => {
+    not dish.forbidden.any(rule => rule.all(name => options.any(option => option.name == name)))
+  })
+
+  expect planned.left_out.is_empty() == can_be_made
+}
