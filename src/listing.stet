@@ -1,6 +1,8 @@
 // A dish as an ordering service holds it. A service knows nothing of forbidden combinations, and
 // charges the listing's price plus those of the options that were picked.
+import codec
 import json { Json }
+import sha256
 import ./menu { Cents, Choice, Hours }
 
 pub data Listing {
@@ -14,3 +16,17 @@ pub data Listing {
 }
 
 pub Listing is Json
+
+// All of a listing that the owner's rules are about, which leaves out its wording.
+pub fn Listing.terms(self) -> Listing { Listing { ..self, section: "", description: "" } }
+
+// New terms get a new id. So uploading twice does no harm, and a removal of the old terms that
+// arrives late can't take the new ones with it.
+pub fn Listing.id(self) -> Text { codec.hex(sha256.sha256(json.encode(@terms()))[..16]) }
+
+test "the id changes with the terms, and not with the wording" {
+  tea = Listing { name: "Tea", price: 200 }
+  expect tea.id() == Listing { ..tea, section: "Drinks", description: "Hot." }.id()
+  expect tea.id() != Listing { ..tea, price: 201 }.id()
+  expect tea.id() != Listing { ..tea, allergy_notes: ["Contains milk."] }.id()
+}

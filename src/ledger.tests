@@ -1,0 +1,56 @@
+import ./fixtures { example_dish, roomy }
+import ./plan
+import ./pricing { Markup }
+import ./service_api { Rejection }
+
+const soup = Listing {
+  name: "Minestrone",
+  section: "Starters",
+  description: "Beans and garden vegetables, simmered all morning.",
+  price: 650,
+  allergy_notes: ["Contains celery."],
+}
+
+const same = Held.listing(soup)
+const reworded = Held.listing(Listing { ..soup, description: "Soup." })
+const dearer = Held.listing(Listing { ..soup, price: 700 })
+
+fn ledger_with(entry: Entry) -> Ledger {
+  var ledger = Ledger(plan.plan([example_dish("Minestrone")], Markup {}, roomy).offers)
+  ledger.entries[soup.id()] = entry
+  ledger
+}
+
+fn verdict(entry: Entry) -> Text {
+  ledger = ledger_with(entry)
+  action = if ledger.to_take_down().size > 0 {
+    "take down"
+  } else if ledger.to_upload().size > 0 {
+    "upload"
+  } else {
+    "leave"
+  }
+
+  "{ledger.standings()[0].state.name}, {action}"
+}
+
+test verdict {
+  Entry {}                                     => "missing, upload"
+  Entry { on_sale: same }                      => "live, leave"
+  Entry { in_review: same }                    => "in_review, leave"
+  Entry { on_sale: reworded }                  => "live, upload"
+  Entry { on_sale: reworded, in_review: same } => "in_review, leave"
+  Entry { on_sale: same, in_review: reworded } => "live, upload"
+  Entry { rejected: Rejection { listing: same, reason: "" } } => "rejected, leave"
+  Entry { rejected: Rejection { listing: reworded, reason: "" } } => "missing, upload"
+  Entry { on_sale: dearer }                    => "wrong, take down"
+  Entry { on_sale: same, in_review: dearer }   => "wrong, take down"
+  Entry { on_sale: :unreadable }               => "wrong, take down"
+}
+
+test "a listing that isn't on the menu has to go" {
+  var ledger = ledger_with(Entry { on_sale: same })
+  ledger.entries["x"] = Entry { on_sale: :unreadable }
+  expect ledger.to_take_down() == ["x"]
+  expect ledger.standings().map(each => each.name) == ["listing x", "Minestrone"]
+}

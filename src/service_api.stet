@@ -1,0 +1,64 @@
+// The HTTP API that an ordering service has, as README.md describes it.
+import error
+import json { Json, RawJson }
+import web
+import ./listing { Listing }
+import ./offer { Offer }
+
+pub type Api { client: web.Client }
+
+pub fn Api.new(take client: web.Client) -> Api { Api { client } }
+
+// What a service holds under one id. An upload is in review until it's rejected, or replaces what's
+// on sale.
+pub data Entry { on_sale: Held = :nothing, in_review: Held = :nothing, rejected: Rejection? = none }
+pub data Rejection { listing: Held, reason: Text }
+
+// One listing that can't be understood mustn't hide the others, and can still be taken down.
+pub type Held = nothing | listing(Listing) | unreadable
+
+// Whether customers can order it, now or once a review ends.
+pub fn Entry.can_be_sold(self) -> Bool { @on_sale is not :nothing or @in_review is not :nothing }
+
+data Catalog is Json { listings: List<RawEntry> }
+data RawEntry { id: Text, on_sale: RawJson?, in_review: RawJson?, rejected: RawRejection? }
+data RawRejection { listing: RawJson?, reason: Text }
+
+fn held(raw: RawJson?) -> Held {
+  value = raw else return :nothing
+  if value.text() == "null" { return :nothing }
+  :listing(json.try_decode<Listing>(value.text()) else return :unreadable)
+}
+
+pub fn Api.entries(self) -> Map<Text, Entry> {
+  catalog = @client.get_json<Catalog>("/listings")
+  var entries = Map<Text, Entry>()
+  for raw in catalog.listings {
+    if entries.has(raw.id) { fail error.other("two of its listings have the same id") }
+    entries[raw.id] = Entry {
+      on_sale: held(raw.on_sale),
+      in_review: held(raw.in_review),
+      rejected: raw.rejected.map(each => Rejection {
+        listing: held(each.listing),
+        reason: each.reason,
+      }),
+    }
+  }
+
+  entries
+}
+
+// This takes an Offer, so that nothing can be uploaded that isn't proved to keep the rules.
+pub fn Api.upload(self, offer: Offer) {
+  body = json.encode(offer.listing)
+  id = offer.listing.id()
+  _ = @client.request("/listings/{id}", web.Request { method: "PUT", body: :json(body) })
+}
+
+pub fn Api.take_down(self, id: Str) {
+  _ = @client.request("/listings/{id}", web.Request {
+    method: "DELETE",
+  }) catch error.Error { cause: :missing, .. } {
+    return
+  }
+}
