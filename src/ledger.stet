@@ -3,13 +3,16 @@ import ./listing { Listing }
 import ./offer { Offer }
 import ./service_api { Entry, Held }
 
+const off_menu = "it isn't on the menu in this form"
+
 pub data Ledger {
   wanted: Map<Text, Offer>,           // by id, as are the other maps
   entries: Map<Text, Entry> = Map(),  // as last read, less what has been taken down since
-  failures: Map<Text, Text> = Map(),  // why the last call about an id failed
+  failures: Map<Text, Text> = Map(),  // what last went wrong with each
   unknown_because: Text? = none,      // set if the entries couldn't be read back
   uploaded: Int = 0,
-  taken_down: List<Text> = [],  // by name
+  taken_down: Int = 0,
+  dropped: List<Text> = [],  // the names that were taken down and aren't wanted in any form
 }
 
 pub fn Ledger.new(offers: [Offer]) -> Ledger {
@@ -18,7 +21,7 @@ pub fn Ledger.new(offers: [Offer]) -> Ledger {
 
 // Returns why an entry mustn't stay on the service, or none if it may.
 pub fn Ledger.fault(self, id: Text, entry: Entry) -> Text? {
-  offer = @wanted.get(id) else return "it isn't on the menu in this form"
+  offer = @wanted.get(id) else return off_menu
   difference(offer.listing, entry.on_sale) else difference(offer.listing, entry.in_review)
 }
 
@@ -50,7 +53,21 @@ pub fn Ledger.to_upload(self) -> List<Text> {
   })
 }
 
-pub fn name_of(id: Text, entry: Entry) -> Text {
+pub fn Ledger.note_uploaded(edit self, id: Text) {
+  @uploaded += 1
+  @failures.swap_remove(id)
+}
+
+pub fn Ledger.note_taken_down(edit self, id: Text) {
+  entry = @entries.swap_remove(id) else panic("only entries are taken down")
+  @taken_down += 1
+  if @fault(id, entry) is some(fault) { @failures[id] = "it was taken down, as {fault}" }
+
+  name = name_of(id, entry)
+  if not @wanted.any((_, offer) => offer.listing.name == name) { @dropped.push_unique(name) }
+}
+
+fn name_of(id: Text, entry: Entry) -> Text {
   for held in [entry.on_sale, entry.in_review, entry.rejected?.listing else :nothing] {
     if held is :listing(listing) { return listing.name }
   }
@@ -73,7 +90,7 @@ pub data Standing { name: Text, state: State, detail: Text? = none }
 pub fn Ledger.standings(self) -> List<Standing> {
   strays = @entries.filter_map((id, entry) => {
     if @wanted.has(id) or not entry.can_be_sold() { return none }
-    Standing { name: name_of(id, entry), state: :wrong, detail: @fault(id, entry) }
+    Standing { name: name_of(id, entry), state: :wrong, detail: @with_failure(id, off_menu) }
   })
 
   strays + @wanted.map((id, offer) => {
@@ -83,8 +100,9 @@ pub fn Ledger.standings(self) -> List<Standing> {
 }
 
 fn Ledger.state_of(self, id: Text, wanted: Listing) -> (State, Text?) {
-  entry = @entries.get(id) else return (:missing, @failures.get(id))
-  if @fault(id, entry) is some(fault) { return (:wrong, fault) }
+  why_missing = @failures.get(id) else "the service doesn't show it"
+  entry = @entries.get(id) else return (:missing, why_missing)
+  if @fault(id, entry) is some(fault) { return (:wrong, @with_failure(id, fault)) }
   if entry.on_sale == :listing(wanted) { return (:live, none) }
 
   // What's on sale by now has the right terms, and can differ only in its wording.
@@ -99,8 +117,12 @@ fn Ledger.state_of(self, id: Text, wanted: Listing) -> (State, Text?) {
   }
 
   if has_old_wording {
-    (:live, "its wording isn't the menu's")
+    (:live, @with_failure(id, "its wording isn't the menu's"))
   } else {
-    (:missing, @failures.get(id))
+    (:missing, why_missing)
   }
+}
+
+fn Ledger.with_failure(self, id: Text, detail: Str) -> Text {
+  if @failures.get(id) is some(failure) { "{detail} ({failure})" } else { detail }
 }

@@ -1,23 +1,32 @@
 // menucast: publishes one menu to a restaurant's website and its ordering services.
 import cli
+import client
 import io
+import printf
 import settings
 import system
+import tasks
+import ./calls
 import ./menu { Menu }
 import ./menu_file { Mistake }
-import ./places { Places }
+import ./places { Places, Service }
 import ./plan
-import ./report
+import ./publish
+import ./report { Section }
+import ./service_api { Api }
+import ./translate { Translation }
 
 // Publishes one menu to a restaurant's website and its ordering services.
 data Options {
   menu: cli.File?,    // the master menu, if it isn't menu.json
   places: cli.File?,  // where to publish, if it isn't places.json
+  tokens: cli.File?,  // the folder with a token file for each place, if it isn't tokens
   command: Command,
 }
 
 type Command =
   | preview  // show how each service would list the menu, without calling it
+  | publish  // upload the differences, and check the results
 
 Options is cli.Cli { command as "COMMAND" }
 
@@ -40,26 +49,53 @@ fn read_places() -> Places {
   listed
 }
 
+fn plan_for(master: Menu, service: Service) -> Translation {
+  plan.plan(master.dishes, service.markup.markup(), service.limits)
+}
+
 fn preview(master: Menu, listed: Places) -> u8 {
   print_sections(listed.services.map(service => {
-    planned = plan.plan(master.dishes, service.markup.markup(), service.limits)
-    report.preview(service.name, master.currency, planned)
+    report.preview(service.name, master.currency, plan_for(master, service))
   }))
 
   0
 }
 
+fn visit_service(service: Service, planned: Translation, tokens: Path) -> Section {
+  connection = calls.connect(service.url, "{tokens}/{service.name}") catch e {
+    return report.failure(service.name, "its token can't be used: {e.operator_message()}")
+  }
+
+  report.service(service.name, publish.publish(Api(connection), planned.offers), planned.left_out)
+}
+
+fn visit_all(master: Menu, listed: Places, tokens: Path) -> u8 {
+  // Tasks share a core, so the translating is done before any call's time starts to run.
+  plans = listed.services.map(service => plan_for(master, service))
+
+  // The report tells of failed calls, so the client needn't log them.
+  with Http = client.new_pool(quiet: true) {
+    sections =
+      tasks.map_index(plans.size, at => visit_service(listed.services[at], plans[at], tokens))
+    print_sections(sections.map(section => section.lines))
+    report.worst(sections.map(section => section.verdict)).exit_code
+  }
+}
+
+// Some of the text comes from the services, which mustn't be able to fake a line.
 fn print_sections(sections: [List<Text>]) {
   for index, lines in sections {
     if index > 0 { Console.print("") }
-    for line in lines { Console.print(line) }
+    for line in lines { Console.print(printf.replace_control_chars(line)) }
   }
 }
 
 fn run(options: Options) -> u8 {
   master = read_menu(options)
+  tokens = options.tokens?.path() else "tokens"
   match options.command {
     :preview => preview(master, read_places())
+    :publish => visit_all(master, read_places(), tokens)
   }
 }
 

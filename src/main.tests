@@ -1,8 +1,12 @@
 // These tests run the real main on a simulated machine.
-import server/scenarios { CommandResult, run_command, write_file }
+import server/scenarios { CommandResult, Peers, peer_address, run_command, set_peer, write_file }
+import ./fake_services { Services, Shop }
 import ./fixtures { example_menu_json }
 
 with scenarios
+with Peers = Services {}
+
+// ## Previews
 
 const example_places_json: [u8] = embed "../example/places.json"
 
@@ -41,5 +45,120 @@ test "a mistake in either file is named" {
     expect complaint_about("places", "per_dish", "per_order").contains(":18: the name at column 33")
     expect complaint_about("places", "\"percent\": 10", "\"percent\": -10").contains("percent")
     expect complaint_about("places", "http:", "ftp:").contains("isn't an http or https address")
+  })
+}
+
+// ## Publishing
+
+const small_menu = `
+  {"restaurant": "R", "dishes": [
+    {"name": "Cake", "description": "Rich.", "price": 5, "allergy_note": "Contains nuts."},
+    {"name": "Tea", "price": 2, "forbidden": [["Milk", "Lemon"]], "choices": [
+      {"name": "With", "min": 0, "max": 2,
+       "options": [{"name": "Milk", "price": 0.5}, {"name": "Lemon"}]}]}]}
+  `
+
+// North adds 10% and can show choices. South is flat, and shows no allergy notes.
+const small_places = `
+  {"services": [
+    {"name": "north", "url": "NORTH", "markup": {"percent": 10},
+     "limits": {"max_allergy_note_length": 50, "priced_options": true}},
+    {"name": "south", "url": "SOUTH", "markup": {},
+     "limits": {"max_allergy_note_length": 0, "max_choices": 0}}]}
+  `
+
+const north_menu: List<Text> = ["Cake 550", "Tea (Milk) 275", "Tea 220"]
+const south_menu: List<Text> = ["Tea (Lemon) 200", "Tea (Milk) 250", "Tea 200"]
+
+fn with_services(north: Shop = Shop {}, story: fn()) {
+  Peers.shops["north"] = north
+  addresses =
+    small_places.replace("NORTH", peer_address("north")).replace("SOUTH", peer_address("south"))
+  files: [(Str, Str)] = [
+    ("menu.json", small_menu),
+    ("places.json", addresses),
+    ("tokens/north", "token-for-north\n"),
+    ("tokens/south", "token-for-south\n"),
+  ]
+  scenarios.run(main, autostart: false, files: files.map(x => (x.0, x.1.bytes)), story)
+}
+
+fn on_sale(service: Str) -> List<Text> { Peers.shops[service].on_sale() }
+
+fn change_menu(from: Str, to: Str) { write_file("menu.json", small_menu.replace(from, to)) }
+
+test "the owner learns what's live in each place, and what was left out" {
+  with_services(() => {
+    run = run_command("publish")
+    expect run.exit_code == 0 and run.stdout == """
+      north: 3 of 3 live, 3 uploaded, 0 taken down
+        live: Cake
+        live: Tea (Milk)
+        live: Tea
+
+      south: 3 of 3 live, 3 uploaded, 0 taken down
+        live: Tea (Milk)
+        live: Tea (Lemon)
+        live: Tea
+        left out: Cake: its allergy note can't be shown
+
+      """
+    expect on_sale("north") == north_menu and on_sale("south") == south_menu
+  })
+}
+
+test "only the differences are uploaded" {
+  with_services(() => {
+    expect run_command("publish").exit_code == 0 and run_command("publish").exit_code == 0
+    expect Peers.shops["north"].writes == 3 and Peers.shops["south"].writes == 3
+
+    change_menu(`"price": 5`, `"price": 6`)
+    expect run_command("publish").stdout.starts_with("north: 3 of 3 live, 1 uploaded, 1 taken down")
+    expect on_sale("north")[0] == "Cake 660" and Peers.shops["south"].writes == 3
+  })
+}
+
+test "a dish that gains an allergy note is removed where that can't be shown" {
+  with_services(() => {
+    expect run_command("publish").exit_code == 0
+    change_menu(`"price": 2,`, `"price": 2, "allergy_note": "Contains soy.",`)
+    expect run_command("publish").stdout.contains("  removed: Tea\n")
+    expect on_sale("south").is_empty() and on_sale("north") == north_menu
+  })
+}
+
+test "a listing whose allergy note comes back cut short is taken down" {
+  with_services(Shop { note_length: 8 }, () => {
+    run = run_command("publish")
+    expect run.exit_code == 1 and on_sale("north") == north_menu[1..]
+    expect run.stdout.contains(
+      "not listed: Cake: it was taken down, as its allergy note was changed"
+    )
+  })
+}
+
+test "the owner is warned of a wrong listing that can't be taken down" {
+  with_services(Shop { note_length: 8, refuses_removals: true }, () => {
+    run = run_command("publish")
+    expect run.exit_code == 1 and run.stdout.contains("WRONG and not taken down: Cake: its allergy")
+  })
+}
+
+test "a rejected listing is reported, and isn't sent again" {
+  with_services(Shop { rejects: "Cake" }, () => {
+    for _ in 0..2 {
+      run = run_command("publish")
+      expect run.exit_code == 1 and run.stdout.contains("  rejected: Cake: needs a\u{fffd}photo\n")
+      expect Peers.shops["north"].writes == 3
+    }
+  })
+}
+
+test "a broken service doesn't stop the others" {
+  with_services(() => {
+    set_peer("north", each(:down, :stall, :status(401), :status(503)))
+    run = run_command("publish")
+    expect run.exit_code == 1 and run.stdout.starts_with("north: UNKNOWN what's live: ")
+    expect on_sale("south") == south_menu
   })
 }

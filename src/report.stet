@@ -1,4 +1,5 @@
 // What the owner is told.
+import ./ledger { Ledger, Standing }
 import ./listing { Listing }
 import ./translate { Omission, Translation }
 import ./wording { how_many, money, priced_option, served }
@@ -32,4 +33,56 @@ fn as_customers_see(currency: Str, listing: Listing) -> List<Text> {
 
 fn left_out(omissions: [Omission]) -> List<Text> {
   omissions.map(omission => "  left out: {omission.name}: {omission.reason.explanation}")
+}
+
+// From best to worst.
+pub table Verdict | exit_code: u8 {
+  done            | 0
+  waiting         | 3
+  needs_attention | 1
+}
+
+// What's said about one place.
+pub data Section { verdict: Verdict, lines: List<Text> }
+
+pub fn failure(place: Str, why: Str) -> Section {
+  Section { verdict: :needs_attention, lines: ["{place}: UNKNOWN what's live: {why}"] }
+}
+
+pub fn service(place: Str, ledger: Ledger, omissions: [Omission]) -> Section {
+  standings = ledger.standings().sorted_by(standing => Int(standing.state))
+  rest = ledger.dropped.map(name => Text("  removed: {name}")) + left_out(omissions)
+  if ledger.unknown_because is some(why) {
+    // What was last known to be wrong is still worth a warning.
+    wrong = standings.filter(standing => standing.state is :wrong)
+    section = failure(place, why)
+    return Section {
+      ..section,
+      lines: section.lines + wrong.map(each => standing_line(each)) + rest,
+    }
+  }
+
+  live = standings.count(standing => standing.state is :live)
+  heading: List<Text> = [
+    "{place}: {live} of {ledger.wanted.size} live, {ledger.uploaded} uploaded, {ledger.taken_down} taken down",
+  ]
+  Section {
+    verdict: worst(standings.map(standing => verdict_on(standing))),
+    lines: heading + standings.map(standing => standing_line(standing)) + rest,
+  }
+}
+
+pub fn worst(verdicts: [Verdict]) -> Verdict { verdicts.max_by(verdict => Int(verdict)) else :done }
+
+fn verdict_on(standing: Standing) -> Verdict {
+  match standing.state {
+    :live => if standing.detail is none { :done } else { :needs_attention }
+    :in_review => :waiting
+    :wrong | :missing | :rejected => :needs_attention
+  }
+}
+
+fn standing_line(standing: Standing) -> Text {
+  line = "  {standing.state.label}: {standing.name}"
+  if standing.detail is some(detail) { "{line}: {detail}" } else { line }
 }

@@ -1,0 +1,88 @@
+// Ordering services as they behave on a good day, with a few quirks that a test can turn on.
+import json
+import server/scenarios { FakeResponse, PeerRequest, Peers }
+import ./listing { Listing }
+
+pub data Slot {
+  on_sale: Listing? = none,
+  in_review: Listing? = none,
+  review_ends: Moment,
+  rejected: Listing? = none,
+}
+
+pub data Shop {
+  slots: Map<Text, Slot> = Map(),
+  review_time: Duration = 0s,
+  rejects: Text = "",      // the name of a listing that fails its review
+  note_length: Int = 999,  // A review cuts each allergy note to this.
+  refuses_removals: Bool = false,
+  writes: Int = 0,
+}
+
+pub shared type Services { pub shops: Map<Text, Shop> = Map() }
+
+pub Services is Peers {
+  fn respond(edit self, request: PeerRequest) -> FakeResponse {
+    expect request.header("authorization") == "Bearer token-for-{request.peer}"
+
+    edit shop = @shops.get_or_insert(request.peer, Shop {})
+    shop.end_reviews(request.at)
+    match request.route {
+      ["GET", "listings"] => shop.catalog()
+      ["PUT", "listings", id] => shop.submit(
+        id,
+        json.decode<Listing>(request.body) catch _ { panic("not a listing") },
+        request.at,
+      )
+      ["DELETE", "listings", id] => shop.remove(id)
+      else => FakeResponse { status: 404 }
+    }
+  }
+}
+
+fn Shop.submit(edit self, id: Text, listing: Listing, now: Moment) -> FakeResponse {
+  @writes += 1
+  on_sale = @slots.get(id)?.on_sale
+  @slots[id] = Slot { on_sale, in_review: listing, review_ends: now + @review_time }
+  FakeResponse { status: 202 }
+}
+
+fn Shop.remove(edit self, id: Text) -> FakeResponse {
+  if @refuses_removals { return FakeResponse { status: 403 } }
+  @writes += 1
+  FakeResponse { status: if @slots.swap_remove(id) is none { 404 } else { 204 } }
+}
+
+fn Shop.end_reviews(edit self, now: Moment) {
+  for _, edit slot in @slots {
+    if now < slot.review_ends { continue }
+    var listing = slot.in_review.take() else continue
+    for edit note in listing.allergy_notes { note.truncate(@note_length) }
+    if listing.name == @rejects { slot.rejected = listing } else { slot.on_sale = listing }
+  }
+}
+
+fn Shop.catalog(self) -> FakeResponse {
+  entries = @slots.map((id, slot) => {
+    rejected = if slot.rejected is some(listing) {
+      json.object().raw("listing", json.encode(listing)).put("reason", "needs a\nphoto").finish()
+    } else {
+      "null"
+    }
+
+    json.object()
+      .put("id", id)
+      .raw("on_sale", json.encode(slot.on_sale))
+      .raw("in_review", json.encode(slot.in_review))
+      .raw("rejected", rejected)
+      .finish()
+  })
+
+  FakeResponse { body: json.object().raw_list("listings", entries).finish() }
+}
+
+// Each name and price that a customer sees, in order.
+pub fn Shop.on_sale(self) -> List<Text> {
+  listings = @slots.filter_map((_, slot) => slot.on_sale)
+  listings.map(listing => Text("{listing.name} {listing.price}")).sorted()
+}
