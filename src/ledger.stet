@@ -9,6 +9,7 @@ pub data Ledger {
   wanted: Map<Text, Offer>,           // by id, as are the other maps
   entries: Map<Text, Entry> = Map(),  // as last read, less what has been taken down since
   failures: Map<Text, Text> = Map(),  // what last went wrong with each
+  stuck: Set<Text> = Set(),           // the ids that couldn't be taken down
   unknown_because: Text? = none,      // set if the entries couldn't be read back
   uploaded: Int = 0,
   taken_down: Int = 0,
@@ -51,6 +52,22 @@ pub fn Ledger.to_upload(self) -> List<Text> {
     // Sending a rejected listing again would only get it rejected again.
     entry.on_sale != sent and entry.rejected?.listing != sent
   })
+}
+
+// Says what's still worth waiting for. An entry whose removal has failed isn't.
+pub fn Ledger.awaited(self) -> Text? {
+  if @unknown_because is not none { return "an answer" }
+
+  count = @entries.count((id, entry) => {
+    if @fault(id, entry) is none { entry.in_review is not :nothing } else { not @stuck.has(id) }
+  })
+
+  if count == 0 { none } else { count.with_noun("listing", "listings") }
+}
+
+pub fn Ledger.note_stuck(edit self, id: Text, why: Str) {
+  @stuck.add(id)
+  @failures[id] = "taking it down failed: {why}"
 }
 
 pub fn Ledger.note_uploaded(edit self, id: Text) {

@@ -4,6 +4,7 @@ import client
 import io
 import printf
 import settings
+import sockets
 import system
 import tasks
 import ./calls
@@ -25,8 +26,12 @@ data Options {
 }
 
 type Command =
-  | preview  // show how each service would list the menu, without calling it
-  | publish  // upload the differences, and check the results
+  | preview           // show how each service would list the menu, without calling it
+  | publish(Publish)  // upload the differences, and check the results
+
+data Publish is cli.Cli {
+  wait: Duration = 30m,  // how long to wait for reviews
+}
 
 Options is cli.Cli { command as "COMMAND" }
 
@@ -61,23 +66,31 @@ fn preview(master: Menu, listed: Places) -> u8 {
   0
 }
 
-fn visit_service(service: Service, planned: Translation, tokens: Path) -> Section {
+fn visit_service(service: Service, planned: Translation, tokens: Path, wait: Duration) -> Section {
   connection = calls.connect(service.url, "{tokens}/{service.name}") catch e {
     return report.failure(service.name, "its token can't be used: {e.operator_message()}")
   }
 
-  report.service(service.name, publish.publish(Api(connection), planned.offers), planned.left_out)
+  ledger = publish.publish(Api(connection), planned.offers, wait, awaited => {
+    io.print_error("{service.name}: waiting for {awaited}")
+  })
+
+  report.service(service.name, ledger, planned.left_out)
 }
 
-fn visit_all(master: Menu, listed: Places, tokens: Path) -> u8 {
+fn visit_all(master: Menu, listed: Places, tokens: Path, wait: Duration) -> u8 {
   // Tasks share a core, so the translating is done before any call's time starts to run.
   plans = listed.services.map(service => plan_for(master, service))
 
   // The report tells of failed calls, so the client needn't log them.
   with Http = client.new_pool(quiet: true) {
-    sections =
-      tasks.map_index(plans.size, at => visit_service(listed.services[at], plans[at], tokens))
+    // Ctrl-C stops the calls and the waiting, and the owner is still told how far things got.
+    (sections, signal) = sockets.until_signal([:int, :term, :hup], 5s, () => {
+      tasks.map_index(plans.size, at => visit_service(listed.services[at], plans[at], tokens, wait))
+    })
+
     print_sections(sections.map(section => section.lines))
+    if signal is some(kind) { Signals.exit_with_signal(kind) }
     report.worst(sections.map(section => section.verdict)).exit_code
   }
 }
@@ -95,7 +108,7 @@ fn run(options: Options) -> u8 {
   tokens = options.tokens?.path() else "tokens"
   match options.command {
     :preview => preview(master, read_places())
-    :publish => visit_all(master, read_places(), tokens)
+    :publish(given) => visit_all(master, read_places(), tokens, given.wait)
   }
 }
 

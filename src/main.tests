@@ -1,5 +1,8 @@
 // These tests run the real main on a simulated machine.
-import server/scenarios { CommandResult, Peers, peer_address, run_command, set_peer, write_file }
+import server/scenarios {
+  Behavior, CommandResult, Peers, peer_address, run_command, set_peer, set_peer_behavior,
+  start_command, wait, write_file,
+}
 import ./fake_services { Services, Shop }
 import ./fixtures { example_menu_json }
 
@@ -160,5 +163,64 @@ test "a broken service doesn't stop the others" {
     run = run_command("publish")
     expect run.exit_code == 1 and run.stdout.starts_with("north: UNKNOWN what's live: ")
     expect on_sale("south") == south_menu
+  })
+}
+
+// ## Reviews
+
+test "a slow review is waited for, and doesn't hold up the other services" {
+  with_services(Shop { review_time: 20m }, () => {
+    process = start_command("publish")
+    wait(1m)
+    expect on_sale("north").is_empty() and on_sale("south") == south_menu
+    expect process.stderr() == "north: waiting for 3 listings\n"
+
+    // An outage doesn't end the wait.
+    set_peer("north", :down)
+    wait(2m)
+    set_peer("north", :ok)
+    expect process.wait_for_exit(18m) == 0 and on_sale("north") == north_menu
+  })
+}
+
+test "a review that outlasts the wait is picked up by the next run" {
+  with_services(Shop { review_time: 3m }, () => {
+    run = run_command("publish --wait {each("0s", "1m")}")
+    expect run.exit_code == 3 and run.stdout.contains("  in review: Cake\n")
+    expect run_command("publish").exit_code == 0 and Peers.shops["north"].writes == 3
+  })
+}
+
+test "an old price isn't charged during a review, but old wording may stay up" {
+  with_services(Shop { review_time: 1m }, () => {
+    expect run_command("publish").exit_code == 0
+
+    change_menu("Rich.", "Very rich.")
+    expect run_command("publish --wait 0s").stdout.contains("in review: Cake: still on sale with")
+    expect on_sale("north") == north_menu
+
+    change_menu(`"price": 5`, `"price": 6`)
+    expect run_command("publish --wait 0s").exit_code == 3 and on_sale("north") == north_menu[1..]
+  })
+}
+
+test "Ctrl-C ends the wait with a report" {
+  with_services(Shop { review_time: 20m }, () => {
+    process = start_command("publish")
+    wait(12s)
+    process.signal(:int)
+    expect process.wait_for_exit(1s) == 130
+    expect process.stdout().contains("  in review: Cake\n")
+      and process.stdout().contains("south: 3 of 3")
+  })
+}
+
+test "a service that hangs on uploads isn't sent the whole menu" {
+  dishes = List.filled_by(40, n => Text(`{"name": "N", "price": 1}`.replace("N", "{n}")))
+  with_services(() => {
+    write_file("menu.json", `{"restaurant": "R", "dishes": [` + dishes.join(",") + "]}")
+    set_peer_behavior("north", Behavior { path: "/listings/", response: :stall })
+    run = run_command("publish")
+    expect run.exit_code == 1 and run.stdout.count("not tried") == 32
   })
 }

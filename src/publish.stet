@@ -1,10 +1,14 @@
 // Brings one ordering service into line with its translation of the menu.
+import tasks
 import ./calls { call_each }
 import ./ledger { Ledger }
 import ./offer { Offer }
 import ./service_api { Api }
 
-pub fn publish(api: Api, offers: [Offer]) -> Ledger {
+const poll_interval = 5s
+
+// Waits up to `wait` for reviews, and tells `announce` what it's waiting for.
+pub fn publish(api: Api, offers: [Offer], wait: Duration, announce: fn(Str)) -> Ledger {
   var ledger = Ledger(offers)
   if not read_back(api, edit ledger) { return ledger }
 
@@ -12,11 +16,22 @@ pub fn publish(api: Api, offers: [Offer]) -> Ledger {
   _ = take_down_faulty(api, edit ledger)
   upload_differences(api, edit ledger)
 
-  if read_back(api, edit ledger) and take_down_faulty(api, edit ledger) {
-    _ = read_back(api, edit ledger)
-  }
+  started = Clock.monotonic()
+  var announced = ""
+  loop {
+    // Each listing is checked as soon as it's on sale, so that a wrong one isn't there for long.
+    if read_back(api, edit ledger) and take_down_faulty(api, edit ledger) {
+      _ = read_back(api, edit ledger)
+    }
 
-  ledger
+    awaited = ledger.awaited() else return ledger
+    time_left = wait - (Clock.monotonic() - started)
+    if time_left <= 0s or tasks.is_canceled() { return ledger }
+
+    if awaited != announced { announce(awaited) }
+    announced = awaited
+    if tasks.sleep(min(poll_interval, time_left)) is not :woke { return ledger }
+  }
 }
 
 // Returns whether the service answered.
@@ -36,7 +51,7 @@ fn take_down_faulty(api: Api, edit ledger: Ledger) -> Bool {
   for index, answer in call_each(ids, id => api.take_down(id)) {
     match answer {
       :ok(_) => ledger.note_taken_down(ids[index])
-      :failed(why) => ledger.failures[ids[index]] = "taking it down failed: {why}"
+      :failed(why) => ledger.note_stuck(ids[index], why)
     }
   }
 
