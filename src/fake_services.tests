@@ -16,6 +16,8 @@ pub data Shop {
   rejects: Text = "",      // the name of a listing that fails its review
   note_length: Int = 999,  // A review cuts each allergy note to this.
   refuses_removals: Bool = false,
+  option_fee: Int = 0,  // A quote adds this for each pick.
+  ignores_max: Bool = false,
   writes: Int = 0,
 }
 
@@ -35,6 +37,8 @@ pub Services is Peers {
         request.at,
       )
       ["DELETE", "listings", id] => shop.remove(id)
+      ["POST", "quotes"] =>
+        shop.quote(json.try_decode<Basket>(request.body) else panic("not an order"))
       else => FakeResponse { status: 404 }
     }
   }
@@ -51,6 +55,25 @@ fn Shop.remove(edit self, id: Text) -> FakeResponse {
   if @refuses_removals { return FakeResponse { status: 403 } }
   @writes += 1
   FakeResponse { status: if @slots.swap_remove(id) is none { 404 } else { 204 } }
+}
+
+data Basket is json.Json { listing: Text, picks: List<Text> }
+
+fn Shop.quote(self, basket: Basket) -> FakeResponse {
+  listing = @slots.get(basket.listing)?.on_sale else return FakeResponse { status: 404 }
+  var total: Int = listing.price, found = 0
+  for choice in listing.choices {
+    picks = choice.options.filter(option => basket.picks.has(option.name))
+    if picks.size < choice.min or (picks.size > choice.max and not @ignores_max) {
+      return FakeResponse { status: 422 }
+    }
+
+    total += picks.sum(option => option.price + @option_fee)
+    found += picks.size
+  }
+
+  if found != basket.picks.size { return FakeResponse { status: 422 } }
+  FakeResponse { body: json.object().put("total", total).finish() }
 }
 
 fn Shop.end_reviews(edit self, now: Moment) {

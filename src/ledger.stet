@@ -9,12 +9,16 @@ pub data Ledger {
   wanted: Map<Text, Offer>,           // by id, as are the other maps
   entries: Map<Text, Entry> = Map(),  // as last read, less what has been taken down since
   failures: Map<Text, Text> = Map(),  // what last went wrong with each
-  stuck: Set<Text> = Set(),           // the ids that couldn't be taken down
-  unknown_because: Text? = none,      // set if the entries couldn't be read back
+  pricings: Map<Text, Pricing> = Map(),
+  stuck: Set<Text> = Set(),       // the ids that couldn't be taken down
+  unknown_because: Text? = none,  // set if the entries couldn't be read back
   uploaded: Int = 0,
   taken_down: Int = 0,
   dropped: List<Text> = [],  // the names that were taken down and aren't wanted in any form
 }
+
+// How a listing's sample orders came out.
+pub type Pricing = right | wrong(Text) | unanswered(Text)
 
 pub fn Ledger.new(offers: [Offer]) -> Ledger {
   Ledger { wanted: Map.of(offers, offer => (offer.listing.id(), offer)) }
@@ -23,6 +27,8 @@ pub fn Ledger.new(offers: [Offer]) -> Ledger {
 // Returns why an entry mustn't stay on the service, or none if it may.
 pub fn Ledger.fault(self, id: Text, entry: Entry) -> Text? {
   offer = @wanted.get(id) else return off_menu
+  if @pricings.get(id) is some(:wrong(mistake)) { return mistake }
+
   difference(offer.listing, entry.on_sale) else difference(offer.listing, entry.in_review)
 }
 
@@ -54,12 +60,22 @@ pub fn Ledger.to_upload(self) -> List<Text> {
   })
 }
 
-// Says what's still worth waiting for. An entry whose removal has failed isn't.
+// The listings that are on sale and look right, but haven't yet been priced.
+pub fn Ledger.to_price(self) -> List<Text> {
+  @entries.filter_map((id, entry) => {
+    is_due =
+      entry.on_sale is not :nothing and @fault(id, entry) is none and @pricings.get(id) != :right
+    if is_due { id } else { none }
+  })
+}
+
+// Says what's still worth waiting for. An entry whose removal or pricing has failed isn't.
 pub fn Ledger.awaited(self) -> Text? {
   if @unknown_because is not none { return "an answer" }
 
   count = @entries.count((id, entry) => {
-    if @fault(id, entry) is none { entry.in_review is not :nothing } else { not @stuck.has(id) }
+    if @fault(id, entry) is not none { return not @stuck.has(id) }
+    entry.in_review is not :nothing or (entry.on_sale is not :nothing and not @pricings.has(id))
   })
 
   if count == 0 { none } else { count.with_noun("listing", "listings") }
@@ -96,6 +112,7 @@ fn name_of(id: Text, entry: Entry) -> Text {
 
 pub table State | label: Str {
   wrong         | "WRONG and not taken down"
+  unchecked     | "on sale but unchecked"
   missing       | "not listed"
   rejected      | "rejected"
   in_review     | "in review"
@@ -117,9 +134,22 @@ pub fn Ledger.standings(self) -> List<Standing> {
 }
 
 fn Ledger.state_of(self, id: Text, wanted: Listing) -> (State, Text?) {
+  // A listing is only called live if it's on sale on the right terms, and its samples were right.
+  claim if result.0 is :live {
+    @entries.get(id) is some(entry)
+      and entry.on_sale is :listing(shown)
+      and @wanted.get(id) is some(offer)
+      and shown.terms() == offer.listing.terms()
+      and @pricings.get(id) == :right
+  }
+
   why_missing = @failures.get(id) else "the service doesn't show it"
   entry = @entries.get(id) else return (:missing, why_missing)
   if @fault(id, entry) is some(fault) { return (:wrong, @with_failure(id, fault)) }
+  if entry.on_sale is not :nothing and @pricings.get(id) != :right {
+    return (:unchecked, if @pricings.get(id) is some(:unanswered(why)) { why } else { none })
+  }
+
   if entry.on_sale == :listing(wanted) { return (:live, none) }
 
   // What's on sale by now has the right terms, and can differ only in its wording.

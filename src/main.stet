@@ -66,12 +66,18 @@ fn preview(master: Menu, listed: Places) -> u8 {
   0
 }
 
-fn visit_service(service: Service, planned: Translation, tokens: Path, wait: Duration) -> Section {
+fn visit_service(
+  service: Service,
+  planned: Translation,
+  currency: Str,
+  tokens: Path,
+  wait: Duration,
+) -> Section {
   connection = calls.connect(service.url, "{tokens}/{service.name}") catch e {
     return report.failure(service.name, "its token can't be used: {e.operator_message()}")
   }
 
-  ledger = publish.publish(Api(connection), planned.offers, wait, awaited => {
+  ledger = publish.publish(Api(connection), planned.offers, currency, wait, awaited => {
     io.print_error("{service.name}: waiting for {awaited}")
   })
 
@@ -86,7 +92,10 @@ fn visit_all(master: Menu, listed: Places, tokens: Path, wait: Duration) -> u8 {
   with Http = client.new_pool(quiet: true) {
     // Ctrl-C stops the calls and the waiting, and the owner is still told how far things got.
     (sections, signal) = sockets.until_signal([:int, :term, :hup], 5s, () => {
-      tasks.map_index(plans.size, at => visit_service(listed.services[at], plans[at], tokens, wait))
+      tasks.map_index(
+        plans.size,
+        at => visit_service(listed.services[at], plans[at], master.currency, tokens, wait),
+      )
     })
 
     print_sections(sections.map(section => section.lines))

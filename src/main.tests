@@ -224,3 +224,36 @@ test "a service that hangs on uploads isn't sent the whole menu" {
     expect run.exit_code == 1 and run.stdout.count("not tried") == 32
   })
 }
+
+// ## Sample orders
+
+test "a listing that reads back right but is charged wrong is taken down" {
+  with_services(Shop { option_fee: 1 }, () => {
+    run = run_command("publish")
+    expect run.exit_code == 1 and on_sale("north") == north_menu[..2]
+    expect run.stdout.contains(
+      "Tea: it was taken down, as an order with Lemon cost $2.21 and not $2.20"
+    )
+  })
+}
+
+test "a listing that takes more picks than the kitchen allows is taken down" {
+  with_services(Shop { ignores_max: true }, () => {
+    write_file(
+      "menu.json",
+      small_menu.replace(`"max": 2`, `"max": 1`).replace(`[["Milk", "Lemon"]]`, "[]"),
+    )
+    run = run_command("publish")
+    expect run.exit_code == 1 and on_sale("north") == ["Cake 550"]
+    expect run.stdout.contains("an order with Milk, Lemon was accepted, which the kitchen forbids")
+  })
+}
+
+test "a listing isn't called live, nor taken down, if it can't be priced" {
+  with_services(() => {
+    set_peer_behavior("north", Behavior { path: "/quotes", response: :status(500) })
+    run = run_command("publish")
+    expect run.exit_code == 1 and run.stdout.starts_with("north: 0 of 3 live")
+    expect run.stdout.contains("on sale but unchecked: Cake: ") and on_sale("north") == north_menu
+  })
+}

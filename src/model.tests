@@ -6,6 +6,7 @@ import ./listing { Listing }
 import ./menu { Choice, Dish, Hours, Option }
 import ./plan
 import ./pricing { Markup }
+import ./samples { Sample, samples }
 import ./translate { Translation }
 
 // ## Random menus
@@ -138,6 +139,20 @@ fn expect_faithful(dish: Dish, markup: Markup, planned: Translation) {
   expect sold == sales.size  // So nothing is sold that the kitchen doesn't make.
 }
 
+// An honest service passes every sample, and each of its options is priced in one.
+fn expect_fair(tried: [Sample], listing: Listing) {
+  orders = selections(listing.choices)
+  for sample in tried {
+    picks =
+      orders.first_where(order => order.map(pick => pick.name).sorted() == sample.picks.sorted())
+    expect sample.price == picks.map(order => listing.price + order.sum(pick => pick.price))
+  }
+
+  for option in listing.choices.flat_map(choice => choice.options) {
+    expect tried.any(sample => sample.price is not none and sample.picks.has(option.name))
+  }
+}
+
 // ## Tests
 
 fn checked_plan(dishes: [Dish], limits: Limits, edit rng: random.Rng) -> Translation {
@@ -150,7 +165,11 @@ fn checked_plan(dishes: [Dish], limits: Limits, edit rng: random.Rng) -> Transla
   planned = plan.plan(dishes, markup, limits)
 
   expect planned.offers.size <= (limits.max_listings else 9999)
-  for offer in planned.offers { expect_within(limits, offer.listing) }
+  for offer in planned.offers {
+    expect_within(limits, offer.listing)
+    expect_fair(samples(offer), offer.listing)
+  }
+
   for dish in dishes {
     expect_faithful(dish, markup, planned)
     expect planned.offers.count(offer => offer.dish.name == dish.name)

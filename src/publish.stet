@@ -1,14 +1,21 @@
 // Brings one ordering service into line with its translation of the menu.
 import tasks
 import ./calls { call_each }
-import ./ledger { Ledger }
+import ./ledger { Ledger, Pricing }
 import ./offer { Offer }
+import ./samples { samples }
 import ./service_api { Api }
 
 const poll_interval = 5s
 
 // Waits up to `wait` for reviews, and tells `announce` what it's waiting for.
-pub fn publish(api: Api, offers: [Offer], wait: Duration, announce: fn(Str)) -> Ledger {
+pub fn publish(
+  api: Api,
+  offers: [Offer],
+  currency: Str,
+  wait: Duration,
+  announce: fn(Str),
+) -> Ledger {
   var ledger = Ledger(offers)
   if not read_back(api, edit ledger) { return ledger }
 
@@ -20,8 +27,9 @@ pub fn publish(api: Api, offers: [Offer], wait: Duration, announce: fn(Str)) -> 
   var announced = ""
   loop {
     // Each listing is checked as soon as it's on sale, so that a wrong one isn't there for long.
-    if read_back(api, edit ledger) and take_down_faulty(api, edit ledger) {
-      _ = read_back(api, edit ledger)
+    if read_back(api, edit ledger) {
+      price_samples(api, edit ledger, currency)
+      if take_down_faulty(api, edit ledger) { _ = read_back(api, edit ledger) }
     }
 
     awaited = ledger.awaited() else return ledger
@@ -66,4 +74,24 @@ fn upload_differences(api: Api, edit ledger: Ledger) {
       :failed(why) => ledger.failures[ids[index]] = "the upload wasn't confirmed: {why}"
     }
   }
+}
+
+fn price_samples(api: Api, edit ledger: Ledger, currency: Str) {
+  ids = ledger.to_price()
+  for index, answer in call_each(ids, id => price_listing(api, id, ledger.wanted[id], currency)) {
+    ledger.pricings[ids[index]] = match answer {
+      :ok(pricing) => pricing
+      :failed(why) => :unanswered(why)
+    }
+  }
+}
+
+fn price_listing(api: Api, id: Str, offer: Offer, currency: Str) -> Pricing {
+  for sample in samples(offer) {
+    if sample.mistake_in(api.quote(id, sample.picks), currency) is some(mistake) {
+      return :wrong(mistake)
+    }
+  }
+
+  :right
 }

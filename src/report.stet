@@ -78,7 +78,7 @@ fn verdict_on(standing: Standing) -> Verdict {
   match standing.state {
     :live => if standing.detail is none { :done } else { :needs_attention }
     :in_review => :waiting
-    :wrong | :missing | :rejected => :needs_attention
+    :wrong | :unchecked | :missing | :rejected => :needs_attention
   }
 }
 

@@ -62,3 +62,20 @@ pub fn Api.take_down(self, id: Str) {
     return
   }
 }
+
+data QuoteRequest is Json { listing: Text, picks: List<Text> }
+data Quote is Json { total: Int }
+
+// Returns what a customer would pay, in cents, or none if they couldn't place the order.
+pub fn Api.quote(self, id: Str, picks: [Text]) -> Int? {
+  body = json.encode(QuoteRequest { listing: id, picks })
+  quote = @client.post_json<Quote>(
+    "/quotes",
+    body,
+    effect: :reads,
+  ) catch error.Error { code: "422", .. } {
+    return none
+  }
+
+  quote.total
+}
