@@ -1,4 +1,5 @@
 {
+  "website": {"url": "http://127.0.0.1:8700/website/menu.html"},
   "services": [
     {
       "name": "Dashly",

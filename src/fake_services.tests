@@ -1,4 +1,5 @@
-// Ordering services as they behave on a good day, with a few quirks that a test can turn on.
+// A website and ordering services as they behave on a good day, with a few quirks that a test can
+// turn on.
 import json
 import server/scenarios { FakeResponse, PeerRequest, Peers }
 import ./listing { Listing }
@@ -21,11 +22,17 @@ pub data Shop {
   writes: Int = 0,
 }
 
-pub shared type Services { pub shops: Map<Text, Shop> = Map() }
+// Each upload shows once the cache has let go of the one before.
+pub data Site { cache_time: Duration = 0s, uploads: List<(Moment, Text)> = [] }
+
+pub shared type Services { pub shops: Map<Text, Shop> = Map(), pub site: Site = Site {} }
 
 pub Services is Peers {
   fn respond(edit self, request: PeerRequest) -> FakeResponse {
-    expect request.header("authorization") == "Bearer token-for-{request.peer}"
+    is_customer = request.route == ["GET", "menu.html"]
+    token: Text? = if is_customer { none } else { "Bearer token-for-{request.peer}" }
+    expect request.header("authorization") == token
+    if request.peer == "website" { return @site.respond(request) }
 
     edit shop = @shops.get_or_insert(request.peer, Shop {})
     shop.end_reviews(request.at)
@@ -42,6 +49,17 @@ pub Services is Peers {
       else => FakeResponse { status: 404 }
     }
   }
+}
+
+fn Site.respond(edit self, request: PeerRequest) -> FakeResponse {
+  if request.route == ["PUT", "menu.html"] {
+    @uploads.push((request.at + @cache_time, request.body))
+    return FakeResponse { status: 204 }
+  }
+
+  shown = @uploads.last_where(upload => upload.0 <= request.at)
+    else return FakeResponse { status: 404 }
+  FakeResponse { body: shown.1 }
 }
 
 fn Shop.submit(edit self, id: Text, listing: Listing, now: Moment) -> FakeResponse {

@@ -7,15 +7,12 @@ import settings
 import sockets
 import system
 import tasks
-import ./calls
 import ./menu { Menu }
 import ./menu_file { Mistake }
-import ./places { Places, Service }
-import ./plan
-import ./publish
-import ./report { Section }
-import ./service_api { Api }
-import ./translate { Translation }
+import ./page
+import ./places { Places }
+import ./report
+import ./visit
 
 // Publishes one menu to a restaurant's website and its ordering services.
 data Options {
@@ -27,6 +24,7 @@ data Options {
 
 type Command =
   | preview           // show how each service would list the menu, without calling it
+  | page              // print the website's page
   | publish(Publish)  // upload the differences, and check the results
 
 data Publish is cli.Cli {
@@ -54,48 +52,22 @@ fn read_places() -> Places {
   listed
 }
 
-fn plan_for(master: Menu, service: Service) -> Translation {
-  plan.plan(master.dishes, service.markup.markup(), service.limits)
-}
-
 fn preview(master: Menu, listed: Places) -> u8 {
   print_sections(listed.services.map(service => {
-    report.preview(service.name, master.currency, plan_for(master, service))
+    report.preview(service.name, master.currency, service.plan(master))
   }))
 
   0
 }
 
-fn visit_service(
-  service: Service,
-  planned: Translation,
-  currency: Str,
-  tokens: Path,
-  wait: Duration,
-) -> Section {
-  connection = calls.connect(service.url, "{tokens}/{service.name}") catch e {
-    return report.failure(service.name, "its token can't be used: {e.operator_message()}")
-  }
-
-  ledger = publish.publish(Api(connection), planned.offers, currency, wait, awaited => {
-    io.print_error("{service.name}: waiting for {awaited}")
-  })
-
-  report.service(service.name, ledger, planned.left_out)
-}
-
-fn visit_all(master: Menu, listed: Places, tokens: Path, wait: Duration) -> u8 {
-  // Tasks share a core, so the translating is done before any call's time starts to run.
-  plans = listed.services.map(service => plan_for(master, service))
+fn visit_places(master: Menu, listed: Places, tokens: Path, wait: Duration) -> u8 {
+  visits = visit.prepare(master, listed)
 
   // The report tells of failed calls, so the client needn't log them.
   with Http = client.new_pool(quiet: true) {
     // Ctrl-C stops the calls and the waiting, and the owner is still told how far things got.
     (sections, signal) = sockets.until_signal([:int, :term, :hup], 5s, () => {
-      tasks.map_index(
-        plans.size,
-        at => visit_service(listed.services[at], plans[at], master.currency, tokens, wait),
-      )
+      tasks.map(visits, each_visit => each_visit.make(tokens, wait))
     })
 
     print_sections(sections.map(section => section.lines))
@@ -117,7 +89,11 @@ fn run(options: Options) -> u8 {
   tokens = options.tokens?.path() else "tokens"
   match options.command {
     :preview => preview(master, read_places())
-    :publish(given) => visit_all(master, read_places(), tokens, given.wait)
+    :page => {
+      Console.print(page.page(master))
+      0
+    }
+    :publish(given) => visit_places(master, read_places(), tokens, given.wait)
   }
 }
 

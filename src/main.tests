@@ -1,7 +1,7 @@
 // These tests run the real main on a simulated machine.
 import server/scenarios {
-  Behavior, CommandResult, Peers, peer_address, run_command, set_peer, set_peer_behavior,
-  start_command, wait, write_file,
+  Behavior, CommandResult, Peers, peer_address, remove_file, run_command, set_peer,
+  set_peer_behavior, start_command, wait, write_file,
 }
 import ./fake_services { Services, Shop }
 import ./fixtures { example_menu_json }
@@ -45,7 +45,7 @@ test "a mistake in either file is named" {
       == "menucast: in the menu, two dishes are called Pizza\n"
     expect complaint_about("places", "Forkful", "Dashly")
       == "menucast: two places are called Dashly\n"
-    expect complaint_about("places", "per_dish", "per_order").contains(":18: the name at column 33")
+    expect complaint_about("places", "per_dish", "per_order").contains(":19: the name at column 33")
     expect complaint_about("places", "\"percent\": 10", "\"percent\": -10").contains("percent")
     expect complaint_about("places", "http:", "ftp:").contains("isn't an http or https address")
   })
@@ -63,7 +63,7 @@ const small_menu = `
 
 // North adds 10% and can show choices. South is flat, and shows no allergy notes.
 const small_places = `
-  {"services": [
+  {"website": {"url": "SITE/menu.html"}, "services": [
     {"name": "north", "url": "NORTH", "markup": {"percent": 10},
      "limits": {"max_allergy_note_length": 50, "priced_options": true}},
     {"name": "south", "url": "SOUTH", "markup": {},
@@ -75,12 +75,15 @@ const south_menu: List<Text> = ["Tea (Lemon) 200", "Tea (Milk) 250", "Tea 200"]
 
 fn with_services(north: Shop = Shop {}, story: fn()) {
   Peers.shops["north"] = north
-  addresses =
-    small_places.replace("NORTH", peer_address("north")).replace("SOUTH", peer_address("south"))
+  addresses = small_places
+    .replace("NORTH", peer_address("north"))
+    .replace("SOUTH", peer_address("south"))
+    .replace("SITE", peer_address("website"))
   files: [(Str, Str)] = [
     ("menu.json", small_menu),
     ("places.json", addresses),
     ("tokens/north", "token-for-north\n"),
+    ("tokens/website", "token-for-website\n"),
     ("tokens/south", "token-for-south\n"),
   ]
   scenarios.run(main, autostart: false, files: files.map(x => (x.0, x.1.bytes)), story)
@@ -104,6 +107,8 @@ test "the owner learns what's live in each place, and what was left out" {
         live: Tea (Lemon)
         live: Tea
         left out: Cake: its allergy note can't be shown
+
+      website: the whole menu is live, and was uploaded
 
       """
     expect on_sale("north") == north_menu and on_sale("south") == south_menu
@@ -255,5 +260,29 @@ test "a listing isn't called live, nor taken down, if it can't be priced" {
     run = run_command("publish")
     expect run.exit_code == 1 and run.stdout.starts_with("north: 0 of 3 live")
     expect run.stdout.contains("on sale but unchecked: Cake: ") and on_sale("north") == north_menu
+  })
+}
+
+// ## The website
+
+test "the page is uploaded when it changes, and waited for behind a cache" {
+  Peers.site.cache_time = 2m
+  with_services(() => {
+    expect run_command("publish").exit_code == 0
+    expect run_command("publish").stdout.ends_with("website: the whole menu is live\n")
+    expect Peers.site.uploads.map(upload => upload.1 + "\n") == [run_command("page").stdout]
+
+    change_menu("Rich.", "Very rich.")
+    run = run_command("publish --wait 1m")
+    expect run.exit_code == 3 and run.stdout.ends_with("but customers don't see it yet\n")
+  })
+}
+
+test "a website that's down, or has no token, doesn't stop the services" {
+  with_services(() => {
+    if each(true, false) { set_peer("website", :down) } else { remove_file("tokens/website") }
+    run = run_command("publish")
+    expect run.exit_code == 1 and run.stdout.contains("website: UNKNOWN what's live: ")
+    expect on_sale("north") == north_menu
   })
 }

@@ -4,10 +4,17 @@ import json { Json }
 import settings
 import system
 import ./limits { Limits }
+import ./menu { Menu }
 import ./menu_file { Line, Mistake, Price, repeated }
+import ./plan
 import ./pricing { Markup, Rounding }
+import ./translate { Translation }
 
-pub data Places is Json { services: List<Service> = [] }
+pub data Places is Json { website: Website?, services: List<Service> = [] }
+
+pub const website_name = "website"
+
+pub data Website { url: system.Setting }
 
 pub data Service { name: Line, url: system.Setting, markup: StatedMarkup, limits: Limits }
 
@@ -15,18 +22,28 @@ type Hundredths = Decimal(2)
 pub type Percent = Hundredths where 0 <= it <= 1_000
 pub data StatedMarkup { percent: Percent = 0, per_dish: Price = 0, rounding: Rounding = :total }
 
-pub fn StatedMarkup.markup(self) -> Markup {
-  Markup { basis_points: @percent.units, per_dish: @per_dish.units, rounding: @rounding }
+pub fn Service.plan(self, master: Menu) -> Translation {
+  markup = Markup {
+    basis_points: @markup.percent.units,
+    per_dish: @markup.per_dish.units,
+    rounding: @markup.rounding,
+  }
+
+  plan.plan(master.dishes, markup, @limits)
 }
 
 pub fn Places.validate(self) {
-  if repeated(@services.map(service => service.name)) is some(name) {
+  // A place's name picks its token, so no two can share one.
+  if repeated(@services.map(service => service.name) + [website_name]) is some(name) {
     fail Mistake { message: "two places are called {name}" }
   }
 
-  for service in @services {
-    if settings.parse_url(service.url) is none {
-      fail Mistake { message: "the url of {service.name} isn't an http or https address" }
-    }
+  if @website is some(site) { validate_url(website_name, site.url) }
+  for service in @services { validate_url(service.name, service.url) }
+}
+
+fn validate_url(place: Str, url: system.Setting) {
+  if settings.parse_url(url) is none {
+    fail Mistake { message: "the url of {place} isn't an http or https address" }
   }
 }

@@ -1,7 +1,9 @@
 // What the owner is told.
 import ./ledger { Ledger, Standing }
 import ./listing { Listing }
+import ./places { website_name }
 import ./translate { Omission, Translation }
+import ./website { Outcome }
 import ./wording { how_many, money, priced_option, served }
 
 pub fn preview(place: Str, currency: Str, planned: Translation) -> List<Text> {
@@ -70,6 +72,18 @@ pub fn service(place: Str, ledger: Ledger, omissions: [Omission]) -> Section {
     verdict: worst(standings.map(standing => verdict_on(standing))),
     lines: heading + standings.map(standing => standing_line(standing)) + rest,
   }
+}
+
+pub fn site(outcome: Outcome) -> Section {
+  (verdict, message): (Verdict, Str) = match outcome {
+    :current(true) => (:done, "the whole menu is live, and was uploaded")
+    :current(false) => (:done, "the whole menu is live")
+    :stale(true) => (:waiting, "the page was uploaded, but customers don't see it yet")
+    :stale(false) => (:needs_attention, "WRONG, as customers don't see the current page")
+    :failed(why) => return failure(website_name, why)
+  }
+
+  Section { verdict, lines: ["{website_name}: {message}"] }
 }
 
 pub fn worst(verdicts: [Verdict]) -> Verdict { verdicts.max_by(verdict => Int(verdict)) else :done }

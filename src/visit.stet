@@ -1,0 +1,49 @@
+// The work at one place, from reading its token to its part of the report. It never fails, so that
+// no place can cut another's work short.
+import io
+import system
+import ./calls
+import ./menu { Menu }
+import ./page
+import ./places { Places, website_name }
+import ./publish
+import ./report { Section }
+import ./service_api { Api }
+import ./translate { Translation }
+import ./website
+
+pub type Visit { name: Text, url: system.Setting, content: Content }
+
+type Content = page(Text) | listings(Translation, currency: Text)
+
+// Tasks share a core, so all the translating is done here, before any call's time starts to run.
+pub fn prepare(master: Menu, listed: Places) -> List<Visit> {
+  var visits = listed.services.map(service => Visit {
+    name: service.name,
+    url: service.url,
+    content: :listings(service.plan(master), master.currency),
+  })
+
+  if listed.website is some(site) {
+    visits.push(Visit { name: website_name, url: site.url, content: :page(page.page(master)) })
+  }
+
+  visits
+}
+
+pub fn Visit.make(self, tokens: Path, wait: Duration) -> Section {
+  connection = calls.connect(@url, "{tokens}/{@name}") catch e {
+    return report.failure(@name, "its token can't be used: {e.operator_message()}")
+  }
+
+  match @content {
+    :page(html) => report.site(website.publish(connection, html, wait, what => @announce(what)))
+    :listings(planned, currency) => {
+      ledger =
+        publish.publish(Api(connection), planned.offers, currency, wait, what => @announce(what))
+      report.service(@name, ledger, planned.left_out)
+    }
+  }
+}
+
+fn Visit.announce(self, awaited: Str) { io.print_error("{@name}: waiting for {awaited}") }

@@ -1,0 +1,42 @@
+// Puts the menu page on the restaurant's website, and looks at it as a customer would.
+import tasks
+import web
+
+const poll_interval = 5s
+
+pub type Outcome =
+  | current(was_uploaded: Bool)
+  | stale(was_uploaded: Bool)  // Customers see another page, or none.
+  | failed(Text)
+
+// A cache may go on showing the old page for a while, so this waits up to `wait` for the new one.
+pub fn publish(site: web.Client, page: Str, wait: Duration, announce: fn(Str)) -> Outcome {
+  if look(site, page) is :current(_) { return :current(false) }
+
+  upload = web.Request { method: "PUT", body: :bytes("text/html; charset=utf-8", page) }
+  _ = site.request("/", upload) catch e {
+    return :failed("the upload wasn't confirmed: {e.operator_message()}")
+  }
+
+  started = Clock.monotonic()
+  var has_announced = false
+  loop {
+    outcome = look(site, page, was_uploaded: true)
+    time_left = wait - (Clock.monotonic() - started)
+    if outcome is :current(_) or time_left <= 0s { return outcome }
+
+    if not has_announced { announce("the new page to show") }
+    has_announced = true
+    if tasks.sleep(min(poll_interval, time_left)) is not :woke { return outcome }
+  }
+}
+
+pub fn look(site: web.Client, page: Str, was_uploaded: Bool = false) -> Outcome {
+  // With the owner's token, a site might skip its cache, or show a page that customers can't get.
+  customer = web.Client { ..site, auth: none }
+  response = customer.get("/") catch e {
+    return if e.cause is :missing { :stale(was_uploaded) } else { :failed(e.operator_message()) }
+  }
+
+  if response.body == page.bytes { :current(was_uploaded) } else { :stale(was_uploaded) }
+}
