@@ -26,6 +26,7 @@ type Command =
   | preview           // show how each service would list the menu, without calling it
   | page              // print the website's page
   | publish(Publish)  // upload the differences, and check the results
+  | check             // say what's live in each place, and change nothing
 
 data Publish is cli.Cli {
   wait: Duration = 30m,  // how long to wait for reviews
@@ -60,14 +61,14 @@ fn preview(master: Menu, listed: Places) -> u8 {
   0
 }
 
-fn visit_places(master: Menu, listed: Places, tokens: Path, wait: Duration) -> u8 {
+fn visit_places(master: Menu, listed: Places, tokens: Path, purpose: visit.Purpose) -> u8 {
   visits = visit.prepare(master, listed)
 
   // The report tells of failed calls, so the client needn't log them.
   with Http = client.new_pool(quiet: true) {
     // Ctrl-C stops the calls and the waiting, and the owner is still told how far things got.
     (sections, signal) = sockets.until_signal([:int, :term, :hup], 5s, () => {
-      tasks.map(visits, each_visit => each_visit.make(tokens, wait))
+      tasks.map(visits, each_visit => each_visit.make(tokens, purpose))
     })
 
     print_sections(sections.map(section => section.lines))
@@ -93,7 +94,8 @@ fn run(options: Options) -> u8 {
       Console.print(page.page(master))
       0
     }
-    :publish(given) => visit_places(master, read_places(), tokens, given.wait)
+    :publish(given) => visit_places(master, read_places(), tokens, :publish(given.wait))
+    :check => visit_places(master, read_places(), tokens, :look)
   }
 }
 

@@ -3,8 +3,9 @@ import server/scenarios {
   Behavior, CommandResult, Peers, peer_address, remove_file, run_command, set_peer,
   set_peer_behavior, start_command, wait, write_file,
 }
-import ./fake_services { Services, Shop }
+import ./fake_services { Services, Shop, Slot }
 import ./fixtures { example_menu_json }
+import ./listing { Listing }
 
 with scenarios
 with Peers = Services {}
@@ -284,5 +285,44 @@ test "a website that's down, or has no token, doesn't stop the services" {
     run = run_command("publish")
     expect run.exit_code == 1 and run.stdout.contains("website: UNKNOWN what's live: ")
     expect on_sale("north") == north_menu
+  })
+}
+
+// ## Checking
+
+// Someone changes a price on the service's own dashboard, and adds a dish there.
+fn meddle() {
+  for _, edit slot in Peers.shops["north"].slots {
+    if edit slot.on_sale is some(listing) and listing.name == "Cake" { listing.price = 100 }
+  }
+
+  pie = Listing { name: "Pie", price: 300 }
+  Peers.shops["north"].slots["by hand"] = Slot { on_sale: pie, review_ends: Moment.epoch() }
+}
+
+test "check finds what was changed by hand, and publish puts it right" {
+  with_services(() => {
+    expect run_command("publish").exit_code == 0 and run_command("check").exit_code == 0
+    meddle()
+
+    run = run_command("check")
+    expect run.exit_code == 1 and Peers.shops["north"].writes == 3
+    expect run.stdout.lines().first_items(3) == [
+      "north: 2 of 3 live, 0 uploaded, 0 taken down",
+      "  WRONG and not taken down: Pie: it isn't on the menu in this form",
+      "  WRONG and not taken down: Cake: its price was changed",
+    ]
+
+    expect run_command("publish").exit_code == 0 and on_sale("north") == north_menu
+  })
+}
+
+test "check uploads nothing, even where nothing is listed" {
+  with_services(() => {
+    run = run_command("check")
+    expect run.exit_code == 1
+      and run.stdout.contains("not listed: Cake: the service doesn't show it")
+    expect run.stdout.ends_with("website: WRONG, as customers don't see the current page\n")
+    expect Peers.shops["north"].writes == 0 and Peers.site.uploads.is_empty()
   })
 }

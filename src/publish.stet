@@ -42,6 +42,14 @@ pub fn publish(
   }
 }
 
+// Finds out where each listing stands, and changes nothing.
+pub fn look(api: Api, offers: [Offer], currency: Str) -> Ledger {
+  var ledger = Ledger(offers)
+  if read_back(api, edit ledger) { price_samples(api, edit ledger, currency) }
+
+  ledger
+}
+
 // Returns whether the service answered.
 fn read_back(api: Api, edit ledger: Ledger) -> Bool {
   ledger.entries = api.entries() catch e {

@@ -31,16 +31,30 @@ pub fn prepare(master: Menu, listed: Places) -> List<Visit> {
   visits
 }
 
-pub fn Visit.make(self, tokens: Path, wait: Duration) -> Section {
+pub type Purpose = look | publish(wait: Duration)
+
+pub fn Visit.make(self, tokens: Path, purpose: Purpose) -> Section {
+  claim if purpose is :look {
+    Api.upload never called and Api.take_down never called and website.publish never called
+  }
+
   connection = calls.connect(@url, "{tokens}/{@name}") catch e {
     return report.failure(@name, "its token can't be used: {e.operator_message()}")
   }
 
   match @content {
-    :page(html) => report.site(website.publish(connection, html, wait, what => @announce(what)))
+    :page(html) => report.site(match purpose {
+      :look => website.look(connection, html)
+      :publish(wait) => website.publish(connection, html, wait, what => @announce(what))
+    })
     :listings(planned, currency) => {
-      ledger =
-        publish.publish(Api(connection), planned.offers, currency, wait, what => @announce(what))
+      api = Api(connection)
+      ledger = match purpose {
+        :look => publish.look(api, planned.offers, currency)
+        :publish(wait) =>
+          publish.publish(api, planned.offers, currency, wait, what => @announce(what))
+      }
+
       report.service(@name, ledger, planned.left_out)
     }
   }
