@@ -1,4 +1,5 @@
 // These tests run the real main on a simulated machine.
+import tasks
 import server/scenarios {
   Behavior, CommandResult, Peers, peer_address, remove_file, run_command, set_peer,
   set_peer_behavior, start_command, wait, write_file,
@@ -324,5 +325,84 @@ test "check uploads nothing, even where nothing is listed" {
       and run.stdout.contains("not listed: Cake: the service doesn't show it")
     expect run.stdout.ends_with("website: WRONG, as customers don't see the current page\n")
     expect Peers.shops["north"].writes == 0 and Peers.site.uploads.is_empty()
+  })
+}
+
+// ## Failures and races
+
+const dearer_north: List<Text> = ["Cake 550", "Tea (Milk) 385", "Tea 330"]
+const dearer_south: List<Text> = ["Tea (Lemon) 300", "Tea (Milk) 350", "Tea 300"]
+
+// Whatever else went wrong, a report calls live only what's on sale at today's price, and it warns
+// of any service that still has yesterday's.
+fn expect_honest(run: CommandResult) {
+  for section in run.stdout.split_text("\n\n") {
+    place = section.cut(':').0
+    if place != "north" and place != "south" { continue }
+
+    right = if place == "north" { dearer_north } else { dearer_south }
+    for line in section.lines() {
+      name = line.strip_prefix("  live: ") else continue
+      expect right.any(item => item.cut_last(' ').0 == name and on_sale(place).has(item))
+    }
+
+    expect on_sale(place).all(item => right.has(item))
+      or section.contains("WRONG")
+      or section.contains("UNKNOWN")
+  }
+
+  if run.exit_code == 0 {
+    expect on_sale("north") == dearer_north and on_sale("south") == dearer_south
+  }
+}
+
+fn with_new_prices(story: fn()) {
+  with_services(Shop { review_time: 7s }, () => {
+    expect run_command("publish").exit_code == 0
+    change_menu(`"price": 2,`, `"price": 3,`)
+    story()
+
+    run = run_command("publish")
+    expect run.exit_code == 0 and run.stdout.count("  live: ") == 6
+    expect_honest(run)
+
+    // Calls that failed may still take effect, and must do no harm when they do.
+    wait(1m)
+    expect run_command("publish").exit_code == 0
+    expect on_sale("north") == dearer_north and on_sale("south") == dearer_south
+  })
+}
+
+test "whatever fails, the report is honest, and publishing again finishes the job" {
+  with_new_prices(() => expect_honest(simulate(() => run_command("publish --wait 20s"))))
+}
+
+test "two people can publish at once, to services that keep failing" (percent: Flakiness) {
+  with_new_prices(() => {
+    for place in ["north", "south", "website"] { set_peer(place, :flaky(percent)) }
+    runs = simulate(only: [], () => tasks.map_index(2, _ => run_command("publish --wait 20s")))
+    for run in runs { expect_honest(run) }
+    for place in ["north", "south", "website"] { set_peer(place, :ok) }
+  })
+}
+
+type Flakiness = Int where 0 <= it <= 80
+
+test "a catalog that makes no sense is never taken for an empty one" {
+  with_services(() => {
+    body = each("<html>", "\{\}", `{"listings": [{"id": "a"}, {"id": "a"}]}`)
+    set_peer_behavior("north", Behavior { body })
+    run = run_command("publish")
+    expect run.exit_code == 1 and run.stdout.starts_with("north: UNKNOWN")
+  })
+}
+
+test "a listing that can't be read is warned of, and hides no others" {
+  with_services(() => {
+    body = `{"listings": [{"id": "a", "on_sale": {"name": "Pie", "price": -1}}]}`
+    set_peer_behavior("north", Behavior { body })
+    run = run_command("check")
+    expect run.stdout.contains("WRONG and not taken down: listing a")
+      and run.stdout.contains("not listed: Cake")
   })
 }
