@@ -31,7 +31,9 @@ fn held(raw: RawJson?) -> Held {
 }
 
 pub fn Api.entries(self) -> Map<Text, Entry> {
-  catalog = @client.get_json<Catalog>("/listings")
+  // An expanded menu repeats each description many times, and can pass the usual limit on a body.
+  request = web.Request { max_body: 1 << 30, decompress: true, timeout: 30s }
+  catalog = @client.request("/listings", request).parse_json<Catalog>()
   var entries = Map<Text, Entry>()
   for raw in catalog.listings {
     if entries.has(raw.id) { fail error.other("two of its listings have the same id") }

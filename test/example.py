@@ -1,0 +1,40 @@
+#!/usr/bin/env python3
+# Publishes the example with the built program, over real sockets.
+import os
+import pathlib
+import subprocess
+import sys
+
+example = pathlib.Path(__file__).resolve().parent.parent / "example"
+sys.dont_write_bytecode = True
+sys.path.insert(0, str(example))
+from services import Services
+
+port = os.environ["PORT"]
+services = Services(int(port), review_seconds=1)
+menu = (example / "menu.json").read_text()
+pathlib.Path("menu.json").write_text(menu)
+pathlib.Path("places.json").write_text((example / "places.json").read_text().replace("8700", port))
+os.mkdir("tokens")
+for place in ["Dashly", "Forkful", "TownEats", "website"]:
+    pathlib.Path("tokens", place).write_text("placeholder\n")
+
+
+def run(arguments, exit_code):
+    result = subprocess.run([os.environ["PROGRAM"], *arguments.split()], capture_output=True, text=True)
+    assert result.returncode == exit_code, result
+    return result.stdout
+
+
+assert "Dashly: 0 of 6 live" in run("check", 1)
+report = run("publish", 0)
+assert "Dashly: 6 of 6 live, 6 uploaded" in report, report
+assert "left out: Almond cake: its allergy note can't be shown" in report, report
+assert "Almond cake" not in str(services.entries["Forkful"])
+assert services.page.decode() + "\n" == run("page", 0)
+
+pathlib.Path("menu.json").write_text(menu.replace("6.50", "7.00"))
+assert "WRONG and not taken down: Minestrone" in run("check", 1)
+services.review_seconds = 0
+assert run("publish", 0).count("1 uploaded, 1 taken down") == 3
+run("check", 0)
