@@ -39,7 +39,15 @@ pub fn Places.validate(self) {
   }
 
   if @website is some(site) { validate_url(website_name, site.url) }
-  for service in @services { validate_url(service.name, service.url) }
+  var urls = Set<Text>()
+  for service in @services {
+    validate_url(service.name, service.url)
+
+    // Each would take down the other's listings, and put up its own at another markup.
+    if not urls.add(service.url.trim_suffix("/")) {
+      fail Mistake { message: "{service.name} has the same url as another service" }
+    }
+  }
 }
 
 fn validate_url(place: Str, url: system.Setting) {
