@@ -46,6 +46,7 @@ test verdict {
   Entry { rejected: Rejection { listing: reworded, reason: "" } } => "missing, upload"
   Entry { on_sale: dearer }                    => "wrong, take down"
   Entry { on_sale: same, in_review: dearer }   => "wrong, take down"
+  Entry { on_sale: :listing(Listing { ..soup, name: "Mine" }) } => "wrong, take down"
   Entry { on_sale: :unreadable }               => "wrong, take down"
 }
 
@@ -54,4 +55,23 @@ test "a listing that isn't on the menu has to go" {
   ledger.entries["x"] = Entry { on_sale: :unreadable }
   expect ledger.to_take_down() == ["x"]
   expect ledger.standings().map(each => each.name) == ["listing x", "Minestrone"]
+}
+
+test "a stray listing is a danger while it's in review too, but not once it's rejected" {
+  var ledger = ledger_with(Entry { on_sale: same })
+  ledger.entries["x"] = Entry { in_review: dearer }
+  ledger.entries["y"] = Entry { rejected: Rejection { listing: dearer, reason: "" } }
+  expect ledger.standings().map(each => each.state) == [:wrong, :live]
+}
+
+test "a listing that went on sale after the last pricing is unchecked, and is waited for" {
+  var ledger = ledger_with(Entry { on_sale: same })
+  ledger.pricings.clear()
+  expect ledger.standings()[0].state == :unchecked and ledger.awaited() == "1 listing"
+}
+
+test "the owner is told when new wording is rejected and the old stays on sale" {
+  ledger =
+    ledger_with(Entry { on_sale: reworded, rejected: Rejection { listing: same, reason: "rude" } })
+  expect ledger.standings()[0].detail == "rude (still on sale with its old wording)"
 }
