@@ -10,6 +10,10 @@
   takes the dish off sale for as long as the review lasts.
 - **What if only an option's allergy note can't be shown?** Only the orders with that option are left
   out, and the rest of the dish is sold.
+- **What if a service spoils a listing after approving it?** It's on sale until it's read back and
+  taken down. That's seconds while `publish` is waiting, and otherwise lasts until the next
+  `publish`. Nothing is remembered between runs, so each tries that listing again until the owner
+  corrects the service's limits.
 
 ## Rules that must always hold
 1. Whatever a customer can order costs exactly what my menu says, plus that service's markup.
@@ -21,3 +25,26 @@
    that's found to be wrong is taken off sale, or I'm told that it couldn't be.
 6. A slow or broken service doesn't hold up the others, and publishing again finishes the job
    without uploading what's already there.
+
+## Other rules
+- Half a cent of markup rounds up. A markup is from 0 to 1,000 percent.
+- Prices have two decimal places, and are from 0 to 1,000,000, so an option can't lower one. The
+  menu's `currency` is only a symbol to show, and is `$` by default.
+- No two dishes, no two options of one dish, and no two places may share a name, whatever its case.
+  No service may be called `website`, or have another's url. An unknown field is refused.
+- An option is picked at most once. Hours are the same each day, and don't run past midnight.
+- A combination can't serve another combination, nor a dish in a way or at a time that the kitchen
+  wouldn't make it. It costs its own prices, and not those of the dishes that it serves.
+- An option that has become part of a dish goes in its name, as in "Pizza (Large, Olives)". Names and
+  notes are never shortened. Such a listing is left out if its name is too long, or is another's.
+- Where room is short, each dish in the menu's order first gets room without its extras, which are
+  the options of choices with a `min` of 0. Extras are then kept in the menu's order while they fit.
+- A dish whose expansion meets over 1,000 dead ends counts as taking too many listings.
+- A change to just a description or a section leaves the old listing on sale during its review.
+- A rejected listing isn't sent again until it changes, or is deleted at the service.
+- A listing that reads back right but can't be priced stays on sale, and is reported as unchecked.
+- A call is tried up to five times. A service gets eight calls at a time, and once none of a batch gets a
+  response, the rest of that step is skipped and reported.
+- A service that can't be read at the start is given up on. One that stops answering later is asked
+  again every five seconds until `--wait` is over. Ctrl-C ends the wait, and still prints the report.
+- The website shows the whole menu with no markup, and is read back without the token.
