@@ -11,7 +11,7 @@ sys.dont_write_bytecode = True
 sys.path.insert(0, str(pathlib.Path(__file__).resolve().parent.parent / "example"))
 from services import Services
 
-dish_count = 100
+dish_count = 50
 port = int(os.environ["PORT"])
 Services(port, review_seconds=0)
 
@@ -26,7 +26,7 @@ def choice(name, count, least, most):
 dishes = [
     {
         "name": f"Dish {n}",
-        "description": "Very good. " * 400,
+        "description": "Very good. " * 800,  # So the flat service's listings come to about 20 MB.
         "price": 9.99,
         "choices": [choice("Size", 4, 1, 1), choice("Crust", 3, 1, 1), choice("Topping", 40, 0, 40)],
         "forbidden": [["Size 0", "Crust 2"], ["Topping 1", "Topping 2"]],
@@ -37,7 +37,7 @@ rich = {"priced_options": True, "multiple_picks": True, "option_allergy_notes": 
 limits = {
     "rich": rich,
     "flat": {"max_choices": 0},
-    "terse": {"max_choices": 0, "max_name_length": 50, "max_listings": 1500},
+    "terse": {"max_choices": 0, "max_name_length": 50, "max_listings": 750},
 }
 places = [
     {
