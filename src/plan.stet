@@ -3,7 +3,8 @@ import unicode
 import ./limits { Limits }
 import ./menu { Dish }
 import ./pricing { Markup }
-import ./translate { Omission, Translation, listings_without_extras, translate }
+import ./omission { Omission }
+import ./translate { Translation, listings_without_extras, translate }
 
 pub fn plan(dishes: [Dish], markup: Markup, limits: Limits) -> Translation {
   shared = dishes.map(dish => Frozen.of(dish))

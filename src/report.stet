@@ -2,7 +2,8 @@
 import ./ledger { Ledger, Standing }
 import ./listing { Listing }
 import ./places { website_name }
-import ./translate { Omission, Translation }
+import ./omission { Omission }
+import ./translate { Translation }
 import ./website { Outcome }
 import ./wording { how_many, money, priced_option, served }
 

@@ -1,5 +1,5 @@
 import ./fixtures { example_dish, roomy }
-import ./menu { Option }
+import ./menu { Choice, Option }
 
 // One line for each listing, with its price and choices, and one for each omission.
 fn outline(dish: Dish, limits: Limits, markup: Markup = Markup {}) -> List<Text> {

@@ -1,0 +1,13 @@
+// What was left out of a service's menu, and why.
+
+pub table Reason    | explanation: Str {
+  allergy_note      | "its allergy note can't be shown"
+  hours             | "its hours can't be set"
+  long_name         | "its name is too long"
+  forbidden         | "the kitchen forbids every way of ordering it"
+  too_many_listings | "it would take too many listings"
+  name_taken        | "another listing has the same name"
+}
+
+// `name` is that of a dish, or of a variant such as "Pizza (Anchovies)".
+pub data Omission { name: Text, reason: Reason }

@@ -1,0 +1,93 @@
+// Splits a variant that a service can't show in two on one of its options, into the orders with
+// that option and those without, until each part fits or can't be made to.
+import ./limits { Limits, exceeds }
+import ./menu { Choice }
+import ./omission { Reason }
+import ./pricing { Markup }
+import ./variant { Variant, can_stay_open }
+
+// Ends the search for a dish whose splits keep leading to parts that can't be listed.
+const max_dead_ends = 1_000
+
+pub data Parts { listed: List<Variant> = [], unlisted: List<Unlisted> = [] }
+pub data Unlisted { variant: Variant, reason: Reason }
+
+// Returns none if it would take more than `max_offers` listings.
+pub fn split(whole: Variant, markup: Markup, limits: Limits, max_offers: Int) -> Parts? {
+  var parts = Parts {}, pending: List<Variant> = [whole], dead_ends = 0
+  while pending.pop() is some(next) {
+    var variant = next
+    variant.narrow()
+    if not variant.is_possible() {
+      dead_ends += 1
+    } else if reason_to_omit(variant, limits) is some(reason) {
+      dead_ends += 1
+      parts.unlisted.push(Unlisted { variant, reason })
+    } else if option_to_split(variant, markup, limits) is some(name) {
+      var with_option = copy variant
+      with_option.include(name)
+      variant.exclude(name)
+      pending.push(variant)
+      pending.push(with_option)
+    } else {
+      parts.listed.push(variant)
+    }
+
+    if parts.listed.size > max_offers or dead_ends > max_dead_ends { return none }
+  }
+
+  parts
+}
+
+// Splitting can't help with these, since it only makes a name and its notes longer.
+pub fn reason_to_omit(variant: Variant, limits: Limits) -> Reason? {
+  claim if result is none {
+    limits.shows_on_dish(variant.allergy_notes()) and (limits.hours or variant.dish.hours is none)
+  }
+
+  if not limits.shows_on_dish(variant.allergy_notes()) { return :allergy_note }
+  if variant.dish.hours is not none and not limits.hours { return :hours }
+  if exceeds(variant.name().char_count(), limits.max_name_length) { return :long_name }
+
+  none
+}
+
+fn option_to_split(variant: Variant, markup: Markup, limits: Limits) -> Text? {
+  claim if result is none { variant.needs_no_split(markup, limits) }
+
+  for rule in variant.dish.forbidden {
+    if variant.risks(rule) {
+      return rule.first_where(name => variant.open.has(name))
+        else panic("a possible variant doesn't include all of a forbidden combination")
+    }
+  }
+
+  for choice in variant.dish.choices {
+    for option in choice.options {
+      if variant.open.has(option.name) and not can_stay_open(option, markup, limits) {
+        return option.name
+      }
+    }
+  }
+
+  choice = try choice_to_shrink(variant, limits)
+  variant.open_options(choice)[0].name
+}
+
+// Returns a choice that the service can't show as it stands, or one choice too many.
+fn choice_to_shrink(variant: Variant, limits: Limits) -> Choice? {
+  choices = variant.dish.choices.filter(choice => choice.count_in(variant.open) > 0)
+  for choice in choices {
+    if exceeds(choice.count_in(variant.open), limits.max_options) { return choice }
+    if takes_several(variant, choice) and not limits.multiple_picks { return choice }
+  }
+
+  if not exceeds(choices.size, limits.max_choices) { return none }
+
+  // The one that makes the fewest listings goes first.
+  choices.min_by(choice => (takes_several(variant, choice), choice.count_in(variant.open)))
+}
+
+fn takes_several(variant: Variant, choice: Choice) -> Bool {
+  choice.max - choice.count_in(variant.included) > 1 and choice.count_in(variant.open) > 1
+}
