@@ -36,7 +36,9 @@
 - A combination can't serve another combination, nor a dish in a way or at a time that the kitchen
   wouldn't make it. It costs its own prices, and not those of the dishes that it serves.
 - An option that has become part of a dish goes in its name, as in "Pizza (Large, Olives)". Names and
-  notes are never shortened. Such a listing is left out if its name is too long, or is another's.
+  notes are never shortened. Such a listing is left out if its name is too long, or if it could be
+  read as another dish or as other options, whatever their case or order. So where "Ham", "Egg" and
+  "Ham, egg" are all options, nothing is listed as "Toast (Ham, Egg)".
 - Where room is short, each dish in the menu's order first gets room without its extras, which are
   the options of choices with a `min` of 0. Extras are then kept in the menu's order while they fit.
 - A dish whose expansion meets over 1,000 dead ends counts as taking too many listings.

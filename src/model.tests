@@ -1,6 +1,7 @@
 // Checks translations against the spec's words, by trying every order of small random menus. It
 // looks only at what a customer and the kitchen see, and calls none of the code's helpers.
 import random
+import unicode
 import ./limits { Limits }
 import ./listing { Listing }
 import ./menu { Choice, Dish, Hours, Option }
@@ -17,15 +18,35 @@ fn random_notes(edit rng: random.Rng) -> List<Text> {
   one_of<List<Text>>(edit rng, [[], [], [], ["Nuts."], ["Fish and shellfish."], ["Egg.", "Nuts."]])
 }
 
+// Many of these can be mistaken for each other, once they're in a listing's name.
+const dish_names: List<Text> = ["A", "B", "C", "A (ham)", "A (Ham, Egg)", "B (Big)", "B (Jam"]
+
+const option_names: List<Text> = [
+  "Ham", "Egg", "Jam", "Big", "Hot", "Rye", "Fig", "Oat", "Œuf", "Ham, egg", "Jam, Ham",
+  "Hot, mild", "œuf, Fig", "Big (9 in)", "Big) (Ham", "Ham)",
+]
+
+fn shuffled(edit rng: random.Rng, names: [Text]) -> List<Text> {
+  var all = copy names
+  rng.shuffle(edit all)
+  all
+}
+
 fn random_dish(edit rng: random.Rng, name: Str) -> Dish {
   var dish = Dish { name, price: rng.below(2000), allergy_notes: random_notes(edit rng) }
   var names = List<Text>()
+  unused = shuffled(edit rng, option_names)
   for group in 0..rng.below(4) {
     var options = List<Option>()
     for _ in 0..=rng.below(3) {
       price = one_of(edit rng, [0, 0, 100, 150, 33])
-      options.push(Option { name: "o{names.size}", price, allergy_notes: random_notes(edit rng) })
-      names.push("o{names.size}")
+      options.push(Option {
+        name: unused[names.size],
+        price,
+        allergy_notes: random_notes(edit rng),
+      })
+
+      names.push(unused[names.size])
     }
 
     least = rng.below(min(options.size, 2) + 1)
@@ -51,7 +72,7 @@ fn random_limits(edit rng: random.Rng) -> Limits {
     hours: rng.below(2) == 0,
     max_choices: one_of<Size?>(edit rng, [none, none, 0, 1, 2]),
     max_options: one_of<Size?>(edit rng, [none, none, none, 0, 1, 2]),
-    max_name_length: one_of<Size?>(edit rng, [none, none, 10, 18]),
+    max_name_length: one_of<Size?>(edit rng, [none, none, none, 10, 18, 26]),
     max_listings: one_of<Size?>(edit rng, [none, none, 1, 4, 12]),
     max_listings_per_dish: one_of(edit rng, [2, 50, 600]),
   }
@@ -68,15 +89,35 @@ fn selections(choices: [Choice]) -> List<List<Option>> {
   selections(choices[..choices.size - 1]).flat_map(earlier => picks.map(more => earlier + more))
 }
 
-// Reads "A (o1, o2)" as the kitchen would.
-fn ticket(name: Str, picks: [Option]) -> (Text, Set<Text>) {
-  (dish, rest) = name.cut_text(" (")
-  var options = Set.of(picks.map(option => option.name))
-  if rest is some(listed) {
-    for option in listed.trim_suffix(")").split_text(", ") { options.add(option) }
+// Every list of the dish's options that "A (Ham, Egg)" could stand for, whatever its case.
+fn readings(dish: Dish, name: Str) -> List<List<Text>> {
+  lowered = unicode.lower(name)
+  rest = lowered.strip_prefix(unicode.lower("{dish.name} (")) else return []
+  options_before_bracket(dish.choices.flat_map(choice => choice.options), rest)
+}
+
+fn options_before_bracket(options: [Option], text: Str) -> List<List<Text>> {
+  var found = List<List<Text>>()
+  for option in options {
+    rest = text.strip_prefix(unicode.lower(option.name)) else continue
+    first: List<Text> = [option.name]
+    if rest == ")" { found.push(first) }
+    if rest.strip_prefix(", ") is some(more) {
+      found += options_before_bracket(options, more).map(others => first + others)
+    }
   }
 
-  (dish, options)
+  found
+}
+
+// Reads a listing's name as the kitchen would, which has to be left in no doubt.
+fn ticket(dishes: [Dish], name: Str) -> (Text, List<Text>) {
+  if dishes.any(dish => dish.name == name) { return (name, []) }
+
+  meanings = dishes.flat_map(dish => readings(dish, name).map(options => (dish.name, options)))
+  expect meanings.size == 1
+    and not dishes.any(dish => unicode.lower(dish.name) == unicode.lower(name))
+  meanings[0]
 }
 
 fn with_percentage(markup: Markup, cents: Int) -> Int {
@@ -84,7 +125,7 @@ fn with_percentage(markup: Markup, cents: Int) -> Int {
 }
 
 fn expect_within(limits: Limits, listing: Listing) {
-  expect listing.name.size <= (limits.max_name_length else 99)
+  expect listing.name.char_count() <= (limits.max_name_length else 99)
   expect listing.choices.size <= (limits.max_choices else 99)
   expect listing.allergy_notes.join(" ").size <= limits.max_allergy_note_length
   expect limits.hours or listing.hours is none
@@ -99,12 +140,13 @@ fn expect_within(limits: Limits, listing: Listing) {
   }
 }
 
-fn expect_faithful(dish: Dish, markup: Markup, planned: Translation) {
+fn expect_faithful(dishes: [Dish], dish: Dish, markup: Markup, planned: Translation) {
   var sales = List<(Listing, List<Option>, Set<Text>)>()
   for offer in planned.offers {
+    (name, included) = ticket(dishes, offer.listing.name)
+    if name != dish.name { continue }
     for picks in selections(offer.listing.choices) {
-      (name, options) = ticket(offer.listing.name, picks)
-      if name == dish.name { sales.push((offer.listing, picks, options)) }
+      sales.push((offer.listing, picks, Set.of(included + picks.map(pick => pick.name))))
     }
   }
 
@@ -116,8 +158,8 @@ fn expect_faithful(dish: Dish, markup: Markup, planned: Translation) {
     ways = sales.filter(sale => sale.2 == order)
     [(listing, picks, _)] = ways else {
       expect ways.is_empty() and planned.left_out.any(omission => {
-        (name, included) = ticket(omission.name, [])
-        name == dish.name and order.has_all(included)
+        omission.name == dish.name
+          or readings(dish, omission.name).any(named => order.has_all(Set.of(named)))
       })
 
       continue
@@ -164,6 +206,8 @@ fn checked_plan(dishes: [Dish], limits: Limits, edit rng: random.Rng) -> Transla
 
   planned = plan.plan(dishes, markup, limits)
 
+  expect Set.of(planned.offers.map(offer => unicode.lower(offer.listing.name))).size
+    == planned.offers.size
   expect planned.offers.size <= (limits.max_listings else 9999)
   for offer in planned.offers {
     expect_within(limits, offer.listing)
@@ -171,7 +215,7 @@ fn checked_plan(dishes: [Dish], limits: Limits, edit rng: random.Rng) -> Transla
   }
 
   for dish in dishes {
-    expect_faithful(dish, markup, planned)
+    expect_faithful(dishes, dish, markup, planned)
     expect planned.offers.count(offer => offer.dish.name == dish.name)
       <= limits.max_listings_per_dish
   }
@@ -183,7 +227,7 @@ test "each order is sold once, at its price and with its notes, or is reported a
   seed: u64,
 ) {
   var rng = random.new(seed)
-  dishes = [random_dish(edit rng, "A"), random_dish(edit rng, "B"), random_dish(edit rng, "C")]
+  dishes = shuffled(edit rng, dish_names).first_items(3).map(name => random_dish(edit rng, name))
   limits = random_limits(edit rng)
   _ = checked_plan(dishes, limits, edit rng)
 }
@@ -208,5 +252,9 @@ test "given room, nothing that the kitchen makes is left out, however plain the 
     not dish.forbidden.any(rule => rule.all(name => options.any(option => option.name == name)))
   })
 
-  expect planned.left_out.is_empty() == can_be_made
+  if can_be_made {
+    expect planned.left_out.all(omission => readings(dish, omission.name).size > 1)
+  } else {
+    expect planned.left_out.map(omission => omission.name) == [dish.name]
+  }
 }

@@ -6,7 +6,7 @@ pub table Reason    | explanation: Str {
   long_name         | "its name is too long"
   forbidden         | "the kitchen forbids every way of ordering it"
   too_many_listings | "it would take too many listings"
-  name_taken        | "another listing has the same name"
+  unclear_name      | "its name could be read as something else on the menu"
 }
 
 // `name` is that of a dish, or of a variant such as "Pizza (Anchovies)".

@@ -1,12 +1,13 @@
 // Translates a whole menu for one service.
-import unicode
 import ./limits { Limits }
 import ./menu { Dish }
+import ./names { Names }
 import ./pricing { Markup }
-import ./omission { Omission }
+import ./split { Target }
 import ./translate { Translation, listings_without_extras, translate }
 
 pub fn plan(dishes: [Dish], markup: Markup, limits: Limits) -> Translation {
+  target = Target { markup, limits, names: Names(dishes) }
   shared = dishes.map(dish => Frozen.of(dish))
   var spare = limits.max_listings else Int.max_value()
 
@@ -14,26 +15,18 @@ pub fn plan(dishes: [Dish], markup: Markup, limits: Limits) -> Translation {
   var reserved = List<Int>()
   for dish in shared {
     room = min(spare, limits.max_listings_per_dish)
-    needed = listings_without_extras(dish, markup, limits, room) else 0
+    needed = listings_without_extras(dish, target, room) else 0
     reserved.push(needed)
     spare -= needed
   }
 
-  var whole = Translation {}, names = Set.of(dishes.map(dish => unicode.name_key(dish.name)))
+  var whole = Translation {}
   for index, dish in shared {
     spare += reserved[index]
-    part = translate(dish, markup, limits, min(spare, limits.max_listings_per_dish))
+    part = translate(dish, target, min(spare, limits.max_listings_per_dish))
     spare -= part.offers.size
     whole.left_out += part.left_out
-
-    // A variant gives way to a dish of the same name, or the kitchen couldn't tell them apart.
-    for offer in part.offers {
-      if offer.included.is_empty() or names.add(unicode.name_key(offer.listing.name)) {
-        whole.offers.push(offer)
-      } else {
-        whole.left_out.push(Omission { name: offer.listing.name, reason: :name_taken })
-      }
-    }
+    whole.offers += part.offers
   }
 
   whole

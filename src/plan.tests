@@ -1,4 +1,6 @@
 import ./fixtures { example_dish, example_menu, roomy }
+import ./menu { Choice, Option }
+import ./omission { Omission }
 
 fn flat_names(max_listings: Size) -> List<Text> {
   limits = Limits { ..roomy, max_choices: 0, max_listings }
@@ -20,5 +22,19 @@ test "a variant never takes the name of another dish" {
   dishes = [example_dish("Pizza"), Dish { name: "Pizza (large)", price: 100 }]
   planned = plan(dishes, Markup {}, roomy)
   expect planned.offers.map(offer => offer.listing.name) == ["Pizza (Small, Thin)", "Pizza (large)"]
-  expect planned.left_out == [Omission { name: "Pizza (Large)", reason: :name_taken }]
+  expect planned.left_out == [Omission { name: "Pizza (Large)", reason: :unclear_name }]
+}
+
+test "a name that could mean two orders is given to neither, and takes no room" {
+  options = ["Ham", "Egg", "Ham, egg"].map(name => Option { name })
+  toast = Dish {
+    name: "Toast",
+    price: 300,
+    choices: [Choice { name: "On", min: 0, max: 2, options }],
+  }
+
+  limits = Limits { ..roomy, max_choices: 0, max_listings: 4 }
+  planned = plan([toast, Dish { name: "Tea", price: 200 }], Markup {}, limits)
+  expect planned.offers.map(offer => offer.listing.name)
+    == ["Toast (Ham)", "Toast (Egg)", "Toast", "Tea"]
 }

@@ -2,6 +2,7 @@
 // that option and those without, until each part fits or can't be made to.
 import ./limits { Limits, exceeds }
 import ./menu { Choice }
+import ./names { Names }
 import ./omission { Reason }
 import ./pricing { Markup }
 import ./variant { Variant, can_stay_open }
@@ -9,26 +10,32 @@ import ./variant { Variant, can_stay_open }
 // Ends the search for a dish whose splits keep leading to parts that can't be listed.
 const max_dead_ends = 1_000
 
+// What a dish is translated for: a service, and a kitchen that has to read its listings' names.
+pub data Target { markup: Markup, limits: Limits, names: Names }
+
 pub data Parts { listed: List<Variant> = [], unlisted: List<Unlisted> = [] }
 pub data Unlisted { variant: Variant, reason: Reason }
 
 // Returns none if it would take more than `max_offers` listings.
-pub fn split(whole: Variant, markup: Markup, limits: Limits, max_offers: Int) -> Parts? {
+pub fn split(whole: Variant, target: Target, max_offers: Int) -> Parts? {
   var parts = Parts {}, pending: List<Variant> = [whole], dead_ends = 0
   while pending.pop() is some(next) {
     var variant = next
     variant.narrow()
     if not variant.is_possible() {
       dead_ends += 1
-    } else if reason_to_omit(variant, limits) is some(reason) {
+    } else if reason_to_omit(variant, target.limits) is some(reason) {
       dead_ends += 1
       parts.unlisted.push(Unlisted { variant, reason })
-    } else if option_to_split(variant, markup, limits) is some(name) {
+    } else if option_to_split(variant, target.markup, target.limits) is some(name) {
       var with_option = copy variant
       with_option.include(name)
       variant.exclude(name)
       pending.push(variant)
       pending.push(with_option)
+    } else if not target.names.is_clear(variant.dish.name, variant.included_names()) {
+      dead_ends += 1
+      parts.unlisted.push(Unlisted { variant, reason: :unclear_name })
     } else {
       parts.listed.push(variant)
     }

@@ -1,39 +1,36 @@
 // Reshapes one dish to fit a service, and says what had to be left out.
 import ./limits { Limits }
 import ./menu { Dish }
+import ./names { name_with }
 import ./offer { Offer }
 import ./omission { Omission, Reason }
-import ./pricing { Markup }
-import ./split { reason_to_omit, split }
-import ./variant { Variant, name_with }
+import ./split { Target, reason_to_omit, split }
+import ./variant { Variant }
 
 // Each order that the kitchen makes is in just one of these offers, or else in an omission.
 pub data Translation { offers: List<Offer> = [], left_out: List<Omission> = [] }
 
 // Lists as much of the dish as fits in `max_offers` listings. If that isn't all of it, it goes
 // without some of its extras, which are the options of the choices that a customer can skip.
-pub fn translate(
-  dish: Frozen<Dish>,
-  markup: Markup,
-  limits: Limits,
-  max_offers: Int,
-) -> Translation {
+pub fn translate(dish: Frozen<Dish>, target: Target, max_offers: Int) -> Translation {
   var variant = Variant.whole(dish), left_out = List<Omission>()
-  if reason_to_omit(variant, limits) is some(reason) { return omit_whole(dish.value, reason) }
+  if reason_to_omit(variant, target.limits) is some(reason) {
+    return omit_whole(dish.value, reason)
+  }
 
-  for name in options_with_hidden_notes(variant, limits) {
+  for name in options_with_hidden_notes(variant, target.limits) {
     variant.exclude(name)
     left_out.push(omit_option(dish.value, name, :allergy_note))
   }
 
-  var parts = split(variant, markup, limits, max_offers)
+  var parts = split(variant, target, max_offers)
   if parts is none {
-    for name in extras_to_drop(variant, markup, limits, max_offers) {
+    for name in extras_to_drop(variant, target, max_offers) {
       variant.exclude(name)
       left_out.push(omit_option(dish.value, name, :too_many_listings))
     }
 
-    parts = split(variant, markup, limits, max_offers)
+    parts = split(variant, target, max_offers)
   }
 
   fitted = parts else return omit_whole(dish.value, :too_many_listings)
@@ -42,22 +39,25 @@ pub fn translate(
   }
 
   if fitted.listed.is_empty() {
-    return omit_whole(dish.value, left_out.first()?.reason else :forbidden)
+    if left_out.is_empty() { return omit_whole(dish.value, :forbidden) }
+
+    // Any other reason is about a part of the dish, and wouldn't be true of the whole.
+    if left_out.all(omission => omission.reason is :allergy_note) {
+      return omit_whole(dish.value, :allergy_note)
+    }
   }
 
-  Translation { offers: fitted.listed.map(part => Offer(part, markup, limits)), left_out }
+  Translation {
+    offers: fitted.listed.map(part => Offer(part, target.markup, target.limits)),
+    left_out,
+  }
 }
 
 // How many listings the dish takes with none of its extras, or none if that's over `max_offers`.
-pub fn listings_without_extras(
-  dish: Frozen<Dish>,
-  markup: Markup,
-  limits: Limits,
-  max_offers: Int,
-) -> Int? {
+pub fn listings_without_extras(dish: Frozen<Dish>, target: Target, max_offers: Int) -> Int? {
   whole = Variant.whole(dish)
-  plain = whole.without(options_with_hidden_notes(whole, limits) + open_extras(whole))
-  split(plain, markup, limits, max_offers).map(parts => parts.listed.size)
+  plain = whole.without(options_with_hidden_notes(whole, target.limits) + open_extras(whole))
+  split(plain, target, max_offers).map(parts => parts.listed.size)
 }
 
 fn omit_whole(dish: Dish, reason: Reason) -> Translation {
@@ -84,11 +84,11 @@ fn open_extras(variant: Variant) -> List<Text> {
 }
 
 // Keeps each extra in turn, in the menu's order, if the dish still fits. Returns the rest.
-fn extras_to_drop(variant: Variant, markup: Markup, limits: Limits, max_offers: Int) -> List<Text> {
+fn extras_to_drop(variant: Variant, target: Target, max_offers: Int) -> List<Text> {
   var dropped = open_extras(variant)
   for extra in open_extras(variant) {
     others = dropped.filter(name => name != extra)
-    if split(variant.without(others), markup, limits, max_offers) is not none { dropped = others }
+    if split(variant.without(others), target, max_offers) is not none { dropped = others }
   }
 
   dropped

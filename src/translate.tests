@@ -1,9 +1,11 @@
 import ./fixtures { example_dish, roomy }
 import ./menu { Choice, Option }
+import ./names { Names }
+import ./pricing { Markup }
 
 // One line for each listing, with its price and choices, and one for each omission.
 fn outline(dish: Dish, limits: Limits, markup: Markup = Markup {}) -> List<Text> {
-  translation = translate(Frozen.of(dish), markup, limits, 8)
+  translation = translate(Frozen.of(dish), Target { markup, limits, names: Names([dish]) }, 8)
   listed = translation.offers.map(offer => {
     choices = offer.listing.choices.map(choice => {
       " [{choice.options.map(option => option.name).join(" ")}]"
@@ -80,4 +82,13 @@ test "a billion combinations are given up on at once" {
   limits = Limits { ..roomy, max_choices: 0, max_name_length: each(30, 1000) }
   expect outline(Dish { name: "Pizza", price: 900, choices }, limits)
     == ["no Pizza: too_many_listings"]
+}
+
+test "a dish isn't blamed as a whole for what's only true of its parts" {
+  flat = Limits { max_allergy_note_length: 30, max_choices: 0, max_name_length: 10 }
+  expect outline(example_dish("Pizza"), flat) == [
+    "no Pizza (Anchovies): allergy_note",
+    "no Pizza (Small, Thin): long_name",
+    "no Pizza (Large): long_name",
+  ]
 }

@@ -2,6 +2,7 @@
 // options is either included in all of them, open for the customer to pick, or excluded.
 import ./limits { Limits }
 import ./menu { Choice, Dish, Option, Order }
+import ./names { name_with }
 import ./pricing { Markup }
 import ./rules
 
@@ -65,15 +66,19 @@ pub fn Variant.narrow(edit self) {
   }
 }
 
-// The kitchen reads the included options from this name, as in "Pizza (Large, Olives)".
-pub fn Variant.name(self) -> Text {
-  names = @dish.options().map(option => option.name)
-  name_with(@dish.name, names.filter(name => @included.has(name)))
+// In the menu's order.
+pub fn Variant.included_names(self) -> List<Text> {
+  var names = List<Text>()
+  for choice in @dish.choices {
+    for option in choice.options {
+      if @included.has(option.name) { names.push(option.name) }
+    }
+  }
+
+  names
 }
 
-pub fn name_with(dish: Text, options: [Text]) -> Text {
-  if options.is_empty() { dish } else { "{dish} ({options.join(", ")})" }
-}
+pub fn Variant.name(self) -> Text { name_with(@dish.name, @included_names()) }
 
 pub fn Variant.allergy_notes(self) -> List<Text> { @dish.allergy_notes_of(@included) }
 
