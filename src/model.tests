@@ -5,6 +5,7 @@ import unicode
 import ./limits { Limits }
 import ./listing { Listing }
 import ./menu { Choice, Dish, Hours, Option }
+import ./omission { Omission }
 import ./plan
 import ./pricing { Markup }
 import ./samples { Sample, samples }
@@ -140,6 +141,12 @@ fn expect_within(limits: Limits, listing: Listing) {
   }
 }
 
+fn speaks_of(omission: Omission, dish: Dish, order: Set<Text>) -> Bool {
+  omission.dish == dish.name
+    and order.has_all(Set.of(omission.options))
+    and not order.has_any(Set.of(omission.without))
+}
+
 fn expect_faithful(dishes: [Dish], dish: Dish, markup: Markup, planned: Translation) {
   var sales = List<(Listing, List<Option>, Set<Text>)>()
   for offer in planned.offers {
@@ -156,14 +163,9 @@ fn expect_faithful(dishes: [Dish], dish: Dish, markup: Markup, planned: Translat
     if dish.forbidden.any(rule => order.has_all(Set.of(rule))) { continue }
 
     ways = sales.filter(sale => sale.2 == order)
-    [(listing, picks, _)] = ways else {
-      expect ways.is_empty() and planned.left_out.any(omission => {
-        omission.name == dish.name
-          or readings(dish, omission.name).any(named => order.has_all(Set.of(named)))
-      })
-
-      continue
-    }
+    reports = planned.left_out.filter(omission => speaks_of(omission, dish, order))
+    expect ways.size == if reports.is_empty() { 1 } else { 0 }
+    [(listing, picks, _)] = ways else continue
 
     sold += 1
     prices = options.map(option => Int(option.price)) + [Int(dish.price)]
@@ -223,7 +225,7 @@ fn checked_plan(dishes: [Dish], limits: Limits, edit rng: random.Rng) -> Transla
   planned
 }
 
-test "each order is sold once, at its price and with its notes, or is reported as left out" (
+test "each order is sold once, at its price and with its notes, or else is reported as left out" (
   seed: u64,
 ) {
   var rng = random.new(seed)
@@ -253,8 +255,10 @@ test "given room, nothing that the kitchen makes is left out, however plain the 
   })
 
   if can_be_made {
-    expect planned.left_out.all(omission => readings(dish, omission.name).size > 1)
+    expect planned.left_out.all(
+      omission => readings(dish, "A ({omission.options.join(", ")})").size > 1
+    )
   } else {
-    expect planned.left_out.map(omission => omission.name) == [dish.name]
+    expect planned.left_out.map(omission => omission.label()) == [dish.name]
   }
 }

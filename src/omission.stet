@@ -1,4 +1,5 @@
 // What was left out of a service's menu, and why.
+import ./names { name_with }
 
 pub table Reason    | explanation: Str {
   allergy_note      | "its allergy note can't be shown"
@@ -9,5 +10,28 @@ pub table Reason    | explanation: Str {
   unclear_name      | "its name could be read as something else on the menu"
 }
 
-// `name` is that of a dish, or of a variant such as "Pizza (Anchovies)".
-pub data Omission { name: Text, reason: Reason }
+// The orders of a dish that have all of `options` and none of `without`.
+pub data Omission { dish: Text, options: List<Text> = [], without: List<Text> = [], reason: Reason }
+
+// As in "Pizza (Anchovies)", or "Pizza (Olives) without Ham or Egg".
+pub fn Omission.label(self) -> Text {
+  name = name_with(@dish, @options.map(option => quoted_if_needed(option)))
+  if @without.is_empty() { return name }
+
+  "{name} without {@without.map(option => quoted_if_needed(option)).join(" or ")}"
+}
+
+fn quoted_if_needed(option: Text) -> Text {
+  if option.contains(", ") or option.contains(" or ") { "\"{option}\"" } else { option }
+}
+
+test "a label keeps one option apart from the next" {
+  omission = Omission {
+    dish: "Toast",
+    options: ["Big", "Ham, egg"],
+    without: ["Jam", "Fig or date"],
+    reason: :long_name,
+  }
+
+  expect omission.label() == `Toast (Big, "Ham, egg") without Jam or "Fig or date"`
+}

@@ -22,7 +22,7 @@ test "a variant never takes the name of another dish" {
   dishes = [example_dish("Pizza"), Dish { name: "Pizza (large)", price: 100 }]
   planned = plan(dishes, Markup {}, roomy)
   expect planned.offers.map(offer => offer.listing.name) == ["Pizza (Small, Thin)", "Pizza (large)"]
-  expect planned.left_out == [Omission { name: "Pizza (Large)", reason: :unclear_name }]
+  expect planned.left_out == [Omission { dish: "Pizza", options: ["Large"], reason: :unclear_name }]
 }
 
 test "a name that could mean two orders is given to neither, and takes no room" {

@@ -35,7 +35,7 @@ fn as_customers_see(currency: Str, listing: Listing) -> List<Text> {
 }
 
 fn left_out(omissions: [Omission]) -> List<Text> {
-  omissions.map(omission => "  left out: {omission.name}: {omission.reason.explanation}")
+  omissions.map(omission => "  left out: {omission.label()}: {omission.reason.explanation}")
 }
 
 // From best to worst.

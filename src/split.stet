@@ -63,7 +63,7 @@ fn option_to_split(variant: Variant, markup: Markup, limits: Limits) -> Text? {
   claim if result is none { variant.needs_no_split(markup, limits) }
 
   for rule in variant.dish.forbidden {
-    if variant.risks(rule) {
+    if variant.may_have_all(rule) {
       return rule.first_where(name => variant.open.has(name))
         else panic("a possible variant doesn't include all of a forbidden combination")
     }

@@ -1,10 +1,9 @@
 // Reshapes one dish to fit a service, and says what had to be left out.
 import ./limits { Limits }
 import ./menu { Dish }
-import ./names { name_with }
 import ./offer { Offer }
 import ./omission { Omission, Reason }
-import ./split { Target, reason_to_omit, split }
+import ./split { Target, Unlisted, reason_to_omit, split }
 import ./variant { Variant }
 
 // Each order that the kitchen makes is in just one of these offers, or else in an omission.
@@ -34,9 +33,7 @@ pub fn translate(dish: Frozen<Dish>, target: Target, max_offers: Int) -> Transla
   }
 
   fitted = parts else return omit_whole(dish.value, :too_many_listings)
-  for part in fitted.unlisted {
-    left_out.push(Omission { name: part.variant.name(), reason: part.reason })
-  }
+  for part in fitted.unlisted { left_out.push(omit_part(part, fitted.listed)) }
 
   if fitted.listed.is_empty() {
     if left_out.is_empty() { return omit_whole(dish.value, :forbidden) }
@@ -61,11 +58,26 @@ pub fn listings_without_extras(dish: Frozen<Dish>, target: Target, max_offers: I
 }
 
 fn omit_whole(dish: Dish, reason: Reason) -> Translation {
-  Translation { left_out: [Omission { name: dish.name, reason }] }
+  Translation { left_out: [Omission { dish: dish.name, reason }] }
 }
 
 fn omit_option(dish: Dish, option: Text, reason: Reason) -> Omission {
-  Omission { name: name_with(dish.name, [option]), reason }
+  Omission { dish: dish.name, options: [option], reason }
+}
+
+// A part's options may also be sold in a listed part, beside one that this part goes without. So
+// the omission names that one too, or it would speak of orders that are on sale.
+fn omit_part(part: Unlisted, listed: [Variant]) -> Omission {
+  options = part.variant.included_names()
+  var without = List<Text>()
+  for other in listed {
+    if not other.may_have_all(options) { continue }
+    for name in other.included {
+      if part.variant.excludes(name) { without.push_unique(name) }
+    }
+  }
+
+  Omission { dish: part.variant.dish.name, options, without, reason: part.reason }
 }
 
 // Returns the options whose notes can be shown neither beside them nor on the dish.

@@ -14,7 +14,7 @@ fn outline(dish: Dish, limits: Limits, markup: Markup = Markup {}) -> List<Text>
     "{offer.listing.name} {offer.listing.price}{choices.join("")}"
   })
 
-  listed + translation.left_out.map(each => "no {each.name}: {each.reason.name}")
+  listed + translation.left_out.map(each => "no {each.label()}: {each.reason.name}")
 }
 
 test "a dish that fits stays whole" {
@@ -91,4 +91,18 @@ test "a dish isn't blamed as a whole for what's only true of its parts" {
     "no Pizza (Small, Thin): long_name",
     "no Pizza (Large): long_name",
   ]
+}
+
+test "a line about some options says so if they're still sold along with another" {
+  options = ["Ham", "Olives", "Egg"].map(name => Option { name })
+  choices: List<Choice> = [Choice { name: "Extras", min: 0, max: 3, options }]
+  pizza = Dish {
+    name: "Pizza",
+    price: 900,
+    choices,
+    forbidden: [["Ham", "Egg"], ["Olives", "Egg"]],
+  }
+
+  expect outline(pizza, Limits { ..roomy, max_name_length: 11 })
+    == ["Pizza (Ham) 900 [Olives]", "Pizza 900 [Egg]", "no Pizza (Olives) without Ham: long_name"]
 }

@@ -31,6 +31,10 @@ pub fn Variant.include(edit self, name: Text) {
 
 pub fn Variant.exclude(edit self, name: Text) { @open.swap_remove(name) }
 
+pub fn Variant.excludes(self, name: Text) -> Bool {
+  not @included.has(name) and not @open.has(name)
+}
+
 pub fn Variant.without(self, names: [Text]) -> Variant {
   var rest = copy self
   for name in names { rest.exclude(name) }
@@ -90,9 +94,9 @@ pub fn Variant.is_possible(self) -> Bool {
   }) and not @dish.forbidden.any(rule => rule.all(name => @included.has(name)))
 }
 
-// Whether an order of this variant might have all of a forbidden combination.
-pub fn Variant.risks(self, rule: [Text]) -> Bool {
-  rule.all(name => @included.has(name) or @open.has(name))
+// Whether an order of this variant might have all of these options.
+pub fn Variant.may_have_all(self, names: [Text]) -> Bool {
+  names.all(name => @included.has(name) or @open.has(name))
 }
 
 // Whether a service can leave this option to the customer, with its right price and its notes.
@@ -104,7 +108,7 @@ pub fn can_stay_open(option: Option, markup: Markup, limits: Limits) -> Bool {
 
 // Whether a service can leave all the open options to the customer.
 pub spec fn Variant.needs_no_split(self, markup: Markup, limits: Limits) -> Bool {
-  every rule in @dish.forbidden { not @risks(rule) } and every choice in @dish.choices {
+  every rule in @dish.forbidden { not @may_have_all(rule) } and every choice in @dish.choices {
     every option in choice.options {
       if @open.has(option.name) { can_stay_open(option, markup, limits) }
     }
