@@ -10,6 +10,9 @@
   takes the dish off sale for as long as the review lasts.
 - **What if only an option's allergy note can't be shown?** Only the orders with that option are left
   out, and the rest of the dish is sold.
+- **What if an option has to become part of a dish, and its note doesn't fit there?** If the service
+  shows notes beside options, the option stays in the name and is also a free, required pick under
+  "Comes with", which shows its note. So the kitchen sees it twice, and makes it once.
 - **What if a service spoils a listing after approving it?** It's on sale until it's read back and
   taken down. That's seconds while `publish` is waiting, and otherwise lasts until the next
   `publish`. Nothing is remembered between runs, so each tries that listing again until the owner

@@ -32,3 +32,13 @@ pub fn Limits.shows_on_option(self, notes: [Text]) -> Bool {
 
   notes.is_empty() or (@option_allergy_notes and @shows_on_dish(notes))
 }
+
+// Whether a listing can have an option at all, and a note beside it.
+pub fn Limits.has_room_beside(self) -> Bool {
+  @option_allergy_notes and @max_choices != 0 and @max_options != 0
+}
+
+// Whether one choice can have this many options, and take them all.
+pub fn Limits.takes_picks(self, count: Int) -> Bool {
+  (count == 1 or @multiple_picks) and not exceeds(count, @max_options)
+}

@@ -4,6 +4,7 @@ part offer_proof
 import ./limits { Limits }
 import ./listing { Listing }
 import ./menu { Choice, Dish, Option, Order }
+import ./notes { can_show_notes, lay_out_notes }
 import ./pricing { Markup }
 import ./rules {
   can_order, counts_fit, options_price, picked, price_sum, raised, raised_options_price, raised_sum,
@@ -37,18 +38,19 @@ pub type Offer {
 
 pub fn Offer.new(variant: Variant, markup: Markup, limits: Limits) -> Offer {
   proved require variant.is_possible() and variant.needs_no_split(markup, limits)
-  proved require limits.shows_on_dish(variant.allergy_notes())
+  proved require can_show_notes(variant.dish.value, variant.included, limits)
   proved require limits.hours or variant.dish.hours is none
 
   dish = variant.dish
+  layout = lay_out_notes(dish.value, variant.included, limits)
   listing = Listing {
     name: variant.name(),
     section: dish.section,
     description: dish.description,
     price: markup.charge(dish.value, variant.included),
-    allergy_notes: variant.allergy_notes(),
+    allergy_notes: layout.on_dish,
     hours: dish.hours,
-    choices: listed_choices(dish.choices, variant, markup),
+    choices: listed_choices(dish.choices, variant, markup) + layout.required,
   }
 
   prove every order: Order {

@@ -24,3 +24,13 @@ test "notes fit up to their last character" {
   expect limits.shows_on_dish(["Crème", "Nuts"]) and not limits.shows_on_dish(["Crème", "Nuts."])
   expect Limits { max_allergy_note_length: 0 }.shows_on_dish([])
 }
+
+test "an included option whose note doesn't fit on the dish has to be picked, at no more cost" {
+  var pizza = large_pizza()
+  pizza.include("Anchovies")
+  listing = Offer(pizza, Markup {}, Limits { ..roomy, max_allergy_note_length: 30 }).listing
+
+  expect listing.price == 1600 and listing.allergy_notes == ["Contains wheat and milk."]
+  options: List<Option> = [Option { name: "Anchovies", allergy_notes: ["Contains fish."] }]
+  expect listing.choices.last() == Choice { name: "Comes with", min: 1, max: 1, options }
+}

@@ -3,6 +3,7 @@ import ./names { name_with }
 
 pub table Reason    | explanation: Str {
   allergy_note      | "its allergy note can't be shown"
+  crowded_notes     | "its allergy notes are too long together, and too many to show apart"
   hours             | "its hours can't be set"
   long_name         | "its name is too long"
   forbidden         | "the kitchen forbids every way of ordering it"

@@ -8,7 +8,11 @@ import ./wording { money }
 pub data Sample { picks: List<Text>, price: Cents? }
 
 pub fn samples(offer: Offer) -> List<Sample> {
-  choices = offer.listing.choices
+  // An included option may have to be picked as well, so that its notes are seen.
+  required = offer.listing.choices
+    .flat_map(choice => choice.options.map(option => option.name))
+    .filter(name => offer.included.has(name))
+  choices = offer.listing.choices.filter(choice => choice.count_in(offer.included) == 0)
   plainest = choices.flat_map(choice => picks_from(choice, 0, choice.min))
   var orders: List<List<Text>> = [plainest]
 
@@ -47,7 +51,7 @@ pub fn samples(offer: Offer) -> List<Sample> {
     order = Set.of(picks).union(offer.included)
     is_made = offer.dish.allows(order)
     Sample {
-      picks,
+      picks: picks + required,
       price: if is_made { offer.markup.charge(offer.dish.value, order) } else { none },
     }
   })

@@ -3,6 +3,7 @@
 import ./limits { Limits, exceeds }
 import ./menu { Choice }
 import ./names { Names }
+import ./notes { can_show_notes, lay_out_notes }
 import ./omission { Reason }
 import ./pricing { Markup }
 import ./variant { Variant, can_stay_open }
@@ -49,14 +50,30 @@ pub fn split(whole: Variant, target: Target, max_offers: Int) -> Parts? {
 // Splitting can't help with these, since it only makes a name and its notes longer.
 pub fn reason_to_omit(variant: Variant, limits: Limits) -> Reason? {
   claim if result is none {
-    limits.shows_on_dish(variant.allergy_notes()) and (limits.hours or variant.dish.hours is none)
+    can_show_notes(variant.dish.value, variant.included, limits)
+      and (limits.hours or variant.dish.hours is none)
   }
 
-  if not limits.shows_on_dish(variant.allergy_notes()) { return :allergy_note }
+  if not can_show_notes(variant.dish.value, variant.included, limits) { return :allergy_note }
   if variant.dish.hours is not none and not limits.hours { return :hours }
+  if exceeds(required_choices(variant, limits), limits.max_choices) { return :crowded_notes }
   if exceeds(variant.name().char_count(), limits.max_name_length) { return :long_name }
 
   none
+}
+
+// How many choices it takes to show the notes that don't fit on the dish.
+fn required_choices(variant: Variant, limits: Limits) -> Int {
+  if not limits.has_room_beside() { return 0 }
+  lay_out_notes(variant.dish.value, variant.included, limits).required.size
+}
+
+// Whether this option's notes, which can stand beside it, would be too much for the dish.
+fn is_better_open(variant: Variant, name: Text, limits: Limits) -> Bool {
+  limits.has_room_beside()
+    and not limits.shows_on_dish(
+      variant.dish.allergy_notes_of(Set.of([name]).union(variant.included))
+    )
 }
 
 fn option_to_split(variant: Variant, markup: Markup, limits: Limits) -> Text? {
@@ -64,7 +81,9 @@ fn option_to_split(variant: Variant, markup: Markup, limits: Limits) -> Text? {
 
   for rule in variant.dish.forbidden {
     if variant.may_have_all(rule) {
-      return rule.first_where(name => variant.open.has(name))
+      return rule
+          .filter(name => variant.open.has(name))
+          .min_by(name => is_better_open(variant, name, limits))
         else panic("a possible variant doesn't include all of a forbidden combination")
     }
   }
@@ -89,10 +108,20 @@ fn choice_to_shrink(variant: Variant, limits: Limits) -> Choice? {
     if takes_several(variant, choice) and not limits.multiple_picks { return choice }
   }
 
-  if not exceeds(choices.size, limits.max_choices) { return none }
+  if not exceeds(choices.size + required_choices(variant, limits), limits.max_choices) {
+    return none
+  }
 
-  // The one that makes the fewest listings goes first.
-  choices.min_by(choice => (takes_several(variant, choice), choice.count_in(variant.open)))
+  // Of those whose notes fit on the dish, the one that makes the fewest listings goes first.
+  choices.min_by(
+    choice => (
+      choice.options.any(
+        option => variant.open.has(option.name) and is_better_open(variant, option.name, limits)
+      ),
+      takes_several(variant, choice),
+      choice.count_in(variant.open),
+    )
+  )
 }
 
 fn takes_several(variant: Variant, choice: Choice) -> Bool {

@@ -1,6 +1,7 @@
 // Reshapes one dish to fit a service, and says what had to be left out.
 import ./limits { Limits }
 import ./menu { Dish }
+import ./notes { can_show_notes }
 import ./offer { Offer }
 import ./omission { Omission, Reason }
 import ./split { Target, Unlisted, reason_to_omit, split }
@@ -82,12 +83,10 @@ fn omit_part(part: Unlisted, listed: [Variant]) -> Omission {
 
 // Returns the options whose notes can be shown neither beside them nor on the dish.
 fn options_with_hidden_notes(whole: Variant, limits: Limits) -> List<Text> {
-  hidden = whole.dish.options().filter(option => {
-    not limits.shows_on_option(option.allergy_notes)
-      and not limits.shows_on_dish(whole.dish.allergy_notes_of(Set.of([option.name])))
-  })
-
-  hidden.map(option => option.name)
+  noted = whole.dish.options().filter(option => not option.allergy_notes.is_empty())
+  noted
+    .map(option => option.name)
+    .filter(name => not can_show_notes(whole.dish.value, Set.of([name]), limits))
 }
 
 fn open_extras(variant: Variant) -> List<Text> {

@@ -106,3 +106,58 @@ test "a line about some options says so if they're still sold along with another
   expect outline(pizza, Limits { ..roomy, max_name_length: 11 })
     == ["Pizza (Ham) 900 [Olives]", "Pizza 900 [Egg]", "no Pizza (Olives) without Ham: long_name"]
 }
+
+// ## Notes that don't fit on the dish
+
+const terse = Limits {
+  max_allergy_note_length: 30,
+  priced_options: true,
+  option_allergy_notes: true,
+}
+
+fn seafood_pizza(extras: [Text], forbidden: [Text]) -> Dish {
+  sizes: List<Option> = [Option { name: "Small" }, Option { name: "Large", price: 400 }]
+  seafood = [
+    Option { name: "Anchovies", price: 200, allergy_notes: ["Contains fish."] },
+    Option { name: "Prawns", price: 300, allergy_notes: ["Contains shellfish."] },
+  ]
+  options = seafood.filter(option => extras.has(option.name))
+  Dish {
+    name: "Pizza",
+    price: 1000,
+    allergy_notes: ["Contains wheat and milk."],
+    choices: [
+      Choice { name: "Size", min: 1, max: 1, options: sizes },
+      Choice { name: "Extras", min: 0, max: options.size, options },
+    ],
+    forbidden: if forbidden.is_empty() { [] } else { [forbidden] },
+  }
+}
+
+test "a large anchovy pizza is sold, whichever way round the small one is forbidden" {
+  rule = each<List<Text>>(["Small", "Anchovies"], ["Anchovies", "Small"])
+  expect outline(seafood_pizza(["Anchovies"], rule), terse)
+    == ["Pizza (Small) 1000", "Pizza (Large) 1400 [Anchovies]"]
+}
+
+test "where one choice has to go, it's not the one whose notes need it" {
+  expect outline(seafood_pizza(["Anchovies"], []), Limits { ..terse, max_choices: 1 })
+    == ["Pizza (Small) 1000 [Anchovies]", "Pizza (Large) 1400 [Anchovies]"]
+}
+
+test "an option that has to join the dish is a required pick too, if that shows its note" {
+  pizza = seafood_pizza(["Anchovies", "Prawns"], ["Anchovies", "Prawns"])
+  expect outline(pizza, terse)
+    == ["Pizza (Anchovies) 1200 [Small Large] [Anchovies]", "Pizza 1000 [Small Large] [Prawns]"]
+}
+
+test "required picks share a choice where they can, and otherwise need one each" {
+  var pizza = seafood_pizza(["Anchovies", "Prawns"], ["Small"])
+  pizza.choices[1].min = 2
+  one_choice = Limits { ..terse, max_choices: 1 }
+  expect outline(pizza, terse) == ["Pizza (Large, Anchovies, Prawns) 1900 [Anchovies] [Prawns]"]
+  expect outline(pizza, Limits { ..one_choice, multiple_picks: true })
+    == ["Pizza (Large, Anchovies, Prawns) 1900 [Anchovies Prawns]"]
+  expect outline(pizza, one_choice) == ["no Pizza (Large, Anchovies, Prawns): crowded_notes"]
+  expect outline(pizza, Limits { ..terse, max_choices: 0 }) == ["no Pizza: allergy_note"]
+}

@@ -84,8 +84,6 @@ pub fn Variant.included_names(self) -> List<Text> {
 
 pub fn Variant.name(self) -> Text { name_with(@dish.name, @included_names()) }
 
-pub fn Variant.allergy_notes(self) -> List<Text> { @dish.allergy_notes_of(@included) }
-
 // Whether each choice can still be completed, and no forbidden combination is included whole.
 pub fn Variant.is_possible(self) -> Bool {
   @dish.choices.all(choice => {

@@ -1,0 +1,58 @@
+// Where a listing shows the allergy notes of the options that it includes. They go on the dish
+// while they fit. Any other such option is also a required pick, which has its notes beside it.
+import ./limits { Limits }
+import ./menu { Choice, Dish, Option, Order }
+
+pub data Layout { on_dish: List<Text>, required: List<Choice> = [] }
+
+// Whether the notes of a dish with these options fit either together, or each in a place of its
+// own.
+pub fn can_show_notes(dish: Dish, included: Order, limits: Limits) -> Bool {
+  limits.shows_on_dish(dish.allergy_notes_of(included))
+    or (limits.has_room_beside()
+      and limits.shows_on_dish(dish.allergy_notes)
+      and noted_options(dish, included).all(option => limits.shows_on_option(option.allergy_notes)))
+}
+
+pub fn lay_out_notes(dish: Dish, included: Order, limits: Limits) -> Layout {
+  together = dish.allergy_notes_of(included)
+  if limits.shows_on_dish(together) { return Layout { on_dish: together } }
+
+  // The shortest go first, so that few options have to be picked.
+  var on_dish = copy dish.allergy_notes, beside = List<Option>()
+  for option in noted_options(dish, included).sorted_by(option => length_of(option)) {
+    more = on_dish + option.allergy_notes.filter(note => not on_dish.has(note))
+    if limits.shows_on_dish(more) { on_dish = more } else { beside.push(option) }
+  }
+
+  Layout { on_dish, required: required_picks(beside, limits) }
+}
+
+fn noted_options(dish: Dish, included: Order) -> List<Option> {
+  var noted = List<Option>()
+  for choice in dish.choices {
+    for option in choice.options {
+      if included.has(option.name) and not option.allergy_notes.is_empty() { noted.push(option) }
+    }
+  }
+
+  noted
+}
+
+fn length_of(option: Option) -> Int { option.allergy_notes.join(" ").char_count() }
+
+// Their prices are already in the listing's.
+fn required_picks(options: [Option], limits: Limits) -> List<Choice> {
+  var choices = List<Choice>()
+  for option in options {
+    var picks: List<Option> = [Option { ..option, price: 0 }]
+    if choices.last() is some(last) and limits.takes_picks(last.options.size + 1) {
+      picks = last.options + picks
+      _ = choices.pop()
+    }
+
+    choices.push(Choice { name: "Comes with", min: picks.size, max: picks.size, options: picks })
+  }
+
+  choices
+}
