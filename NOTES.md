@@ -23,7 +23,7 @@
 2. Nothing is sold without its allergy notes. Where a note can't be shown, the dish is left out.
 3. Nobody can order a combination that my kitchen forbids, or lunch outside lunch hours.
 4. Nothing goes missing quietly. Whatever my kitchen makes is either listed, once, or reported as
-   left out, and never both.
+   left out, and never both. The reason that I'm given is true.
 5. I'm only told that a dish is live if it was read back from that place and found to be right. One
    that's found to be wrong is taken off sale, or I'm told that it couldn't be.
 6. A slow or broken service doesn't hold up the others, and publishing again finishes the job
@@ -42,6 +42,7 @@
   notes are never shortened. Such a listing is left out if its name is too long, or if it could be
   read as another dish or as other options, whatever their case or order. So where "Ham", "Egg" and
   "Ham, egg" are all options, nothing is listed as "Toast (Ham, Egg)".
+- An option's allergy notes are kept together, either on the dish or beside that option.
 - "left out: Pizza (Olives)" means that no pizza with olives is sold there. If some are, it says which
   aren't, as in "Pizza (Olives) without Ham". It puts quotes around an option that has ", " or " or ".
 - Where room is short, each dish in the menu's order first gets room without its extras, which are

@@ -90,6 +90,13 @@ fn selections(choices: [Choice]) -> List<List<Option>> {
   selections(choices[..choices.size - 1]).flat_map(earlier => picks.map(more => earlier + more))
 }
 
+fn names_of(options: [Option]) -> Set<Text> { Set.of(options.map(option => option.name)) }
+
+fn orders_made(dish: Dish) -> List<List<Option>> {
+  selections(dish.choices)
+    .filter(options => not dish.forbidden.any(rule => names_of(options).has_all(Set.of(rule))))
+}
+
 // Every list of the dish's options that "A (Ham, Egg)" could stand for, whatever its case.
 fn readings(dish: Dish, name: Str) -> List<List<Text>> {
   lowered = unicode.lower(name)
@@ -158,10 +165,8 @@ fn expect_faithful(dishes: [Dish], dish: Dish, markup: Markup, planned: Translat
   }
 
   var sold = 0
-  for options in selections(dish.choices) {
-    order = Set.of(options.map(option => option.name))
-    if dish.forbidden.any(rule => order.has_all(Set.of(rule))) { continue }
-
+  for options in orders_made(dish) {
+    order = names_of(options)
     ways = sales.filter(sale => sale.2 == order)
     reports = planned.left_out.filter(omission => speaks_of(omission, dish, order))
     expect ways.size == if reports.is_empty() { 1 } else { 0 }
@@ -183,6 +188,84 @@ fn expect_faithful(dishes: [Dish], dish: Dish, markup: Markup, planned: Translat
   expect sold == sales.size  // So nothing is sold that the kitchen doesn't make.
 }
 
+// ## The reasons for leaving something out
+
+fn fit_together(limits: Limits, notes: [Text]) -> Bool {
+  Set.of(notes).keys().join(" ").char_count() <= limits.max_allergy_note_length
+}
+
+// Tries each option's notes both on the dish and beside that option.
+fn can_be_shown(limits: Limits, on_dish: List<Text>, options: [Option]) -> Bool {
+  option = options.first() else return fit_together(limits, on_dish)
+  can_be_shown(limits, on_dish + option.allergy_notes, options[1..])
+    or (most_picks(limits) > 0
+      and limits.option_allergy_notes
+      and fit_together(limits, option.allergy_notes)
+      and can_be_shown(limits, on_dish, options[1..]))
+}
+
+fn most_picks(limits: Limits) -> Int {
+  (limits.max_choices else 99)
+    * min(limits.max_options else 99, if limits.multiple_picks { 99 } else { 1 })
+}
+
+fn expect_true_reason(dishes: [Dish], dish: Dish, limits: Limits, omission: Omission) {
+  orders = orders_made(dish).filter(options => speaks_of(omission, dish, names_of(options)))
+  name = if omission.options.is_empty() {
+    dish.name
+  } else {
+    "{dish.name} ({omission.options.join(", ")})"
+  }
+
+  match omission.reason {
+    :allergy_note => {
+      expect orders.all(options => not can_be_shown(limits, dish.allergy_notes, options))
+
+      // A dish with no note of its own to blame is blamed for a real order's.
+      expect name != dish.name
+        or not fit_together(limits, dish.allergy_notes)
+        or not orders.is_empty()
+    }
+    :crowded_notes => for options in orders {
+      expect not fit_together(
+        limits,
+        dish.allergy_notes + options.flat_map(option => option.allergy_notes),
+      )
+      expect options.count(option => not option.allergy_notes.is_empty()) > most_picks(limits)
+    }
+    :hours => expect dish.hours is not none and not limits.hours
+    :long_name => expect name.char_count() > (limits.max_name_length else 999)
+    :forbidden => expect name == dish.name and orders.is_empty()
+    :unclear_name => expect name != dish.name
+      and (dishes.flat_map(each => readings(each, name)).size > 1
+        or dishes.any(each => unicode.lower(each.name) == unicode.lower(name)))
+    :too_many_listings => {}  // See `expect_no_room`.
+  }
+}
+
+// Puts back each thing that was left out for want of room, on a service that has room to spare, and
+// counts the listings that its dish then takes.
+fn expect_no_room(dishes: [Dish], markup: Markup, limits: Limits, planned: Translation) {
+  boundless = Limits { ..limits, max_listings: none, max_listings_per_dish: 600 }
+  for index, dish in dishes {
+    others = planned.offers.count(offer => offer.dish.name != dish.name)
+    room = min(limits.max_listings_per_dish, (limits.max_listings else 9999) - others)
+    dropped = planned.left_out.filter(
+      omission => omission.dish == dish.name and omission.reason is :too_many_listings
+    )
+    for omission in dropped {
+      var restored = copy dishes
+      restored[index].forbidden += dropped
+        .filter(each => each != omission)
+        .map(each => each.options)
+      offers = plan.plan(restored, markup, boundless).offers
+      expect offers.count(offer => offer.dish.name == dish.name) > room
+    }
+  }
+}
+
+// ## Sample orders
+
 // An honest service passes every sample, and each of its options is priced in one.
 fn expect_fair(tried: [Sample], listing: Listing) {
   orders = selections(listing.choices)
@@ -198,6 +281,9 @@ fn expect_fair(tried: [Sample], listing: Listing) {
 }
 
 // ## Tests
+
+// Some reasons come up for only one menu in hundreds.
+const menus_per_run = 50
 
 fn checked_plan(dishes: [Dish], limits: Limits, edit rng: random.Rng) -> Translation {
   markup = Markup {
@@ -218,20 +304,26 @@ fn checked_plan(dishes: [Dish], limits: Limits, edit rng: random.Rng) -> Transla
 
   for dish in dishes {
     expect_faithful(dishes, dish, markup, planned)
+    omissions = planned.left_out.filter(omission => omission.dish == dish.name)
+    for omission in omissions { expect_true_reason(dishes, dish, limits, omission) }
+    expect not omissions.is_empty() or not orders_made(dish).is_empty()
     expect planned.offers.count(offer => offer.dish.name == dish.name)
       <= limits.max_listings_per_dish
   }
 
+  expect_no_room(dishes, markup, limits, planned)
   planned
 }
 
-test "each order is sold once, at its price and with its notes, or else is reported as left out" (
+test "each order is sold once, at its price and with its notes, or is left out for a true reason" (
   seed: u64,
 ) {
   var rng = random.new(seed)
-  dishes = shuffled(edit rng, dish_names).first_items(3).map(name => random_dish(edit rng, name))
-  limits = random_limits(edit rng)
-  _ = checked_plan(dishes, limits, edit rng)
+  for _ in 0..menus_per_run {
+    dishes = shuffled(edit rng, dish_names).first_items(3).map(name => random_dish(edit rng, name))
+    limits = random_limits(edit rng)
+    _ = checked_plan(dishes, limits, edit rng)
+  }
 }
 
 test "given room, nothing that the kitchen makes is left out, however plain the service" (
@@ -250,11 +342,7 @@ test "given room, nothing that the kitchen makes is left out, however plain the 
 
   planned = checked_plan([dish], limits, edit rng)
 
-  can_be_made = selections(dish.choices).any(options => {
-    not dish.forbidden.any(rule => rule.all(name => options.any(option => option.name == name)))
-  })
-
-  if can_be_made {
+  if not orders_made(dish).is_empty() {
     expect planned.left_out.all(
       omission => readings(dish, "A ({omission.options.join(", ")})").size > 1
     )

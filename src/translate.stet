@@ -1,9 +1,11 @@
 // Reshapes one dish to fit a service, and says what had to be left out.
 import ./limits { Limits }
 import ./menu { Dish }
+import ./names { Names }
 import ./notes { can_show_notes }
 import ./offer { Offer }
 import ./omission { Omission, Reason }
+import ./pricing { Markup }
 import ./split { Target, Unlisted, reason_to_omit, split }
 import ./variant { Variant }
 
@@ -37,7 +39,9 @@ pub fn translate(dish: Frozen<Dish>, target: Target, max_offers: Int) -> Transla
   for part in fitted.unlisted { left_out.push(omit_part(part, fitted.listed)) }
 
   if fitted.listed.is_empty() {
-    if left_out.is_empty() { return omit_whole(dish.value, :forbidden) }
+    if left_out.is_empty() or is_never_made(dish, target.names) {
+      return omit_whole(dish.value, :forbidden)
+    }
 
     // Any other reason is about a part of the dish, and wouldn't be true of the whole.
     if left_out.all(omission => omission.reason is :allergy_note) {
@@ -56,6 +60,21 @@ pub fn listings_without_extras(dish: Frozen<Dish>, target: Target, max_offers: I
   whole = Variant.whole(dish)
   plain = whole.without(options_with_hidden_notes(whole, target.limits) + open_extras(whole))
   split(plain, target, max_offers).map(parts => parts.listed.size)
+}
+
+// Whether not even a service that can show anything would list it.
+fn is_never_made(dish: Frozen<Dish>, names: Names) -> Bool {
+  limits = Limits {
+    max_allergy_note_length: 1 << 56,
+    option_allergy_notes: true,
+    priced_options: true,
+    multiple_picks: true,
+    hours: true,
+  }
+
+  split(Variant.whole(dish), Target { markup: Markup {}, limits, names }, 0) is some(parts)
+    and parts.listed.is_empty()
+    and parts.unlisted.is_empty()
 }
 
 fn omit_whole(dish: Dish, reason: Reason) -> Translation {
@@ -96,10 +115,19 @@ fn open_extras(variant: Variant) -> List<Text> {
 
 // Keeps each extra in turn, in the menu's order, if the dish still fits. Returns the rest.
 fn extras_to_drop(variant: Variant, target: Target, max_offers: Int) -> List<Text> {
-  var dropped = open_extras(variant)
-  for extra in open_extras(variant) {
-    others = dropped.filter(name => name != extra)
-    if split(variant.without(others), target, max_offers) is not none { dropped = others }
+  var dropped = open_extras(variant), at = 0, refused_in_a_row = 0
+
+  // Keeping one extra can change how the dish is split, so that an earlier one now fits too.
+  while refused_in_a_row < dropped.size {
+    at %= dropped.size
+    others = dropped[..at] + dropped[at + 1..]
+    if split(variant.without(others), target, max_offers) is none {
+      at += 1
+      refused_in_a_row += 1
+    } else {
+      dropped = others
+      refused_in_a_row = 0
+    }
   }
 
   dropped

@@ -1,7 +1,5 @@
 import ./fixtures { example_dish, roomy }
 import ./menu { Choice, Option }
-import ./names { Names }
-import ./pricing { Markup }
 
 // One line for each listing, with its price and choices, and one for each omission.
 fn outline(dish: Dish, limits: Limits, markup: Markup = Markup {}) -> List<Text> {
@@ -107,6 +105,11 @@ test "a line about some options says so if they're still sold along with another
     == ["Pizza (Ham) 900 [Olives]", "Pizza 900 [Egg]", "no Pizza (Olives) without Ham: long_name"]
 }
 
+test "a dish that the kitchen never makes isn't blamed on an option's note" {
+  pizza = Dish { ..example_dish("Pizza"), forbidden: [["Small"], ["Large"]] }
+  expect outline(pizza, Limits { max_allergy_note_length: 30 }) == ["no Pizza: forbidden"]
+}
+
 // ## Notes that don't fit on the dish
 
 const terse = Limits {
@@ -160,4 +163,20 @@ test "required picks share a choice where they can, and otherwise need one each"
     == ["Pizza (Large, Anchovies, Prawns) 1900 [Anchovies Prawns]"]
   expect outline(pizza, one_choice) == ["no Pizza (Large, Anchovies, Prawns): crowded_notes"]
   expect outline(pizza, Limits { ..terse, max_choices: 0 }) == ["no Pizza: allergy_note"]
+}
+
+test "an extra isn't left out for want of room that a later extra has made" {
+  var pizza = seafood_pizza(["Anchovies"], [])
+  pizza.choices[0].options[1].name = "Large enough for two"
+  pizza.choices[1].options.insert(0, Option { name: "Olives" })
+  target = Target {
+    markup: Markup {},
+    limits: Limits { ..terse, max_choices: 1, max_name_length: 15 },
+    names: Names([pizza]),
+  }
+
+  translation = translate(Frozen.of(pizza), target, 1)
+  expect translation.offers[0].listing.choices[0].options.map(option => option.name)
+    == ["Olives", "Anchovies"]
+  expect translation.left_out.map(omission => omission.reason) == [:long_name]
 }
