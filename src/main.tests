@@ -1,12 +1,16 @@
 // These tests run the real main on a simulated machine.
+import random
 import tasks
 import server/scenarios {
   Behavior, CommandResult, Peers, peer_address, remove_file, run_command, set_peer,
   set_peer_behavior, start_command, wait, write_file,
 }
+import ./drawn { random_limits, random_markup }
+import ./drawn_files { service_json, valid_menu_file }
 import ./fake_services { Services, Shop, Slot }
 import ./fixtures { example_menu_json }
 import ./listing { Listing }
+import ./plan
 
 with scenarios
 with Peers = Services {}
@@ -116,6 +120,44 @@ test "the owner learns what's live in each place, and what was left out" {
 
       """
     expect on_sale("north") == north_menu and on_sale("south") == south_menu
+  })
+}
+
+// model.tests checks that a plan is right. This checks that it's the right plan that gets there.
+test "each service ends up with the file's dishes, at its own markup and limits" (seed: u64) {
+  var rng = random.new(seed)
+  file = valid_menu_file(edit rng)
+  services =
+    ["north", "south"].map(name => (name, random_markup(edit rng), random_limits(edit rng)))
+  entries =
+    services.map(((name, markup, limits)) => service_json(name, peer_address(name), markup, limits))
+  with_services(() => {
+    // What's on sale to begin with is another menu.
+    expect run_command("publish").exit_code == 0
+    write_file("menu.json", file.text)
+    write_file("places.json", `{"services": [` + entries.join(", ") + "]}")
+
+    run = run_command("publish")
+    expect run.exit_code == 0
+    for (name, markup, limits) in services {
+      planned = plan.plan(file.dishes, markup, limits)
+      held = Peers.shops[name].slots.filter_map((_, slot) => slot.on_sale)
+      expect held.sorted_by(listing => listing.name[..])
+        == planned.offers.map(offer => offer.listing).sorted_by(listing => listing.name[..])
+
+      section = run.stdout.split_text("\n\n").first_where(part => part.starts_with("{name}:"))
+        else panic("{name} has no report")
+      expect section.lines()
+          .filter_map(line => line.strip_prefix("  live: "))
+          .map(line => Text(line))
+        == planned.offers.map(offer => offer.listing.name)
+      expect section.lines()
+          .filter_map(line => line.strip_prefix("  left out: "))
+          .map(line => Text(line))
+        == planned.left_out.map(
+          omission => Text("{omission.label()}: {omission.reason.explanation}")
+        )
+    }
   })
 }
 

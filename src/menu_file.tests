@@ -1,3 +1,5 @@
+import random
+import ./drawn_files { random_menu_file }
 import ./fixtures { example_dish, example_menu_json, order_of }
 
 fn mistake_with(dishes: Str) -> Text {
@@ -80,4 +82,16 @@ test "a combination is no way around the kitchen's rules" {
   hours = each("null", noon.replace("12:00", "10:59"), noon.replace("15:00", "15:01"))
   expect mistake_serving(`{"dish": "Pie"}`, hours)
     == "Lunch: Pie is only made from 11:00 until 15:00"
+}
+
+test "a menu is read as it was written, unless a combination gets around the kitchen" (seed: u64) {
+  var rng = random.new(seed)
+  for _ in 0..20 {
+    file = random_menu_file(edit rng)
+    if file.is_valid {
+      expect parse(file.text).dishes == file.dishes
+    } else {
+      expect parse(file.text) fails Mistake { .. }
+    }
+  }
 }

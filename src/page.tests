@@ -1,3 +1,5 @@
+import random
+import ./drawn_files { valid_menu_file }
 import ./fixtures { example_menu }
 
 test "the page has every price, allergy note and rule" {
@@ -20,4 +22,30 @@ test "the menu's text can't become markup" {
   dishes: List<Dish> = [Dish { name: "Fish & <i>chips", price: 5, allergy_notes: ["<!-- Fish"] }]
   html = page(Menu { restaurant: "R", currency: "£", dishes })
   expect html.contains("Fish &amp; &lt;i&gt;chips <span>£0.05") and html.contains("&lt;!-- Fish")
+}
+
+fn dollars(cents: Int) -> Text { "${cents / 100}.{(cents % 100).zero_pad(2)}" }
+
+test "each price and note stands by its own dish or option" (seed: u64) {
+  var rng = random.new(seed)
+  dishes = valid_menu_file(edit rng).dishes
+  articles = page(Menu { restaurant: "R", currency: "$", dishes }).split_text("<article>").list()
+  expect articles.size == dishes.size + 1
+  for at, dish in dishes {
+    items = articles[at + 1].split_text("<li>").list()
+    top = items[0]
+    expect top.starts_with("<h3>{dish.name} <span>{dollars(dish.price)}</span>")
+    expect dish.allergy_notes.all(note => top.contains(note))
+    expect top.contains("Served") == (dish.hours is not none)
+    expect dish.forbidden.all(
+      rule => articles[at + 1].contains("Not available: {rule.join(" with ")}.")
+    )
+
+    expect items.size == dish.options().size + 1
+    for index, option in dish.options() {
+      price: Text = if option.price == 0 { "" } else { " +{dollars(option.price)}" }
+      expect items[index + 1].starts_with("{option.name}{price} <")
+      expect option.allergy_notes.all(note => items[index + 1].contains(note))
+    }
+  }
 }
