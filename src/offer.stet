@@ -4,7 +4,7 @@ part offer_proof
 import ./limits { Limits }
 import ./listing { Listing }
 import ./menu { Choice, Dish, Option, Order }
-import ./notes { can_show_notes, lay_out_notes }
+import ./notes { can_show_notes, is_required_pick, lay_out_notes }
 import ./pricing { Markup }
 import ./rules {
   can_order, counts_fit, options_price, picked, price_sum, raised, raised_options_price, raised_sum,
@@ -36,13 +36,28 @@ pub type Offer {
   }
   claim @listing.hours == @dish.hours and (@limits.hours or @dish.hours is none)
 
+pub spec fn Offer.sells(self, order: Order) -> Bool { can_order(@listing, @included, order) }
+
 pub fn Offer.new(variant: Variant, markup: Markup, limits: Limits) -> Offer {
   proved require variant.is_possible() and variant.needs_no_split(markup, limits)
   proved require can_show_notes(variant.dish.value, variant.included, limits)
   proved require limits.hours or variant.dish.hours is none
+  claim result.dish.value == variant.dish.value
+    and result.markup == markup
+    and result.limits == limits
+  claim identical(result.included, variant.included)
+
+  // It sells every one of the variant's orders that the kitchen makes.
+  claim every order: Order {
+    result.sells(order)
+      == (variant.covers(order) and rules.kitchen_makes(variant.dish.value, order))
+  }
 
   dish = variant.dish
   layout = lay_out_notes(dish.value, variant.included, limits)
+  open_choices = listed_choices(dish.choices, variant, markup)
+  spec open = open_choices
+  spec required = layout.required
   listing = Listing {
     name: variant.name(),
     section: dish.section,
@@ -50,20 +65,29 @@ pub fn Offer.new(variant: Variant, markup: Markup, limits: Limits) -> Offer {
     price: markup.charge(dish.value, variant.included),
     allergy_notes: layout.on_dish,
     hours: dish.hours,
-    choices: listed_choices(dish.choices, variant, markup) + layout.required,
+    choices: open_choices + layout.required,
   }
 
   prove every order: Order {
-    if can_order(listing, variant.included, order) { covers(variant, order) }
+    if variant.covers(order) {
+      options_price(listing.choices, order) == options_price(open, order)
+        and counts_fit(listing.choices, order) == counts_fit(open, order)
+    }
+  } by {
+    required_picks_change_nothing(required, variant.included, order)
   }
 
   prove every order: Order {
-    if covers(variant, order) {
+    if can_order(listing, variant.included, order) { variant.covers(order) }
+  }
+
+  prove every order: Order {
+    if variant.covers(order) {
       listing.price + options_price(listing.choices, order)
         == rules.right_price(dish.value, markup, order)
     }
   } by {
-    if markup.rounding is :total and covers(variant, order) {
+    if markup.rounding is :total and variant.covers(order) {
       total_rounds_once(dish.value, variant, markup, order)
     }
   }
@@ -84,11 +108,11 @@ pub fn Offer.new(variant: Variant, markup: Markup, limits: Limits) -> Offer {
 fn listed_choices(choices: [Choice], variant: Variant, markup: Markup) -> List<Choice> {
   proved require every choice in choices { can_complete(variant, choice) }
   claim every order: Order {
-    if covers(variant, order) and counts_fit(result, order) { counts_fit(choices, order) }
+    if variant.covers(order) { counts_fit(result, order) == counts_fit(choices, order) }
   }
 
   claim every order: Order {
-    if covers(variant, order) {
+    if variant.covers(order) {
       options_price(result, order) + raised_options_price(markup, choices, variant.included)
         == raised_options_price(markup, choices, order)
     }
@@ -106,7 +130,7 @@ fn listed_choices(choices: [Choice], variant: Variant, markup: Markup) -> List<C
   var all_listed = List<Choice>()
   for at, choice in choices {
     invariant every order: Order {
-      if covers(variant, order) {
+      if variant.covers(order) {
         options_price(all_listed, order)
             + raised_options_price(markup, choices[..at], variant.included)
           == raised_options_price(markup, choices[..at], order)
@@ -126,13 +150,14 @@ fn listed_choice(choice: Choice, variant: Variant, markup: Markup) -> Choice {
   claim has_only_open(result, choice, variant) and has_all_open(result, choice, variant)
   claim result.options.size > 0 or result.min == 0
   claim every order: Order {
-    if covers(variant, order) and result.min <= picked(result.options, order) <= result.max {
-      choice.min <= picked(choice.options, order) <= choice.max
+    if variant.covers(order) {
+      (result.min <= picked(result.options, order) <= result.max)
+        == (choice.min <= picked(choice.options, order) <= choice.max)
     }
   }
 
   claim every order: Order {
-    if covers(variant, order) {
+    if variant.covers(order) {
       price_sum(result.options, order) + raised_sum(markup, choice.options, variant.included)
         == raised_sum(markup, choice.options, order)
     }
@@ -151,13 +176,13 @@ fn listed_choice(choice: Choice, variant: Variant, markup: Markup) -> Choice {
 fn listed_options(options: [Option], variant: Variant, markup: Markup) -> List<Option> {
   claim result.size == picked(options, variant.open)
   claim every order: Order {
-    if covers(variant, order) {
+    if variant.covers(order) {
       picked(result, order) + picked(options, variant.included) == picked(options, order)
     }
   }
 
   claim every order: Order {
-    if covers(variant, order) {
+    if variant.covers(order) {
       price_sum(result, order) + raised_sum(markup, options, variant.included)
         == raised_sum(markup, options, order)
     }
@@ -176,14 +201,14 @@ fn listed_options(options: [Option], variant: Variant, markup: Markup) -> List<O
   var all_listed = List<Option>()
   for at, option in options {
     invariant every order: Order {
-      if covers(variant, order) {
+      if variant.covers(order) {
         picked(all_listed, order) + picked(options[..at], variant.included)
           == picked(options[..at], order)
       }
     }
 
     invariant every order: Order {
-      if covers(variant, order) {
+      if variant.covers(order) {
         price_sum(all_listed, order) + raised_sum(markup, options[..at], variant.included)
           == raised_sum(markup, options[..at], order)
       }

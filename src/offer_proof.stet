@@ -1,12 +1,6 @@
 // The terms and lemmas that the proof of an Offer's claims uses.
 part of offer
 
-// Whether this is one of the variant's orders, before any picks are counted.
-spec fn covers(variant: Variant, order: Order) -> Bool {
-  every name in variant.included { order.has(name) }
-    and every name in order { variant.included.has(name) or variant.open.has(name) }
-}
-
 spec fn can_complete(variant: Variant, choice: Choice) -> Bool {
   taken = picked(choice.options, variant.included)
   taken <= choice.max and choice.min <= taken + picked(choice.options, variant.open)
@@ -30,11 +24,18 @@ spec fn has_all_open(listed: Choice, choice: Choice, variant: Variant) -> Bool {
   }
 }
 
+proof fn required_picks_change_nothing(required: [Choice], included: Order, order: Order) {
+  require every choice in required { is_required_pick(choice, included) }
+  claim if every name in included { order.has(name) } {
+    options_price(required, order) == 0 and counts_fit(required, order)
+  }
+}
+
 // ## Rounding the total
 
 // Options whose markup is a whole number of cents don't disturb the rounding of the total.
 proof fn total_rounds_once(dish: Dish, variant: Variant, markup: Markup, order: Order) {
-  require covers(variant, order),
+  require variant.covers(order),
     every choice in dish.choices { has_whole_markups(choice.options, variant, markup) }
   claim raised(markup, dish.price + options_price(dish.choices, order))
       - raised(markup, dish.price + options_price(dish.choices, variant.included))
@@ -53,7 +54,7 @@ spec fn has_whole_markups(options: [Option], variant: Variant, markup: Markup) -
 }
 
 proof fn choices_scale(choices: [Choice], variant: Variant, markup: Markup, order: Order) {
-  require covers(variant, order),
+  require variant.covers(order),
     every choice in choices { has_whole_markups(choice.options, variant, markup) }
   claim (
     raised_options_price(markup, choices, order)
@@ -69,7 +70,7 @@ proof fn choices_scale(choices: [Choice], variant: Variant, markup: Markup, orde
 }
 
 proof fn options_scale(options: [Option], variant: Variant, markup: Markup, order: Order) {
-  require covers(variant, order), has_whole_markups(options, variant, markup)
+  require variant.covers(order), has_whole_markups(options, variant, markup)
   claim (raised_sum(markup, options, order) - raised_sum(markup, options, variant.included))
       * 10_000
     == (price_sum(options, order) - price_sum(options, variant.included))

@@ -16,6 +16,12 @@ pub type Variant {
   }
   claim every name in @included { rules.has_option(@dish.choices, name) }
 
+// Whether this is one of the variant's orders, before any picks are counted.
+pub spec fn Variant.covers(self, order: Order) -> Bool {
+  every name in @included { order.has(name) }
+    and every name in order { @included.has(name) or @open.has(name) }
+}
+
 pub fn Variant.whole(take dish: Frozen<Dish>) -> Variant {
   var open = Set<Text>()
   for choice in dish.choices {
