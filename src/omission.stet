@@ -1,4 +1,5 @@
 // What was left out of a service's menu, and why.
+import ./menu { Order }
 import ./names { name_with }
 
 pub table Reason    | explanation: Str {
@@ -13,6 +14,12 @@ pub table Reason    | explanation: Str {
 
 // The orders of a dish that have all of `options` and none of `without`.
 pub data Omission { dish: Text, options: List<Text> = [], without: List<Text> = [], reason: Reason }
+
+pub spec fn Omission.speaks_of(self, dish: Text, order: Order) -> Bool {
+  @dish == dish
+    and every name in @options { order.has(name) }
+    and every name in @without { not order.has(name) }
+}
 
 // As in "Pizza (Anchovies)", or "Pizza (Olives) without Ham or Egg".
 pub fn Omission.label(self) -> Text {

@@ -3,10 +3,21 @@ import ./limits { Limits }
 import ./menu { Dish }
 import ./names { Names }
 import ./pricing { Markup }
+import ./rules
 import ./split { Target }
-import ./translate { Translation, listings_without_extras, translate }
+import ./translate { Translation, accounts_for, listings_without_extras, translate }
 
 pub fn plan(dishes: [Dish], markup: Markup, limits: Limits) -> Translation {
+  // Nothing goes missing quietly, and nothing is said to be left out that's on sale.
+  claim if rules.have_distinct_names(dishes) {
+    every dish in dishes { accounts_for(result.offers, result.left_out, dish) }
+  }
+
+  // So an offer's own claims are about one of these dishes, at this markup and within these limits.
+  claim every offer in result.offers {
+    dishes.has(offer.dish.value) and offer.markup == markup and offer.limits == limits
+  }
+
   target = Target { markup, limits, names: Names(dishes) }
   shared = dishes.map(dish => Frozen.of(dish))
   var spare = limits.max_listings else Int.max_value()
@@ -22,9 +33,33 @@ pub fn plan(dishes: [Dish], markup: Markup, limits: Limits) -> Translation {
 
   var whole = Translation {}
   for index, dish in shared {
+    invariant every offer in whole.offers {
+      dishes[..index].has(offer.dish.value) and offer.markup == markup and offer.limits == limits
+    }
+
+    invariant every omission in whole.left_out {
+      any earlier in dishes[..index] { omission.dish == earlier.name }
+    }
+
+    invariant if rules.have_distinct_names(dishes) {
+      every earlier in dishes[..index] { accounts_for(whole.offers, whole.left_out, earlier) }
+    }
+
     spare += reserved[index]
     part = translate(dish, target, min(spare, limits.max_listings_per_dish))
     spare -= part.offers.size
+    prove every each in dishes {
+      if every offer in part.offers { offer.dish.name != each.name }
+          and every omission in part.left_out { omission.dish != each.name }
+          and accounts_for(whole.offers, whole.left_out, each) {
+        accounts_for(whole.offers + part.offers, whole.left_out + part.left_out, each)
+      }
+    }
+
+    prove if rules.have_distinct_names(dishes) {
+      accounts_for(whole.offers + part.offers, whole.left_out + part.left_out, dish.value)
+    }
+
     whole.left_out += part.left_out
     whole.offers += part.offers
   }

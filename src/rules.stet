@@ -27,6 +27,12 @@ pub spec fn kitchen_makes(dish: Dish, order: Order) -> Bool {
     }
 }
 
+pub spec fn have_distinct_names(dishes: [Dish]) -> Bool {
+  every later in 0..dishes.size {
+    every earlier in 0..later { dishes[earlier].name != dishes[later].name }
+  }
+}
+
 pub spec fn price_sum(options: [Option], order: Order) -> Int {
   options.sum(option => if order.has(option.name) { option.price } else { 0 })
 }

@@ -1,12 +1,13 @@
 // Splits a variant that a service can't show in two on one of its options, into the orders with
 // that option and those without, until each part fits or can't be made to.
 import ./limits { Limits, exceeds }
-import ./menu { Choice }
+import ./menu { Choice, Order }
 import ./names { Names }
 import ./notes { can_show_notes, lay_out_notes }
 import ./omission { Reason }
 import ./pricing { Markup }
-import ./variant { Variant, can_stay_open }
+import ./rules
+import ./variant { Variant, can_stay_open, nothing_impossible_is_made }
 
 // Ends the search for a dish whose splits keep leading to parts that can't be listed.
 const max_dead_ends = 1_000
@@ -17,34 +18,112 @@ pub data Target { markup: Markup, limits: Limits, names: Names }
 pub data Parts { listed: List<Variant> = [], unlisted: List<Unlisted> = [] }
 pub data Unlisted { variant: Variant, reason: Reason }
 
+// How many of the parts an order is in.
+pub spec fn Parts.holding(self, order: Order) -> Int {
+  @listed.count(variant => variant.covers(order))
+    + @unlisted.count(part => part.variant.covers(order))
+}
+
 // Returns none if it would take more than `max_offers` listings.
 pub fn split(whole: Variant, target: Target, max_offers: Int) -> Parts? {
+  // Each of the whole's orders that the kitchen makes is in one part. The parts have no others.
+  claim if result is some(parts) {
+    every order: Order { is_right_count(parts.holding(order), whole, order) }
+  }
+
+  claim if result is some(parts) {
+    parts.listed.size <= max_offers
+      and every variant in parts.listed {
+        variant.dish.value == whole.dish.value and is_ready(variant, target)
+      }
+      and every part in parts.unlisted { part.variant.dish.value == whole.dish.value }
+  }
+
   var parts = Parts {}, pending: List<Variant> = [whole], dead_ends = 0
   while pending.pop() is some(next) {
+    invariant every order: Order {
+      is_right_count(
+        parts.holding(order) + pending.count(variant => variant.covers(order)),
+        whole,
+        order,
+      )
+    }
+
+    invariant pending.size > 0 or parts.listed.size <= max_offers
+    invariant every variant in pending { variant.dish.value == whole.dish.value }
+    invariant every variant in parts.listed {
+      variant.dish.value == whole.dish.value and is_ready(variant, target)
+    }
+
+    invariant every part in parts.unlisted { part.variant.dish.value == whole.dish.value }
+
     var variant = next
     variant.narrow()
-    if not variant.is_possible() {
-      dead_ends += 1
-    } else if reason_to_omit(variant, target.limits) is some(reason) {
-      dead_ends += 1
-      parts.unlisted.push(Unlisted { variant, reason })
-    } else if option_to_split(variant, target.markup, target.limits) is some(name) {
-      var with_option = copy variant
-      with_option.include(name)
-      variant.exclude(name)
-      pending.push(variant)
-      pending.push(with_option)
-    } else if not target.names.is_clear(variant.dish.name, variant.included_names()) {
-      dead_ends += 1
-      parts.unlisted.push(Unlisted { variant, reason: :unclear_name })
-    } else {
-      parts.listed.push(variant)
+    match next_step(variant, target) {
+      :drop => dead_ends += 1
+      :omit(reason) => {
+        dead_ends += 1
+        parts.unlisted.push(Unlisted { variant, reason })
+      }
+      :split_on(name) => {
+        var with_option = copy variant
+        with_option.include(name)
+        variant.exclude(name)
+        pending.push(variant)
+        pending.push(with_option)
+      }
+      :list => parts.listed.push(variant)
     }
 
     if parts.listed.size > max_offers or dead_ends > max_dead_ends { return none }
   }
 
   parts
+}
+
+pub spec fn is_right_count(count: Int, whole: Variant, order: Order) -> Bool {
+  if not whole.covers(order) { return count == 0 }
+  if rules.kitchen_makes(whole.dish.value, order) { count == 1 } else { count <= 1 }
+}
+
+// Whether an Offer can be made of it.
+pub spec fn is_ready(variant: Variant, target: Target) -> Bool {
+  opaque
+  variant.is_possible()
+    and variant.needs_no_split(target.markup, target.limits)
+    and can_show_notes(variant.dish.value, variant.included, target.limits)
+    and (target.limits.hours or variant.dish.hours is none)
+}
+
+type Step = drop | omit(Reason) | split_on(Text) | list
+
+fn next_step(variant: Variant, target: Target) -> Step {
+  claim if result is :drop {
+    every order: Order {
+      not (variant.covers(order) and rules.kitchen_makes(variant.dish.value, order))
+    }
+  }
+
+  claim if result is :split_on(name) { variant.open.has(name) }
+  claim if result is :list { is_ready(variant, target) }
+
+  if not variant.is_possible() {
+    prove every order: Order {
+      not (variant.covers(order) and rules.kitchen_makes(variant.dish.value, order))
+    } by {
+      nothing_impossible_is_made(variant, order)
+    }
+
+    return :drop
+  }
+
+  if reason_to_omit(variant, target.limits) is some(reason) { return :omit(reason) }
+  if option_to_split(variant, target.markup, target.limits) is some(name) { return :split_on(name) }
+  if target.names.is_clear(variant.dish.name, variant.included_names()) {
+    :list
+  } else {
+    :omit(:unclear_name)
+  }
 }
 
 // Splitting can't help with these, since it only makes a name and its notes longer.
@@ -77,7 +156,11 @@ fn is_better_open(variant: Variant, name: Text, limits: Limits) -> Bool {
 }
 
 fn option_to_split(variant: Variant, markup: Markup, limits: Limits) -> Text? {
-  claim if result is none { variant.needs_no_split(markup, limits) }
+  claim if result is some(name) {
+    variant.open.has(name)
+  } else {
+    variant.needs_no_split(markup, limits)
+  }
 
   for rule in variant.dish.forbidden {
     if variant.may_have_all(rule) {

@@ -1,44 +1,58 @@
 // Reshapes one dish to fit a service, and says what had to be left out.
 import ./limits { Limits }
-import ./menu { Dish }
+import ./menu { Dish, Order }
 import ./names { Names }
 import ./notes { can_show_notes }
 import ./offer { Offer }
 import ./omission { Omission, Reason }
 import ./pricing { Markup }
-import ./split { Target, Unlisted, reason_to_omit, split }
+import ./rules
+import ./split { Parts, Target, Unlisted, is_ready, reason_to_omit, split }
 import ./variant { Variant }
 
-// Each order that the kitchen makes is in just one of these offers, or else in an omission.
 pub data Translation { offers: List<Offer> = [], left_out: List<Omission> = [] }
+
+// How many of the listings sell this order.
+pub spec fn sales(offers: [Offer], dish: Text, order: Order) -> Int {
+  offers.count(offer => offer.dish.name == dish and offer.sells(order))
+}
+
+pub spec fn is_reported(left_out: [Omission], dish: Text, order: Order) -> Bool {
+  any omission in left_out { omission.speaks_of(dish, order) }
+}
+
+// Whether each order that the kitchen makes is sold once, or else is reported and isn't sold.
+pub spec fn accounts_for(offers: [Offer], left_out: [Omission], dish: Dish) -> Bool {
+  every order: Order {
+    if rules.kitchen_makes(dish, order) {
+      sales(offers, dish.name, order) == if is_reported(left_out, dish.name, order) { 0 } else { 1 }
+    }
+  }
+}
 
 // Lists as much of the dish as fits in `max_offers` listings. If that isn't all of it, it goes
 // without some of its extras, which are the options of the choices that a customer can skip.
-pub fn translate(dish: Frozen<Dish>, target: Target, max_offers: Int) -> Translation {
-  var variant = Variant.whole(dish), left_out = List<Omission>()
-  if reason_to_omit(variant, target.limits) is some(reason) {
-    return omit_whole(dish.value, reason)
+pub fn translate(dish: Frozen<Dish>, target: Target, max_offers: Size) -> Translation {
+  claim accounts_for(result.offers, result.left_out, dish.value)
+  claim result.offers.size <= max_offers
+  claim every offer in result.offers { is_made_from(offer, dish.value, target) }
+  claim every omission in result.left_out { omission.dish == dish.name }
+
+  whole = Variant.whole(dish)
+  if reason_to_omit(whole, target.limits) is some(reason) { return omit_whole(dish.value, reason) }
+
+  hidden = options_with_hidden_notes(whole, target.limits)
+  var dropped = List<Text>(), attempt = translate_all(whole.without(hidden), target, max_offers)
+  if attempt is none {
+    dropped = extras_to_drop(whole.without(hidden), target, max_offers)
+    attempt = translate_all(whole.without(hidden + dropped), target, max_offers)
   }
 
-  for name in options_with_hidden_notes(variant, target.limits) {
-    variant.exclude(name)
-    left_out.push(omit_option(dish.value, name, :allergy_note))
-  }
-
-  var parts = split(variant, target, max_offers)
-  if parts is none {
-    for name in extras_to_drop(variant, target, max_offers) {
-      variant.exclude(name)
-      left_out.push(omit_option(dish.value, name, :too_many_listings))
-    }
-
-    parts = split(variant, target, max_offers)
-  }
-
-  fitted = parts else return omit_whole(dish.value, :too_many_listings)
-  for part in fitted.unlisted { left_out.push(omit_part(part, fitted.listed)) }
-
-  if fitted.listed.is_empty() {
+  fitted = take attempt else return omit_whole(dish.value, :too_many_listings)
+  left_out = omit_options(dish.value, hidden, :allergy_note)
+    + omit_options(dish.value, dropped, :too_many_listings)
+    + fitted.left_out
+  if fitted.offers.is_empty() {
     if left_out.is_empty() or is_never_made(dish, target.names) {
       return omit_whole(dish.value, :forbidden)
     }
@@ -49,10 +63,95 @@ pub fn translate(dish: Frozen<Dish>, target: Target, max_offers: Int) -> Transla
     }
   }
 
-  Translation {
-    offers: fitted.listed.map(part => Offer(part, target.markup, target.limits)),
-    left_out,
+  Translation { offers: fitted.offers, left_out }
+}
+
+pub spec fn is_made_from(offer: Offer, dish: Dish, target: Target) -> Bool {
+  offer.dish.value == dish and offer.markup == target.markup and offer.limits == target.limits
+}
+
+// Returns none if it would take more than `max_offers` listings.
+fn translate_all(variant: Variant, target: Target, max_offers: Size) -> Translation? {
+  claim if result is some(all) {
+    every order: Order {
+      if rules.kitchen_makes(variant.dish.value, order) {
+        sales(all.offers, variant.dish.name, order)
+          == if variant.covers(order) and not is_reported(all.left_out, variant.dish.name, order) {
+            1
+          } else {
+            0
+          }
+      }
+    }
   }
+
+  claim if result is some(all) {
+    all.offers.size <= max_offers
+      and every offer in all.offers { is_made_from(offer, variant.dish.value, target) }
+      and every omission in all.left_out { omission.dish == variant.dish.name }
+  }
+
+  parts = try split(variant, target, max_offers)
+  offers = make_offers(variant.dish.value, parts.listed, target)
+  left_out = omit_parts(variant.dish.value, parts)
+  Translation { offers, left_out }
+}
+
+fn make_offers(dish: Dish, listed: [Variant], target: Target) -> List<Offer> {
+  proved require every variant in listed {
+    variant.dish.value == dish and is_ready(variant, target)
+  }
+
+  claim result.size == listed.size and every offer in result { is_made_from(offer, dish, target) }
+  claim every order: Order {
+    if rules.kitchen_makes(dish, order) {
+      sales(result, dish.name, order) == listed.count(variant => variant.covers(order))
+    }
+  }
+
+  var offers = List<Offer>()
+  for at, variant in listed {
+    invariant every order: Order {
+      if rules.kitchen_makes(dish, order) {
+        sales(offers, dish.name, order) == listed[..at].count(each => each.covers(order))
+      }
+    }
+
+    offers.push(Offer(variant, target.markup, target.limits))
+  }
+
+  offers
+}
+
+fn omit_parts(dish: Dish, parts: Parts) -> List<Omission> {
+  proved require every order: Order { parts.holding(order) <= 1 }
+  proved require every part in parts.unlisted { part.variant.dish.value == dish }
+  claim every omission in result { omission.dish == dish.name }
+  claim every order: Order {
+    if parts.holding(order) == 1 {
+      is_reported(result, dish.name, order)
+        == (parts.listed.count(variant => variant.covers(order)) == 0)
+    }
+  }
+
+  var omissions = List<Omission>()
+  for at, part in parts.unlisted {
+    invariant every order: Order {
+      every earlier in parts.unlisted[..at] {
+        if earlier.variant.covers(order) { is_reported(omissions, dish.name, order) }
+      }
+    }
+
+    invariant every order: Order {
+      every other in parts.listed {
+        if other.covers(order) { not is_reported(omissions, dish.name, order) }
+      }
+    }
+
+    omissions.push(omit_part(part, parts.listed))
+  }
+
+  omissions
 }
 
 // How many listings the dish takes with none of its extras, or none if that's over `max_offers`.
@@ -78,23 +177,62 @@ fn is_never_made(dish: Frozen<Dish>, names: Names) -> Bool {
 }
 
 fn omit_whole(dish: Dish, reason: Reason) -> Translation {
+  claim result.offers.is_empty() and result.left_out == [Omission { dish: dish.name, reason }]
+  claim accounts_for(result.offers, result.left_out, dish)
+
   Translation { left_out: [Omission { dish: dish.name, reason }] }
 }
 
-fn omit_option(dish: Dish, option: Text, reason: Reason) -> Omission {
-  Omission { dish: dish.name, options: [option], reason }
+fn omit_options(dish: Dish, names: [Text], reason: Reason) -> List<Omission> {
+  claim every omission in result { omission.dish == dish.name }
+  claim every order: Order {
+    is_reported(result, dish.name, order) == any name in names { order.has(name) }
+  }
+
+  var omissions = List<Omission>()
+  for name in names {
+    omissions.push(Omission { dish: dish.name, options: [name], reason })
+  }
+
+  omissions
 }
 
 // A part's options may also be sold in a listed part, beside one that this part goes without. So
 // the omission names that one too, or it would speak of orders that are on sale.
 fn omit_part(part: Unlisted, listed: [Variant]) -> Omission {
+  proved require every other in listed {
+    every order: Order { not (other.covers(order) and part.variant.covers(order)) }
+  }
+
+  claim result.dish == part.variant.dish.name
+  claim every order: Order {
+    if part.variant.covers(order) { result.speaks_of(result.dish, order) }
+  }
+
+  claim every other in listed {
+    every order: Order {
+      if other.covers(order) { not result.speaks_of(result.dish, order) }
+    }
+  }
+
   options = part.variant.included_names()
   var without = List<Text>()
-  for other in listed {
-    if not other.may_have_all(options) { continue }
-    for name in other.included {
-      if part.variant.excludes(name) { without.push_unique(name) }
+  for at, other in listed {
+    invariant every name in without { part.variant.excludes(name) }
+    invariant every earlier in listed[..at] {
+      if earlier.may_have_all(options) {
+        any name in without { earlier.included.has(name) }
+      }
     }
+
+    if not other.may_have_all(options) { continue }
+
+    // This order is the other's, so something in it has to keep it from being this part's.
+    plainest = other.included.union(part.variant.included)
+    prove other.covers(plainest) and not part.variant.covers(plainest)
+    apart = plainest.keys().filter(name => part.variant.excludes(name))
+    prove any name in apart { other.included.has(name) }
+    without += apart.filter(name => not without.has(name))
   }
 
   Omission { dish: part.variant.dish.name, options, without, reason: part.reason }

@@ -23,8 +23,17 @@ pub spec fn Variant.covers(self, order: Order) -> Bool {
 }
 
 pub fn Variant.whole(take dish: Frozen<Dish>) -> Variant {
+  claim result.dish.value == (old dish).value and result.included.is_empty()
+  claim every order: Order {
+    if rules.kitchen_makes(result.dish.value, order) { result.covers(order) }
+  }
+
   var open = Set<Text>()
-  for choice in dish.choices {
+  for at, choice in dish.choices {
+    invariant every earlier in dish.choices[..at] {
+      every option in earlier.options { open.has(option.name) }
+    }
+
     for option in choice.options { open.add(option.name) }
   }
 
@@ -32,16 +41,35 @@ pub fn Variant.whole(take dish: Frozen<Dish>) -> Variant {
 }
 
 pub fn Variant.include(edit self, name: Text) {
+  claim @dish.value == old @dish.value
+  claim every order: Order {
+    @covers(order) == ((old self).covers(order) and (order.has(name) or not (old @open).has(name)))
+  }
+
   if @open.swap_remove(name) { @included.add(name) }
 }
 
-pub fn Variant.exclude(edit self, name: Text) { @open.swap_remove(name) }
+pub fn Variant.exclude(edit self, name: Text) {
+  claim @dish.value == old @dish.value and identical(@included, old @included)
+  claim every order: Order {
+    @covers(order) == ((old self).covers(order) and not (order.has(name) and (old @open).has(name)))
+  }
+
+  @open.swap_remove(name)
+}
 
 pub fn Variant.excludes(self, name: Text) -> Bool {
   not @included.has(name) and not @open.has(name)
 }
 
 pub fn Variant.without(self, names: [Text]) -> Variant {
+  claim result.dish.value == @dish.value and identical(result.included, @included)
+  claim if @included.is_empty() {
+    every order: Order {
+      result.covers(order) == (@covers(order) and every name in names { not order.has(name) })
+    }
+  }
+
   var rest = copy self
   for name in names { rest.exclude(name) }
   rest
@@ -53,33 +81,99 @@ pub fn Variant.open_options(self, choice: Choice) -> List<Option> {
 
 // Decides every option about which the customer would have no say.
 pub fn Variant.narrow(edit self) {
+  claim is_narrowed(self, old self)
+
   dish = @dish
   loop {
     open_before = @open.size
-    for choice in dish.choices {
-      taken = choice.count_in(@included)
-      options = @open_options(choice)
-      for option in options {
-        if taken >= choice.max {
-          @exclude(option.name)
-        } else if taken + options.size == choice.min {
-          @include(option.name)
+    for choice in dish.choices { @narrow_choice(choice) }
+    for rule in dish.forbidden { @narrow_by_rule(rule) }
+    if @open.size == open_before { return }
+  }
+}
+
+// Whether it has gained no order, and lost none that the kitchen makes.
+pub spec fn is_narrowed(after: Variant, before: Variant) -> Bool {
+  after.dish.value == before.dish.value and every order: Order {
+    (if after.covers(order) { before.covers(order) })
+      and (if before.covers(order) and rules.kitchen_makes(before.dish.value, order) {
+        after.covers(order)
+      })
+  }
+}
+
+fn Variant.narrow_choice(edit self, choice: Choice) {
+  proved require @dish.choices.has(choice)
+  claim is_narrowed(self, old self)
+
+  taken = choice.count_in(@included)
+  options = @open_options(choice)
+  prove options.size == rules.picked(choice.options, @open)
+  prove every order: Order {
+    if @covers(order) {
+      every option in options {
+        if order.has(option.name) {
+          rules.picked(choice.options, order) > taken
+        } else {
+          rules.picked(choice.options, order) < taken + options.size
         }
       }
     }
+  } by {
+    picks_are_bounded(self, choice.options, order)
+  }
 
-    for rule in dish.forbidden {
-      if rule.filter(name => not @included.has(name)) is [last] { @exclude(last) }
+  for option in options {
+    invariant is_narrowed(self, old self)
+
+    if taken >= choice.max {
+      @exclude(option.name)
+    } else if taken + options.size == choice.min {
+      @include(option.name)
     }
+  }
+}
 
-    if @open.size == open_before { return }
+fn Variant.narrow_by_rule(edit self, rule: List<Text>) {
+  proved require @dish.forbidden.has(rule)
+  claim is_narrowed(self, old self)
+
+  if rule.filter(name => not @included.has(name)) is [last] { @exclude(last) }
+}
+
+proof fn picks_are_bounded(variant: Variant, options: [Option], order: Order) {
+  spec least = rules.picked(options, variant.included)
+  spec most = least + rules.picked(options, variant.open)
+  claim if variant.covers(order) {
+    least <= rules.picked(options, order) <= most and every option in options {
+      if variant.open.has(option.name) {
+        if order.has(option.name) {
+          rules.picked(options, order) > least
+        } else {
+          rules.picked(options, order) < most
+        }
+      }
+    }
+  }
+
+  if not options.is_empty() {
+    picks_are_bounded(variant, options[..options.size - 1], order)
   }
 }
 
 // In the menu's order.
 pub fn Variant.included_names(self) -> List<Text> {
+  claim every name in result { @included.has(name) }
+  claim every name in @included { result.has(name) }
+
   var names = List<Text>()
-  for choice in @dish.choices {
+  for at, choice in @dish.choices {
+    invariant every earlier in @dish.choices[..at] {
+      every option in earlier.options {
+        if @included.has(option.name) { names.has(option.name) }
+      }
+    }
+
     for option in choice.options {
       if @included.has(option.name) { names.push(option.name) }
     }
@@ -96,6 +190,23 @@ pub fn Variant.is_possible(self) -> Bool {
     taken = choice.count_in(@included)
     taken <= choice.max and choice.min <= taken + choice.count_in(@open)
   }) and not @dish.forbidden.any(rule => rule.all(name => @included.has(name)))
+}
+
+pub proof fn nothing_impossible_is_made(variant: Variant, order: Order) {
+  claim if variant.covers(order) and rules.kitchen_makes(variant.dish.value, order) {
+    variant.is_possible()
+  }
+
+  prove every choice in variant.dish.choices {
+    if variant.covers(order) {
+      rules.picked(choice.options, variant.included)
+        <= rules.picked(choice.options, order)
+        <= rules.picked(choice.options, variant.included)
+          + rules.picked(choice.options, variant.open)
+    }
+  } by {
+    picks_are_bounded(variant, choice.options, order)
+  }
 }
 
 // Whether an order of this variant might have all of these options.
