@@ -74,7 +74,11 @@ pub fn Dish.allergy_notes_of(self, order: Order) -> List<Text> {
     }
   }
 
-  var notes = copy @allergy_notes
+  claim rules.has_no_repeats(result)
+    and every note in result { rules.is_note_of(self, order, note) }
+
+  var notes = List<Text>()
+  for note in @allergy_notes { notes.push_unique(note) }
   for choice in @choices {
     for option in choice.options {
       if not order.has(option.name) { continue }

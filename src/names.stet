@@ -2,8 +2,11 @@
 // menu. The menu's own names may hold commas and brackets, so some names can be read in two ways.
 import unicode
 import ./menu { Dish }
+import ./rules
 
 pub fn name_with(dish: Text, options: [Text]) -> Text {
+  claim result.bytes == rules.spelled(dish, options)
+
   if options.is_empty() { dish } else { "{dish} ({options.join(", ")})" }
 }
 

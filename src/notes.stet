@@ -23,6 +23,14 @@ pub spec fn has_pick(choices: [Choice], option: Option) -> Bool {
 // Whether the notes of a dish with these options fit either together, or each in a place of its
 // own.
 pub fn can_show_notes(dish: Dish, included: Order, limits: Limits) -> Bool {
+  claim if not result {
+    every order: Order {
+      if every name in included { order.has(name) } {
+        rules.too_long_together(dish, limits, order) and not rules.fit_apart(dish, limits, order)
+      }
+    }
+  }
+
   limits.shows_on_dish(dish.allergy_notes_of(included))
     or (limits.has_room_beside()
       and limits.shows_on_dish(dish.allergy_notes)
@@ -41,6 +49,12 @@ pub fn lay_out_notes(dish: Dish, included: Order, limits: Limits) -> Layout {
   }
 
   claim every choice in result.required { is_required_pick(choice, included) }
+  claim if not result.required.is_empty() {
+    every order: Order {
+      if every name in included { order.has(name) } { rules.too_long_together(dish, limits, order) }
+    }
+  }
+
   claim if can_show_notes(dish, included, limits) {
     rules.notes_fit(limits, result.on_dish) and every choice in result.required {
       every pick in choice.options {

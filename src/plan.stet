@@ -5,12 +5,16 @@ import ./names { Names }
 import ./pricing { Markup }
 import ./rules
 import ./split { Target }
-import ./translate { Translation, accounts_for, listings_without_extras, translate }
+import ./translate { Translation, accounts_for, is_true_of, listings_without_extras, translate }
 
 pub fn plan(dishes: [Dish], markup: Markup, limits: Limits) -> Translation {
   // Nothing goes missing quietly, and nothing is said to be left out that's on sale.
   claim if rules.have_distinct_names(dishes) {
     every dish in dishes { accounts_for(result.offers, result.left_out, dish) }
+  }
+
+  claim every omission in result.left_out {
+    any dish in dishes { is_true_of(omission, dish, limits) }
   }
 
   // So an offer's own claims are about one of these dishes, at this markup and within these limits.
@@ -38,7 +42,7 @@ pub fn plan(dishes: [Dish], markup: Markup, limits: Limits) -> Translation {
     }
 
     invariant every omission in whole.left_out {
-      any earlier in dishes[..index] { omission.dish == earlier.name }
+      any earlier in dishes[..index] { is_true_of(omission, earlier, limits) }
     }
 
     invariant if rules.have_distinct_names(dishes) {

@@ -3,6 +3,7 @@
 import ./limits { Limits }
 import ./listing { Listing }
 import ./menu { Choice, Dish, Option, Order }
+import ./omission { Reason }
 import ./pricing { Markup }
 
 pub spec fn picked(options: [Option], order: Order) -> Int {
@@ -99,5 +100,68 @@ pub spec fn can_show_notes(limits: Limits, listing: Listing) -> Bool {
       option.allergy_notes.is_empty()
         or (limits.option_allergy_notes and notes_fit(limits, option.allergy_notes))
     }
+  }
+}
+
+// ## Reasons for leaving something out
+
+pub spec fn is_note_of(dish: Dish, order: Order, note: Text) -> Bool {
+  dish.allergy_notes.has(note) or any choice in dish.choices {
+    any option in choice.options { order.has(option.name) and option.allergy_notes.has(note) }
+  }
+}
+
+pub spec fn has_no_repeats(notes: [Text]) -> Bool {
+  every later in 0..notes.size {
+    every earlier in 0..later { notes[earlier] != notes[later] }
+  }
+}
+
+// Whether an order's notes wouldn't all fit on the dish, though each were written just once.
+pub spec fn too_long_together(dish: Dish, limits: Limits, order: Order) -> Bool {
+  any notes: List<Text> {
+    has_no_repeats(notes)
+      and not notes_fit(limits, notes)
+      and every note in notes { is_note_of(dish, order, note) }
+  }
+}
+
+// Whether the dish and each of the order's options could show their own notes.
+pub spec fn fit_apart(dish: Dish, limits: Limits, order: Order) -> Bool {
+  limits.option_allergy_notes
+    and limits.max_choices != 0
+    and limits.max_options != 0
+    and notes_fit(limits, dish.allergy_notes)
+    and every choice in dish.choices {
+      every option in choice.options {
+        if order.has(option.name) { notes_fit(limits, option.allergy_notes) }
+      }
+    }
+}
+
+pub spec fn spelled(dish: Text, options: [Text]) -> [u8] {
+  if options.is_empty() { dish.bytes } else { dish.bytes + " (" + options.join(", ") + ")" }
+}
+
+pub spec fn is_made_with(dish: Dish, options: [Text], order: Order) -> Bool {
+  kitchen_makes(dish, order) and every name in options { order.has(name) }
+}
+
+// Whether a reason is true of the dish with these options.
+pub spec fn is_true(reason: Reason, dish: Dish, options: [Text], limits: Limits) -> Bool {
+  match reason {
+    :allergy_note => every order: Order {
+      if is_made_with(dish, options, order) {
+        too_long_together(dish, limits, order) and not fit_apart(dish, limits, order)
+      }
+    }
+    :crowded_notes => limits.max_choices is not none and every order: Order {
+      if is_made_with(dish, options, order) { too_long_together(dish, limits, order) }
+    }
+    :hours => dish.hours is not none and not limits.hours
+    :long_name =>
+      limits.max_name_length is some(most) and spelled(dish.name, options).char_count() > most
+    :forbidden => every order: Order { not kitchen_makes(dish, order) }
+    :too_many_listings | :unclear_name => true  // These are only tested.
   }
 }

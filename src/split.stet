@@ -36,7 +36,10 @@ pub fn split(whole: Variant, target: Target, max_offers: Int) -> Parts? {
       and every variant in parts.listed {
         variant.dish.value == whole.dish.value and is_ready(variant, target)
       }
-      and every part in parts.unlisted { part.variant.dish.value == whole.dish.value }
+      and every part in parts.unlisted {
+        part.variant.dish.value == whole.dish.value
+          and has_reason(part.variant, part.reason, target.limits)
+      }
   }
 
   var parts = Parts {}, pending: List<Variant> = [whole], dead_ends = 0
@@ -55,7 +58,10 @@ pub fn split(whole: Variant, target: Target, max_offers: Int) -> Parts? {
       variant.dish.value == whole.dish.value and is_ready(variant, target)
     }
 
-    invariant every part in parts.unlisted { part.variant.dish.value == whole.dish.value }
+    invariant every part in parts.unlisted {
+      part.variant.dish.value == whole.dish.value
+        and has_reason(part.variant, part.reason, target.limits)
+    }
 
     var variant = next
     variant.narrow()
@@ -95,6 +101,10 @@ pub spec fn is_ready(variant: Variant, target: Target) -> Bool {
     and (target.limits.hours or variant.dish.hours is none)
 }
 
+pub spec fn has_reason(variant: Variant, reason: Reason, limits: Limits) -> Bool {
+  rules.is_true(reason, variant.dish.value, variant.named(), limits)
+}
+
 type Step = drop | omit(Reason) | split_on(Text) | list
 
 fn next_step(variant: Variant, target: Target) -> Step {
@@ -104,6 +114,7 @@ fn next_step(variant: Variant, target: Target) -> Step {
     }
   }
 
+  claim if result is :omit(reason) { has_reason(variant, reason, target.limits) }
   claim if result is :split_on(name) { variant.open.has(name) }
   claim if result is :list { is_ready(variant, target) }
 
@@ -128,6 +139,7 @@ fn next_step(variant: Variant, target: Target) -> Step {
 
 // Splitting can't help with these, since it only makes a name and its notes longer.
 pub fn reason_to_omit(variant: Variant, limits: Limits) -> Reason? {
+  claim if result is some(reason) { has_reason(variant, reason, limits) }
   claim if result is none {
     can_show_notes(variant.dish.value, variant.included, limits)
       and (limits.hours or variant.dish.hours is none)

@@ -30,13 +30,17 @@ pub spec fn accounts_for(offers: [Offer], left_out: [Omission], dish: Dish) -> B
   }
 }
 
+pub spec fn is_true_of(omission: Omission, dish: Dish, limits: Limits) -> Bool {
+  omission.dish == dish.name and rules.is_true(omission.reason, dish, omission.options, limits)
+}
+
 // Lists as much of the dish as fits in `max_offers` listings. If that isn't all of it, it goes
 // without some of its extras, which are the options of the choices that a customer can skip.
 pub fn translate(dish: Frozen<Dish>, target: Target, max_offers: Size) -> Translation {
   claim accounts_for(result.offers, result.left_out, dish.value)
   claim result.offers.size <= max_offers
   claim every offer in result.offers { is_made_from(offer, dish.value, target) }
-  claim every omission in result.left_out { omission.dish == dish.name }
+  claim every omission in result.left_out { is_true_of(omission, dish.value, target.limits) }
 
   whole = Variant.whole(dish)
   if reason_to_omit(whole, target.limits) is some(reason) { return omit_whole(dish.value, reason) }
@@ -48,22 +52,35 @@ pub fn translate(dish: Frozen<Dish>, target: Target, max_offers: Size) -> Transl
     attempt = translate_all(whole.without(hidden + dropped), target, max_offers)
   }
 
-  fitted = take attempt else return omit_whole(dish.value, :too_many_listings)
+  Translation { offers, left_out: unlisted } =
+    take attempt else return omit_whole(dish.value, :too_many_listings)
   left_out = omit_options(dish.value, hidden, :allergy_note)
     + omit_options(dish.value, dropped, :too_many_listings)
-    + fitted.left_out
-  if fitted.offers.is_empty() {
+    + unlisted
+  prove accounts_for(offers, left_out, dish.value)
+  prove every omission in left_out { is_true_of(omission, dish.value, target.limits) }
+  if offers.is_empty() {
     if left_out.is_empty() or is_never_made(dish, target.names) {
       return omit_whole(dish.value, :forbidden)
     }
 
     // Any other reason is about a part of the dish, and wouldn't be true of the whole.
     if left_out.all(omission => omission.reason is :allergy_note) {
+      prove every order: Order {
+        if rules.kitchen_makes(dish.value, order) {
+          any omission in left_out {
+            omission.reason is :allergy_note
+              and rules.is_made_with(dish.value, omission.options, order)
+          }
+        }
+      }
+
+      prove rules.is_true(:allergy_note, dish.value, [], target.limits)
       return omit_whole(dish.value, :allergy_note)
     }
   }
 
-  Translation { offers: fitted.offers, left_out }
+  Translation { offers, left_out }
 }
 
 pub spec fn is_made_from(offer: Offer, dish: Dish, target: Target) -> Bool {
@@ -88,7 +105,7 @@ fn translate_all(variant: Variant, target: Target, max_offers: Size) -> Translat
   claim if result is some(all) {
     all.offers.size <= max_offers
       and every offer in all.offers { is_made_from(offer, variant.dish.value, target) }
-      and every omission in all.left_out { omission.dish == variant.dish.name }
+      and every omission in all.left_out { is_true_of(omission, variant.dish.value, target.limits) }
   }
 
   parts = try split(variant, target, max_offers)
@@ -126,7 +143,12 @@ fn make_offers(dish: Dish, listed: [Variant], target: Target) -> List<Offer> {
 fn omit_parts(dish: Dish, parts: Parts) -> List<Omission> {
   proved require every order: Order { parts.holding(order) <= 1 }
   proved require every part in parts.unlisted { part.variant.dish.value == dish }
-  claim every omission in result { omission.dish == dish.name }
+  claim every omission in result {
+    omission.dish == dish.name and any part in parts.unlisted {
+      omission.reason == part.reason and omission.options == part.variant.named()
+    }
+  }
+
   claim every order: Order {
     if parts.holding(order) == 1 {
       is_reported(result, dish.name, order)
@@ -163,6 +185,10 @@ pub fn listings_without_extras(dish: Frozen<Dish>, target: Target, max_offers: I
 
 // Whether not even a service that can show anything would list it.
 fn is_never_made(dish: Frozen<Dish>, names: Names) -> Bool {
+  claim if result {
+    every order: Order { not rules.kitchen_makes(dish.value, order) }
+  }
+
   limits = Limits {
     max_allergy_note_length: 1 << 56,
     option_allergy_notes: true,
@@ -184,7 +210,13 @@ fn omit_whole(dish: Dish, reason: Reason) -> Translation {
 }
 
 fn omit_options(dish: Dish, names: [Text], reason: Reason) -> List<Omission> {
-  claim every omission in result { omission.dish == dish.name }
+  claim every omission in result {
+    omission.dish == dish.name
+      and omission.reason == reason
+      and omission.options is [name]
+      and names.has(name)
+  }
+
   claim every order: Order {
     is_reported(result, dish.name, order) == any name in names { order.has(name) }
   }
@@ -204,7 +236,8 @@ fn omit_part(part: Unlisted, listed: [Variant]) -> Omission {
     every order: Order { not (other.covers(order) and part.variant.covers(order)) }
   }
 
-  claim result.dish == part.variant.dish.name
+  claim result.dish == part.variant.dish.name and result.reason == part.reason
+  claim result.options == part.variant.named()
   claim every order: Order {
     if part.variant.covers(order) { result.speaks_of(result.dish, order) }
   }
@@ -226,13 +259,7 @@ fn omit_part(part: Unlisted, listed: [Variant]) -> Omission {
     }
 
     if not other.may_have_all(options) { continue }
-
-    // This order is the other's, so something in it has to keep it from being this part's.
-    plainest = other.included.union(part.variant.included)
-    prove other.covers(plainest) and not part.variant.covers(plainest)
-    apart = plainest.keys().filter(name => part.variant.excludes(name))
-    prove any name in apart { other.included.has(name) }
-    without += apart.filter(name => not without.has(name))
+    without += other.options_apart_from(part.variant).filter(name => not without.has(name))
   }
 
   Omission { dish: part.variant.dish.name, options, without, reason: part.reason }
@@ -240,6 +267,10 @@ fn omit_part(part: Unlisted, listed: [Variant]) -> Omission {
 
 // Returns the options whose notes can be shown neither beside them nor on the dish.
 fn options_with_hidden_notes(whole: Variant, limits: Limits) -> List<Text> {
+  claim every name in result {
+    rules.is_true(:allergy_note, whole.dish.value, [name], limits)
+  }
+
   noted = whole.dish.options().filter(option => not option.allergy_notes.is_empty())
   noted
     .map(option => option.name)

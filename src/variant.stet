@@ -161,25 +161,22 @@ proof fn picks_are_bounded(variant: Variant, options: [Option], order: Order) {
   }
 }
 
-// In the menu's order.
-pub fn Variant.included_names(self) -> List<Text> {
+// The included options, in the menu's order.
+pub spec fn Variant.named(self) -> [Text] {
   claim every name in result { @included.has(name) }
   claim every name in @included { result.has(name) }
 
-  var names = List<Text>()
-  for at, choice in @dish.choices {
-    invariant every earlier in @dish.choices[..at] {
-      every option in earlier.options {
-        if @included.has(option.name) { names.has(option.name) }
-      }
-    }
+  @dish.choices
+    .flat_map(choice => choice.options.map(option => option.name))
+    .filter(name => @included.has(name))
+}
 
-    for option in choice.options {
-      if @included.has(option.name) { names.push(option.name) }
-    }
-  }
+pub fn Variant.included_names(self) -> List<Text> {
+  claim result == @named()
 
-  names
+  @dish.choices
+    .flat_map(choice => choice.options.map(option => option.name))
+    .filter(name => @included.has(name))
 }
 
 pub fn Variant.name(self) -> Text { name_with(@dish.name, @included_names()) }
@@ -212,6 +209,20 @@ pub proof fn nothing_impossible_is_made(variant: Variant, order: Order) {
 // Whether an order of this variant might have all of these options.
 pub fn Variant.may_have_all(self, names: [Text]) -> Bool {
   names.all(name => @included.has(name) or @open.has(name))
+}
+
+// The options that it includes and `other` excludes. There's one at least, if the two share no
+// order though this one can have all that `other` includes.
+pub fn Variant.options_apart_from(self, other: Variant) -> List<Text> {
+  proved require every order: Order { not (@covers(order) and other.covers(order)) }
+  proved require every name in other.included { not @excludes(name) }
+  claim not result.is_empty()
+    and every name in result { @included.has(name) and other.excludes(name) }
+
+  // This order is one of its own, so something in it has to keep it from being the other's.
+  plainest = @included.union(other.included)
+  prove @covers(plainest) and not other.covers(plainest)
+  plainest.keys().filter(name => other.excludes(name))
 }
 
 // Whether a service can leave this option to the customer, with its right price and its notes.
