@@ -4,6 +4,7 @@ part offer_proof
 import ./limits { Limits }
 import ./listing { Listing }
 import ./menu { Choice, Dish, Option, Order }
+import ./names { name_with }
 import ./notes { can_show_notes, is_required_pick, lay_out_notes }
 import ./pricing { Markup }
 import ./rules {
@@ -35,6 +36,10 @@ pub type Offer {
     if can_order(@listing, @included, order) { rules.kitchen_makes(@dish.value, order) }
   }
   claim @listing.hours == @dish.hours and (@limits.hours or @dish.hours is none)
+  // Its name tells the kitchen the dish, and just the options that it includes.
+  claim any options: List<Text> {
+    rules.reads_as(@listing.name, @dish.value, options) and rules.are_same(options, @included)
+  }
 
 pub spec fn Offer.sells(self, order: Order) -> Bool { can_order(@listing, @included, order) }
 
@@ -46,6 +51,7 @@ pub fn Offer.new(variant: Variant, markup: Markup, limits: Limits) -> Offer {
     and result.markup == markup
     and result.limits == limits
   claim identical(result.included, variant.included)
+    and result.listing.name.bytes == rules.spelled(variant.dish.name, variant.named())
 
   // It sells every one of the variant's orders that the kitchen makes.
   claim every order: Order {
@@ -54,12 +60,13 @@ pub fn Offer.new(variant: Variant, markup: Markup, limits: Limits) -> Offer {
   }
 
   dish = variant.dish
+  included_names = variant.included_names()
   layout = lay_out_notes(dish.value, variant.included, limits)
   open_choices = listed_choices(dish.choices, variant, markup)
   spec open = open_choices
   spec required = layout.required
   listing = Listing {
-    name: variant.name(),
+    name: name_with(dish.name, included_names),
     section: dish.section,
     description: dish.description,
     price: markup.charge(dish.value, variant.included),
@@ -101,6 +108,8 @@ pub fn Offer.new(variant: Variant, markup: Markup, limits: Limits) -> Offer {
     }
   }
 
+  prove rules.reads_as(listing.name, dish.value, included_names)
+    and rules.are_same(included_names, variant.included)
   Offer { dish, markup, limits, included: variant.included, listing }
 }
 

@@ -5,7 +5,9 @@ import ./names { Names }
 import ./pricing { Markup }
 import ./rules
 import ./split { Target }
-import ./translate { Translation, accounts_for, is_true_of, listings_without_extras, translate }
+import ./translate {
+  Translation, accounts_for, is_made_from, is_true_of, listings_without_extras, translate,
+}
 
 pub fn plan(dishes: [Dish], markup: Markup, limits: Limits) -> Translation {
   // Nothing goes missing quietly, and nothing is said to be left out that's on sale.
@@ -20,6 +22,17 @@ pub fn plan(dishes: [Dish], markup: Markup, limits: Limits) -> Translation {
   // So an offer's own claims are about one of these dishes, at this markup and within these limits.
   claim every offer in result.offers {
     dishes.has(offer.dish.value) and offer.markup == markup and offer.limits == limits
+  }
+
+  // A listing has its dish's own name, or else one that can be read as nothing else on the menu.
+  claim every offer in result.offers {
+    if offer.included.is_empty() {
+      offer.listing.name == offer.dish.name
+    } else {
+      every other in dishes {
+        not rules.can_be_misread(offer.listing.name, offer.dish.name, offer.included, other)
+      }
+    }
   }
 
   target = Target { markup, limits, names: Names(dishes) }
@@ -38,7 +51,7 @@ pub fn plan(dishes: [Dish], markup: Markup, limits: Limits) -> Translation {
   var whole = Translation {}
   for index, dish in shared {
     invariant every offer in whole.offers {
-      dishes[..index].has(offer.dish.value) and offer.markup == markup and offer.limits == limits
+      any earlier in dishes[..index] { is_made_from(offer, earlier, target) }
     }
 
     invariant every omission in whole.left_out {

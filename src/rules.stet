@@ -103,6 +103,30 @@ pub spec fn can_show_notes(limits: Limits, listing: Listing) -> Bool {
   }
 }
 
+// ## What the kitchen reads
+
+pub spec fn spelled(dish: Text, options: [Text]) -> [u8] {
+  if options.is_empty() { dish.bytes } else { dish.bytes + " (" + options.join(", ") + ")" }
+}
+
+pub spec fn are_same(options: [Text], included: Order) -> Bool {
+  every name in options { included.has(name) } and every name in included { options.has(name) }
+}
+
+// Whether `name` can be read as this dish with these of its options, which may be in any order.
+pub spec fn reads_as(name: [u8], dish: Dish, options: [Text]) -> Bool {
+  name == spelled(dish.name, options)
+    and every option in options { has_option(dish.choices, option) }
+}
+
+// Whether a name that's meant for `dish` with `included` can be read as `other` and mean anything
+// else.
+pub spec fn can_be_misread(name: [u8], dish: Text, included: Order, other: Dish) -> Bool {
+  any options: List<Text> {
+    reads_as(name, other, options) and not (other.name == dish and are_same(options, included))
+  }
+}
+
 // ## Reasons for leaving something out
 
 pub spec fn is_note_of(dish: Dish, order: Order, note: Text) -> Bool {
@@ -137,10 +161,6 @@ pub spec fn fit_apart(dish: Dish, limits: Limits, order: Order) -> Bool {
         if order.has(option.name) { notes_fit(limits, option.allergy_notes) }
       }
     }
-}
-
-pub spec fn spelled(dish: Text, options: [Text]) -> [u8] {
-  if options.is_empty() { dish.bytes } else { dish.bytes + " (" + options.join(", ") + ")" }
 }
 
 pub spec fn is_made_with(dish: Dish, options: [Text], order: Order) -> Bool {

@@ -92,13 +92,18 @@ pub spec fn is_right_count(count: Int, whole: Variant, order: Order) -> Bool {
   if rules.kitchen_makes(whole.dish.value, order) { count == 1 } else { count <= 1 }
 }
 
-// Whether an Offer can be made of it.
+// Whether an Offer can be made of it, with a name that the kitchen can't misread.
 pub spec fn is_ready(variant: Variant, target: Target) -> Bool {
   opaque
   variant.is_possible()
     and variant.needs_no_split(target.markup, target.limits)
     and can_show_notes(variant.dish.value, variant.included, target.limits)
     and (target.limits.hours or variant.dish.hours is none)
+    and target.names.leave_no_doubt(
+      rules.spelled(variant.dish.name, variant.named()),
+      variant.dish.name,
+      variant.included,
+    )
 }
 
 pub spec fn has_reason(variant: Variant, reason: Reason, limits: Limits) -> Bool {
@@ -130,6 +135,8 @@ fn next_step(variant: Variant, target: Target) -> Step {
 
   if reason_to_omit(variant, target.limits) is some(reason) { return :omit(reason) }
   if option_to_split(variant, target.markup, target.limits) is some(name) { return :split_on(name) }
+  prove variant.included.is_empty() or variant.named().has(variant.included.key_at(0))
+  prove variant.named().is_empty() or variant.included.has(variant.named()[0])
   if target.names.is_clear(variant.dish.name, variant.included_names()) {
     :list
   } else {

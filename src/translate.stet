@@ -84,7 +84,10 @@ pub fn translate(dish: Frozen<Dish>, target: Target, max_offers: Size) -> Transl
 }
 
 pub spec fn is_made_from(offer: Offer, dish: Dish, target: Target) -> Bool {
-  offer.dish.value == dish and offer.markup == target.markup and offer.limits == target.limits
+  offer.dish.value == dish
+    and offer.markup == target.markup
+    and offer.limits == target.limits
+    and target.names.leave_no_doubt(offer.listing.name, dish.name, offer.included)
 }
 
 // Returns none if it would take more than `max_offers` listings.
@@ -110,6 +113,7 @@ fn translate_all(variant: Variant, target: Target, max_offers: Size) -> Translat
 
   parts = try split(variant, target, max_offers)
   offers = make_offers(variant.dish.value, parts.listed, target)
+  prove every offer in offers { is_made_from(offer, variant.dish.value, target) }
   left_out = omit_parts(variant.dish.value, parts)
   Translation { offers, left_out }
 }
@@ -134,7 +138,9 @@ fn make_offers(dish: Dish, listed: [Variant], target: Target) -> List<Offer> {
       }
     }
 
-    offers.push(Offer(variant, target.markup, target.limits))
+    offer = Offer(variant, target.markup, target.limits)
+    prove is_made_from(offer, dish, target)
+    offers.push(offer)
   }
 
   offers
