@@ -8,7 +8,18 @@ pub type Cents = Int where it >= 0
 // options have the same name.
 pub type Order = Set<Text>
 
-pub data Menu { restaurant: Text, currency: Text, dishes: List<Dish> }
+pub type Menu {
+  pub readonly restaurant: Text,
+  pub readonly currency: Text,
+  pub readonly dishes: List<Dish>,
+}
+  claim rules.have_distinct_names(@dishes)
+
+pub fn Menu.new(restaurant: Text, currency: Text, take dishes: List<Dish>) -> Menu {
+  proved require rules.have_distinct_names(dishes)
+
+  Menu { restaurant, currency, dishes }
+}
 
 pub data Dish {
   name: Text,

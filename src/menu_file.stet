@@ -1,7 +1,10 @@
 // Reads the owner's menu file, and refuses one that contradicts itself.
+part menu_file_rules
+
 import json { Json }
 import unicode
-import ./menu { Choice, Dish, Hours, Menu, Option }
+import ./menu { Choice, Dish, Hours, Menu, Option, Order }
+import ./rules
 
 pub type Amount = Decimal(2)
 pub type Price = Amount where 0 <= it <= 1_000_000
@@ -35,21 +38,55 @@ data Serving { dish: Text, options: List<Text> = [] }
 pub data Mistake { message: Text }
 
 pub fn parse(source: [u8]) -> Menu {
-  // The reading is strict, so that a misspelled "allergy_note" can't go unnoticed.
-  entry = json.decode_strict<MenuEntry>(source) catch e { fail Mistake { message: "{e}" } }
-  if repeated(entry.dishes.map(dish => dish.name)) is some(name) {
-    fail Mistake { message: "two dishes are called {name}" }
+  claim if succeeds {
+    json.decode_strict<MenuEntry>(source) returns entry
+      and are_read_from(result.dishes, entry.dishes)
   }
 
-  // A combination is read after the dishes that it serves, wherever it stands in the file.
-  plain = entry.dishes.filter(dish => not dish.is_combination()).map(dish => read_dish(dish, []))
-  dishes = entry.dishes.map(dish => read_dish(dish, plain))
-  Menu { restaurant: entry.restaurant, currency: entry.currency, dishes }
+  // The reading is strict, so that a misspelled "allergy_note" can't go unnoticed.
+  entry = json.decode_strict<MenuEntry>(source) catch e { fail Mistake { message: "{e}" } }
+  names: List<Text> = entry.dishes.map(dish => dish.name)
+  if repeated(names) is some(name) { fail Mistake { message: "two dishes are called {name}" } }
+
+  Menu(entry.restaurant, entry.currency, read_dishes(entry.dishes))
+}
+
+// A combination is read after the dishes that it serves, wherever it stands in the file.
+fn read_dishes(entries: [DishEntry]) -> List<Dish> {
+  claim if succeeds { are_read_from(result, entries) }
+
+  var first_pass = List<Dish?>()
+  for at, entry in entries {
+    invariant first_pass.size == at and every done, read_early in first_pass {
+      if read_early is some(dish) { is_dish_from(dish, entries[done], []) }
+    }
+
+    first_pass.push(if entry.is_combination() { none } else { read_dish(entry, []) })
+  }
+
+  plain = first_pass.filter_map(dish => dish)
+  var dishes = List<Dish>()
+  for at, entry in entries {
+    invariant dishes.size == at and every done in 0..at {
+      is_dish_from(dishes[done], entries[done], plain)
+        and (first_pass[done] is none or first_pass[done] == dishes[done])
+    }
+
+    dishes.push(first_pass[at] else read_dish(entry, plain))
+  }
+
+  prove every dish in plain { dishes.has(dish) }
+  dishes
 }
 
 pub fn repeated(names: [Text]) -> Text? {
+  claim if result is none { rules.has_no_repeats(names) }
+
   var seen = Set<Text>()
-  for name in names {
+  for at, name in names {
+    invariant rules.has_no_repeats(names[..at])
+      and every earlier in names[..at] { seen.has(unicode.name_key(earlier)) }
+
     if not seen.add(unicode.name_key(name)) { return name }
   }
 
@@ -61,6 +98,8 @@ fn DishEntry.is_combination(self) -> Bool {
 }
 
 fn read_dish(entry: DishEntry, servable: [Dish]) -> Dish {
+  claim if succeeds { is_dish_from(result, entry, servable) }
+
   choices = entry.choices.map(choice => read_choice(choice, entry.hours, servable)) catch e {
     fail Mistake { message: "{entry.name}: {e.message}" }
   }
@@ -82,22 +121,35 @@ fn read_dish(entry: DishEntry, servable: [Dish]) -> Dish {
 }
 
 fn read_choice(entry: ChoiceEntry, hours: Hours?, servable: [Dish]) -> Choice {
-  var options = List<Option>()
-  for option in entry.options {
-    var allergy_notes = notes(option.allergy_note)
-    if option.serves is some(serving) {
-      for note in served_notes(serving, hours, servable) { allergy_notes.push_unique(note) }
-    }
+  claim if succeeds { is_choice_from(result, entry, hours, servable) }
 
-    options.push(Option { name: option.name, price: option.price.units, allergy_notes })
+  options = entry.options.map(option => read_option(option, hours, servable))
+  Choice { name: entry.name, min: entry.min, max: entry.max, options }
+}
+
+fn read_option(entry: OptionEntry, hours: Hours?, servable: [Dish]) -> Option {
+  claim if succeeds { is_option_from(result, entry, hours, servable) }
+
+  var allergy_notes = notes(entry.allergy_note)
+  if entry.serves is some(serving) {
+    served = served_notes(serving, hours, servable)
+    for note in served { allergy_notes.push_unique(note) }
+    prove every note in served { allergy_notes.has(note) }
+    prove every dish in servable {
+      if may_serve(serving, hours, dish, served) { may_serve(serving, hours, dish, allergy_notes) }
+    }
   }
 
-  Choice { name: entry.name, min: entry.min, max: entry.max, options }
+  Option { name: entry.name, price: entry.price.units, allergy_notes }
 }
 
 // Returns the allergy notes of a dish that a combination serves during these hours. It fails unless
 // the kitchen would make that dish, in that way and at those times, if it were ordered by itself.
 fn served_notes(serving: Serving, hours: Hours?, servable: [Dish]) -> List<Text> {
+  claim if succeeds {
+    any dish in servable { may_serve(serving, hours, dish, result) }
+  }
+
   dish = servable.first_where(each => each.name == serving.dish)
     else fail Mistake { message: "{serving.dish} isn't on the menu, or is a combination itself" }
   order = Set.of(serving.options)

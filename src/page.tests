@@ -20,7 +20,7 @@ test "the page has every price, allergy note and rule" {
 
 test "the menu's text can't become markup" {
   dishes: List<Dish> = [Dish { name: "Fish & <i>chips", price: 5, allergy_notes: ["<!-- Fish"] }]
-  html = page(Menu { restaurant: "R", currency: "£", dishes })
+  html = page(Menu("R", "£", dishes))
   expect html.contains("Fish &amp; &lt;i&gt;chips <span>£0.05") and html.contains("&lt;!-- Fish")
 }
 
@@ -29,7 +29,7 @@ fn dollars(cents: Int) -> Text { "${cents / 100}.{(cents % 100).zero_pad(2)}" }
 test "each price and note stands by its own dish or option" (seed: u64) {
   var rng = random.new(seed)
   dishes = valid_menu_file(edit rng).dishes
-  articles = page(Menu { restaurant: "R", currency: "$", dishes }).split_text("<article>").list()
+  articles = page(Menu("R", "$", dishes)).split_text("<article>").list()
   expect articles.size == dishes.size + 1
   for at, dish in dishes {
     items = articles[at + 1].split_text("<li>").list()

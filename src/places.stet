@@ -8,7 +8,7 @@ import ./menu { Menu }
 import ./menu_file { Line, Mistake, Price, repeated }
 import ./plan
 import ./pricing { Markup, Rounding }
-import ./translate { Translation }
+import ./translate { Translation, accounts_for }
 
 pub data Places is Json { website: Website?, services: List<Service> = [] }
 
@@ -22,7 +22,20 @@ type Hundredths = Decimal(2)
 pub type Percent = Hundredths where 0 <= it <= 1_000
 pub data StatedMarkup { percent: Percent = 0, per_dish: Price = 0, rounding: Rounding = :total }
 
+// Whether this is the owner's menu, at the markup and within the limits that are stated for it.
+pub spec fn Service.is_plan(self, planned: Translation, master: Menu) -> Bool {
+  every offer in planned.offers {
+    master.dishes.has(offer.dish.value)
+      and offer.markup.basis_points == @markup.percent.units
+      and offer.markup.per_dish == @markup.per_dish.units
+      and offer.markup.rounding == @markup.rounding
+      and offer.limits == @limits
+  } and every dish in master.dishes { accounts_for(planned.offers, planned.left_out, dish) }
+}
+
 pub fn Service.plan(self, master: Menu) -> Translation {
+  claim @is_plan(result, master)
+
   markup = Markup {
     basis_points: @markup.percent.units,
     per_dish: @markup.per_dish.units,

@@ -135,9 +135,9 @@ pub spec fn is_note_of(dish: Dish, order: Order, note: Text) -> Bool {
   }
 }
 
-pub spec fn has_no_repeats(notes: [Text]) -> Bool {
-  every later in 0..notes.size {
-    every earlier in 0..later { notes[earlier] != notes[later] }
+pub spec fn has_no_repeats(texts: [Text]) -> Bool {
+  every later in 0..texts.size {
+    every earlier in 0..later { texts[earlier] != texts[later] }
   }
 }
 

@@ -18,6 +18,14 @@ type Content = page(Text) | listings(Translation, currency: Text)
 
 // Tasks share a core, so all the translating is done here, before any call's time starts to run.
 pub fn prepare(master: Menu, listed: Places) -> List<Visit> {
+  // No service is skipped, and none gets another's prices.
+  claim result.size >= listed.services.size and every at, service in listed.services {
+    result[at].name == service.name
+      and identical(result[at].url, service.url)
+      and result[at].content is :listings(planned, _)
+      and service.is_plan(planned, master)
+  }
+
   var visits = listed.services.map(service => Visit {
     name: service.name,
     url: service.url,
@@ -36,6 +44,11 @@ pub type Purpose = look | publish(wait: Duration)
 pub fn Visit.make(self, tokens: Path, purpose: Purpose) -> Section {
   claim if purpose is :look {
     Api.upload never called and Api.take_down never called and website.publish never called
+  }
+
+  claim before Api.upload(_, offer) {
+    @content is :listings(planned, _)
+      and any each in planned.offers { each.listing == offer.listing }
   }
 
   connection = calls.connect(@url, "{tokens}/{@name}") catch e {
