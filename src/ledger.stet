@@ -24,8 +24,29 @@ pub fn Ledger.new(offers: [Offer]) -> Ledger {
   Ledger { wanted: Map.of(offers, offer => (offer.listing.id(), offer)) }
 }
 
+// Whether the service holds, on sale or in review, what the menu doesn't say, or has priced it
+// wrong.
+pub spec fn Ledger.is_wrong(self, id: Text, entry: Entry) -> Bool {
+  offer = @wanted.get(id) else return true
+  @pricings.get(id) is some(:wrong(_))
+    or departs_from(offer.listing, entry.on_sale)
+    or departs_from(offer.listing, entry.in_review)
+}
+
+spec fn departs_from(wanted: Listing, held: Held) -> Bool {
+  held is :unreadable
+    or (held is :listing(shown)
+      and (shown.name != wanted.name
+        or shown.price != wanted.price
+        or shown.allergy_notes != wanted.allergy_notes
+        or shown.hours != wanted.hours
+        or shown.choices != wanted.choices))
+}
+
 // Returns why an entry mustn't stay on the service, or none if it may.
 pub fn Ledger.fault(self, id: Text, entry: Entry) -> Text? {
+  claim (result is not none) == @is_wrong(id, entry)
+
   offer = @wanted.get(id) else return off_menu
   if @pricings.get(id) is some(:wrong(mistake)) { return mistake }
 
@@ -46,10 +67,24 @@ fn difference(wanted: Listing, held: Held) -> Text? {
 }
 
 pub fn Ledger.to_take_down(self) -> List<Text> {
+  claim every id, entry in @entries { result.has(id) == @is_wrong(id, entry) }
+
   @entries.keys().filter(id => @fault(id, @entries[id]) is not none)
 }
 
 pub fn Ledger.to_upload(self) -> List<Text> {
+  // What's missing is sent, and what's already there isn't.
+  claim every id, offer in @wanted {
+    if @entries.get(id) is some(entry) {
+      sent = Held.listing(offer.listing)
+      if entry.in_review == sent or (entry.in_review is :nothing and entry.on_sale == sent) {
+        not result.has(id)
+      }
+    } else {
+      result.has(id)
+    }
+  }
+
   @wanted.keys().filter(id => {
     entry = @entries.get(id) else return true
     sent = Held.listing(@wanted[id].listing)
@@ -122,6 +157,19 @@ pub table State | label: Str {
 pub data Standing { name: Text, state: State, detail: Text? = none }
 
 pub fn Ledger.standings(self) -> List<Standing> {
+  // Whatever is wrong, and can still be sold, gets a warning.
+  claim every id, entry in @entries {
+    if @is_wrong(id, entry) and entry.can_be_sold() {
+      any standing in result { standing.state is :wrong }
+    }
+  }
+
+  claim every id, offer in @wanted {
+    any standing in result {
+      standing.name == offer.listing.name and (standing.state is not :live or @is_live(id))
+    }
+  }
+
   strays = @entries.filter_map((id, entry) => {
     if @wanted.has(id) or not entry.can_be_sold() { return none }
     Standing { name: name_of(id, entry), state: :wrong, detail: @with_failure(id, off_menu) }
@@ -133,6 +181,14 @@ pub fn Ledger.standings(self) -> List<Standing> {
   })
 }
 
+// Whether it's on sale on the right terms, and its samples were right.
+pub spec fn Ledger.is_live(self, id: Text) -> Bool {
+  @entries.get(id) is some(entry)
+    and entry.on_sale is :listing(_)
+    and not @is_wrong(id, entry)
+    and @pricings.get(id) == :right
+}
+
 fn Ledger.state_of(self, id: Text, wanted: Listing) -> (State, Text?) {
   // A listing is only called live if it's on sale on the right terms, and its samples were right.
   claim if result.0 is :live {
@@ -142,6 +198,9 @@ fn Ledger.state_of(self, id: Text, wanted: Listing) -> (State, Text?) {
       and shown.terms() == offer.listing.terms()
       and @pricings.get(id) == :right
   }
+
+  claim result.0 is not :live or @is_live(id)
+  claim if @entries.get(id) is some(entry) and @is_wrong(id, entry) { result.0 is :wrong }
 
   why_missing = @failures.get(id) else "the service doesn't show it"
   entry = @entries.get(id) else return (:missing, why_missing)

@@ -12,7 +12,9 @@ import ./menu_file { Mistake }
 import ./page
 import ./places { Places }
 import ./report
+import ./service_api { Api }
 import ./visit
+import ./website
 
 // Publishes one menu to a restaurant's website and its ordering services.
 data Options {
@@ -86,6 +88,10 @@ fn print_sections(sections: [List<Text>]) {
 }
 
 fn run(options: Options) -> u8 {
+  claim if options.command is not :publish(_) {
+    Api.upload never called and Api.take_down never called and website.publish never called
+  }
+
   master = read_menu(options)
   tokens = options.tokens?.path() else "tokens"
   match options.command {

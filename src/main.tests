@@ -217,6 +217,27 @@ test "a broken service doesn't stop the others" {
   })
 }
 
+test "a service that hangs doesn't make the others wait" {
+  with_services(() => {
+    set_peer("north", :stall)
+    process = start_command("publish")
+    wait(2s)
+    expect on_sale("south") == south_menu and Peers.site.uploads.size == 1
+    expect process.wait_for_exit(10m) == 1
+  })
+}
+
+test "new wording that doesn't get through needs attention, though the dish is live" {
+  with_services(() => {
+    expect run_command("publish").exit_code == 0
+    change_menu("Rich.", "Very rich.")
+    set_peer_behavior("north", Behavior { path: "/listings/", response: :status(400) })
+    run = run_command("publish")
+    expect run.exit_code == 1
+      and run.stdout.contains("  live: Cake: its wording isn't the menu's (")
+  })
+}
+
 // ## Reviews
 
 test "a slow review is waited for, and doesn't hold up the other services" {

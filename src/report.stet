@@ -53,6 +53,16 @@ pub fn failure(place: Str, why: Str) -> Section {
 }
 
 pub fn service(place: Str, ledger: Ledger, omissions: [Omission]) -> Section {
+  // A service is only done if it answered, has every listing live, and can sell nothing that's
+  // wrong.
+  claim if result.verdict is :done {
+    ledger.unknown_because is none
+      and every id, _ in ledger.wanted { ledger.is_live(id) }
+      and every id, entry in ledger.entries {
+        not (ledger.is_wrong(id, entry) and entry.can_be_sold())
+      }
+  }
+
   standings = ledger.standings().sorted_by(standing => Int(standing.state))
   rest = ledger.dropped.map(name => Text("  removed: {name}")) + left_out(omissions)
   if ledger.unknown_because is some(why) {
@@ -87,7 +97,11 @@ pub fn site(outcome: Outcome) -> Section {
   Section { verdict, lines: ["{website_name}: {message}"] }
 }
 
-pub fn worst(verdicts: [Verdict]) -> Verdict { verdicts.max_by(verdict => Int(verdict)) else :done }
+pub fn worst(verdicts: [Verdict]) -> Verdict {
+  claim (result.exit_code == 0) == every verdict in verdicts { verdict is :done }
+
+  verdicts.max_by(verdict => Int(verdict)) else :done
+}
 
 fn verdict_on(standing: Standing) -> Verdict {
   match standing.state {
