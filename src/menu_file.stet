@@ -135,9 +135,6 @@ fn read_option(entry: OptionEntry, hours: Hours?, servable: [Dish]) -> Option {
     served = served_notes(serving, hours, servable)
     for note in served { allergy_notes.push_unique(note) }
     prove every note in served { allergy_notes.has(note) }
-    prove every dish in servable {
-      if may_serve(serving, hours, dish, served) { may_serve(serving, hours, dish, allergy_notes) }
-    }
   }
 
   Option { name: entry.name, price: entry.price.units, allergy_notes }

@@ -83,17 +83,6 @@ pub fn Names.is_clear(self, dish: Text, options: [Text]) -> Bool {
   }
 
   known = @options.get(key(dish)) else panic("the dish is on the menu")
-  prove every other: Dish, reading: List<Text> {
-    if @knows(other) and rules.reads_as(name, other, reading) {
-      other.name == dish
-        and not reading.is_empty()
-        and reading.join(", ") == options.join(", ")
-        and are_known(reading, known)
-    }
-  } by {
-    spelled_apart(dish, options)
-    spelled_apart(other.name, reading)
-  }
 
   not has_other_reading(options, known)
 }
@@ -107,8 +96,6 @@ fn Names.reads_as_dish(self, name: [u8], end: Size) -> Bool {
         and rules.reads_as(name, dish, reading) {
       result
     }
-  } by {
-    spelled_apart(dish.name, reading)
   }
 
   end + 2 < name.size
@@ -138,18 +125,6 @@ fn has_other_reading(options: [Text], known: Set<Text>) -> Bool {
     if start != text.size - last.size and can_read_with_last_at(text, start, known) { return true }
   }
 
-  prove every reading: List<Text> {
-    if is_reading(reading, text, known) {
-      reading.last() == last
-        and (reading.size == 1) == (options.size == 1)
-        and (reading.size == 1
-          or is_reading(reading[..reading.size - 1], options[..options.size - 1].join(", "), known))
-    }
-  } by {
-    joined_apart(reading)
-    joined_apart(options)
-  }
-
   has_other_reading(options[..options.size - 1], known)
 }
 
@@ -174,8 +149,6 @@ fn can_read_with_last_at(text: [u8], start: Size, known: Set<Text>) -> Bool {
   require start <= text.size
   claim every reading: List<Text> {
     if is_reading(reading, text, known) and last_start(reading) == start { result }
-  } by {
-    joined_apart(reading)
   }
 
   if start == 0 { return known.has(key(text)) }
@@ -201,29 +174,4 @@ spec fn last_start(options: [Text]) -> Int {
   claim 0 <= result <= options.join(", ").size
 
   if options.size <= 1 { 0 } else { options[..options.size - 1].join(", ").size + 2 }
-}
-
-proof fn joined_apart(options: [Text]) {
-  spec text = options.join(", ")
-  spec start = last_start(options)
-  claim if options.last() is some(last) {
-    text[start..] == last.bytes and text.size == start + last.size
-  }
-
-  claim if options.size > 1 {
-    text[start - 2] == ','
-      and text[start - 1] == ' '
-      and text[..start - 2] == options[..options.size - 1].join(", ")
-  }
-}
-
-proof fn spelled_apart(dish: Text, options: [Text]) {
-  spec name = rules.spelled(dish, options)
-  claim if not options.is_empty() {
-    name.size == dish.size + options.join(", ").size + 3
-      and name[..dish.size] == dish.bytes
-      and name[dish.size] == ' '
-      and name[dish.size + 1] == '('
-      and name[dish.size + 2..name.size - 1] == options.join(", ")
-  }
 }

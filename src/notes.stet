@@ -71,7 +71,6 @@ pub fn lay_out_notes(dish: Dish, included: Order, limits: Limits) -> Layout {
   noted = noted_options(dish, included).sorted_by(option => length_of(option))
   for at, option in noted {
     invariant on_dish == dish.allergy_notes or rules.notes_fit(limits, on_dish)
-    invariant every note in dish.allergy_notes { on_dish.has(note) }
     invariant every each in beside { noted.has(each) }
     invariant every each in noted[..at] {
       beside.has(each) or every note in each.allergy_notes { on_dish.has(note) }

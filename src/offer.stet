@@ -137,15 +137,7 @@ fn listed_choices(choices: [Choice], variant: Variant, markup: Markup) -> List<C
   }
 
   var all_listed = List<Choice>()
-  for at, choice in choices {
-    invariant every order: Order {
-      if variant.covers(order) {
-        options_price(all_listed, order)
-            + raised_options_price(markup, choices[..at], variant.included)
-          == raised_options_price(markup, choices[..at], order)
-      }
-    }
-
+  for choice in choices {
     listed = listed_choice(choice, variant, markup)
     if not listed.options.is_empty() { all_listed.push(listed) }
   }

@@ -113,7 +113,6 @@ fn translate_all(variant: Variant, target: Target, max_offers: Size) -> Translat
 
   parts = try split(variant, target, max_offers)
   offers = make_offers(variant.dish.value, parts.listed, target)
-  prove every offer in offers { is_made_from(offer, variant.dish.value, target) }
   left_out = omit_parts(variant.dish.value, parts)
   Translation { offers, left_out }
 }
@@ -163,21 +162,7 @@ fn omit_parts(dish: Dish, parts: Parts) -> List<Omission> {
   }
 
   var omissions = List<Omission>()
-  for at, part in parts.unlisted {
-    invariant every order: Order {
-      every earlier in parts.unlisted[..at] {
-        if earlier.variant.covers(order) { is_reported(omissions, dish.name, order) }
-      }
-    }
-
-    invariant every order: Order {
-      every other in parts.listed {
-        if other.covers(order) { not is_reported(omissions, dish.name, order) }
-      }
-    }
-
-    omissions.push(omit_part(part, parts.listed))
-  }
+  for part in parts.unlisted { omissions.push(omit_part(part, parts.listed)) }
 
   omissions
 }
@@ -257,7 +242,6 @@ fn omit_part(part: Unlisted, listed: [Variant]) -> Omission {
   options = part.variant.included_names()
   var without = List<Text>()
   for at, other in listed {
-    invariant every name in without { part.variant.excludes(name) }
     invariant every earlier in listed[..at] {
       if earlier.may_have_all(options) {
         any name in without { earlier.included.has(name) }

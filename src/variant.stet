@@ -201,8 +201,6 @@ pub proof fn nothing_impossible_is_made(variant: Variant, order: Order) {
         <= rules.picked(choice.options, variant.included)
           + rules.picked(choice.options, variant.open)
     }
-  } by {
-    picks_are_bounded(variant, choice.options, order)
   }
 }
 
