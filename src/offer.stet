@@ -31,6 +31,12 @@ pub type Offer {
     if can_order(@listing, @included, order) { rules.has_every_note(@listing, @dish.value, order) }
   }
   claim rules.can_show_notes(@limits, @listing)
+  // An included option that's also in a choice has to be picked, as the claims above suppose.
+  claim every choice in @listing.choices {
+    every option in choice.options {
+      if @included.has(option.name) { choice.min == choice.options.size }
+    }
+  }
   // The kitchen makes it, and at the times when it can be ordered.
   claim every order: Order {
     if can_order(@listing, @included, order) { rules.kitchen_makes(@dish.value, order) }
