@@ -47,7 +47,8 @@
   aren't, as in "Pizza (Olives) without Ham". It puts quotes around an option that has ", " or " or ".
 - Where room is short, each dish in the menu's order first gets room without its extras, which are
   the options of choices with a `min` of 0. Extras are then kept in the menu's order while they fit.
-- A dish whose expansion meets over 1,000 dead ends counts as taking too many listings.
+- A dish whose expansion meets over 1,000 dead ends counts as taking too many listings, and the
+  report gives that as the reason.
 - A change to just a description or a section leaves the old listing on sale during its review.
 - A rejected listing isn't sent again until it changes, or is deleted at the service.
 - A listing that reads back right but can't be priced stays on sale, and is reported as unchecked.
