@@ -345,6 +345,20 @@ test "the page is uploaded when it changes, and waited for behind a cache" {
   })
 }
 
+test "a change that's undone while the cache hides it doesn't show up later" {
+  Peers.site.cache_time = 2m
+  with_services(() => {
+    expect run_command("publish").exit_code == 0
+    change_menu(`, "allergy_note": "Contains nuts."`, "")
+    expect run_command("publish --wait 0s").exit_code == 3
+
+    write_file("menu.json", small_menu)
+    expect run_command("publish").exit_code == 0
+    wait(10m)
+    expect run_command("check").stdout.ends_with("website: the whole menu is live\n")
+  })
+}
+
 test "a website that's down, or has no token, doesn't stop the services" {
   with_services(() => {
     if each(true, false) { set_peer("website", :down) } else { remove_file("tokens/website") }
