@@ -22,14 +22,19 @@ pub data Shop {
   writes: Int = 0,
 }
 
-// Each upload shows once the cache has let go of the one before.
-pub data Site { cache_time: Duration = 0s, uploads: List<(Moment, Text)> = [] }
+// Each upload shows once the cache has let go of the one before. The owner may ask to skip the
+// cache, but a stubborn one answers anyway, and gives the age of its copy.
+pub data Site {
+  cache_time: Duration = 0s,
+  is_stubborn: Bool = false,
+  uploads: List<(Moment, Text)> = [],
+}
 
 pub shared type Services { pub shops: Map<Text, Shop> = Map(), pub site: Site = Site {} }
 
 pub Services is Peers {
   fn respond(edit self, request: PeerRequest) -> FakeResponse {
-    is_customer = request.route == ["GET", "menu.html"]
+    is_customer = request.route == ["GET", "menu.html"] and not skips_cache(request)
     token: Text? = if is_customer { none } else { "Bearer token-for-{request.peer}" }
     expect request.header("authorization") == token
     if request.peer == "website" { return @site.respond(request) }
@@ -51,15 +56,18 @@ pub Services is Peers {
   }
 }
 
+fn skips_cache(request: PeerRequest) -> Bool { request.header("cache-control") == "no-cache" }
+
 fn Site.respond(edit self, request: PeerRequest) -> FakeResponse {
   if request.route == ["PUT", "menu.html"] {
     @uploads.push((request.at + @cache_time, request.body))
     return FakeResponse { status: 204 }
   }
 
-  shown = @uploads.last_where(upload => upload.0 <= request.at)
+  is_cached = @is_stubborn or not skips_cache(request)
+  shown = @uploads.last_where(upload => upload.0 <= request.at or not is_cached)
     else return FakeResponse { status: 404 }
-  FakeResponse { body: shown.1 }
+  FakeResponse { body: shown.1, headers: if is_cached { [("age", "30")] } else { [] } }
 }
 
 fn Shop.submit(edit self, id: Text, listing: Listing, now: Moment) -> FakeResponse {

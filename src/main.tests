@@ -5,9 +5,9 @@ import server/scenarios {
   Behavior, CommandResult, Peers, peer_address, remove_file, run_command, set_peer,
   set_peer_behavior, start_command, wait, write_file,
 }
-import ./drawn { random_limits, random_markup }
+import ./drawn { one_of, random_limits, random_markup }
 import ./drawn_files { service_json, valid_menu_file }
-import ./fake_services { Services, Shop, Slot }
+import ./fake_services { Services, Shop, Site, Slot }
 import ./fixtures { example_menu_json }
 import ./listing { Listing }
 import ./plan
@@ -356,6 +356,23 @@ test "a change that's undone while the cache hides it doesn't show up later" {
     expect run_command("publish").exit_code == 0
     wait(10m)
     expect run_command("check").stdout.ends_with("website: the whole menu is live\n")
+  })
+}
+
+test "whatever was published before, customers end up with the page that was published last" (
+  seed: u64,
+  is_stubborn: Bool,
+) {
+  var rng = random.new(seed)
+  Peers.site = Site { cache_time: 2m, is_stubborn }
+  with_services(() => {
+    write_file("places.json", `{"website": {"url": "` + peer_address("website") + `/menu.html"}}`)
+    for _ in 0..5 {
+      change_menu("Rich.", one_of<Text>(edit rng, ["Rich.", "Very rich."]))
+      expect run_command("publish --wait 0s").exit_code is 0 | 3
+      expect Peers.site.uploads.last().map(upload => upload.1 + "\n") == run_command("page").stdout
+      wait(one_of(edit rng, [0s, 1m, 3m]))
+    }
   })
 }
 
