@@ -56,4 +56,5 @@
   response, the rest of that step is skipped and reported.
 - A service that can't be read at the start is given up on. One that stops answering later is asked
   again every five seconds until `--wait` is over. Ctrl-C ends the wait, and still prints the report.
-- The website shows the whole menu with no markup, and is read back without the token.
+- The website shows the whole menu with no markup, and is read back without the token. Its page is
+  uploaded unless customers see it already, and the site also shows it when asked past its cache.

@@ -11,7 +11,7 @@ pub type Outcome =
 
 // A cache may go on showing the old page for a while, so this waits up to `wait` for the new one.
 pub fn publish(site: web.Client, page: Str, wait: Duration, announce: fn(Str)) -> Outcome {
-  if look(site, page) is :current(_) { return :current(false) }
+  if look(site, page) is :current(_) and holds(site, page) { return :current(false) }
 
   upload = web.Request { method: "PUT", body: :bytes("text/html; charset=utf-8", page) }
   _ = site.request("/", upload) catch e {
@@ -29,6 +29,14 @@ pub fn publish(site: web.Client, page: Str, wait: Duration, announce: fn(Str)) -
     has_announced = true
     if tasks.sleep(min(poll_interval, time_left)) is not :woke { return outcome }
   }
+}
+
+// Whether the site itself is known to have this page. A cache that shows it may be hiding a later
+// one, and gives itself away by an Age header.
+fn holds(site: web.Client, page: Str) -> Bool {
+  past_the_cache = web.Request { headers: [("cache-control", "no-cache")] }
+  response = site.request("/", past_the_cache) catch _ { return false }
+  response.header("age") is none and response.body == page.bytes
 }
 
 pub fn look(site: web.Client, page: Str, was_uploaded: Bool = false) -> Outcome {
