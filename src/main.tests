@@ -309,6 +309,17 @@ test "a listing that reads back right but is charged wrong is taken down" {
   })
 }
 
+test "new wording is priced once it's on sale, though the old wording was priced right" {
+  with_services(Shop { review_time: 1m }, () => {
+    expect run_command("publish").exit_code == 0
+    change_menu(`"price": 2,`, `"price": 2, "description": "Hot.",`)
+    process = start_command("publish")
+    wait(30s)
+    Peers.shops["north"].option_fee = 1
+    expect process.wait_for_exit(1m) == 1 and on_sale("north") == north_menu[..2]
+  })
+}
+
 test "a listing that takes more picks than the kitchen allows is taken down" {
   with_services(Shop { ignores_max: true }, () => {
     write_file(
