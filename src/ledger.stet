@@ -17,8 +17,8 @@ pub data Ledger {
   dropped: List<Text> = [],  // the names that were taken down and aren't wanted in any form
 }
 
-// How a listing's sample orders came out.
-pub type Pricing = right | wrong(Text) | unanswered(Text)
+// How a listing's sample orders came out. `right` holds the version that was on sale at the time.
+pub type Pricing = right(Held) | wrong(Text) | unanswered(Text)
 
 pub fn Ledger.new(offers: [Offer]) -> Ledger {
   Ledger { wanted: Map.of(offers, offer => (offer.listing.id(), offer)) }
@@ -98,8 +98,9 @@ pub fn Ledger.to_upload(self) -> List<Text> {
 // The listings that are on sale and look right, but haven't yet been priced.
 pub fn Ledger.to_price(self) -> List<Text> {
   @entries.filter_map((id, entry) => {
-    is_due =
-      entry.on_sale is not :nothing and @fault(id, entry) is none and @pricings.get(id) != :right
+    is_due = entry.on_sale is not :nothing
+      and @fault(id, entry) is none
+      and @pricings.get(id) is not some(:right(_))
     if is_due { id } else { none }
   })
 }
@@ -181,12 +182,12 @@ pub fn Ledger.standings(self) -> List<Standing> {
   })
 }
 
-// Whether it's on sale on the right terms, and its samples were right.
+// Whether it's on sale on the right terms, and the samples of that very version were right.
 pub spec fn Ledger.is_live(self, id: Text) -> Bool {
   @entries.get(id) is some(entry)
     and entry.on_sale is :listing(_)
     and not @is_wrong(id, entry)
-    and @pricings.get(id) == :right
+    and @pricings.get(id) == :right(entry.on_sale)
 }
 
 fn Ledger.state_of(self, id: Text, wanted: Listing) -> (State, Text?) {
@@ -196,7 +197,7 @@ fn Ledger.state_of(self, id: Text, wanted: Listing) -> (State, Text?) {
       and entry.on_sale is :listing(shown)
       and @wanted.get(id) is some(offer)
       and shown.terms() == offer.listing.terms()
-      and @pricings.get(id) == :right
+      and @pricings.get(id) == :right(entry.on_sale)
   }
 
   claim result.0 is not :live or @is_live(id)
@@ -205,7 +206,7 @@ fn Ledger.state_of(self, id: Text, wanted: Listing) -> (State, Text?) {
   why_missing = @failures.get(id) else "the service doesn't show it"
   entry = @entries.get(id) else return (:missing, why_missing)
   if @fault(id, entry) is some(fault) { return (:wrong, @with_failure(id, fault)) }
-  if entry.on_sale is not :nothing and @pricings.get(id) != :right {
+  if entry.on_sale is not :nothing and @pricings.get(id) is not some(:right(_)) {
     return (:unchecked, if @pricings.get(id) is some(:unanswered(why)) { why } else { none })
   }
 

@@ -18,7 +18,7 @@ const dearer = Held.listing(Listing { ..soup, price: 700 })
 fn ledger_with(entry: Entry) -> Ledger {
   var ledger = Ledger(plan.plan([example_dish("Minestrone")], Markup {}, roomy).offers)
   ledger.entries[soup.id()] = entry
-  ledger.pricings[soup.id()] = :right
+  ledger.pricings[soup.id()] = :right(entry.on_sale)
   ledger
 }
 

@@ -86,7 +86,7 @@ fn upload_differences(api: Api, edit ledger: Ledger) {
 
 fn price_samples(api: Api, edit ledger: Ledger, currency: Str) {
   ids = ledger.to_price()
-  for index, answer in call_each(ids, id => price_listing(api, id, ledger.wanted[id], currency)) {
+  for index, answer in call_each(ids, id => price_listing(api, ledger, id, currency)) {
     ledger.pricings[ids[index]] = match answer {
       :ok(pricing) => pricing
       :failed(why) => :unanswered(why)
@@ -94,12 +94,12 @@ fn price_samples(api: Api, edit ledger: Ledger, currency: Str) {
   }
 }
 
-fn price_listing(api: Api, id: Str, offer: Offer, currency: Str) -> Pricing {
-  for sample in samples(offer) {
+fn price_listing(api: Api, ledger: Ledger, id: Text, currency: Str) -> Pricing {
+  for sample in samples(ledger.wanted[id]) {
     if sample.mistake_in(api.quote(id, sample.picks), currency) is some(mistake) {
       return :wrong(mistake)
     }
   }
 
-  :right
+  :right(ledger.entries[id].on_sale)
 }
