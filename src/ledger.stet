@@ -95,12 +95,15 @@ pub fn Ledger.to_upload(self) -> List<Text> {
   })
 }
 
+// Whether a version is on sale that hasn't been seen to be priced right.
+fn Ledger.is_unpriced(self, id: Text, entry: Entry) -> Bool {
+  entry.on_sale is not :nothing and @pricings.get(id) != :right(entry.on_sale)
+}
+
 // The listings that are on sale and look right, but haven't yet been priced.
 pub fn Ledger.to_price(self) -> List<Text> {
   @entries.filter_map((id, entry) => {
-    is_due = entry.on_sale is not :nothing
-      and @fault(id, entry) is none
-      and @pricings.get(id) is not some(:right(_))
+    is_due = @is_unpriced(id, entry) and @fault(id, entry) is none
     if is_due { id } else { none }
   })
 }
@@ -111,7 +114,8 @@ pub fn Ledger.awaited(self) -> Text? {
 
   count = @entries.count((id, entry) => {
     if @fault(id, entry) is not none { return not @stuck.has(id) }
-    entry.in_review is not :nothing or (entry.on_sale is not :nothing and not @pricings.has(id))
+    entry.in_review is not :nothing
+      or (@is_unpriced(id, entry) and @pricings.get(id) is not some(:unanswered(_)))
   })
 
   if count == 0 { none } else { count.with_noun("listing", "listings") }
@@ -206,7 +210,7 @@ fn Ledger.state_of(self, id: Text, wanted: Listing) -> (State, Text?) {
   why_missing = @failures.get(id) else "the service doesn't show it"
   entry = @entries.get(id) else return (:missing, why_missing)
   if @fault(id, entry) is some(fault) { return (:wrong, @with_failure(id, fault)) }
-  if entry.on_sale is not :nothing and @pricings.get(id) is not some(:right(_)) {
+  if @is_unpriced(id, entry) {
     return (:unchecked, if @pricings.get(id) is some(:unanswered(why)) { why } else { none })
   }
 
