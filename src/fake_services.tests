@@ -14,8 +14,9 @@ pub data Slot {
 pub data Shop {
   slots: Map<Text, Slot> = Map(),
   review_time: Duration = 0s,
-  rejects: Text = "",      // the name of a listing that fails its review
-  note_length: Int = 999,  // A review cuts each allergy note to this.
+  rejects: Text = "",       // the name of a listing that fails its review
+  unsaid: List<Text> = [],  // the fields that it leaves out of a rejection
+  note_length: Int = 999,   // A review cuts each allergy note to this.
   refuses_removals: Bool = false,
   option_fee: Int = 0,  // A quote adds this for each pick.
   ignores_max: Bool = false,
@@ -114,7 +115,10 @@ fn Shop.end_reviews(edit self, now: Moment) {
 fn Shop.catalog(self) -> FakeResponse {
   entries = @slots.map((id, slot) => {
     rejected = if slot.rejected is some(listing) {
-      json.object().raw("listing", json.encode(listing)).put("reason", "needs a\nphoto").finish()
+      var fields = json.object()
+      if not @unsaid.has("listing") { fields = fields.raw("listing", json.encode(listing)) }
+      if not @unsaid.has("reason") { fields = fields.put("reason", "needs a\nphoto") }
+      fields.finish()
     } else {
       "null"
     }

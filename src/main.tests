@@ -208,6 +208,22 @@ test "a rejected listing is reported, and isn't sent again" {
   })
 }
 
+test "a rejection with no reason doesn't keep an old price on sale" {
+  with_services(Shop { rejects: "Cake", unsaid: ["reason"] }, () => {
+    expect run_command("publish").exit_code == 1
+    change_menu(`"price": 2,`, `"price": 3,`)
+    run = run_command("publish")
+    expect on_sale("north") == dearer_north[1..]
+    expect run.stdout.contains("  rejected: Cake: no reason was given\n")
+  })
+}
+
+test "the owner is told of a rejection that doesn't repeat the listing" {
+  with_services(Shop { rejects: "Cake", unsaid: ["listing"] }, () => {
+    expect run_command("publish").stdout.contains("  rejected: Cake: needs a\u{fffd}photo\n")
+  })
+}
+
 test "a broken service doesn't stop the others" {
   with_services(() => {
     set_peer("north", each(:down, :stall, :status(401), :status(503)))
