@@ -75,3 +75,9 @@ test "the owner is told when new wording is rejected and the old stays on sale" 
     ledger_with(Entry { on_sale: reworded, rejected: Rejection { listing: same, reason: "rude" } })
   expect ledger.standings()[0].detail == "rude (still on sale with its old wording)"
 }
+
+test "a rejection's reason reaches the owner, whatever it says was rejected" {
+  listing = each(same, reworded, dearer, Held.unreadable, Held.nothing)
+  ledger = ledger_with(Entry { rejected: Rejection { listing, reason: "rude" } })
+  expect ledger.standings()[0].detail is some(detail) and detail.contains("rude")
+}

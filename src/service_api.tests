@@ -1,0 +1,28 @@
+// Adds a field, and returns true, or else makes it null or leaves it out. A test tries all three.
+fn is_given(edit fields: List<Text>, name: Str, value: Str) -> Bool {
+  written = each<Text?>(value, "null", none) else return false
+  fields.push("\"{name}\": {written}")
+  written == value
+}
+
+fn object(fields: [Text]) -> Text { "\{" + fields.join(", ") + "\}" }
+
+test "every field of an entry but its id may be missing or null" {
+  pie = Listing { name: "Pie", price: 300 }
+  text = json.encode(pie)
+  var rejection = Rejection { listing: :nothing, reason: "no reason was given" }
+  var inner = List<Text>()
+  if is_given(edit inner, "listing", text) { rejection.listing = :listing(pie) }
+  if is_given(edit inner, "reason", `"rude"`) { rejection.reason = "rude" }
+
+  var entry = Entry {}, outer: List<Text> = [`"id": "a"`]
+  if is_given(edit outer, "on_sale", text) { entry.on_sale = :listing(pie) }
+  if is_given(edit outer, "in_review", text) { entry.in_review = :listing(pie) }
+  if is_given(edit outer, "rejected", object(inner)) { entry.rejected = rejection }
+
+  body = `{"listings": [` + object(outer) + "]}"
+  with Http = web.FakeHttp { replies: [web.reply(200, body)] } {
+    api = Api(web.Client { site: web.site("https://service.example") })
+    expect api.entries() == Map.of_pairs([(Text("a"), entry)])
+  }
+}
