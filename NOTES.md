@@ -50,7 +50,8 @@
 - A dish whose expansion meets over 1,000 dead ends counts as taking too many listings, and the
   report gives that as the reason.
 - A change to just a description or a section leaves the old listing on sale during its review.
-- A rejected listing isn't sent again until it changes, or is deleted at the service.
+- A rejected listing isn't sent again until it changes, or is deleted at the service. If the service
+  doesn't say just what it rejected, each `publish` sends it again.
 - A listing that reads back right but can't be priced stays on sale, and is reported as unchecked.
 - A call is tried up to five times. A service gets eight calls at a time, and once none of a batch gets a
   response, the rest of that step is skipped and reported.

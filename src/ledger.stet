@@ -220,7 +220,10 @@ fn Ledger.state_of(self, id: Text, wanted: Listing) -> (State, Text?) {
   has_old_wording = entry.on_sale is not :nothing
   note: Text? = if has_old_wording { "still on sale with its old wording" } else { none }
   if entry.in_review is not :nothing { return (:in_review, note) }
-  if entry.rejected is some(rejection) and rejection.listing == :listing(wanted) {
+
+  // A rejection that doesn't say what was rejected is taken to be of this version.
+  if entry.rejected is some(rejection)
+      and (rejection.listing == :listing(wanted) or rejection.listing is :nothing) {
     return (
       :rejected,
       if note is some(more) { "{rejection.reason} ({more})" } else { rejection.reason },
@@ -229,6 +232,8 @@ fn Ledger.state_of(self, id: Text, wanted: Listing) -> (State, Text?) {
 
   if has_old_wording {
     (:live, @with_failure(id, "its wording isn't the menu's"))
+  } else if entry.rejected is some(rejection) {
+    (:missing, @with_failure(id, "another version of it was rejected: {rejection.reason}"))
   } else {
     (:missing, why_missing)
   }

@@ -22,7 +22,7 @@ pub fn Entry.can_be_sold(self) -> Bool { @on_sale is not :nothing or @in_review 
 
 data Catalog is Json { listings: List<RawEntry> }
 data RawEntry { id: Text, on_sale: RawJson?, in_review: RawJson?, rejected: RawRejection? }
-data RawRejection { listing: RawJson?, reason: Text }
+data RawRejection { listing: RawJson?, reason: Text? }
 
 fn held(raw: RawJson?) -> Held {
   value = raw else return :nothing
@@ -42,7 +42,7 @@ pub fn Api.entries(self) -> Map<Text, Entry> {
       in_review: held(raw.in_review),
       rejected: raw.rejected.map(each => Rejection {
         listing: held(each.listing),
-        reason: each.reason,
+        reason: each.reason else "no reason was given",
       }),
     }
   }
