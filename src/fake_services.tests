@@ -21,7 +21,11 @@ pub data Shop {
   option_fee: Int = 0,  // A quote adds this for each pick.
   ignores_max: Bool = false,
   writes: Int = 0,
+  outage: Outage? = none,
 }
+
+// Begins once so many more calls have been served. For two minutes, every call gets `response`.
+pub data Outage { after_calls: Int, response: FakeResponse, ends: Moment? = none }
 
 // Each upload shows once the cache has let go of the one before. The owner may ask to skip the
 // cache, but a stubborn one answers anyway, and gives the age of its copy.
@@ -41,6 +45,8 @@ pub Services is Peers {
     if request.peer == "website" { return @site.respond(request) }
 
     edit shop = @shops.get_or_insert(request.peer, Shop {})
+    if edit shop.outage is some(outage) and outage.is_on(request.at) { return outage.response }
+
     shop.end_reviews(request.at)
     match request.route {
       ["GET", "listings"] => shop.catalog()
@@ -55,6 +61,12 @@ pub Services is Peers {
       else => FakeResponse { status: 404 }
     }
   }
+}
+
+fn Outage.is_on(edit self, now: Moment) -> Bool {
+  if @after_calls == 0 { @ends = now + 2m }
+  @after_calls -= 1
+  @ends is some(end) and now < end
 }
 
 fn skips_cache(request: PeerRequest) -> Bool { request.header("cache-control") == "no-cache" }

@@ -2,12 +2,12 @@
 import random
 import tasks
 import server/scenarios {
-  Behavior, CommandResult, Peers, peer_address, remove_file, run_command, set_peer,
+  Behavior, CommandResult, FakeResponse, Peers, peer_address, remove_file, run_command, set_peer,
   set_peer_behavior, start_command, wait, write_file,
 }
 import ./drawn { one_of, random_limits, random_markup }
 import ./drawn_files { service_json, valid_menu_file }
-import ./fake_services { Services, Shop, Site, Slot }
+import ./fake_services { Outage, Services, Shop, Site, Slot }
 import ./fixtures { example_menu_json }
 import ./listing { Listing }
 import ./plan
@@ -354,6 +354,14 @@ test "a listing isn't called live, nor taken down, if it can't be priced" {
     run = run_command("publish")
     expect run.exit_code == 1 and run.stdout.starts_with("north: 0 of 3 live")
     expect run.stdout.contains("on sale but unchecked: Cake: ") and on_sale("north") == north_menu
+  })
+}
+
+test "a service that goes down before its samples are priced is asked again" {
+  // It's read, takes three uploads and is read back.
+  outage = Outage { after_calls: 5, response: FakeResponse { status: 503 } }
+  with_services(Shop { option_fee: 1, outage }, () => {
+    expect run_command("publish").exit_code == 1 and on_sale("north") == north_menu[..2]
   })
 }
 
