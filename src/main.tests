@@ -508,6 +508,27 @@ test "whatever fails, the report is honest, and publishing again finishes the jo
   with_new_prices(() => expect_honest(simulate(() => run_command("publish --wait 20s"))))
 }
 
+test "an outage that's over within the wait only delays the job, whichever call it begins at" {
+  response = each(
+    FakeResponse { status: 503 },
+    FakeResponse { status: 429 },
+    FakeResponse { status: 0 },  // It hangs up.
+    FakeResponse { status: 504, delay_ms: 60_000 },
+  )
+
+  with_services(Shop { review_time: 7s }, () => {
+    expect run_command("publish").exit_code == 0
+    change_menu(`"price": 2,`, `"price": 3,`)
+
+    // Only the first read is spared, since a service that fails that is given up on.
+    after_calls = each(1..14)
+    Peers.shops["north"].outage = Outage { after_calls, response }
+    expect run_command("publish").exit_code == 0 and on_sale("north") == dearer_north
+    expect Peers.shops["north"].outage?.ends is not none
+    expect Peers.shops["north"].writes == 3 + 4  // Two teas were taken down and uploaded, once.
+  })
+}
+
 test "two people can publish at once, to services that keep failing" (percent: Flakiness) {
   with_new_prices(() => {
     for place in ["north", "south", "website"] { set_peer(place, :flaky(percent)) }
