@@ -54,8 +54,9 @@
   doesn't say just what it rejected, each `publish` sends it again.
 - A listing that reads back right but can't be priced stays on sale, and is reported as unchecked.
 - A call is tried up to five times. A service gets eight calls at a time, and once none of a batch gets a
-  response, the rest of that step is skipped and reported.
-- A service that can't be read at the start is given up on. One that stops answering later is asked
-  again every five seconds until `--wait` is over. Ctrl-C ends the wait, and still prints the report.
+  response, the rest of that step is put off.
+- A service that can't be read at the start is given up on. If it's silent, down or busy later on,
+  each upload, removal or sample that failed is tried again every five seconds until `--wait` is
+  over. A call that it refuses isn't waited for. Ctrl-C ends the wait, and still prints the report.
 - The website shows the whole menu with no markup, and is read back without the token. Its page is
   uploaded unless customers see it already, and the site also shows it when asked past its cache.

@@ -18,7 +18,10 @@ pub fn connect(address: system.Setting, token_file: Path) -> web.Client {
   }
 }
 
-pub type Answer<T> = ok(T) | failed(Text)
+pub type Answer<T> = ok(T) | failed(Failure)
+
+// It `may_pass` if the service was silent, down or busy, and not if the call was refused.
+pub data Failure { why: Text, may_pass: Bool }
 
 // Makes a call for each id, several at a time. Once a whole batch has had no response, the rest
 // aren't tried, so that a service that hangs costs minutes and not hours.
@@ -35,7 +38,10 @@ pub fn call_each<T: Owned>(
   }
 
   while answers.size < ids.size {
-    answers.push(:failed("not tried, as calls were going unanswered"))
+    answers.push(:failed(Failure {
+      why: "not tried, as calls were going unanswered",
+      may_pass: true,
+    }))
   }
 
   answers
@@ -44,7 +50,8 @@ pub fn call_each<T: Owned>(
 // Also returns whether there was a response.
 fn attempt<T: Owned>(call: fn() -> T fails error.Error) -> (Answer<T>, Bool) {
   value = call() catch e {
-    return (:failed(e.operator_message()), not e.code.is_empty())
+    failure = Failure { why: e.operator_message(), may_pass: e.retry_advice() is not :permanent }
+    return (:failed(failure), not e.code.is_empty())
   }
 
   (:ok(value), true)

@@ -1,4 +1,5 @@
 // What one run knows about one service, and what follows from that. It makes no calls.
+import ./calls { Failure }
 import ./listing { Listing }
 import ./offer { Offer }
 import ./service_api { Entry, Held }
@@ -10,7 +11,8 @@ pub data Ledger {
   entries: Map<Text, Entry> = Map(),  // as last read, less what has been taken down since
   failures: Map<Text, Text> = Map(),  // what last went wrong with each
   pricings: Map<Text, Pricing> = Map(),
-  stuck: Set<Text> = Set(),       // the ids that couldn't be taken down
+  stuck: Set<Text> = Set(),       // the ids that it refused to take down
+  unsent: Set<Text> = Set(),      // the ids whose upload is worth trying again
   unknown_because: Text? = none,  // set if the entries couldn't be read back
   uploaded: Int = 0,
   taken_down: Int = 0,
@@ -18,7 +20,7 @@ pub data Ledger {
 }
 
 // How a listing's sample orders came out. `right` holds the version that was on sale at the time.
-pub type Pricing = right(Held) | wrong(Text) | unanswered(Text)
+pub type Pricing = right(Held) | wrong(Text) | unanswered(Failure)
 
 pub fn Ledger.new(offers: [Offer]) -> Ledger {
   Ledger { wanted: Map.of(offers, offer => (offer.listing.id(), offer)) }
@@ -108,27 +110,43 @@ pub fn Ledger.to_price(self) -> List<Text> {
   })
 }
 
-// Says what's still worth waiting for. An entry whose removal or pricing has failed isn't.
+// Says what's still worth waiting for. An entry whose removal or pricing was refused isn't.
 pub fn Ledger.awaited(self) -> Text? {
   if @unknown_because is not none { return "an answer" }
 
-  count = @entries.count((id, entry) => {
+  count = @unsent.size + @entries.count((id, entry) => {
+    if @unsent.has(id) { return false }
     if @fault(id, entry) is not none { return not @stuck.has(id) }
-    entry.in_review is not :nothing
-      or (@is_unpriced(id, entry) and @pricings.get(id) is not some(:unanswered(_)))
+    was_refused = @pricings.get(id) is some(:unanswered(failure)) and not failure.may_pass
+    entry.in_review is not :nothing or (@is_unpriced(id, entry) and not was_refused)
   })
 
   if count == 0 { none } else { count.with_noun("listing", "listings") }
 }
 
-pub fn Ledger.note_stuck(edit self, id: Text, why: Str) {
-  @stuck.add(id)
-  @failures[id] = "taking it down failed: {why}"
+pub fn Ledger.note_read(edit self, take entries: Map<Text, Entry>) {
+  @entries = entries
+  @unknown_because = none
+
+  // An upload that went unanswered may have arrived all the same.
+  due = Set.of(@to_upload())
+  @unsent.retain(id => due.has(id))
+}
+
+pub fn Ledger.note_not_taken_down(edit self, id: Text, failure: Failure) {
+  if not failure.may_pass { @stuck.add(id) }
+  @failures[id] = "taking it down failed: {failure.why}"
 }
 
 pub fn Ledger.note_uploaded(edit self, id: Text) {
   @uploaded += 1
+  @unsent.swap_remove(id)
   @failures.swap_remove(id)
+}
+
+pub fn Ledger.note_not_uploaded(edit self, id: Text, failure: Failure) {
+  if failure.may_pass { @unsent.add(id) } else { @unsent.swap_remove(id) }
+  @failures[id] = "the upload wasn't confirmed: {failure.why}"
 }
 
 pub fn Ledger.note_taken_down(edit self, id: Text) {
@@ -211,7 +229,10 @@ fn Ledger.state_of(self, id: Text, wanted: Listing) -> (State, Text?) {
   entry = @entries.get(id) else return (:missing, why_missing)
   if @fault(id, entry) is some(fault) { return (:wrong, @with_failure(id, fault)) }
   if @is_unpriced(id, entry) {
-    return (:unchecked, if @pricings.get(id) is some(:unanswered(why)) { why } else { none })
+    return (
+      :unchecked,
+      if @pricings.get(id) is some(:unanswered(failure)) { failure.why } else { none },
+    )
   }
 
   if entry.on_sale == :listing(wanted) { return (:live, none) }

@@ -21,7 +21,7 @@ pub fn publish(
 
   // What's out of date goes first. It mustn't be sold during a review, and it takes up room.
   _ = take_down_faulty(api, edit ledger)
-  upload_differences(api, edit ledger)
+  upload(api, edit ledger, ledger.to_upload())
 
   started = Clock.monotonic()
   var announced = ""
@@ -39,6 +39,9 @@ pub fn publish(
     if awaited != announced { announce(awaited) }
     announced = awaited
     if tasks.sleep(min(poll_interval, time_left)) is not :woke { return ledger }
+
+    // Failed removals and samples come round again above. Failed uploads have to be sent anew.
+    if ledger.unknown_because is none { upload(api, edit ledger, ledger.unsent.keys()) }
   }
 }
 
@@ -52,12 +55,12 @@ pub fn look(api: Api, offers: [Offer], currency: Str) -> Ledger {
 
 // Returns whether the service answered.
 fn read_back(api: Api, edit ledger: Ledger) -> Bool {
-  ledger.entries = api.entries() catch e {
+  entries = api.entries() catch e {
     ledger.unknown_because = e.operator_message()
     return false
   }
 
-  ledger.unknown_because = none
+  ledger.note_read(entries)
   true
 }
 
@@ -67,19 +70,18 @@ fn take_down_faulty(api: Api, edit ledger: Ledger) -> Bool {
   for index, answer in call_each(ids, id => api.take_down(id)) {
     match answer {
       :ok(_) => ledger.note_taken_down(ids[index])
-      :failed(why) => ledger.note_stuck(ids[index], why)
+      :failed(failure) => ledger.note_not_taken_down(ids[index], failure)
     }
   }
 
   not ids.is_empty()
 }
 
-fn upload_differences(api: Api, edit ledger: Ledger) {
-  ids = ledger.to_upload()
+fn upload(api: Api, edit ledger: Ledger, ids: [Text]) {
   for index, answer in call_each(ids, id => api.upload(ledger.wanted[id])) {
     match answer {
       :ok(_) => ledger.note_uploaded(ids[index])
-      :failed(why) => ledger.failures[ids[index]] = "the upload wasn't confirmed: {why}"
+      :failed(failure) => ledger.note_not_uploaded(ids[index], failure)
     }
   }
 }
@@ -89,7 +91,7 @@ fn price_samples(api: Api, edit ledger: Ledger, currency: Str) {
   for index, answer in call_each(ids, id => price_listing(api, ledger, id, currency)) {
     ledger.pricings[ids[index]] = match answer {
       :ok(pricing) => pricing
-      :failed(why) => :unanswered(why)
+      :failed(failure) => :unanswered(failure)
     }
   }
 }
