@@ -303,10 +303,14 @@ test "Ctrl-C ends the wait with a report" {
   })
 }
 
-test "a service that hangs on uploads isn't sent the whole menu" {
+fn write_forty_dishes() {
   dishes = List.filled_by(40, n => Text(`{"name": "N", "price": 1}`.replace("N", "{n}")))
+  write_file("menu.json", `{"restaurant": "R", "dishes": [` + dishes.join(",") + "]}")
+}
+
+test "a service that hangs on uploads isn't sent the whole menu" {
   with_services(() => {
-    write_file("menu.json", `{"restaurant": "R", "dishes": [` + dishes.join(",") + "]}")
+    write_forty_dishes()
     set_peer_behavior("north", Behavior { path: "/listings/", response: :stall })
     run = run_command("publish")
     expect run.exit_code == 1 and run.stdout.count("not tried") == 32
@@ -354,6 +358,16 @@ test "a listing isn't called live, nor taken down, if it can't be priced" {
     run = run_command("publish")
     expect run.exit_code == 1 and run.stdout.starts_with("north: 0 of 3 live")
     expect run.stdout.contains("on sale but unchecked: Cake: ") and on_sale("north") == north_menu
+  })
+}
+
+test "a quote that makes no sense isn't taken for silence" {
+  with_services(() => {
+    write_forty_dishes()
+    body = each("<html>", `{"total": 1.5}`)
+    set_peer_behavior("north", Behavior { path: "/quotes", body })
+    run = run_command("publish")
+    expect run.exit_code == 1 and run.stdout.count("isn't the expected JSON") == 40
   })
 }
 
