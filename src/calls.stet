@@ -47,11 +47,12 @@ pub fn call_each<T: Owned>(
   answers
 }
 
-// Also returns whether there was a response.
+// Also returns whether there was a response. One that can't be understood has no code, but counts.
 fn attempt<T: Owned>(call: fn() -> T fails error.Error) -> (Answer<T>, Bool) {
   value = call() catch e {
     failure = Failure { why: e.operator_message(), may_pass: e.retry_advice() is not :permanent }
-    return (:failed(failure), not e.code.is_empty())
+    had_response = not e.code.is_empty() or not failure.may_pass
+    return (:failed(failure), had_response)
   }
 
   (:ok(value), true)
