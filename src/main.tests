@@ -59,6 +59,16 @@ test "a mistake in either file is named" {
   })
 }
 
+test "two services can't share a url by spelling it differently" {
+  with_example(() => {
+    expect complaint_about(
+      "places",
+      "http://127.0.0.1:8700/Forkful",
+      "HTTP://127.0.0.1:8700/Dashly",
+    ) == "menucast: Forkful has the same url as another service\n"
+  })
+}
+
 // ## Publishing
 
 const small_menu = `
