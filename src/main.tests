@@ -69,6 +69,41 @@ test "two services can't share a url by spelling it differently" {
   })
 }
 
+// Each line is another address, in some of its spellings.
+const spellings: List<List<Text>> = [
+  ["https://eats.example/v1", "HTTPS://Eats.Example./v1/", "https://eats.example:443/%761"],
+  ["http://eats.example/v1", "http://eats.example:80/v1"],
+  ["https://eats.example", "https://eats.example/"],
+  ["https://eats.example/v1?shop=1", "https://eats.example/v1/?shop=1"],
+  ["https://eats.example/v1?shop=2"],
+  ["https://eats.example:80/v1"],
+  ["https://eats.example/V1"],
+  ["https://treats.example/v1"],
+]
+
+test "two services are refused just when their urls are one address" {
+  urls = spellings.flat_map(line => line)
+  with_example(() => {
+    for at, first in urls {
+      for second in urls[at + 1..] {
+        addresses = example_places_json
+          .replace("http://127.0.0.1:8700/Dashly", first)
+          .replace("http://127.0.0.1:8700/Forkful", second)
+        write_file("places.json", addresses)
+        is_same = spellings.any(line => line.has(first) and line.has(second))
+        expect run_command("preview").exit_code == if is_same { 2 } else { 0 }
+      }
+    }
+  })
+}
+
+test "a url that can't be called is a mistake in the file" {
+  with_example(() => {
+    place = each("/Forkful", "/website")
+    expect complaint_about("places", place, "/x/..{place}").contains("the url of {place[1..]} ")
+  })
+}
+
 // ## Publishing
 
 const small_menu = `
