@@ -34,7 +34,8 @@
 - Prices have two decimal places, and are from 0 to 1,000,000, so an option can't lower one. The
   menu's `currency` is only a symbol to show, and is `$` by default.
 - No two dishes, no two options of one dish, and no two places may share a name, whatever its case.
-  No service may be called `website`, or have another's url. An unknown field is refused.
+  No service may be called `website`, or have another's url, however it's spelled. Two names for one
+  host aren't noticed. An unknown field is refused.
 - An option is picked at most once. Hours are the same each day, and don't run past midnight.
 - A combination can't serve another combination, nor a dish in a way or at a time that the kitchen
   wouldn't make it. It costs its own prices, and not those of the dishes that it serves.

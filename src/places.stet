@@ -3,6 +3,8 @@
 import json { Json }
 import settings
 import system
+import url
+import web
 import ./limits { Limits }
 import ./menu { Menu }
 import ./menu_file { Line, Mistake, Price, repeated }
@@ -51,20 +53,33 @@ pub fn Places.validate(self) {
     fail Mistake { message: "two places are called {name}" }
   }
 
-  if @website is some(site) { validate_url(website_name, site.url) }
-  var urls = Set<Text>()
+  if @website is some(site) { _ = read_address(website_name, site.url) }
+  var addresses = Set<Address>()
   for service in @services {
-    validate_url(service.name, service.url)
-
     // Each would take down the other's listings, and put up its own at another markup.
-    if not urls.add(service.url.trim_suffix("/")) {
+    if not addresses.add(read_address(service.name, service.url)) {
       fail Mistake { message: "{service.name} has the same url as another service" }
     }
   }
 }
 
-fn validate_url(place: Str, url: system.Setting) {
-  if settings.parse_url(url) is none {
-    fail Mistake { message: "the url of {place} isn't an http or https address" }
+// Where a url leads, however it's spelled.
+data Address { scheme: Text?, host: Text?, port: u16, path: List<u8>, query: Text? }
+
+fn read_address(place: Str, written: system.Setting) -> Address {
+  malformed = Mistake { message: "the url of {place} isn't an http or https address" }
+  base = settings.parse_url(written) else fail malformed
+  _ = web.site(base) catch e {
+    fail Mistake { message: "the url of {place} can't be called: {e.operator_message()}" }
+  }
+
+  parts = url.parse(base) else fail malformed
+  scheme = parts.normalized_scheme()
+  Address {
+    scheme,
+    host: parts.normalized_host(),
+    port: parts.port else (if scheme == "https" { 443 } else { 80 }),
+    path: parts.path.trim_suffix("/").bytes.percent_decode() else fail malformed,
+    query: parts.query,
   }
 }
