@@ -18,7 +18,8 @@ pub data Shop {
   unsaid: List<Text> = [],  // the fields that it leaves out of a rejection
   note_length: Int = 999,   // A review cuts each allergy note to this.
   refuses_removals: Bool = false,
-  option_fee: Int = 0,  // A quote adds this for each pick.
+  ignores_removals: Bool = false,  // It agrees to them, and does nothing.
+  option_fee: Int = 0,             // A quote adds this for each pick.
   ignores_max: Bool = false,
   writes: Int = 0,
   outage: Outage? = none,
@@ -92,6 +93,7 @@ fn Shop.submit(edit self, id: Text, listing: Listing, now: Moment) -> FakeRespon
 
 fn Shop.remove(edit self, id: Text) -> FakeResponse {
   if @refuses_removals { return FakeResponse { status: 403 } }
+  if @ignores_removals { return FakeResponse { status: 202 } }
   @writes += 1
   FakeResponse { status: if @slots.swap_remove(id) is none { 404 } else { 204 } }
 }

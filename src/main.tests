@@ -508,6 +508,16 @@ test "check finds what was changed by hand, and publish puts it right" {
   })
 }
 
+test "a dish that's still on sale isn't said to be removed" {
+  with_services(Shop { ignores_removals: true }, () => {
+    meddle()
+    run = run_command("publish --wait 1m")
+    expect run.exit_code == 1 and run.stdout.contains("  WRONG and not taken down: Pie: ")
+    expect not run.stdout.contains("removed: Pie")
+    expect run.stdout.starts_with("north: 3 of 3 live, 3 uploaded, 0 taken down\n")
+  })
+}
+
 test "check uploads nothing, even where nothing is listed" {
   with_services(() => {
     run = run_command("check")
