@@ -518,6 +518,27 @@ test "a dish that's still on sale isn't said to be removed" {
   })
 }
 
+test "the report counts and names just what has gone, however and whenever removals are done" {
+  shop = each(Shop {}, Shop { refuses_removals: true }, Shop { ignores_removals: true })
+  comes_round = each(true, false)
+  with_services(shop, () => {
+    expect run_command("publish").exit_code == 0
+    meddle()
+    change_menu(`"price": 5`, `"price": 6`)
+    ids = Peers.shops["north"].slots.keys()
+    process = start_command("publish --wait 1m")
+    wait(20s)
+    if comes_round { Peers.shops["north"].ignores_removals = false }
+    _ = process.wait_for_exit(2m)
+
+    report = process.stdout().cut_text("\n\n").0
+    gone = ids.filter(id => not Peers.shops["north"].slots.has(id))
+    expect report.contains(" uploaded, {gone.size} taken down\n")
+    expect report.contains("removed: Pie") == gone.has("by hand")
+    expect not report.contains("it was taken down")
+  })
+}
+
 test "check uploads nothing, even where nothing is listed" {
   with_services(() => {
     run = run_command("check")
