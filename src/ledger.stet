@@ -15,8 +15,7 @@ pub data Ledger {
   unsent: Set<Text> = Set(),      // the ids whose upload is worth trying again
   unknown_because: Text? = none,  // set if the entries couldn't be read back
   uploaded: Int = 0,
-  taken_down: Int = 0,
-  dropped: List<Text> = [],  // the names that were taken down and aren't wanted in any form
+  taken_down: Map<Text, Text> = Map(),  // the name of each that has gone
 }
 
 // How a listing's sample orders came out. `right` holds the version that was on sale at the time.
@@ -131,6 +130,12 @@ pub fn Ledger.note_read(edit self, take entries: Map<Text, Entry>) {
   // An upload that went unanswered may have arrived all the same.
   due = Set.of(@to_upload())
   @unsent.retain(id => due.has(id))
+
+  // And a removal that was agreed to may not have been done.
+  for id in @to_take_down() {
+    if @taken_down.swap_remove(id) is none { continue }
+    @failures[id] = "the service agreed to take it down, but still has it"
+  }
 }
 
 pub fn Ledger.note_not_taken_down(edit self, id: Text, failure: Failure) {
@@ -151,11 +156,14 @@ pub fn Ledger.note_not_uploaded(edit self, id: Text, failure: Failure) {
 
 pub fn Ledger.note_taken_down(edit self, id: Text) {
   entry = @entries.swap_remove(id) else panic("only entries are taken down")
-  @taken_down += 1
+  @taken_down[id] = name_of(id, entry)
   if @fault(id, entry) is some(fault) { @failures[id] = "it was taken down, as {fault}" }
+}
 
-  name = name_of(id, entry)
-  if not @wanted.any((_, offer) => offer.listing.name == name) { @dropped.push_unique(name) }
+// The names that were taken down and aren't wanted in any form.
+pub fn Ledger.dropped(self) -> List<Text> {
+  wanted = Set.of(@wanted.map((_, offer) => offer.listing.name))
+  Set.of(@taken_down.values()).difference(wanted).keys()
 }
 
 fn name_of(id: Text, entry: Entry) -> Text {

@@ -64,7 +64,7 @@ pub fn service(place: Str, ledger: Ledger, omissions: [Omission]) -> Section {
   }
 
   standings = ledger.standings().sorted_by(standing => Int(standing.state))
-  rest = ledger.dropped.map(name => Text("  removed: {name}")) + left_out(omissions)
+  rest = ledger.dropped().map(name => Text("  removed: {name}")) + left_out(omissions)
   if ledger.unknown_because is some(why) {
     // What was last known to be wrong is still worth a warning.
     wrong = standings.filter(standing => standing.state is :wrong)
@@ -77,7 +77,7 @@ pub fn service(place: Str, ledger: Ledger, omissions: [Omission]) -> Section {
 
   live = standings.count(standing => standing.state is :live)
   heading: List<Text> = [
-    "{place}: {live} of {ledger.wanted.size} live, {ledger.uploaded} uploaded, {ledger.taken_down} taken down",
+    "{place}: {live} of {ledger.wanted.size} live, {ledger.uploaded} uploaded, {ledger.taken_down.size} taken down",
   ]
   Section {
     verdict: worst(standings.map(standing => verdict_on(standing))),
