@@ -27,6 +27,28 @@ test "a dish is split just enough to keep a forbidden combination off the menu" 
   ]
 }
 
+test "an option that many rules share takes one split, whichever way round they're written" {
+  meats: List<Text> = ["Ham", "Bacon", "Salami", "Beef"]
+  fruits: List<Text> = ["Fig", "Pear", "Pineapple", "Tomato"]
+  groups: List<List<Text>> = [["Cheese", "Vegan"], ["Thin", "Deep"], meats + fruits]
+  choices = groups.map(names => Choice {
+    name: "",
+    min: if names.size == 2 { 1 } else { 0 },
+    max: if names.size == 2 { 1 } else { names.size },
+    options: names.map(name => Option { name }),
+  })
+
+  var forbidden: List<List<Text>> =
+    meats.map(meat => ["Vegan", meat]) + fruits.map(fruit => ["Thin", fruit])
+  if each(false, true) { forbidden = forbidden.map(rule => rule.reversed()) }
+  expect outline(Dish { name: "Pizza", price: 900, choices, forbidden }, roomy) == [
+    "Pizza (Vegan, Thin) 900",
+    "Pizza (Vegan, Deep) 900 [Fig Pear Pineapple Tomato]",
+    "Pizza (Cheese, Thin) 900 [Ham Bacon Salami Beef]",
+    "Pizza (Cheese, Deep) 900 [Ham Bacon Salami Beef Fig Pear Pineapple Tomato]",
+  ]
+}
+
 test "with no choices at all, each order is a dish of its own" {
   expect outline(example_dish("Lunch for one"), Limits { ..roomy, max_choices: 0 }) == [
     "Lunch for one (Soup, Plain pizza) 1350",
