@@ -250,6 +250,25 @@ test "so is each order of a menu with a lunch combination" (seed: u64) {
   }
 }
 
+test "what's sold doesn't depend on the order in which forbidden combinations are written" (
+  seed: u64,
+) {
+  var rng = random.new(seed)
+  for _ in 0..menus_per_run {
+    dishes = random_dishes(edit rng)
+    var rewritten = copy dishes
+    for edit dish in rewritten {
+      rng.shuffle(edit dish.forbidden)
+      for edit rule in dish.forbidden { rng.shuffle(edit rule) }
+    }
+
+    markup = random_markup(edit rng)
+    limits = random_limits(edit rng)
+    expect plan.plan(dishes, markup, limits).offers.map(offer => offer.listing)
+      == plan.plan(rewritten, markup, limits).offers.map(offer => offer.listing)
+  }
+}
+
 test "given room, nothing that the kitchen makes is left out, however plain the service" (
   seed: u64,
 ) {
