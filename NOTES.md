@@ -48,6 +48,9 @@
   aren't, as in "Pizza (Olives) without Ham". It puts quotes around an option that has ", " or " or ".
 - Where room is short, each dish in the menu's order first gets room without its extras, which are
   the options of choices with a `min` of 0. Extras are then kept in the menu's order while they fit.
+- A dish is split first on the option that the most forbidden combinations share, in whatever order
+  they're written. That's a rule of thumb, so "too many listings" means too many when it's split
+  this way, and a cleverer split might take fewer.
 - A dish whose expansion meets over 1,000 dead ends counts as taking too many listings, and the
   report gives that as the reason.
 - A change to just a description or a section leaves the old listing on sale during its review.

@@ -181,13 +181,8 @@ fn option_to_split(variant: Variant, markup: Markup, limits: Limits) -> Text? {
     variant.needs_no_split(markup, limits)
   }
 
-  for rule in variant.dish.forbidden {
-    if variant.may_have_all(rule) {
-      return rule
-          .filter(name => variant.open.has(name))
-          .min_by(name => is_better_open(variant, name, limits))
-        else panic("a possible variant doesn't include all of a forbidden combination")
-    }
+  if variant.dish.forbidden.any(rule => variant.may_have_all(rule)) {
+    return most_forbidden_option(variant, limits)
   }
 
   for choice in variant.dish.choices {
@@ -200,6 +195,25 @@ fn option_to_split(variant: Variant, markup: Markup, limits: Limits) -> Text? {
 
   choice = try choice_to_shrink(variant, limits)
   variant.open_options(choice)[0].name
+}
+
+// Of the open options in combinations that still have to be kept out, returns the one that's in the
+// most, since one split on it ends them all for the part without it. Those whose notes fit on the
+// dish come before the rest, and a tie goes by the menu's order.
+fn most_forbidden_option(variant: Variant, limits: Limits) -> Text {
+  claim variant.open.has(result)
+
+  var counts = Map<Text, Int>()
+  for rule in variant.dish.forbidden {
+    if not variant.may_have_all(rule) { continue }
+    for name in rule { counts.increment(name) }
+  }
+
+  variant.dish.choices
+      .flat_map(choice => choice.options.map(option => option.name))
+      .filter(name => variant.open.has(name) and counts.has(name))
+      .min_by(name => (is_better_open(variant, name, limits), -counts[name]))
+    else panic("a possible variant doesn't include all of a forbidden combination")
 }
 
 // Returns a choice that the service can't show as it stands, or one choice too many.

@@ -114,17 +114,20 @@ test "a dish isn't blamed as a whole for what's only true of its parts" {
 }
 
 test "a line about some options says so if they're still sold along with another" {
-  options = ["Ham", "Olives", "Egg"].map(name => Option { name })
-  choices: List<Choice> = [Choice { name: "Extras", min: 0, max: 3, options }]
+  options = ["Ham", "Olives", "Egg", "Fig"].map(name => Option { name })
+  choices: List<Choice> = [Choice { name: "Extras", min: 0, max: 4, options }]
   pizza = Dish {
     name: "Pizza",
     price: 900,
     choices,
-    forbidden: [["Ham", "Egg"], ["Olives", "Egg"]],
+    forbidden: [["Ham", "Egg"], ["Ham", "Fig"], ["Olives", "Egg"]],
   }
 
-  expect outline(pizza, Limits { ..roomy, max_name_length: 11 })
-    == ["Pizza (Ham) 900 [Olives]", "Pizza 900 [Egg]", "no Pizza (Olives) without Ham: long_name"]
+  expect outline(pizza, Limits { ..roomy, max_name_length: 11 }) == [
+    "Pizza (Ham) 900 [Olives]",
+    "Pizza 900 [Egg Fig]",
+    "no Pizza (Olives) without Ham: long_name",
+  ]
 }
 
 test "a dish that the kitchen never makes isn't blamed on an option's note" {
