@@ -104,6 +104,17 @@ test "a billion combinations are given up on at once" {
     == ["no Pizza: too_many_listings"]
 }
 
+test "a dish that's too hard to work out isn't said to take too many listings" {
+  // Only one topping fits in a name, so this can't take more than 49 listings.
+  options = List.filled_by(48, n => Option { name: "Topping {n}", price: 100 })
+  choices: List<Choice> = [Choice { name: "Toppings", min: each(0, 1), max: 3, options }]
+  pizza = Dish { name: "Pizza", price: 900, choices }
+  limits = Limits { max_allergy_note_length: 0, max_name_length: 25 }
+  target = Target { markup: Markup {}, limits, names: Names([pizza]) }
+  left_out = translate(Frozen.of(pizza), target, 500).left_out
+  expect left_out.count(omission => omission.reason is :too_many_listings) == 0
+}
+
 test "a dish isn't blamed as a whole for what's only true of its parts" {
   flat = Limits { max_allergy_note_length: 30, max_choices: 0, max_name_length: 10 }
   expect outline(example_dish("Pizza"), flat) == [
