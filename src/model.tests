@@ -8,7 +8,7 @@ import ./drawn {
 import ./drawn_files { valid_menu_file }
 import ./limits { Limits }
 import ./listing { Listing }
-import ./menu { Dish, Option }
+import ./menu { Choice, Dish, Option }
 import ./omission { Omission }
 import ./plan
 import ./pricing { Markup }
@@ -267,6 +267,22 @@ test "what's sold doesn't depend on the order in which forbidden combinations ar
     expect plan.plan(dishes, markup, limits).offers.map(offer => offer.listing)
       == plan.plan(rewritten, markup, limits).offers.map(offer => offer.listing)
   }
+}
+
+type Toppings = Int where 40 <= it <= 55
+
+test "a large dish isn't said to lack room, if there's room for every order that can be shown" (
+  count: Toppings,
+) {
+  options = List.filled_by(count, n => Option { name: "No. {n}", allergy_notes: ["Has {n}."] })
+  choices: List<Choice> = [Choice { name: "On", min: each(0, 1), max: count, options }]
+
+  // Either way, no order with two toppings can be shown.
+  flat = Limits { max_allergy_note_length: 99, max_choices: 0, max_listings_per_dish: count + 1 }
+  limits =
+    each(Limits { ..flat, max_name_length: 12 }, Limits { ..flat, max_allergy_note_length: 8 })
+  planned = plan.plan([Dish { name: "A", price: 900, choices }], Markup {}, limits)
+  expect not planned.left_out.any(omission => omission.reason is :too_many_listings)
 }
 
 test "given room, nothing that the kitchen makes is left out, however plain the service" (
