@@ -51,8 +51,8 @@
 - A dish is split first on the option that the most forbidden combinations share, in whatever order
   they're written. That's a rule of thumb, so "too many listings" means too many when it's split
   this way, and a cleverer split might take fewer.
-- A dish whose expansion meets over 1,000 dead ends counts as taking too many listings, and the
-  report gives that as the reason.
+- A dish whose expansion meets over 1,000 dead ends loses extras until it doesn't, or else is left
+  out. The reason is that it "has too many combinations to work through".
 - A change to just a description or a section leaves the old listing on sale during its review.
 - A rejected listing isn't sent again until it changes, or is deleted at the service. If the service
   doesn't say just what it rejected, each `publish` sends it again.

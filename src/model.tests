@@ -159,6 +159,7 @@ fn expect_true_reason(dishes: [Dish], dish: Dish, limits: Limits, omission: Omis
     :unclear_name => expect name != dish.name
       and (dishes.flat_map(each => readings(each, name)).size > 1
         or dishes.any(each => unicode.lower(each.name) == unicode.lower(name)))
+    :too_intricate => panic("a dish this small has at most 512 orders")
     :too_many_listings => {}  // See `expect_no_room`.
   }
 }

@@ -9,6 +9,7 @@ pub table Reason    | explanation: Str {
   long_name         | "its name is too long"
   forbidden         | "the kitchen forbids every way of ordering it"
   too_many_listings | "it would take too many listings"
+  too_intricate     | "it has too many combinations to work through"
   unclear_name      | "its name could be read as something else on the menu"
 }
 

@@ -182,6 +182,6 @@ pub spec fn is_true(reason: Reason, dish: Dish, options: [Text], limits: Limits)
     :long_name =>
       limits.max_name_length is some(most) and spelled(dish.name, options).char_count() > most
     :forbidden => every order: Order { not kitchen_makes(dish, order) }
-    :too_many_listings | :unclear_name => true  // These are only tested.
+    :too_many_listings | :too_intricate | :unclear_name => true  // These are only tested.
   }
 }

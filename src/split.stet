@@ -24,14 +24,16 @@ pub spec fn Parts.holding(self, order: Order) -> Int {
     + @unlisted.count(part => part.variant.covers(order))
 }
 
-// Returns none if it would take more than `max_offers` listings.
-pub fn split(whole: Variant, target: Target, max_offers: Int) -> Parts? {
+pub type Attempt<T> = done(T) | too_many_listings | too_intricate
+
+// Gives up once it has more than `max_offers` listings, or has met too many dead ends.
+pub fn split(whole: Variant, target: Target, max_offers: Int) -> Attempt<Parts> {
   // Each of the whole's orders that the kitchen makes is in one part. The parts have no others.
-  claim if result is some(parts) {
+  claim if result is :done(parts) {
     every order: Order { is_right_count(parts.holding(order), whole, order) }
   }
 
-  claim if result is some(parts) {
+  claim if result is :done(parts) {
     parts.listed.size <= max_offers
       and every variant in parts.listed {
         variant.dish.value == whole.dish.value and is_ready(variant, target)
@@ -81,10 +83,11 @@ pub fn split(whole: Variant, target: Target, max_offers: Int) -> Parts? {
       :list => parts.listed.push(variant)
     }
 
-    if parts.listed.size > max_offers or dead_ends > max_dead_ends { return none }
+    if parts.listed.size > max_offers { return :too_many_listings }
+    if dead_ends > max_dead_ends { return :too_intricate }
   }
 
-  parts
+  :done(parts)
 }
 
 pub spec fn is_right_count(count: Int, whole: Variant, order: Order) -> Bool {

@@ -7,7 +7,7 @@ import ./offer { Offer }
 import ./omission { Omission, Reason }
 import ./pricing { Markup }
 import ./rules
-import ./split { Parts, Target, Unlisted, is_ready, reason_to_omit, split }
+import ./split { Attempt, Parts, Target, Unlisted, is_ready, reason_to_omit, split }
 import ./variant { Variant }
 
 pub data Translation { offers: List<Offer> = [], left_out: List<Omission> = [] }
@@ -46,16 +46,25 @@ pub fn translate(dish: Frozen<Dish>, target: Target, max_offers: Size) -> Transl
   if reason_to_omit(whole, target.limits) is some(reason) { return omit_whole(dish.value, reason) }
 
   hidden = options_with_hidden_notes(whole, target.limits)
-  var dropped = List<Text>(), attempt = translate_all(whole.without(hidden), target, max_offers)
-  if attempt is none {
+  var dropped = Dropped {}, attempt = translate_all(whole.without(hidden), target, max_offers)
+  if attempt is not :done(_) {
     dropped = extras_to_drop(whole.without(hidden), target, max_offers)
-    attempt = translate_all(whole.without(hidden + dropped), target, max_offers)
+    attempt = translate_all(
+      whole.without(hidden + dropped.for_room + dropped.as_intricate),
+      target,
+      max_offers,
+    )
   }
 
-  Translation { offers, left_out: unlisted } =
-    take attempt else return omit_whole(dish.value, :too_many_listings)
+  Translation { offers, left_out: unlisted } = match take attempt {
+    :done(all) => all
+    :too_many_listings => return omit_whole(dish.value, :too_many_listings)
+    :too_intricate => return omit_whole(dish.value, :too_intricate)
+  }
+
   left_out = omit_options(dish.value, hidden, :allergy_note)
-    + omit_options(dish.value, dropped, :too_many_listings)
+    + omit_options(dish.value, dropped.for_room, :too_many_listings)
+    + omit_options(dish.value, dropped.as_intricate, :too_intricate)
     + unlisted
   prove accounts_for(offers, left_out, dish.value)
   prove every omission in left_out { is_true_of(omission, dish.value, target.limits) }
@@ -90,9 +99,8 @@ pub spec fn is_made_from(offer: Offer, dish: Dish, target: Target) -> Bool {
     and target.names.leave_no_doubt(offer.listing.name, dish.name, offer.included)
 }
 
-// Returns none if it would take more than `max_offers` listings.
-fn translate_all(variant: Variant, target: Target, max_offers: Size) -> Translation? {
-  claim if result is some(all) {
+fn translate_all(variant: Variant, target: Target, max_offers: Size) -> Attempt<Translation> {
+  claim if result is :done(all) {
     every order: Order {
       if rules.kitchen_makes(variant.dish.value, order) {
         sales(all.offers, variant.dish.name, order)
@@ -105,16 +113,21 @@ fn translate_all(variant: Variant, target: Target, max_offers: Size) -> Translat
     }
   }
 
-  claim if result is some(all) {
+  claim if result is :done(all) {
     all.offers.size <= max_offers
       and every offer in all.offers { is_made_from(offer, variant.dish.value, target) }
       and every omission in all.left_out { is_true_of(omission, variant.dish.value, target.limits) }
   }
 
-  parts = try split(variant, target, max_offers)
+  parts = match split(variant, target, max_offers) {
+    :done(found) => found
+    :too_many_listings => return :too_many_listings
+    :too_intricate => return :too_intricate
+  }
+
   offers = make_offers(variant.dish.value, parts.listed, target)
   left_out = omit_parts(variant.dish.value, parts)
-  Translation { offers, left_out }
+  :done(Translation { offers, left_out })
 }
 
 fn make_offers(dish: Dish, listed: [Variant], target: Target) -> List<Offer> {
@@ -167,11 +180,11 @@ fn omit_parts(dish: Dish, parts: Parts) -> List<Omission> {
   omissions
 }
 
-// How many listings the dish takes with none of its extras, or none if that's over `max_offers`.
+// How many listings the dish takes with none of its extras, or none if splitting it is given up.
 pub fn listings_without_extras(dish: Frozen<Dish>, target: Target, max_offers: Int) -> Int? {
   whole = Variant.whole(dish)
   plain = whole.without(options_with_hidden_notes(whole, target.limits) + open_extras(whole))
-  split(plain, target, max_offers).map(parts => parts.listed.size)
+  if split(plain, target, max_offers) is :done(parts) { parts.listed.size } else { none }
 }
 
 // Whether not even a service that can show anything would list it.
@@ -188,7 +201,7 @@ fn is_never_made(dish: Frozen<Dish>, names: Names) -> Bool {
     hours: true,
   }
 
-  split(Variant.whole(dish), Target { markup: Markup {}, limits, names }, 0) is some(parts)
+  split(Variant.whole(dish), Target { markup: Markup {}, limits, names }, 0) is :done(parts)
     and parts.listed.is_empty()
     and parts.unlisted.is_empty()
 }
@@ -272,22 +285,30 @@ fn open_extras(variant: Variant) -> List<Text> {
   skippable.flat_map(choice => variant.open_options(choice)).map(option => option.name)
 }
 
+data Dropped { for_room: List<Text> = [], as_intricate: List<Text> = [] }
+
 // Keeps each extra in turn, in the menu's order, if the dish still fits. Returns the rest.
-fn extras_to_drop(variant: Variant, target: Target, max_offers: Int) -> List<Text> {
-  var dropped = open_extras(variant), at = 0, refused_in_a_row = 0
+fn extras_to_drop(variant: Variant, target: Target, max_offers: Int) -> Dropped {
+  var dropped = open_extras(variant), at = 0, refused_in_a_row = 0, intricate = Set<Text>()
 
   // Keeping one extra can change how the dish is split, so that an earlier one now fits too.
   while refused_in_a_row < dropped.size {
     at %= dropped.size
     others = dropped[..at] + dropped[at + 1..]
-    if split(variant.without(others), target, max_offers) is none {
-      at += 1
-      refused_in_a_row += 1
-    } else {
+    attempt = split(variant.without(others), target, max_offers)
+    if attempt is :done(_) {
       dropped = others
       refused_in_a_row = 0
+      intricate.clear()
+    } else {
+      if attempt is :too_intricate { intricate.add(dropped[at]) }
+      at += 1
+      refused_in_a_row += 1
     }
   }
 
-  dropped
+  Dropped {
+    for_room: dropped.filter(name => not intricate.has(name)),
+    as_intricate: dropped.filter(name => intricate.has(name)),
+  }
 }

@@ -99,9 +99,14 @@ test "a dish that would take too many listings keeps its first extras" {
 test "a billion combinations are given up on at once" {
   options = List.filled_by(30, n => Option { name: "Topping {n}" })
   choices: List<Choice> = [Choice { name: "Toppings", min: 1, max: 30, options }]
-  limits = Limits { ..roomy, max_choices: 0, max_name_length: each(30, 1000) }
-  expect outline(Dish { name: "Pizza", price: 900, choices }, limits)
+  pizza = Dish { name: "Pizza", price: 900, choices }
+  flat = Limits { ..roomy, max_choices: 0 }
+  expect outline(pizza, Limits { ..flat, max_name_length: each(30, 1000) })
     == ["no Pizza: too_many_listings"]
+
+  // No name this short has room for three toppings, and this pizza needs four.
+  fourfold = Dish { ..pizza, choices: [Choice { ..choices[0], min: 4 }] }
+  expect outline(fourfold, Limits { ..flat, max_name_length: 30 }) == ["no Pizza: too_intricate"]
 }
 
 test "a dish that's too hard to work out isn't said to take too many listings" {
