@@ -74,12 +74,14 @@ pub fn Ledger.to_take_down(self) -> List<Text> {
 }
 
 pub fn Ledger.to_upload(self) -> List<Text> {
-  // What's missing is sent, and what's already there isn't.
+  // What's missing or reworded is sent unless it was rejected, and what's already there isn't.
   claim every id, offer in @wanted {
     if @entries.get(id) is some(entry) {
       sent = Held.listing(offer.listing)
       if entry.in_review == sent or (entry.in_review is :nothing and entry.on_sale == sent) {
         not result.has(id)
+      } else if entry.on_sale != sent and entry.rejected?.listing != sent {
+        result.has(id)
       }
     } else {
       result.has(id)
@@ -198,6 +200,13 @@ pub fn Ledger.standings(self) -> List<Standing> {
   claim every id, offer in @wanted {
     any standing in result {
       standing.name == offer.listing.name and (standing.state is not :live or @is_live(id))
+    }
+  }
+
+  // Nor is there a second line that calls it live.
+  claim every standing in result {
+    if standing.state is :live {
+      any id, offer in @wanted { standing.name == offer.listing.name and @is_live(id) }
     }
   }
 
