@@ -28,13 +28,17 @@ pub data Shop {
 // Begins once so many more calls have been served. For two minutes, every call gets `response`.
 pub data Outage { after_calls: Int, response: FakeResponse, ends: Moment? = none }
 
-// Each upload shows once the cache has let go of the one before. The owner may ask to skip the
-// cache, but a stubborn one answers anyway, and gives the age of its copy.
+// Each upload shows once the cache has let go of the one before.
 pub data Site {
   cache_time: Duration = 0s,
-  is_stubborn: Bool = false,
+  cache: Cache = :obliging,
   uploads: List<(Moment, Text)> = [],
 }
+
+pub type Cache =
+  | obliging  // It passes on a call that asks to skip it.
+  | stubborn  // It answers every call, and gives the age of its copy.
+  | silent    // It doesn't say that it's there, and only passes on a call with a query.
 
 pub shared type Services { pub shops: Map<Text, Shop> = Map(), pub site: Site = Site {} }
 
@@ -78,10 +82,18 @@ fn Site.respond(edit self, request: PeerRequest) -> FakeResponse {
     return FakeResponse { status: 204 }
   }
 
-  is_cached = @is_stubborn or not skips_cache(request)
+  is_cached = match @cache {
+    :obliging => not skips_cache(request)
+    :stubborn => true
+    :silent => request.query.is_empty()
+  }
+
   shown = @uploads.last_where(upload => upload.0 <= request.at or not is_cached)
     else return FakeResponse { status: 404 }
-  FakeResponse { body: shown.1, headers: if is_cached { [("age", "30")] } else { [] } }
+  FakeResponse {
+    body: shown.1,
+    headers: if is_cached and @cache is not :silent { [("age", "30")] } else { [] },
+  }
 }
 
 fn Shop.submit(edit self, id: Text, listing: Listing, now: Moment) -> FakeResponse {

@@ -7,7 +7,7 @@ import server/scenarios {
 }
 import ./drawn { one_of, random_limits, random_markup }
 import ./drawn_files { service_json, valid_menu_file }
-import ./fake_services { Outage, Services, Shop, Site, Slot }
+import ./fake_services { Cache, Outage, Services, Shop, Site, Slot }
 import ./fixtures { example_menu_json }
 import ./listing { Listing }
 import ./plan
@@ -455,10 +455,10 @@ test "a change that's undone while the cache hides it doesn't show up later" {
 
 test "whatever was published before, customers end up with the page that was published last" (
   seed: u64,
-  is_stubborn: Bool,
+  cache: Cache,
 ) {
   var rng = random.new(seed)
-  Peers.site = Site { cache_time: 2m, is_stubborn }
+  Peers.site = Site { cache_time: 2m, cache }
   with_services(() => {
     write_file("places.json", `{"website": {"url": "` + peer_address("website") + `/menu.html"}}`)
     for _ in 0..5 {
