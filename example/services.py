@@ -16,7 +16,7 @@ class Handler(http.server.BaseHTTPRequestHandler):
 
     def handle_call(self):
         body = self.rfile.read(int(self.headers.get("Content-Length", 0)))
-        place, *route = self.path.strip("/").split("/")
+        place, *route = self.path.partition("?")[0].strip("/").split("/")
         with self.server.lock:
             status, reply = self.server.respond(place, [self.command, *route], body)
         if not isinstance(reply, bytes):

@@ -32,10 +32,13 @@ pub fn publish(site: web.Client, page: Str, wait: Duration, announce: fn(Str)) -
 }
 
 // Whether the site itself is known to have this page. A cache that shows it may be hiding a later
-// one, and gives itself away by an Age header.
+// one. So this asks in a way that most caches pass on, and the rest admit to by an Age header.
 fn holds(site: web.Client, page: Str) -> Bool {
   past_the_cache = web.Request { headers: [("cache-control", "no-cache")] }
-  response = site.request("/", past_the_cache) catch _ { return false }
+  response = site.request("/?fresh={Random.below(1 << 30)}", past_the_cache) catch _ {
+    return false
+  }
+
   response.header("age") is none and response.body == page.bytes
 }
 

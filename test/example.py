@@ -32,6 +32,7 @@ assert "Dashly: 6 of 6 live, 6 uploaded" in report, report
 assert "left out: Almond cake: its allergy note can't be shown" in report, report
 assert "Almond cake" not in str(services.entries["Forkful"])
 assert services.page.decode() + "\n" == run("page", 0)
+assert run("publish", 0).endswith("website: the whole menu is live\n")
 
 pathlib.Path("menu.json").write_text(menu.replace("6.50", "7.00"))
 assert "WRONG and not taken down: Minestrone" in run("check", 1)
