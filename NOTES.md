@@ -12,7 +12,15 @@
   out, and the rest of the dish is sold.
 - **What if an option has to become part of a dish, and its note doesn't fit there?** If the service
   shows notes beside options, the option stays in the name and is also a free, required pick under
-  "Comes with", which shows its note. So the kitchen sees it twice, and makes it once.
+  "Comes with", which shows its note. So the kitchen sees it twice, and makes it once. No sample
+  order checks that the service really requires that pick. The alternative is to leave it out.
+- **Can a service price lunch at any hour?** It's taken to. One that refuses a sample outside lunch
+  hours has that dish taken down. The alternative is to leave such a dish on sale, unchecked.
+- **Should the website's page be uploaded every time?** It's only uploaded when it differs. Behind a
+  cache that doesn't do as README.md asks, a change that's quickly undone can show up later, until
+  the next `publish`. Uploading every time would rule that out.
+- **Should a listing whose price can't be checked stay on sale?** It does, if it reads back right,
+  and it's reported as unchecked. Taking it down would close the menu whenever quotes fail.
 - **What if a service spoils a listing after approving it?** It's on sale until it's read back and
   taken down. That's seconds while `publish` is waiting, and otherwise lasts until the next
   `publish`. Nothing is remembered between runs, so each tries that listing again until the owner
@@ -56,7 +64,6 @@
 - A change to just a description or a section leaves the old listing on sale during its review.
 - A rejected listing isn't sent again until it changes, or is deleted at the service. If the service
   doesn't say just what it rejected, each `publish` sends it again.
-- A listing that reads back right but can't be priced stays on sale, and is reported as unchecked.
 - A call is tried up to five times. A service gets eight calls at a time, and once none of a batch gets a
   response, the rest of that step is put off.
 - A service that can't be read at the start is given up on. If it's silent, down or busy later on,
