@@ -1,43 +1,51 @@
 # Notes
 
 ## Open questions about the spec
-- **Which ordering services?** The spec names none, so they all speak one small HTTP API, and differ
-  in the limits that the owner writes down. A real service needs an adapter to that API.
-- **How is a percentage markup rounded?** To the nearest cent, once, on the whole order of a dish.
-  A service whose markup is stated as `each_price` has each price rounded by itself instead.
-- **Should a dish stay on sale while its change is being reviewed?** Not if its price, choices,
-  hours or allergy notes changed, since the old version would break the rules below. So a new price
-  takes the dish off sale for as long as the review lasts.
-- **What if only an option's allergy note can't be shown?** Only the orders with that option are left
-  out, and the rest of the dish is sold.
-- **What if an option has to become part of a dish, and its note doesn't fit there?** If the service
-  shows notes beside options, the option stays in the name and is also a free, required pick under
-  "Comes with", which shows its note. So the kitchen sees it twice, and makes it once. No sample
-  order checks that the service really requires that pick. The alternative is to leave it out.
-- **Can a service price lunch at any hour?** It's taken to. One that refuses a sample outside lunch
-  hours has that dish taken down. The alternative is to leave such a dish on sale, unchecked.
-- **Should the website's page be uploaded every time?** It's only uploaded when it differs. Behind a
-  cache that doesn't do as README.md asks, a change that's quickly undone can show up later, until
-  the next `publish`. Uploading every time would rule that out.
-- **Should a listing whose price can't be checked stay on sale?** It does, if it reads back right,
-  and it's reported as unchecked. Taking it down would close the menu whenever quotes fail.
-- **What if a service spoils a listing after approving it?** It's on sale until it's read back and
-  taken down. That's seconds while `publish` is waiting, and otherwise lasts until the next
-  `publish`. Nothing is remembered between runs, so each tries that listing again until the owner
-  corrects the service's limits.
+- **Is a service's word enough that a pause is in place?** No. A listing with something sold out is
+  only uploaded once `GET /listings` shows its pause. So a service has to show a pause for an id
+  that has no listing yet, or that listing waits until it's back in stock.
+- **What if a service shows a pause, and takes the orders anyway?** Only a sample can find that out,
+  so the listing is on sale until it's sampled and taken down, as with any that a service spoils.
+  The same goes for a call that failed, but lands later and undoes a pause: a running `publish`
+  mends that, and otherwise it lasts until the next. The API has no way to rule either out.
+- **Does a paused listing count towards the exit code?** Yes, like any other, since it has to be
+  ready to come back: 3 while it's in review, and 1 if it's missing or rejected, or pausing failed.
+- **What if all that's left of a dish is forbidden?** Nothing of it is sold, but the lines and the
+  website name its options and not the whole dish, since each choice still has its `min`.
 
 ## Rules that must always hold
 1. Whatever a customer can order costs exactly what my menu says, plus that service's markup.
 2. Nothing is sold without its allergy notes. Where a note can't be shown, the dish is left out.
 3. Nobody can order a combination that my kitchen forbids, or lunch outside lunch hours.
-4. Nothing goes missing quietly. Whatever my kitchen makes is either listed, once, or reported as
-   left out, and never both. The reason that I'm given is true.
+4. Nothing goes missing quietly. Whatever my kitchen makes, unless it's reported as sold out, is
+   either listed, once, or reported as left out, and never both. The reason that I'm given is true.
 5. I'm only told that a dish is live if it was read back from that place and found to be right. One
    that's found to be wrong is taken off sale, or I'm told that it couldn't be.
 6. A slow or broken service doesn't hold up the others, and publishing again finishes the job
    without uploading what's already there.
+7. Publishing never puts anything sold out on sale, even briefly, or inside a combination or an
+   expanded dish. If something sold out can still be ordered afterwards, I'm told.
+8. Selling out stops no other order, except while a replacement is reviewed or a pause fails.
+9. Where options can be paused, selling out and coming back upload and remove nothing.
 
 ## Other rules
+- Every ordering service speaks one small HTTP API, and they differ in the limits that the owner
+  writes down. A real service needs an adapter to that API.
+- A percentage markup is rounded to the nearest cent, once, on the whole order of a dish. A service
+  whose markup is stated as `each_price` has each price rounded by itself instead.
+- A dish whose price, choices, hours or allergy notes change is off sale during its review.
+- If only an option's allergy note can't be shown, only the orders with that option are left out.
+- If an option has to become part of a dish, and its note doesn't fit there but can stand beside an
+  option, it stays in the name and is also a free, required pick under "Comes with". So the kitchen
+  sees it twice, and makes it once. No sample order checks that the service requires that pick.
+- A service has to price lunch at any hour. One that refuses a sample has that dish taken down.
+- The website's page is only uploaded when it differs. Behind a cache that doesn't do as README.md
+  asks, a change that's quickly undone can show up later, until the next `publish`.
+- A listing whose price can't be checked stays on sale if it reads back right, and is reported as
+  unchecked.
+- A listing that a service spoils after approving it is on sale until it's read back and taken down.
+  That's seconds while `publish` is waiting, and otherwise lasts until the next `publish`. Nothing
+  is remembered of it, so each run tries it again until the owner corrects the service's limits.
 - Half a cent of markup rounds up. A markup is from 0 to 1,000 percent.
 - Prices have two decimal places, and are from 0 to 1,000,000, so an option can't lower one. The
   menu's `currency` is only a symbol to show, and is `$` by default.
@@ -71,3 +79,19 @@
   over. A call that it refuses isn't waited for. Ctrl-C ends the wait, and still prints the report.
 - The website shows the whole menu with no markup, and is read back without the token. Its page is
   uploaded unless customers see it already, and the site also shows it when asked past its cache.
+
+## Other rules on what's sold out
+- `out` saves a name in the menu's spelling. `back NAME` doesn't take off an entry that has a
+  `--dish`, nor the other way round. `back --all` takes no names, and refuses a malformed list too.
+- A listing with no order left is still uploaded where it can be paused, so that it needs no review
+  when it comes back. Once it's paused and checked, it has no line of its own in the report.
+- A pause that fails, or that the service agrees to and doesn't show, has its listing taken down. If
+  the service was silent, down or busy, both are tried again until `--wait` is over.
+- A pause that should be lifted and isn't is reported as "still paused", and its listing is neither
+  called live nor taken down. Where `pauses` is `nothing`, the owner has to lift it by hand.
+- A listing that's wrong in another way keeps its pause until it's removed. A `paused` that can't be
+  understood counts as no pause.
+- The list has changed, for a running `publish`, once it has other entries or can't be read. Their
+  order and spelling don't count. It looks before each try at a change, every five seconds while it
+  waits, and at the end. A call that's already on its way may still land.
+- The website marks a sold-out option even where its whole dish is marked too.
