@@ -3,7 +3,7 @@ import json
 import random
 import ./drawn { names_of, one_of, orders_made, random_dishes, selections }
 import ./limits { Limits }
-import ./menu { Dish, Hours, Option }
+import ./menu { Dish, Hours, Option, Serving }
 import ./pricing { Markup }
 
 // `dishes` is what the text means. It isn't valid if a combination gets around the kitchen's rules.
@@ -15,6 +15,7 @@ pub fn random_menu_file(edit rng: random.Rng) -> MenuFile {
   lunch = rng.below(written.size)
   others = written[..lunch] + written[lunch + 1..]
   var dishes = copy written, servings = Map<Text, Text>(), is_valid = true
+  var meant = List<Serving>()
   for edit choice in dishes[lunch].choices {
     for edit option in choice.options {
       if rng.below(3) == 0 { continue }
@@ -25,10 +26,14 @@ pub fn random_menu_file(edit rng: random.Rng) -> MenuFile {
         option.allergy_notes.push_unique(note)
       }
 
-      names = json.encode(picks.map(pick => pick.name).reversed())
-      servings[option.name] = json.object().put("dish", served.name).raw("options", names).finish()
+      names = picks.map(pick => pick.name).reversed()
+      meant.push(Serving { option: option.name, dish: served.name, options: names })
+      servings[option.name] =
+        json.object().put("dish", served.name).raw("options", json.encode(names)).finish()
     }
   }
+
+  dishes[lunch].servings = meant
 
   entries = List.filled_by(
     written.size,

@@ -31,7 +31,11 @@ pub data Dish {
   choices: List<Choice> = [],
   // The kitchen refuses an order that has all the options in one of these lists.
   forbidden: List<List<Text>> = [],
+  servings: List<Serving> = [],  // Only a combination has any.
 }
+
+// An option of a lunch combination may be another dish on the menu, made in one particular way.
+pub data Serving { option: Text, dish: Text, options: List<Text> = [] }
 
 // The customer picks from `min` to `max` different options.
 pub data Choice { name: Text, min: Size, max: Size, options: List<Option> }

@@ -3,7 +3,7 @@ part menu_file_rules
 
 import json { Json }
 import unicode
-import ./menu { Choice, Dish, Hours, Menu, Option, Order }
+import ./menu { Choice, Dish, Hours, Menu, Option, Order, Serving }
 import ./rules
 
 pub type Amount = Decimal(2)
@@ -30,10 +30,8 @@ data DishEntry {
 }
 
 data ChoiceEntry { name: Line, min: Size = 1, max: Size = 1, options: List<OptionEntry> }
-data OptionEntry { name: Line, price: Price = 0, allergy_note: Line?, serves: Serving? }
-
-// An option of a lunch combination may be another dish on the menu, made in one particular way.
-data Serving { dish: Text, options: List<Text> = [] }
+data OptionEntry { name: Line, price: Price = 0, allergy_note: Line?, serves: ServingEntry? }
+data ServingEntry { dish: Text, options: List<Text> = [] }
 
 pub data Mistake { message: Text }
 
@@ -113,11 +111,26 @@ fn read_dish(entry: DishEntry, servable: [Dish]) -> Dish {
     hours: entry.hours,
     choices,
     forbidden: entry.forbidden,
+    servings: read_servings(entry.choices),
   }
 
   if mistake_in(dish) is some(problem) { fail Mistake { message: "{dish.name}: {problem}" } }
 
   dish
+}
+
+fn read_servings(choices: [ChoiceEntry]) -> List<Serving> {
+  claim are_servings_from(result, choices)
+
+  var servings = List<Serving>()
+  for choice in choices {
+    for option in choice.options {
+      served = option.serves else continue
+      servings.push(Serving { option: option.name, dish: served.dish, options: served.options })
+    }
+  }
+
+  servings
 }
 
 fn read_choice(entry: ChoiceEntry, hours: Hours?, servable: [Dish]) -> Choice {
@@ -142,7 +155,7 @@ fn read_option(entry: OptionEntry, hours: Hours?, servable: [Dish]) -> Option {
 
 // Returns the allergy notes of a dish that a combination serves during these hours. It fails unless
 // the kitchen would make that dish, in that way and at those times, if it were ordered by itself.
-fn served_notes(serving: Serving, hours: Hours?, servable: [Dish]) -> List<Text> {
+fn served_notes(serving: ServingEntry, hours: Hours?, servable: [Dish]) -> List<Text> {
   claim if succeeds {
     any dish in servable { may_serve(serving, hours, dish, result) }
   }

@@ -12,10 +12,31 @@ spec fn is_dish_from(dish: Dish, entry: DishEntry, on_menu: [Dish]) -> Bool {
     and is_just(dish.allergy_notes, entry.allergy_note)
     and dish.hours == entry.hours
     and dish.forbidden == entry.forbidden
+    and are_servings_from(dish.servings, entry.choices)
     and dish.choices.size == entry.choices.size
     and every at, choice in entry.choices {
       is_choice_from(dish.choices[at], choice, entry.hours, on_menu)
     }
+}
+
+spec fn are_servings_from(servings: [Serving], choices: [ChoiceEntry]) -> Bool {
+  every serving in servings {
+    any choice in choices {
+      any option in choice.options { is_serving_from(serving, option) }
+    }
+  }
+    and every choice in choices {
+      every option in choice.options {
+        option.serves is none or any serving in servings { is_serving_from(serving, option) }
+      }
+    }
+}
+
+spec fn is_serving_from(serving: Serving, entry: OptionEntry) -> Bool {
+  entry.serves is some(served)
+    and serving.option == entry.name
+    and serving.dish == served.dish
+    and serving.options == served.options
 }
 
 spec fn is_choice_from(choice: Choice, entry: ChoiceEntry, hours: Hours?, on_menu: [Dish]) -> Bool {
@@ -44,7 +65,7 @@ spec fn is_just(all: [Text], written: Line?) -> Bool {
 
 // Whether a combination that's sold during `hours`, and shows `shown`, may serve this dish: the
 // kitchen makes it in that way and at those times, and none of its allergy notes is missing.
-spec fn may_serve(serving: Serving, hours: Hours?, dish: Dish, shown: [Text]) -> Bool {
+spec fn may_serve(serving: ServingEntry, hours: Hours?, dish: Dish, shown: [Text]) -> Bool {
   dish.name == serving.dish
     and (if dish.hours is some(made) {
       hours is some(sold) and made.from <= sold.from and sold.until <= made.until
