@@ -13,14 +13,17 @@ import ./page
 import ./places { Places }
 import ./report
 import ./service_api { Api }
+import ./sold_out { Entry }
+import ./sold_out_file
 import ./visit
 import ./website
 
 // Publishes one menu to a restaurant's website and its ordering services.
 data Options {
-  menu: cli.File?,    // the master menu, if it isn't menu.json
-  places: cli.File?,  // where to publish, if it isn't places.json
-  tokens: cli.File?,  // the folder with a token file for each place, if it isn't tokens
+  menu: cli.File?,      // the master menu, if it isn't menu.json
+  places: cli.File?,    // where to publish, if it isn't places.json
+  tokens: cli.File?,    // the folder with a token file for each place, if it isn't tokens
+  sold_out: cli.File?,  // the sold-out list, if it isn't sold_out.json
   command: Command,
 }
 
@@ -29,12 +32,29 @@ type Command =
   | page              // print the website's page
   | publish(Publish)  // upload the differences, and check the results
   | check             // say what's live in each place, and change nothing
+  | out(Out)          // add dishes or options to the sold-out list
+  | back(Back)        // take dishes or options off the sold-out list
 
 data Publish is cli.Cli {
   wait: Duration = 30m,  // how long to wait for reviews
 }
 
+data Out {
+  names: List<Text>,
+  dish: Text?,  // just these options of this dish
+} where not names.is_empty(), "give a NAME"
+
+data Back {
+  names: List<Text>,
+  dish: Text?,  // just these options of this dish
+  all: Bool,    // empty the list
+}
+  where if all { names.is_empty() and dish is none } else { not names.is_empty() },
+    "give either a NAME, or --all by itself"
+
 Options is cli.Cli { command as "COMMAND" }
+Out is cli.Cli { names as "NAME", dish as "--dish DISH" }
+Back is cli.Cli { names as "NAME", dish as "--dish DISH" }
 
 fn read_menu(options: Options) -> Menu {
   source = io.read(options.menu?.path() else "menu.json") catch e {
@@ -53,6 +73,15 @@ fn read_places() -> Places {
 
   listed.validate()
   listed
+}
+
+fn entries(names: [Text], dish: Text?) -> List<Entry> { names.map(name => Entry { name, dish }) }
+
+fn change_list(list: Path, master: Menu, asked: sold_out_file.Change) -> u8 {
+  lines = sold_out_file.change(list, master, asked).lines(master.dishes)
+  if lines.is_empty() { Console.print("nothing is sold out") } else { print_sections([lines]) }
+
+  0
 }
 
 fn preview(master: Menu, listed: Places) -> u8 {
@@ -94,6 +123,7 @@ fn run(options: Options) -> u8 {
 
   master = read_menu(options)
   tokens = options.tokens?.path() else "tokens"
+  list = options.sold_out?.path() else "sold_out.json"
   match options.command {
     :preview => preview(master, read_places())
     :page => {
@@ -102,6 +132,9 @@ fn run(options: Options) -> u8 {
     }
     :publish(given) => visit_places(master, read_places(), tokens, :publish(given.wait))
     :check => visit_places(master, read_places(), tokens, :look)
+    :out(given) => change_list(list, master, :add(entries(given.names, given.dish)))
+    :back(given) if given.all => change_list(list, master, :clear)
+    :back(given) => change_list(list, master, :remove(entries(given.names, given.dish)))
   }
 }
 

@@ -2,8 +2,9 @@
 import random
 import tasks
 import server/scenarios {
-  Behavior, CommandResult, FakeResponse, Peers, peer_address, remove_file, run_command, set_peer,
-  set_peer_behavior, start_command, wait, write_file,
+  Behavior, CommandResult, FakeResponse, Peers, check_all_or_nothing, check_concurrent,
+  peer_address, read_file, remove_file, run_command, set_peer, set_peer_behavior, start_command,
+  wait, write_file,
 }
 import ./drawn { one_of, random_limits, random_markup }
 import ./drawn_files { service_json, valid_menu_file }
@@ -101,6 +102,127 @@ test "a url that can't be called is a mistake in the file" {
   with_example(() => {
     place = each("/Forkful", "/website")
     expect complaint_about("places", place, "/x/..{place}").contains("the url of {place[1..]} ")
+  })
+}
+
+// ## The sold-out list
+
+const rosas_menu = `
+  {"restaurant": "Rosa's", "dishes": [
+    {"name": "Soup", "price": 6, "allergy_note": "Contains celery."},
+    {"name": "Pizza", "price": 10, "allergy_note": "Contains wheat.", "choices": [
+      {"name": "Size", "options": [{"name": "Small"}, {"name": "Large", "price": 4}]},
+      {"name": "Extras", "min": 0, "max": 2,
+       "options": [{"name": "Mushrooms", "price": 1.5}, {"name": "Olives", "price": 1}]}]},
+    {"name": "Omelette", "price": 8, "choices": [
+      {"name": "Filling", "options": [
+        {"name": "Herbs"}, {"name": "Mushrooms", "price": 1}, {"name": "Ham", "price": 2}]}]},
+    {"name": "Lunch", "price": 13, "hours": {"from": "11:30", "until": "14:30"}, "choices": [
+      {"name": "Starter", "options": [{"name": "Cup", "serves": {"dish": "Soup"}}, {"name": "Bread"}]},
+      {"name": "Main", "options": [
+        {"name": "Plain", "serves": {"dish": "Pizza", "options": ["Small"]}},
+        {"name": "Funghi", "price": 1,
+         "serves": {"dish": "Pizza", "options": ["Small", "Mushrooms"]}}]}]}]}
+  `
+
+fn with_rosas_menu(story: fn()) {
+  scenarios.run(main, autostart: false, files: [("menu.json", rosas_menu)], story)
+}
+
+fn printed_by(command: Str) -> Text {
+  run = run_command(command)
+  expect run.exit_code == 0 and run.stderr == ""
+  run.stdout
+}
+
+// A command that's refused has to leave the list as it was.
+fn refusal_of(command: Str) -> Text {
+  before = read_file("sold_out.json")
+  run = run_command(command)
+  expect run.exit_code == 2 and run.stdout == "" and read_file("sold_out.json") == before
+  run.stderr
+}
+
+const no_mushrooms =
+  "sold out: Pizza (Mushrooms)\nsold out: Omelette (Mushrooms)\nsold out: Lunch (Funghi)\n"
+
+test "out and back change the list, and say what's sold out" {
+  with_rosas_menu(() => {
+    expect printed_by("out mushrooms") == no_mushrooms
+    expect printed_by("out MUSHROOMS Mushrooms") == no_mushrooms
+    expect printed_by("out Small --dish Pizza") == """
+      sold out: Pizza (Small)
+      sold out: Pizza (Mushrooms)
+      sold out: Omelette (Mushrooms)
+      sold out: Lunch
+
+      """
+    expect read_file("sold_out.json")
+      == `[{"name":"Mushrooms"},{"name":"Small","dish":"Pizza"}]` + "\n"
+    expect refusal_of("out Soup Truffle") == "menucast: Truffle matches nothing on the menu\n"
+    expect printed_by("back Mushrooms") == "sold out: Pizza (Small)\nsold out: Lunch\n"
+    expect printed_by(each("back --all", "back small --dish PIZZA")) == "nothing is sold out\n"
+  })
+}
+
+test "an entry with a dish is apart from one without" {
+  with_rosas_menu(() => {
+    expect printed_by("out Mushrooms --dish Omelette") == "sold out: Omelette (Mushrooms)\n"
+    expect refusal_of("back Mushrooms") == "menucast: Mushrooms isn't on the sold-out list\n"
+    expect printed_by("out Mushrooms") == no_mushrooms
+    expect refusal_of("back Mushrooms --dish Pizza").contains("Mushrooms for the dish Pizza isn't")
+    expect printed_by("back Mushrooms") == "sold out: Omelette (Mushrooms)\n"
+  })
+}
+
+test "a mistaken out or back is refused, and makes no file" {
+  with_rosas_menu(() => {
+    expect refusal_of("out Ham --dish Pizza").contains("Ham for the dish Pizza matches nothing")
+    expect refusal_of("out Pizza --dish Pizza").contains("matches nothing")
+    expect refusal_of("out Size").contains("Size matches nothing")
+    expect refusal_of("back Soup").contains("Soup isn't on")
+    expect refusal_of("out").contains("NAME")
+    expect refusal_of(each("back", "back --all Soup", "back --all --dish Pizza")).contains("--all")
+  })
+}
+
+test "only back accepts an entry that matches nothing" {
+  with_rosas_menu(() => {
+    write_file("sold_out.json", `[{"name": "Soup"}, {"name": "Chanterelles"}, {"name": "soup"}]`)
+    expect refusal_of("out Ham")
+      == "menucast: in the sold-out list, Chanterelles matches nothing on the menu\n"
+    if each(true, false) {
+      expect printed_by("back Chanterelles") == "sold out: Soup\nsold out: Lunch (Cup)\n"
+    } else {
+      expect printed_by("back Soup") == "nothing is sold out\n"
+      expect read_file("sold_out.json") == `[{"name":"Chanterelles"}]` + "\n"
+    }
+  })
+}
+
+test "a malformed list is refused, and never taken for an empty one" {
+  with_rosas_menu(() => {
+    write_file(
+      "sold_out.json",
+      each("", "null", `["Soup"]`, `[{"name": "Ham", "dsh": "Omelette"}]`),
+    )
+    for command in ["out Soup", "back Soup", "back --all"] {
+      expect refusal_of(command).starts_with("menucast: in the sold-out list, ")
+    }
+  })
+}
+
+test "two people can change the list at once" {
+  with_rosas_menu(() => {
+    _ = printed_by("out Ham")
+    check_concurrent("out Soup", each("out Olives", "back Ham"))
+  })
+}
+
+test "the list is changed wholly or not at all" {
+  with_rosas_menu(() => {
+    _ = printed_by("out Ham")
+    check_all_or_nothing("out Soup Olives", reads: ["out Ham"])
   })
 }
 

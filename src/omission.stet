@@ -24,10 +24,14 @@ pub spec fn Omission.speaks_of(self, dish: Text, order: Order) -> Bool {
 
 // As in "Pizza (Anchovies)", or "Pizza (Olives) without Ham or Egg".
 pub fn Omission.label(self) -> Text {
-  name = name_with(@dish, @options.map(option => quoted_if_needed(option)))
+  name = label_with(@dish, @options)
   if @without.is_empty() { return name }
 
   "{name} without {@without.map(option => quoted_if_needed(option)).join(" or ")}"
+}
+
+pub fn label_with(dish: Text, options: [Text]) -> Text {
+  name_with(dish, options.map(option => quoted_if_needed(option)))
 }
 
 fn quoted_if_needed(option: Text) -> Text {

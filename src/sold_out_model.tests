@@ -1,0 +1,52 @@
+// What's sold out, worked out slowly from the ticket's words. It calls none of the code's helpers.
+import random
+import unicode
+import ./drawn { one_of }
+import ./menu { Dish }
+import ./sold_out { Entry }
+
+// A few of the menu's names, in any case. Some options are listed for just one dish.
+pub fn random_entries(edit rng: random.Rng, dishes: [Dish]) -> List<Entry> {
+  var entries = List<Entry>()
+  for _ in 0..rng.below(4) {
+    dish = one_of(edit rng, dishes)
+    options = dish.choices.flat_map(choice => choice.options)
+    if options.is_empty() or rng.below(6) == 0 {
+      entries.push(Entry { name: unicode.lower(dish.name) })
+      continue
+    }
+
+    name = one_of(edit rng, options).name
+    entries.push(one_of(edit rng, [
+      Entry { name: unicode.upper(name) },
+      Entry { name, dish: dish.name },
+    ]))
+  }
+
+  entries
+}
+
+fn means(entry: Entry, name: Text) -> Bool { unicode.lower(entry.name) == unicode.lower(name) }
+
+pub fn is_option_out(entries: [Entry], dishes: [Dish], dish: Dish, option: Text) -> Bool {
+  if entries.any(entry => means(entry, option) and (entry.dish else dish.name) == dish.name) {
+    return true
+  }
+
+  serving = dish.servings.first_where(each => each.option == option) else return false
+  served = dishes.first_where(each => each.name == serving.dish) else panic("it's on the menu")
+  is_order_out(entries, dishes, served, serving.options)
+}
+
+pub fn is_dish_out(entries: [Entry], dishes: [Dish], dish: Dish) -> Bool {
+  entries.any(entry => entry.dish is none and means(entry, dish.name))
+    or dish.choices.any(choice => {
+      gone = choice.options.count(option => is_option_out(entries, dishes, dish, option.name))
+      choice.options.size - gone < choice.min
+    })
+}
+
+pub fn is_order_out(entries: [Entry], dishes: [Dish], dish: Dish, options: [Text]) -> Bool {
+  is_dish_out(entries, dishes, dish)
+    or options.any(option => is_option_out(entries, dishes, dish, option))
+}
