@@ -13,7 +13,7 @@ import ./page
 import ./places { Places }
 import ./report
 import ./service_api { Api }
-import ./sold_out { Entry }
+import ./sold_out { Entry, SoldOut }
 import ./sold_out_file
 import ./visit
 import ./website
@@ -84,9 +84,9 @@ fn change_list(list: Path, master: Menu, asked: sold_out_file.Change) -> u8 {
   0
 }
 
-fn preview(master: Menu, listed: Places) -> u8 {
+fn preview(master: Menu, gone: SoldOut, listed: Places) -> u8 {
   print_sections(listed.services.map(service => {
-    report.preview(service.name, master.currency, service.plan(master))
+    report.preview(service.name, master, service.plan(master), gone)
   }))
 
   0
@@ -125,7 +125,7 @@ fn run(options: Options) -> u8 {
   tokens = options.tokens?.path() else "tokens"
   list = options.sold_out?.path() else "sold_out.json"
   match options.command {
-    :preview => preview(master, read_places())
+    :preview => preview(master, sold_out_file.read(list, master), read_places())
     :page => {
       Console.print(page.page(master))
       0

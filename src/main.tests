@@ -129,6 +129,15 @@ fn with_rosas_menu(story: fn()) {
   scenarios.run(main, autostart: false, files: [("menu.json", rosas_menu)], story)
 }
 
+const rosas_places = `
+  {"services": [
+    {"name": "Dashly", "url": "https://dashly.example/api", "markup": {"percent": 10},
+     "limits": {"max_allergy_note_length": 200, "option_allergy_notes": true,
+                "priced_options": true, "multiple_picks": true, "hours": true}},
+    {"name": "TownEats", "url": "https://towneats.example/api", "markup": {},
+     "limits": {"max_allergy_note_length": 80, "max_choices": 0, "max_listings": 8}}]}
+  `
+
 fn printed_by(command: Str) -> Text {
   run = run_command(command)
   expect run.exit_code == 0 and run.stderr == ""
@@ -189,8 +198,11 @@ test "a mistaken out or back is refused, and makes no file" {
 test "only back accepts an entry that matches nothing" {
   with_rosas_menu(() => {
     write_file("sold_out.json", `[{"name": "Soup"}, {"name": "Chanterelles"}, {"name": "soup"}]`)
-    expect refusal_of("out Ham")
-      == "menucast: in the sold-out list, Chanterelles matches nothing on the menu\n"
+    for command in ["out Ham", "preview"] {
+      expect refusal_of(command)
+        == "menucast: in the sold-out list, Chanterelles matches nothing on the menu\n"
+    }
+
     if each(true, false) {
       expect printed_by("back Chanterelles") == "sold out: Soup\nsold out: Lunch (Cup)\n"
     } else {
@@ -206,7 +218,7 @@ test "a malformed list is refused, and never taken for an empty one" {
       "sold_out.json",
       each("", "null", `["Soup"]`, `[{"name": "Ham", "dsh": "Omelette"}]`),
     )
-    for command in ["out Soup", "back Soup", "back --all"] {
+    for command in ["out Soup", "back Soup", "back --all", "preview"] {
       expect refusal_of(command).starts_with("menucast: in the sold-out list, ")
     }
   })
@@ -223,6 +235,94 @@ test "the list is changed wholly or not at all" {
   with_rosas_menu(() => {
     _ = printed_by("out Ham")
     check_all_or_nothing("out Soup Olives", reads: ["out Ham"])
+  })
+}
+
+test "the preview shows only what can be ordered, and freed room goes to nothing else" {
+  with_rosas_menu(() => {
+    write_file("places.json", rosas_places)
+    _ = printed_by("out mushrooms")
+    expect printed_by("preview") == """
+      Dashly: 4 listings
+        Soup  $6.60
+          Contains celery.
+        Pizza  $11.00
+          Contains wheat.
+          Size, pick 1: Small, Large +$4.40
+          Extras, up to 1: Olives +$1.10
+        Omelette  $8.80
+          Filling, pick 1: Herbs, Ham +$2.20
+        Lunch  $14.30
+          Served from 11:30 until 14:30.
+          Starter, pick 1: Cup (Contains celery.), Bread
+          Main, pick 1: Plain (Contains wheat.)
+        sold out: Pizza (Mushrooms)
+        sold out: Omelette (Mushrooms)
+        sold out: Lunch (Funghi)
+
+      TownEats: 5 listings
+        Soup  $6.00
+          Contains celery.
+        Pizza (Large)  $14.00
+          Contains wheat.
+        Pizza (Small)  $10.00
+          Contains wheat.
+        Omelette (Ham)  $10.00
+        Omelette (Herbs)  $8.00
+        sold out: Pizza (Mushrooms)
+        sold out: Omelette (Mushrooms)
+        sold out: Lunch (Funghi)
+        left out: Pizza (Olives): it would take too many listings
+        left out: Lunch: its hours can't be set
+
+      """
+  })
+}
+
+test "the preview drops an emptied choice, and a dish that has too few options left" {
+  with_rosas_menu(() => {
+    write_file(
+      "menu.json",
+      `
+        {"restaurant": "Rosa's", "dishes": [
+          {"name": "Pizza", "price": 10, "allergy_note": "Contains wheat.", "choices": [
+            {"name": "Extras", "min": 0, "max": 2, "options": [
+              {"name": "Olives"}, {"name": "Anchovies", "price": 2, "allergy_note": "Contains fish."}]}]},
+          {"name": "Platter", "price": 9, "choices": [
+            {"name": "Bites", "min": 2, "max": 2,
+             "options": [{"name": "Olives"}, {"name": "Nuts"}, {"name": "Figs"}]}]},
+          {"name": "Toast", "price": 4, "choices": [
+            {"name": "Top", "min": 0, "max": 2,
+             "options": [{"name": "Jam"}, {"name": "Ham, egg"}, {"name": "Figs"}]}]}]}
+        `,
+    )
+    write_file(
+      "places.json",
+      `
+        {"services": [
+          {"name": "Forkful", "url": "https://forkful.example/api", "markup": {},
+           "limits": {"max_allergy_note_length": 16, "option_allergy_notes": true,
+                      "multiple_picks": true}}]}
+        `,
+    )
+    write_file(
+      "today.json",
+      `[{"name": "Olives"}, {"name": "Figs", "dish": "Platter"}, {"name": "Ham, egg"}]`,
+    )
+    expect printed_by("preview --sold-out today.json") == """
+      Forkful: 3 listings
+        Pizza (Anchovies)  $12.00
+          Contains wheat.
+          Comes with, pick 1: Anchovies (Contains fish.)
+        Pizza  $10.00
+          Contains wheat.
+        Toast  $4.00
+          Top, up to 2: Jam, Figs
+        sold out: Pizza (Olives)
+        sold out: Platter
+        sold out: Toast ("Ham, egg")
+
+      """
   })
 }
 

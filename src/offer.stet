@@ -18,6 +18,7 @@ pub type Offer {
   pub readonly limits: Limits,
   pub readonly included: Order,
   pub readonly listing: Listing,
+  variant: Variant,  // what it was made from
 }
   // Whatever can be ordered costs what the menu says, plus the markup.
   claim every order: Order {
@@ -46,6 +47,8 @@ pub type Offer {
   claim any options: List<Text> {
     rules.reads_as(@listing.name, @dish.value, options) and rules.are_same(options, @included)
   }
+  claim identical(@variant.included, @included)
+    and is_listing_of(@variant, @dish.value, @markup, @limits, @listing)
 
 pub spec fn Offer.sells(self, order: Order) -> Bool { can_order(@listing, @included, order) }
 
@@ -116,7 +119,32 @@ pub fn Offer.new(variant: Variant, markup: Markup, limits: Limits) -> Offer {
 
   prove rules.reads_as(listing.name, dish.value, included_names)
     and rules.are_same(included_names, variant.included)
-  Offer { dish, markup, limits, included: variant.included, listing }
+  Offer { dish, markup, limits, included: variant.included, listing, variant }
+}
+
+// The same listing without these options, with each `max` cut to the options left and an emptied
+// choice dropped. It's none if that leaves no order.
+pub fn Offer.without(self, names: [Text]) -> Offer? {
+  claim every order: Order {
+    (result is some(rest) and rest.sells(order))
+      == (@sells(order) and every name in names { not order.has(name) })
+  }
+
+  claim if result is some(rest) { rest.is_like(self) }
+
+  if names.any(name => @included.has(name)) { return none }
+  if not names.any(name => @variant.open.has(name)) { return self }
+
+  fewer = @variant.without(names)
+  if fewer.is_possible() { Offer(fewer, @markup, @limits) } else { none }
+}
+
+// Whether both are of one dish, with the same name, markup and limits.
+pub spec fn Offer.is_like(self, other: Offer) -> Bool {
+  @dish.value == other.dish.value
+    and @markup == other.markup
+    and @limits == other.limits
+    and @listing.name == other.listing.name
 }
 
 // What's left of the choices for the customer to decide.

@@ -1,6 +1,25 @@
 // The terms and lemmas that the proof of an Offer's claims uses.
 part of offer
 
+// What an Offer remembers of its making, so that one with fewer options can be made from it.
+spec fn is_listing_of(
+  variant: Variant,
+  dish: Dish,
+  markup: Markup,
+  limits: Limits,
+  listing: Listing,
+) -> Bool {
+  opaque
+  variant.dish.value == dish
+    and variant.needs_no_split(markup, limits)
+    and can_show_notes(dish, variant.included, limits)
+    and listing.name.bytes == rules.spelled(dish.name, variant.named())
+    and every order: Order {
+      can_order(listing, variant.included, order)
+        == (variant.covers(order) and rules.kitchen_makes(dish, order))
+    }
+}
+
 spec fn can_complete(variant: Variant, choice: Choice) -> Bool {
   taken = picked(choice.options, variant.included)
   taken <= choice.max and choice.min <= taken + picked(choice.options, variant.open)

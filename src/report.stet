@@ -1,16 +1,20 @@
 // What the owner is told.
 import ./ledger { Ledger, Standing }
 import ./listing { Listing }
+import ./menu { Menu }
 import ./places { website_name }
 import ./omission { Omission }
+import ./sold_out { SoldOut }
 import ./translate { Translation }
 import ./website { Outcome }
 import ./wording { how_many, money, priced_option, served }
 
-pub fn preview(place: Str, currency: Str, planned: Translation) -> List<Text> {
-  heading: List<Text> = ["{place}: {planned.offers.size.with_noun("listing", "listings")}"]
+pub fn preview(place: Str, master: Menu, planned: Translation, gone: SoldOut) -> List<Text> {
+  offers = planned.offers.filter_map(offer => gone.rest_of(offer))
+  heading: List<Text> = ["{place}: {offers.size.with_noun("listing", "listings")}"]
   heading
-    + planned.offers.flat_map(offer => as_customers_see(currency, offer.listing))
+    + offers.flat_map(offer => as_customers_see(master.currency, offer.listing))
+    + indented(gone.lines(master.dishes))
     + left_out(planned.left_out)
 }
 
@@ -33,6 +37,8 @@ fn as_customers_see(currency: Str, listing: Listing) -> List<Text> {
 
   lines
 }
+
+fn indented(lines: [Text]) -> List<Text> { lines.map(line => "  {line}") }
 
 fn left_out(omissions: [Omission]) -> List<Text> {
   omissions.map(omission => "  left out: {omission.label()}: {omission.reason.explanation}")

@@ -2,6 +2,7 @@
 import json { Json }
 import unicode
 import ./menu { Dish, Order }
+import ./offer { Offer }
 import ./omission { label_with }
 
 // Every dish and option that's called `name`, or else just that option of `dish`.
@@ -27,7 +28,7 @@ pub spec fn SoldOut.stops(self, dish: Dish, order: Order) -> Bool {
   @names_dish(dish.name) or any option in order { @has_option(dish, option) }
 }
 
-pub fn SoldOut.names_dish(self, dish: Text) -> Bool { @keys.has(Entry { name: dish }.key()) }
+fn SoldOut.names_dish(self, dish: Text) -> Bool { @keys.has(Entry { name: dish }.key()) }
 
 fn SoldOut.names_option(self, dish: Text, option: Text) -> Bool {
   @keys.has(Entry { name: option }.key()) or @keys.has(Entry { name: option, dish }.key())
@@ -54,6 +55,18 @@ pub fn SoldOut.options_of(self, dish: Dish) -> List<Text> {
   dish.choices
     .flat_map(choice => choice.options.map(option => option.name))
     .filter(name => @has_option(dish, name))
+}
+
+// The listing without what's sold out, or none if it has no order left.
+pub fn SoldOut.rest_of(self, offer: Offer) -> Offer? {
+  claim every order: Order {
+    (result is some(rest) and rest.sells(order))
+      == (offer.sells(order) and not @stops(offer.dish.value, order))
+  }
+
+  claim if result is some(rest) { rest.is_like(offer) }
+
+  if @names_dish(offer.dish.name) { none } else { offer.without(@options_of(offer.dish.value)) }
 }
 
 pub fn SoldOut.lines(self, dishes: [Dish]) -> List<Text> {

@@ -7,6 +7,21 @@ import ./sold_out { Entry, SoldOut }
 
 pub type Change = add(List<Entry>) | remove(List<Entry>) | clear
 
+pub fn read(path: Path, master: Menu) -> SoldOut {
+  listed = read_entries(path)
+  refuse_unmatched(listed, master)
+  SoldOut(listed)
+}
+
+fn read_entries(path: Path) -> List<Entry> {
+  source = io.read(path) catch e {
+    if e.reason is :missing { return [] }
+    fail Mistake { message: "{e}" }
+  }
+
+  parse(source)
+}
+
 // Returns the list as it is afterwards. Two runs that change it at once take turns.
 pub fn change(path: Path, master: Menu, asked: Change) -> SoldOut {
   var after = List<Entry>()

@@ -1,8 +1,10 @@
 // What's sold out, worked out slowly from the ticket's words. It calls none of the code's helpers.
 import random
 import unicode
-import ./drawn { one_of }
+import ./drawn { one_of, selections }
+import ./listing { Listing }
 import ./menu { Dish }
+import ./offer { Offer }
 import ./sold_out { Entry }
 
 // A few of the menu's names, in any case. Some options are listed for just one dish.
@@ -49,4 +51,28 @@ pub fn is_dish_out(entries: [Entry], dishes: [Dish], dish: Dish) -> Bool {
 pub fn is_order_out(entries: [Entry], dishes: [Dish], dish: Dish, options: [Text]) -> Bool {
   is_dish_out(entries, dishes, dish)
     or options.any(option => is_option_out(entries, dishes, dish, option))
+}
+
+// The picks of each order that the listing takes, and that isn't sold out.
+pub fn orders_left(entries: [Entry], dishes: [Dish], offer: Offer) -> List<List<Text>> {
+  selections(offer.listing.choices)
+    .map(picks => picks.map(pick => pick.name))
+    .filter(
+      picks => not is_order_out(entries, dishes, offer.dish.value, picks + offer.included.keys())
+    )
+}
+
+pub fn what_is_left(entries: [Entry], dishes: [Dish], offer: Offer) -> Listing? {
+  if orders_left(entries, dishes, offer).is_empty() { return none }
+
+  var listing = copy offer.listing
+  for edit choice in listing.choices {
+    choice.options.retain(
+      option => not is_option_out(entries, dishes, offer.dish.value, option.name)
+    )
+    choice.max = min(choice.max, choice.options.size)
+  }
+
+  listing.choices.retain(choice => not choice.options.is_empty())
+  listing
 }

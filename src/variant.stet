@@ -64,7 +64,8 @@ pub fn Variant.excludes(self, name: Text) -> Bool {
 
 pub fn Variant.without(self, names: [Text]) -> Variant {
   claim result.dish.value == @dish.value and identical(result.included, @included)
-  claim if @included.is_empty() {
+  claim every name in result.open { @open.has(name) }
+  claim if every name in names { not @included.has(name) } {
     every order: Order {
       result.covers(order) == (@covers(order) and every name in names { not order.has(name) })
     }
