@@ -92,8 +92,9 @@ fn preview(master: Menu, gone: SoldOut, listed: Places) -> u8 {
   0
 }
 
-fn visit_places(master: Menu, listed: Places, tokens: Path, purpose: visit.Purpose) -> u8 {
-  visits = visit.prepare(master, listed)
+fn visit_places(master: Menu, list: Path, tokens: Path, purpose: visit.Purpose) -> u8 {
+  gone = sold_out_file.read(list, master)
+  visits = visit.prepare(master, gone, read_places())
 
   // The report tells of failed calls, so the client needn't log them.
   with Http = client.new_pool(quiet: true) {
@@ -127,11 +128,11 @@ fn run(options: Options) -> u8 {
   match options.command {
     :preview => preview(master, sold_out_file.read(list, master), read_places())
     :page => {
-      Console.print(page.page(master))
+      Console.print(page.page(master, sold_out_file.read(list, master)))
       0
     }
-    :publish(given) => visit_places(master, read_places(), tokens, :publish(given.wait))
-    :check => visit_places(master, read_places(), tokens, :look)
+    :publish(given) => visit_places(master, list, tokens, :publish(given.wait))
+    :check => visit_places(master, list, tokens, :look)
     :out(given) => change_list(list, master, :add(entries(given.names, given.dish)))
     :back(given) if given.all => change_list(list, master, :clear)
     :back(given) => change_list(list, master, :remove(entries(given.names, given.dish)))

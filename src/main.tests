@@ -198,7 +198,7 @@ test "a mistaken out or back is refused, and makes no file" {
 test "only back accepts an entry that matches nothing" {
   with_rosas_menu(() => {
     write_file("sold_out.json", `[{"name": "Soup"}, {"name": "Chanterelles"}, {"name": "soup"}]`)
-    for command in ["out Ham", "preview"] {
+    for command in ["out Ham", "preview", "page", "publish", "check"] {
       expect refusal_of(command)
         == "menucast: in the sold-out list, Chanterelles matches nothing on the menu\n"
     }
@@ -218,7 +218,7 @@ test "a malformed list is refused, and never taken for an empty one" {
       "sold_out.json",
       each("", "null", `["Soup"]`, `[{"name": "Ham", "dsh": "Omelette"}]`),
     )
-    for command in ["out Soup", "back Soup", "back --all", "preview"] {
+    for command in ["out Soup", "back Soup", "back --all", "preview", "page", "publish", "check"] {
       expect refusal_of(command).starts_with("menucast: in the sold-out list, ")
     }
   })
@@ -658,6 +658,21 @@ test "the page is uploaded when it changes, and waited for behind a cache" {
     change_menu("Rich.", "Very rich.")
     run = run_command("publish --wait 1m")
     expect run.exit_code == 3 and run.stdout.ends_with("but customers don't see it yet\n")
+  })
+}
+
+test "the website marks what's sold out, until it's back" {
+  with_services(() => {
+    expect run_command("publish").exit_code == 0
+    _ = printed_by("out Cake Lemon")
+    expect run_command("check").stdout.ends_with("don't see the current page\n")
+    expect run_command("publish").exit_code == 0
+    expect Peers.site.uploads[1].1 + "\n" == printed_by("page")
+    expect Peers.site.uploads[1].1.count("Sold out") == 2
+
+    _ = printed_by("back --all")
+    expect run_command("publish").exit_code == 0
+    expect Peers.site.uploads[2].1 == Peers.site.uploads[0].1
   })
 }
 

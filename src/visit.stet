@@ -9,6 +9,7 @@ import ./places { Places, website_name }
 import ./publish
 import ./report { Section }
 import ./service_api { Api }
+import ./sold_out { SoldOut }
 import ./translate { Translation }
 import ./website
 
@@ -17,7 +18,7 @@ pub type Visit { name: Text, url: system.Setting, content: Content }
 type Content = page(Text) | listings(Translation, currency: Text)
 
 // Tasks share a core, so all the translating is done here, before any call's time starts to run.
-pub fn prepare(master: Menu, listed: Places) -> List<Visit> {
+pub fn prepare(master: Menu, gone: SoldOut, listed: Places) -> List<Visit> {
   // No service is skipped, and none gets another's prices.
   claim result.size >= listed.services.size and every at, service in listed.services {
     result[at].name == service.name
@@ -33,7 +34,11 @@ pub fn prepare(master: Menu, listed: Places) -> List<Visit> {
   })
 
   if listed.website is some(site) {
-    visits.push(Visit { name: website_name, url: site.url, content: :page(page.page(master)) })
+    visits.push(Visit {
+      name: website_name,
+      url: site.url,
+      content: :page(page.page(master, gone)),
+    })
   }
 
   visits
