@@ -646,6 +646,49 @@ test "a service that goes down before its samples are priced is asked again" {
   })
 }
 
+// ## Selling out
+
+test "where nothing can be paused, a listing is removed or replaced until it's back" {
+  with_services(() => {
+    expect run_command("publish").exit_code == 0
+    _ = printed_by("out Lemon")
+    expect run_command("check").exit_code == 1
+
+    run = run_command("publish")
+    expect run.exit_code == 0 and run.stdout == """
+      north: 3 of 3 live, 1 uploaded, 1 taken down
+        live: Cake
+        live: Tea (Milk)
+        live: Tea
+        sold out: Tea (Lemon)
+
+      south: 2 of 2 live, 0 uploaded, 1 taken down
+        live: Tea (Milk)
+        live: Tea
+        removed: Tea (Lemon)
+        sold out: Tea (Lemon)
+        left out: Cake: its allergy note can't be shown
+
+      website: the whole menu is live, and was uploaded
+
+      """
+    expect Peers.shops["north"].slots.all((_, slot) => slot.on_sale?.choices == [])
+    expect on_sale("south") == south_menu[1..] and run_command("check").exit_code == 0
+
+    _ = printed_by("back Lemon")
+    expect run_command("publish").stdout.starts_with("north: 3 of 3 live, 1 uploaded, 1 taken down")
+    expect on_sale("south") == south_menu
+  })
+}
+
+test "a service that can't be reached still has the sold-out lines" {
+  with_services(() => {
+    _ = printed_by("out Cake")
+    if each(true, false) { set_peer("north", :down) } else { remove_file("tokens/north") }
+    expect run_command("publish").stdout.lines()[1] == "  sold out: Cake"
+  })
+}
+
 // ## The website
 
 test "the page is uploaded when it changes, and waited for behind a cache" {

@@ -54,11 +54,12 @@ pub table Verdict | exit_code: u8 {
 // What's said about one place.
 pub data Section { verdict: Verdict, lines: List<Text> }
 
-pub fn failure(place: Str, why: Str) -> Section {
-  Section { verdict: :needs_attention, lines: ["{place}: UNKNOWN what's live: {why}"] }
+pub fn failure(place: Str, why: Str, sold_out: [Text] = []) -> Section {
+  heading: List<Text> = ["{place}: UNKNOWN what's live: {why}"]
+  Section { verdict: :needs_attention, lines: heading + indented(sold_out) }
 }
 
-pub fn service(place: Str, ledger: Ledger, omissions: [Omission]) -> Section {
+pub fn service(place: Str, ledger: Ledger, sold_out: [Text], omissions: [Omission]) -> Section {
   // A service is only done if it answered, has every listing live, and can sell nothing that's
   // wrong.
   claim if result.verdict is :done {
@@ -70,7 +71,9 @@ pub fn service(place: Str, ledger: Ledger, omissions: [Omission]) -> Section {
   }
 
   standings = ledger.standings().sorted_by(standing => Int(standing.state))
-  rest = ledger.dropped().map(name => Text("  removed: {name}")) + left_out(omissions)
+  rest = ledger.dropped().map(name => Text("  removed: {name}"))
+    + indented(sold_out)
+    + left_out(omissions)
   if ledger.unknown_because is some(why) {
     // What was last known to be wrong is still worth a warning.
     wrong = standings.filter(standing => standing.state is :wrong)

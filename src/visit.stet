@@ -10,12 +10,13 @@ import ./publish
 import ./report { Section }
 import ./service_api { Api }
 import ./sold_out { SoldOut }
+import ./stock { Stock }
 import ./translate { Translation }
 import ./website
 
 pub type Visit { name: Text, url: system.Setting, content: Content }
 
-type Content = page(Text) | listings(Translation, currency: Text)
+type Content = page(Text) | listings(Translation, Stock, currency: Text)
 
 // Tasks share a core, so all the translating is done here, before any call's time starts to run.
 pub fn prepare(master: Menu, gone: SoldOut, listed: Places) -> List<Visit> {
@@ -23,14 +24,19 @@ pub fn prepare(master: Menu, gone: SoldOut, listed: Places) -> List<Visit> {
   claim result.size >= listed.services.size and every at, service in listed.services {
     result[at].name == service.name
       and identical(result[at].url, service.url)
-      and result[at].content is :listings(planned, _)
+      and result[at].content is :listings(planned, stock, _)
       and service.is_plan(planned, master)
+      and stock.is_for(planned.offers, gone)
   }
 
-  var visits = listed.services.map(service => Visit {
-    name: service.name,
-    url: service.url,
-    content: :listings(service.plan(master), master.currency),
+  var visits = listed.services.map(service => {
+    planned = service.plan(master)
+    stock = Stock(planned.offers, master, gone)
+    Visit {
+      name: service.name,
+      url: service.url,
+      content: :listings(planned, stock, master.currency),
+    }
   })
 
   if listed.website is some(site) {
@@ -52,12 +58,13 @@ pub fn Visit.make(self, tokens: Path, purpose: Purpose) -> Section {
   }
 
   claim before Api.upload(_, offer) {
-    @content is :listings(planned, _)
-      and any each in planned.offers { each.listing == offer.listing }
+    @content is :listings(_, stock, _)
+      and any each in stock.offers { each.listing == offer.listing }
   }
 
   connection = calls.connect(@url, "{tokens}/{@name}") catch e {
-    return report.failure(@name, "its token can't be used: {e.operator_message()}")
+    sold_out: [Text] = if @content is :listings(_, stock, _) { stock.lines } else { [] }
+    return report.failure(@name, "its token can't be used: {e.operator_message()}", sold_out)
   }
 
   match @content {
@@ -65,15 +72,15 @@ pub fn Visit.make(self, tokens: Path, purpose: Purpose) -> Section {
       :look => website.look(connection, html)
       :publish(wait) => website.publish(connection, html, wait, what => @announce(what))
     })
-    :listings(planned, currency) => {
+    :listings(planned, stock, currency) => {
       api = Api(connection)
       ledger = match purpose {
-        :look => publish.look(api, planned.offers, currency)
+        :look => publish.look(api, stock.offers, currency)
         :publish(wait) =>
-          publish.publish(api, planned.offers, currency, wait, what => @announce(what))
+          publish.publish(api, stock.offers, currency, wait, what => @announce(what))
       }
 
-      report.service(@name, ledger, planned.left_out)
+      report.service(@name, ledger, stock.lines, planned.left_out)
     }
   }
 }
