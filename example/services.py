@@ -60,13 +60,25 @@ class Services(http.server.ThreadingHTTPServer):
                 entry = entries.setdefault(id, {"id": id})
                 entry.update(in_review=json.loads(body), review_ends=time.time() + self.review_seconds)
                 return 202, {}
+            case ["PUT", "listings", id, "pause"]:
+                entry = entries.setdefault(id, {"id": id})
+                entry["paused"] = json.loads(body)
+                if not entry["paused"]["listing"] and not entry["paused"]["options"]:
+                    del entry["paused"]
+                return 200, {}
             case ["DELETE", "listings", id]:
                 return (200 if entries.pop(id, None) else 404), {}
             case ["POST", "quotes"]:
                 order = json.loads(body)
-                listing = entries.get(order["listing"], {}).get("on_sale")
-                return quote(listing, order["picks"]) if listing else (404, {})
+                entry = entries.get(order["listing"], {})
+                if is_paused(entry.get("paused"), order["picks"]):
+                    return 422, {}
+                return quote(entry["on_sale"], order["picks"]) if "on_sale" in entry else (404, {})
         return 404, {}
+
+
+def is_paused(pause, picks):
+    return pause is not None and (pause["listing"] or any(name in picks for name in pause["options"]))
 
 
 def quote(listing, picks):

@@ -4,14 +4,21 @@ import json { Json, RawJson }
 import web
 import ./listing { Listing }
 import ./offer { Offer }
+import ./pause { Pause }
 
 pub type Api { client: web.Client }
 
 pub fn Api.new(take client: web.Client) -> Api { Api { client } }
 
 // What a service holds under one id. An upload is in review until it's rejected, or replaces what's
-// on sale.
-pub data Entry { on_sale: Held = :nothing, in_review: Held = :nothing, rejected: Rejection? = none }
+// on sale. A pause holds for both, and may come before either.
+pub data Entry {
+  on_sale: Held = :nothing,
+  in_review: Held = :nothing,
+  rejected: Rejection? = none,
+  paused: Pause = Pause {},
+}
+
 pub data Rejection { listing: Held, reason: Text }
 
 // One listing that can't be understood mustn't hide the others, and can still be taken down.
@@ -21,13 +28,27 @@ pub type Held = nothing | listing(Listing) | unreadable
 pub fn Entry.can_be_sold(self) -> Bool { @on_sale is not :nothing or @in_review is not :nothing }
 
 data Catalog is Json { listings: List<RawEntry> }
-data RawEntry { id: Text, on_sale: RawJson?, in_review: RawJson?, rejected: RawRejection? }
+
+data RawEntry {
+  id: Text,
+  on_sale: RawJson?,
+  in_review: RawJson?,
+  rejected: RawRejection?,
+  paused: RawJson?,
+}
+
 data RawRejection { listing: RawJson?, reason: Text? }
 
 fn held(raw: RawJson?) -> Held {
   value = raw else return :nothing
   if value.text() == "null" { return :nothing }
   :listing(json.try_decode<Listing>(value.text()) else return :unreadable)
+}
+
+// One that can't be understood can't be relied on to refuse anything.
+fn paused(raw: RawJson?) -> Pause {
+  value = raw else return Pause {}
+  json.try_decode<Pause>(value.text()) else Pause {}
 }
 
 pub fn Api.entries(self) -> Map<Text, Entry> {
@@ -44,6 +65,7 @@ pub fn Api.entries(self) -> Map<Text, Entry> {
         listing: held(each.listing),
         reason: each.reason else "no reason was given",
       }),
+      paused: paused(raw.paused),
     }
   }
 
@@ -57,6 +79,12 @@ pub fn Api.upload(self, offer: Offer) {
   _ = @client.request("/listings/{id}", web.Request { method: "PUT", body: :json(body) })
 }
 
+pub fn Api.set_pause(self, id: Str, wanted: Pause) {
+  body = json.encode(wanted)
+  _ = @client.request("/listings/{id}/pause", web.Request { method: "PUT", body: :json(body) })
+}
+
+// Its pause goes with it.
 pub fn Api.take_down(self, id: Str) {
   _ = @client.request("/listings/{id}", web.Request {
     method: "DELETE",

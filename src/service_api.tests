@@ -19,10 +19,26 @@ test "every field of an entry but its id may be missing or null" {
   if is_given(edit outer, "on_sale", text) { entry.on_sale = :listing(pie) }
   if is_given(edit outer, "in_review", text) { entry.in_review = :listing(pie) }
   if is_given(edit outer, "rejected", object(inner)) { entry.rejected = rejection }
+  if is_given(edit outer, "paused", `{"listing": false, "options": ["Jam"]}`) {
+    entry.paused.options = ["Jam"]
+  }
 
   body = `{"listings": [` + object(outer) + "]}"
   with Http = web.FakeHttp { replies: [web.reply(200, body)] } {
     api = Api(web.Client { site: web.site("https://service.example") })
     expect api.entries() == Map.of_pairs([(Text("a"), entry)])
   }
+}
+
+test "a pause that makes no sense counts as none, and hides nothing else" {
+  nonsense = each("true", `{"listing": "yes"}`, `{"options": [1]}`)
+  body = `{"listings": [{"id": "a", "paused": ` + nonsense + "}]}"
+  with Http = web.FakeHttp { replies: [web.reply(200, body)] } {
+    api = Api(web.Client { site: web.site("https://service.example") })
+    expect api.entries() == Map.of_pairs([(Text("a"), Entry {})])
+  }
+}
+
+test "a pause is sent with both of its fields" {
+  expect json.encode(Pause {}) == `{"listing":false,"options":[]}`
 }
