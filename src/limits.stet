@@ -17,6 +17,9 @@ pub data Limits is Json {
   max_listings_per_dish: Size = 50,
 }
 
+// What a service can stop selling for a while. One that pauses options can pause listings too.
+pub type Pauses = nothing | listings | options
+
 // A limit of none is no limit.
 pub fn exceeds(count: Int, limit: Size?) -> Bool { limit is some(most) and count > most }
 

@@ -2,10 +2,38 @@
 // not from the listing, so they'd show a mistake in the translation too.
 import ./menu { Cents, Choice }
 import ./offer { Offer }
+import ./pause { Pause }
+import ./stock { Item }
 import ./wording { money }
 
 // A price of none means that the order has to be refused.
-pub data Sample { picks: List<Text>, price: Cents? }
+pub data Sample { picks: List<Text>, price: Cents?, is_sold_out: Bool = false }
+
+// What's sold out has to be refused, and what the service doesn't show as paused has to be priced
+// right. Nothing is asked of a pause that should have been lifted, as that may happen at any time.
+pub fn samples_under(item: Item, shown: Pause) -> List<Sample> {
+  rest = if shown.listing { none } else { item.offer.without(shown.options) }
+  sold_out_orders(item).map(picks => Sample { picks, price: none, is_sold_out: true })
+    + (rest.map(offer => samples(offer)) else [])
+}
+
+// Each of these is a good order but for one pause, so that nothing else can explain its refusal.
+fn sold_out_orders(item: Item) -> List<List<Text>> {
+  if item.pause.listing {
+    return samples(item.offer)
+      .filter(sample => sample.price is not none)
+      .map(sample => sample.picks)
+  }
+
+  item.pause.options.map(paused => {
+    item.offer.listing.choices.flat_map(choice => {
+      names = choice.options.map(option => option.name)
+      own = names.filter(name => name == paused)
+      others = names.filter(name => not item.pause.options.has(name))
+      own + others.first_items(max(choice.min - own.size, 0))
+    })
+  })
+}
 
 pub fn samples(offer: Offer) -> List<Sample> {
   // An included option may have to be picked as well, so that its notes are seen.
@@ -72,8 +100,8 @@ pub fn Sample.mistake_in(self, quoted: Int?, currency: Str) -> Text? {
     "an order with {@picks.join(", ")}"
   }
 
-  expected =
-    @price else return quoted.map(_ => Text("{order} was accepted, which the kitchen forbids"))
+  why_not = if @is_sold_out { "is sold out" } else { "the kitchen forbids" }
+  expected = @price else return quoted.map(_ => Text("{order} was accepted, which {why_not}"))
   charged = quoted else return "{order} was refused"
   if charged == expected { return none }
 

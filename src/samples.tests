@@ -14,6 +14,23 @@ test "samples try each option, each choice's bounds and each forbidden combinati
   ]
 }
 
+test "samples try each paused option by itself, and price the rest" {
+  offer = plan.plan([example_dish("Pizza")], Markup {}, roomy).offers[1]
+  pause = Pause { options: ["Thin", "Olives"] }
+  refusals: List<Sample> = [
+    Sample { picks: ["Thin"], price: none, is_sold_out: true },
+    Sample { picks: ["Stuffed", "Olives"], price: none, is_sold_out: true },
+  ]
+  expect samples_under(Item { offer, pause }, pause)
+    == refusals + [
+      Sample { picks: ["Stuffed"], price: 1600 },
+      Sample { picks: ["Stuffed", "Mushrooms", "Anchovies"], price: 1950 },
+      Sample { picks: [], price: none },
+      Sample { picks: ["Small", "Stuffed"], price: none },
+    ]
+  expect samples_under(Item { offer, pause }, Pause { listing: true }) == refusals
+}
+
 test "each kind of wrong answer is put into words" {
   jam = Sample { picks: ["Jam"], price: 250 }
   expect jam.mistake_in(250, "$") is none
@@ -21,4 +38,6 @@ test "each kind of wrong answer is put into words" {
   expect jam.mistake_in(none, "$") == "an order with Jam was refused"
   expect Sample { picks: [], price: none }.mistake_in(0, "$")
     == "an order with no picks was accepted, which the kitchen forbids"
+  expect Sample { picks: ["Jam"], price: none, is_sold_out: true }.mistake_in(250, "$")
+    == "an order with Jam was accepted, which is sold out"
 }

@@ -1,8 +1,51 @@
 // What a service is to hold of its translation, given what's sold out. The translation itself takes
 // no notice of that, so that names and prices stay, and freed room goes to nothing else.
+import ./limits { Pauses }
 import ./menu { Menu, Order }
 import ./offer { Offer }
+import ./pause { Pause }
+import ./rules
 import ./sold_out { SoldOut }
+
+// A listing that the service is to hold, and what of it has to be paused.
+pub data Item { offer: Offer, pause: Pause = Pause {} }
+
+pub spec fn Item.sells(self, order: Order) -> Bool {
+  @offer.sells(order) and not @pause.refuses(order)
+}
+
+// Returns none if the listing has to be removed.
+pub fn item_for(offer: Offer, gone: SoldOut, pauses: Pauses) -> Item? {
+  // Nothing that's sold out can be ordered, and every other order still can.
+  claim every order: Order {
+    (result is some(item) and item.sells(order)) == is_left(offer, gone, order)
+  }
+
+  claim if result is some(item) { item.offer.is_like(offer) }
+  claim match pauses {
+    :nothing => if result is some(item) { item.pause.is_empty() }
+    :listings => result is some(item) and item.pause.options.is_empty()
+    :options => result is some(item) and item.offer.listing == offer.listing
+  }
+
+  match (gone.rest_of(offer), pauses) {
+    (none, :nothing) => none
+    (none, :listings | :options) => Item { offer, pause: Pause { listing: true } }
+    (some(rest), :nothing | :listings) => Item { offer: rest }
+    (some(_), :options) => Item { offer, pause: Pause { options: options_to_pause(offer, gone) } }
+  }
+}
+
+fn options_to_pause(offer: Offer, gone: SoldOut) -> List<Text> {
+  claim every name: Text {
+    result.has(name)
+      == (rules.has_option(offer.listing.choices, name) and gone.has_option(offer.dish.value, name))
+  }
+
+  offer.listing.choices
+    .flat_map(choice => choice.options.map(option => option.name))
+    .filter(name => gone.has_option(offer.dish.value, name))
+}
 
 pub data Stock {
   offers: List<Offer>,
