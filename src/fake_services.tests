@@ -2,13 +2,16 @@
 // turn on.
 import json
 import server/scenarios { FakeResponse, PeerRequest, Peers }
+import ./drawn { selections }
 import ./listing { Listing }
+import ./pause { Pause }
 
 pub data Slot {
   on_sale: Listing? = none,
   in_review: Listing? = none,
   review_ends: Moment,
   rejected: Listing? = none,
+  paused: Pause = Pause {},
 }
 
 pub data Shop {
@@ -21,9 +24,14 @@ pub data Shop {
   ignores_removals: Bool = false,  // It agrees to them, and does nothing.
   option_fee: Int = 0,             // A quote adds this for each pick.
   ignores_max: Bool = false,
-  writes: Int = 0,
+  pausing: Pausing = :unknown,
+  writes: Int = 0,  // uploads and removals
   outage: Outage? = none,
 }
+
+pub type Pausing =
+  | unknown  // The call must never be made.
+  | works
 
 // Begins once so many more calls have been served. For two minutes, every call gets `response`.
 pub data Outage { after_calls: Int, response: FakeResponse, ends: Moment? = none }
@@ -60,6 +68,8 @@ pub Services is Peers {
         json.decode<Listing>(request.body) catch _ { panic("not a listing") },
         request.at,
       )
+      ["PUT", "listings", id, "pause"] =>
+        shop.pause(id, json.try_decode<Pause>(request.body) else panic("not a pause"))
       ["DELETE", "listings", id] => shop.remove(id)
       ["POST", "quotes"] =>
         shop.quote(json.try_decode<Basket>(request.body) else panic("not an order"))
@@ -99,8 +109,15 @@ fn Site.respond(edit self, request: PeerRequest) -> FakeResponse {
 fn Shop.submit(edit self, id: Text, listing: Listing, now: Moment) -> FakeResponse {
   @writes += 1
   on_sale = @slots.get(id)?.on_sale
-  @slots[id] = Slot { on_sale, in_review: listing, review_ends: now + @review_time }
+  paused = @slots.get(id)?.paused else Pause {}
+  @slots[id] = Slot { on_sale, in_review: listing, review_ends: now + @review_time, paused }
   FakeResponse { status: 202 }
+}
+
+fn Shop.pause(edit self, id: Text, paused: Pause) -> FakeResponse {
+  expect @pausing is not :unknown
+  @slots.get_or_insert(id, Slot { review_ends: Moment.epoch() }).paused = paused
+  FakeResponse { status: 204 }
 }
 
 fn Shop.remove(edit self, id: Text) -> FakeResponse {
@@ -112,8 +129,14 @@ fn Shop.remove(edit self, id: Text) -> FakeResponse {
 
 data Basket is json.Json { listing: Text, picks: List<Text> }
 
+fn Slot.refuses(self, picks: [Text]) -> Bool {
+  @paused.listing or picks.any(pick => @paused.options.has(pick))
+}
+
 fn Shop.quote(self, basket: Basket) -> FakeResponse {
   listing = @slots.get(basket.listing)?.on_sale else return FakeResponse { status: 404 }
+  if @slots[basket.listing].refuses(basket.picks) { return FakeResponse { status: 422 } }
+
   var total: Int = listing.price, found = 0
   for choice in listing.choices {
     picks = choice.options.filter(option => basket.picks.has(option.name))
@@ -154,6 +177,7 @@ fn Shop.catalog(self) -> FakeResponse {
       .raw("on_sale", json.encode(slot.on_sale))
       .raw("in_review", json.encode(slot.in_review))
       .raw("rejected", rejected)
+      .raw("paused", if slot.paused == Pause {} { "null" } else { json.encode(slot.paused) })
       .finish()
   })
 
@@ -164,4 +188,17 @@ fn Shop.catalog(self) -> FakeResponse {
 pub fn Shop.on_sale(self) -> List<Text> {
   listings = @slots.filter_map((_, slot) => slot.on_sale)
   listings.map(listing => Text("{listing.name} {listing.price}")).sorted()
+}
+
+// Each order that a customer can place, as its listing's name and its picks.
+pub fn Shop.orders(self) -> List<Text> {
+  @slots.values().flat_map(slot => slot.orders_of(slot.on_sale)).sorted()
+}
+
+fn Slot.orders_of(self, held: Listing?) -> List<Text> {
+  listing = held else return []
+  selections(listing.choices)
+    .map(picks => picks.map(pick => pick.name))
+    .filter(picks => not @refuses(picks))
+    .map(picks => ([listing.name] + picks).join(" + "))
 }

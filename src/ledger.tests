@@ -15,16 +15,19 @@ const same = Held.listing(soup)
 const reworded = Held.listing(Listing { ..soup, description: "Soup." })
 const dearer = Held.listing(Listing { ..soup, price: 700 })
 
-fn ledger_with(entry: Entry) -> Ledger {
-  var ledger = Ledger(plan.plan([example_dish("Minestrone")], Markup {}, roomy).offers)
+fn ledger_with(entry: Entry, pause: Pause = Pause {}) -> Ledger {
+  offers = plan.plan([example_dish("Minestrone")], Markup {}, roomy).offers
+  var ledger = Ledger(Stock { items: offers.map(offer => Item { offer, pause }), can_pause: true })
   ledger.entries[soup.id()] = entry
-  ledger.pricings[soup.id()] = :right(entry.on_sale)
+  ledger.pricings[soup.id()] = :right(entry.on_sale, entry.paused)
   ledger
 }
 
-fn verdict(entry: Entry) -> Text {
-  ledger = ledger_with(entry)
-  action = if ledger.to_take_down().size > 0 {
+fn verdict(entry: Entry, pause: Pause = Pause {}) -> Text {
+  ledger = ledger_with(entry, pause)
+  action = if ledger.is_pause_due(soup.id()) {
+    "set pause"
+  } else if ledger.to_take_down().size > 0 {
     "take down"
   } else if ledger.to_upload().size > 0 {
     "upload"
@@ -48,6 +51,32 @@ test verdict {
   Entry { on_sale: same, in_review: dearer }   => "wrong, take down"
   Entry { on_sale: :listing(Listing { ..soup, name: "Mine" }) } => "wrong, take down"
   Entry { on_sale: :unreadable }               => "wrong, take down"
+}
+
+const stopped = Pause { listing: true }
+
+fn verdict_if_sold_out(entry: Entry) -> Text { verdict(entry, stopped) }
+
+test verdict_if_sold_out {
+  Entry {}                                     => "missing, set pause"
+  Entry { paused: stopped }                    => "missing, upload"
+  Entry { on_sale: same }                      => "wrong, set pause"
+  Entry { in_review: same }                    => "wrong, set pause"
+  Entry { on_sale: same, paused: stopped }     => "paused, leave"
+  Entry { in_review: same, paused: stopped }   => "in_review, leave"
+  Entry { on_sale: reworded, paused: stopped } => "paused, upload"
+  Entry { on_sale: dearer, paused: stopped }   => "wrong, take down"
+}
+
+test "a pause is lifted from what's back, and never from what's wrong" {
+  expect verdict(Entry { on_sale: same, paused: stopped }) == "still_paused, set pause"
+  expect verdict(Entry { on_sale: dearer, paused: stopped }) == "wrong, take down"
+}
+
+test "a listing is priced again once its pause is lifted" {
+  var ledger = ledger_with(Entry { on_sale: same, paused: stopped })
+  ledger.entries[soup.id()].paused = Pause {}
+  expect ledger.to_price() == [soup.id()]
 }
 
 test "a listing that isn't on the menu has to go" {

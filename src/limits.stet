@@ -15,6 +15,7 @@ pub data Limits is Json {
   max_listings: Size? = none,
   // Keeps one dish with many extras from burying the rest of the menu.
   max_listings_per_dish: Size = 50,
+  pauses: Pauses = :nothing,
 }
 
 // What a service can stop selling for a while. One that pauses options can pause listings too.

@@ -119,7 +119,10 @@ fn print_sections(sections: [List<Text>]) {
 
 fn run(options: Options) -> u8 {
   claim if options.command is not :publish(_) {
-    Api.upload never called and Api.take_down never called and website.publish never called
+    Api.upload never called
+      and Api.take_down never called
+      and Api.set_pause never called
+      and website.publish never called
   }
 
   master = read_menu(options)

@@ -133,7 +133,7 @@ const rosas_places = `
   {"services": [
     {"name": "Dashly", "url": "https://dashly.example/api", "markup": {"percent": 10},
      "limits": {"max_allergy_note_length": 200, "option_allergy_notes": true,
-                "priced_options": true, "multiple_picks": true, "hours": true}},
+                "priced_options": true, "multiple_picks": true, "hours": true, "pauses": "options"}},
     {"name": "TownEats", "url": "https://towneats.example/api", "markup": {},
      "limits": {"max_allergy_note_length": 80, "max_choices": 0, "max_listings": 8}}]}
   `
@@ -302,7 +302,7 @@ test "the preview drops an emptied choice, and a dish that has too few options l
         {"services": [
           {"name": "Forkful", "url": "https://forkful.example/api", "markup": {},
            "limits": {"max_allergy_note_length": 16, "option_allergy_notes": true,
-                      "multiple_picks": true}}]}
+                      "multiple_picks": true, "pauses": "listings"}}]}
         `,
     )
     write_file(
@@ -336,11 +336,12 @@ const small_menu = `
        "options": [{"name": "Milk", "price": 0.5}, {"name": "Lemon"}]}]}]}
   `
 
-// North adds 10% and can show choices. South is flat, and shows no allergy notes.
+// North adds 10%, and can show choices and perhaps pause them. South is flat, and shows no allergy
+// notes.
 const small_places = `
   {"website": {"url": "SITE/menu.html"}, "services": [
     {"name": "north", "url": "NORTH", "markup": {"percent": 10},
-     "limits": {"max_allergy_note_length": 50, "priced_options": true}},
+     "limits": {"max_allergy_note_length": 50, "priced_options": true PAUSES}},
     {"name": "south", "url": "SOUTH", "markup": {},
      "limits": {"max_allergy_note_length": 0, "max_choices": 0}}]}
   `
@@ -351,6 +352,7 @@ const south_menu: List<Text> = ["Tea (Lemon) 200", "Tea (Milk) 250", "Tea 200"]
 fn with_services(north: Shop = Shop {}, story: fn()) {
   Peers.shops["north"] = north
   addresses = small_places
+    .replace("PAUSES", if north.pausing is :unknown { "" } else { `, "pauses": "options"` })
     .replace("NORTH", peer_address("north"))
     .replace("SOUTH", peer_address("south"))
     .replace("SITE", peer_address("website"))
@@ -678,6 +680,55 @@ test "where nothing can be paused, a listing is removed or replaced until it's b
     _ = printed_by("back Lemon")
     expect run_command("publish").stdout.starts_with("north: 3 of 3 live, 1 uploaded, 1 taken down")
     expect on_sale("south") == south_menu
+  })
+}
+
+const pausing_shop = Shop { pausing: :works, review_time: 7s }
+const north_orders: List<Text> = ["Cake", "Tea", "Tea (Milk)", "Tea + Lemon"]
+
+fn orders_at_north() -> List<Text> { Peers.shops["north"].orders() }
+
+test "where options can be paused, selling out and coming back upload and remove nothing" {
+  with_services(pausing_shop, () => {
+    if each(true, false) { expect run_command("publish").exit_code == 0 }
+    _ = printed_by("out Cake Lemon")
+    run = run_command("publish")
+    expect run.exit_code == 0 and run.stdout.starts_with("north: 2 of 2 live, ")
+    expect run.stdout.lines()[1..6]
+      == ["  live: Tea (Milk)", "  live: Tea", "  sold out: Cake", "  sold out: Tea (Lemon)", ""]
+    expect orders_at_north() == ["Tea", "Tea (Milk)"] and run_command("check").exit_code == 0
+
+    _ = printed_by("back --all")
+    expect run_command("publish --wait 0s").exit_code == 0 and orders_at_north() == north_orders
+    expect Peers.shops["north"].writes == 3
+  })
+}
+
+test "where only listings can be paused, one with a sold-out option is replaced" {
+  with_services(pausing_shop, () => {
+    places = read_file("places.json") else panic("it was just written")
+    write_file("places.json", places.replace(`"options"`, `"listings"`))
+    expect run_command("publish").exit_code == 0
+
+    _ = printed_by("out Milk Lemon")
+    expect run_command("publish").stdout.starts_with("north: 2 of 2 live, 1 uploaded, 1 taken down")
+    expect orders_at_north() == ["Cake", "Tea"] and on_sale("north") == north_menu
+  })
+}
+
+test "check finds a pause that's missing, and one that should be lifted, and sets neither" {
+  with_services(pausing_shop, () => {
+    _ = printed_by("out Cake")
+    expect run_command("publish").exit_code == 0
+    write_file("sold_out.json", `[{"name": "Lemon"}]`)
+    run = run_command("check")
+    expect run.exit_code == 1
+      and run.stdout.lines().first_items(3) == [
+        "north: 1 of 3 live, 0 uploaded, 0 taken down",
+        "  WRONG and not taken down: Tea: it could still sell something sold out",
+        "  still paused: Cake: its pause should be lifted",
+      ]
+    expect orders_at_north() == north_orders[1..]
   })
 }
 

@@ -2,24 +2,22 @@
 import tasks
 import ./calls { call_each }
 import ./ledger { Ledger, Pricing }
-import ./offer { Offer }
-import ./samples { samples }
+import ./samples { samples_under }
 import ./service_api { Api }
+import ./stock { Stock }
 
 const poll_interval = 5s
 
 // Waits up to `wait` for reviews, and tells `announce` what it's waiting for.
-pub fn publish(
-  api: Api,
-  offers: [Offer],
-  currency: Str,
-  wait: Duration,
-  announce: fn(Str),
-) -> Ledger {
-  var ledger = Ledger(offers)
+pub fn publish(api: Api, stock: Stock, currency: Str, wait: Duration, announce: fn(Str)) -> Ledger {
+  var ledger = Ledger(stock)
   if not read_back(api, edit ledger) { return ledger }
 
-  // What's out of date goes first. It mustn't be sold during a review, and it takes up room.
+  // A listing that can sell something sold out is only taken down if it can't be paused.
+  set_pauses(api, edit ledger, ledger.entries.keys())
+
+  // What's out of date goes before any upload. It mustn't be sold during a review, and it takes up
+  // room.
   _ = take_down_faulty(api, edit ledger)
   upload(api, edit ledger, ledger.to_upload())
 
@@ -28,6 +26,7 @@ pub fn publish(
   loop {
     // Each listing is checked as soon as it's on sale, so that a wrong one isn't there for long.
     if read_back(api, edit ledger) {
+      set_pauses(api, edit ledger, ledger.entries.keys())
       price_samples(api, edit ledger, currency)
       if take_down_faulty(api, edit ledger) { _ = read_back(api, edit ledger) }
     }
@@ -40,14 +39,15 @@ pub fn publish(
     announced = awaited
     if tasks.sleep(min(poll_interval, time_left)) is not :woke { return ledger }
 
-    // Failed removals and samples come round again above. Failed uploads have to be sent anew.
+    // Failed pauses, removals and samples come round again above. Failed uploads have to be sent
+    // anew.
     if ledger.unknown_because is none { upload(api, edit ledger, ledger.unsent.keys()) }
   }
 }
 
 // Finds out where each listing stands, and changes nothing.
-pub fn look(api: Api, offers: [Offer], currency: Str) -> Ledger {
-  var ledger = Ledger(offers)
+pub fn look(api: Api, stock: Stock, currency: Str) -> Ledger {
+  var ledger = Ledger(stock)
   if read_back(api, edit ledger) { price_samples(api, edit ledger, currency) }
 
   ledger
@@ -64,6 +64,21 @@ fn read_back(api: Api, edit ledger: Ledger) -> Bool {
   true
 }
 
+// Sets or lifts the pause of each of these that needs it, and then reads back what came of that.
+fn set_pauses(api: Api, edit ledger: Ledger, among: [Text]) {
+  ids = among.filter(id => ledger.is_pause_due(id))
+  if ids.is_empty() { return }
+
+  for index, answer in call_each(ids, id => api.set_pause(id, ledger.pause_for(id))) {
+    match answer {
+      :ok(_) => ledger.note_paused(ids[index])
+      :failed(failure) => ledger.pause_failures[ids[index]] = failure
+    }
+  }
+
+  _ = read_back(api, edit ledger)
+}
+
 // Returns whether there was anything to take down.
 fn take_down_faulty(api: Api, edit ledger: Ledger) -> Bool {
   ids = ledger.to_take_down()
@@ -77,8 +92,15 @@ fn take_down_faulty(api: Api, edit ledger: Ledger) -> Bool {
   not ids.is_empty()
 }
 
-fn upload(api: Api, edit ledger: Ledger, ids: [Text]) {
-  for index, answer in call_each(ids, id => api.upload(ledger.wanted[id])) {
+fn upload(api: Api, edit ledger: Ledger, due: [Text]) {
+  // A review may end at any moment, so a listing's pause has to be there before it is.
+  set_pauses(api, edit ledger, due.filter(id => not ledger.may_upload(id)))
+  ids = due.filter(id => ledger.may_upload(id))
+  for id in due {
+    if not ledger.may_upload(id) { ledger.note_held_back(id) }
+  }
+
+  for index, answer in call_each(ids, id => api.upload(ledger.wanted[id].offer)) {
     match answer {
       :ok(_) => ledger.note_uploaded(ids[index])
       :failed(failure) => ledger.note_not_uploaded(ids[index], failure)
@@ -97,11 +119,12 @@ fn price_samples(api: Api, edit ledger: Ledger, currency: Str) {
 }
 
 fn price_listing(api: Api, ledger: Ledger, id: Text, currency: Str) -> Pricing {
-  for sample in samples(ledger.wanted[id]) {
+  entry = ledger.entries[id]
+  for sample in samples_under(ledger.wanted[id], entry.paused) {
     if sample.mistake_in(api.quote(id, sample.picks), currency) is some(mistake) {
       return :wrong(mistake)
     }
   }
 
-  :right(ledger.entries[id].on_sale)
+  :right(entry.on_sale, entry.paused)
 }

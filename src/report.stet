@@ -60,11 +60,11 @@ pub fn failure(place: Str, why: Str, sold_out: [Text] = []) -> Section {
 }
 
 pub fn service(place: Str, ledger: Ledger, sold_out: [Text], omissions: [Omission]) -> Section {
-  // A service is only done if it answered, has every listing live, and can sell nothing that's
-  // wrong.
+  // A service is only done if it answered, has every listing live but for what's sold out, and can
+  // sell nothing that's wrong.
   claim if result.verdict is :done {
     ledger.unknown_because is none
-      and every id, _ in ledger.wanted { ledger.is_live(id) }
+      and every id, _ in ledger.wanted { ledger.is_in_order(id) }
       and every id, entry in ledger.entries {
         not (ledger.is_wrong(id, entry) and entry.can_be_sold())
       }
@@ -85,12 +85,16 @@ pub fn service(place: Str, ledger: Ledger, sold_out: [Text], omissions: [Omissio
   }
 
   live = standings.count(standing => standing.state is :live)
+  with_orders = ledger.wanted.count((_, item) => not item.pause.listing)
+
+  // The sold-out lines speak for a listing that's paused as it should be.
+  shown = standings.filter(standing => standing.state is not :paused or standing.detail is not none)
   heading: List<Text> = [
-    "{place}: {live} of {ledger.wanted.size} live, {ledger.uploaded} uploaded, {ledger.taken_down.size} taken down",
+    "{place}: {live} of {with_orders} live, {ledger.uploaded} uploaded, {ledger.taken_down.size} taken down",
   ]
   Section {
     verdict: worst(standings.map(standing => verdict_on(standing))),
-    lines: heading + standings.map(standing => standing_line(standing)) + rest,
+    lines: heading + shown.map(standing => standing_line(standing)) + rest,
   }
 }
 
@@ -114,9 +118,10 @@ pub fn worst(verdicts: [Verdict]) -> Verdict {
 
 fn verdict_on(standing: Standing) -> Verdict {
   match standing.state {
-    :live => if standing.detail is none { :done } else { :needs_attention }
+    :live | :paused => if standing.detail is none { :done } else { :needs_attention }
     :in_review => :waiting
-    :wrong | :unchecked | :missing | :rejected => :needs_attention
+    :wrong | :unchecked | :pause_unchecked | :still_paused | :missing | :rejected =>
+      :needs_attention
   }
 }
 

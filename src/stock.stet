@@ -48,32 +48,35 @@ fn options_to_pause(offer: Offer, gone: SoldOut) -> List<Text> {
 }
 
 pub data Stock {
-  offers: List<Offer>,
+  items: List<Item>,
+  can_pause: Bool = false,
   lines: List<Text> = [],  // what the owner is told is sold out
 }
 
-pub fn Stock.new(planned: [Offer], master: Menu, gone: SoldOut) -> Stock {
-  claim result.is_for(planned, gone)
+pub fn Stock.new(planned: [Offer], pauses: Pauses, master: Menu, gone: SoldOut) -> Stock {
+  claim result.is_for(planned, gone) and result.can_pause == (pauses is not :nothing)
 
   Stock {
-    offers: planned.filter_map(offer => gone.rest_of(offer)),
+    items: planned.filter_map(offer => item_for(offer, gone, pauses)),
+    can_pause: pauses is not :nothing,
     lines: gone.lines(master.dishes),
   }
 }
 
 // Whether it sells nothing that's sold out, and every other order of the planned listings.
 pub spec fn Stock.is_for(self, planned: [Offer], gone: SoldOut) -> Bool {
-  every rest in @offers {
-    any offer in planned { stands_for(rest, offer, gone) }
+  every item in @items {
+    any offer in planned { stands_for(item, offer, gone) }
   }
     and every offer in planned {
-      any rest in @offers { stands_for(rest, offer, gone) }
+      any item in @items { stands_for(item, offer, gone) }
         or every order: Order { not is_left(offer, gone, order) }
     }
 }
 
-spec fn stands_for(rest: Offer, offer: Offer, gone: SoldOut) -> Bool {
-  rest.is_like(offer) and every order: Order { rest.sells(order) == is_left(offer, gone, order) }
+spec fn stands_for(item: Item, offer: Offer, gone: SoldOut) -> Bool {
+  item.offer.is_like(offer)
+    and every order: Order { item.sells(order) == is_left(offer, gone, order) }
 }
 
 spec fn is_left(offer: Offer, gone: SoldOut, order: Order) -> Bool {

@@ -27,11 +27,12 @@ pub fn prepare(master: Menu, gone: SoldOut, listed: Places) -> List<Visit> {
       and result[at].content is :listings(planned, stock, _)
       and service.is_plan(planned, master)
       and stock.is_for(planned.offers, gone)
+      and stock.can_pause == (service.limits.pauses is not :nothing)
   }
 
   var visits = listed.services.map(service => {
     planned = service.plan(master)
-    stock = Stock(planned.offers, master, gone)
+    stock = Stock(planned.offers, service.limits.pauses, master, gone)
     Visit {
       name: service.name,
       url: service.url,
@@ -54,13 +55,18 @@ pub type Purpose = look | publish(wait: Duration)
 
 pub fn Visit.make(self, tokens: Path, purpose: Purpose) -> Section {
   claim if purpose is :look {
-    Api.upload never called and Api.take_down never called and website.publish never called
+    Api.upload never called
+      and Api.take_down never called
+      and Api.set_pause never called
+      and website.publish never called
   }
 
   claim before Api.upload(_, offer) {
     @content is :listings(_, stock, _)
-      and any each in stock.offers { each.listing == offer.listing }
+      and any item in stock.items { item.offer.listing == offer.listing }
   }
+
+  claim before Api.set_pause(_, _, _) { @content is :listings(_, stock, _) and stock.can_pause }
 
   connection = calls.connect(@url, "{tokens}/{@name}") catch e {
     sold_out: [Text] = if @content is :listings(_, stock, _) { stock.lines } else { [] }
@@ -75,9 +81,8 @@ pub fn Visit.make(self, tokens: Path, purpose: Purpose) -> Section {
     :listings(planned, stock, currency) => {
       api = Api(connection)
       ledger = match purpose {
-        :look => publish.look(api, stock.offers, currency)
-        :publish(wait) =>
-          publish.publish(api, stock.offers, currency, wait, what => @announce(what))
+        :look => publish.look(api, stock, currency)
+        :publish(wait) => publish.publish(api, stock, currency, wait, what => @announce(what))
       }
 
       report.service(@name, ledger, stock.lines, planned.left_out)
