@@ -25,13 +25,18 @@ pub data Shop {
   option_fee: Int = 0,             // A quote adds this for each pick.
   ignores_max: Bool = false,
   pausing: Pausing = :unknown,
-  writes: Int = 0,  // uploads and removals
+  garbles_removals: Bool = false,  // It does them, and answers 500.
+  sold_out: List<Text> = [],       // No call may put an order with one of these names on sale.
+  writes: Int = 0,                 // uploads and removals
   outage: Outage? = none,
 }
 
 pub type Pausing =
   | unknown  // The call must never be made.
   | works
+  | fails_with(status: u16)
+  | ignored     // It agrees, and does nothing.
+  | unenforced  // It shows the pause, and takes the orders anyway.
 
 // Begins once so many more calls have been served. For two minutes, every call gets `response`.
 pub data Outage { after_calls: Int, response: FakeResponse, ends: Moment? = none }
@@ -61,7 +66,8 @@ pub Services is Peers {
     if edit shop.outage is some(outage) and outage.is_on(request.at) { return outage.response }
 
     shop.end_reviews(request.at)
-    match request.route {
+    exposed = shop.exposed()
+    response = match request.route {
       ["GET", "listings"] => shop.catalog()
       ["PUT", "listings", id] => shop.submit(
         id,
@@ -75,7 +81,18 @@ pub Services is Peers {
         shop.quote(json.try_decode<Basket>(request.body) else panic("not an order"))
       else => FakeResponse { status: 404 }
     }
+
+    expect shop.exposed().all(order => exposed.has(order))
+    response
   }
+}
+
+// The sold-out orders that can be placed, now or as soon as a review ends.
+fn Shop.exposed(self) -> List<Text> {
+  if @sold_out.is_empty() { return [] }
+  @slots.values()
+    .flat_map(slot => slot.orders_of(slot.on_sale) + slot.orders_of(slot.in_review))
+    .filter(order => @sold_out.any(name => order.contains(name)))
 }
 
 fn Outage.is_on(edit self, now: Moment) -> Bool {
@@ -116,7 +133,11 @@ fn Shop.submit(edit self, id: Text, listing: Listing, now: Moment) -> FakeRespon
 
 fn Shop.pause(edit self, id: Text, paused: Pause) -> FakeResponse {
   expect @pausing is not :unknown
-  @slots.get_or_insert(id, Slot { review_ends: Moment.epoch() }).paused = paused
+  if @pausing is :fails_with(status) { return FakeResponse { status } }
+  if @pausing is not :ignored {
+    @slots.get_or_insert(id, Slot { review_ends: Moment.epoch() }).paused = paused
+  }
+
   FakeResponse { status: 204 }
 }
 
@@ -124,7 +145,9 @@ fn Shop.remove(edit self, id: Text) -> FakeResponse {
   if @refuses_removals { return FakeResponse { status: 403 } }
   if @ignores_removals { return FakeResponse { status: 202 } }
   @writes += 1
-  FakeResponse { status: if @slots.swap_remove(id) is none { 404 } else { 204 } }
+  was_there = @slots.swap_remove(id) is not none
+  if @garbles_removals { return FakeResponse { status: 500 } }
+  FakeResponse { status: if was_there { 204 } else { 404 } }
 }
 
 data Basket is json.Json { listing: Text, picks: List<Text> }
@@ -135,7 +158,9 @@ fn Slot.refuses(self, picks: [Text]) -> Bool {
 
 fn Shop.quote(self, basket: Basket) -> FakeResponse {
   listing = @slots.get(basket.listing)?.on_sale else return FakeResponse { status: 404 }
-  if @slots[basket.listing].refuses(basket.picks) { return FakeResponse { status: 422 } }
+  if @pausing is not :unenforced and @slots[basket.listing].refuses(basket.picks) {
+    return FakeResponse { status: 422 }
+  }
 
   var total: Int = listing.price, found = 0
   for choice in listing.choices {

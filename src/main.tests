@@ -8,9 +8,10 @@ import server/scenarios {
 }
 import ./drawn { one_of, random_limits, random_markup }
 import ./drawn_files { service_json, valid_menu_file }
-import ./fake_services { Cache, Outage, Services, Shop, Site, Slot }
+import ./fake_services { Cache, Outage, Pausing, Services, Shop, Site, Slot }
 import ./fixtures { example_menu_json }
 import ./listing { Listing }
+import ./pause { Pause }
 import ./plan
 
 with scenarios
@@ -650,10 +651,17 @@ test "a service that goes down before its samples are priced is asked again" {
 
 // ## Selling out
 
+// From here on, the services fail the test if a call puts any of these on sale.
+fn sell_out(names: Str) {
+  _ = printed_by("back --all")
+  if not names.is_empty() { _ = printed_by("out {names}") }
+  for _, edit shop in Peers.shops { shop.sold_out = names.words().map(name => Text(name)) }
+}
+
 test "where nothing can be paused, a listing is removed or replaced until it's back" {
   with_services(() => {
     expect run_command("publish").exit_code == 0
-    _ = printed_by("out Lemon")
+    sell_out("Lemon")
     expect run_command("check").exit_code == 1
 
     run = run_command("publish")
@@ -677,7 +685,7 @@ test "where nothing can be paused, a listing is removed or replaced until it's b
     expect Peers.shops["north"].slots.all((_, slot) => slot.on_sale?.choices == [])
     expect on_sale("south") == south_menu[1..] and run_command("check").exit_code == 0
 
-    _ = printed_by("back Lemon")
+    sell_out("")
     expect run_command("publish").stdout.starts_with("north: 3 of 3 live, 1 uploaded, 1 taken down")
     expect on_sale("south") == south_menu
   })
@@ -691,14 +699,14 @@ fn orders_at_north() -> List<Text> { Peers.shops["north"].orders() }
 test "where options can be paused, selling out and coming back upload and remove nothing" {
   with_services(pausing_shop, () => {
     if each(true, false) { expect run_command("publish").exit_code == 0 }
-    _ = printed_by("out Cake Lemon")
+    sell_out("Cake Lemon")
     run = run_command("publish")
     expect run.exit_code == 0 and run.stdout.starts_with("north: 2 of 2 live, ")
     expect run.stdout.lines()[1..6]
       == ["  live: Tea (Milk)", "  live: Tea", "  sold out: Cake", "  sold out: Tea (Lemon)", ""]
     expect orders_at_north() == ["Tea", "Tea (Milk)"] and run_command("check").exit_code == 0
 
-    _ = printed_by("back --all")
+    sell_out("")
     expect run_command("publish --wait 0s").exit_code == 0 and orders_at_north() == north_orders
     expect Peers.shops["north"].writes == 3
   })
@@ -710,7 +718,7 @@ test "where only listings can be paused, one with a sold-out option is replaced"
     write_file("places.json", places.replace(`"options"`, `"listings"`))
     expect run_command("publish").exit_code == 0
 
-    _ = printed_by("out Milk Lemon")
+    sell_out("Milk Lemon")
     expect run_command("publish").stdout.starts_with("north: 2 of 2 live, 1 uploaded, 1 taken down")
     expect orders_at_north() == ["Cake", "Tea"] and on_sale("north") == north_menu
   })
@@ -737,6 +745,130 @@ test "a service that can't be reached still has the sold-out lines" {
     _ = printed_by("out Cake")
     if each(true, false) { set_peer("north", :down) } else { remove_file("tokens/north") }
     expect run_command("publish").stdout.lines()[1] == "  sold out: Cake"
+  })
+}
+
+// ## Pauses that go wrong
+
+fn with_north_published(story: fn()) {
+  with_services(pausing_shop, () => {
+    expect run_command("publish").exit_code == 0
+    story()
+  })
+}
+
+fn spoil_pauses() {
+  pausing = each<Pausing>(:fails_with(403), :fails_with(503), :ignored)
+  Peers.shops["north"].pausing = pausing
+}
+
+test "a listing that can't be paused is taken down, and isn't put back" {
+  with_north_published(() => {
+    spoil_pauses()
+    sell_out("Cake Lemon")
+    run = run_command("publish --wait 1m")
+    expect run.exit_code == 1 and orders_at_north() == ["Tea (Milk)"]
+    expect run.stdout.contains(
+      "not listed: Tea: it was taken down, as it could still sell something sold out, and pausing"
+    )
+
+    expect run_command("publish --wait 0s").stdout.contains("Tea: it wasn't uploaded, as pausing")
+    expect Peers.shops["north"].writes == 3 + 2
+  })
+}
+
+test "a listing that was taken down for want of a pause goes back up once it can have one" {
+  with_north_published(() => {
+    Peers.shops["north"].pausing = :fails_with(503)
+    sell_out("Lemon")
+    process = start_command("publish")
+    wait(1m)
+    expect orders_at_north() == ["Cake", "Tea (Milk)"]
+    Peers.shops["north"].pausing = :works
+    expect process.wait_for_exit(1m) == 0 and orders_at_north() == north_orders[..3]
+  })
+}
+
+test "the owner is told if what's sold out can be neither paused nor taken down" {
+  with_north_published(() => {
+    spoil_pauses()
+    Peers.shops["north"].refuses_removals = true
+    sell_out("Lemon")
+    run = run_command("publish --wait 1m")
+    expect run.exit_code == 1
+      and run.stdout.contains("WRONG and not taken down: Tea: it could still sell something sold")
+  })
+}
+
+test "a pause that shows but doesn't stop orders is found by the samples" {
+  with_north_published(() => {
+    Peers.shops["north"].pausing = :unenforced
+    sell_out("Cake Lemon")
+    run = run_command("publish")
+    expect run.exit_code == 1 and on_sale("north") == ["Tea (Milk) 275"]
+    expect run.stdout.contains("an order with Lemon was accepted, which is sold out")
+  })
+}
+
+test "a pause that can't be lifted needs attention, and costs no other order" {
+  with_north_published(() => {
+    sell_out("Cake Lemon")
+    expect run_command("publish").exit_code == 0
+    spoil_pauses()
+    sell_out("")
+    run = run_command("publish --wait 1m")
+    expect run.exit_code == 1 and run.stdout.starts_with("north: 1 of 3 live, 0 uploaded, 0 taken")
+    expect run.stdout.contains("  still paused: Tea: its pause should be lifted, and that failed")
+    expect orders_at_north() == ["Tea", "Tea (Milk)"]
+  })
+}
+
+test "a pause that was set by hand is lifted, or is reported where that call can't be made" {
+  north = each(pausing_shop, Shop {})
+  with_services(north, () => {
+    expect run_command("publish").exit_code == 0
+    for _, edit slot in Peers.shops["north"].slots { slot.paused = Pause { listing: true } }
+
+    run = run_command("publish")
+    if north.pausing is :works {
+      expect run.exit_code == 0 and orders_at_north() == north_orders
+    } else {
+      expect run.exit_code == 1 and run.stdout.count("  still paused: ") == 3
+    }
+
+    expect Peers.shops["north"].writes == 3
+  })
+}
+
+test "a pause that has no listing is cleared away" {
+  with_north_published(() => {
+    paused = Pause { listing: true }
+    Peers.shops["north"].slots["old"] = Slot { review_ends: Moment.epoch(), paused }
+    expect run_command("check").stdout.contains("  still paused: listing old: ")
+    expect run_command("publish").exit_code == 0 and not Peers.shops["north"].slots.has("old")
+  })
+}
+
+test "a listing that can't be removed keeps its pause, and a new price gets one of its own" {
+  with_north_published(() => {
+    sell_out("Cake")
+    expect run_command("publish").exit_code == 0
+    Peers.shops["north"].refuses_removals = true
+    change_menu(`"price": 5`, `"price": 6`)
+    expect run_command("publish").exit_code == 1 and orders_at_north() == north_orders[1..]
+    expect on_sale("north").has("Cake 660")
+  })
+}
+
+test "a listing that's taken down and sent again is paused again first" {
+  with_north_published(() => {
+    sell_out("Cake")
+    expect run_command("publish").exit_code == 0
+    meddle()
+    is_garbled = each(true, false)
+    Peers.shops["north"].garbles_removals = is_garbled
+    expect run_command("publish").exit_code == 0 and on_sale("north") == north_menu
+    expect orders_at_north() == north_orders[1..]
   })
 }
 
@@ -960,6 +1092,55 @@ test "two people can publish at once, to services that keep failing" (percent: F
 }
 
 type Flakiness = Int where 0 <= it <= 80
+
+// Lemon is back, and milk has run out. Tea may have a new price too, which takes new listings.
+fn with_new_list(story: fn()) {
+  with_north_published(() => {
+    sell_out("Lemon")
+    expect run_command("publish").exit_code == 0
+    if each(true, false) { change_menu(`"price": 2,`, `"price": 3,`) }
+    sell_out("Milk")
+    story()
+
+    wait(1m)
+    expect run_command("publish").exit_code == 0
+    expect orders_at_north() == ["Cake", "Tea", "Tea + Lemon"]
+    expect Peers.shops["south"].orders() == ["Tea", "Tea (Lemon)"]
+  })
+}
+
+fn expect_told_of_milk(run: CommandResult) {
+  for section in run.stdout.split_text("\n\n") {
+    shop = Peers.shops.get(section.cut(':').0) else continue
+    if shop.orders().any(order => order.contains("Milk")) {
+      expect section.contains("WRONG") or section.contains("UNKNOWN")
+      expect run.exit_code is 1 | 143  // A simulation may stop it with SIGTERM.
+    }
+  }
+}
+
+test "whatever fails, nothing sold out is put on sale, and the owner is told of any that's left" {
+  with_new_list(() => expect_told_of_milk(simulate(() => run_command("publish --wait 20s"))))
+}
+
+test "two people can publish what's sold out at once" (percent: Flakiness) {
+  with_new_list(() => {
+    for place in ["north", "south"] { set_peer(place, :flaky(percent)) }
+    runs = simulate(only: [], () => tasks.map_index(2, _ => run_command("publish --wait 20s")))
+    for run in runs { expect_told_of_milk(run) }
+    for place in ["north", "south"] { set_peer(place, :ok) }
+  })
+}
+
+test "an outage only delays pauses, whichever call it begins at" {
+  response = each(FakeResponse { status: 503 }, FakeResponse { status: 504, delay_ms: 60_000 })
+  with_new_list(() => {
+    after_calls = each(1..10)
+    Peers.shops["north"].outage = Outage { after_calls, response }
+    expect run_command("publish").exit_code == 0
+    expect orders_at_north() == ["Cake", "Tea", "Tea + Lemon"]
+  })
+}
 
 test "a catalog that makes no sense is never taken for an empty one" {
   with_services(() => {
