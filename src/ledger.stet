@@ -11,6 +11,7 @@ const sells_sold_out = "it could still sell something sold out"
 
 pub data Ledger {
   can_pause: Bool,
+  shortages: Map<Text, Pause>,        // by name, what's sold out of each listing
   wanted: Map<Text, Item>,            // by id, as are the other maps
   entries: Map<Text, Entry> = Map(),  // as last read, but for the removals and pauses since
   failures: Map<Text, Text> = Map(),  // what last went wrong with each
@@ -31,6 +32,7 @@ pub type Pricing = right(Held, Pause) | wrong(Text) | unanswered(Failure)
 pub fn Ledger.new(stock: Stock) -> Ledger {
   Ledger {
     can_pause: stock.can_pause,
+    shortages: stock.shortages,
     wanted: Map.of(stock.items, item => (item.offer.listing.id(), item)),
   }
 }
@@ -68,10 +70,22 @@ pub fn Ledger.fault(self, id: Text, entry: Entry) -> Text? {
 
 // Returns a fault that no pause would mend.
 fn Ledger.lasting_fault(self, id: Text, entry: Entry) -> Text? {
-  item = @wanted.get(id) else return off_menu
+  item = @wanted.get(id) else return @why_unwanted(entry)
   if @pricings.get(id) is some(:wrong(mistake)) { return mistake }
 
   difference(item.offer.listing, entry.on_sale) else difference(item.offer.listing, entry.in_review)
+}
+
+fn Ledger.why_unwanted(self, entry: Entry) -> Text {
+  for held in [entry.on_sale, entry.in_review] {
+    :listing(shown) = held else continue
+    short = @shortages.get(shown.name) else continue
+    names = shown.choices.flat_map(choice => choice.options.map(option => option.name))
+    needed = Pause { ..short, options: short.options.filter(name => names.has(name)) }
+    if not entry.paused.covers(needed) { return sells_sold_out }
+  }
+
+  off_menu
 }
 
 fn difference(wanted: Listing, held: Held) -> Text? {
@@ -315,7 +329,7 @@ pub fn Ledger.standings(self) -> List<Standing> {
     if @wanted.has(id) { return none }
     name = name_of(id, entry)
     if entry.can_be_sold() {
-      return Standing { name, state: :wrong, detail: @with_failure(id, off_menu) }
+      return Standing { name, state: :wrong, detail: @with_failure(id, @why_unwanted(entry)) }
     }
 
     if entry.paused.is_empty() { return none }

@@ -662,7 +662,13 @@ test "where nothing can be paused, a listing is removed or replaced until it's b
   with_services(() => {
     expect run_command("publish").exit_code == 0
     sell_out("Lemon")
-    expect run_command("check").exit_code == 1
+    before = run_command("check")
+    expect before.exit_code == 1
+    for name in ["Tea", "Tea (Lemon)"] {
+      expect before.stdout.contains(
+        "not taken down: {name}: it could still sell something sold out"
+      )
+    }
 
     run = run_command("publish")
     expect run.exit_code == 0 and run.stdout == """
@@ -686,6 +692,7 @@ test "where nothing can be paused, a listing is removed or replaced until it's b
     expect on_sale("south") == south_menu[1..] and run_command("check").exit_code == 0
 
     sell_out("")
+    expect run_command("check").stdout.contains("down: Tea: it isn't on the menu in this form")
     expect run_command("publish").stdout.starts_with("north: 3 of 3 live, 1 uploaded, 1 taken down")
     expect on_sale("south") == south_menu
   })

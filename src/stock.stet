@@ -28,12 +28,14 @@ pub fn item_for(offer: Offer, gone: SoldOut, pauses: Pauses) -> Item? {
     :options => result is some(item) and item.offer.listing == offer.listing
   }
 
-  match (gone.rest_of(offer), pauses) {
-    (none, :nothing) => none
-    (none, :listings | :options) => Item { offer, pause: Pause { listing: true } }
-    (some(rest), :nothing | :listings) => Item { offer: rest }
-    (some(_), :options) => Item { offer, pause: Pause { options: options_to_pause(offer, gone) } }
-  }
+  if pauses is not :options and gone.rest_of(offer) is some(rest) { return Item { offer: rest } }
+  if pauses is :nothing { none } else { Item { offer, pause: shortage(offer, gone) } }
+}
+
+// The pause that would stop just what's sold out.
+fn shortage(offer: Offer, gone: SoldOut) -> Pause {
+  if gone.rest_of(offer) is none { return Pause { listing: true } }
+  Pause { options: options_to_pause(offer, gone) }
 }
 
 fn options_to_pause(offer: Offer, gone: SoldOut) -> List<Text> {
@@ -50,6 +52,8 @@ fn options_to_pause(offer: Offer, gone: SoldOut) -> List<Text> {
 pub data Stock {
   items: List<Item>,
   can_pause: Bool = false,
+  // By a listing's name, what's sold out of it, in whichever form a service still has it.
+  shortages: Map<Text, Pause> = Map(),
   lines: List<Text> = [],  // what the owner is told is sold out
 }
 
@@ -59,6 +63,7 @@ pub fn Stock.new(planned: [Offer], pauses: Pauses, master: Menu, gone: SoldOut) 
   Stock {
     items: planned.filter_map(offer => item_for(offer, gone, pauses)),
     can_pause: pauses is not :nothing,
+    shortages: Map.of(planned, offer => (offer.listing.name, shortage(offer, gone))),
     lines: gone.lines(master.dishes),
   }
 }
