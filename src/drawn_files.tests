@@ -139,6 +139,7 @@ pub fn service_json(name: Str, url: Str, markup: Markup, limits: Limits) -> Text
     ("max_name_length", json.encode(limits.max_name_length), "null"),
     ("max_listings", json.encode(limits.max_listings), "null"),
     ("max_listings_per_dish", "{limits.max_listings_per_dish}", "50"),
+    ("pauses", json.encode(limits.pauses.name), `"nothing"`),
   ])
 
   json.object()

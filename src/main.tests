@@ -1,4 +1,5 @@
 // These tests run the real main on a simulated machine.
+import json
 import random
 import tasks
 import server/scenarios {
@@ -10,9 +11,11 @@ import ./drawn { one_of, random_limits, random_markup }
 import ./drawn_files { service_json, valid_menu_file }
 import ./fake_services { Cache, Outage, Pausing, Services, Shop, Site, Slot }
 import ./fixtures { example_menu_json }
+import ./limits { Limits, Pauses }
 import ./listing { Listing }
 import ./pause { Pause }
 import ./plan
+import ./sold_out_model { orders_left, random_entries, what_is_left }
 
 with scenarios
 with Peers = Services {}
@@ -728,6 +731,39 @@ test "where only listings can be paused, one with a sold-out option is replaced"
     sell_out("Milk Lemon")
     expect run_command("publish").stdout.starts_with("north: 2 of 2 live, 1 uploaded, 1 taken down")
     expect orders_at_north() == ["Cake", "Tea"] and on_sale("north") == north_menu
+  })
+}
+
+test "as the list changes, a service takes just the orders that aren't sold out" (
+  seed: u64,
+  pauses: Pauses,
+) {
+  var rng = random.new(seed)
+  file = valid_menu_file(edit rng)
+  markup = random_markup(edit rng)
+  limits = Limits { ..random_limits(edit rng), pauses }
+  offers = plan.plan(file.dishes, markup, limits).offers
+  with_services(Shop { pausing: if pauses is :nothing { :unknown } else { :works } }, () => {
+    north = service_json("north", peer_address("north"), markup, limits)
+    write_file("menu.json", file.text)
+    write_file("places.json", `{"services": [` + north + "]}")
+    for _ in 0..3 {
+      entries = random_entries(edit rng, file.dishes)
+      write_file("sold_out.json", json.encode(entries))
+      run = run_command("publish")
+      live = offers.count(offer => what_is_left(entries, file.dishes, offer) is not none)
+      expect run.exit_code == 0 and run.stdout.starts_with("north: {live} of {live} live")
+
+      expected = offers.flat_map(offer => {
+        orders_left(entries, file.dishes, offer)
+          .map(picks => ([offer.listing.name] + picks).join(" + "))
+      })
+
+      expect orders_at_north() == expected.sorted()
+      expect pauses is not :options or Peers.shops["north"].writes == offers.size
+      expect pauses is :options
+        or Peers.shops["north"].slots.all((_, slot) => slot.paused.options.is_empty())
+    }
   })
 }
 
