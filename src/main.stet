@@ -16,6 +16,7 @@ import ./service_api { Api }
 import ./sold_out { Entry, SoldOut }
 import ./sold_out_file
 import ./visit
+import ./watch { Watch }
 import ./website
 
 // Publishes one menu to a restaurant's website and its ordering services.
@@ -95,14 +96,17 @@ fn preview(master: Menu, gone: SoldOut, listed: Places) -> u8 {
 fn visit_places(master: Menu, list: Path, tokens: Path, purpose: visit.Purpose) -> u8 {
   gone = sold_out_file.read(list, master)
   visits = visit.prepare(master, gone, read_places())
+  watch = Watch { list, began_with: gone }
 
   // The report tells of failed calls, so the client needn't log them.
-  with Http = client.new_pool(quiet: true) {
+  with Http = client.new_pool(quiet: true), Http = watch {
     // Ctrl-C stops the calls and the waiting, and the owner is still told how far things got.
-    (sections, signal) = sockets.until_signal([:int, :term, :hup], 5s, () => {
-      tasks.map(visits, each_visit => each_visit.make(tokens, purpose))
+    (visited, signal) = sockets.until_signal([:int, :term, :hup], 5s, () => {
+      tasks.map(visits, each_visit => each_visit.make(tokens, purpose, watch))
     })
 
+    is_outdated = purpose is :publish(_) and watch.has_changed()
+    sections = if is_outdated { visited + [report.outdated()] } else { visited }
     print_sections(sections.map(section => section.lines))
     if signal is some(kind) { Signals.exit_with_signal(kind) }
     report.worst(sections.map(section => section.verdict)).exit_code

@@ -915,6 +915,76 @@ test "a listing that's taken down and sent again is paused again first" {
   })
 }
 
+// ## A list that changes during a publish
+
+fn expect_told_to_publish_again(process: scenarios.HostProcess, time_limit: Duration) {
+  expect process.wait_for_exit(time_limit) == 1 and process.stdout().starts_with("north: ")
+  expect process.stdout().ends_with("so publish again.\n")
+}
+
+test "a change to the list ends the wait, and no pause is lifted behind a newer publish" {
+  Peers.site.cache_time = 20m
+  with_services(Shop { ..pausing_shop, review_time: 20m }, () => {
+    process = start_command("publish")
+    wait(11s)
+    sell_out("Lemon")
+    expect run_command("publish --wait 0s").exit_code == 3
+    expect_told_to_publish_again(process, 5s)
+    expect process.stdout().contains("  in review: Cake\n")
+
+    wait(20m)
+    expect run_command("check").exit_code == 0 and orders_at_north() == north_orders[..3]
+  })
+}
+
+test "nothing more is changed once the list has, even by a call that's being tried again" {
+  with_services(pausing_shop, () => {
+    set_peer_behavior("north", Behavior { path: "/listings/", response: :status(503) })
+    process = start_command("publish")
+    wait(each(100ms, 1s, 10s, 13s, 1m))
+    sell_out("Cake")
+    set_peer("north", :ok)
+    expect_told_to_publish_again(process, 10s)
+    expect Peers.shops["north"].slots.is_empty()
+  })
+}
+
+test "a list that changes while places are being read leaves them all as they were" {
+  with_north_published(() => {
+    change_menu(`"price": 2,`, `"price": 3,`)
+    for place in ["north", "south", "website"] { set_peer_behavior(place, Behavior { delay: 2s }) }
+    process = start_command("publish")
+    wait(1s)
+    write_file("sold_out.json", each(`[{"name": "Cake"}]`, "["))
+    expect_told_to_publish_again(process, 1m)
+    expect on_sale("north") == north_menu and on_sale("south") == south_menu
+    expect Peers.site.uploads.size == 1
+  })
+}
+
+test "a list that's changed back still needs a new publish, if a place has stopped for it" {
+  with_services(Shop { review_time: 20m }, () => {
+    set_peer("south", :stall)
+    process = start_command("publish")
+    wait(1s)
+    sell_out("Cake")
+    wait(10s)
+    sell_out("")
+    expect_told_to_publish_again(process, 5m)
+  })
+}
+
+test "a list that's only written again hasn't changed" {
+  with_services(Shop { ..pausing_shop, review_time: 1m }, () => {
+    sell_out("Cake Lemon")
+    process = start_command("publish")
+    wait(11s)
+    _ = printed_by("out Cake")
+    write_file("sold_out.json", `[{"name": "LEMON"}, {"name": "cake"}]`)
+    expect process.wait_for_exit(2m) == 0
+  })
+}
+
 // ## The website
 
 test "the page is uploaded when it changes, and waited for behind a cache" {

@@ -5,11 +5,19 @@ import ./ledger { Ledger, Pricing }
 import ./samples { samples_under }
 import ./service_api { Api }
 import ./stock { Stock }
+import ./watch { Watch }
 
 const poll_interval = 5s
 
 // Waits up to `wait` for reviews, and tells `announce` what it's waiting for.
-pub fn publish(api: Api, stock: Stock, currency: Str, wait: Duration, announce: fn(Str)) -> Ledger {
+pub fn publish(
+  api: Api,
+  stock: Stock,
+  currency: Str,
+  wait: Duration,
+  watch: Watch,
+  announce: fn(Str),
+) -> Ledger {
   var ledger = Ledger(stock)
   if not read_back(api, edit ledger) { return ledger }
 
@@ -37,7 +45,7 @@ pub fn publish(api: Api, stock: Stock, currency: Str, wait: Duration, announce: 
 
     if awaited != announced { announce(awaited) }
     announced = awaited
-    if tasks.sleep(min(poll_interval, time_left)) is not :woke { return ledger }
+    if not watch.sleep(min(poll_interval, time_left)) { return ledger }
 
     // Failed pauses, removals and samples come round again above. Failed uploads have to be sent
     // anew.

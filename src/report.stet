@@ -110,6 +110,16 @@ pub fn site(outcome: Outcome) -> Section {
   Section { verdict, lines: ["{website_name}: {message}"] }
 }
 
+pub fn outdated() -> Section {
+  Section {
+    verdict: :needs_attention,
+    lines: [
+      "The sold-out list changed, or couldn't be read again, so this report is of the old one.",
+      "What's sold out now may still be on sale, so publish again.",
+    ],
+  }
+}
+
 pub fn worst(verdicts: [Verdict]) -> Verdict {
   claim (result.exit_code == 0) == every verdict in verdicts { verdict is :done }
 

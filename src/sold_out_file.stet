@@ -13,7 +13,7 @@ pub fn read(path: Path, master: Menu) -> SoldOut {
   SoldOut(listed)
 }
 
-fn read_entries(path: Path) -> List<Entry> {
+pub fn read_entries(path: Path) -> List<Entry> {
   source = io.read(path) catch e {
     if e.reason is :missing { return [] }
     fail Mistake { message: "{e}" }

@@ -12,6 +12,7 @@ import ./service_api { Api }
 import ./sold_out { SoldOut }
 import ./stock { Stock }
 import ./translate { Translation }
+import ./watch { Watch }
 import ./website
 
 pub type Visit { name: Text, url: system.Setting, content: Content }
@@ -53,7 +54,7 @@ pub fn prepare(master: Menu, gone: SoldOut, listed: Places) -> List<Visit> {
 
 pub type Purpose = look | publish(wait: Duration)
 
-pub fn Visit.make(self, tokens: Path, purpose: Purpose) -> Section {
+pub fn Visit.make(self, tokens: Path, purpose: Purpose, watch: Watch) -> Section {
   claim if purpose is :look {
     Api.upload never called
       and Api.take_down never called
@@ -76,13 +77,14 @@ pub fn Visit.make(self, tokens: Path, purpose: Purpose) -> Section {
   match @content {
     :page(html) => report.site(match purpose {
       :look => website.look(connection, html)
-      :publish(wait) => website.publish(connection, html, wait, what => @announce(what))
+      :publish(wait) => website.publish(connection, html, wait, watch, what => @announce(what))
     })
     :listings(planned, stock, currency) => {
       api = Api(connection)
       ledger = match purpose {
         :look => publish.look(api, stock, currency)
-        :publish(wait) => publish.publish(api, stock, currency, wait, what => @announce(what))
+        :publish(wait) =>
+          publish.publish(api, stock, currency, wait, watch, what => @announce(what))
       }
 
       report.service(@name, ledger, stock.lines, planned.left_out)

@@ -1,6 +1,6 @@
 // Puts the menu page on the restaurant's website, and looks at it as a customer would.
-import tasks
 import web
+import ./watch { Watch }
 
 const poll_interval = 5s
 
@@ -10,7 +10,13 @@ pub type Outcome =
   | failed(Text)
 
 // A cache may go on showing the old page for a while, so this waits up to `wait` for the new one.
-pub fn publish(site: web.Client, page: Str, wait: Duration, announce: fn(Str)) -> Outcome {
+pub fn publish(
+  site: web.Client,
+  page: Str,
+  wait: Duration,
+  watch: Watch,
+  announce: fn(Str),
+) -> Outcome {
   if look(site, page) is :current(_) and holds(site, page) { return :current(false) }
 
   upload = web.Request { method: "PUT", body: :bytes("text/html; charset=utf-8", page) }
@@ -27,7 +33,7 @@ pub fn publish(site: web.Client, page: Str, wait: Duration, announce: fn(Str)) -
 
     if not has_announced { announce("the new page to show") }
     has_announced = true
-    if tasks.sleep(min(poll_interval, time_left)) is not :woke { return outcome }
+    if not watch.sleep(min(poll_interval, time_left)) { return outcome }
   }
 }
 
