@@ -10,7 +10,8 @@
         "option_allergy_notes": true,
         "priced_options": true,
         "multiple_picks": true,
-        "hours": true
+        "hours": true,
+        "pauses": "options"
       }
     },
     {
@@ -21,7 +22,8 @@
         "max_allergy_note_length": 30,
         "priced_options": true,
         "multiple_picks": true,
-        "max_choices": 1
+        "max_choices": 1,
+        "pauses": "listings"
       }
     },
     {

@@ -56,7 +56,7 @@ test "a mistake in either file is named" {
       == "menucast: in the menu, two dishes are called Pizza\n"
     expect complaint_about("places", "Forkful", "Dashly")
       == "menucast: two places are called Dashly\n"
-    expect complaint_about("places", "per_dish", "per_order").contains(":19: the name at column 33")
+    expect complaint_about("places", "per_dish", "per_order").contains(":20: the name at column 33")
     expect complaint_about("places", "\"percent\": 10", "\"percent\": -10").contains("percent")
     expect complaint_about("places", "/Forkful", "/Dashly/")
       == "menucast: Forkful has the same url as another service\n"

@@ -39,3 +39,19 @@ assert "WRONG and not taken down: Minestrone" in run("check", 1)
 services.review_seconds = 0
 assert run("publish", 0).count("1 uploaded, 1 taken down") == 3
 run("check", 0)
+
+# Dashly pauses options, Forkful only listings, and TownEats nothing.
+assert run("out olives Minestrone", 0) == (
+    "sold out: Minestrone\nsold out: Pizza (Olives)\nsold out: Lunch for one (Soup)\n"
+)
+assert "Minestrone: it could still sell something sold out" in run("check", 1)
+report = run("publish", 0)
+assert "Dashly: 5 of 5 live, 0 uploaded, 0 taken down" in report, report
+assert "Forkful: 4 of 4 live, 3 uploaded, 3 taken down" in report, report
+assert "TownEats: 7 of 7 live, 0 uploaded, 6 taken down" in report, report
+assert services.page.count(b"Sold out") == 3
+run("check", 0)
+
+assert run("back --all", 0) == "nothing is sold out\n"
+assert "Dashly: 6 of 6 live, 0 uploaded, 0 taken down" in run("publish", 0)
+assert "paused" not in str(services.entries)
