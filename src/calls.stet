@@ -31,6 +31,10 @@ pub fn call_each<T: Owned>(
 ) -> List<Answer<T>> {
   var answers = List<Answer<T>>()
   for batch in ids.chunks(calls_at_once) {
+    invariant every later in _rest.remaining() {
+      every id in later { ids.has(id) }
+    }
+
     results = tasks.map(batch, id => attempt(() => call(id)))
     is_silent = results.all(result => not result.1)
     for result in take results { answers.push(take result.0) }

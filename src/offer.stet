@@ -10,7 +10,7 @@ import ./pricing { Markup }
 import ./rules {
   can_order, counts_fit, options_price, picked, price_sum, raised, raised_options_price, raised_sum,
 }
-import ./variant { Variant }
+import ./variant { Variant, nothing_impossible_is_made }
 
 pub type Offer {
   pub readonly dish: Frozen<Dish>,
@@ -119,6 +119,12 @@ pub fn Offer.new(variant: Variant, markup: Markup, limits: Limits) -> Offer {
 
   prove rules.reads_as(listing.name, dish.value, included_names)
     and rules.are_same(included_names, variant.included)
+  prove every order: Order {
+    can_order(listing, variant.included, order)
+      == (variant.covers(order) and rules.kitchen_makes(dish.value, order))
+  }
+
+  prove is_listing_of(variant, dish.value, markup, limits, listing)
   Offer { dish, markup, limits, included: variant.included, listing, variant }
 }
 
@@ -136,7 +142,15 @@ pub fn Offer.without(self, names: [Text]) -> Offer? {
   if not names.any(name => @variant.open.has(name)) { return self }
 
   fewer = @variant.without(names)
-  if fewer.is_possible() { Offer(fewer, @markup, @limits) } else { none }
+  if fewer.is_possible() { return Offer(fewer, @markup, @limits) }
+
+  prove every order: Order {
+    not (fewer.covers(order) and rules.kitchen_makes(fewer.dish.value, order))
+  } by {
+    nothing_impossible_is_made(fewer, order)
+  }
+
+  none
 }
 
 // Whether both are of one dish, with the same name, markup and limits.

@@ -18,6 +18,8 @@ pub fn publish(
   watch: Watch,
   announce: fn(Str),
 ) -> Ledger {
+  claim never uses Api.upload except [upload]
+
   var ledger = Ledger(stock)
   if not read_back(api, edit ledger) { return ledger }
 
@@ -27,7 +29,7 @@ pub fn publish(
   // What's out of date goes before any upload. It mustn't be sold during a review, and it takes up
   // room.
   _ = take_down_faulty(api, edit ledger)
-  upload(api, edit ledger, ledger.to_upload())
+  pause_and_upload(api, edit ledger, ledger.to_upload())
 
   started = Clock.monotonic()
   var announced = ""
@@ -49,7 +51,7 @@ pub fn publish(
 
     // Failed pauses, removals and samples come round again above. Failed uploads have to be sent
     // anew.
-    if ledger.unknown_because is none { upload(api, edit ledger, ledger.unsent.keys()) }
+    if ledger.unknown_because is none { pause_and_upload(api, edit ledger, ledger.unsent.keys()) }
   }
 }
 
@@ -100,20 +102,29 @@ fn take_down_faulty(api: Api, edit ledger: Ledger) -> Bool {
   not ids.is_empty()
 }
 
-fn upload(api: Api, edit ledger: Ledger, due: [Text]) {
-  // A review may end at any moment, so a listing's pause has to be there before it is.
+// A review may end at any moment, so a listing's pause has to be there before it is.
+fn pause_and_upload(api: Api, edit ledger: Ledger, due: [Text]) {
   set_pauses(api, edit ledger, due.filter(id => not ledger.may_upload(id)))
-  ids = due.filter(id => ledger.may_upload(id))
-  for id in due {
-    if not ledger.may_upload(id) { ledger.note_held_back(id) }
+  upload(api, edit ledger, due)
+}
+
+fn upload(api: Api, edit ledger: Ledger, due: [Text]) {
+  claim before Api.upload(_, offer) {
+    any id, item in (old ledger).wanted {
+      item.offer.listing == offer.listing and (old ledger).may_upload(id)
+    }
   }
 
+  ids = due.filter(id => ledger.may_upload(id))
+  held_back = due.filter(id => not ledger.may_upload(id))
   for index, answer in call_each(ids, id => api.upload(ledger.wanted[id].offer)) {
     match answer {
       :ok(_) => ledger.note_uploaded(ids[index])
       :failed(failure) => ledger.note_not_uploaded(ids[index], failure)
     }
   }
+
+  for id in held_back { ledger.note_held_back(id) }
 }
 
 fn price_samples(api: Api, edit ledger: Ledger, currency: Str) {

@@ -1,9 +1,10 @@
 // What the kitchen has run out of, and which dishes and options that takes with it.
 import json { Json }
 import unicode
-import ./menu { Dish, Order }
+import ./menu { Choice, Dish, Order }
 import ./offer { Offer }
 import ./omission { label_with }
+import ./rules
 
 // Every dish and option that's called `name`, or else just that option of `dish`.
 pub data Entry { name: Text, dish: Text? = none }
@@ -12,31 +13,45 @@ pub Entry is Json { is_saved = true }
 
 // Entries that differ only in their case have the same key.
 pub fn Entry.key(self) -> Entry {
+  claim is_key_of(result, self)
+
   Entry { name: unicode.name_key(@name), dish: @dish.map(dish => unicode.name_key(dish)) }
 }
 
-pub type SoldOut { keys: Set<Entry> }
+pub type SoldOut { pub readonly entries: List<Entry>, keys: Set<Entry> }
+  claim every entry in @entries {
+    any key in @keys { is_key_of(key, entry) }
+  }
+  claim every key in @keys {
+    any entry in @entries { is_key_of(key, entry) }
+  }
 
 pub fn SoldOut.new(entries: [Entry]) -> SoldOut {
-  // An order is stopped just if it takes something on the list, by itself or in a combination.
-  claim every dish: Dish, order: Order { result.stops(dish, order) == takes(entries, dish, order) }
+  claim result.entries == entries
 
-  SoldOut { keys: Set.of(entries.map(entry => entry.key())) }
+  SoldOut { entries, keys: Set.of(entries.map(entry => entry.key())) }
 }
 
-pub spec fn SoldOut.stops(self, dish: Dish, order: Order) -> Bool {
-  @names_dish(dish.name) or any option in order { @has_option(dish, option) }
-}
+// Order, case and repeats make no difference.
+pub fn SoldOut.is_same_as(self, other: SoldOut) -> Bool { @keys == other.keys }
 
-fn SoldOut.names_dish(self, dish: Text) -> Bool { @keys.has(Entry { name: dish }.key()) }
+fn SoldOut.names_dish(self, dish: Text) -> Bool {
+  claim result == @lists_dish(dish)
+
+  @keys.has(Entry { name: dish }.key())
+}
 
 fn SoldOut.names_option(self, dish: Text, option: Text) -> Bool {
+  claim result == @lists_option(dish, option)
+
   @keys.has(Entry { name: option }.key()) or @keys.has(Entry { name: option, dish }.key())
 }
 
 // A served dish that has too few options left needs no case of its own. A serving has its `min` of
 // each choice, so one of those is sold out.
-pub fn SoldOut.has_option(self, dish: Dish, option: Text) -> Bool {
+fn SoldOut.has_option(self, dish: Dish, option: Text) -> Bool {
+  claim result == @stops_option(dish, option)
+
   @names_option(dish.name, option) or dish.servings.any(serving => {
     serving.option == option
       and (@names_dish(serving.dish)
@@ -51,10 +66,28 @@ pub fn SoldOut.has_dish(self, dish: Dish) -> Bool {
 }
 
 // In the menu's order.
-pub fn SoldOut.options_of(self, dish: Dish) -> List<Text> {
-  dish.choices
-    .flat_map(choice => choice.options.map(option => option.name))
-    .filter(name => @has_option(dish, name))
+pub fn SoldOut.options_of(self, dish: Dish) -> List<Text> { @options_among(dish, dish.choices) }
+
+// The same, of just the options in these choices.
+pub fn SoldOut.options_among(self, dish: Dish, choices: [Choice]) -> List<Text> {
+  claim every name in result {
+    rules.has_option(choices, name) and @stops_option(dish, name)
+  }
+
+  claim every choice in choices {
+    every option in choice.options {
+      if @stops_option(dish, option.name) { result.has(option.name) }
+    }
+  }
+
+  var names = List<Text>()
+  for choice in choices {
+    for option in choice.options {
+      if @has_option(dish, option.name) { names.push(option.name) }
+    }
+  }
+
+  names
 }
 
 // The listing without what's sold out, or none if it has no order left.
@@ -65,6 +98,10 @@ pub fn SoldOut.rest_of(self, offer: Offer) -> Offer? {
   }
 
   claim if result is some(rest) { rest.is_like(offer) }
+  claim if result is not none {
+    not @lists_dish(offer.dish.name)
+      and every name in offer.included { not @stops_option(offer.dish.value, name) }
+  }
 
   if @names_dish(offer.dish.name) { none } else { offer.without(@options_of(offer.dish.value)) }
 }
@@ -85,24 +122,38 @@ pub fn SoldOut.lines(self, dishes: [Dish]) -> List<Text> {
 // ## The rule, as the proofs understand it
 
 // Whether an order takes something on the list, by itself or as what one of its options serves.
-pub spec fn takes(entries: [Entry], dish: Dish, order: Order) -> Bool {
-  lists_dish(entries, dish.name)
-    or any option in order { lists_option(entries, dish.name, option) }
-    or any serving in dish.servings {
-      order.has(serving.option)
-        and (lists_dish(entries, serving.dish)
-          or any option in serving.options { lists_option(entries, serving.dish, option) })
-    }
+pub spec fn SoldOut.stops(self, dish: Dish, order: Order) -> Bool {
+  @lists_dish(dish.name) or any option in order { @stops_option(dish, option) }
 }
 
-spec fn lists_dish(entries: [Entry], dish: Text) -> Bool {
-  any entry in entries { entry.dish is none and are_alike(entry.name, dish) }
+pub spec fn SoldOut.stops_option(self, dish: Dish, option: Text) -> Bool {
+  opaque
+  @lists_option(dish.name, option) or any serving in dish.servings {
+    serving.option == option
+      and (@lists_dish(serving.dish)
+        or any served in serving.options { @lists_option(serving.dish, served) })
+  }
 }
 
-spec fn lists_option(entries: [Entry], dish: Text, option: Text) -> Bool {
-  any entry in entries {
+pub spec fn SoldOut.lists_dish(self, dish: Text) -> Bool {
+  opaque
+  any entry in @entries { entry.dish is none and are_alike(entry.name, dish) }
+}
+
+spec fn SoldOut.lists_option(self, dish: Text, option: Text) -> Bool {
+  opaque
+  any entry in @entries {
     are_alike(entry.name, option) and (if entry.dish is some(named) { are_alike(named, dish) })
   }
+}
+
+spec fn is_key_of(key: Entry, entry: Entry) -> Bool {
+  key.name == unicode.name_key(entry.name)
+    and if entry.dish is some(dish) {
+      key.dish is some(folded) and folded == unicode.name_key(dish)
+    } else {
+      key.dish is none
+    }
 }
 
 spec fn are_alike(one: Text, other: Text) -> Bool {

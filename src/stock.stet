@@ -4,7 +4,6 @@ import ./limits { Pauses }
 import ./menu { Menu, Order }
 import ./offer { Offer }
 import ./pause { Pause }
-import ./rules
 import ./sold_out { SoldOut }
 
 // A listing that the service is to hold, and what of it has to be paused.
@@ -34,19 +33,12 @@ pub fn item_for(offer: Offer, gone: SoldOut, pauses: Pauses) -> Item? {
 
 // The pause that would stop just what's sold out.
 fn shortage(offer: Offer, gone: SoldOut) -> Pause {
-  if gone.rest_of(offer) is none { return Pause { listing: true } }
-  Pause { options: options_to_pause(offer, gone) }
-}
-
-fn options_to_pause(offer: Offer, gone: SoldOut) -> List<Text> {
-  claim every name: Text {
-    result.has(name)
-      == (rules.has_option(offer.listing.choices, name) and gone.has_option(offer.dish.value, name))
+  claim every order: Order {
+    if offer.sells(order) { result.refuses(order) == gone.stops(offer.dish.value, order) }
   }
 
-  offer.listing.choices
-    .flat_map(choice => choice.options.map(option => option.name))
-    .filter(name => gone.has_option(offer.dish.value, name))
+  if gone.rest_of(offer) is none { return Pause { listing: true } }
+  Pause { options: gone.options_among(offer.dish.value, offer.listing.choices) }
 }
 
 pub data Stock {
@@ -60,8 +52,26 @@ pub data Stock {
 pub fn Stock.new(planned: [Offer], pauses: Pauses, master: Menu, gone: SoldOut) -> Stock {
   claim result.is_for(planned, gone) and result.can_pause == (pauses is not :nothing)
 
+  var items = List<Item>()
+  for at, offer in planned {
+    invariant every item in items {
+      any each in planned { stands_for(item, each, gone) }
+    }
+
+    invariant every done in planned[..at] {
+      has_no_order_left(done, gone) or any item in items { stands_for(item, done, gone) }
+    }
+
+    if item_for(offer, gone, pauses) is some(item) {
+      prove stands_for(item, offer, gone)
+      items.push(item)
+    } else {
+      prove has_no_order_left(offer, gone)
+    }
+  }
+
   Stock {
-    items: planned.filter_map(offer => item_for(offer, gone, pauses)),
+    items,
     can_pause: pauses is not :nothing,
     shortages: Map.of(planned, offer => (offer.listing.name, shortage(offer, gone))),
     lines: gone.lines(master.dishes),
@@ -70,16 +80,22 @@ pub fn Stock.new(planned: [Offer], pauses: Pauses, master: Menu, gone: SoldOut) 
 
 // Whether it sells nothing that's sold out, and every other order of the planned listings.
 pub spec fn Stock.is_for(self, planned: [Offer], gone: SoldOut) -> Bool {
+  opaque
   every item in @items {
     any offer in planned { stands_for(item, offer, gone) }
   }
     and every offer in planned {
-      any item in @items { stands_for(item, offer, gone) }
-        or every order: Order { not is_left(offer, gone, order) }
+      has_no_order_left(offer, gone) or any item in @items { stands_for(item, offer, gone) }
     }
 }
 
+spec fn has_no_order_left(offer: Offer, gone: SoldOut) -> Bool {
+  opaque
+  every order: Order { not is_left(offer, gone, order) }
+}
+
 spec fn stands_for(item: Item, offer: Offer, gone: SoldOut) -> Bool {
+  opaque
   item.offer.is_like(offer)
     and every order: Order { item.sells(order) == is_left(offer, gone, order) }
 }

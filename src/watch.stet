@@ -19,7 +19,7 @@ pub fn Latch.is_raised(self) -> Bool { @is_set }
 
 // A list that can't be read may have changed, unless it was Ctrl-C that cut the reading short.
 pub fn Watch.has_changed(self) -> Bool {
-  differs = (SoldOut(sold_out_file.read_entries(@list)) != @began_with) catch _ {
+  differs = (not SoldOut(sold_out_file.read_entries(@list)).is_same_as(@began_with)) catch _ {
     not tasks.is_canceled()
   }
 
