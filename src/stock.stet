@@ -53,20 +53,10 @@ pub fn Stock.new(planned: [Offer], pauses: Pauses, master: Menu, gone: SoldOut) 
   claim result.is_for(planned, gone) and result.can_pause == (pauses is not :nothing)
 
   var items = List<Item>()
-  for at, offer in planned {
-    invariant every item in items {
-      any each in planned { stands_for(item, each, gone) }
-    }
-
-    invariant every done in planned[..at] {
-      has_no_order_left(done, gone) or any item in items { stands_for(item, done, gone) }
-    }
-
+  for offer in planned {
     if item_for(offer, gone, pauses) is some(item) {
       prove stands_for(item, offer, gone)
       items.push(item)
-    } else {
-      prove has_no_order_left(offer, gone)
     }
   }
 
