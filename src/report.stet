@@ -10,10 +10,13 @@ import ./website { Outcome }
 import ./wording { how_many, money, priced_option, served }
 
 pub fn preview(place: Str, master: Menu, planned: Translation, gone: SoldOut) -> List<Text> {
-  offers = planned.offers.filter_map(offer => gone.rest_of(offer))
-  heading: List<Text> = ["{place}: {offers.size.with_noun("listing", "listings")}"]
+  shown = planned.offers.filter_map(offer => {
+    gone.rest_of(offer).map(rest => as_customers_see(master.currency, rest.listing))
+  })
+
+  heading: List<Text> = ["{place}: {shown.size.with_noun("listing", "listings")}"]
   heading
-    + offers.flat_map(offer => as_customers_see(master.currency, offer.listing))
+    + shown.flat_map(lines => lines)
     + indented(gone.lines(master.dishes))
     + left_out(planned.left_out)
 }
