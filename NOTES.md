@@ -6,8 +6,11 @@
   that has no listing yet, or that listing waits until it's back in stock.
 - **What if a service shows a pause, and takes the orders anyway?** Only a sample can find that out,
   so the listing is on sale until it's sampled and taken down, as with any that a service spoils.
-  The same goes for a call that failed, but lands later and undoes a pause: a running `publish`
-  mends that, and otherwise it lasts until the next. The API has no way to rule either out.
+- **What if a pause is undone behind a run's back?** A removal takes the pause with it. So after a
+  removal that didn't succeed at its first try, a run waits a minute before it uploads that listing
+  with a pause. That doesn't cover a call that's later still, or one from another run, which can put
+  something sold out on sale until a `publish` next reads it back. To rule that out, the API would
+  have to take the pause along with the upload.
 - **Does a paused listing count towards the exit code?** Yes, like any other, since it has to be
   ready to come back: 3 while it's in review, and 1 if it's missing or rejected, or pausing failed.
 - **What if all that's left of a dish is forbidden?** Nothing of it is sold, but the lines and the

@@ -27,7 +27,9 @@ pub data Shop {
   pausing: Pausing = :unknown,
   garbles_removals: Bool = false,  // It does them, and answers 500.
   sold_out: List<Text> = [],       // No call may put an order with one of these names on sale.
-  writes: Int = 0,                 // uploads and removals
+  delays_removal: Bool = false,    // It answers the next one with 500, and may do it within 30 s.
+  late_removal: (Text, Moment)? = none,
+  writes: Int = 0,  // uploads and removals
   outage: Outage? = none,
 }
 
@@ -76,7 +78,7 @@ pub Services is Peers {
       )
       ["PUT", "listings", id, "pause"] =>
         shop.pause(id, json.try_decode<Pause>(request.body) else panic("not a pause"))
-      ["DELETE", "listings", id] => shop.remove(id)
+      ["DELETE", "listings", id] => shop.remove(id, request.at)
       ["POST", "quotes"] =>
         shop.quote(json.try_decode<Basket>(request.body) else panic("not an order"))
       else => FakeResponse { status: 404 }
@@ -124,6 +126,11 @@ fn Site.respond(edit self, request: PeerRequest) -> FakeResponse {
 }
 
 fn Shop.submit(edit self, id: Text, listing: Listing, now: Moment) -> FakeResponse {
+  // This is the worst moment for it.
+  if @late_removal is some((late, deadline)) and late == id and now < deadline {
+    @slots.swap_remove(id)
+  }
+
   @writes += 1
   on_sale = @slots.get(id)?.on_sale
   paused = @slots.get(id)?.paused else Pause {}
@@ -141,7 +148,12 @@ fn Shop.pause(edit self, id: Text, paused: Pause) -> FakeResponse {
   FakeResponse { status: 204 }
 }
 
-fn Shop.remove(edit self, id: Text) -> FakeResponse {
+fn Shop.remove(edit self, id: Text, now: Moment) -> FakeResponse {
+  if replace(edit @delays_removal, false) {
+    @late_removal = (id, now + 30s)
+    return FakeResponse { status: 500 }
+  }
+
   if @refuses_removals { return FakeResponse { status: 403 } }
   if @ignores_removals { return FakeResponse { status: 202 } }
   @writes += 1

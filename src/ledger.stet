@@ -17,10 +17,11 @@ pub data Ledger {
   failures: Map<Text, Text> = Map(),  // what last went wrong with each
   pricings: Map<Text, Pricing> = Map(),
   pause_failures: Map<Text, Failure> = Map(),  // why each doesn't have the pause that it should
-  just_paused: Set<Text> = Set(),              // the ids whose new pause hasn't been read back
-  stuck: Set<Text> = Set(),                    // the ids that it refused to take down
-  unsent: Set<Text> = Set(),                   // the ids whose upload is worth trying again
-  unknown_because: Text? = none,               // set if the entries couldn't be read back
+  just_paused: Set<Text> = Set(),  // the ids whose new pause hasn't been read back
+  loose_removals: Map<Text, MonotonicTime> = Map(),  // when a try was made that may yet land
+  stuck: Set<Text> = Set(),  // the ids that it refused to take down
+  unsent: Set<Text> = Set(),  // the ids whose upload is worth trying again
+  unknown_because: Text? = none,  // set if the entries couldn't be read back
   uploaded: Int = 0,
   taken_down: Map<Text, Text> = Map(),  // the name of each that has gone
 }
@@ -124,7 +125,8 @@ pub fn Ledger.is_pause_due(self, id: Text) -> Bool {
 }
 
 // A listing with something sold out waits until its pause has been read back. Nor is it sent while
-// its id is being taken down, since a removal that went unanswered may take the pause with it.
+// its id is being taken down, or while a removal may still land late, since that takes the pause
+// with it.
 pub fn Ledger.may_upload(self, id: Text) -> Bool {
   claim if result and @wanted.get(id) is some(item) {
     every order: Order {
@@ -139,6 +141,7 @@ pub fn Ledger.may_upload(self, id: Text) -> Bool {
     and @entries.get(id) is some(entry)
     and entry.paused.covers(@pause_for(id))
     and @fault(id, entry) is none
+    and not @loose_removals.has(id)
 }
 
 pub fn Ledger.to_take_down(self) -> List<Text> {

@@ -915,6 +915,18 @@ test "a listing that's taken down and sent again is paused again first" {
   })
 }
 
+test "a removal that lands late doesn't take the pause from a listing that's sent again" {
+  with_north_published(() => {
+    sell_out("Cake")
+    expect run_command("publish").exit_code == 0
+    meddle()
+    Peers.shops["north"].slots.swap_remove("by hand")
+    Peers.shops["north"].delays_removal = true
+    expect run_command("publish").exit_code == 0 and on_sale("north") == north_menu
+    expect orders_at_north() == north_orders[1..]
+  })
+}
+
 // ## A list that changes during a publish
 
 fn expect_told_to_publish_again(process: scenarios.HostProcess, time_limit: Duration) {

@@ -9,6 +9,9 @@ import ./watch { Watch }
 
 const poll_interval = 5s
 
+// How long after a try has failed it's taken that the service may still act on it.
+const settling_time = 1m
+
 // Waits up to `wait` for reviews, and tells `announce` what it's waiting for.
 pub fn publish(
   api: Api,
@@ -93,6 +96,7 @@ fn set_pauses(api: Api, edit ledger: Ledger, among: [Text]) {
 fn take_down_faulty(api: Api, edit ledger: Ledger) -> Bool {
   ids = ledger.to_take_down()
   for index, answer in call_each(ids, id => api.take_down(id)) {
+    if answer is not :ok(true) { ledger.loose_removals[ids[index]] = Clock.monotonic() }
     match answer {
       :ok(_) => ledger.note_taken_down(ids[index])
       :failed(failure) => ledger.note_not_taken_down(ids[index], failure)
@@ -104,6 +108,8 @@ fn take_down_faulty(api: Api, edit ledger: Ledger) -> Bool {
 
 // A review may end at any moment, so a listing's pause has to be there before it is.
 fn pause_and_upload(api: Api, edit ledger: Ledger, due: [Text]) {
+  now = Clock.monotonic()
+  ledger.loose_removals.retain((_, tried) => now - tried < settling_time)
   set_pauses(api, edit ledger, due.filter(id => not ledger.may_upload(id)))
   upload(api, edit ledger, due)
 }

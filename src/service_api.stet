@@ -84,13 +84,15 @@ pub fn Api.set_pause(self, id: Str, wanted: Pause) {
   _ = @client.request("/listings/{id}/pause", web.Request { method: "PUT", body: :json(body) })
 }
 
-// Its pause goes with it.
-pub fn Api.take_down(self, id: Str) {
-  _ = @client.request("/listings/{id}", web.Request {
+// Its pause goes with it. Returns false if there may be another try that's still on its way.
+pub fn Api.take_down(self, id: Str) -> Bool {
+  response = @client.request("/listings/{id}", web.Request {
     method: "DELETE",
   }) catch error.Error { cause: :missing, .. } {
-    return
+    return false
   }
+
+  not response.maybe_duplicate
 }
 
 data QuoteRequest is Json { listing: Text, picks: List<Text> }
