@@ -1,25 +1,18 @@
 # Notes
 
 ## Open questions about the spec
-- **Is a service's word enough that a pause is in place?** No. A listing with something sold out is
-  only uploaded once `GET /listings` shows its pause. So a service has to show a pause for an id
-  that has no listing yet, or that listing waits until it's back in stock.
-- **What if a service shows a pause, and takes the orders anyway?** Only a sample can find that out,
-  so the listing is on sale until it's sampled and taken down, as with any that a service spoils.
-- **What if a pause is undone behind a run's back?** A removal takes the pause with it. So after a
-  removal that didn't succeed at its first try, a run waits a minute before it uploads that listing
-  with a pause. That doesn't cover a call that's later still, or one from another run, which can put
-  something sold out on sale until a `publish` next reads it back. To rule that out, the API would
-  have to take the pause along with the upload.
-- **Does a paused listing count towards the exit code?** Yes, like any other, since it has to be
-  ready to come back: 3 while it's in review, and 1 if it's missing or rejected, or pausing failed.
-- **What if all that's left of a dish is forbidden?** Nothing of it is sold, but the lines and the
-  website name its options and not the whole dish, since each choice still has its `min`.
+- **What does a service without the limit `days` get of a dish that has them?** Nothing, since it
+  would sell that dish on the wrong days (rule 3). The dish is left out, and removed if it was listed.
+  The reason is that "its hours can't be set for just some days", or where the service has no `hours`
+  either, that "its hours can't be set".
+- **May a combination serve a dish on a day when that dish isn't made?** No (rule 3). The menu is
+  refused, as it is for a time of day. So a lunch that serves the Sunday roast has to be for Sundays.
 
 ## Rules that must always hold
 1. Whatever a customer can order costs exactly what my menu says, plus that service's markup.
 2. Nothing is sold without its allergy notes. Where a note can't be shown, the dish is left out.
-3. Nobody can order a combination that my kitchen forbids, or lunch outside lunch hours.
+3. Nobody can order a combination that my kitchen forbids, or lunch outside lunch hours, which
+   include its days.
 4. Nothing goes missing quietly. Whatever my kitchen makes, unless it's reported as sold out, is
    either listed, once, or reported as left out, and never both. The reason that I'm given is true.
 5. I'm only told that a dish is live if it was read back from that place and found to be right. One
@@ -27,9 +20,13 @@
 6. A slow or broken service doesn't hold up the others, and publishing again finishes the job
    without uploading what's already there.
 7. Publishing never puts anything sold out on sale, even briefly, or inside a combination or an
-   expanded dish. If something sold out can still be ordered afterwards, I'm told.
+   expanded dish. If something sold out can still be ordered afterwards, I'm told. README.md gives
+   the two limits on this.
 8. Selling out stops no other order, except while a replacement is reviewed or a pause fails.
 9. Where options can be paused, selling out and coming back upload and remove nothing.
+10. A service without the limit `days` is never sent that field.
+11. Hours on all seven days are the same as hours that name none. They're sent with no `days`, so
+    what was published before there were days isn't uploaded or removed because of them.
 
 ## Other rules
 - Every ordering service speaks one small HTTP API, and they differ in the limits that the owner
@@ -41,7 +38,8 @@
 - If an option has to become part of a dish, and its note doesn't fit there but can stand beside an
   option, it stays in the name and is also a free, required pick under "Comes with". So the kitchen
   sees it twice, and makes it once. No sample order checks that the service requires that pick.
-- A service has to price lunch at any hour. One that refuses a sample has that dish taken down.
+- A service has to price lunch at any hour, on any day. One that refuses a sample has that dish
+  taken down.
 - The website's page is only uploaded when it differs. Behind a cache that doesn't do as README.md
   asks, a change that's quickly undone can show up later, until the next `publish`.
 - A listing whose price can't be checked stays on sale if it reads back right, and is reported as
@@ -55,7 +53,10 @@
 - No two dishes, no two options of one dish, and no two places may share a name, whatever its case.
   No service may be called `website`, or have another's url, however it's spelled. Two names for one
   host aren't noticed. An unknown field is refused.
-- An option is picked at most once. Hours are the same each day, and don't run past midnight.
+- An option is picked at most once. Hours are the same on each of their days, and don't run past
+  midnight. Nothing depends on today's date.
+- A service may give `days` back in any order, and every day as all seven, as null or as no field. A
+  listing whose `days` are empty, unknown or repeated can't be read back, and is taken down.
 - A combination can't serve another combination, nor a dish in a way or at a time that the kitchen
   wouldn't make it. It costs its own prices, and not those of the dishes that it serves.
 - An option that has become part of a dish goes in its name, as in "Pizza (Large, Olives)". Names and
@@ -86,6 +87,15 @@
 ## Other rules on what's sold out
 - `out` saves a name in the menu's spelling. `back NAME` doesn't take off an entry that has a
   `--dish`, nor the other way round. `back --all` takes no names, and refuses a malformed list too.
+- A listing with something sold out is only uploaded once `GET /listings` shows its pause. So a
+  service has to show a pause for an id that has no listing yet, or that listing waits until it's
+  back in stock.
+- A removal takes the pause with it. So after a removal that didn't succeed at its first try, a run
+  waits a minute before it uploads that listing with a pause.
+- A paused listing counts towards the exit code like any other, since it has to be ready to come
+  back: 3 while it's in review, and 1 if it's missing or rejected, or pausing failed.
+- If all that's left of a dish is forbidden, nothing of it is sold. But the lines and the website
+  name its options and not the whole dish, since each choice still has its `min`.
 - A listing with no order left is still uploaded where it can be paused, so that it needs no review
   when it comes back. Once it's paused and checked, it has no line of its own in the report.
 - A pause that fails, or that the service agrees to and doesn't show, has its listing taken down. If
