@@ -9,6 +9,7 @@ pub data Limits is Json {
   priced_options: Bool = false,        // An option can add to the price.
   multiple_picks: Bool = false,        // A customer can pick several options of one choice.
   hours: Bool = false,                 // A dish can be on sale for just a part of the day.
+  days: Bool = false,                  // Those hours can be for just some days of the week.
   max_choices: Size? = none,           // for one listing
   max_options: Size? = none,           // for one choice
   max_name_length: Size? = none,       // in characters

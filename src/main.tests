@@ -109,6 +109,14 @@ test "a url that can't be called is a mistake in the file" {
   })
 }
 
+test "a service can't have the limit days without hours" {
+  with_example(() => {
+    days = each(`"days": true`, `"days": true, "hours": false`)
+    expect complaint_about("places", `"max_choices": 1`, days)
+      == "menucast: Forkful has the limit `days`, which needs `hours` too\n"
+  })
+}
+
 // ## The sold-out list
 
 const rosas_menu = `

@@ -60,6 +60,10 @@ pub fn Places.validate(self) {
     if not addresses.add(read_address(service.name, service.url)) {
       fail Mistake { message: "{service.name} has the same url as another service" }
     }
+
+    if service.limits.days and not service.limits.hours {
+      fail Mistake { message: "{service.name} has the limit `days`, which needs `hours` too" }
+    }
   }
 }
 
