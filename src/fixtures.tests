@@ -21,4 +21,5 @@ pub const roomy = Limits {
   priced_options: true,
   multiple_picks: true,
   hours: true,
+  days: true,
 }

@@ -338,6 +338,141 @@ test "the preview drops an emptied choice, and a dish that has too few options l
   })
 }
 
+// ## Days
+
+const weekly_menu = `
+  {"restaurant": "Rosa's", "dishes": [
+    {"name": "Soup", "price": 6, "allergy_note": "Contains celery."},
+    {"name": "Lunch", "price": 13,
+     "hours": {"from": "11:30", "until": "14:30", "days": ["Fri", "Mon", "Wed", "Tue", "Thu"]},
+     "choices": [{"name": "Starter", "options": [
+       {"name": "Cup", "price": 0.5, "serves": {"dish": "Soup"}}, {"name": "Bread"}]}]},
+    {"name": "Roast", "price": 18, "hours": {"from": "00:00", "until": "24:00", "days": ["Sun"]}},
+    {"name": "Pancakes", "price": 7, "hours": {"from": "08:00", "until": "11:00"}}]}
+  `
+
+const weekly_places = `
+  {"services": [
+    {"name": "Dashly", "url": "https://dashly.example/api", "markup": {"percent": 10},
+     "limits": {"max_allergy_note_length": 80, "option_allergy_notes": true,
+                "priced_options": true, "hours": true, "days": true}},
+    {"name": "Forkful", "url": "https://forkful.example/api", "markup": {},
+     "limits": {"max_allergy_note_length": 80, "hours": true}}]}
+  `
+
+fn with_weekly_menu(story: fn()) {
+  files = [("menu.json", weekly_menu.bytes), ("places.json", weekly_places.bytes)]
+  scenarios.run(main, autostart: false, files: files, story)
+}
+
+test "the preview gives a dish's days, or leaves it out where they can't be set" {
+  with_weekly_menu(() => {
+    expect printed_by("preview") == """
+      Dashly: 4 listings
+        Soup  $6.60
+          Contains celery.
+        Lunch  $14.30
+          Served on Mon, Tue, Wed, Thu, Fri from 11:30 until 14:30.
+          Starter, pick 1: Cup +$0.55 (Contains celery.), Bread
+        Roast  $19.80
+          Served on Sun from 00:00 until 24:00.
+        Pancakes  $7.70
+          Served from 08:00 until 11:00.
+
+      Forkful: 2 listings
+        Soup  $6.00
+          Contains celery.
+        Pancakes  $7.00
+          Served from 08:00 until 11:00.
+        left out: Lunch: its hours can't be set for just some days
+        left out: Roast: its hours can't be set for just some days
+
+      """
+  })
+}
+
+test "the website gives a dish's days" {
+  with_weekly_menu(() => {
+    expect printed_by("page").lines().filter(line => line.contains("Served")) == [
+      "<article><h3>Lunch <span>$13.00</span></h3>"
+        + "<p>Served on Mon, Tue, Wed, Thu, Fri from 11:30 until 14:30.</p>"
+        + "<p><b>Starter</b>, pick 1:</p><ul><li>Cup +$0.50 "
+        + "<span class='allergy'>Contains celery.</span></li><li>Bread </li></ul></article>",
+      "<article><h3>Roast <span>$18.00</span></h3>"
+        + "<p>Served on Sun from 00:00 until 24:00.</p></article>",
+      "<article><h3>Pancakes <span>$7.00</span></h3><p>Served from 08:00 until 11:00.</p></article>",
+    ]
+  })
+}
+
+test "each listing of an expanded dish has its days" {
+  with_weekly_menu(() => {
+    write_file(
+      "menu.json",
+      `
+        {"restaurant": "Rosa's", "dishes": [
+          {"name": "Brunch", "price": 12, "allergy_note": "Contains eggs.",
+           "hours": {"from": "09:00", "until": "13:00", "days": ["Sun", "Sat"]},
+           "choices": [{"name": "Side", "options": [
+             {"name": "Beans"}, {"name": "Bacon", "price": 2}, {"name": "Mushrooms", "price": 1}]}]}]}
+        `,
+    )
+    write_file(
+      "places.json",
+      `
+        {"services": [
+          {"name": "TownEats", "url": "https://towneats.example/api", "markup": {"per_dish": 0.25},
+           "limits": {"max_allergy_note_length": 80, "max_choices": 0, "hours": true, "days": true}}]}
+        `,
+    )
+    write_file("sold_out.json", `[{"name":"Mushrooms"}]`)
+    expect printed_by("preview") == """
+      TownEats: 2 listings
+        Brunch (Bacon)  $14.25
+          Served on Sat, Sun from 09:00 until 13:00.
+          Contains eggs.
+        Brunch (Beans)  $12.25
+          Served on Sat, Sun from 09:00 until 13:00.
+          Contains eggs.
+        sold out: Brunch (Mushrooms)
+
+      """
+  })
+}
+
+fn write_pancakes(days: Str) {
+  pancakes = `
+    {"restaurant": "Rosa's", "dishes": [
+      {"name": "Pancakes", "price": 7, "hours": {"from": "08:00", "until": "11:00", "days": DAYS}}]}
+    `
+  write_file("menu.json", pancakes.replace("DAYS", days))
+}
+
+const all_seven = `["Sun", "Sat", "Fri", "Thu", "Wed", "Tue", "Mon"]`
+
+test "all seven days are the same as none" {
+  with_weekly_menu(() => {
+    write_pancakes(all_seven)
+    expect printed_by("preview") == """
+      Dashly: 1 listing
+        Pancakes  $7.70
+          Served from 08:00 until 11:00.
+
+      Forkful: 1 listing
+        Pancakes  $7.00
+          Served from 08:00 until 11:00.
+
+      """
+  })
+}
+
+test "days that are empty, unknown or repeated are a mistake in the menu" {
+  with_weekly_menu(() => {
+    write_pancakes(each("[]", `["Mon", "Tues"]`, all_seven.replace("Sun", "Sat")))
+    expect refusal_of("preview").starts_with(`menucast: in the menu, "dishes[0].hours.days`)
+  })
+}
+
 // ## Publishing
 
 const small_menu = `

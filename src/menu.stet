@@ -1,5 +1,6 @@
 // The master menu, and what the kitchen will make from it.
 import json { Json }
+import ./days { Day, Days, WrittenDays, every_day, in_week_order }
 import ./rules
 
 pub type Cents = Int where it >= 0
@@ -42,9 +43,39 @@ pub data Choice { name: Text, min: Size, max: Size, options: List<Option> }
 
 pub data Option { name: Text, price: Cents = 0, allergy_notes: List<Text> = [] }
 
-// The part of each day, in the restaurant's own time, when a dish can be ordered.
-pub data Hours is Json { from: TimeOfDay, until: TimeOfDay }
+// When a dish can be ordered, in the restaurant's own time: the same part of each of these days.
+pub data Hours { from: TimeOfDay, until: TimeOfDay, days: Days = every_day } where from < until
+
+pub fn Hours.is_daily(self) -> Bool {
+  claim result == every day: Day { @days.has(day) }
+
+  every_day.all(day => @days.has(day))
+}
+
+// As in "on Sat, Sun from 09:00 until 13:00".
+pub fn Hours.label(self) -> Text {
+  times = "from {@from} until {@until}"
+  if @is_daily() { times } else { "on {@days.map(day => day.label).join(", ")} {times}" }
+}
+
+// Hours in JSON. Daily ones are written with no `days`, which some services would refuse, and which
+// would change their listing's id.
+pub data WrittenHours is Json { from: TimeOfDay, until: TimeOfDay, days: WrittenDays? }
   where from < until, "`from` has to be before `until`"
+
+pub Hours is StandIn {
+  fn stand_in(self) -> WrittenHours {
+    WrittenHours { from: @from, until: @until, days: if @is_daily() { none } else { @days } }
+  }
+
+  fn from_stand_in(take written: WrittenHours) -> Hours? {
+    Hours {
+      from: written.from,
+      until: written.until,
+      days: in_week_order(written.days else every_day),
+    }
+  }
+}
 
 pub type TimeOfDay = Text where is_time_of_day(it), "must be a time such as 09:30"
 

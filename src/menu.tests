@@ -24,3 +24,21 @@ test is_time_of_day {
   "9:30"  => false
   "09:60" => false
 }
+
+const lunchtime = `{"from":"11:30","until":"14:30"}`
+
+fn with_days(days: Str) -> Text { lunchtime.replace("}", `,"days":` + days + "}") }
+
+fn as_sent(written: Str) -> Text { json.encode(json.decode_strict<Hours>(written)) }
+
+test "days are sent in the week's order, and all seven as none" {
+  expect as_sent(with_days(`["Sun","Mon","Wed"]`)) == with_days(`["Mon","Wed","Sun"]`)
+  expect as_sent(with_days(`["Sun","Sat","Fri","Thu","Wed","Tue","Mon"]`)) == lunchtime
+  expect as_sent(with_days("null")) == lunchtime
+  expect as_sent(lunchtime) == lunchtime
+}
+
+test "days can't be empty, repeated or spelled any other way" {
+  days = each("[]", `["Sat","Sun","Sat"]`, `["mon"]`, `["Monday"]`, "[0]", "[null]", `"Mon"`)
+  expect as_sent(with_days(days)) fails json.Error { .. }
+}

@@ -154,6 +154,8 @@ fn expect_true_reason(dishes: [Dish], dish: Dish, limits: Limits, omission: Omis
       expect options.count(option => not option.allergy_notes.is_empty()) > most_picks(limits)
     }
     :hours => expect dish.hours is not none and not limits.hours
+    :days =>
+      expect dish.hours is some(hours) and hours.days.size < 7 and limits.hours and not limits.days
     :long_name => expect name.char_count() > (limits.max_name_length else 999)
     :forbidden => expect name == dish.name and orders.is_empty()
     :unclear_name => expect name != dish.name

@@ -42,7 +42,7 @@ pub type Offer {
   claim every order: Order {
     if can_order(@listing, @included, order) { rules.kitchen_makes(@dish.value, order) }
   }
-  claim @listing.hours == @dish.hours and (@limits.hours or @dish.hours is none)
+  claim @listing.hours == @dish.hours and rules.can_set_hours(@limits, @dish.value)
   // Its name tells the kitchen the dish, and just the options that it includes.
   claim any options: List<Text> {
     rules.reads_as(@listing.name, @dish.value, options) and rules.are_same(options, @included)
@@ -55,7 +55,7 @@ pub spec fn Offer.sells(self, order: Order) -> Bool { can_order(@listing, @inclu
 pub fn Offer.new(variant: Variant, markup: Markup, limits: Limits) -> Offer {
   proved require variant.is_possible() and variant.needs_no_split(markup, limits)
   proved require can_show_notes(variant.dish.value, variant.included, limits)
-  proved require limits.hours or variant.dish.hours is none
+  proved require rules.can_set_hours(limits, variant.dish.value)
   claim result.dish.value == variant.dish.value
     and result.markup == markup
     and result.limits == limits

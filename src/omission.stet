@@ -6,6 +6,7 @@ pub table Reason    | explanation: Str {
   allergy_note      | "its allergy note can't be shown"
   crowded_notes     | "its allergy notes are too long together, and too many to show apart"
   hours             | "its hours can't be set"
+  days              | "its hours can't be set for just some days"
   long_name         | "its name is too long"
   forbidden         | "the kitchen forbids every way of ordering it"
   too_many_listings | "it would take too many listings"

@@ -1,5 +1,6 @@
 // The owner's rules, as the proofs understand them. None of this runs, and it calls none of the
 // code that it judges.
+import ./days { Day }
 import ./limits { Limits }
 import ./listing { Listing }
 import ./menu { Choice, Dish, Option, Order }
@@ -103,6 +104,14 @@ pub spec fn can_show_notes(limits: Limits, listing: Listing) -> Bool {
   }
 }
 
+pub spec fn has_days_off(dish: Dish) -> Bool {
+  dish.hours is some(hours) and any day: Day { not hours.days.has(day) }
+}
+
+pub spec fn can_set_hours(limits: Limits, dish: Dish) -> Bool {
+  (limits.hours or dish.hours is none) and (limits.days or not has_days_off(dish))
+}
+
 // ## What the kitchen reads
 
 pub spec fn spelled(dish: Text, options: [Text]) -> [u8] {
@@ -179,6 +188,7 @@ pub spec fn is_true(reason: Reason, dish: Dish, options: [Text], limits: Limits)
       if is_made_with(dish, options, order) { too_long_together(dish, limits, order) }
     }
     :hours => dish.hours is not none and not limits.hours
+    :days => has_days_off(dish) and not limits.days
     :long_name =>
       limits.max_name_length is some(most) and spelled(dish.name, options).char_count() > most
     :forbidden => every order: Order { not kitchen_makes(dish, order) }

@@ -101,7 +101,7 @@ pub spec fn is_ready(variant: Variant, target: Target) -> Bool {
   variant.is_possible()
     and variant.needs_no_split(target.markup, target.limits)
     and can_show_notes(variant.dish.value, variant.included, target.limits)
-    and (target.limits.hours or variant.dish.hours is none)
+    and rules.can_set_hours(target.limits, variant.dish.value)
     and target.names.leave_no_doubt(
       rules.spelled(variant.dish.name, variant.named()),
       variant.dish.name,
@@ -152,11 +152,12 @@ pub fn reason_to_omit(variant: Variant, limits: Limits) -> Reason? {
   claim if result is some(reason) { has_reason(variant, reason, limits) }
   claim if result is none {
     can_show_notes(variant.dish.value, variant.included, limits)
-      and (limits.hours or variant.dish.hours is none)
+      and rules.can_set_hours(limits, variant.dish.value)
   }
 
   if not can_show_notes(variant.dish.value, variant.included, limits) { return :allergy_note }
   if variant.dish.hours is not none and not limits.hours { return :hours }
+  if variant.dish.hours is some(hours) and not hours.is_daily() and not limits.days { return :days }
   if exceeds(required_choices(variant, limits), limits.max_choices) { return :crowded_notes }
   if exceeds(variant.name().char_count(), limits.max_name_length) { return :long_name }
 

@@ -199,6 +199,7 @@ fn is_never_made(dish: Frozen<Dish>, names: Names) -> Bool {
     priced_options: true,
     multiple_picks: true,
     hours: true,
+    days: true,
   }
 
   split(Variant.whole(dish), Target { markup: Markup {}, limits, names }, 0) is :done(parts)

@@ -1,5 +1,5 @@
 import ./fixtures { example_dish, roomy }
-import ./menu { Choice, Option }
+import ./menu { Choice, Hours, Option }
 
 // One line for each listing, with its price and choices, and one for each omission.
 fn outline(dish: Dish, limits: Limits, markup: Markup = Markup {}) -> List<Text> {
@@ -78,6 +78,14 @@ test "what can't be shown is left out, with the reason" {
   expect outline(lunch, Limits { ..roomy, max_name_length: 12 }) == ["no Lunch for one: long_name"]
   expect outline(Dish { ..lunch, forbidden: [["Soup"], ["Salad"]] }, roomy)
     == ["no Lunch for one: forbidden"]
+}
+
+test "a dish for just some days is left out where it would be sold on the others" {
+  hours = Hours { from: "00:00", until: "24:00", days: [:sun] }
+  roast = Dish { name: "Roast", price: 1800, hours }
+  expect outline(roast, roomy) == ["Roast 1800"]
+  expect outline(roast, Limits { ..roomy, days: false }) == ["no Roast: days"]
+  expect outline(roast, Limits { ..roomy, days: false, hours: false }) == ["no Roast: hours"]
 }
 
 test "an option whose note fits nowhere is left out, and the rest of the dish is sold" {

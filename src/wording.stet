@@ -13,7 +13,7 @@ pub fn how_many(choice: Choice) -> Text {
   if choice.min == 0 { "up to {choice.max}" } else { "pick {choice.min} to {choice.max}" }
 }
 
-pub fn served(hours: Hours) -> Text { "Served from {hours.from} until {hours.until}." }
+pub fn served(hours: Hours) -> Text { "Served {hours.label()}." }
 
 test "a choice says how many to pick" {
   expect how_many(Choice { name: "", min: 1, max: 1, options: [] }) == "pick 1"
