@@ -52,6 +52,10 @@ pub fn Hours.is_daily(self) -> Bool {
   every_day.all(day => @days.has(day))
 }
 
+pub fn Hours.is_within(self, other: Hours) -> Bool {
+  other.from <= @from and @until <= other.until and @days.all(day => other.days.has(day))
+}
+
 // As in "on Sat, Sun from 09:00 until 13:00".
 pub fn Hours.label(self) -> Text {
   times = "from {@from} until {@until}"

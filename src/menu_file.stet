@@ -169,9 +169,8 @@ fn served_notes(serving: ServingEntry, hours: Hours?, servable: [Dish]) -> List<
     }
   }
 
-  if dish.hours is some(made)
-      and not (hours is some(served) and made.from <= served.from and served.until <= made.until) {
-    fail Mistake { message: "{dish.name} is only made from {made.from} until {made.until}" }
+  if dish.hours is some(made) and not (hours is some(served) and served.is_within(made)) {
+    fail Mistake { message: "{dish.name} is only made {made.label()}" }
   }
 
   dish.allergy_notes_of(order)

@@ -60,15 +60,15 @@ test "a combination has its own price, and the allergy notes of the dishes that 
 }
 
 // The combination comes first, before the dish that it serves.
-fn mistake_serving(serving: Str, hours: Str) -> Text {
+fn mistake_serving(serving: Str, hours: Str, pie_days: Str = "null") -> Text {
   dishes = `
     {"name": "Lunch", "price": 9, "hours": HOURS,
      "choices": [{"name": "Main", "options": [{"name": "Pie", "serves": SERVING}]}]},
-    {"name": "Pie", "price": 5, "hours": {"from": "11:00", "until": "15:00"},
+    {"name": "Pie", "price": 5, "hours": {"from": "11:00", "until": "15:00", "days": DAYS},
      "choices": [{"name": "Top", "min": 0, "max": 2, "options": [{"name": "Jam"}, {"name": "Ham"}]}],
      "forbidden": [["Jam", "Ham"]]}
     `
-  mistake_with(dishes.replace("HOURS", hours).replace("SERVING", serving))
+  mistake_with(dishes.replace("HOURS", hours).replace("SERVING", serving).replace("DAYS", pie_days))
 }
 
 test "a combination is no way around the kitchen's rules" {
@@ -82,6 +82,22 @@ test "a combination is no way around the kitchen's rules" {
   hours = each("null", noon.replace("12:00", "10:59"), noon.replace("15:00", "15:01"))
   expect mistake_serving(`{"dish": "Pie"}`, hours)
     == "Lunch: Pie is only made from 11:00 until 15:00"
+}
+
+fn mistake_on(lunch_days: Str, pie_days: Str) -> Text {
+  noon = `{"from": "12:00", "until": "15:00", "days": ` + lunch_days + "}"
+  mistake_serving(`{"dish": "Pie"}`, noon, pie_days)
+}
+
+test "a combination can't serve a dish on a day when it isn't made" {
+  weekend = `["Sun", "Sat"]`
+  all_seven = `["Mon", "Tue", "Wed", "Thu", "Fri", "Sat", "Sun"]`
+  expect mistake_on(`["Sun"]`, weekend) == "no mistake"
+  expect mistake_on(`["Sat", "Sun"]`, weekend) == "no mistake"
+  expect mistake_on(weekend, "null") == "no mistake"
+  expect mistake_on("null", all_seven) == "no mistake"
+  expect mistake_on(each("null", all_seven, `["Mon"]`, `["Fri", "Sat"]`), weekend)
+    == "Lunch: Pie is only made on Sat, Sun from 11:00 until 15:00"
 }
 
 test "a menu is read as it was written, unless a combination gets around the kitchen" (seed: u64) {

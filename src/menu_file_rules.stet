@@ -64,11 +64,15 @@ spec fn is_just(all: [Text], written: Line?) -> Bool {
 }
 
 // Whether a combination that's sold during `hours`, and shows `shown`, may serve this dish: the
-// kitchen makes it in that way and at those times, and none of its allergy notes is missing.
+// kitchen makes it in that way, on those days and at those times, and none of its allergy notes is
+// missing.
 spec fn may_serve(serving: ServingEntry, hours: Hours?, dish: Dish, shown: [Text]) -> Bool {
   dish.name == serving.dish
     and (if dish.hours is some(made) {
-      hours is some(sold) and made.from <= sold.from and sold.until <= made.until
+      hours is some(sold)
+        and made.from <= sold.from
+        and sold.until <= made.until
+        and every day in sold.days { made.days.has(day) }
     })
     and any order: Order {
       rules.are_same(serving.options, order)
