@@ -24,6 +24,7 @@ pub data Shop {
   ignores_removals: Bool = false,  // It agrees to them, and does nothing.
   option_fee: Int = 0,             // A quote adds this for each pick.
   ignores_max: Bool = false,
+  knows_days: Bool = false,  // If it doesn't, that field must never be sent.
   pausing: Pausing = :unknown,
   garbles_removals: Bool = false,  // It does them, and answers 500.
   sold_out: List<Text> = [],       // No call may put an order with one of these names on sale.
@@ -67,6 +68,7 @@ pub Services is Peers {
     edit shop = @shops.get_or_insert(request.peer, Shop {})
     if edit shop.outage is some(outage) and outage.is_on(request.at) { return outage.response }
 
+    expect shop.knows_days or not request.body.contains(`"days"`)
     shop.end_reviews(request.at)
     exposed = shop.exposed()
     response = match request.route {

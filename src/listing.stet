@@ -24,6 +24,11 @@ pub fn Listing.terms(self) -> Listing { Listing { ..self, section: "", descripti
 // arrives late can't take the new ones with it.
 pub fn Listing.id(self) -> Text { codec.hex(sha256.sha256(json.encode(@terms()))[..16]) }
 
+test "a listing with daily hours has the id that it had before there were days" {
+  hours = Hours { from: "08:00", until: "11:00" }
+  expect Listing { name: "Pancakes", price: 700, hours }.id() == "d3fa559f32c948b9e14d0ab886840e47"
+}
+
 test "the id changes with the terms, and not with the wording" {
   tea = Listing { name: "Tea", price: 200 }
   expect tea.id() == Listing { ..tea, section: "Drinks", description: "Hot." }.id()

@@ -7,6 +7,7 @@ import server/scenarios {
   peer_address, read_file, remove_file, run_command, set_peer, set_peer_behavior, start_command,
   wait, write_file,
 }
+import ./days { Days, every_day }
 import ./drawn { one_of, random_limits, random_markup }
 import ./drawn_files { service_json, valid_menu_file }
 import ./fake_services { Cache, Outage, Pausing, Services, Shop, Site, Slot }
@@ -792,6 +793,105 @@ test "a service that goes down before its samples are priced is asked again" {
   outage = Outage { after_calls: 5, response: FakeResponse { status: 503 } }
   with_services(Shop { option_fee: 1, outage }, () => {
     expect run_command("publish").exit_code == 1 and on_sale("north") == north_menu[..2]
+  })
+}
+
+// ## Publishing days
+
+// Both services can set hours, but only north can set days.
+fn with_days_at_north(north: Shop = Shop {}, story: fn()) {
+  with_services(Shop { ..north, knows_days: true }, () => {
+    places = read_file("places.json") else panic("it was just written")
+    write_file(
+      "places.json",
+      places
+        .replace(`"priced_options": true`, `"hours": true, "days": true`)
+        .replace(`"max_choices": 0`, `"hours": true`),
+    )
+    story()
+  })
+}
+
+fn served_at(service: Str) -> List<Text> {
+  Peers.shops[service].slots
+    .filter_map((_, slot) => slot.on_sale?.hours)
+    .map(hours => hours.label())
+}
+
+test "a dish that gains days is replaced where they can be set, and removed elsewhere" {
+  with_days_at_north(() => {
+    write_pancakes("null")
+    expect run_command("publish").exit_code == 0
+
+    write_pancakes(`["Sun", "Sat"]`)
+    expect printed_by("publish") == """
+      north: 1 of 1 live, 1 uploaded, 1 taken down
+        live: Pancakes
+
+      south: 0 of 0 live, 0 uploaded, 1 taken down
+        removed: Pancakes
+        left out: Pancakes: its hours can't be set for just some days
+
+      website: the whole menu is live, and was uploaded
+
+      """
+    expect served_at("north") == ["on Sat, Sun from 08:00 until 11:00"]
+    expect on_sale("south").is_empty()
+  })
+}
+
+test "the same days in another order, or all seven for none, upload and remove nothing" {
+  (before, after) = each<(Text, Text)>((`["Sun", "Sat"]`, `["Sat", "Sun"]`), ("null", all_seven))
+  with_days_at_north(() => {
+    write_pancakes(before)
+    expect run_command("publish").exit_code == 0
+
+    write_pancakes(after)
+    report = printed_by("publish")
+    expect report.count(" 0 uploaded, 0 taken down") == 2 and Peers.site.uploads.size == 1
+  })
+}
+
+test "the old days aren't on sale during a review" {
+  with_days_at_north(Shop { review_time: 1m }, () => {
+    write_pancakes(`["Sat", "Sun"]`)
+    expect run_command("publish").exit_code == 0
+
+    write_pancakes(`["Sun"]`)
+    expect run_command("publish --wait 0s").exit_code == 3 and on_sale("north").is_empty()
+    expect run_command("publish").exit_code == 0
+    expect served_at("north") == ["on Sun from 08:00 until 11:00"]
+  })
+}
+
+test "a listing that comes back with other days, or with none, is wrong" {
+  with_days_at_north(() => {
+    write_pancakes(`["Sat", "Sun"]`)
+    expect run_command("publish").exit_code == 0
+    days = each<Days>(every_day, [:sun], [:fri, :sat, :sun])
+    for _, edit slot in Peers.shops["north"].slots {
+      if edit slot.on_sale is some(listing) and edit listing.hours is some(hours) {
+        hours.days = days
+      }
+    }
+
+    run = run_command("check")
+    expect run.exit_code == 1
+      and run.stdout.contains("not taken down: Pancakes: its name, hours or options were changed")
+    expect run_command("publish").exit_code == 0
+    expect served_at("north") == ["on Sat, Sun from 08:00 until 11:00"]
+  })
+}
+
+test "what's sold out stays paused when its days change" {
+  with_days_at_north(Shop { pausing: :works }, () => {
+    write_pancakes(`["Sat", "Sun"]`)
+    sell_out("Pancakes")
+    expect run_command("publish").exit_code == 0
+
+    write_pancakes(`["Sun"]`)
+    expect run_command("publish").exit_code == 0 and orders_at_north().is_empty()
+    expect served_at("north") == ["on Sun from 08:00 until 11:00"]
   })
 }
 

@@ -1,3 +1,6 @@
+import ./days { Days, every_day }
+import ./menu { Hours }
+
 // Adds a field, and returns true, or else makes it null or leaves it out. A test tries all three.
 fn is_given(edit fields: List<Text>, name: Str, value: Str) -> Bool {
   written = each<Text?>(value, "null", none) else return false
@@ -37,6 +40,32 @@ test "a pause that makes no sense counts as none, and hides nothing else" {
     api = Api(web.Client { site: web.site("https://service.example") })
     expect api.entries() == Map.of_pairs([(Text("a"), Entry {})])
   }
+}
+
+fn held_with(days: Str) -> Held {
+  hours = `{"from": "08:00", "until": "11:00", "days": ` + days + "}"
+  body =
+    `{"listings": [{"id": "a", "on_sale": {"name": "Pie", "price": 300, "hours": ` + hours + "}}]}"
+  with Http = web.FakeHttp { replies: [web.reply(200, body)] } {
+    Api(web.Client { site: web.site("https://service.example") }).entries()["a"].on_sale
+  }
+}
+
+fn pie_on(days: Days) -> Held {
+  :listing(Listing {
+    name: "Pie",
+    price: 300,
+    hours: Hours { from: "08:00", until: "11:00", days },
+  })
+}
+
+test held_with {
+  `["Sun", "Mon"]` => pie_on([:mon, :sun])
+  `["Mon", "Tue", "Wed", "Thu", "Fri", "Sat", "Sun"]` => pie_on(every_day)
+  "null"           => pie_on(every_day)
+  "[]"             => :unreadable
+  `["Sun", "Sun"]` => :unreadable
+  `["Sunday"]`     => :unreadable
 }
 
 test "a pause is sent with both of its fields" {
