@@ -1,5 +1,6 @@
 // Small random menus and services, and every order that can be made from them.
 import random
+import ./days { Days, every_day }
 import ./limits { Limits }
 import ./menu { Choice, Dish, Hours, Option }
 import ./pricing { Markup }
@@ -24,6 +25,12 @@ fn shuffled(edit rng: random.Rng, names: [Text]) -> List<Text> {
   var all = copy names
   rng.shuffle(edit all)
   all
+}
+
+// Half are daily. Some of the rest are within others, and some only overlap.
+pub fn random_days(edit rng: random.Rng) -> Days {
+  if rng.below(2) == 0 { return every_day }
+  one_of<Days>(edit rng, [[:sun], [:sat, :sun], [:mon, :sun], every_day[..6], every_day[1..]])
 }
 
 pub fn random_dish(edit rng: random.Rng, name: Str) -> Dish {
@@ -53,7 +60,10 @@ pub fn random_dish(edit rng: random.Rng, name: Str) -> Dish {
     dish.forbidden.push(rule)
   }
 
-  if rng.below(8) == 0 { dish.hours = Hours { from: "11:00", until: "14:00" } }
+  if rng.below(8) == 0 {
+    dish.hours = Hours { from: "11:00", until: "14:00", days: random_days(edit rng) }
+  }
+
   dish
 }
 
@@ -70,12 +80,14 @@ pub fn random_markup(edit rng: random.Rng) -> Markup {
 }
 
 pub fn random_limits(edit rng: random.Rng) -> Limits {
+  hours = rng.below(2) == 0
   Limits {
     max_allergy_note_length: one_of(edit rng, [0, 5, 19, 25, 99, 99]),
     option_allergy_notes: rng.below(2) == 0,
     priced_options: rng.below(4) > 0,
     multiple_picks: rng.below(2) == 0,
-    hours: rng.below(2) == 0,
+    hours,
+    days: hours and rng.below(2) == 0,
     max_choices: one_of<Size?>(edit rng, [none, none, 0, 1, 2]),
     max_options: one_of<Size?>(edit rng, [none, none, none, 0, 1, 2]),
     max_name_length: one_of<Size?>(edit rng, [none, none, none, 10, 18, 26]),

@@ -1,7 +1,7 @@
 // Writes random menus and services as the owner would, without any of the code that reads them.
 import json
 import random
-import ./drawn { names_of, one_of, orders_made, random_dishes, selections }
+import ./drawn { names_of, one_of, orders_made, random_days, random_dishes, selections }
 import ./limits { Limits }
 import ./menu { Dish, Hours, Option, Serving }
 import ./pricing { Markup }
@@ -37,7 +37,7 @@ pub fn random_menu_file(edit rng: random.Rng) -> MenuFile {
 
   entries = List.filled_by(
     written.size,
-    at => dish_json(written[at], if at == lunch { servings } else { Map() }),
+    at => dish_json(edit rng, written[at], if at == lunch { servings } else { Map() }),
   )
   MenuFile {
     text: json.object().put("restaurant", "R").raw_list("dishes", entries).finish(),
@@ -64,6 +64,7 @@ fn as_written(edit rng: random.Rng, dish: Dish) -> Dish {
     written.hours = Hours {
       from: one_of<Text>(edit rng, ["09:30", "11:00", "11:01"]),
       until: one_of<Text>(edit rng, ["13:59", "14:00", "24:00"]),
+      days: random_days(edit rng),
     }
   }
 
@@ -82,6 +83,7 @@ fn can_serve(lunch: Dish, served: Dish, picks: [Option]) -> Bool {
   lunch.hours is some(open)
     and minutes(made.from) <= minutes(open.from)
     and minutes(open.until) <= minutes(made.until)
+    and Set.of(made.days).has_all(Set.of(open.days))
 }
 
 fn minutes(time: Str) -> Int {
@@ -90,7 +92,21 @@ fn minutes(time: Str) -> Int {
 
 fn hundredths(count: Int) -> Text { "{count / 100}.{(count % 100).zero_pad(2)}" }
 
-fn dish_json(dish: Dish, servings: Map<Text, Text>) -> Text {
+pub fn day_names(hours: Hours) -> List<Text> {
+  week: List<Text> = ["Mon", "Tue", "Wed", "Thu", "Fri", "Sat", "Sun"]
+  hours.days.map(day => week[Int(day)])
+}
+
+// The days are in any order, and all seven may be left unsaid.
+fn hours_json(edit rng: random.Rng, hours: Hours) -> Text {
+  times = json.object().put("from", hours.from).put("until", hours.until)
+  var names = day_names(hours)
+  if names.size == 7 and rng.below(2) == 0 { return times.finish() }
+  rng.shuffle(edit names)
+  times.put("days", names).finish()
+}
+
+fn dish_json(edit rng: random.Rng, dish: Dish, servings: Map<Text, Text>) -> Text {
   choices = dish.choices.map(choice => {
     options = choice.options.map(option => {
       json.object()
@@ -109,8 +125,7 @@ fn dish_json(dish: Dish, servings: Map<Text, Text>) -> Text {
       .finish()
   })
 
-  hours =
-    dish.hours.map(open => json.object().put("from", open.from).put("until", open.until).finish())
+  hours = dish.hours.map(open => hours_json(edit rng, open))
   json.object()
     .put("name", dish.name)
     .raw("price", hundredths(dish.price))
@@ -134,6 +149,7 @@ pub fn service_json(name: Str, url: Str, markup: Markup, limits: Limits) -> Text
     ("priced_options", "{limits.priced_options}", "false"),
     ("multiple_picks", "{limits.multiple_picks}", "false"),
     ("hours", "{limits.hours}", "false"),
+    ("days", "{limits.days}", "false"),
     ("max_choices", json.encode(limits.max_choices), "null"),
     ("max_options", json.encode(limits.max_options), "null"),
     ("max_name_length", json.encode(limits.max_name_length), "null"),

@@ -553,6 +553,7 @@ test "each service ends up with the file's dishes, at its own markup and limits"
     expect run_command("publish").exit_code == 0
     write_file("menu.json", file.text)
     write_file("places.json", `{"services": [` + entries.join(", ") + "]}")
+    for (name, _, limits) in services { Peers.shops[name].knows_days = limits.days }
 
     run = run_command("publish")
     expect run.exit_code == 0
@@ -986,7 +987,8 @@ test "as the list changes, a service takes just the orders that aren't sold out"
   markup = random_markup(edit rng)
   limits = Limits { ..random_limits(edit rng), pauses }
   offers = plan.plan(file.dishes, markup, limits).offers
-  with_services(Shop { pausing: if pauses is :nothing { :unknown } else { :works } }, () => {
+  pausing: Pausing = if pauses is :nothing { :unknown } else { :works }
+  with_services(Shop { pausing, knows_days: limits.days }, () => {
     north = service_json("north", peer_address("north"), markup, limits)
     write_file("menu.json", file.text)
     write_file("places.json", `{"services": [` + north + "]}")

@@ -1,5 +1,6 @@
 // Checks translations against the spec's words, by trying every order of small random menus. It
 // looks only at what a customer and the kitchen see, and calls none of the code's helpers.
+import json
 import random
 import unicode
 import ./drawn {
@@ -57,6 +58,7 @@ fn expect_within(limits: Limits, listing: Listing) {
   expect listing.choices.size <= (limits.max_choices else 99)
   expect listing.allergy_notes.join(" ").size <= limits.max_allergy_note_length
   expect limits.hours or listing.hours is none
+  expect limits.days or not json.encode(listing).contains(`"days"`)
   for choice in listing.choices {
     expect choice.min <= choice.max <= choice.options.size <= (limits.max_options else 99)
     expect choice.max == 1 or (choice.max > 1 and limits.multiple_picks)
@@ -297,6 +299,7 @@ test "given room, nothing that the kitchen makes is left out, however plain the 
     ..random_limits(edit rng),
     max_allergy_note_length: 99,
     hours: true,
+    days: true,
     max_name_length: none,
     max_listings: none,
     max_listings_per_dish: 600,

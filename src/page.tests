@@ -1,5 +1,5 @@
 import random
-import ./drawn_files { valid_menu_file }
+import ./drawn_files { day_names, valid_menu_file }
 import ./fixtures { example_menu }
 import ./sold_out_model { is_dish_out, is_option_out, random_entries }
 
@@ -40,6 +40,11 @@ test "each price, note and sold-out mark stands by its own dish or option" (seed
     expect dish.allergy_notes.all(note => top.contains(note))
     expect top.contains("Sold out") == is_dish_out(entries, dishes, dish)
     expect top.contains("Served") == (dish.hours is not none)
+    if dish.hours is some(hours) {
+      days: Text = if hours.days.size == 7 { "" } else { "on {day_names(hours).join(", ")} " }
+      expect top.contains("<p>Served {days}from {hours.from} until {hours.until}.</p>")
+    }
+
     expect dish.forbidden.all(
       rule => articles[at + 1].contains("Not available: {rule.join(" with ")}.")
     )
