@@ -67,12 +67,22 @@ pub fn Hours.label(self) -> Text {
 pub data WrittenHours is Json { from: TimeOfDay, until: TimeOfDay, days: WrittenDays? }
   where from < until, "`from` has to be before `until`"
 
+spec fn WrittenHours.means(self, hours: Hours) -> Bool {
+  hours.from == @from and hours.until == @until and every day: Day {
+    hours.days.has(day) == if @days is some(named) { named.has(day) } else { true }
+  }
+}
+
 pub Hours is StandIn {
   fn stand_in(self) -> WrittenHours {
+    claim result.means(self) and (result.days is none) == every day: Day { @days.has(day) }
+
     WrittenHours { from: @from, until: @until, days: if @is_daily() { none } else { @days } }
   }
 
   fn from_stand_in(take written: WrittenHours) -> Hours? {
+    claim result is some(hours) and written.means(hours)
+
     Hours {
       from: written.from,
       until: written.until,

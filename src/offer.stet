@@ -43,6 +43,8 @@ pub type Offer {
     if can_order(@listing, @included, order) { rules.kitchen_makes(@dish.value, order) }
   }
   claim @listing.hours == @dish.hours and rules.can_set_hours(@limits, @dish.value)
+  // A service that doesn't understand days isn't sent that field.
+  claim if @listing.hours is some(hours) { @limits.days or hours.stand_in().days is none }
   // Its name tells the kitchen the dish, and just the options that it includes.
   claim any options: List<Text> {
     rules.reads_as(@listing.name, @dish.value, options) and rules.are_same(options, @included)
