@@ -55,3 +55,17 @@ run("check", 0)
 assert run("back --all", 0) == "nothing is sold out\n"
 assert "Dashly: 6 of 6 live, 0 uploaded, 0 taken down" in run("publish", 0)
 assert "paused" not in str(services.entries)
+
+# Dashly is said to understand days. TownEats has only hours.
+places = pathlib.Path("places.json")
+places.write_text(places.read_text().replace('"pauses": "options"', '"pauses": "options", "days": true'))
+assert run("publish", 0).count(" 0 uploaded, 0 taken down") == 3
+path = pathlib.Path("menu.json")
+path.write_text(path.read_text().replace('"14:30"', '"14:30", "days": ["Fri", "Mon"]'))
+report = run("publish", 0)
+assert "Dashly: 6 of 6 live, 1 uploaded, 1 taken down" in report, report
+assert "left out: Lunch for one: its hours can't be set for just some days" in report, report
+assert "{'from': '11:30', 'until': '14:30', 'days': ['Mon', 'Fri']}" in str(services.entries["Dashly"])
+assert "Lunch for one" not in str(services.entries["TownEats"])
+assert b"Served on Mon, Fri from 11:30 until 14:30." in services.page
+run("check", 0)
