@@ -80,3 +80,100 @@ These look deliberate, or README.md or NOTES.md names them, but each could hurt.
 - **With `pauses` of `listings`, a paused dish can need a review to come back.** Publish after each of
   `out Mushrooms`, `out Pizza` and `back Pizza`. The second deletes the approved pizzas without
   mushrooms, rather than pausing them, so after the third no pizza is on sale until a new review ends.
+
+## 2027-01-09, second review, of f05b75d
+The code is as it was for the review above, so its four bugs are still open. These are others.
+
+### What I tried
+All with the built program, and mostly against the example's stand-ins with faults added.
+- Faults that hit only some listings, rate limits, a token that expires, a service that enforces
+  `max_listings`, and a website on a plain file server, or one that's down for a while.
+- The program from before days (4c96ae0) against this one, on 200 random menus with sold-out lists.
+  The previews and pages were the same. Publishing over the old program's work uploaded and removed
+  nothing, even after adding the limit `days`, or all seven days.
+- Previews of 300 dishes with up to 60 toppings and 30 forbidden pairs, under tight limits. None
+  failed, and the slowest took 4 s.
+- Byte order marks, Persian and emoji names, odd tokens and waits, urls with a query, misspelled
+  limits, and `--sold-out` aimed at the menu or the places. All were handled or refused.
+
+### Bugs, worst first
+Each uses one service with no markup, and with every feature unless it says otherwise.
+
+**1. One dish whose calls get no response blocks the dishes after it, on every try and in every run.
+So one of those can stay on sale without its allergy note.**
+- Input: with `max_choices` 0, publish the example's Pizza (24 listings) and then Cake. Change Pizza's
+  price, and give Cake "Contains peanuts.". The service now drops the connection on a `DELETE` of any
+  pizza, and answers every other call at once. Run `publish --wait 2m`, and then `publish` again with
+  `--wait 10s`.
+- Right: the old Cake is taken down, since the service would do it (rule 2). NOTES.md says that the
+  rest of a step is only "put off", and is tried again every five seconds.
+- Seen: neither run ever tried to remove it, and Cake stayed on sale both with and without its note.
+  They exited with 1, and the first said "not tried, as calls were going unanswered".
+- Samples go the same way. With only the pizzas' quotes dropped, a $4 Soup that was charged at $50 was
+  never sampled, and stayed on sale as "unchecked".
+- So do uploads. With only the pizzas' uploads hanging, a repriced Soup was taken down and never sent
+  again. Moving Soup above Pizza in the menu put it live in the next run.
+
+**2. Adding an optional extra takes a whole dish off sale, with exit 0.**
+- Input: `max_choices` is 1 and `max_name_length` is 25. "Quattro formaggi pizza" has a Size of Small
+  or Large, and is live. Add Extras, with `min` 0 and `max` 2, of Olives and Ham, and publish.
+- Right: the pizza stays as it was, and just its extras are left out. That listing fits the service,
+  and NOTES.md has a dish lose its extras first where room is short.
+- Seen: `removed: Quattro formaggi pizza`, and `left out: Quattro formaggi pizza (Small): its name is
+  too long`, and the same for Large. No pizza was left on sale.
+- With no `max_choices`, forbidding Small with Ham does the same in `preview`, though leaving out just
+  Ham would do. Unlike in bug 3 of the first review, the customer has a real choice here.
+
+**3. At a full service, a short outage of removals leaves a repriced dish off sale.**
+- Input: `max_listings` is 2, and the service refuses a third listing with 409. Soup and Cake are live.
+  Change Soup's price, and `publish` while `DELETE` answers 503 for 12 s.
+- Right: the new Soup goes up once the old one has gone. README.md says that "an outage only delays a
+  service", and nearly all of the 30 minutes' wait was left.
+- Seen: it sent the new Soup while the service was still full, and was refused. At 13 s it removed the
+  old Soup, and stopped at once with `not listed: Soup` and exit 1. No Soup was on sale.
+
+**4. Under a rate limit, samples take minutes or don't finish.**
+- Input: eight dishes, each with one choice of ten options. The service allows 60 calls in each
+  minute, and answers the rest with 429 and no `Retry-After`. Run `publish --wait 5m`.
+- Right: all are live in about a minute, as they were when the service sent `Retry-After`. NOTES.md
+  says that it's each sample "that failed" which is tried again.
+- Seen: after 305 s, one was live and seven were "on sale but unchecked", with exit 1. The service had
+  priced 335 orders, where 80 would do.
+- One dish with 32 flavours, at 30 quotes a minute, was still unchecked after 4 minutes and 150 quotes.
+
+**5. A token that expires during a run is waited for until `--wait` is over.**
+- Input: Soup is in review. From two seconds into `publish --wait 90s`, every call gets 401.
+- Right: the run ends at once and gives the 401. NOTES.md says "A call that it refuses isn't waited
+  for".
+- Seen: it said `waiting for an answer`, and called every five seconds for all 90 s, which by default
+  would be 30 minutes. Only then did it print the report, with the first mention of the 401.
+
+**6. On an ordinary web server, the unchanged page is uploaded by every `publish`.**
+- Input: the website's url ends in `/menu.html`, on Python's `SimpleHTTPRequestHandler` with a `PUT`
+  added, and no cache. Publish one menu three times.
+- Right: one upload. NOTES.md says "The website's page is only uploaded when it differs", as does
+  rule 6.
+- Seen: three uploads. The later runs asked for `/menu.html/?fresh=…`, with a slash that isn't in the
+  url, and got 404. The example's stand-in ignores that slash.
+- So if such a site answers a `PUT` with 503, `publish` says `UNKNOWN what's live` and exits with 1,
+  though nothing had to change and `check` says that the whole menu is live.
+
+### For the owner to decide
+I saw each of these happen too.
+- **The website isn't waited for through an outage, as a service is.** Its upload was given up after
+  4 s of a 12 s outage. The run waited 30 s for a service's review, and left the old page up, with
+  exit 1. That page may lack a new allergy note. Should it be tried again until `--wait` is over?
+- **`--wait` doesn't bound a run, and no place's report is printed until all are done.** With 200
+  dishes and a service that answers uploads with 503, `publish --wait 0s` took 118 s. With 503s to
+  quotes, `check` took 49 s.
+- **A service that's taken out of places.json keeps selling the old menu,** and nothing says so. Cake
+  stayed on sale there without its new note. README.md could say to empty a service first. And a
+  places.json of `{}` publishes nothing and prints nothing, with exit 0.
+- **A service that keeps a bare `{"id": …}` after a removal makes `publish` use up its whole wait.** It
+  removes that id every five seconds, and then exits with 0 and no word of why.
+- **Two listings' names can differ only in their order.** A dish called "Toast (Egg, Ham)", with nuts,
+  was listed beside Toast's own "Toast (Ham, Egg)", without. Does NOTES.md's "whatever their case or
+  order" mean to rule that out?
+- **`max_name_length` isn't applied to the names of choices and options.** README.md just says "names".
+- **A service called "Just Eat/Takeaway" is accepted, but can't be published to.** Its token "can't be
+  read: invalid", even if there's a file at that path. Should the name be refused?
