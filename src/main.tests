@@ -1242,6 +1242,37 @@ test "a list that's only written again hasn't changed" {
   })
 }
 
+// ## A menu or places that change during a publish
+
+test "a waiting publish doesn't put a dish back without the note that a newer one gave it" {
+  with_services(() => {
+    change_menu(`, "allergy_note": "Contains nuts."`, "")
+    set_peer_behavior("north", Behavior { path: "/listings/", response: :status(503) })
+    older = start_command("publish")
+    wait(10s)
+    set_peer("north", :ok)
+    write_file("menu.json", small_menu)
+    expect run_command("publish").exit_code == 0
+
+    expect_told_to_publish_again(older, 10s)
+    expect older.stdout().contains("\nThe menu changed") and run_command("check").exit_code == 0
+  })
+}
+
+test "a markup that changes during a review ends up on sale" {
+  with_services(Shop { review_time: 8s }, () => {
+    older = start_command("publish")
+    wait(2s)
+    places = read_file("places.json") else panic("it was just written")
+    write_file("places.json", places.replace(`"percent": 10`, `"percent": 20`))
+    expect run_command("publish").exit_code == 0
+
+    expect_told_to_publish_again(older, 0s)
+    expect older.stdout().contains("\nThe places changed")
+    expect on_sale("north") == ["Cake 600", "Tea (Milk) 300", "Tea 240"]
+  })
+}
+
 // ## The website
 
 test "the page is uploaded when it changes, and waited for behind a cache" {
