@@ -56,13 +56,18 @@ pub type Cache =
   | stubborn  // It answers every call, and gives the age of its copy.
   | silent    // It doesn't say that it's there, and only passes on a call with a query.
 
-pub shared type Services { pub shops: Map<Text, Shop> = Map(), pub site: Site = Site {} }
+pub shared type Services {
+  pub shops: Map<Text, Shop> = Map(),
+  pub site: Site = Site {},
+  pub changes_asked: Int = 0,  // of any place, whether or not they were made
+}
 
 pub Services is Peers {
   fn respond(edit self, request: PeerRequest) -> FakeResponse {
     is_customer = request.route == ["GET", "menu.html"] and not skips_cache(request)
     token: Text? = if is_customer { none } else { "Bearer token-for-{request.peer}" }
     expect request.header("authorization") == token
+    if request.route[0] is "PUT" | "DELETE" { @changes_asked += 1 }
     if request.peer == "website" { return @site.respond(request) }
 
     edit shop = @shops.get_or_insert(request.peer, Shop {})

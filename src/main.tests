@@ -1273,6 +1273,68 @@ test "a markup that changes during a review ends up on sale" {
   })
 }
 
+table OwnersFile | path: Str       | called: Str {
+  menu           | "menu.json"     | "The menu"
+  places         | "places.json"   | "The places"
+  list           | "sold_out.json" | "The sold-out list"
+}
+
+type Tenths = Int where 1 <= it <= 600
+
+// The run has pauses, removals and uploads to make, and an outage holds it at any one of its calls.
+test "once any of the owner's files has changed, a running publish changes nothing, and says which" (
+  file: OwnersFile,
+  is_unreadable: Bool,
+  is_changed_back: Bool,
+  tenths: Tenths,
+  seed: u64,
+) {
+  var rng = random.new(seed)
+  with_north_published(() => {
+    change_menu(`"price": 2,`, `"price": 3,`)
+    sell_out("Cake Lemon")
+    outage = Outage { after_calls: 1 + rng.below(12), response: FakeResponse { status: 503 } }
+    Peers.shops["north"].outage = outage
+    process = start_command("publish")
+    wait(100ms * tenths)
+
+    text = read_file(file.path) else panic("it was just written")
+    if not is_unreadable {
+      write_file(file.path, if file is :list { "[]" } else { text + " " })
+    } else if file is :list {
+      write_file(file.path, "[")
+    } else {
+      remove_file(file.path)
+    }
+
+    wait(20ms)  // A call that's on its way may land.
+    asked = Peers.changes_asked
+    Peers.shops["north"].outage = none
+    wait(10s)
+    if is_changed_back { write_file(file.path, text) }
+
+    expect_told_to_publish_again(process, 1m)
+    expect Peers.changes_asked == asked
+    for each_file in OwnersFile.all {
+      expect process.stdout().contains("\n{each_file.called} changed") == (each_file == file)
+    }
+  })
+}
+
+test "a menu and places that are saved with the same text haven't changed" {
+  with_services(Shop { review_time: 1m }, () => {
+    process = start_command("publish")
+    wait(11s)
+    for path in ["menu.json", "places.json"] {
+      text = read_file(path) else panic("it was just written")
+      remove_file(path)
+      write_file(path, text)
+    }
+
+    expect process.wait_for_exit(2m) == 0
+  })
+}
+
 // ## The website
 
 test "the page is uploaded when it changes, and waited for behind a cache" {
