@@ -21,12 +21,13 @@
    without uploading what's already there.
 7. Publishing never puts anything sold out on sale, even briefly, or inside a combination or an
    expanded dish. If something sold out can still be ordered afterwards, I'm told. README.md gives
-   the two limits on this.
+   the limits on this.
 8. Selling out stops no other order, except while a replacement is reviewed or a pause fails.
 9. Where options can be paused, selling out and coming back upload and remove nothing.
 10. A service without the limit `days` is never sent that field.
 11. Hours on all seven days are the same as hours that name none. They're sent with no `days`, so
     what was published before there were days isn't uploaded or removed because of them.
+12. An older run that has seen my changes never undoes them. README.md gives the limits on this.
 
 ## Other rules
 - Every ordering service speaks one small HTTP API, and they differ in the limits that the owner
@@ -81,6 +82,9 @@
 - A service that can't be read at the start is given up on. If it's silent, down or busy later on,
   each upload, removal or sample that failed is tried again every five seconds until `--wait` is
   over. A call that it refuses isn't waited for. Ctrl-C ends the wait, and still prints the report.
+- A running `publish` looks at the menu, the places and the sold-out list before each try at a
+  change, at least every five seconds while it waits, and at the end. Once it has seen a change, it
+  stops even if that's undone. A file that it catches halfway through being saved has changed.
 - The website shows the whole menu with no markup, and is read back without the token. Its page is
   uploaded unless customers see it already, and the site also shows it when asked past its cache.
 
@@ -105,6 +109,5 @@
 - A listing that's wrong in another way keeps its pause until it's removed. A `paused` that can't be
   understood counts as no pause.
 - The list has changed, for a running `publish`, once it has other entries or can't be read. Their
-  order and spelling don't count. It looks before each try at a change, every five seconds while it
-  waits, and at the end. A call that's already on its way may still land.
+  order and spelling don't count.
 - The website marks a sold-out option even where its whole dish is marked too.

@@ -16,7 +16,7 @@ import ./service_api { Api }
 import ./sold_out { Entry, SoldOut }
 import ./sold_out_file
 import ./visit
-import ./watch { Watch }
+import ./watch { Snapshot, Watch }
 import ./website
 
 // Publishes one menu to a restaurant's website and its ordering services.
@@ -57,18 +57,18 @@ Options is cli.Cli { command as "COMMAND" }
 Out is cli.Cli { names as "NAME", dish as "--dish DISH" }
 Back is cli.Cli { names as "NAME", dish as "--dish DISH" }
 
-fn read_menu(options: Options) -> Menu {
-  source = io.read(options.menu?.path() else "menu.json") catch e {
-    fail Mistake { message: "{e}" }
-  }
-
+fn read_menu(path: Path) -> Menu {
+  source = io.read(path) catch e { fail Mistake { message: "{e}" } }
   menu_file.parse(source) catch e { fail Mistake { message: "in the menu, {e.message}" } }
 }
 
+fn Options.menu_path(self) -> Path { @menu?.path() else "menu.json" }
+fn Options.places_path(self) -> Path { @places?.path() else "places.json" }
+
 fn read_places() -> Places {
-  listed = settings.load(() => {
-    settings.read_json<Places>(cli.given<Options>().places?.path() else "places.json")
-  }) catch e {
+  listed = settings.load(
+    () => settings.read_json<Places>(cli.given<Options>().places_path())
+  ) catch e {
     fail Mistake { message: "{e}" }
   }
 
@@ -93,10 +93,17 @@ fn preview(master: Menu, gone: SoldOut, listed: Places) -> u8 {
   0
 }
 
-fn visit_places(master: Menu, list: Path, tokens: Path, purpose: visit.Purpose) -> u8 {
+fn visit_places(
+  master: Menu,
+  menu: Snapshot,
+  places: Snapshot,
+  list: Path,
+  tokens: Path,
+  purpose: visit.Purpose,
+) -> u8 {
   gone = sold_out_file.read(list, master)
+  watch = Watch { menu, places, list, began_with: gone }
   visits = visit.prepare(master, gone, read_places())
-  watch = Watch { list, began_with: gone }
 
   // The report tells of failed calls, so the client needn't log them.
   with Http = client.new_pool(quiet: true), Http = watch {
@@ -105,8 +112,8 @@ fn visit_places(master: Menu, list: Path, tokens: Path, purpose: visit.Purpose) 
       tasks.map(visits, each_visit => each_visit.make(tokens, purpose, watch))
     })
 
-    is_outdated = purpose is :publish(_) and watch.has_changed()
-    sections = if is_outdated { visited + [report.outdated()] } else { visited }
+    changed = if purpose is :publish(_) { watch.changes() } else { [] }
+    sections = if changed.is_empty() { visited } else { visited + [report.outdated(changed)] }
     print_sections(sections.map(section => section.lines))
     if signal is some(kind) { Signals.exit_with_signal(kind) }
     report.worst(sections.map(section => section.verdict)).exit_code
@@ -129,7 +136,9 @@ fn run(options: Options) -> u8 {
       and website.publish never called
   }
 
-  master = read_menu(options)
+  menu = Snapshot.of(options.menu_path())
+  places = Snapshot.of(options.places_path())
+  master = read_menu(options.menu_path())
   tokens = options.tokens?.path() else "tokens"
   list = options.sold_out?.path() else "sold_out.json"
   match options.command {
@@ -138,8 +147,8 @@ fn run(options: Options) -> u8 {
       Console.print(page.page(master, sold_out_file.read(list, master)))
       0
     }
-    :publish(given) => visit_places(master, list, tokens, :publish(given.wait))
-    :check => visit_places(master, list, tokens, :look)
+    :publish(given) => visit_places(master, menu, places, list, tokens, :publish(given.wait))
+    :check => visit_places(master, menu, places, list, tokens, :look)
     :out(given) => change_list(list, master, :add(entries(given.names, given.dish)))
     :back(given) if given.all => change_list(list, master, :clear)
     :back(given) => change_list(list, master, :remove(entries(given.names, given.dish)))

@@ -6,6 +6,7 @@ import ./places { website_name }
 import ./omission { Omission }
 import ./sold_out { SoldOut }
 import ./translate { Translation }
+import ./watch { Source }
 import ./website { Outcome }
 import ./wording { how_many, money, priced_option, served }
 
@@ -113,14 +114,23 @@ pub fn site(outcome: Outcome) -> Section {
   Section { verdict, lines: ["{website_name}: {message}"] }
 }
 
-pub fn outdated() -> Section {
+pub fn outdated(changed: [Source]) -> Section {
+  at_stake = if changed == [:list] {
+    "What's sold out now may still be on sale"
+  } else {
+    "What's on sale may be out of date"
+  }
+
   Section {
     verdict: :needs_attention,
-    lines: [
-      "The sold-out list changed, or couldn't be read again, so this report is of the old one.",
-      "What's sold out now may still be on sale, so publish again.",
-    ],
+    lines: changed.map(source => Text(change_to(source))) + ["{at_stake}, so publish again."],
   }
+}
+
+table change_to(source: Source) -> Str {
+  :menu   => "The menu changed, or couldn't be read again, so this report is of the old one."
+  :places => "The places changed, or couldn't be read again, so this report is of the old ones."
+  :list   => "The sold-out list changed, or couldn't be read again, so this report is of the old one."
 }
 
 pub fn worst(verdicts: [Verdict]) -> Verdict {

@@ -4,6 +4,7 @@ import os
 import pathlib
 import subprocess
 import sys
+import threading
 
 example = pathlib.Path(__file__).resolve().parent.parent / "example"
 sys.dont_write_bytecode = True
@@ -20,8 +21,9 @@ for place in ["Dashly", "Forkful", "TownEats", "website"]:
     pathlib.Path("tokens", place).write_text("placeholder\n")
 
 
-def run(arguments, exit_code):
-    result = subprocess.run([os.environ["PROGRAM"], *arguments.split()], capture_output=True, text=True)
+def run(arguments, exit_code, **source):
+    command = [os.environ["PROGRAM"], *arguments.split()]
+    result = subprocess.run(command, capture_output=True, text=True, **source)
     assert result.returncode == exit_code, result
     return result.stdout
 
@@ -69,3 +71,31 @@ assert "{'from': '11:30', 'until': '14:30', 'days': ['Mon', 'Fri']}" in str(serv
 assert "Lunch for one" not in str(services.entries["TownEats"])
 assert b"Served on Mon, Fri from 11:30 until 14:30." in services.page
 run("check", 0)
+
+# A pipe can only be read once, and hasn't changed for that.
+for flag, file in [("--menu", path), ("--places", places)]:
+    for price, given in [("7.50", "a pipe"), ("8.00", "a file")]:
+        path.write_text(menu.replace("6.50", price))
+        with file.open() as opened:
+            source = {"input": opened.read()} if given == "a pipe" else {"stdin": opened}
+            assert "1 uploaded, 1 taken down" in run(f"publish {flag} /dev/stdin", 0, **source)
+
+os.mkfifo("piped.json")
+threading.Thread(target=pathlib.Path("piped.json").write_text, args=[menu], daemon=True).start()
+services.review_seconds = 1
+assert "1 uploaded, 1 taken down" in run("publish --menu piped.json", 0)
+
+
+# Many editors save by putting a new file in the old one's place.
+def save_both(more):
+    for file in [path, places]:
+        pathlib.Path("saved").write_text(file.read_text() + more)
+        os.replace("saved", file)
+
+
+services.review_seconds = 3
+for price, more, exit_code in [("8.50", "", 0), ("9.00", " ", 1)]:
+    path.write_text(menu.replace("6.50", price))
+    threading.Timer(2, save_both, [more]).start()
+    report = run("publish", exit_code)
+    assert ("The menu changed" in report) == ("The places changed" in report) == bool(more), report
