@@ -32,6 +32,8 @@ pub data Shop {
   late_removal: (Text, Moment)? = none,
   writes: Int = 0,  // uploads and removals
   outage: Outage? = none,
+  troubles: List<Trouble> = [],
+  overcharges: Text = "",  // An order whose name or picks have this in them costs $46 more.
 }
 
 pub type Pausing =
@@ -43,6 +45,14 @@ pub type Pausing =
 
 // Begins once so many more calls have been served. For two minutes, every call gets `response`.
 pub data Outage { after_calls: Int, response: FakeResponse, ends: Moment? = none }
+
+pub type Call = pause | removal | upload | quote
+
+// Befalls each such call about a listing whose name starts with `name`, and whose body has
+// `having`.
+pub data Trouble { call: Call, name: Text, mishap: Mishap, having: Text = "" }
+
+pub type Mishap = dropped | hung | answered(status: u16)
 
 // Each upload shows once the cache has let go of the one before.
 pub data Site {
@@ -75,6 +85,13 @@ pub Services is Peers {
 
     expect shop.knows_days or not request.body.contains(`"days"`)
     shop.end_reviews(request.at)
+    match shop.mishap(request) {
+      some(:dropped) => return FakeResponse { status: 0 }
+      some(:hung) => return FakeResponse { status: 504, delay_ms: 60_000 }
+      some(:answered(status)) => return FakeResponse { status }
+      none => {}
+    }
+
     exposed = shop.exposed()
     response = match request.route {
       ["GET", "listings"] => shop.catalog()
@@ -94,6 +111,28 @@ pub Services is Peers {
     expect shop.exposed().all(order => exposed.has(order))
     response
   }
+}
+
+fn Shop.mishap(self, request: PeerRequest) -> Mishap? {
+  if @troubles.is_empty() { return none }
+  (call, name): (Call, Text) = match request.route {
+    ["PUT", "listings", _] => (:upload, request.text_at("name"))
+    ["PUT", "listings", id, "pause"] => (:pause, @name_of(id))
+    ["DELETE", "listings", id] => (:removal, @name_of(id))
+    ["POST", "quotes"] => (:quote, @name_of(request.text_at("listing")))
+    else => return none
+  }
+
+  @troubles.first_where(trouble => {
+    trouble.call == call
+      and name.starts_with(trouble.name)
+      and request.body.contains(trouble.having)
+  })?.mishap
+}
+
+fn Shop.name_of(self, id: Text) -> Text {
+  slot = @slots.get(id) else return ""
+  slot.on_sale?.name else slot.in_review?.name else ""
 }
 
 // The sold-out orders that can be placed, now or as soon as a review ends.
@@ -193,6 +232,11 @@ fn Shop.quote(self, basket: Basket) -> FakeResponse {
   }
 
   if found != basket.picks.size { return FakeResponse { status: 422 } }
+  if not @overcharges.is_empty()
+      and (listing.name.contains(@overcharges) or basket.picks.has(@overcharges)) {
+    total += 4600
+  }
+
   FakeResponse { body: json.object().put("total", total).finish() }
 }
 

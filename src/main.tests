@@ -10,12 +10,13 @@ import server/scenarios {
 import ./days { Days, every_day }
 import ./drawn { one_of, random_limits, random_markup }
 import ./drawn_files { service_json, valid_menu_file }
-import ./fake_services { Cache, Outage, Pausing, Services, Shop, Site, Slot }
+import ./fake_services { Cache, Call, Mishap, Outage, Pausing, Services, Shop, Site, Slot, Trouble }
 import ./fixtures { example_menu_json }
 import ./limits { Limits, Pauses }
 import ./listing { Listing }
 import ./pause { Pause }
 import ./plan
+import ./pricing { Markup }
 import ./sold_out_model { orders_left, random_entries, what_is_left }
 
 with scenarios
@@ -1621,5 +1622,78 @@ test "a listing that can't be read is warned of, and hides no others" {
     run = run_command("check")
     expect run.stdout.contains("WRONG and not taken down: listing a")
       and run.stdout.contains("not listed: Cake")
+  })
+}
+
+// ## Calls that go unanswered
+
+// Each of these is 24 listings where there are no choices.
+const pizza_json = `
+  {"name": "NAME", "price": 10, "allergy_note": "Has gluten.", "forbidden": [["Small", "Stuffed"]],
+   "choices": [
+     {"name": "Size", "options": [{"name": "Small"}, {"name": "Large", "price": 4}]},
+     {"name": "Crust", "options": [{"name": "Thin"}, {"name": "Stuffed", "price": 2}]},
+     {"name": "Extras", "min": 0, "max": 3,
+      "options": [{"name": "Olives"}, {"name": "Mushrooms"}, {"name": "Anchovies"}]}]}
+  `
+
+const plain_cake = `{"name": "Cake", "price": 5}`
+const peanut_cake = `{"name": "Cake", "price": 5, "allergy_note": "Contains peanuts."}`
+const soup_json = `{"name": "Soup", "price": 4}`
+
+fn pizzas(count: Int, price: Int = 10) -> List<Text> {
+  List.filled_by(count, n => pizza_json.replace("NAME", "Pizza {n}").replace("10,", "{price},"))
+}
+
+fn write_dishes(dishes: [Text]) {
+  write_file("menu.json", `{"restaurant": "R", "dishes": [` + dishes.join(",") + "]}")
+}
+
+// North is the only place. It can pause listings, and has no choices.
+fn with_flat_north(north: Shop = Shop {}, story: fn()) {
+  with_services(Shop { ..north, pausing: :works }, () => {
+    limits = Limits { max_allergy_note_length: 80, max_choices: 0, pauses: :listings }
+    service = service_json("north", peer_address("north"), Markup {}, limits)
+    write_file("places.json", `{"services": [` + service + "]}")
+    story()
+  })
+}
+
+fn trouble_pizzas(call: Call, mishap: Mishap) {
+  Peers.shops["north"].troubles.push(Trouble { call, name: "Pizza", mishap })
+}
+
+fn held_at_north(name: Str) -> List<Listing> {
+  Peers.shops["north"].slots.filter_map((_, slot) => slot.on_sale).filter(held => held.name == name)
+}
+
+test "an old cake is taken down, though the pizzas' removals go unanswered" {
+  with_flat_north(() => {
+    write_dishes(pizzas(1) + [plain_cake])
+    expect run_command("publish").exit_code == 0
+
+    write_dishes(pizzas(1, price: 11) + [peanut_cake])
+    trouble_pizzas(:removal, each(:dropped, :hung))
+    expect run_command("publish --wait 2m").exit_code == 1
+    expect held_at_north("Cake").map(cake => cake.allergy_notes) == [["Contains peanuts."]]
+  })
+}
+
+test "a mispriced soup is sampled, though the pizzas' quotes go unanswered" {
+  with_flat_north(Shop { overcharges: "Soup" }, () => {
+    write_dishes(pizzas(1) + [soup_json])
+    trouble_pizzas(:quote, each(:dropped, :hung))
+    run = run_command("publish --wait 2m")
+    expect run.exit_code == 1 and held_at_north("Soup").is_empty()
+    expect run.stdout.contains("Soup: it was taken down, as an order with no picks cost $50.00")
+  })
+}
+
+test "a soup is uploaded, though the pizzas' uploads go unanswered" {
+  with_flat_north(() => {
+    write_dishes(pizzas(1) + [soup_json])
+    trouble_pizzas(:upload, each(:dropped, :hung))
+    run = run_command("publish --wait 2m")
+    expect run.exit_code == 1 and run.stdout.contains("  live: Soup\n")
   })
 }
