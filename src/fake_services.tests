@@ -30,7 +30,8 @@ pub data Shop {
   sold_out: List<Text> = [],       // No call may put an order with one of these names on sale.
   delays_removal: Bool = false,    // It answers the next one with 500, and may do it within 30 s.
   late_removal: (Text, Moment)? = none,
-  writes: Int = 0,  // uploads and removals
+  writes: Int = 0,           // uploads and removals
+  removed: List<Text> = [],  // the names
   outage: Outage? = none,
   troubles: List<Trouble> = [],
   overcharges: Text = "",  // An order whose name or picks have this in them costs $46 more.
@@ -43,8 +44,13 @@ pub type Pausing =
   | ignored     // It agrees, and does nothing.
   | unenforced  // It shows the pause, and takes the orders anyway.
 
-// Begins once so many more calls have been served. For two minutes, every call gets `response`.
-pub data Outage { after_calls: Int, response: FakeResponse, ends: Moment? = none }
+// Begins once so many more calls have been served. While it lasts, every call gets `response`.
+pub data Outage {
+  after_calls: Int,
+  response: FakeResponse,
+  lasts: Duration = 2m,
+  ends: Moment? = none,
+}
 
 pub type Call = pause | removal | upload | quote
 
@@ -144,7 +150,7 @@ fn Shop.exposed(self) -> List<Text> {
 }
 
 fn Outage.is_on(edit self, now: Moment) -> Bool {
-  if @after_calls == 0 { @ends = now + 2m }
+  if @after_calls == 0 { @ends = now + @lasts }
   @after_calls -= 1
   @ends is some(end) and now < end
 }
@@ -203,6 +209,7 @@ fn Shop.remove(edit self, id: Text, now: Moment) -> FakeResponse {
   if @refuses_removals { return FakeResponse { status: 403 } }
   if @ignores_removals { return FakeResponse { status: 202 } }
   @writes += 1
+  @removed.push(@name_of(id))
   was_there = @slots.swap_remove(id) is not none
   if @garbles_removals { return FakeResponse { status: 500 } }
   FakeResponse { status: if was_there { 204 } else { 404 } }

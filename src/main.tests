@@ -1697,3 +1697,85 @@ test "a soup is uploaded, though the pizzas' uploads go unanswered" {
     expect run.exit_code == 1 and run.stdout.contains("  live: Soup\n")
   })
 }
+
+fn plain_dishes(names: [Text], price: Int) -> List<Text> {
+  names.map(name => `{"name": "N", "price": P}`.replace("P", "{price}").replace("N", name))
+}
+
+fn letters(count: Int) -> List<Text> { List.filled_by(count, n => Text("{Char(u8(65 + n))}.")) }
+
+test "whichever listings' calls keep failing, one run makes every other listing's" (
+  call: Call,
+  seed: u64,
+) {
+  var rng = random.new(seed)
+  names = letters(26)
+  troubled = names.filter(_ => rng.below(8) > 0)
+  mishap = one_of<Mishap>(edit rng, [:dropped, :hung, :answered(503)])
+  with_flat_north(() => {
+    write_dishes(plain_dishes(names, 1))
+    expect run_command("publish").exit_code == 0
+    if call is :pause { sell_out(names.join(" ")) } else { write_dishes(plain_dishes(names, 2)) }
+    Peers.shops["north"].troubles = troubled.map(name => Trouble { call, name, mishap })
+    report = run_command("publish --wait 4m").stdout
+
+    for name in names {
+      is_troubled = troubled.has(name)
+      if call is :pause {
+        // It's only taken down if its own pause has failed.
+        expect not orders_at_north().has(name)
+        expect is_troubled or not Peers.shops["north"].removed.has(name)
+      } else if not is_troubled {
+        expect report.contains("  live: {name}\n") and held_at_north(name).size == 1
+      }
+    }
+  })
+}
+
+test "whichever of a listing's samples keep failing, a wrong one is found" {
+  flavours = letters(4)
+  failing = flavours[each(0..4)]
+  overcharged = flavours[each(0..4)]
+  if failing == overcharged { return }
+
+  mishap = each<Mishap>(:dropped, :answered(400))
+  troubles: List<Trouble> = [Trouble { call: :quote, name: "Ice", having: failing, mishap }]
+  with_services(Shop { overcharges: overcharged, troubles }, () => {
+    options = flavours.map(name => `{"name": "N"}`.replace("N", name)).join(",")
+    write_dishes([
+      `{"name": "Ice", "price": 3, "choices": [{"name": "Of", "options": [` + options + "]}]}",
+    ])
+    expect run_command("publish --wait 2m").exit_code == 1 and held_at_north("Ice").is_empty()
+  })
+}
+
+test "what's sold out is taken down once the wait is over, if its pause hasn't had its turn" {
+  with_flat_north(() => {
+    names = letters(26)
+    write_dishes(plain_dishes(names, 1))
+    expect run_command("publish").exit_code == 0
+    sell_out(names.join(" "))
+    Peers.shops["north"].troubles = [Trouble { call: :pause, name: "", mishap: :dropped }]
+    expect run_command("publish --wait 0s").exit_code == 1 and orders_at_north().is_empty()
+  })
+}
+
+// These are the times from before calls took turns: six batches that hang, or three and two reads.
+test "a service that answers nothing takes no longer for the turns" {
+  (answers_reads, time_limit) = each((true, 340s), (false, 485s))
+  with_flat_north(() => {
+    write_dishes(pizzas(2) + plain_dishes(letters(26), 1))
+    expect run_command("publish").exit_code == 0
+    write_dishes(pizzas(2, price: 11) + plain_dishes(letters(26), 1))
+    sell_out(letters(20).join(" "))
+
+    edit north = Peers.shops["north"]
+    north.troubles = Call.all.map(call => Trouble { call, name: "", mishap: :hung })
+    if not answers_reads {
+      response = FakeResponse { status: 504, delay_ms: 60_000 }
+      north.outage = Outage { after_calls: 1, response, lasts: 24h }
+    }
+
+    expect start_command("publish --wait {each("0s", "2m")}").wait_for_exit(time_limit) == 1
+  })
+}
