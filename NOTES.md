@@ -78,7 +78,9 @@
 - A rejected listing isn't sent again until it changes, or is deleted at the service. If the service
   doesn't say just what it rejected, each `publish` sends it again.
 - A call is tried up to five times. A service gets eight calls at a time, and once none of a batch gets a
-  response, the rest of that step is put off.
+  response, the rest of that step is put off. They come first at its next try, with the dishes taking
+  turns, so that every removal, pause, sample and upload gets its turn while `--wait` lasts. A
+  listing's samples go on from the one after the last that failed.
 - A service that can't be read at the start is given up on. If it's silent, down or busy later on,
   each upload, removal or sample that failed is tried again every five seconds until `--wait` is
   over. A call that it refuses isn't waited for. Ctrl-C ends the wait, and still prints the report.
@@ -104,6 +106,8 @@
   when it comes back. Once it's paused and checked, it has no line of its own in the report.
 - A pause that fails, or that the service agrees to and doesn't show, has its listing taken down. If
   the service was silent, down or busy, both are tried again until `--wait` is over.
+- A listing whose pause is put off, because other dishes' pauses get no response, stays up until its
+  own has had its turn, or until the wait is ending.
 - A pause that should be lifted and isn't is reported as "still paused", and its listing is neither
   called live nor taken down. Where `pauses` is `nothing`, the owner has to lift it by hand.
 - A listing that's wrong in another way keeps its pause until it's removed. A `paused` that can't be

@@ -21,7 +21,15 @@ pub fn connect(address: system.Setting, token_file: Path) -> web.Client {
 pub type Answer<T> = ok(T) | failed(Failure)
 
 // It `may_pass` if the service was silent, down or busy, and not if the call was refused.
-pub data Failure { why: Text, may_pass: Bool }
+pub data Failure { why: Text, may_pass: Bool, was_silent: Bool = false }
+
+pub const put_off = Failure { why: "not tried, as calls were going unanswered", may_pass: true }
+
+// A response that can't be understood has no code, but isn't silence.
+pub fn Failure.of(e: error.Error) -> Failure {
+  may_pass = e.retry_advice() is not :permanent
+  Failure { why: e.operator_message(), may_pass, was_silent: may_pass and e.code.is_empty() }
+}
 
 // Makes a call for each id, several at a time. Once a whole batch has had no response, the rest
 // aren't tried, so that a service that hangs costs minutes and not hours.
@@ -36,28 +44,15 @@ pub fn call_each<T: Owned>(
     }
 
     results = tasks.map(batch, id => attempt(() => call(id)))
-    is_silent = results.all(result => not result.1)
-    for result in take results { answers.push(take result.0) }
+    is_silent = results.all(result => result is :failed(failure) and failure.was_silent)
+    for result in take results { answers.push(result) }
     if is_silent { break }
   }
 
-  while answers.size < ids.size {
-    answers.push(:failed(Failure {
-      why: "not tried, as calls were going unanswered",
-      may_pass: true,
-    }))
-  }
-
+  while answers.size < ids.size { answers.push(:failed(put_off)) }
   answers
 }
 
-// Also returns whether there was a response. One that can't be understood has no code, but counts.
-fn attempt<T: Owned>(call: fn() -> T fails error.Error) -> (Answer<T>, Bool) {
-  value = call() catch e {
-    failure = Failure { why: e.operator_message(), may_pass: e.retry_advice() is not :permanent }
-    had_response = not e.code.is_empty() or not failure.may_pass
-    return (:failed(failure), had_response)
-  }
-
-  (:ok(value), true)
+fn attempt<T: Owned>(call: fn() -> T fails error.Error) -> Answer<T> {
+  :ok(call() catch e { return :failed(Failure.of(e)) })
 }

@@ -1,10 +1,11 @@
 // What one run knows about one service, and what follows from that. It makes no calls.
-import ./calls { Failure }
+import ./calls { Answer, Failure, put_off }
 import ./listing { Listing }
 import ./menu { Order }
 import ./pause { Pause }
 import ./service_api { Entry, Held }
 import ./stock { Item, Stock }
+import ./turns { Step, Turns }
 
 const off_menu = "it isn't on the menu in this form"
 const sells_sold_out = "it could still sell something sold out"
@@ -21,6 +22,7 @@ pub data Ledger {
   loose_removals: Map<Text, MonotonicTime> = Map(),  // when a try was made that may yet land
   stuck: Set<Text> = Set(),  // the ids that it refused to take down
   unsent: Set<Text> = Set(),  // the ids whose upload is worth trying again
+  turns: Map<Step, Turns> = Map.of(Step.all, step => (step, Turns())),
   unknown_because: Text? = none,  // set if the entries couldn't be read back
   uploaded: Int = 0,
   taken_down: Map<Text, Text> = Map(),  // the name of each that has gone
@@ -122,6 +124,11 @@ pub fn Ledger.is_pause_due(self, id: Text) -> Bool {
   if @pause_failures.get(id) is some(failure) and not failure.may_pass { return false }
   entry = @entries.get(id) else return true
   not entry.can_be_sold() or @lasting_fault(id, entry) is none
+}
+
+// Whether its pause is still to have its turn.
+pub fn Ledger.awaits_pause(self, id: Text) -> Bool {
+  @is_pause_due(id) and not @pause_failures.has(id)
 }
 
 // A listing with something sold out waits until its pause has been read back. Nor is it sent while
@@ -242,6 +249,12 @@ pub fn Ledger.note_paused(edit self, id: Text) {
   @pause_failures.swap_remove(id)
 }
 
+// A pause that was put off counts as having failed only if one of its own dish's went unanswered.
+pub fn Ledger.note_not_paused(edit self, id: Text, failure: Failure) {
+  if failure == put_off and not @turns[:pause].silences().has(@dish_of(id)) { return }
+  @pause_failures[id] = failure
+}
+
 // An upload was put off for want of its pause. It's tried again if what's in the way may pass.
 pub fn Ledger.note_held_back(edit self, id: Text) {
   failure = @pause_failures.get(id) else Failure {
@@ -287,6 +300,38 @@ fn name_of(id: Text, entry: Entry) -> Text {
   }
 
   "listing {id}"
+}
+
+// ## Taking turns
+
+pub fn Ledger.in_turn(self, step: Step, ids: [Text]) -> List<Text> {
+  claim every id in result { ids.has(id) } and every id in ids { result.has(id) }
+
+  @turns[step].in_order(ids, id => @dish_of(id))
+}
+
+// Returns the answer to go by. For a call that was put off, that's how it went at its last turn.
+pub fn Ledger.note_turn<T: Owned>(
+  edit self,
+  step: Step,
+  id: Text,
+  take answer: Answer<T>,
+) -> Answer<T> {
+  dish = @dish_of(id)
+  edit turns = @turns[step]
+  match answer {
+    :ok(_) => turns.note_success(id)
+    :failed(failure) if failure == put_off => return :failed(turns.last_failure(id) else put_off)
+    :failed(failure) => turns.note_failure(id, dish, failure)
+  }
+
+  answer
+}
+
+// All that's known of a listing that's no longer wanted is its name, as in "Pizza (Large)".
+fn Ledger.dish_of(self, id: Text) -> Text {
+  if @wanted.get(id) is some(item) { return item.offer.dish.name }
+  if @entries.get(id) is some(entry) { name_of(id, entry).cut_text(" (").0 } else { id }
 }
 
 // ## Where each listing stands

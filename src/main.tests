@@ -727,12 +727,16 @@ fn write_forty_dishes() {
   write_file("menu.json", `{"restaurant": "R", "dishes": [` + dishes.join(",") + "]}")
 }
 
-test "a service that hangs on uploads isn't sent the whole menu" {
+test "a service that hangs on uploads isn't sent the whole menu at once" {
   with_services(() => {
     write_forty_dishes()
     set_peer_behavior("north", Behavior { path: "/listings/", response: :stall })
-    run = run_command("publish")
+    run = run_command("publish --wait 0s")
     expect run.exit_code == 1 and run.stdout.count("not tried") == 32
+
+    // Given time, each has its turn.
+    later = run_command("publish")
+    expect later.exit_code == 1 and later.stdout.count("no response arrived in time") == 40
   })
 }
 

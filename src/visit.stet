@@ -3,6 +3,7 @@
 import io
 import system
 import ./calls
+import ./desk { Desk, Slips }
 import ./menu { Menu }
 import ./page
 import ./places { Places, website_name }
@@ -81,13 +82,15 @@ pub fn Visit.make(self, tokens: Path, purpose: Purpose, watch: Watch) -> Section
     })
     :listings(planned, stock, currency) => {
       api = Api(connection)
-      ledger = match purpose {
-        :look => publish.look(api, stock, currency)
-        :publish(wait) =>
-          publish.publish(api, stock, currency, wait, watch, what => @announce(what))
-      }
+      with Desk = Slips() {
+        ledger = match purpose {
+          :look => publish.look(api, stock, currency)
+          :publish(wait) =>
+            publish.publish(api, stock, currency, wait, watch, what => @announce(what))
+        }
 
-      report.service(@name, ledger, stock.lines, planned.left_out)
+        report.service(@name, ledger, stock.lines, planned.left_out)
+      }
     }
   }
 }
