@@ -58,7 +58,8 @@ pub type Call = pause | removal | upload | quote
 // `having`.
 pub data Trouble { call: Call, name: Text, mishap: Mishap, having: Text = "" }
 
-pub type Mishap = dropped | hung | answered(status: u16)
+// One that's `slow` is acted on at once.
+pub type Mishap = dropped | hung | answered(status: u16) | slow(Duration)
 
 // Each upload shows once the cache has let go of the one before.
 pub data Site {
@@ -91,10 +92,12 @@ pub Services is Peers {
 
     expect shop.knows_days or not request.body.contains(`"days"`)
     shop.end_reviews(request.at)
+    var delay = 0s
     match shop.mishap(request) {
       some(:dropped) => return FakeResponse { status: 0 }
       some(:hung) => return FakeResponse { status: 504, delay_ms: 60_000 }
       some(:answered(status)) => return FakeResponse { status }
+      some(:slow(time)) => delay = time
       none => {}
     }
 
@@ -115,7 +118,7 @@ pub Services is Peers {
     }
 
     expect shop.exposed().all(order => exposed.has(order))
-    response
+    FakeResponse { ..response, delay_ms: delay.ms() }
   }
 }
 

@@ -1783,3 +1783,20 @@ test "a service that answers nothing takes no longer for the turns" {
     expect start_command("publish --wait {each("0s", "2m")}").wait_for_exit(time_limit) == 1
   })
 }
+
+// ## Wrong listings, while other calls are slow
+
+// It leaves the pizzas' notes whole.
+const cuts_cakes_note = Shop { note_length: 11 }
+
+test "a spoiled cake and a mispriced soup are taken down while the pizzas are still being sampled" {
+  (dish, name) = each<(Text, Text)>((peanut_cake, "Cake"), (soup_json, "Soup"))
+  with_flat_north(Shop { ..cuts_cakes_note, overcharges: "Soup" }, () => {
+    write_dishes([dish] + pizzas(10))
+    trouble_pizzas(:quote, :slow(1s))
+    process = start_command("publish")
+    wait(15s)
+    expect Peers.shops["north"].removed == [name]
+    expect process.wait_for_exit(2m) == 1 and process.stdout().starts_with("north: 240 of 241 live")
+  })
+}
