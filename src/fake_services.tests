@@ -12,6 +12,7 @@ pub data Slot {
   review_ends: Moment,
   rejected: Listing? = none,
   paused: Pause = Pause {},
+  wrong_since: Moment? = none,  // when it went on sale spoiled, or was first overcharged
 }
 
 pub data Shop {
@@ -34,7 +35,8 @@ pub data Shop {
   removed: List<Text> = [],  // the names
   outage: Outage? = none,
   troubles: List<Trouble> = [],
-  overcharges: Text = "",  // An order whose name or picks have this in them costs $46 more.
+  longest_wrong: Duration = 0s,  // of the listings that have been removed
+  overcharges: Text = "",        // An order whose name or picks have this in them costs $46 more.
 }
 
 pub type Pausing =
@@ -113,7 +115,7 @@ pub Services is Peers {
         shop.pause(id, json.try_decode<Pause>(request.body) else panic("not a pause"))
       ["DELETE", "listings", id] => shop.remove(id, request.at)
       ["POST", "quotes"] =>
-        shop.quote(json.try_decode<Basket>(request.body) else panic("not an order"))
+        shop.quote(json.try_decode<Basket>(request.body) else panic("not an order"), request.at)
       else => FakeResponse { status: 404 }
     }
 
@@ -212,6 +214,10 @@ fn Shop.remove(edit self, id: Text, now: Moment) -> FakeResponse {
   if @refuses_removals { return FakeResponse { status: 403 } }
   if @ignores_removals { return FakeResponse { status: 202 } }
   @writes += 1
+  if @slots.get(id)?.wrong_since is some(since) {
+    @longest_wrong = max(@longest_wrong, now - since)
+  }
+
   @removed.push(@name_of(id))
   was_there = @slots.swap_remove(id) is not none
   if @garbles_removals { return FakeResponse { status: 500 } }
@@ -224,7 +230,7 @@ fn Slot.refuses(self, picks: [Text]) -> Bool {
   @paused.listing or picks.any(pick => @paused.options.has(pick))
 }
 
-fn Shop.quote(self, basket: Basket) -> FakeResponse {
+fn Shop.quote(edit self, basket: Basket, now: Moment) -> FakeResponse {
   listing = @slots.get(basket.listing)?.on_sale else return FakeResponse { status: 404 }
   if @pausing is not :unenforced and @slots[basket.listing].refuses(basket.picks) {
     return FakeResponse { status: 422 }
@@ -245,6 +251,8 @@ fn Shop.quote(self, basket: Basket) -> FakeResponse {
   if not @overcharges.is_empty()
       and (listing.name.contains(@overcharges) or basket.picks.has(@overcharges)) {
     total += 4600
+    edit slot = @slots[basket.listing]
+    slot.wrong_since = slot.wrong_since else now
   }
 
   FakeResponse { body: json.object().put("total", total).finish() }
@@ -254,6 +262,10 @@ fn Shop.end_reviews(edit self, now: Moment) {
   for _, edit slot in @slots {
     if now < slot.review_ends { continue }
     var listing = slot.in_review.take() else continue
+    if listing.allergy_notes.any(note => note.size > @note_length) {
+      slot.wrong_since = slot.wrong_since else slot.review_ends
+    }
+
     for edit note in listing.allergy_notes { note.truncate(@note_length) }
     if listing.name == @rejects { slot.rejected = listing } else { slot.on_sale = listing }
   }

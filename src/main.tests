@@ -1800,3 +1800,82 @@ test "a spoiled cake and a mispriced soup are taken down while the pizzas are st
     expect process.wait_for_exit(2m) == 1 and process.stdout().starts_with("north: 240 of 241 live")
   })
 }
+
+// The run has pauses to set or lift, and listings to upload and to sample, at any speed.
+test "a wrong listing is down within 15 s, whatever other calls are slow and whenever its review ends" (
+  seed: u64,
+) {
+  var rng = random.new(seed)
+  review_time = one_of(edit rng, [0s, 100ms * rng.below(900)])
+  with_flat_north(Shop { ..cuts_cakes_note, overcharges: "Soup" }, () => {
+    write_dishes(pizzas(1))
+    if rng.below(2) == 0 { sell_out("Olives") }
+    expect run_command("publish").exit_code == 0
+
+    var dishes = pizzas(2) + [peanut_cake, soup_json]
+    rng.shuffle(edit dishes)
+    write_dishes(dishes)
+    sell_out(one_of<Text>(edit rng, ["", "Large", "Cake"]))
+    Peers.shops["north"].review_time = review_time
+    for call in [Call.pause, Call.upload, Call.quote] {
+      slow = Mishap.slow(100ms * rng.below(90))
+      trouble_pizzas(call, one_of<Mishap>(edit rng, [:slow(0s), slow, slow, :dropped, :hung]))
+    }
+
+    run = run_command("publish --wait 6m")
+    north = Peers.shops["north"]
+    expect north.longest_wrong <= 15s and north.slots.all((_, slot) => slot.wrong_since is none)
+    expect run.stdout.contains("Cake: it was taken down, as its allergy note was changed")
+    expect run.stdout.contains("Soup: it was taken down, as an order with no picks cost $50.00")
+  })
+}
+
+test "a pause that's lost during slow samples is set again, or its listing is taken down" {
+  is_pausing_hung = each(false, true)
+  with_flat_north(() => {
+    write_dishes([plain_cake] + pizzas(1))
+    sell_out("Cake")
+    trouble_pizzas(:quote, :slow(9s))
+    process = start_command("publish --wait 0s")
+    wait(5s)
+    edit north = Peers.shops["north"]
+    for _, edit slot in north.slots { slot.paused = Pause {} }
+    if is_pausing_hung {
+      north.troubles.push(Trouble { call: :pause, name: "", mishap: :hung })
+    }
+
+    wait(15s)
+    expect not orders_at_north().has("Cake")
+    expect Peers.shops["north"].removed.has("Cake") == is_pausing_hung
+    expect process.wait_for_exit(2m) == if is_pausing_hung { 1 } else { 0 }
+  })
+}
+
+test "a listing that turns wrong while its upload waits isn't then sent without its pause" {
+  with_flat_north(() => {
+    write_dishes([plain_cake])
+    sell_out("Cake")
+    expect run_command("publish").exit_code == 0
+
+    write_dishes(pizzas(1) + [plain_cake.replace("5", `5, "description": "Rich."`)])
+    trouble_pizzas(:upload, :slow(9s))
+    process = start_command("publish")
+    wait(2s)
+    meddle()
+    wait(15s)
+    expect held_at_north("Cake").is_empty()
+    expect process.wait_for_exit(2m) == 0 and held_at_north("Cake")[0].description == "Rich."
+  })
+}
+
+test "a review that ends during slow samples is still waited for, and isn't called unchecked" {
+  with_flat_north(() => {
+    write_dishes(pizzas(1))
+    expect run_command("publish").exit_code == 0
+
+    write_dishes(pizzas(1) + [plain_cake])
+    Peers.shops["north"].review_time = 10s
+    trouble_pizzas(:quote, :slow(5s))
+    expect run_command("publish --wait 0s").exit_code == 3
+  })
+}
