@@ -46,8 +46,15 @@
 - A listing whose price can't be checked stays on sale if it reads back right, and is reported as
   unchecked.
 - A listing that a service spoils after approving it is on sale until it's read back and taken down.
-  That's seconds while `publish` is waiting, and otherwise lasts until the next `publish`. Nothing
-  is remembered of it, so each run tries it again until the owner corrects the service's limits.
+  With no `publish` running, that lasts until the next one. Nothing is remembered of it, so each run
+  tries it again until the owner corrects the service's limits.
+- Where reading and removing answer promptly, a running `publish` takes a listing down within 15
+  seconds of its going on sale spoiled, or of its wrong sample, however slow other listings' quotes,
+  uploads and pauses are. But removals queue behind one another, and a listing with a pause isn't
+  removed while its own upload is under way, since that could put something sold out on sale (rule 7).
+- For that, a service is read every three seconds while pauses, uploads or samples are taking over a
+  second. That reading, and the removals and pauses that it calls for, are on top of the eight calls
+  at a time. Such a pause gets three seconds, and then its listing is taken down.
 - Half a cent of markup rounds up. A markup is from 0 to 1,000 percent.
 - Prices have two decimal places, and are from 0 to 1,000,000, so an option can't lower one. The
   menu's `currency` is only a symbol to show, and is `$` by default.

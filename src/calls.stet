@@ -6,7 +6,7 @@ import tasks
 import web
 import client/credential_file
 
-const calls_at_once = 8
+pub const calls_at_once = 8
 
 // Every call that this program makes is safe to repeat.
 pub fn connect(address: system.Setting, token_file: Path) -> web.Client {

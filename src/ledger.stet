@@ -23,7 +23,8 @@ pub data Ledger {
   stuck: Set<Text> = Set(),  // the ids that it refused to take down
   unsent: Set<Text> = Set(),  // the ids whose upload is worth trying again
   turns: Map<Step, Turns> = Map.of(Step.all, step => (step, Turns())),
-  unknown_because: Text? = none,  // set if the entries couldn't be read back
+  has_unread_changes: Bool = false,  // set by a pause or a removal
+  unknown_because: Text? = none,     // set if the entries couldn't be read back
   uploaded: Int = 0,
   taken_down: Map<Text, Text> = Map(),  // the name of each that has gone
 }
@@ -213,24 +214,44 @@ pub fn Ledger.awaited(self) -> Text? {
 pub fn Ledger.note_read(edit self, take entries: Map<Text, Entry>) {
   @entries = entries
   @unknown_because = none
+  @has_unread_changes = false
 
   // An upload that went unanswered may have arrived all the same.
   due = Set.of(@to_upload())
   @unsent.retain(id => due.has(id))
 
-  // A pause takes effect at once, so one that was agreed to and doesn't show isn't waited for.
-  for id in replace(edit @just_paused, Set()) {
-    @pause_failures[id] = Failure {
-      why: "the service agreed, but doesn't show it",
-      may_pass: false,
-    }
-  }
-
+  for id in @just_paused.keys() { @doubt_pause(id) }
   for id in @pause_failures.keys() {
     if @has_right_pause(id) { @pause_failures.swap_remove(id) }
   }
 
-  // And a removal that was agreed to may not have been done.
+  @doubt_removals()
+}
+
+// Takes from a reading just what's wrong, or was, since the calls that are under way may have
+// overtaken the rest.
+pub fn Ledger.note_faults(edit self, read: Map<Text, Entry>) {
+  for id in @to_take_down() {
+    if read.get(id) is some(entry) { @entries[id] = entry } else { @entries.swap_remove(id) }
+  }
+
+  for id, entry in read {
+    if @fault(id, entry) is none { continue }
+    @entries[id] = entry
+    if @just_paused.has(id) { @doubt_pause(id) }
+  }
+
+  @doubt_removals()
+}
+
+// A pause takes effect at once, so one that was agreed to and doesn't show isn't waited for.
+fn Ledger.doubt_pause(edit self, id: Text) {
+  @just_paused.swap_remove(id)
+  @pause_failures[id] = Failure { why: "the service agreed, but doesn't show it", may_pass: false }
+}
+
+// A removal that was agreed to may not have been done.
+fn Ledger.doubt_removals(edit self) {
   for id in @to_take_down() {
     if @taken_down.swap_remove(id) is none { continue }
     @failures[id] = "the service agreed to take it down, but still has it"
@@ -266,14 +287,14 @@ pub fn Ledger.note_held_back(edit self, id: Text) {
   _ = @failures.get_or_insert(id, "it wasn't uploaded, as pausing failed: {failure.why}")
 }
 
-pub fn Ledger.note_uploaded(edit self, id: Text) {
-  @uploaded += 1
+// This comes before the call, so as not to hide a removal that's made before its answer is noted.
+pub fn Ledger.note_uploading(edit self, id: Text) {
   @unsent.swap_remove(id)
   @failures.swap_remove(id)
 }
 
 pub fn Ledger.note_not_uploaded(edit self, id: Text, failure: Failure) {
-  if failure.may_pass { @unsent.add(id) } else { @unsent.swap_remove(id) }
+  if failure.may_pass { @unsent.add(id) }
   @failures[id] = "the upload wasn't confirmed: {failure.why}"
 }
 

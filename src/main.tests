@@ -1879,3 +1879,24 @@ test "a review that ends during slow samples is still waited for, and isn't call
     expect run_command("publish --wait 0s").exit_code == 3
   })
 }
+
+test "a wrong listing's removal doesn't lose the right one that's sent while it's being tried again" (
+  tenths: Tenths,
+) {
+  with_flat_north(() => {
+    write_dishes([plain_cake])
+    expect run_command("publish").exit_code == 0
+
+    meddle()
+    Peers.shops["north"].troubles = [Call.removal, Call.upload].map(call => Trouble {
+      call,
+      name: "Cake",
+      mishap: :answered(503),
+    })
+
+    process = start_command("publish")
+    wait(50ms * tenths)
+    Peers.shops["north"].troubles.clear()
+    expect process.wait_for_exit(1m) == 0 and on_sale("north") == ["Cake 500"]
+  })
+}

@@ -1,7 +1,7 @@
 // Brings one ordering service into line with its translation of the menu.
 import error
 import tasks
-import ./calls { Answer, Failure, call_each }
+import ./calls { Answer, Failure, call_each, calls_at_once, put_off }
 import ./desk { Desk }
 import ./ledger { Ledger, Pricing }
 import ./samples { samples_under }
@@ -18,6 +18,14 @@ const settling_time = 1m
 // About how long a batch of calls takes if they hang.
 const batch_time = 1m
 
+// The lookout leaves a quick step alone. With `poll_interval`, these times keep a wrong listing
+// from being on sale for more than 15 s.
+const first_look = 1s
+const look_interval = 3s
+
+// How long the lookout gives a pause, and how long it's given itself to finish once its step has.
+const moment = 3s
+
 // Waits up to `wait` for reviews, and tells `announce` what it's waiting for.
 pub fn publish(
   api: Api,
@@ -33,23 +41,24 @@ pub fn publish(
   if not read_back(api, edit ledger) { return ledger }
 
   // A listing that can sell something sold out is only taken down if it can't be paused.
-  set_pauses(api, edit ledger, ledger.entries.keys())
+  set_pauses(api, watch, edit ledger, ledger.entries.keys())
 
   // What's out of date goes before any upload. It mustn't be sold during a review, and it takes up
   // room.
-  _ = take_down_faulty(api, edit ledger, can_wait: true)
-  pause_and_upload(api, edit ledger, ledger.to_upload())
+  take_down_faulty(api, edit ledger, can_wait: true)
+  pause_and_upload(api, watch, edit ledger, ledger.to_upload())
 
   started = Clock.monotonic()
   var announced = "", can_wait = true
   loop {
     // Each listing is checked as soon as it's on sale, so that a wrong one isn't there for long.
     if read_back(api, edit ledger) {
-      set_pauses(api, edit ledger, ledger.entries.keys())
-      price_samples(api, edit ledger, currency)
+      set_pauses(api, watch, edit ledger, ledger.entries.keys())
+      price_samples(api, watch, edit ledger, currency)
       time_to_remove = if ledger.turns[:removal].silences().is_empty() { 0s } else { batch_time }
       can_wait = Clock.monotonic() - started + time_to_remove < wait
-      if take_down_faulty(api, edit ledger, can_wait) { _ = read_back(api, edit ledger) }
+      take_down_faulty(api, edit ledger, can_wait)
+      if ledger.has_unread_changes { _ = read_back(api, edit ledger) }
     }
 
     awaited = ledger.awaited() else return ledger
@@ -63,13 +72,15 @@ pub fn publish(
 
     // Failed pauses, removals and samples come round again above. Failed uploads have to be sent
     // anew.
-    if ledger.unknown_because is none { pause_and_upload(api, edit ledger, ledger.unsent.keys()) }
+    if ledger.unknown_because is none {
+      pause_and_upload(api, watch, edit ledger, ledger.unsent.keys())
+    }
   }
 
   // The wait may have run out just after something sold out was left to have its pause.
   is_any_left = ledger.to_take_down().any(id => ledger.awaits_pause(id))
   if can_wait and is_any_left and ledger.unknown_because is none {
-    _ = take_down_faulty(api, edit ledger, can_wait: false)
+    take_down_faulty(api, edit ledger, can_wait: false)
     _ = read_back(api, edit ledger)
   }
 
@@ -79,8 +90,13 @@ pub fn publish(
 // Finds out where each listing stands, and changes nothing.
 pub fn look(api: Api, stock: Stock, currency: Str) -> Ledger {
   var ledger = Ledger(stock)
-  if read_back(api, edit ledger) { price_samples(api, edit ledger, currency) }
+  if not read_back(api, edit ledger) { return ledger }
 
+  answers = take_turns(edit ledger, :sample, ledger.to_price(), (known, id) => {
+    price_listing(api, known, id, currency)
+  })
+
+  note_pricings(edit ledger, answers)
   ledger
 }
 
@@ -104,6 +120,15 @@ fn take_turns<T: Owned>(
 ) -> List<(Text, Answer<T>)> {
   ids = ledger.in_turn(step, due)
   answers = call_each(ids, id => call(ledger, id))
+  note_turns(edit ledger, step, ids, answers)
+}
+
+fn note_turns<T: Owned>(
+  edit ledger: Ledger,
+  step: Step,
+  ids: [Text],
+  take answers: List<Answer<T>>,
+) -> List<(Text, Answer<T>)> {
   var noted = List<(Text, Answer<T>)>()
   for at, answer in take answers {
     noted.push((ids[at], ledger.note_turn(step, ids[at], answer)))
@@ -112,47 +137,116 @@ fn take_turns<T: Owned>(
   noted
 }
 
+// Like `take_turns`, but however long the calls take, whatever is wrong is taken down meanwhile.
+// The calls go by the ledger as it was at the start, and ask the Desk what has been taken down
+// since.
+fn take_turns_with_lookout<T: Owned>(
+  api: Api,
+  watch: Watch,
+  edit ledger: Ledger,
+  step: Step,
+  due: [Text],
+  call: concurrent fn(Ledger, Text) -> T fails error.Error,
+) -> List<(Text, Answer<T>)> {
+  if due.is_empty() { return [] }
+
+  ids = ledger.in_turn(step, due)
+  known = copy ledger
+  being_paused = if step is :pause { Set.of(ids) } else { Set() }
+  Desk.begin_step()
+  (_, answers) = tasks.race(
+    () => keep_lookout(api, watch, edit ledger, being_paused),
+    () => {
+      answered = call_each(ids, id => call(known, id))
+      Desk.end_step()
+      is_silent = answered.last() is some(:failed(last)) and (last.was_silent or last == put_off)
+      if Desk.is_acting() and not is_silent { _ = tasks.sleep(moment) }
+      answered
+    },
+  )
+
+  note_turns(edit ledger, step, ids, answers)
+}
+
+// It also ends the step, by returning, once one of the owner's files has changed.
+fn keep_lookout(api: Api, watch: Watch, edit ledger: Ledger, being_paused: Set<Text>) {
+  var interval = first_look
+  while not Desk.is_step_over() and tasks.sleep(interval) is :woke and not watch.has_changed() {
+    interval = look_interval
+
+    // If the service stays silent, the reading that follows the step will say so.
+    entries = api.entries() catch _ { continue }
+    for id, mistake in Desk.mistakes() { ledger.pricings[id] = :wrong(mistake) }
+    ledger.note_faults(entries)
+
+    Desk.set_acting(true)
+    take_down_faulty(api, edit ledger, can_wait: true)
+    unpaused =
+      ledger.to_take_down().filter(id => ledger.awaits_pause(id) and not being_paused.has(id))
+    pause_in_a_moment(api, edit ledger, unpaused)
+    Desk.set_acting(false)
+  }
+}
+
+// The lookout can't wait long, so it tries one batch, and a slow pause counts as a failed one.
+fn pause_in_a_moment(api: Api, edit ledger: Ledger, due: [Text]) {
+  ids = ledger.in_turn(:pause, due)
+  answers = take_turns(edit ledger, :pause, ids.first_items(calls_at_once), (known, id) => {
+    tasks.limit_waits(moment, () => api.set_pause(id, known.pause_for(id)))
+  })
+
+  note_pauses(edit ledger, answers)
+}
+
 // Sets or lifts the pause of each of these that needs it, and then reads back what came of that.
-fn set_pauses(api: Api, edit ledger: Ledger, among: [Text]) {
+fn set_pauses(api: Api, watch: Watch, edit ledger: Ledger, among: [Text]) {
   ids = among.filter(id => ledger.is_pause_due(id))
   if ids.is_empty() { return }
 
-  answers =
-    take_turns(edit ledger, :pause, ids, (known, id) => api.set_pause(id, known.pause_for(id)))
+  answers = take_turns_with_lookout(api, watch, edit ledger, :pause, ids, (known, id) => {
+    if not Desk.is_withdrawn(id) { api.set_pause(id, known.pause_for(id)) }
+  })
+
+  note_pauses(edit ledger, answers.filter(((id, _)) => not Desk.is_withdrawn(id)))
+  _ = read_back(api, edit ledger)
+}
+
+fn note_pauses(edit ledger: Ledger, answers: [(Text, Answer<()>)]) {
   for (id, answer) in answers {
+    ledger.has_unread_changes = true
     match answer {
       :ok(_) => ledger.note_paused(id)
       :failed(failure) => ledger.note_not_paused(id, failure)
     }
   }
-
-  _ = read_back(api, edit ledger)
 }
 
-// Returns whether there was anything to take down. While the run `can_wait`, that's not a listing
-// whose pause is still to have its turn.
-fn take_down_faulty(api: Api, edit ledger: Ledger, can_wait: Bool) -> Bool {
-  ids = ledger.to_take_down().filter(id => not (can_wait and ledger.awaits_pause(id)))
+// While the run `can_wait`, this spares a listing whose pause is still to have its turn.
+fn take_down_faulty(api: Api, edit ledger: Ledger, can_wait: Bool) {
+  var ids = List<Text>()
+  for id in ledger.to_take_down() {
+    if not (can_wait and ledger.awaits_pause(id)) and Desk.withdraw(id) { ids.push(id) }
+  }
+
   for (id, answer) in take_turns(edit ledger, :removal, ids, (_, id) => api.take_down(id)) {
+    ledger.has_unread_changes = true
     if answer is not :ok(true) { ledger.loose_removals[id] = Clock.monotonic() }
     match answer {
       :ok(_) => ledger.note_taken_down(id)
       :failed(failure) => ledger.note_not_taken_down(id, failure)
     }
   }
-
-  not ids.is_empty()
 }
 
 // A review may end at any moment, so a listing's pause has to be there before it is.
-fn pause_and_upload(api: Api, edit ledger: Ledger, due: [Text]) {
+fn pause_and_upload(api: Api, watch: Watch, edit ledger: Ledger, due: [Text]) {
   now = Clock.monotonic()
   ledger.loose_removals.retain((_, tried) => now - tried < settling_time)
-  set_pauses(api, edit ledger, due.filter(id => not ledger.may_upload(id)))
-  upload(api, edit ledger, due)
+  set_pauses(api, watch, edit ledger, due.filter(id => not ledger.may_upload(id)))
+  upload(api, watch, edit ledger, due)
 }
 
-fn upload(api: Api, edit ledger: Ledger, due: [Text]) {
+fn upload(api: Api, watch: Watch, edit ledger: Ledger, due: [Text]) {
   claim before Api.upload(_, offer) {
     any id, item in (old ledger).wanted {
       item.offer.listing == offer.listing and (old ledger).may_upload(id)
@@ -161,10 +255,31 @@ fn upload(api: Api, edit ledger: Ledger, due: [Text]) {
 
   ids = due.filter(id => ledger.may_upload(id))
   held_back = due.filter(id => not ledger.may_upload(id))
-  answers = take_turns(edit ledger, :upload, ids, (known, id) => api.upload(known.wanted[id].offer))
+  were_wrong = Set.of(ledger.to_take_down())
+  for id in ids { ledger.note_uploading(id) }
+  answers = take_turns_with_lookout(api, watch, edit ledger, :upload, ids, (known, id) => {
+    item = known.wanted[id]
+    if not item.pause.is_empty() and not Desk.begin_upload(id) { return false }
+    api.upload(item.offer) catch e {
+      Desk.end_upload(id)
+      fail e
+    }
+
+    Desk.end_upload(id)
+    true
+  })
+
   for (id, answer) in answers {
     match answer {
-      :ok(_) => ledger.note_uploaded(id)
+      :ok(true) => {
+        ledger.uploaded += 1
+
+        // The wrong version's removal may have landed second. The next reading will tell.
+        if were_wrong.has(id) and Desk.is_withdrawn(id) and not ledger.stuck.has(id) {
+          ledger.unsent.add(id)
+        }
+      }
+      :ok(false) => ledger.note_held_back(id)
       :failed(failure) => ledger.note_not_uploaded(id, failure)
     }
   }
@@ -172,13 +287,20 @@ fn upload(api: Api, edit ledger: Ledger, due: [Text]) {
   for id in held_back { ledger.note_held_back(id) }
 }
 
-fn price_samples(api: Api, edit ledger: Ledger, currency: Str) {
-  answers = take_turns(
+fn price_samples(api: Api, watch: Watch, edit ledger: Ledger, currency: Str) {
+  answers = take_turns_with_lookout(
+    api,
+    watch,
     edit ledger,
     :sample,
     ledger.to_price(),
-    (known, id) => price_listing(api, known, id, currency),
+    (known, id) => { price_listing(api, known, id, currency) },
   )
+
+  note_pricings(edit ledger, answers)
+}
+
+fn note_pricings(edit ledger: Ledger, answers: [(Text, Answer<Pricing>)]) {
   for (id, answer) in answers {
     ledger.pricings[id] = match answer {
       :ok(pricing) => pricing
@@ -206,7 +328,10 @@ fn price_listing(api: Api, ledger: Ledger, id: Text, currency: Str) -> Pricing {
       fail e
     }
 
-    if sample.mistake_in(quoted, currency) is some(mistake) { return :wrong(mistake) }
+    if sample.mistake_in(quoted, currency) is some(mistake) {
+      Desk.note_mistake(id, mistake)
+      return :wrong(mistake)
+    }
   }
 
   if refusal is some(failure) { :unanswered(failure) } else { :right(entry.on_sale, entry.paused) }
