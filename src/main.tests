@@ -475,6 +475,81 @@ test "days that are empty, unknown or repeated are a mistake in the menu" {
   })
 }
 
+// ## Long names
+
+// A service with every feature, but for these limits.
+fn service_with(name: Str, limits: Str, markup: Str = "") -> Text {
+  service = `
+    {"name": "NAME", "url": "https://NAME.example/api", "markup": {MARKUP},
+     "limits": {"max_allergy_note_length": 80, "option_allergy_notes": true, "priced_options": true,
+                "multiple_picks": true, "hours": true, "days": true, LIMITS}}
+    `
+  service.replace("NAME", name).replace("MARKUP", markup).replace("LIMITS", limits)
+}
+
+fn preview_of(dishes: Str, services: [Text], sold_out: Str = "[]") -> Text {
+  var printed = ""
+  with_rosas_menu(() => {
+    write_dishes([dishes])
+    write_file("places.json", `{"services": [` + services.join(", ") + "]}")
+    write_file("sold_out.json", sold_out)
+    printed = printed_by("preview")
+  })
+
+  printed
+}
+
+fn quattro_formaggi(forbidden: Str = "[]") -> Text {
+  dish = `
+    {"name": "Quattro formaggi pizza", "price": 12, "allergy_note": "Contains milk.", "choices": [
+      {"name": "Size", "options": [{"name": "Small"}, {"name": "Large", "price": 4}]},
+      {"name": "Extras", "min": 0, "max": 2,
+       "options": [{"name": "Olives", "price": 1}, {"name": "Ham", "price": 2}]}],
+     "forbidden": FORBIDDEN}
+    `
+  dish.replace("FORBIDDEN", forbidden)
+}
+
+test "extras give way to a dish whose sizes wouldn't fit in its name" {
+  dashly = service_with("Dashly", `"max_choices": 1, "max_name_length": 25`)
+  expect preview_of(quattro_formaggi(), [dashly]) == """
+    Dashly: 1 listing
+      Quattro formaggi pizza  $12.00
+        Contains milk.
+        Size, pick 1: Small, Large +$4.00
+      left out: Quattro formaggi pizza (Olives): its name is too long
+      left out: Quattro formaggi pizza (Ham): its name is too long
+
+    """
+}
+
+test "just the extra that's forbidden with a size gives way" {
+  dashly = service_with("Dashly", `"max_name_length": 25`)
+  expect preview_of(quattro_formaggi(`[["Small", "Ham"]]`), [dashly]) == """
+    Dashly: 1 listing
+      Quattro formaggi pizza  $12.00
+        Contains milk.
+        Size, pick 1: Small, Large +$4.00
+        Extras, up to 1: Olives +$1.00
+      left out: Quattro formaggi pizza (Ham): its name is too long
+
+    """
+}
+
+test "no extra gives way where the sizes fit in the name" {
+  dashly = service_with("Dashly", `"max_choices": 1, "max_name_length": 30`)
+  expect preview_of(quattro_formaggi(), [dashly]) == """
+    Dashly: 2 listings
+      Quattro formaggi pizza (Small)  $12.00
+        Contains milk.
+        Extras, up to 2: Olives +$1.00, Ham +$2.00
+      Quattro formaggi pizza (Large)  $16.00
+        Contains milk.
+        Extras, up to 2: Olives +$1.00, Ham +$2.00
+
+    """
+}
+
 // ## Publishing
 
 const small_menu = `
