@@ -10,7 +10,7 @@ import ./drawn_files { valid_menu_file }
 import ./limits { Limits }
 import ./listing { Listing }
 import ./menu { Choice, Dish, Option }
-import ./omission { Omission }
+import ./omission { Omission, Reason }
 import ./plan
 import ./pricing { Markup }
 import ./samples { Sample, samples }
@@ -210,8 +210,7 @@ fn expect_fair(tried: [Sample], listing: Listing) {
 // Some reasons come up for only one menu in hundreds.
 const menus_per_run = 50
 
-fn checked_plan(dishes: [Dish], limits: Limits, edit rng: random.Rng) -> Translation {
-  markup = random_markup(edit rng)
+fn checked_plan(dishes: [Dish], limits: Limits, markup: Markup) -> Translation {
   planned = plan.plan(dishes, markup, limits)
 
   expect Set.of(planned.offers.map(offer => unicode.lower(offer.listing.name))).size
@@ -242,7 +241,7 @@ test "each order is sold once, at its price and with its notes, or is left out f
   for _ in 0..menus_per_run {
     dishes = random_dishes(edit rng)
     limits = random_limits(edit rng)
-    _ = checked_plan(dishes, limits, edit rng)
+    _ = checked_plan(dishes, limits, random_markup(edit rng))
   }
 }
 
@@ -251,7 +250,7 @@ test "so is each order of a menu with a lunch combination" (seed: u64) {
   for _ in 0..menus_per_run {
     file = valid_menu_file(edit rng)
     limits = random_limits(edit rng)
-    _ = checked_plan(file.dishes, limits, edit rng)
+    _ = checked_plan(file.dishes, limits, random_markup(edit rng))
   }
 }
 
@@ -271,6 +270,42 @@ test "what's sold doesn't depend on the order in which forbidden combinations ar
     limits = random_limits(edit rng)
     expect plan.plan(dishes, markup, limits).offers.map(offer => offer.listing)
       == plan.plan(rewritten, markup, limits).offers.map(offer => offer.listing)
+  }
+}
+
+// The limit is near the length of a name with one or two options.
+fn limits_with_short_names(edit rng: random.Rng) -> Limits {
+  Limits { ..random_limits(edit rng), max_name_length: 1 + rng.below(20), max_listings: none }
+}
+
+fn without_extras(dish: Dish) -> Dish {
+  choices = dish.choices.filter(choice => choice.min > 0)
+  names = names_of(choices.flat_map(choice => choice.options))
+  Dish { ..dish, choices, forbidden: dish.forbidden.filter(rule => names.has_all(Set.of(rule))) }
+}
+
+fn reasons_against(planned: Translation, dish: Dish, options: [Option]) -> List<Reason> {
+  planned.left_out
+    .filter(omission => speaks_of(omission, dish, names_of(options)))
+    .map(omission => omission.reason)
+}
+
+test "no order is left out for a long name that would be sold if its dish had no extras" (
+  seed: u64,
+) {
+  var rng = random.new(seed)
+  for _ in 0..menus_per_run {
+    dish = random_dish(edit rng, "A")
+    limits = limits_with_short_names(edit rng)
+    markup = random_markup(edit rng)
+    planned = checked_plan([dish], limits, markup)
+    plain = without_extras(dish)
+    planned_plain = plan.plan([plain], markup, limits)
+    for options in orders_made(plain) {
+      if reasons_against(planned_plain, plain, options).is_empty() {
+        expect not reasons_against(planned, dish, options).has(:long_name)
+      }
+    }
   }
 }
 
@@ -305,7 +340,7 @@ test "given room, nothing that the kitchen makes is left out, however plain the 
     max_listings_per_dish: 600,
   }
 
-  planned = checked_plan([dish], limits, edit rng)
+  planned = checked_plan([dish], limits, random_markup(edit rng))
 
   if not orders_made(dish).is_empty() {
     expect planned.left_out.all(
