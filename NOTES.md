@@ -28,6 +28,8 @@
 11. Hours on all seven days are the same as hours that name none. They're sent with no `days`, so
     what was published before there were days isn't uploaded or removed because of them.
 12. An older run that has seen my changes never undoes them. README.md gives the limits on this.
+13. Working around long names changes no listing at a service where nothing would be left out for
+    one.
 
 ## Other rules
 - Every ordering service speaks one small HTTP API, and they differ in the limits that the owner
@@ -76,6 +78,10 @@
   aren't, as in "Pizza (Olives) without Ham". It puts quotes around an option that has ", " or " or ".
 - Where room is short, each dish in the menu's order first gets room without its extras, which are
   the options of choices with a `min` of 0. Extras are then kept in the menu's order while they fit.
+- No order is left out for a long name if it would be sold were its dish to have no extras. Where one
+  would be, each extra is kept, in the menu's order, if it costs no such order and any of it can be
+  sold. Of the rest, the reason is that "its name is too long" if the dish's name is with just that
+  extra, and otherwise that "offering it would make a listing's name too long".
 - A dish is split first on the option that the most forbidden combinations share, in whatever order
   they're written. That's a rule of thumb, so "too many listings" means too many when it's split
   this way, and a cleverer split might take fewer.

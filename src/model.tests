@@ -10,11 +10,13 @@ import ./drawn_files { valid_menu_file }
 import ./limits { Limits }
 import ./listing { Listing }
 import ./menu { Choice, Dish, Option }
+import ./names { Names }
 import ./omission { Omission, Reason }
 import ./plan
 import ./pricing { Markup }
 import ./samples { Sample, samples }
-import ./translate { Translation }
+import ./split { Target }
+import ./translate { Translation, translate }
 
 // ## The model
 
@@ -159,6 +161,11 @@ fn expect_true_reason(dishes: [Dish], dish: Dish, limits: Limits, omission: Omis
     :days =>
       expect dish.hours is some(hours) and hours.days.size < 7 and limits.hours and not limits.days
     :long_name => expect name.char_count() > (limits.max_name_length else 999)
+    :lengthens_names => expect limits.max_name_length is some(most)
+      and name.char_count() <= most
+      and dish.choices.any(
+        choice => choice.min == 0 and names_of(choice.options).has(omission.options[0])
+      )
     :forbidden => expect name == dish.name and orders.is_empty()
     :unclear_name => expect name != dish.name
       and (dishes.flat_map(each => readings(each, name)).size > 1
@@ -168,23 +175,37 @@ fn expect_true_reason(dishes: [Dish], dish: Dish, limits: Limits, omission: Omis
   }
 }
 
+fn is_dropped_extra(dish: Dish, omission: Omission) -> Bool {
+  omission.dish == dish.name
+    and omission.reason is :too_many_listings | :long_name | :lengthens_names
+    and omission.without.is_empty()
+    and omission.options is [name]
+    and dish.choices.any(choice => choice.min == 0 and names_of(choice.options).has(name))
+}
+
+// The dish with none of the extras that these leave out, but for the one that's put back.
+fn restoring(dish: Dish, omission: Omission, dropped: [Omission]) -> Frozen<Dish> {
+  others = dropped.filter(each => each != omission).map(each => each.options)
+  Frozen.of(Dish { ..dish, forbidden: dish.forbidden + others })
+}
+
 // Puts back each thing that was left out for want of room, on a service that has room to spare, and
-// counts the listings that its dish then takes.
+// counts the listings that its dish then takes, before any extra gives way to a name. A line about
+// a long name doesn't say whether its extra gave way, so it's tried with and without those.
 fn expect_no_room(dishes: [Dish], markup: Markup, limits: Limits, planned: Translation) {
-  boundless = Limits { ..limits, max_listings: none, max_listings_per_dish: 600 }
-  for index, dish in dishes {
+  target = Target { markup, limits, names: Names(dishes) }
+  for dish in dishes {
     others = planned.offers.count(offer => offer.dish.name != dish.name)
     room = min(limits.max_listings_per_dish, (limits.max_listings else 9999) - others)
-    dropped = planned.left_out.filter(
+    for_room = planned.left_out.filter(
       omission => omission.dish == dish.name and omission.reason is :too_many_listings
     )
-    for omission in dropped {
-      var restored = copy dishes
-      restored[index].forbidden += dropped
-        .filter(each => each != omission)
-        .map(each => each.options)
-      offers = plan.plan(restored, markup, boundless).offers
-      expect offers.count(offer => offer.dish.name == dish.name) > room
+    for_anything = planned.left_out.filter(omission => is_dropped_extra(dish, omission))
+    for omission in for_room {
+      expect [for_room, for_anything].any(dropped => {
+        translate(restoring(dish, omission, dropped), target, 600, minds_names: false).offers.size
+          > room
+      })
     }
   }
 }
@@ -278,16 +299,29 @@ fn limits_with_short_names(edit rng: random.Rng) -> Limits {
   Limits { ..random_limits(edit rng), max_name_length: 1 + rng.below(20), max_listings: none }
 }
 
+// They stay on the menu, since the kitchen would still read their names into a listing's.
 fn without_extras(dish: Dish) -> Dish {
-  choices = dish.choices.filter(choice => choice.min > 0)
-  names = names_of(choices.flat_map(choice => choice.options))
-  Dish { ..dish, choices, forbidden: dish.forbidden.filter(rule => names.has_all(Set.of(rule))) }
+  extras = dish.choices.filter(choice => choice.min == 0).flat_map(choice => choice.options)
+  Dish { ..dish, forbidden: dish.forbidden + extras.map(extra => List.filled(1, extra.name)) }
 }
 
 fn reasons_against(planned: Translation, dish: Dish, options: [Option]) -> List<Reason> {
   planned.left_out
     .filter(omission => speaks_of(omission, dish, names_of(options)))
     .map(omission => omission.reason)
+}
+
+// Puts back each extra that's said to make a name too long, and looks for an order that's lost to
+// one. It's that extra's, or has no extras at all.
+fn expect_had_to_give_way(dish: Dish, markup: Markup, limits: Limits, planned: Translation) {
+  dropped = planned.left_out.filter(omission => is_dropped_extra(dish, omission))
+  target = Target { markup, limits, names: Names([dish]) }
+  for omission in dropped {
+    if omission.reason is not :lengthens_names { continue }
+    left_out =
+      translate(restoring(dish, omission, dropped), target, 600, minds_names: false).left_out
+    expect left_out.any(each => each.reason is :long_name)
+  }
 }
 
 test "no order is left out for a long name that would be sold if its dish had no extras" (
@@ -306,6 +340,8 @@ test "no order is left out for a long name that would be sold if its dish had no
         expect not reasons_against(planned, dish, options).has(:long_name)
       }
     }
+
+    expect_had_to_give_way(dish, markup, limits, planned)
   }
 }
 

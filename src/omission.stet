@@ -8,6 +8,7 @@ pub table Reason    | explanation: Str {
   hours             | "its hours can't be set"
   days              | "its hours can't be set for just some days"
   long_name         | "its name is too long"
+  lengthens_names   | "offering it would make a listing's name too long"
   forbidden         | "the kitchen forbids every way of ordering it"
   too_many_listings | "it would take too many listings"
   too_intricate     | "it has too many combinations to work through"

@@ -9,7 +9,14 @@ import ./translate {
   Translation, accounts_for, is_made_from, is_true_of, listings_without_extras, translate,
 }
 
-pub fn plan(dishes: [Dish], markup: Markup, limits: Limits) -> Translation {
+// Long names are only worked around for the dishes in `minded`, which a dish joins once it has lost
+// something to one. So that work can't disturb a service where every name fits.
+pub fn plan(
+  dishes: [Dish],
+  markup: Markup,
+  limits: Limits,
+  minded: Set<Text> = Set(),
+) -> Translation {
   // Nothing goes missing quietly, and nothing is said to be left out that's on sale.
   claim if rules.have_distinct_names(dishes) {
     every dish in dishes { accounts_for(result.offers, result.left_out, dish) }
@@ -63,7 +70,7 @@ pub fn plan(dishes: [Dish], markup: Markup, limits: Limits) -> Translation {
     }
 
     spare += reserved[index]
-    part = translate(dish, target, min(spare, limits.max_listings_per_dish))
+    part = translate(dish, target, min(spare, limits.max_listings_per_dish), minded.has(dish.name))
     spare -= part.offers.size
     prove every each in dishes {
       if every offer in part.offers { offer.dish.name != each.name }
@@ -81,5 +88,7 @@ pub fn plan(dishes: [Dish], markup: Markup, limits: Limits) -> Translation {
     whole.offers += part.offers
   }
 
-  whole
+  too_long = whole.left_out.filter(omission => omission.reason is :long_name)
+  to_mind = minded.union(Set.of(too_long.map(omission => omission.dish)))
+  if to_mind.size == minded.size { whole } else { plan(dishes, markup, limits, to_mind) }
 }

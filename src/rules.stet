@@ -192,6 +192,7 @@ pub spec fn is_true(reason: Reason, dish: Dish, options: [Text], limits: Limits)
     :long_name =>
       limits.max_name_length is some(most) and spelled(dish.name, options).char_count() > most
     :forbidden => every order: Order { not kitchen_makes(dish, order) }
-    :too_many_listings | :too_intricate | :unclear_name => true  // These are only tested.
+    // These are only tested.
+    :too_many_listings | :too_intricate | :unclear_name | :lengthens_names => true
   }
 }

@@ -1,7 +1,8 @@
 // Reshapes one dish to fit a service, and says what had to be left out.
-import ./limits { Limits }
+import ./extras { Dropped, extras_to_drop, loses_any, open_extras }
+import ./limits { Limits, exceeds }
 import ./menu { Dish, Order }
-import ./names { Names }
+import ./names { Names, name_with }
 import ./notes { can_show_notes }
 import ./offer { Offer }
 import ./omission { Omission, Reason }
@@ -35,8 +36,13 @@ pub spec fn is_true_of(omission: Omission, dish: Dish, limits: Limits) -> Bool {
 }
 
 // Lists as much of the dish as fits in `max_offers` listings. If that isn't all of it, it goes
-// without some of its extras, which are the options of the choices that a customer can skip.
-pub fn translate(dish: Frozen<Dish>, target: Target, max_offers: Size) -> Translation {
+// without some of its extras. If it `minds_names`, they also give way to a name that's too long.
+pub fn translate(
+  dish: Frozen<Dish>,
+  target: Target,
+  max_offers: Size,
+  minds_names: Bool = true,
+) -> Translation {
   claim accounts_for(result.offers, result.left_out, dish.value)
   claim result.offers.size <= max_offers
   claim every offer in result.offers { is_made_from(offer, dish.value, target) }
@@ -49,11 +55,13 @@ pub fn translate(dish: Frozen<Dish>, target: Target, max_offers: Size) -> Transl
   var dropped = Dropped {}, attempt = translate_all(whole.without(hidden), target, max_offers)
   if attempt is not :done(_) {
     dropped = extras_to_drop(whole.without(hidden), target, max_offers)
-    attempt = translate_all(
-      whole.without(hidden + dropped.for_room + dropped.as_intricate),
-      target,
-      max_offers,
-    )
+    attempt = translate_all(whole.without(hidden + dropped.all()), target, max_offers)
+  }
+
+  if minds_names
+      and to_save_orders(whole.without(hidden), dropped, target, max_offers) is some(others) {
+    dropped = others
+    attempt = translate_all(whole.without(hidden + dropped.all()), target, max_offers)
   }
 
   Translation { offers, left_out: unlisted } = match take attempt {
@@ -66,6 +74,7 @@ pub fn translate(dish: Frozen<Dish>, target: Target, max_offers: Size) -> Transl
     + omit_options(dish.value, dropped.for_room, :too_many_listings)
     + omit_options(dish.value, dropped.as_intricate, :too_intricate)
     + unlisted
+    + omit_for_names(dish.value, dropped.for_names, target.limits)
   prove accounts_for(offers, left_out, dish.value)
   prove every omission in left_out { is_true_of(omission, dish.value, target.limits) }
   if offers.is_empty() {
@@ -90,6 +99,15 @@ pub fn translate(dish: Frozen<Dish>, target: Target, max_offers: Size) -> Transl
   }
 
   Translation { offers, left_out }
+}
+
+// Returns the extras to drop instead of `dropped`, if that would lose an order to a long name which
+// the dish would sell with no extras.
+fn to_save_orders(variant: Variant, dropped: Dropped, target: Target, max_offers: Int) -> Dropped? {
+  :done(plain) = split(variant.without(open_extras(variant)), target, max_offers) else return none
+  :done(parts) = split(variant.without(dropped.all()), target, max_offers) else return none
+  if not loses_any(parts, plain.listed) { return none }
+  extras_to_drop(variant, target, max_offers, plain.listed)
 }
 
 pub spec fn is_made_from(offer: Offer, dish: Dish, target: Target) -> Bool {
@@ -234,6 +252,23 @@ fn omit_options(dish: Dish, names: [Text], reason: Reason) -> List<Omission> {
   omissions
 }
 
+// An extra that gave way may fit in the dish's name, and only be too much for other options'.
+fn omit_for_names(dish: Dish, extras: [Text], limits: Limits) -> List<Omission> {
+  claim every omission in result { is_true_of(omission, dish, limits) }
+  claim every order: Order {
+    is_reported(result, dish.name, order) == any name in extras { order.has(name) }
+  }
+
+  var omissions = List<Omission>()
+  for name in extras {
+    is_long = exceeds(name_with(dish.name, [name]).char_count(), limits.max_name_length)
+    reason: Reason = if is_long { :long_name } else { :lengthens_names }
+    omissions.push(Omission { dish: dish.name, options: [name], reason })
+  }
+
+  omissions
+}
+
 // A part's options may also be sold in a listed part, beside one that this part goes without. So
 // the omission names that one too, or it would speak of orders that are on sale.
 fn omit_part(part: Unlisted, listed: [Variant]) -> Omission {
@@ -279,37 +314,4 @@ fn options_with_hidden_notes(whole: Variant, limits: Limits) -> List<Text> {
   noted
     .map(option => option.name)
     .filter(name => not can_show_notes(whole.dish.value, Set.of([name]), limits))
-}
-
-fn open_extras(variant: Variant) -> List<Text> {
-  skippable = variant.dish.choices.filter(choice => choice.min == 0)
-  skippable.flat_map(choice => variant.open_options(choice)).map(option => option.name)
-}
-
-data Dropped { for_room: List<Text> = [], as_intricate: List<Text> = [] }
-
-// Keeps each extra in turn, in the menu's order, if the dish still fits. Returns the rest.
-fn extras_to_drop(variant: Variant, target: Target, max_offers: Int) -> Dropped {
-  var dropped = open_extras(variant), at = 0, refused_in_a_row = 0, intricate = Set<Text>()
-
-  // Keeping one extra can change how the dish is split, so that an earlier one now fits too.
-  while refused_in_a_row < dropped.size {
-    at %= dropped.size
-    others = dropped[..at] + dropped[at + 1..]
-    attempt = split(variant.without(others), target, max_offers)
-    if attempt is :done(_) {
-      dropped = others
-      refused_in_a_row = 0
-      intricate.clear()
-    } else {
-      if attempt is :too_intricate { intricate.add(dropped[at]) }
-      at += 1
-      refused_in_a_row += 1
-    }
-  }
-
-  Dropped {
-    for_room: dropped.filter(name => not intricate.has(name)),
-    as_intricate: dropped.filter(name => intricate.has(name)),
-  }
 }

@@ -154,6 +154,35 @@ test "a line about some options says so if they're still sold along with another
   ]
 }
 
+// Its name has 22 characters, and 30 with a size.
+fn quattro_formaggi(extras: [Text], forbidden: List<List<Text>> = []) -> Dish {
+  sizes: List<Option> = [Option { name: "Small" }, Option { name: "Large" }]
+  choices: List<Choice> = [
+    Choice { name: "Size", min: 1, max: 1, options: sizes },
+    Choice { name: "Extras", min: 0, max: 2, options: extras.map(name => Option { name }) },
+  ]
+
+  Dish { name: "Quattro formaggi pizza", price: 1200, choices, forbidden }
+}
+
+test "an extra that gives way isn't said to have a long name, if that would fit" {
+  pizza = quattro_formaggi(["Ham", "Olives"], [["Small", "Ham"]])
+  expect outline(pizza, Limits { ..roomy, max_name_length: 28 }) == [
+    "Quattro formaggi pizza 1200 [Small Large] [Olives]",
+    "no Quattro formaggi pizza (Ham): lengthens_names",
+  ]
+}
+
+test "extras are kept in the menu's order, and one that can't be sold costs no later one" {
+  pizza = quattro_formaggi(["Olives", "Ham", "Egg"])
+  expect outline(pizza, Limits { ..roomy, max_choices: 1, max_name_length: 28 }) == [
+    "Quattro formaggi pizza (Ham) 1200 [Small Large]",
+    "Quattro formaggi pizza 1200 [Small Large]",
+    "no Quattro formaggi pizza (Olives): long_name",
+    "no Quattro formaggi pizza (Egg): lengthens_names",
+  ]
+}
+
 test "a dish that the kitchen never makes isn't blamed on an option's note" {
   pizza = Dish { ..example_dish("Pizza"), forbidden: [["Small"], ["Large"]] }
   expect outline(pizza, Limits { max_allergy_note_length: 30 }) == ["no Pizza: forbidden"]
@@ -224,8 +253,11 @@ test "an extra isn't left out for want of room that a later extra has made" {
     names: Names([pizza]),
   }
 
-  translation = translate(Frozen.of(pizza), target, 1)
+  translation = translate(Frozen.of(pizza), target, 1, minds_names: false)
   expect translation.offers[0].listing.choices[0].options.map(option => option.name)
     == ["Olives", "Anchovies"]
   expect translation.left_out.map(omission => omission.reason) == [:long_name]
+
+  // That room was made at the large pizza's cost, so in the end both extras give way.
+  expect translate(Frozen.of(pizza), target, 1).offers.map(offer => offer.listing.name) == ["Pizza"]
 }

@@ -210,6 +210,17 @@ pub fn Variant.may_have_all(self, names: [Text]) -> Bool {
   names.all(name => @included.has(name) or @open.has(name))
 }
 
+// Whether the two share an order with the right number of picks.
+pub fn Variant.overlaps(self, other: Variant) -> Bool {
+  if @included.any(name => other.excludes(name)) or other.included.any(name => @excludes(name)) {
+    return false
+  }
+
+  var both = @without(@open.filter(name => other.excludes(name)).keys())
+  for name in other.included { both.include(name) }
+  both.is_possible()
+}
+
 // The options that it includes and `other` excludes. There's one at least, if the two share no
 // order though this one can have all that `other` includes.
 pub fn Variant.options_apart_from(self, other: Variant) -> List<Text> {
