@@ -550,6 +550,85 @@ test "no extra gives way where the sizes fit in the name" {
     """
 }
 
+const family_deal = `
+  {"name": "Margherita", "price": 10, "allergy_note": "Contains milk."},
+  {"name": "Garlic bread", "price": 4, "allergy_note": "Contains wheat."},
+  {"name": "Green salad", "price": 5},
+  {"name": "Family deal", "price": 16, "choices": [
+    {"name": "Includes", "min": 3, "max": 3, "options": [
+      {"name": "Margherita", "serves": {"dish": "Margherita"}},
+      {"name": "Garlic bread", "serves": {"dish": "Garlic bread"}},
+      {"name": "Green salad", "serves": {"dish": "Green salad"}}]}]}
+  `
+
+test "a set meal's parts stay a choice, if they'd make its name too long" {
+  dashly = service_with("Dashly", `"max_name_length": 40`)
+  expect preview_of(family_deal, [dashly]) == """
+    Dashly: 4 listings
+      Margherita  $10.00
+        Contains milk.
+      Garlic bread  $4.00
+        Contains wheat.
+      Green salad  $5.00
+      Family deal  $16.00
+        Includes, pick 3: Margherita (Contains milk.), Garlic bread (Contains wheat.), Green salad
+
+    """
+}
+
+test "a set meal is sold out with any of its parts" {
+  dashly = service_with("Dashly", `"max_name_length": 40`)
+  expect preview_of(family_deal, [dashly], sold_out: `[{"name": "Garlic bread"}]`) == """
+    Dashly: 2 listings
+      Margherita  $10.00
+        Contains milk.
+      Green salad  $5.00
+      sold out: Garlic bread
+      sold out: Family deal
+
+    """
+}
+
+test "a set meal's parts go in its name where they fit, or where there are no choices" {
+  forkful = service_with("Forkful", `"max_name_length": 40, "max_choices": 0`)
+  town_eats = service_with("TownEats", `"max_name_length": 60`)
+  expect preview_of(family_deal, [forkful, town_eats]) == """
+    Forkful: 3 listings
+      Margherita  $10.00
+        Contains milk.
+      Garlic bread  $4.00
+        Contains wheat.
+      Green salad  $5.00
+      left out: Family deal (Margherita, Garlic bread, Green salad): its name is too long
+
+    TownEats: 4 listings
+      Margherita  $10.00
+        Contains milk.
+      Garlic bread  $4.00
+        Contains wheat.
+      Green salad  $5.00
+      Family deal (Margherita, Garlic bread, Green salad)  $16.00
+        Contains milk. Contains wheat.
+
+    """
+}
+
+test "a set meal's only side stays a choice, with its price and its note" {
+  dishes = `
+    {"name": "Sunday roast", "price": 18, "choices": [{"name": "Side", "options": [
+      {"name": "Roast potatoes and greens", "price": 2, "allergy_note": "Contains milk."}]}]},
+    {"name": "Steak", "price": 18, "choices": [{"name": "Side", "options": [{"name": "Chips"}]}]}
+    `
+  dashly = service_with("Dashly", `"max_name_length": 30`, markup: `"percent": 10`)
+  expect preview_of(dishes, [dashly]) == """
+    Dashly: 2 listings
+      Sunday roast  $19.80
+        Side, pick 1: Roast potatoes and greens +$2.20 (Contains milk.)
+      Steak (Chips)  $19.80
+
+    """
+}
+
 // ## Publishing
 
 const small_menu = `
