@@ -345,6 +345,35 @@ test "no order is left out for a long name that would be sold if its dish had no
   }
 }
 
+// Whether the service could show the dish just as the menu has it.
+fn fits_as_written(dish: Dish, limits: Limits) -> Bool {
+  dish.choices.size <= (limits.max_choices else 99) and dish.choices.all(choice => {
+    choice.options.size <= (limits.max_options else 99)
+      and (min(choice.max, choice.options.size) <= 1 or limits.multiple_picks)
+      and choice.options.all(option => {
+        (option.price == 0 or limits.priced_options)
+          and (option.allergy_notes.is_empty() or limits.option_allergy_notes)
+      })
+  })
+}
+
+// Forbidding single options leaves a customer less say, and never calls for a split.
+test "nothing is left out for a long name, if the service can show the dish as it's written" (
+  seed: u64,
+) {
+  var rng = random.new(seed)
+  for _ in 0..menus_per_run {
+    var dish = random_dish(edit rng, "A")
+    dish.forbidden = dish.forbidden.map(rule => List.filled(1, rule[0]))
+    limits = Limits { ..limits_with_short_names(edit rng), max_allergy_note_length: 99 }
+    planned =
+      checked_plan([dish], limits, Markup { ..random_markup(edit rng), rounding: :each_price })
+    if fits_as_written(dish, limits) {
+      expect not planned.left_out.any(omission => omission.reason is :long_name | :lengthens_names)
+    }
+  }
+}
+
 type Toppings = Int where 40 <= it <= 55
 
 test "a large dish isn't said to lack room, if there's room for every order that can be shown" (
