@@ -73,6 +73,10 @@
   notes are never shortened. Such a listing is left out if its name is too long, or if it could be
   read as another dish or as other options, whatever their case or order. So where "Ham", "Egg" and
   "Ham, egg" are all options, nothing is listed as "Toast (Ham, Egg)".
+- Where options that a customer must take would make a name too long, they stay a choice. That's all
+  such options of one choice or none of them, and needs the service to show their prices, notes and
+  number of picks. Where that's too many choices, the shortest go back in the name while it fits, and
+  then other choices are split. It's not done if the dish would then have no room at all.
 - An option's allergy notes are kept together, either on the dish or beside that option.
 - "left out: Pizza (Olives)" means that no pizza with olives is sold there. If some are, it says which
   aren't, as in "Pizza (Olives) without Ham". It puts quotes around an option that has ", " or " or ".

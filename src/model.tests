@@ -193,7 +193,7 @@ fn restoring(dish: Dish, omission: Omission, dropped: [Omission]) -> Frozen<Dish
 // counts the listings that its dish then takes, before any extra gives way to a name. A line about
 // a long name doesn't say whether its extra gave way, so it's tried with and without those.
 fn expect_no_room(dishes: [Dish], markup: Markup, limits: Limits, planned: Translation) {
-  target = Target { markup, limits, names: Names(dishes) }
+  target = Target { markup, limits, names: Names(dishes), shortens_names: true }
   for dish in dishes {
     others = planned.offers.count(offer => offer.dish.name != dish.name)
     room = min(limits.max_listings_per_dish, (limits.max_listings else 9999) - others)

@@ -50,7 +50,7 @@ pub fn plan(
   var reserved = List<Int>()
   for dish in shared {
     room = min(spare, limits.max_listings_per_dish)
-    needed = listings_without_extras(dish, target, room) else 0
+    needed = listings_without_extras(dish, target, room, minded.has(dish.name)) else 0
     reserved.push(needed)
     spare -= needed
   }

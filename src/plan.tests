@@ -38,3 +38,24 @@ test "a name that could mean two orders is given to neither, and takes no room" 
   expect planned.offers.map(offer => offer.listing.name)
     == ["Toast (Ham)", "Toast (Egg)", "Toast", "Tea"]
 }
+
+test "a set meal whose parts stay a choice gets room before another dish's extras do" {
+  olives: List<Option> = [Option { name: "Olives", price: 100 }]
+  roll: List<Option> = [Option { name: "Roll and butter" }]
+  dishes = [
+    Dish {
+      name: "Pizza",
+      price: 900,
+      choices: [Choice { name: "On", min: 0, max: 1, options: olives }],
+    },
+    Dish {
+      name: "Soup",
+      price: 500,
+      choices: [Choice { name: "With", min: 1, max: 1, options: roll }],
+    },
+  ]
+
+  limits = Limits { ..roomy, priced_options: false, max_name_length: 15, max_listings: 2 }
+  expect plan(dishes, Markup {}, limits).offers.map(offer => offer.listing.name)
+    == ["Pizza", "Soup"]
+}

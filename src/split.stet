@@ -7,13 +7,18 @@ import ./notes { can_show_notes, lay_out_notes }
 import ./omission { Reason }
 import ./pricing { Markup }
 import ./rules
-import ./variant { Variant, can_stay_open, nothing_impossible_is_made }
+import ./variant { Variant, can_stay_open, is_narrowed, nothing_impossible_is_made }
 
 // Ends the search for a dish whose splits keep leading to parts that can't be listed.
 const max_dead_ends = 1_000
 
 // What a dish is translated for: a service, and a kitchen that has to read its listings' names.
-pub data Target { markup: Markup, limits: Limits, names: Names }
+pub data Target {
+  markup: Markup,
+  limits: Limits,
+  names: Names,
+  shortens_names: Bool = false,  // by leaving options that a customer must take as a choice
+}
 
 pub data Parts { listed: List<Variant> = [], unlisted: List<Unlisted> = [] }
 pub data Unlisted { variant: Variant, reason: Reason }
@@ -65,9 +70,9 @@ pub fn split(whole: Variant, target: Target, max_offers: Int) -> Attempt<Parts> 
         and has_reason(part.variant, part.reason, target.limits)
     }
 
-    var variant = next
-    variant.narrow()
-    match next_step(variant, target) {
+    (decided, step) = decide(next, target)
+    var variant = decided
+    match step {
       :drop => dead_ends += 1
       :omit(reason) => {
         dead_ends += 1
@@ -115,16 +120,88 @@ pub spec fn has_reason(variant: Variant, reason: Reason, limits: Limits) -> Bool
 
 type Step = drop | omit(Reason) | split_on(Text) | list
 
-fn next_step(variant: Variant, target: Target) -> Step {
-  claim if result is :drop {
-    every order: Order {
+spec fn Step.suits(self, variant: Variant, target: Target) -> Bool {
+  match self {
+    :drop => every order: Order {
       not (variant.covers(order) and rules.kitchen_makes(variant.dish.value, order))
+    }
+    :omit(reason) => has_reason(variant, reason, target.limits)
+    :split_on(name) => variant.open.has(name)
+    :list => is_ready(variant, target)
+  }
+}
+
+// Returns a part in the form that it's to take, and what to do with it.
+fn decide(part: Variant, target: Target) -> (Variant, Step) {
+  claim is_narrowed(result.0, part) and result.1.suits(result.0, target)
+
+  var narrowed = copy part
+  narrowed.narrow()
+  var step = next_step(narrowed, target)
+  if not target.shortens_names { return (narrowed, step) }
+
+  if step is :omit(:long_name) and shorten(part, narrowed, target) is some(shortened) {
+    return shortened
+  }
+
+  // Splitting the part as it was keeps apart the options that a customer must take, which can leave
+  // the name, from those that were split on, which tell one listing from another.
+  if step is :split_on(name) and part.open.has(name) { (part, step) } else { (narrowed, step) }
+}
+
+// Takes out of the name the options that narrowing put there, and shows them as choices. It's none
+// if the service can't show enough of them for the name to fit.
+fn shorten(part: Variant, narrowed: Variant, target: Target) -> (Variant, Step)? {
+  proved require is_narrowed(narrowed, part)
+  claim if result is some((variant, step)) {
+    is_narrowed(variant, part) and step.suits(variant, target)
+  }
+
+  limits = target.limits
+  var kept = showable_musts(part, narrowed, target)
+  var shown = part.narrowed_but_for(narrowed, kept.flat_map(names => names))
+  if has_long_name(shown, limits) { return none }
+
+  // Where that's too many choices, the shortest go back in the name while it fits.
+  for musts in copy kept {
+    invariant is_narrowed(shown, part)
+
+    if not exceeds(choice_count(shown, limits), limits.max_choices) { break }
+    others = kept.filter(names => names != musts)
+    longer = part.narrowed_but_for(narrowed, others.flat_map(names => names))
+    if not has_long_name(longer, limits)
+        and choice_count(longer, limits) < choice_count(shown, limits) {
+      kept = others
+      shown = longer
     }
   }
 
-  claim if result is :omit(reason) { has_reason(variant, reason, target.limits) }
-  claim if result is :split_on(name) { variant.open.has(name) }
-  claim if result is :list { is_ready(variant, target) }
+  var to_split = option_to_split(narrowed, target.markup, limits)
+  if to_split is none and exceeds(choice_count(shown, limits), limits.max_choices) {
+    to_split = narrowed.open_options(try cheapest_to_split(narrowed, limits))[0].name
+  }
+
+  if to_split is some(name) and part.open.has(name) { return (part, :split_on(name)) }
+  (shown, next_step(shown, target))
+}
+
+// For each choice, the options that a customer must take from it, if the service can show them all.
+// The shortest come first.
+fn showable_musts(part: Variant, narrowed: Variant, target: Target) -> List<List<Text>> {
+  if target.limits.max_choices == 0 { return [] }
+  part.dish.choices
+    .map(choice => part.open_options(choice).filter(option => narrowed.included.has(option.name)))
+    .filter(options => {
+      not options.is_empty()
+        and target.limits.takes_picks(options.size)
+        and options.all(option => can_stay_open(option, target.markup, target.limits))
+    })
+    .map(options => options.map(option => option.name))
+    .sorted_by(names => names.join(", ").char_count())
+}
+
+fn next_step(variant: Variant, target: Target) -> Step {
+  claim result.suits(variant, target)
 
   if not variant.is_possible() {
     prove every order: Order {
@@ -159,9 +236,22 @@ pub fn reason_to_omit(variant: Variant, limits: Limits) -> Reason? {
   if variant.dish.hours is not none and not limits.hours { return :hours }
   if variant.dish.hours is some(hours) and not hours.is_daily() and not limits.days { return :days }
   if exceeds(required_choices(variant, limits), limits.max_choices) { return :crowded_notes }
-  if exceeds(variant.name().char_count(), limits.max_name_length) { return :long_name }
+  if has_long_name(variant, limits) { return :long_name }
 
   none
+}
+
+fn has_long_name(variant: Variant, limits: Limits) -> Bool {
+  exceeds(variant.name().char_count(), limits.max_name_length)
+}
+
+fn open_choices(variant: Variant) -> List<Choice> {
+  variant.dish.choices.filter(choice => choice.count_in(variant.open) > 0)
+}
+
+fn choice_count(variant: Variant, limits: Limits) -> Int {
+  variant.dish.choices.count(choice => choice.count_in(variant.open) > 0)
+    + required_choices(variant, limits)
 }
 
 // How many choices it takes to show the notes that don't fit on the dish.
@@ -222,18 +312,18 @@ fn most_forbidden_option(variant: Variant, limits: Limits) -> Text {
 
 // Returns a choice that the service can't show as it stands, or one choice too many.
 fn choice_to_shrink(variant: Variant, limits: Limits) -> Choice? {
-  choices = variant.dish.choices.filter(choice => choice.count_in(variant.open) > 0)
-  for choice in choices {
+  for choice in open_choices(variant) {
     if exceeds(choice.count_in(variant.open), limits.max_options) { return choice }
     if takes_several(variant, choice) and not limits.multiple_picks { return choice }
   }
 
-  if not exceeds(choices.size + required_choices(variant, limits), limits.max_choices) {
-    return none
-  }
+  if not exceeds(choice_count(variant, limits), limits.max_choices) { return none }
+  cheapest_to_split(variant, limits)
+}
 
-  // Of those whose notes fit on the dish, the one that makes the fewest listings goes first.
-  choices.min_by(
+// Of the choices whose notes fit on the dish, it's the one that makes the fewest listings.
+fn cheapest_to_split(variant: Variant, limits: Limits) -> Choice? {
+  open_choices(variant).min_by(
     choice => (
       choice.options.any(
         option => variant.open.has(option.name) and is_better_open(variant, option.name, limits)

@@ -36,7 +36,8 @@ pub spec fn is_true_of(omission: Omission, dish: Dish, limits: Limits) -> Bool {
 }
 
 // Lists as much of the dish as fits in `max_offers` listings. If that isn't all of it, it goes
-// without some of its extras. If it `minds_names`, they also give way to a name that's too long.
+// without some of its extras. If it `minds_names`, they also give way to a name that's too long,
+// and options that a customer must take can stay out of one.
 pub fn translate(
   dish: Frozen<Dish>,
   target: Target,
@@ -52,16 +53,23 @@ pub fn translate(
   if reason_to_omit(whole, target.limits) is some(reason) { return omit_whole(dish.value, reason) }
 
   hidden = options_with_hidden_notes(whole, target.limits)
-  var dropped = Dropped {}, attempt = translate_all(whole.without(hidden), target, max_offers)
+  shown = whole.without(hidden)
+  aim = if minds_names { shortening_names(shown, target, max_offers) } else { target }
+  var dropped = Dropped {}, attempt = translate_all(shown, aim, max_offers)
   if attempt is not :done(_) {
-    dropped = extras_to_drop(whole.without(hidden), target, max_offers)
-    attempt = translate_all(whole.without(hidden + dropped.all()), target, max_offers)
+    dropped = extras_to_drop(shown, aim, max_offers)
+    attempt = translate_all(whole.without(hidden + dropped.all()), aim, max_offers)
   }
 
-  if minds_names
-      and to_save_orders(whole.without(hidden), dropped, target, max_offers) is some(others) {
+  if minds_names and to_save_orders(shown, dropped, aim, max_offers) is some(others) {
     dropped = others
-    attempt = translate_all(whole.without(hidden + dropped.all()), target, max_offers)
+    attempt = translate_all(whole.without(hidden + dropped.all()), aim, max_offers)
+  }
+
+  // Where shortening names has sold no more, it has only made more lines about what's left out.
+  if aim.shortens_names and attempt is :done(shortened) {
+    usual = translate_all(whole.without(hidden + dropped.all()), target, max_offers)
+    if usual is :done(all) and all.offers.size == shortened.offers.size { attempt = usual }
   }
 
   Translation { offers, left_out: unlisted } = match take attempt {
@@ -99,6 +107,18 @@ pub fn translate(
   }
 
   Translation { offers, left_out }
+}
+
+// Names aren't shortened if the listings that this adds would leave no room for the dish at all.
+fn shortening_names(variant: Variant, target: Target, max_offers: Int) -> Target {
+  claim identical(result, Target { ..target, shortens_names: result.shortens_names })
+
+  aim = Target { ..target, shortens_names: true }
+  if split(variant.without(open_extras(variant)), aim, max_offers) is :done(_) {
+    aim
+  } else {
+    target
+  }
 }
 
 // Returns the extras to drop instead of `dropped`, if that would lose an order to a long name which
@@ -199,10 +219,16 @@ fn omit_parts(dish: Dish, parts: Parts) -> List<Omission> {
 }
 
 // How many listings the dish takes with none of its extras, or none if splitting it is given up.
-pub fn listings_without_extras(dish: Frozen<Dish>, target: Target, max_offers: Int) -> Int? {
+pub fn listings_without_extras(
+  dish: Frozen<Dish>,
+  target: Target,
+  max_offers: Int,
+  minds_names: Bool,
+) -> Int? {
   whole = Variant.whole(dish)
   plain = whole.without(options_with_hidden_notes(whole, target.limits) + open_extras(whole))
-  if split(plain, target, max_offers) is :done(parts) { parts.listed.size } else { none }
+  aim = if minds_names { shortening_names(plain, target, max_offers) } else { target }
+  if split(plain, aim, max_offers) is :done(parts) { parts.listed.size } else { none }
 }
 
 // Whether not even a service that can show anything would list it.

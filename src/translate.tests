@@ -183,6 +183,70 @@ test "extras are kept in the menu's order, and one that can't be sold costs no l
   ]
 }
 
+fn takes_all(names: [Text]) -> Choice {
+  Choice {
+    name: "With",
+    min: names.size,
+    max: names.size,
+    options: names.map(name => Option { name }),
+  }
+}
+
+fn roast(choices: List<Choice>) -> Dish { Dish { name: "Roast", price: 1800, choices } }
+
+const carvery = Choice {
+  name: "Meat",
+  min: 1,
+  max: 1,
+  options: [Option { name: "Beef" }, Option { name: "Pork" }],
+}
+
+test "where choices are few, the one that has to stay is kept, and the others go in the name" {
+  limits = Limits { ..roomy, max_choices: 1, max_name_length: 20 }
+  potatoes = takes_all(["Potatoes and greens"])
+  expect outline(roast([potatoes, takes_all(["Gravy"])]), limits)
+    == ["Roast (Gravy) 1800 [Potatoes and greens]"]
+  expect outline(roast([potatoes, carvery]), limits)
+    == ["Roast (Beef) 1800 [Potatoes and greens]", "Roast (Pork) 1800 [Potatoes and greens]"]
+  expect outline(roast([potatoes, carvery, takes_all(["Gravy and horseradish"])]), limits)
+    == ["no Roast (Potatoes and greens, Gravy and horseradish): long_name"]
+}
+
+test "an option that another one calls for stays a choice too, but only where the name needs it" {
+  expect outline(example_dish("Pizza"), Limits { ..roomy, max_name_length: 13 }) == [
+    "Pizza (Small) 1000 [Thin] [Olives Mushrooms Anchovies]",
+    "Pizza (Large) 1400 [Thin Stuffed] [Olives Mushrooms Anchovies]",
+  ]
+}
+
+test "options don't stay a choice without their prices, their notes or all their picks" {
+  var sides = takes_all(["Potatoes", "Greens"])
+  sides.options[0].price = 100
+  sides.options[1].allergy_notes = ["Contains milk."]
+  short = Limits { ..roomy, max_name_length: 20 }
+  expect outline(roast([sides]), short) == ["Roast 1800 [Potatoes Greens]"]
+  limits = each(
+    Limits { ..short, priced_options: false },
+    Limits { ..short, option_allergy_notes: false },
+    Limits { ..short, multiple_picks: false },
+    Limits { ..short, max_options: 1 },
+  )
+
+  expect outline(roast([sides]), limits) == ["no Roast (Potatoes, Greens): long_name"]
+}
+
+test "a dish isn't lost for want of room for the listings that shorter names would add" {
+  pizza = example_dish("Pizza")
+  target = Target {
+    markup: Markup {},
+    limits: Limits { ..roomy, max_name_length: 13 },
+    names: Names([pizza]),
+  }
+
+  expect translate(Frozen.of(pizza), target, 1).offers.map(offer => offer.listing.name)
+    == ["Pizza (Large)"]
+}
+
 test "a dish that the kitchen never makes isn't blamed on an option's note" {
   pizza = Dish { ..example_dish("Pizza"), forbidden: [["Small"], ["Large"]] }
   expect outline(pizza, Limits { max_allergy_note_length: 30 }) == ["no Pizza: forbidden"]

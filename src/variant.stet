@@ -93,6 +93,25 @@ pub fn Variant.narrow(edit self) {
   }
 }
 
+// Decides its options as `narrowed` has, but for those in `spared`, which stay open.
+pub fn Variant.narrowed_but_for(self, narrowed: Variant, spared: [Text]) -> Variant {
+  proved require is_narrowed(narrowed, self)
+  claim is_narrowed(result, self)
+
+  var rest = copy self
+  for name in @open {
+    invariant is_narrowed(rest, self)
+
+    if narrowed.excludes(name) {
+      rest.exclude(name)
+    } else if narrowed.included.has(name) and not spared.has(name) {
+      rest.include(name)
+    }
+  }
+
+  rest
+}
+
 // Whether it has gained no order, and lost none that the kitchen makes.
 pub spec fn is_narrowed(after: Variant, before: Variant) -> Bool {
   after.dish.value == before.dish.value and every order: Order {
