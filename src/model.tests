@@ -193,7 +193,7 @@ fn restoring(dish: Dish, omission: Omission, dropped: [Omission]) -> Frozen<Dish
 // counts the listings that its dish then takes, before any extra gives way to a name. A line about
 // a long name doesn't say whether its extra gave way, so it's tried with and without those.
 fn expect_no_room(dishes: [Dish], markup: Markup, limits: Limits, planned: Translation) {
-  target = Target { markup, limits, names: Names(dishes), shortens_names: true }
+  target = Target { markup, limits, names: Frozen.of(Names(dishes)), shortens_names: true }
   for dish in dishes {
     others = planned.offers.count(offer => offer.dish.name != dish.name)
     room = min(limits.max_listings_per_dish, (limits.max_listings else 9999) - others)
@@ -315,7 +315,7 @@ fn reasons_against(planned: Translation, dish: Dish, options: [Option]) -> List<
 // one. It's that extra's, or has no extras at all.
 fn expect_had_to_give_way(dish: Dish, markup: Markup, limits: Limits, planned: Translation) {
   dropped = planned.left_out.filter(omission => is_dropped_extra(dish, omission))
-  target = Target { markup, limits, names: Names([dish]) }
+  target = Target { markup, limits, names: Frozen.of(Names([dish])) }
   for omission in dropped {
     if omission.reason is not :lengthens_names { continue }
     left_out =

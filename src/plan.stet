@@ -42,7 +42,7 @@ pub fn plan(
     }
   }
 
-  target = Target { markup, limits, names: Names(dishes) }
+  target = Target { markup, limits, names: Frozen.of(Names(dishes)) }
   shared = dishes.map(dish => Frozen.of(dish))
   var spare = limits.max_listings else Int.max_value()
 
@@ -50,7 +50,7 @@ pub fn plan(
   var reserved = List<Int>()
   for dish in shared {
     room = min(spare, limits.max_listings_per_dish)
-    needed = listings_without_extras(dish, target, room, minded.has(dish.name)) else 0
+    needed = listings_without_extras(dish, target, room, minded.has(dish.name))
     reserved.push(needed)
     spare -= needed
   }
@@ -86,6 +86,14 @@ pub fn plan(
 
     whole.left_out += part.left_out
     whole.offers += part.offers
+  }
+
+  prove every offer in whole.offers {
+    if not offer.included.is_empty() {
+      every other in dishes {
+        not rules.can_be_misread(offer.listing.name, offer.dish.name, offer.included, other)
+      }
+    }
   }
 
   too_long = whole.left_out.filter(omission => omission.reason is :long_name)

@@ -200,6 +200,8 @@ fn pause_in_a_moment(api: Api, edit ledger: Ledger, due: [Text]) {
 
 // Sets or lifts the pause of each of these that needs it, and then reads back what came of that.
 fn set_pauses(api: Api, watch: Watch, edit ledger: Ledger, among: [Text]) {
+  claim before Api.set_pause(_, _, _) { (old ledger).can_pause }
+
   ids = among.filter(id => ledger.is_pause_due(id))
   if ids.is_empty() { return }
 
@@ -240,6 +242,8 @@ fn take_down_faulty(api: Api, edit ledger: Ledger, can_wait: Bool) {
 
 // A review may end at any moment, so a listing's pause has to be there before it is.
 fn pause_and_upload(api: Api, watch: Watch, edit ledger: Ledger, due: [Text]) {
+  claim before Api.set_pause(_, _, _) { (old ledger).can_pause }
+
   now = Clock.monotonic()
   ledger.loose_removals.retain((_, tried) => now - tried < settling_time)
   set_pauses(api, watch, edit ledger, due.filter(id => not ledger.may_upload(id)))
@@ -247,6 +251,7 @@ fn pause_and_upload(api: Api, watch: Watch, edit ledger: Ledger, due: [Text]) {
 }
 
 fn upload(api: Api, watch: Watch, edit ledger: Ledger, due: [Text]) {
+  claim before Api.set_pause(_, _, _) { (old ledger).can_pause }
   claim before Api.upload(_, offer) {
     any id, item in (old ledger).wanted {
       item.offer.listing == offer.listing and (old ledger).may_upload(id)
@@ -288,6 +293,8 @@ fn upload(api: Api, watch: Watch, edit ledger: Ledger, due: [Text]) {
 }
 
 fn price_samples(api: Api, watch: Watch, edit ledger: Ledger, currency: Str) {
+  claim before Api.set_pause(_, _, _) { (old ledger).can_pause }
+
   answers = take_turns_with_lookout(
     api,
     watch,

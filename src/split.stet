@@ -16,7 +16,7 @@ const max_dead_ends = 1_000
 pub data Target {
   markup: Markup,
   limits: Limits,
-  names: Names,
+  names: Frozen<Names>,
   shortens_names: Bool = false,  // by leaving options that a customer must take as a choice
 }
 
@@ -137,7 +137,7 @@ fn decide(part: Variant, target: Target) -> (Variant, Step) {
 
   var narrowed = copy part
   narrowed.narrow()
-  var step = next_step(narrowed, target)
+  step = next_step(narrowed, target)
   if not target.shortens_names { return (narrowed, step) }
 
   if step is :omit(:long_name) and shorten(part, narrowed, target) is some(shortened) {
@@ -146,7 +146,7 @@ fn decide(part: Variant, target: Target) -> (Variant, Step) {
 
   // Splitting the part as it was keeps apart the options that a customer must take, which can leave
   // the name, from those that were split on, which tell one listing from another.
-  if step is :split_on(name) and part.open.has(name) { (part, step) } else { (narrowed, step) }
+  if step is :split_on(_) { (part, step) } else { (narrowed, step) }
 }
 
 // Takes out of the name the options that narrowing put there, and shows them as choices. It's none
@@ -181,7 +181,7 @@ fn shorten(part: Variant, narrowed: Variant, target: Target) -> (Variant, Step)?
     to_split = narrowed.open_options(try cheapest_to_split(narrowed, limits))[0].name
   }
 
-  if to_split is some(name) and part.open.has(name) { return (part, :split_on(name)) }
+  if to_split is some(name) { return (part, :split_on(name)) }
   (shown, next_step(shown, target))
 }
 
@@ -201,7 +201,15 @@ fn showable_musts(part: Variant, narrowed: Variant, target: Target) -> List<List
 }
 
 fn next_step(variant: Variant, target: Target) -> Step {
-  claim result.suits(variant, target)
+  claim if result is :drop {
+    every order: Order {
+      not (variant.covers(order) and rules.kitchen_makes(variant.dish.value, order))
+    }
+  }
+
+  claim if result is :omit(reason) { has_reason(variant, reason, target.limits) }
+  claim if result is :split_on(name) { variant.open.has(name) }
+  claim if result is :list { is_ready(variant, target) }
 
   if not variant.is_possible() {
     prove every order: Order {

@@ -1,5 +1,5 @@
 // Reshapes one dish to fit a service, and says what had to be left out.
-import ./extras { Dropped, extras_to_drop, loses_any, open_extras }
+import ./fit { Dropped, Fit, fit, plain_listings }
 import ./limits { Limits, exceeds }
 import ./menu { Dish, Order }
 import ./names { Names, name_with }
@@ -53,25 +53,12 @@ pub fn translate(
   if reason_to_omit(whole, target.limits) is some(reason) { return omit_whole(dish.value, reason) }
 
   hidden = options_with_hidden_notes(whole, target.limits)
-  shown = whole.without(hidden)
-  aim = if minds_names { shortening_names(shown, target, max_offers) } else { target }
-  var dropped = Dropped {}, attempt = translate_all(shown, aim, max_offers)
-  if attempt is not :done(_) {
-    dropped = extras_to_drop(shown, aim, max_offers)
-    attempt = translate_all(whole.without(hidden + dropped.all()), aim, max_offers)
-  }
-
-  if minds_names and to_save_orders(shown, dropped, aim, max_offers) is some(others) {
-    dropped = others
-    attempt = translate_all(whole.without(hidden + dropped.all()), aim, max_offers)
-  }
-
-  // Where shortening names has sold no more, it has only made more lines about what's left out.
-  if aim.shortens_names and attempt is :done(shortened) {
-    usual = translate_all(whole.without(hidden + dropped.all()), target, max_offers)
-    if usual is :done(all) and all.offers.size == shortened.offers.size { attempt = usual }
-  }
-
+  Fit { shortens_names, dropped } = fit(whole.without(hidden), target, max_offers, minds_names)
+  attempt = translate_all(
+    whole.without(hidden + dropped.all()),
+    Target { ..target, shortens_names },
+    max_offers,
+  )
   Translation { offers, left_out: unlisted } = match take attempt {
     :done(all) => all
     :too_many_listings => return omit_whole(dish.value, :too_many_listings)
@@ -79,10 +66,7 @@ pub fn translate(
   }
 
   left_out = omit_options(dish.value, hidden, :allergy_note)
-    + omit_options(dish.value, dropped.for_room, :too_many_listings)
-    + omit_options(dish.value, dropped.as_intricate, :too_intricate)
-    + unlisted
-    + omit_for_names(dish.value, dropped.for_names, target.limits)
+    + with_extras(dish.value, dropped, unlisted, target.limits)
   prove accounts_for(offers, left_out, dish.value)
   prove every omission in left_out { is_true_of(omission, dish.value, target.limits) }
   if offers.is_empty() {
@@ -107,27 +91,6 @@ pub fn translate(
   }
 
   Translation { offers, left_out }
-}
-
-// Names aren't shortened if the listings that this adds would leave no room for the dish at all.
-fn shortening_names(variant: Variant, target: Target, max_offers: Int) -> Target {
-  claim identical(result, Target { ..target, shortens_names: result.shortens_names })
-
-  aim = Target { ..target, shortens_names: true }
-  if split(variant.without(open_extras(variant)), aim, max_offers) is :done(_) {
-    aim
-  } else {
-    target
-  }
-}
-
-// Returns the extras to drop instead of `dropped`, if that would lose an order to a long name which
-// the dish would sell with no extras.
-fn to_save_orders(variant: Variant, dropped: Dropped, target: Target, max_offers: Int) -> Dropped? {
-  :done(plain) = split(variant.without(open_extras(variant)), target, max_offers) else return none
-  :done(parts) = split(variant.without(dropped.all()), target, max_offers) else return none
-  if not loses_any(parts, plain.listed) { return none }
-  extras_to_drop(variant, target, max_offers, plain.listed)
 }
 
 pub spec fn is_made_from(offer: Offer, dish: Dish, target: Target) -> Bool {
@@ -218,21 +181,20 @@ fn omit_parts(dish: Dish, parts: Parts) -> List<Omission> {
   omissions
 }
 
-// How many listings the dish takes with none of its extras, or none if splitting it is given up.
+// How many listings the dish takes with none of its extras, or 0 if splitting it is given up.
 pub fn listings_without_extras(
   dish: Frozen<Dish>,
   target: Target,
   max_offers: Int,
   minds_names: Bool,
-) -> Int? {
+) -> Int {
   whole = Variant.whole(dish)
-  plain = whole.without(options_with_hidden_notes(whole, target.limits) + open_extras(whole))
-  aim = if minds_names { shortening_names(plain, target, max_offers) } else { target }
-  if split(plain, aim, max_offers) is :done(parts) { parts.listed.size } else { none }
+  shown = whole.without(options_with_hidden_notes(whole, target.limits))
+  plain_listings(shown, target, max_offers, minds_names).1.size
 }
 
 // Whether not even a service that can show anything would list it.
-fn is_never_made(dish: Frozen<Dish>, names: Names) -> Bool {
+fn is_never_made(dish: Frozen<Dish>, names: Frozen<Names>) -> Bool {
   claim if result {
     every order: Order { not rules.kitchen_makes(dish.value, order) }
   }
@@ -278,7 +240,27 @@ fn omit_options(dish: Dish, names: [Text], reason: Reason) -> List<Omission> {
   omissions
 }
 
-// An extra that gave way may fit in the dish's name, and only be too much for other options'.
+// Adds the lines about the extras that gave way to those about the parts that weren't listed.
+fn with_extras(
+  dish: Dish,
+  dropped: Dropped,
+  unlisted: List<Omission>,
+  limits: Limits,
+) -> List<Omission> {
+  claim every omission in result { unlisted.has(omission) or is_true_of(omission, dish, limits) }
+  claim every order: Order {
+    is_reported(result, dish.name, order)
+      == (is_reported(unlisted, dish.name, order) or any name in dropped.all() { order.has(name) })
+  }
+
+  omit_options(dish, dropped.for_room, :too_many_listings)
+    + omit_options(dish, dropped.as_intricate, :too_intricate)
+    + unlisted
+    + omit_for_names(dish, dropped.for_names, limits)
+}
+
+// An extra that gave way may fit in the dish's name, and only leave no room there for other
+// options.
 fn omit_for_names(dish: Dish, extras: [Text], limits: Limits) -> List<Omission> {
   claim every omission in result { is_true_of(omission, dish, limits) }
   claim every order: Order {

@@ -3,7 +3,8 @@ import ./menu { Choice, Hours, Option }
 
 // One line for each listing, with its price and choices, and one for each omission.
 fn outline(dish: Dish, limits: Limits, markup: Markup = Markup {}) -> List<Text> {
-  translation = translate(Frozen.of(dish), Target { markup, limits, names: Names([dish]) }, 8)
+  translation =
+    translate(Frozen.of(dish), Target { markup, limits, names: Frozen.of(Names([dish])) }, 8)
   listed = translation.offers.map(offer => {
     choices = offer.listing.choices.map(choice => {
       " [{choice.options.map(option => option.name).join(" ")}]"
@@ -123,7 +124,7 @@ test "a dish that's too hard to work out isn't said to take too many listings" {
   choices: List<Choice> = [Choice { name: "Toppings", min: each(0, 1), max: 3, options }]
   pizza = Dish { name: "Pizza", price: 900, choices }
   limits = Limits { max_allergy_note_length: 0, max_name_length: 25 }
-  target = Target { markup: Markup {}, limits, names: Names([pizza]) }
+  target = Target { markup: Markup {}, limits, names: Frozen.of(Names([pizza])) }
   left_out = translate(Frozen.of(pizza), target, 500).left_out
   expect left_out.count(omission => omission.reason is :too_many_listings) == 0
 }
@@ -240,7 +241,7 @@ test "a dish isn't lost for want of room for the listings that shorter names wou
   target = Target {
     markup: Markup {},
     limits: Limits { ..roomy, max_name_length: 13 },
-    names: Names([pizza]),
+    names: Frozen.of(Names([pizza])),
   }
 
   expect translate(Frozen.of(pizza), target, 1).offers.map(offer => offer.listing.name)
@@ -314,7 +315,7 @@ test "an extra isn't left out for want of room that a later extra has made" {
   target = Target {
     markup: Markup {},
     limits: Limits { ..terse, max_choices: 1, max_name_length: 15 },
-    names: Names([pizza]),
+    names: Frozen.of(Names([pizza])),
   }
 
   translation = translate(Frozen.of(pizza), target, 1, minds_names: false)

@@ -112,14 +112,16 @@ pub fn Variant.narrowed_but_for(self, narrowed: Variant, spared: [Text]) -> Vari
   rest
 }
 
-// Whether it has gained no order, and lost none that the kitchen makes.
+// Whether it has gained no order and no open option, and lost none that the kitchen makes.
 pub spec fn is_narrowed(after: Variant, before: Variant) -> Bool {
-  after.dish.value == before.dish.value and every order: Order {
-    (if after.covers(order) { before.covers(order) })
-      and (if before.covers(order) and rules.kitchen_makes(before.dish.value, order) {
-        after.covers(order)
-      })
-  }
+  after.dish.value == before.dish.value
+    and every name in after.open { before.open.has(name) }
+    and every order: Order {
+      (if after.covers(order) { before.covers(order) })
+        and (if before.covers(order) and rules.kitchen_makes(before.dish.value, order) {
+          after.covers(order)
+        })
+    }
 }
 
 fn Variant.narrow_choice(edit self, choice: Choice) {

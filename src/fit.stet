@@ -1,7 +1,9 @@
-// Chooses which of a dish's extras give way, where it can't have them all. Extras are the options
-// of the choices that a customer can skip.
+// Chooses how a dish is made to fit a service: whether its names are shortened, and which of its
+// extras give way. Extras are the options of the choices that a customer can skip.
 import ./split { Parts, Target, split }
 import ./variant { Variant }
+
+pub data Fit { shortens_names: Bool, dropped: Dropped }
 
 pub data Dropped {
   for_room: List<Text> = [],
@@ -11,7 +13,55 @@ pub data Dropped {
 
 pub fn Dropped.all(self) -> List<Text> { @for_room + @as_intricate + @for_names }
 
-pub fn open_extras(variant: Variant) -> List<Text> {
+// Unless it `minds_names`, what has a long name is just left out.
+pub fn fit(variant: Variant, target: Target, max_offers: Int, minds_names: Bool) -> Fit {
+  if not minds_names {
+    return Fit {
+      shortens_names: target.shortens_names,
+      dropped: drop_for_room(variant, target, max_offers),
+    }
+  }
+
+  (aim, plain) = plain_listings(variant, target, max_offers, minds_names)
+  var dropped = drop_for_room(variant, aim, max_offers)
+  if split(variant.without(dropped.all()), aim, max_offers) is :done(parts)
+      and loses_any(parts, plain) {
+    dropped = extras_to_drop(variant, aim, max_offers, plain)
+  }
+
+  // Where shortening names sells no more, it only makes more lines about what's left out.
+  rest = variant.without(dropped.all())
+  shortens_names = listings(rest, aim, max_offers)?.size != listings(rest, target, max_offers)?.size
+  Fit { shortens_names, dropped }
+}
+
+// The dish's listings with none of its extras, and how they're made. Names aren't shortened if the
+// listings that this adds would leave no room for the dish at all.
+pub fn plain_listings(
+  variant: Variant,
+  target: Target,
+  max_offers: Int,
+  minds_names: Bool,
+) -> (Target, List<Variant>) {
+  plain = variant.without(open_extras(variant))
+  if minds_names {
+    shortening = Target { ..target, shortens_names: true }
+    if listings(plain, shortening, max_offers) is some(found) { return (shortening, found) }
+  }
+
+  (target, listings(plain, target, max_offers) else [])
+}
+
+fn listings(variant: Variant, target: Target, max_offers: Int) -> List<Variant>? {
+  if split(variant, target, max_offers) is :done(parts) { parts.listed } else { none }
+}
+
+fn drop_for_room(variant: Variant, target: Target, max_offers: Int) -> Dropped {
+  if split(variant, target, max_offers) is :done(_) { return Dropped {} }
+  extras_to_drop(variant, target, max_offers)
+}
+
+fn open_extras(variant: Variant) -> List<Text> {
   skippable = variant.dish.choices.filter(choice => choice.min == 0)
   skippable.flat_map(choice => variant.open_options(choice)).map(option => option.name)
 }
@@ -20,7 +70,7 @@ type Objection = room | intricacy | names
 
 // Keeps each extra in turn, in the menu's order, if the dish still fits. Returns the rest. Given
 // the `plain` listings, which the dish has with no extras, it has to keep their orders too.
-pub fn extras_to_drop(
+fn extras_to_drop(
   variant: Variant,
   target: Target,
   max_offers: Int,
@@ -57,7 +107,7 @@ pub fn extras_to_drop(
 }
 
 // Whether an order of one of these listings is in a part whose name is too long.
-pub fn loses_any(parts: Parts, listings: [Variant]) -> Bool {
+fn loses_any(parts: Parts, listings: [Variant]) -> Bool {
   parts.unlisted.any(part => {
     part.reason is :long_name and listings.any(listed => listed.overlaps(part.variant))
   })
