@@ -23,7 +23,7 @@ pub data Ledger {
   stuck: Set<Text> = Set(),  // the ids that it refused to take down
   unsent: Set<Text> = Set(),  // the ids whose upload is worth trying again
   turns: Map<Step, Turns> = Map.of(Step.all, step => (step, Turns())),
-  has_unread_changes: Bool = false,  // set by a pause or a removal
+  has_unread_changes: Bool = false,  // a pause or a removal since a reading was last tried
   unknown_because: Text? = none,     // set if the entries couldn't be read back
   uploaded: Int = 0,
   taken_down: Map<Text, Text> = Map(),  // the name of each that has gone
@@ -214,7 +214,6 @@ pub fn Ledger.awaited(self) -> Text? {
 pub fn Ledger.note_read(edit self, take entries: Map<Text, Entry>) {
   @entries = entries
   @unknown_because = none
-  @has_unread_changes = false
 
   // An upload that went unanswered may have arrived all the same.
   due = Set.of(@to_upload())

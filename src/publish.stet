@@ -102,6 +102,7 @@ pub fn look(api: Api, stock: Stock, currency: Str) -> Ledger {
 
 // Returns whether the service answered.
 fn read_back(api: Api, edit ledger: Ledger) -> Bool {
+  ledger.has_unread_changes = false
   entries = api.entries() catch e {
     ledger.unknown_because = e.operator_message()
     return false
@@ -295,14 +296,10 @@ fn upload(api: Api, watch: Watch, edit ledger: Ledger, due: [Text]) {
 fn price_samples(api: Api, watch: Watch, edit ledger: Ledger, currency: Str) {
   claim before Api.set_pause(_, _, _) { (old ledger).can_pause }
 
-  answers = take_turns_with_lookout(
-    api,
-    watch,
-    edit ledger,
-    :sample,
-    ledger.to_price(),
-    (known, id) => { price_listing(api, known, id, currency) },
-  )
+  due = ledger.to_price()
+  answers = take_turns_with_lookout(api, watch, edit ledger, :sample, due, (known, id) => {
+    price_listing(api, known, id, currency)
+  })
 
   note_pricings(edit ledger, answers)
 }
