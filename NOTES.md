@@ -82,10 +82,10 @@
   aren't, as in "Pizza (Olives) without Ham". It puts quotes around an option that has ", " or " or ".
 - Where room is short, each dish in the menu's order first gets room without its extras, which are
   the options of choices with a `min` of 0. Extras are then kept in the menu's order while they fit.
-- No order is left out for a long name if it would be sold were its dish to have no extras. Where one
-  would be, each extra is kept, in the menu's order, if it costs no such order and any of it can be
-  sold. Of the rest, the reason is that "its name is too long" if the dish's name is with just that
-  extra, and otherwise that "offering it would make a listing's name too long".
+- Extras also give way where they'd lose an order to a long name, as README.md says, and on a dish
+  that needs a choice to stay for its name's sake. There, an extra of which no order could be sold
+  isn't kept. The reason is that "its name is too long" if the dish's name is with just that extra,
+  and otherwise that "offering it would make a listing's name too long".
 - A dish is split first on the option that the most forbidden combinations share, in whatever order
   they're written. That's a rule of thumb, so "too many listings" means too many when it's split
   this way, and a cleverer split might take fewer.

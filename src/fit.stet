@@ -16,23 +16,42 @@ pub fn Dropped.all(self) -> List<Text> { @for_room + @as_intricate + @for_names 
 // Unless it `minds_names`, what has a long name is just left out.
 pub fn fit(variant: Variant, target: Target, max_offers: Int, minds_names: Bool) -> Fit {
   if not minds_names {
-    return Fit {
-      shortens_names: target.shortens_names,
-      dropped: drop_for_room(variant, target, max_offers),
-    }
+    fits = split(variant, target, max_offers) is :done(_)
+    dropped = if fits { Dropped {} } else { extras_to_drop(variant, target, max_offers) }
+    return Fit { shortens_names: target.shortens_names, dropped }
   }
 
   (aim, plain) = plain_listings(variant, target, max_offers, minds_names)
-  var dropped = drop_for_room(variant, aim, max_offers)
-  if split(variant.without(dropped.all()), aim, max_offers) is :done(parts)
-      and loses_any(parts, plain) {
+  is_saved = plain.any(listed => is_shortened(listed))
+  var dropped = Dropped {}, attempt = split(variant, aim, max_offers)
+  if attempt is not :done(_) and not is_saved {
+    dropped = extras_to_drop(variant, aim, max_offers)
+    attempt = split(variant.without(dropped.all()), aim, max_offers)
+  }
+
+  // A dish that's only sold by shortening its names seldom has room in them for extras, which are
+  // better reported once each than with every other option.
+  has_to_choose = if attempt is :done(parts) {
+    loses_any(parts, plain) or (is_saved and parts.unlisted.any(part => part.reason is :long_name))
+  } else {
+    is_saved
+  }
+
+  if has_to_choose {
     dropped = extras_to_drop(variant, aim, max_offers, plain)
+    attempt = split(variant.without(dropped.all()), aim, max_offers)
   }
 
   // Where shortening names sells no more, it only makes more lines about what's left out.
-  rest = variant.without(dropped.all())
-  shortens_names = listings(rest, aim, max_offers)?.size != listings(rest, target, max_offers)?.size
+  shortens_names = attempt is :done(parts) and parts.listed.any(listed => is_shortened(listed))
   Fit { shortens_names, dropped }
+}
+
+// Whether it leaves open an option that a customer must take.
+fn is_shortened(listed: Variant) -> Bool {
+  var narrowed = copy listed
+  narrowed.narrow()
+  narrowed.included.size > listed.included.size
 }
 
 // The dish's listings with none of its extras, and how they're made. Names aren't shortened if the
@@ -54,11 +73,6 @@ pub fn plain_listings(
 
 fn listings(variant: Variant, target: Target, max_offers: Int) -> List<Variant>? {
   if split(variant, target, max_offers) is :done(parts) { parts.listed } else { none }
-}
-
-fn drop_for_room(variant: Variant, target: Target, max_offers: Int) -> Dropped {
-  if split(variant, target, max_offers) is :done(_) { return Dropped {} }
-  extras_to_drop(variant, target, max_offers)
 }
 
 fn open_extras(variant: Variant) -> List<Text> {
