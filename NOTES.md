@@ -1,12 +1,11 @@
 # Notes
 
 ## Open questions about the spec
-- **What does a service without the limit `days` get of a dish that has them?** Nothing, since it
-  would sell that dish on the wrong days (rule 3). The dish is left out, and removed if it was listed.
-  The reason is that "its hours can't be set for just some days", or where the service has no `hours`
-  either, that "its hours can't be set".
-- **May a combination serve a dish on a day when that dish isn't made?** No (rule 3). The menu is
-  refused, as it is for a time of day. So a lunch that serves the Sunday roast has to be for Sundays.
+- **May a set meal be partly in its name, and partly a choice?** Not within one choice. Where a
+  service can't show "pick 3", the meal is left out if its name is too long, though two parts in the
+  name and "pick 1" of the third might fit.
+- **Do the 15 seconds outrank "never on sale, even briefly"?** No (rule 7). A listing with a pause
+  isn't taken down while its own upload is under way, which can be a minute if that call hangs.
 
 ## Rules that must always hold
 1. Whatever a customer can order costs exactly what my menu says, plus that service's markup.
@@ -52,8 +51,7 @@
   tries it again until the owner corrects the service's limits.
 - Where reading and removing answer promptly, a running `publish` takes a listing down within 15
   seconds of its going on sale spoiled, or of its wrong sample, however slow other listings' quotes,
-  uploads and pauses are. But removals queue behind one another, and a listing with a pause isn't
-  removed while its own upload is under way, since that could put something sold out on sale (rule 7).
+  uploads and pauses are. Removals queue behind one another, eight at a time.
 - For that, a service is read every three seconds while pauses, uploads or samples are taking over a
   second. That reading, and the removals and pauses that it calls for, are on top of the eight calls
   at a time. Such a pause gets three seconds, and then its listing is taken down.
@@ -67,6 +65,9 @@
   midnight. Nothing depends on today's date.
 - A service may give `days` back in any order, and every day as all seven, as null or as no field. A
   listing whose `days` are empty, unknown or repeated can't be read back, and is taken down.
+- A service without the limit `days` gets nothing of a dish that has them, and has it removed if it
+  was listed. The reason is that "its hours can't be set for just some days", or where the service has
+  no `hours` either, that "its hours can't be set".
 - A combination can't serve another combination, nor a dish in a way or at a time that the kitchen
   wouldn't make it. It costs its own prices, and not those of the dishes that it serves.
 - An option that has become part of a dish goes in its name, as in "Pizza (Large, Olives)". Names and
@@ -95,7 +96,7 @@
 - A rejected listing isn't sent again until it changes, or is deleted at the service. If the service
   doesn't say just what it rejected, each `publish` sends it again.
 - A call is tried up to five times. A service gets eight calls at a time, and once none of a batch gets a
-  response, the rest of that step is put off. They come first at its next try, with the dishes taking
+  response, the rest of that step is put off. It comes first at the next try, with the dishes taking
   turns, so that every removal, pause, sample and upload gets its turn while `--wait` lasts. A
   listing's samples go on from the one after the last that failed.
 - A service that can't be read at the start is given up on. If it's silent, down or busy later on,

@@ -177,3 +177,6 @@ I saw each of these happen too.
 - **`max_name_length` isn't applied to the names of choices and options.** README.md just says "names".
 - **A service called "Just Eat/Takeaway" is accepted, but can't be published to.** Its token "can't be
   read: invalid", even if there's a file at that path. Should the name be refused?
+
+## Fixed since
+The first review's bugs 1, 2 and 3, and the second's 1 and 2. The others are open.
