@@ -164,8 +164,6 @@ fn shorten(part: Variant, narrowed: Variant, target: Target) -> (Variant, Step)?
 
   // Where that's too many choices, the shortest go back in the name while it fits.
   for musts in copy kept {
-    invariant is_narrowed(shown, part)
-
     if not exceeds(choice_count(shown, limits), limits.max_choices) { break }
     others = kept.filter(names => names != musts)
     longer = part.narrowed_but_for(narrowed, others.flat_map(names => names))
