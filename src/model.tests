@@ -374,6 +374,22 @@ test "nothing is left out for a long name, if the service can show the dish as i
   }
 }
 
+test "where nothing would be left out for a long name, minding names changes nothing" (seed: u64) {
+  var rng = random.new(seed)
+  for _ in 0..menus_per_run {
+    dish = random_dish(edit rng, "A")
+    limits = limits_with_short_names(edit rng)
+    markup = random_markup(edit rng)
+    target = Target { markup, limits, names: Frozen.of(Names([dish])) }
+    usual = translate(Frozen.of(dish), target, limits.max_listings_per_dish, minds_names: false)
+    if usual.left_out.any(omission => omission.reason is :long_name) { continue }
+
+    planned = plan.plan([dish], markup, limits)
+    expect planned.offers.map(offer => offer.listing) == usual.offers.map(offer => offer.listing)
+    expect planned.left_out == usual.left_out
+  }
+}
+
 type Toppings = Int where 40 <= it <= 55
 
 test "a large dish isn't said to lack room, if there's room for every order that can be shown" (
