@@ -89,7 +89,8 @@ README.md's known limits say where the program falls short of these.
 - A call is tried up to five times, and a service gets eight calls at a time, so removals queue behind
   one another too. Once none of a batch gets a response, the rest of that step is put off. It comes
   first at the next try, with the dishes taking turns, so that every removal, pause, sample and upload
-  gets its turn while `--wait` lasts. A listing's samples begin again after the last that failed.
+  gets its turn while `--wait` lasts. A listing's samples begin again after the last that failed, and
+  all of them have to be answered at one try.
 - While pauses, uploads or samples are taking over a second, a service is read every three seconds.
   That reading, and the removals and pauses that it calls for, are on top of the eight calls at a
   time. Such a pause gets three seconds, and then its listing is taken down.
@@ -122,7 +123,7 @@ README.md's known limits say where the program falls short of these.
   pausing failed.
 - A pause that the service agrees to and doesn't show has failed, and a `paused` that can't be
   understood counts as no pause. A listing that was taken down because the service was silent, down or
-  busy over its pause goes back up once it can have one.
+  busy over its pause goes back up once it can have one, while `--wait` lasts.
 - A listing whose pause is put off, because other dishes' pauses get no response, stays up until its
   own has had its turn, or until the wait is ending.
 - A pause that should be lifted and isn't is reported as "still paused", and its listing is neither
