@@ -18,10 +18,9 @@ pub data Slot {
 pub data Shop {
   slots: Map<Text, Slot> = Map(),
   review_time: Duration = 0s,
-  rejects: Text = "",       // the name of a listing that fails its review
-  unsaid: List<Text> = [],  // the fields that it leaves out of a rejection
-  note_length: Int = 999,   // A review cuts each allergy note to this.
-  refuses_removals: Bool = false,
+  rejects: Text = "",              // the name of a listing that fails its review
+  unsaid: List<Text> = [],         // the fields that it leaves out of a rejection
+  note_length: Int = 999,          // A review cuts each allergy note to this.
   ignores_removals: Bool = false,  // It agrees to them, and does nothing.
   option_fee: Int = 0,             // A quote adds this for each pick.
   ignores_max: Bool = false,
@@ -42,7 +41,6 @@ pub data Shop {
 pub type Pausing =
   | unknown  // The call must never be made.
   | works
-  | fails_with(status: u16)
   | ignored     // It agrees, and does nothing.
   | unenforced  // It shows the pause, and takes the orders anyway.
 
@@ -58,7 +56,9 @@ pub type Call = pause | removal | upload | quote
 
 // Befalls each such call about a listing whose name starts with `name`, and whose body has
 // `having`.
-pub data Trouble { call: Call, name: Text, mishap: Mishap, having: Text = "" }
+pub data Trouble { call: Call, name: Text = "", mishap: Mishap, having: Text = "" }
+
+pub const refused_removals = Trouble { call: :removal, mishap: :answered(403) }
 
 // One that's `slow` is acted on at once.
 pub type Mishap = dropped | hung | answered(status: u16) | slow(Duration)
@@ -197,7 +197,6 @@ fn Shop.submit(edit self, id: Text, listing: Listing, now: Moment) -> FakeRespon
 
 fn Shop.pause(edit self, id: Text, paused: Pause) -> FakeResponse {
   expect @pausing is not :unknown
-  if @pausing is :fails_with(status) { return FakeResponse { status } }
   if @pausing is not :ignored {
     @slots.get_or_insert(id, Slot { review_ends: Moment.epoch() }).paused = paused
   }
@@ -211,7 +210,6 @@ fn Shop.remove(edit self, id: Text, now: Moment) -> FakeResponse {
     return FakeResponse { status: 500 }
   }
 
-  if @refuses_removals { return FakeResponse { status: 403 } }
   if @ignores_removals { return FakeResponse { status: 202 } }
   @writes += 1
   if @slots.get(id)?.wrong_since is some(since) {

@@ -10,8 +10,10 @@ import server/scenarios {
 import ./days { Days, every_day }
 import ./drawn { one_of, random_limits, random_markup }
 import ./drawn_files { service_json, valid_menu_file }
-import ./fake_services { Cache, Call, Mishap, Outage, Pausing, Services, Shop, Site, Slot, Trouble }
-import ./fixtures { example_menu_json }
+import ./fake_services {
+  Cache, Call, Mishap, Outage, Pausing, Services, Shop, Site, Slot, Trouble, refused_removals,
+}
+import ./fixtures { example_menu_json, roomy }
 import ./limits { Limits, Pauses }
 import ./listing { Listing }
 import ./pause { Pause }
@@ -21,6 +23,39 @@ import ./sold_out_model { orders_left, random_entries, what_is_left }
 
 with scenarios
 with Peers = Services {}
+
+// ## Writing the owner's files
+
+fn write_dishes(dishes: [Text]) {
+  write_file("menu.json", `{"restaurant": "R", "dishes": [` + dishes.join(",") + "]}")
+}
+
+fn plain_dishes(names: [Text], price: Int) -> List<Text> {
+  names.map(name => `{"name": "N", "price": P}`.replace("P", "{price}").replace("N", name))
+}
+
+// No one of these names is a part of another.
+fn numbered(count: Int) -> List<Text> { List.filled_by(count, n => Text("#{n.zero_pad(2)}")) }
+
+// An ordering service. With no `url`, it's the fake service of that name.
+data Place { name: Text, url: Text? = none, markup: Markup = Markup {}, limits: Limits = roomy }
+
+fn write_places(services: [Place], has_website: Bool = false) {
+  entries = services.map(place => {
+    service_json(place.name, place.url else peer_address(place.name), place.markup, place.limits)
+  })
+
+  var fields = json.object()
+  if has_website {
+    site = json.object().put("url", "{peer_address("website")}/menu.html")
+    fields = fields.raw("website", site.finish())
+  }
+
+  if not entries.is_empty() { fields = fields.raw_list("services", entries) }
+  write_file("places.json", fields.finish())
+}
+
+const ten_percent = Markup { basis_points: 1000 }
 
 // ## Previews
 
@@ -42,37 +77,41 @@ test "the preview shows each service's listings, and what it leaves out" {
   })
 }
 
-fn complaint_about(file: Str, from: Str, to: Str) -> Text {
+fn complaint_about_typo(file: Str, from: Str, to: Str) -> Text {
   original = if file == "menu" { example_menu_json } else { example_places_json }
   write_file("changed.json", original.replace(from, to))
-  run = run_command("preview --{file} changed.json")
-  expect run.exit_code == 2 and run.stdout == ""
-  run.stderr
+  refusal_of("preview --{file} changed.json")
 }
+
+fn complaint_about(services: [Place]) -> Text {
+  write_places(services)
+  refusal_of("preview")
+}
+
+const dashly = Place { name: "Dashly", url: "http://127.0.0.1:8700/Dashly" }
+
+fn forkful_at(url: Text) -> Place { Place { name: "Forkful", url } }
 
 test "a mistake in either file is named" {
   with_example(() => {
     expect run_command("preview --menu x")
       == CommandResult { exit_code: 2, stderr: "menucast: \"x\": no such file or folder\n" }
-    expect complaint_about("menu", "Almond cake", "Pizza")
+    expect complaint_about_typo("menu", "Almond cake", "Pizza")
       == "menucast: in the menu, two dishes are called Pizza\n"
-    expect complaint_about("places", "Forkful", "Dashly")
-      == "menucast: two places are called Dashly\n"
-    expect complaint_about("places", "per_dish", "per_order").contains(":20: the name at column 33")
-    expect complaint_about("places", "\"percent\": 10", "\"percent\": -10").contains("percent")
-    expect complaint_about("places", "/Forkful", "/Dashly/")
-      == "menucast: Forkful has the same url as another service\n"
-    expect complaint_about("places", "http:", "ftp:").contains("isn't an http or https address")
+    expect complaint_about_typo("places", "per_dish", "per_order")
+      .contains(":20: the name at column 33")
+    expect complaint_about_typo("places", `"percent": 10`, `"percent": -10`).contains("percent")
+    expect complaint_about_typo("places", "http:", "ftp:")
+      .contains("isn't an http or https address")
+    expect complaint_about([dashly, dashly]) == "menucast: two places are called Dashly\n"
   })
 }
 
 test "two services can't share a url by spelling it differently" {
   with_example(() => {
-    expect complaint_about(
-      "places",
-      "http://127.0.0.1:8700/Forkful",
-      "HTTP://127.0.0.1:8700/Dashly",
-    ) == "menucast: Forkful has the same url as another service\n"
+    url = each<Text>("http://127.0.0.1:8700/Dashly/", "HTTP://127.0.0.1:8700/Dashly")
+    expect complaint_about([dashly, forkful_at(url)])
+      == "menucast: Forkful has the same url as another service\n"
   })
 }
 
@@ -93,10 +132,7 @@ test "two services are refused just when their urls are one address" {
   with_example(() => {
     for at, first in urls {
       for second in urls[at + 1..] {
-        addresses = example_places_json
-          .replace("http://127.0.0.1:8700/Dashly", first)
-          .replace("http://127.0.0.1:8700/Forkful", second)
-        write_file("places.json", addresses)
+        write_places([Place { ..dashly, url: first }, forkful_at(second)])
         is_same = spellings.any(line => line.has(first) and line.has(second))
         expect run_command("preview").exit_code == if is_same { 2 } else { 0 }
       }
@@ -107,14 +143,15 @@ test "two services are refused just when their urls are one address" {
 test "a url that can't be called is a mistake in the file" {
   with_example(() => {
     place = each("/Forkful", "/website")
-    expect complaint_about("places", place, "/x/..{place}").contains("the url of {place[1..]} ")
+    expect complaint_about_typo("places", place, "/x/..{place}")
+      .contains("the url of {place[1..]} ")
   })
 }
 
 test "a service can't have the limit days without hours" {
   with_example(() => {
     days = each(`"days": true`, `"days": true, "hours": false`)
-    expect complaint_about("places", `"max_choices": 1`, days)
+    expect complaint_about_typo("places", `"max_choices": 1`, days)
       == "menucast: Forkful has the limit `days`, which needs `hours` too\n"
   })
 }
@@ -477,21 +514,11 @@ test "days that are empty, unknown or repeated are a mistake in the menu" {
 
 // ## Long names
 
-// A service with every feature, but for these limits.
-fn service_with(name: Str, limits: Str, markup: Str = "") -> Text {
-  service = `
-    {"name": "NAME", "url": "https://NAME.example/api", "markup": {MARKUP},
-     "limits": {"max_allergy_note_length": 80, "option_allergy_notes": true, "priced_options": true,
-                "multiple_picks": true, "hours": true, "days": true, LIMITS}}
-    `
-  service.replace("NAME", name).replace("MARKUP", markup).replace("LIMITS", limits)
-}
-
-fn preview_of(dishes: Str, services: [Text], sold_out: Str = "[]") -> Text {
+fn preview_of(dishes: Str, services: [Place], sold_out: Str = "[]") -> Text {
   var printed = ""
   with_rosas_menu(() => {
     write_dishes([dishes])
-    write_file("places.json", `{"services": [` + services.join(", ") + "]}")
+    write_places(services)
     write_file("sold_out.json", sold_out)
     printed = printed_by("preview")
   })
@@ -511,8 +538,12 @@ fn quattro_formaggi(forbidden: Str = "[]") -> Text {
 }
 
 test "extras give way to a dish whose sizes wouldn't fit in its name" {
-  dashly = service_with("Dashly", `"max_choices": 1, "max_name_length": 25`)
-  expect preview_of(quattro_formaggi(), [dashly]) == """
+  service = Place {
+    name: "Dashly",
+    limits: Limits { ..roomy, max_choices: 1, max_name_length: 25 },
+  }
+
+  expect preview_of(quattro_formaggi(), [service]) == """
     Dashly: 1 listing
       Quattro formaggi pizza  $12.00
         Contains milk.
@@ -524,8 +555,8 @@ test "extras give way to a dish whose sizes wouldn't fit in its name" {
 }
 
 test "just the extra that's forbidden with a size gives way" {
-  dashly = service_with("Dashly", `"max_name_length": 25`)
-  expect preview_of(quattro_formaggi(`[["Small", "Ham"]]`), [dashly]) == """
+  service = Place { name: "Dashly", limits: Limits { ..roomy, max_name_length: 25 } }
+  expect preview_of(quattro_formaggi(`[["Small", "Ham"]]`), [service]) == """
     Dashly: 1 listing
       Quattro formaggi pizza  $12.00
         Contains milk.
@@ -537,8 +568,12 @@ test "just the extra that's forbidden with a size gives way" {
 }
 
 test "no extra gives way where the sizes fit in the name" {
-  dashly = service_with("Dashly", `"max_choices": 1, "max_name_length": 30`)
-  expect preview_of(quattro_formaggi(), [dashly]) == """
+  service = Place {
+    name: "Dashly",
+    limits: Limits { ..roomy, max_choices: 1, max_name_length: 30 },
+  }
+
+  expect preview_of(quattro_formaggi(), [service]) == """
     Dashly: 2 listings
       Quattro formaggi pizza (Small)  $12.00
         Contains milk.
@@ -562,8 +597,8 @@ const family_deal = `
   `
 
 test "a set meal's parts stay a choice, if they'd make its name too long" {
-  dashly = service_with("Dashly", `"max_name_length": 40`)
-  expect preview_of(family_deal, [dashly]) == """
+  service = Place { name: "Dashly", limits: Limits { ..roomy, max_name_length: 40 } }
+  expect preview_of(family_deal, [service]) == """
     Dashly: 4 listings
       Margherita  $10.00
         Contains milk.
@@ -577,8 +612,8 @@ test "a set meal's parts stay a choice, if they'd make its name too long" {
 }
 
 test "a set meal is sold out with any of its parts" {
-  dashly = service_with("Dashly", `"max_name_length": 40`)
-  expect preview_of(family_deal, [dashly], sold_out: `[{"name": "Garlic bread"}]`) == """
+  service = Place { name: "Dashly", limits: Limits { ..roomy, max_name_length: 40 } }
+  expect preview_of(family_deal, [service], sold_out: `[{"name": "Garlic bread"}]`) == """
     Dashly: 2 listings
       Margherita  $10.00
         Contains milk.
@@ -590,8 +625,12 @@ test "a set meal is sold out with any of its parts" {
 }
 
 test "a set meal's parts go in its name where they fit, or where there are no choices" {
-  forkful = service_with("Forkful", `"max_name_length": 40, "max_choices": 0`)
-  town_eats = service_with("TownEats", `"max_name_length": 60`)
+  forkful = Place {
+    name: "Forkful",
+    limits: Limits { ..roomy, max_name_length: 40, max_choices: 0 },
+  }
+
+  town_eats = Place { name: "TownEats", limits: Limits { ..roomy, max_name_length: 60 } }
   expect preview_of(family_deal, [forkful, town_eats]) == """
     Forkful: 3 listings
       Margherita  $10.00
@@ -619,8 +658,13 @@ test "a set meal's only side stays a choice, with its price and its note" {
       {"name": "Roast potatoes and greens", "price": 2, "allergy_note": "Contains milk."}]}]},
     {"name": "Steak", "price": 18, "choices": [{"name": "Side", "options": [{"name": "Chips"}]}]}
     `
-  dashly = service_with("Dashly", `"max_name_length": 30`, markup: `"percent": 10`)
-  expect preview_of(dishes, [dashly]) == """
+  service = Place {
+    name: "Dashly",
+    markup: ten_percent,
+    limits: Limits { ..roomy, max_name_length: 30 },
+  }
+
+  expect preview_of(dishes, [service]) == """
     Dashly: 2 listings
       Sunday roast  $19.80
         Side, pick 1: Roast potatoes and greens +$2.20 (Contains milk.)
@@ -639,34 +683,44 @@ const small_menu = `
        "options": [{"name": "Milk", "price": 0.5}, {"name": "Lemon"}]}]}]}
   `
 
-// North adds 10%, and can show choices and perhaps pause them. South is flat, and shows no allergy
-// notes.
-const small_places = `
-  {"website": {"url": "SITE/menu.html"}, "services": [
-    {"name": "north", "url": "NORTH", "markup": {"percent": 10},
-     "limits": {"max_allergy_note_length": 50, "priced_options": true PAUSES}},
-    {"name": "south", "url": "SOUTH", "markup": {},
-     "limits": {"max_allergy_note_length": 0, "max_choices": 0}}]}
-  `
+// North can show choices. South can't, and shows no allergy notes.
+const north_place = Place {
+  name: "north",
+  markup: ten_percent,
+  limits: Limits { max_allergy_note_length: 50, priced_options: true },
+}
+
+const south_place = Place {
+  name: "south",
+  limits: Limits { max_allergy_note_length: 0, max_choices: 0 },
+}
+
+fn write_all_places(north: Place, south: Place = south_place) {
+  write_places([north, south], has_website: true)
+}
+
+fn north_that_pauses(pauses: Pauses) -> Place {
+  Place { ..north_place, limits: Limits { ..north_place.limits, pauses } }
+}
+
+// What the owner says of a shop, which is that it pauses options if it has that call at all.
+fn pauses_of(shop: Shop) -> Pauses {
+  if shop.pausing is :unknown { :nothing } else { :options }
+}
 
 const north_menu: List<Text> = ["Cake 550", "Tea (Milk) 275", "Tea 220"]
 const south_menu: List<Text> = ["Tea (Lemon) 200", "Tea (Milk) 250", "Tea 200"]
 
 fn with_services(north: Shop = Shop {}, story: fn()) {
   Peers.shops["north"] = north
-  addresses = small_places
-    .replace("PAUSES", if north.pausing is :unknown { "" } else { `, "pauses": "options"` })
-    .replace("NORTH", peer_address("north"))
-    .replace("SOUTH", peer_address("south"))
-    .replace("SITE", peer_address("website"))
-  files: [(Str, Str)] = [
-    ("menu.json", small_menu),
-    ("places.json", addresses),
-    ("tokens/north", "token-for-north\n"),
-    ("tokens/website", "token-for-website\n"),
-    ("tokens/south", "token-for-south\n"),
-  ]
-  scenarios.run(main, autostart: false, files: files.map(x => (x.0, x.1.bytes)), story)
+  scenarios.run(main, autostart: false, files: [("menu.json", small_menu)], () => {
+    write_all_places(north_that_pauses(pauses_of(north)))
+    for place in ["north", "south", "website"] {
+      write_file("tokens/{place}", "token-for-{place}\n")
+    }
+
+    story()
+  })
 }
 
 fn on_sale(service: Str) -> List<Text> { Peers.shops[service].on_sale() }
@@ -699,20 +753,20 @@ test "the owner learns what's live in each place, and what was left out" {
 test "each service ends up with the file's dishes, at its own markup and limits" (seed: u64) {
   var rng = random.new(seed)
   file = valid_menu_file(edit rng)
-  services =
-    ["north", "south"].map(name => (name, random_markup(edit rng), random_limits(edit rng)))
-  entries =
-    services.map(((name, markup, limits)) => service_json(name, peer_address(name), markup, limits))
+  services = ["north", "south"].map(name => {
+    Place { name, markup: random_markup(edit rng), limits: random_limits(edit rng) }
+  })
+
   with_services(() => {
     // What's on sale to begin with is another menu.
     expect run_command("publish").exit_code == 0
     write_file("menu.json", file.text)
-    write_file("places.json", `{"services": [` + entries.join(", ") + "]}")
-    for (name, _, limits) in services { Peers.shops[name].knows_days = limits.days }
+    write_places(services)
+    for place in services { Peers.shops[place.name].knows_days = place.limits.days }
 
     run = run_command("publish")
     expect run.exit_code == 0
-    for (name, markup, limits) in services {
+    for Place { name, markup, limits, .. } in services {
       planned = plan.plan(file.dishes, markup, limits)
       held = Peers.shops[name].slots.filter_map((_, slot) => slot.on_sale)
       expect held.sorted_by(listing => listing.name[..])
@@ -765,7 +819,7 @@ test "a listing whose allergy note comes back cut short is taken down" {
 }
 
 test "the owner is warned of a wrong listing that can't be taken down" {
-  with_services(Shop { note_length: 8, refuses_removals: true }, () => {
+  with_services(Shop { note_length: 8, troubles: [refused_removals] }, () => {
     run = run_command("publish")
     expect run.exit_code == 1 and run.stdout.contains("WRONG and not taken down: Cake: its allergy")
   })
@@ -876,14 +930,9 @@ test "Ctrl-C ends the wait with a report" {
   })
 }
 
-fn write_forty_dishes() {
-  dishes = List.filled_by(40, n => Text(`{"name": "N", "price": 1}`.replace("N", "{n}")))
-  write_file("menu.json", `{"restaurant": "R", "dishes": [` + dishes.join(",") + "]}")
-}
-
 test "a service that hangs on uploads isn't sent the whole menu at once" {
   with_services(() => {
-    write_forty_dishes()
+    write_dishes(plain_dishes(numbered(40), 1))
     set_peer_behavior("north", Behavior { path: "/listings/", response: :stall })
     run = run_command("publish --wait 0s")
     expect run.exit_code == 1 and run.stdout.count("not tried") == 32
@@ -940,7 +989,7 @@ test "a listing isn't called live, nor taken down, if it can't be priced" {
 
 test "a quote that makes no sense isn't taken for silence" {
   with_services(() => {
-    write_forty_dishes()
+    write_dishes(plain_dishes(numbered(40), 1))
     body = each("<html>", `{"total": 1.5}`)
     set_peer_behavior("north", Behavior { path: "/quotes", body })
     run = run_command("publish")
@@ -961,12 +1010,16 @@ test "a service that goes down before its samples are priced is asked again" {
 // Both services can set hours, but only north can set days.
 fn with_days_at_north(north: Shop = Shop {}, story: fn()) {
   with_services(Shop { ..north, knows_days: true }, () => {
-    places = read_file("places.json") else panic("it was just written")
-    write_file(
-      "places.json",
-      places
-        .replace(`"priced_options": true`, `"hours": true, "days": true`)
-        .replace(`"max_choices": 0`, `"hours": true`),
+    limits = Limits {
+      max_allergy_note_length: 50,
+      hours: true,
+      days: true,
+      pauses: pauses_of(north),
+    }
+
+    write_all_places(
+      Place { ..north_place, limits },
+      Place { ..south_place, limits: Limits { max_allergy_note_length: 0, hours: true } },
     )
     story()
   })
@@ -1127,8 +1180,7 @@ test "where options can be paused, selling out and coming back upload and remove
 
 test "where only listings can be paused, one with a sold-out option is replaced" {
   with_services(pausing_shop, () => {
-    places = read_file("places.json") else panic("it was just written")
-    write_file("places.json", places.replace(`"options"`, `"listings"`))
+    write_all_places(north_that_pauses(:listings))
     expect run_command("publish").exit_code == 0
 
     sell_out("Milk Lemon")
@@ -1148,9 +1200,8 @@ test "as the list changes, a service takes just the orders that aren't sold out"
   offers = plan.plan(file.dishes, markup, limits).offers
   pausing: Pausing = if pauses is :nothing { :unknown } else { :works }
   with_services(Shop { pausing, knows_days: limits.days }, () => {
-    north = service_json("north", peer_address("north"), markup, limits)
     write_file("menu.json", file.text)
-    write_file("places.json", `{"services": [` + north + "]}")
+    write_places([Place { name: "north", markup, limits }])
     for _ in 0..3 {
       entries = random_entries(edit rng, file.dishes)
       write_file("sold_out.json", json.encode(entries))
@@ -1205,8 +1256,13 @@ fn with_north_published(story: fn()) {
 }
 
 fn spoil_pauses() {
-  pausing = each<Pausing>(:fails_with(403), :fails_with(503), :ignored)
-  Peers.shops["north"].pausing = pausing
+  refusal = each<u16?>(403, 503, none)
+  edit north = Peers.shops["north"]
+  if refusal is some(status) {
+    north.troubles.push(Trouble { call: :pause, mishap: :answered(status) })
+  } else {
+    north.pausing = :ignored
+  }
 }
 
 test "a listing that can't be paused is taken down, and isn't put back" {
@@ -1226,12 +1282,12 @@ test "a listing that can't be paused is taken down, and isn't put back" {
 
 test "a listing that was taken down for want of a pause goes back up once it can have one" {
   with_north_published(() => {
-    Peers.shops["north"].pausing = :fails_with(503)
+    Peers.shops["north"].troubles.push(Trouble { call: :pause, mishap: :answered(503) })
     sell_out("Lemon")
     process = start_command("publish")
     wait(1m)
     expect orders_at_north() == ["Cake", "Tea (Milk)"]
-    Peers.shops["north"].pausing = :works
+    Peers.shops["north"].troubles.clear()
     expect process.wait_for_exit(1m) == 0 and orders_at_north() == north_orders[..3]
   })
 }
@@ -1239,7 +1295,7 @@ test "a listing that was taken down for want of a pause goes back up once it can
 test "the owner is told if what's sold out can be neither paused nor taken down" {
   with_north_published(() => {
     spoil_pauses()
-    Peers.shops["north"].refuses_removals = true
+    Peers.shops["north"].troubles.push(refused_removals)
     sell_out("Lemon")
     run = run_command("publish --wait 1m")
     expect run.exit_code == 1
@@ -1300,7 +1356,7 @@ test "a listing that can't be removed keeps its pause, and a new price gets one 
   with_north_published(() => {
     sell_out("Cake")
     expect run_command("publish").exit_code == 0
-    Peers.shops["north"].refuses_removals = true
+    Peers.shops["north"].troubles.push(refused_removals)
     change_menu(`"price": 5`, `"price": 6`)
     expect run_command("publish").exit_code == 1 and orders_at_north() == north_orders[1..]
     expect on_sale("north").has("Cake 660")
@@ -1422,8 +1478,7 @@ test "a markup that changes during a review ends up on sale" {
   with_services(Shop { review_time: 8s }, () => {
     older = start_command("publish")
     wait(2s)
-    places = read_file("places.json") else panic("it was just written")
-    write_file("places.json", places.replace(`"percent": 10`, `"percent": 20`))
+    write_all_places(Place { ..north_place, markup: Markup { basis_points: 2000 } })
     expect run_command("publish").exit_code == 0
 
     expect_told_to_publish_again(older, 0s)
@@ -1545,7 +1600,7 @@ test "whatever was published before, customers end up with the page that was pub
   var rng = random.new(seed)
   Peers.site = Site { cache_time: 2m, cache }
   with_services(() => {
-    write_file("places.json", `{"website": {"url": "` + peer_address("website") + `/menu.html"}}`)
+    write_places([], has_website: true)
     for _ in 0..5 {
       change_menu("Rich.", one_of<Text>(edit rng, ["Rich.", "Very rich."]))
       expect run_command("publish --wait 0s").exit_code is 0 | 3
@@ -1604,7 +1659,7 @@ test "a dish that's still on sale isn't said to be removed" {
 }
 
 test "the report counts and names just what has gone, however and whenever removals are done" {
-  shop = each(Shop {}, Shop { refuses_removals: true }, Shop { ignores_removals: true })
+  shop = each(Shop {}, Shop { troubles: [refused_removals] }, Shop { ignores_removals: true })
   comes_round = each(true, false)
   with_services(shop, () => {
     expect run_command("publish").exit_code == 0
@@ -1803,16 +1858,11 @@ fn pizzas(count: Int, price: Int = 10) -> List<Text> {
   List.filled_by(count, n => pizza_json.replace("NAME", "Pizza {n}").replace("10,", "{price},"))
 }
 
-fn write_dishes(dishes: [Text]) {
-  write_file("menu.json", `{"restaurant": "R", "dishes": [` + dishes.join(",") + "]}")
-}
-
 // North is the only place. It can pause listings, and has no choices.
 fn with_flat_north(north: Shop = Shop {}, story: fn()) {
   with_services(Shop { ..north, pausing: :works }, () => {
     limits = Limits { max_allergy_note_length: 80, max_choices: 0, pauses: :listings }
-    service = service_json("north", peer_address("north"), Markup {}, limits)
-    write_file("places.json", `{"services": [` + service + "]}")
+    write_places([Place { name: "north", limits }])
     story()
   })
 }
@@ -1856,18 +1906,12 @@ test "a soup is uploaded, though the pizzas' uploads go unanswered" {
   })
 }
 
-fn plain_dishes(names: [Text], price: Int) -> List<Text> {
-  names.map(name => `{"name": "N", "price": P}`.replace("P", "{price}").replace("N", name))
-}
-
-fn letters(count: Int) -> List<Text> { List.filled_by(count, n => Text("{Char(u8(65 + n))}.")) }
-
 test "whichever listings' calls keep failing, one run makes every other listing's" (
   call: Call,
   seed: u64,
 ) {
   var rng = random.new(seed)
-  names = letters(26)
+  names = numbered(26)
   troubled = names.filter(_ => rng.below(8) > 0)
   mishap = one_of<Mishap>(edit rng, [:dropped, :hung, :answered(503)])
   with_flat_north(() => {
@@ -1891,7 +1935,7 @@ test "whichever listings' calls keep failing, one run makes every other listing'
 }
 
 test "whichever of a listing's samples keep failing, a wrong one is found" {
-  flavours = letters(4)
+  flavours = numbered(4)
   failing = flavours[each(0..4)]
   overcharged = flavours[each(0..4)]
   if failing == overcharged { return }
@@ -1909,11 +1953,11 @@ test "whichever of a listing's samples keep failing, a wrong one is found" {
 
 test "what's sold out is taken down once the wait is over, if its pause hasn't had its turn" {
   with_flat_north(() => {
-    names = letters(26)
+    names = numbered(26)
     write_dishes(plain_dishes(names, 1))
     expect run_command("publish").exit_code == 0
     sell_out(names.join(" "))
-    Peers.shops["north"].troubles = [Trouble { call: :pause, name: "", mishap: :dropped }]
+    Peers.shops["north"].troubles = [Trouble { call: :pause, mishap: :dropped }]
     expect run_command("publish --wait 0s").exit_code == 1 and orders_at_north().is_empty()
   })
 }
@@ -1922,13 +1966,13 @@ test "what's sold out is taken down once the wait is over, if its pause hasn't h
 test "a service that answers nothing takes no longer for the turns" {
   (answers_reads, time_limit) = each((true, 340s), (false, 485s))
   with_flat_north(() => {
-    write_dishes(pizzas(2) + plain_dishes(letters(26), 1))
+    write_dishes(pizzas(2) + plain_dishes(numbered(26), 1))
     expect run_command("publish").exit_code == 0
-    write_dishes(pizzas(2, price: 11) + plain_dishes(letters(26), 1))
-    sell_out(letters(20).join(" "))
+    write_dishes(pizzas(2, price: 11) + plain_dishes(numbered(26), 1))
+    sell_out(numbered(20).join(" "))
 
     edit north = Peers.shops["north"]
-    north.troubles = Call.all.map(call => Trouble { call, name: "", mishap: :hung })
+    north.troubles = Call.all.map(call => Trouble { call, mishap: :hung })
     if not answers_reads {
       response = FakeResponse { status: 504, delay_ms: 60_000 }
       north.outage = Outage { after_calls: 1, response, lasts: 24h }
@@ -1994,9 +2038,7 @@ test "a pause that's lost during slow samples is set again, or its listing is ta
     wait(5s)
     edit north = Peers.shops["north"]
     for _, edit slot in north.slots { slot.paused = Pause {} }
-    if is_pausing_hung {
-      north.troubles.push(Trouble { call: :pause, name: "", mishap: :hung })
-    }
+    if is_pausing_hung { north.troubles.push(Trouble { call: :pause, mishap: :hung }) }
 
     wait(15s)
     expect not orders_at_north().has("Cake")
