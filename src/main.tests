@@ -1,15 +1,14 @@
-// These tests run the real main on a simulated machine.
+// These tests run the real main on a simulated machine. Their setup is in stories/.
 import json
 import random
 import tasks
 import server/scenarios {
-  Behavior, CommandResult, FakeResponse, Peers, check_all_or_nothing, check_concurrent,
-  peer_address, read_file, remove_file, run_command, set_peer, set_peer_behavior, start_command,
-  wait, write_file,
+  Behavior, CommandResult, FakeResponse, Peers, check_all_or_nothing, check_concurrent, read_file,
+  remove_file, run_command, set_peer, set_peer_behavior, start_command, wait, write_file,
 }
 import ./days { Days, every_day }
 import ./drawn { one_of, random_limits, random_markup }
-import ./drawn_files { service_json, valid_menu_file }
+import ./drawn_files { valid_menu_file }
 import ./fake_services {
   Cache, Call, Mishap, Outage, Pausing, Services, Shop, Site, Slot, Trouble, refused_removals,
 }
@@ -20,49 +19,27 @@ import ./pause { Pause }
 import ./plan
 import ./pricing { Markup }
 import ./sold_out_model { orders_left, random_entries, what_is_left }
+import ./stories/setup {
+  Place, Tenths, change_menu, dearer_north, dearer_south, meddle, north_menu, north_orders,
+  north_place, north_that_pauses, numbered, on_sale, orders_at_north, pauses_of, pausing_shop,
+  plain_dishes, printed_by, refusal_of, sell_out, small_menu, south_menu, south_place, ten_percent,
+  with_north_published, with_services, write_all_places, write_dishes, write_places,
+}
 
 with scenarios
 with Peers = Services {}
 
-// ## Writing the owner's files
-
-fn write_dishes(dishes: [Text]) {
-  write_file("menu.json", `{"restaurant": "R", "dishes": [` + dishes.join(",") + "]}")
+// Nothing runs until the story gives a command.
+pub fn with_files(files: [(Str, [u8])], story: fn()) {
+  scenarios.run(main, autostart: false, files: files, story)
 }
-
-fn plain_dishes(names: [Text], price: Int) -> List<Text> {
-  names.map(name => `{"name": "N", "price": P}`.replace("P", "{price}").replace("N", name))
-}
-
-// No one of these names is a part of another.
-fn numbered(count: Int) -> List<Text> { List.filled_by(count, n => Text("#{n.zero_pad(2)}")) }
-
-// An ordering service. With no `url`, it's the fake service of that name.
-data Place { name: Text, url: Text? = none, markup: Markup = Markup {}, limits: Limits = roomy }
-
-fn write_places(services: [Place], has_website: Bool = false) {
-  entries = services.map(place => {
-    service_json(place.name, place.url else peer_address(place.name), place.markup, place.limits)
-  })
-
-  var fields = json.object()
-  if has_website {
-    site = json.object().put("url", "{peer_address("website")}/menu.html")
-    fields = fields.raw("website", site.finish())
-  }
-
-  if not entries.is_empty() { fields = fields.raw_list("services", entries) }
-  write_file("places.json", fields.finish())
-}
-
-const ten_percent = Markup { basis_points: 1000 }
 
 // ## Previews
 
 const example_places_json: [u8] = embed "../example/places.json"
 
 fn with_example(story: fn()) {
-  scenarios.run(main, autostart: false, () => {
+  with_files([], () => {
     write_file("menu.json", example_menu_json)
     write_file("places.json", example_places_json)
     story()
@@ -176,9 +153,7 @@ const rosas_menu = `
          "serves": {"dish": "Pizza", "options": ["Small", "Mushrooms"]}}]}]}]}
   `
 
-fn with_rosas_menu(story: fn()) {
-  scenarios.run(main, autostart: false, files: [("menu.json", rosas_menu)], story)
-}
+fn with_rosas_menu(story: fn()) { with_files([("menu.json", rosas_menu)], story) }
 
 const rosas_places = `
   {"services": [
@@ -188,20 +163,6 @@ const rosas_places = `
     {"name": "TownEats", "url": "https://towneats.example/api", "markup": {},
      "limits": {"max_allergy_note_length": 80, "max_choices": 0, "max_listings": 8}}]}
   `
-
-fn printed_by(command: Str) -> Text {
-  run = run_command(command)
-  expect run.exit_code == 0 and run.stderr == ""
-  run.stdout
-}
-
-// A command that's refused has to leave the list as it was.
-fn refusal_of(command: Str) -> Text {
-  before = read_file("sold_out.json")
-  run = run_command(command)
-  expect run.exit_code == 2 and run.stdout == "" and read_file("sold_out.json") == before
-  run.stderr
-}
 
 const no_mushrooms =
   "sold out: Pizza (Mushrooms)\nsold out: Omelette (Mushrooms)\nsold out: Lunch (Funghi)\n"
@@ -401,7 +362,7 @@ const weekly_places = `
 
 fn with_weekly_menu(story: fn()) {
   files = [("menu.json", weekly_menu.bytes), ("places.json", weekly_places.bytes)]
-  scenarios.run(main, autostart: false, files: files, story)
+  with_files(files, story)
 }
 
 test "the preview gives a dish's days, or leaves it out where they can't be set" {
@@ -674,58 +635,6 @@ test "a set meal's only side stays a choice, with its price and its note" {
 }
 
 // ## Publishing
-
-const small_menu = `
-  {"restaurant": "R", "dishes": [
-    {"name": "Cake", "description": "Rich.", "price": 5, "allergy_note": "Contains nuts."},
-    {"name": "Tea", "price": 2, "forbidden": [["Milk", "Lemon"]], "choices": [
-      {"name": "With", "min": 0, "max": 2,
-       "options": [{"name": "Milk", "price": 0.5}, {"name": "Lemon"}]}]}]}
-  `
-
-// North can show choices. South can't, and shows no allergy notes.
-const north_place = Place {
-  name: "north",
-  markup: ten_percent,
-  limits: Limits { max_allergy_note_length: 50, priced_options: true },
-}
-
-const south_place = Place {
-  name: "south",
-  limits: Limits { max_allergy_note_length: 0, max_choices: 0 },
-}
-
-fn write_all_places(north: Place, south: Place = south_place) {
-  write_places([north, south], has_website: true)
-}
-
-fn north_that_pauses(pauses: Pauses) -> Place {
-  Place { ..north_place, limits: Limits { ..north_place.limits, pauses } }
-}
-
-// What the owner says of a shop, which is that it pauses options if it has that call at all.
-fn pauses_of(shop: Shop) -> Pauses {
-  if shop.pausing is :unknown { :nothing } else { :options }
-}
-
-const north_menu: List<Text> = ["Cake 550", "Tea (Milk) 275", "Tea 220"]
-const south_menu: List<Text> = ["Tea (Lemon) 200", "Tea (Milk) 250", "Tea 200"]
-
-fn with_services(north: Shop = Shop {}, story: fn()) {
-  Peers.shops["north"] = north
-  scenarios.run(main, autostart: false, files: [("menu.json", small_menu)], () => {
-    write_all_places(north_that_pauses(pauses_of(north)))
-    for place in ["north", "south", "website"] {
-      write_file("tokens/{place}", "token-for-{place}\n")
-    }
-
-    story()
-  })
-}
-
-fn on_sale(service: Str) -> List<Text> { Peers.shops[service].on_sale() }
-
-fn change_menu(from: Str, to: Str) { write_file("menu.json", small_menu.replace(from, to)) }
 
 test "the owner learns what's live in each place, and what was left out" {
   with_services(() => {
@@ -1110,13 +1019,6 @@ test "what's sold out stays paused when its days change" {
 
 // ## Selling out
 
-// From here on, the services fail the test if a call puts any of these on sale.
-fn sell_out(names: Str) {
-  _ = printed_by("back --all")
-  if not names.is_empty() { _ = printed_by("out {names}") }
-  for _, edit shop in Peers.shops { shop.sold_out = names.words().map(name => Text(name)) }
-}
-
 test "where nothing can be paused, a listing is removed or replaced until it's back" {
   with_services(() => {
     expect run_command("publish").exit_code == 0
@@ -1156,11 +1058,6 @@ test "where nothing can be paused, a listing is removed or replaced until it's b
     expect on_sale("south") == south_menu
   })
 }
-
-const pausing_shop = Shop { pausing: :works, review_time: 7s }
-const north_orders: List<Text> = ["Cake", "Tea", "Tea (Milk)", "Tea + Lemon"]
-
-fn orders_at_north() -> List<Text> { Peers.shops["north"].orders() }
 
 test "where options can be paused, selling out and coming back upload and remove nothing" {
   with_services(pausing_shop, () => {
@@ -1247,13 +1144,6 @@ test "a service that can't be reached still has the sold-out lines" {
 }
 
 // ## Pauses that go wrong
-
-fn with_north_published(story: fn()) {
-  with_services(pausing_shop, () => {
-    expect run_command("publish").exit_code == 0
-    story()
-  })
-}
 
 fn spoil_pauses() {
   refusal = each<u16?>(403, 503, none)
@@ -1493,8 +1383,6 @@ table OwnersFile | path: Str       | called: Str {
   list           | "sold_out.json" | "The sold-out list"
 }
 
-type Tenths = Int where 1 <= it <= 600
-
 // The run has pauses, removals and uploads to make, and an outage holds it at any one of its calls.
 test "once any of the owner's files has changed, a running publish changes nothing, and says which" (
   file: OwnersFile,
@@ -1621,16 +1509,6 @@ test "a website that's down, or has no token, doesn't stop the services" {
 
 // ## Checking
 
-// Someone changes a price on the service's own dashboard, and adds a dish there.
-fn meddle() {
-  for _, edit slot in Peers.shops["north"].slots {
-    if edit slot.on_sale is some(listing) and listing.name == "Cake" { listing.price = 100 }
-  }
-
-  pie = Listing { name: "Pie", price: 300 }
-  Peers.shops["north"].slots["by hand"] = Slot { on_sale: pie, review_ends: Moment.epoch() }
-}
-
 test "check finds what was changed by hand, and publish puts it right" {
   with_services(() => {
     expect run_command("publish").exit_code == 0 and run_command("check").exit_code == 0
@@ -1690,9 +1568,6 @@ test "check uploads nothing, even where nothing is listed" {
 }
 
 // ## Failures and races
-
-const dearer_north: List<Text> = ["Cake 550", "Tea (Milk) 385", "Tea 330"]
-const dearer_south: List<Text> = ["Tea (Lemon) 300", "Tea (Milk) 350", "Tea 300"]
 
 // Whatever else went wrong, a report calls live only what's on sale at today's price, and it warns
 // of any service that still has yesterday's.
