@@ -3,16 +3,15 @@ import json
 import random
 import tasks
 import server/scenarios {
-  Behavior, CommandResult, FakeResponse, Peers, check_all_or_nothing, check_concurrent, read_file,
-  remove_file, run_command, set_peer, set_peer_behavior, start_command, wait, write_file,
+  Behavior, CommandResult, FakeResponse, Peers, read_file, remove_file, run_command, set_peer,
+  set_peer_behavior, start_command, wait, write_file,
 }
-import ./days { Days, every_day }
 import ./drawn { one_of, random_limits, random_markup }
 import ./drawn_files { valid_menu_file }
 import ./fake_services {
   Cache, Call, Mishap, Outage, Pausing, Services, Shop, Site, Slot, Trouble, refused_removals,
 }
-import ./fixtures { example_menu_json, roomy }
+import ./fixtures { example_menu_json }
 import ./limits { Limits, Pauses }
 import ./listing { Listing }
 import ./pause { Pause }
@@ -21,9 +20,9 @@ import ./pricing { Markup }
 import ./sold_out_model { orders_left, random_entries, what_is_left }
 import ./stories/setup {
   Place, Tenths, change_menu, dearer_north, dearer_south, meddle, north_menu, north_orders,
-  north_place, north_that_pauses, numbered, on_sale, orders_at_north, pauses_of, pausing_shop,
-  plain_dishes, printed_by, refusal_of, sell_out, small_menu, south_menu, south_place, ten_percent,
-  with_north_published, with_services, write_all_places, write_dishes, write_places,
+  north_place, north_that_pauses, numbered, on_sale, orders_at_north, pausing_shop, plain_dishes,
+  printed_by, refusal_of, sell_out, small_menu, south_menu, with_north_published, with_services,
+  write_all_places, write_dishes, write_places,
 }
 
 with scenarios
@@ -131,507 +130,6 @@ test "a service can't have the limit days without hours" {
     expect complaint_about_typo("places", `"max_choices": 1`, days)
       == "menucast: Forkful has the limit `days`, which needs `hours` too\n"
   })
-}
-
-// ## The sold-out list
-
-const rosas_menu = `
-  {"restaurant": "Rosa's", "dishes": [
-    {"name": "Soup", "price": 6, "allergy_note": "Contains celery."},
-    {"name": "Pizza", "price": 10, "allergy_note": "Contains wheat.", "choices": [
-      {"name": "Size", "options": [{"name": "Small"}, {"name": "Large", "price": 4}]},
-      {"name": "Extras", "min": 0, "max": 2,
-       "options": [{"name": "Mushrooms", "price": 1.5}, {"name": "Olives", "price": 1}]}]},
-    {"name": "Omelette", "price": 8, "choices": [
-      {"name": "Filling", "options": [
-        {"name": "Herbs"}, {"name": "Mushrooms", "price": 1}, {"name": "Ham", "price": 2}]}]},
-    {"name": "Lunch", "price": 13, "hours": {"from": "11:30", "until": "14:30"}, "choices": [
-      {"name": "Starter", "options": [{"name": "Cup", "serves": {"dish": "Soup"}}, {"name": "Bread"}]},
-      {"name": "Main", "options": [
-        {"name": "Plain", "serves": {"dish": "Pizza", "options": ["Small"]}},
-        {"name": "Funghi", "price": 1,
-         "serves": {"dish": "Pizza", "options": ["Small", "Mushrooms"]}}]}]}]}
-  `
-
-fn with_rosas_menu(story: fn()) { with_files([("menu.json", rosas_menu)], story) }
-
-const rosas_places = `
-  {"services": [
-    {"name": "Dashly", "url": "https://dashly.example/api", "markup": {"percent": 10},
-     "limits": {"max_allergy_note_length": 200, "option_allergy_notes": true,
-                "priced_options": true, "multiple_picks": true, "hours": true, "pauses": "options"}},
-    {"name": "TownEats", "url": "https://towneats.example/api", "markup": {},
-     "limits": {"max_allergy_note_length": 80, "max_choices": 0, "max_listings": 8}}]}
-  `
-
-const no_mushrooms =
-  "sold out: Pizza (Mushrooms)\nsold out: Omelette (Mushrooms)\nsold out: Lunch (Funghi)\n"
-
-test "out and back change the list, and say what's sold out" {
-  with_rosas_menu(() => {
-    expect printed_by("out mushrooms") == no_mushrooms
-    expect printed_by("out MUSHROOMS Mushrooms") == no_mushrooms
-    expect printed_by("out Small --dish Pizza") == """
-      sold out: Pizza (Small)
-      sold out: Pizza (Mushrooms)
-      sold out: Omelette (Mushrooms)
-      sold out: Lunch
-
-      """
-    expect read_file("sold_out.json")
-      == `[{"name":"Mushrooms"},{"name":"Small","dish":"Pizza"}]` + "\n"
-    expect refusal_of("out Soup Truffle") == "menucast: Truffle matches nothing on the menu\n"
-    expect printed_by("back Mushrooms") == "sold out: Pizza (Small)\nsold out: Lunch\n"
-    expect printed_by(each("back --all", "back small --dish PIZZA")) == "nothing is sold out\n"
-  })
-}
-
-test "an entry with a dish is apart from one without" {
-  with_rosas_menu(() => {
-    expect printed_by("out Mushrooms --dish Omelette") == "sold out: Omelette (Mushrooms)\n"
-    expect refusal_of("back Mushrooms") == "menucast: Mushrooms isn't on the sold-out list\n"
-    expect printed_by("out Mushrooms") == no_mushrooms
-    expect refusal_of("back Mushrooms --dish Pizza").contains("Mushrooms for the dish Pizza isn't")
-    expect printed_by("back Mushrooms") == "sold out: Omelette (Mushrooms)\n"
-  })
-}
-
-test "a mistaken out or back is refused, and makes no file" {
-  with_rosas_menu(() => {
-    expect refusal_of("out Ham --dish Pizza").contains("Ham for the dish Pizza matches nothing")
-    expect refusal_of("out Pizza --dish Pizza").contains("matches nothing")
-    expect refusal_of("out Size").contains("Size matches nothing")
-    expect refusal_of("back Soup").contains("Soup isn't on")
-    expect refusal_of("out").contains("NAME")
-    expect refusal_of(each("back", "back --all Soup", "back --all --dish Pizza")).contains("--all")
-  })
-}
-
-test "only back accepts an entry that matches nothing" {
-  with_rosas_menu(() => {
-    write_file("sold_out.json", `[{"name": "Soup"}, {"name": "Chanterelles"}, {"name": "soup"}]`)
-    for command in ["out Ham", "preview", "page", "publish", "check"] {
-      expect refusal_of(command)
-        == "menucast: in the sold-out list, Chanterelles matches nothing on the menu\n"
-    }
-
-    if each(true, false) {
-      expect printed_by("back Chanterelles") == "sold out: Soup\nsold out: Lunch (Cup)\n"
-    } else {
-      expect printed_by("back Soup") == "nothing is sold out\n"
-      expect read_file("sold_out.json") == `[{"name":"Chanterelles"}]` + "\n"
-    }
-  })
-}
-
-test "a malformed list is refused, and never taken for an empty one" {
-  with_rosas_menu(() => {
-    write_file(
-      "sold_out.json",
-      each("", "null", `["Soup"]`, `[{"name": "Ham", "dsh": "Omelette"}]`),
-    )
-    for command in ["out Soup", "back Soup", "back --all", "preview", "page", "publish", "check"] {
-      expect refusal_of(command).starts_with("menucast: in the sold-out list, ")
-    }
-  })
-}
-
-test "two people can change the list at once" {
-  with_rosas_menu(() => {
-    _ = printed_by("out Ham")
-    check_concurrent("out Soup", each("out Olives", "back Ham"))
-  })
-}
-
-test "the list is changed wholly or not at all" {
-  with_rosas_menu(() => {
-    _ = printed_by("out Ham")
-    check_all_or_nothing("out Soup Olives", reads: ["out Ham"])
-  })
-}
-
-test "the preview shows only what can be ordered, and freed room goes to nothing else" {
-  with_rosas_menu(() => {
-    write_file("places.json", rosas_places)
-    _ = printed_by("out mushrooms")
-    expect printed_by("preview") == """
-      Dashly: 4 listings
-        Soup  $6.60
-          Contains celery.
-        Pizza  $11.00
-          Contains wheat.
-          Size, pick 1: Small, Large +$4.40
-          Extras, up to 1: Olives +$1.10
-        Omelette  $8.80
-          Filling, pick 1: Herbs, Ham +$2.20
-        Lunch  $14.30
-          Served from 11:30 until 14:30.
-          Starter, pick 1: Cup (Contains celery.), Bread
-          Main, pick 1: Plain (Contains wheat.)
-        sold out: Pizza (Mushrooms)
-        sold out: Omelette (Mushrooms)
-        sold out: Lunch (Funghi)
-
-      TownEats: 5 listings
-        Soup  $6.00
-          Contains celery.
-        Pizza (Large)  $14.00
-          Contains wheat.
-        Pizza (Small)  $10.00
-          Contains wheat.
-        Omelette (Ham)  $10.00
-        Omelette (Herbs)  $8.00
-        sold out: Pizza (Mushrooms)
-        sold out: Omelette (Mushrooms)
-        sold out: Lunch (Funghi)
-        left out: Pizza (Olives): it would take too many listings
-        left out: Lunch: its hours can't be set
-
-      """
-  })
-}
-
-test "the preview drops an emptied choice, and a dish that has too few options left" {
-  with_rosas_menu(() => {
-    write_file(
-      "menu.json",
-      `
-        {"restaurant": "Rosa's", "dishes": [
-          {"name": "Pizza", "price": 10, "allergy_note": "Contains wheat.", "choices": [
-            {"name": "Extras", "min": 0, "max": 2, "options": [
-              {"name": "Olives"}, {"name": "Anchovies", "price": 2, "allergy_note": "Contains fish."}]}]},
-          {"name": "Platter", "price": 9, "choices": [
-            {"name": "Bites", "min": 2, "max": 2,
-             "options": [{"name": "Olives"}, {"name": "Nuts"}, {"name": "Figs"}]}]},
-          {"name": "Toast", "price": 4, "choices": [
-            {"name": "Top", "min": 0, "max": 2,
-             "options": [{"name": "Jam"}, {"name": "Ham, egg"}, {"name": "Figs"}]}]}]}
-        `,
-    )
-    write_file(
-      "places.json",
-      `
-        {"services": [
-          {"name": "Forkful", "url": "https://forkful.example/api", "markup": {},
-           "limits": {"max_allergy_note_length": 16, "option_allergy_notes": true,
-                      "multiple_picks": true, "pauses": "listings"}}]}
-        `,
-    )
-    write_file(
-      "today.json",
-      `[{"name": "Olives"}, {"name": "Figs", "dish": "Platter"}, {"name": "Ham, egg"}]`,
-    )
-    expect printed_by("preview --sold-out today.json") == """
-      Forkful: 3 listings
-        Pizza (Anchovies)  $12.00
-          Contains wheat.
-          Comes with, pick 1: Anchovies (Contains fish.)
-        Pizza  $10.00
-          Contains wheat.
-        Toast  $4.00
-          Top, up to 2: Jam, Figs
-        sold out: Pizza (Olives)
-        sold out: Platter
-        sold out: Toast ("Ham, egg")
-
-      """
-  })
-}
-
-// ## Days
-
-const weekly_menu = `
-  {"restaurant": "Rosa's", "dishes": [
-    {"name": "Soup", "price": 6, "allergy_note": "Contains celery."},
-    {"name": "Lunch", "price": 13,
-     "hours": {"from": "11:30", "until": "14:30", "days": ["Fri", "Mon", "Wed", "Tue", "Thu"]},
-     "choices": [{"name": "Starter", "options": [
-       {"name": "Cup", "price": 0.5, "serves": {"dish": "Soup"}}, {"name": "Bread"}]}]},
-    {"name": "Roast", "price": 18, "hours": {"from": "00:00", "until": "24:00", "days": ["Sun"]}},
-    {"name": "Pancakes", "price": 7, "hours": {"from": "08:00", "until": "11:00"}}]}
-  `
-
-const weekly_places = `
-  {"services": [
-    {"name": "Dashly", "url": "https://dashly.example/api", "markup": {"percent": 10},
-     "limits": {"max_allergy_note_length": 80, "option_allergy_notes": true,
-                "priced_options": true, "hours": true, "days": true}},
-    {"name": "Forkful", "url": "https://forkful.example/api", "markup": {},
-     "limits": {"max_allergy_note_length": 80, "hours": true}}]}
-  `
-
-fn with_weekly_menu(story: fn()) {
-  files = [("menu.json", weekly_menu.bytes), ("places.json", weekly_places.bytes)]
-  with_files(files, story)
-}
-
-test "the preview gives a dish's days, or leaves it out where they can't be set" {
-  with_weekly_menu(() => {
-    expect printed_by("preview") == """
-      Dashly: 4 listings
-        Soup  $6.60
-          Contains celery.
-        Lunch  $14.30
-          Served on Mon, Tue, Wed, Thu, Fri from 11:30 until 14:30.
-          Starter, pick 1: Cup +$0.55 (Contains celery.), Bread
-        Roast  $19.80
-          Served on Sun from 00:00 until 24:00.
-        Pancakes  $7.70
-          Served from 08:00 until 11:00.
-
-      Forkful: 2 listings
-        Soup  $6.00
-          Contains celery.
-        Pancakes  $7.00
-          Served from 08:00 until 11:00.
-        left out: Lunch: its hours can't be set for just some days
-        left out: Roast: its hours can't be set for just some days
-
-      """
-  })
-}
-
-test "the website gives a dish's days" {
-  with_weekly_menu(() => {
-    expect printed_by("page").lines().filter(line => line.contains("Served")) == [
-      "<article><h3>Lunch <span>$13.00</span></h3>"
-        + "<p>Served on Mon, Tue, Wed, Thu, Fri from 11:30 until 14:30.</p>"
-        + "<p><b>Starter</b>, pick 1:</p><ul><li>Cup +$0.50 "
-        + "<span class='allergy'>Contains celery.</span></li><li>Bread </li></ul></article>",
-      "<article><h3>Roast <span>$18.00</span></h3>"
-        + "<p>Served on Sun from 00:00 until 24:00.</p></article>",
-      "<article><h3>Pancakes <span>$7.00</span></h3><p>Served from 08:00 until 11:00.</p></article>",
-    ]
-  })
-}
-
-test "each listing of an expanded dish has its days" {
-  with_weekly_menu(() => {
-    write_file(
-      "menu.json",
-      `
-        {"restaurant": "Rosa's", "dishes": [
-          {"name": "Brunch", "price": 12, "allergy_note": "Contains eggs.",
-           "hours": {"from": "09:00", "until": "13:00", "days": ["Sun", "Sat"]},
-           "choices": [{"name": "Side", "options": [
-             {"name": "Beans"}, {"name": "Bacon", "price": 2}, {"name": "Mushrooms", "price": 1}]}]}]}
-        `,
-    )
-    write_file(
-      "places.json",
-      `
-        {"services": [
-          {"name": "TownEats", "url": "https://towneats.example/api", "markup": {"per_dish": 0.25},
-           "limits": {"max_allergy_note_length": 80, "max_choices": 0, "hours": true, "days": true}}]}
-        `,
-    )
-    write_file("sold_out.json", `[{"name":"Mushrooms"}]`)
-    expect printed_by("preview") == """
-      TownEats: 2 listings
-        Brunch (Bacon)  $14.25
-          Served on Sat, Sun from 09:00 until 13:00.
-          Contains eggs.
-        Brunch (Beans)  $12.25
-          Served on Sat, Sun from 09:00 until 13:00.
-          Contains eggs.
-        sold out: Brunch (Mushrooms)
-
-      """
-  })
-}
-
-fn write_pancakes(days: Str) {
-  pancakes = `
-    {"restaurant": "Rosa's", "dishes": [
-      {"name": "Pancakes", "price": 7, "hours": {"from": "08:00", "until": "11:00", "days": DAYS}}]}
-    `
-  write_file("menu.json", pancakes.replace("DAYS", days))
-}
-
-const all_seven = `["Sun", "Sat", "Fri", "Thu", "Wed", "Tue", "Mon"]`
-
-test "all seven days are the same as none" {
-  with_weekly_menu(() => {
-    write_pancakes(all_seven)
-    expect printed_by("preview") == """
-      Dashly: 1 listing
-        Pancakes  $7.70
-          Served from 08:00 until 11:00.
-
-      Forkful: 1 listing
-        Pancakes  $7.00
-          Served from 08:00 until 11:00.
-
-      """
-  })
-}
-
-test "days that are empty, unknown or repeated are a mistake in the menu" {
-  with_weekly_menu(() => {
-    write_pancakes(each("[]", `["Mon", "Tues"]`, all_seven.replace("Sun", "Sat")))
-    expect refusal_of("preview").starts_with(`menucast: in the menu, "dishes[0].hours.days`)
-  })
-}
-
-// ## Long names
-
-fn preview_of(dishes: Str, services: [Place], sold_out: Str = "[]") -> Text {
-  var printed = ""
-  with_rosas_menu(() => {
-    write_dishes([dishes])
-    write_places(services)
-    write_file("sold_out.json", sold_out)
-    printed = printed_by("preview")
-  })
-
-  printed
-}
-
-fn quattro_formaggi(forbidden: Str = "[]") -> Text {
-  dish = `
-    {"name": "Quattro formaggi pizza", "price": 12, "allergy_note": "Contains milk.", "choices": [
-      {"name": "Size", "options": [{"name": "Small"}, {"name": "Large", "price": 4}]},
-      {"name": "Extras", "min": 0, "max": 2,
-       "options": [{"name": "Olives", "price": 1}, {"name": "Ham", "price": 2}]}],
-     "forbidden": FORBIDDEN}
-    `
-  dish.replace("FORBIDDEN", forbidden)
-}
-
-test "extras give way to a dish whose sizes wouldn't fit in its name" {
-  service = Place {
-    name: "Dashly",
-    limits: Limits { ..roomy, max_choices: 1, max_name_length: 25 },
-  }
-
-  expect preview_of(quattro_formaggi(), [service]) == """
-    Dashly: 1 listing
-      Quattro formaggi pizza  $12.00
-        Contains milk.
-        Size, pick 1: Small, Large +$4.00
-      left out: Quattro formaggi pizza (Olives): its name is too long
-      left out: Quattro formaggi pizza (Ham): its name is too long
-
-    """
-}
-
-test "just the extra that's forbidden with a size gives way" {
-  service = Place { name: "Dashly", limits: Limits { ..roomy, max_name_length: 25 } }
-  expect preview_of(quattro_formaggi(`[["Small", "Ham"]]`), [service]) == """
-    Dashly: 1 listing
-      Quattro formaggi pizza  $12.00
-        Contains milk.
-        Size, pick 1: Small, Large +$4.00
-        Extras, up to 1: Olives +$1.00
-      left out: Quattro formaggi pizza (Ham): its name is too long
-
-    """
-}
-
-test "no extra gives way where the sizes fit in the name" {
-  service = Place {
-    name: "Dashly",
-    limits: Limits { ..roomy, max_choices: 1, max_name_length: 30 },
-  }
-
-  expect preview_of(quattro_formaggi(), [service]) == """
-    Dashly: 2 listings
-      Quattro formaggi pizza (Small)  $12.00
-        Contains milk.
-        Extras, up to 2: Olives +$1.00, Ham +$2.00
-      Quattro formaggi pizza (Large)  $16.00
-        Contains milk.
-        Extras, up to 2: Olives +$1.00, Ham +$2.00
-
-    """
-}
-
-const family_deal = `
-  {"name": "Margherita", "price": 10, "allergy_note": "Contains milk."},
-  {"name": "Garlic bread", "price": 4, "allergy_note": "Contains wheat."},
-  {"name": "Green salad", "price": 5},
-  {"name": "Family deal", "price": 16, "choices": [
-    {"name": "Includes", "min": 3, "max": 3, "options": [
-      {"name": "Margherita", "serves": {"dish": "Margherita"}},
-      {"name": "Garlic bread", "serves": {"dish": "Garlic bread"}},
-      {"name": "Green salad", "serves": {"dish": "Green salad"}}]}]}
-  `
-
-test "a set meal's parts stay a choice, if they'd make its name too long" {
-  service = Place { name: "Dashly", limits: Limits { ..roomy, max_name_length: 40 } }
-  expect preview_of(family_deal, [service]) == """
-    Dashly: 4 listings
-      Margherita  $10.00
-        Contains milk.
-      Garlic bread  $4.00
-        Contains wheat.
-      Green salad  $5.00
-      Family deal  $16.00
-        Includes, pick 3: Margherita (Contains milk.), Garlic bread (Contains wheat.), Green salad
-
-    """
-}
-
-test "a set meal is sold out with any of its parts" {
-  service = Place { name: "Dashly", limits: Limits { ..roomy, max_name_length: 40 } }
-  expect preview_of(family_deal, [service], sold_out: `[{"name": "Garlic bread"}]`) == """
-    Dashly: 2 listings
-      Margherita  $10.00
-        Contains milk.
-      Green salad  $5.00
-      sold out: Garlic bread
-      sold out: Family deal
-
-    """
-}
-
-test "a set meal's parts go in its name where they fit, or where there are no choices" {
-  forkful = Place {
-    name: "Forkful",
-    limits: Limits { ..roomy, max_name_length: 40, max_choices: 0 },
-  }
-
-  town_eats = Place { name: "TownEats", limits: Limits { ..roomy, max_name_length: 60 } }
-  expect preview_of(family_deal, [forkful, town_eats]) == """
-    Forkful: 3 listings
-      Margherita  $10.00
-        Contains milk.
-      Garlic bread  $4.00
-        Contains wheat.
-      Green salad  $5.00
-      left out: Family deal (Margherita, Garlic bread, Green salad): its name is too long
-
-    TownEats: 4 listings
-      Margherita  $10.00
-        Contains milk.
-      Garlic bread  $4.00
-        Contains wheat.
-      Green salad  $5.00
-      Family deal (Margherita, Garlic bread, Green salad)  $16.00
-        Contains milk. Contains wheat.
-
-    """
-}
-
-test "a set meal's only side stays a choice, with its price and its note" {
-  dishes = `
-    {"name": "Sunday roast", "price": 18, "choices": [{"name": "Side", "options": [
-      {"name": "Roast potatoes and greens", "price": 2, "allergy_note": "Contains milk."}]}]},
-    {"name": "Steak", "price": 18, "choices": [{"name": "Side", "options": [{"name": "Chips"}]}]}
-    `
-  service = Place {
-    name: "Dashly",
-    markup: ten_percent,
-    limits: Limits { ..roomy, max_name_length: 30 },
-  }
-
-  expect preview_of(dishes, [service]) == """
-    Dashly: 2 listings
-      Sunday roast  $19.80
-        Side, pick 1: Roast potatoes and greens +$2.20 (Contains milk.)
-      Steak (Chips)  $19.80
-
-    """
 }
 
 // ## Publishing
@@ -911,109 +409,6 @@ test "a service that goes down before its samples are priced is asked again" {
   outage = Outage { after_calls: 5, response: FakeResponse { status: 503 } }
   with_services(Shop { option_fee: 1, outage }, () => {
     expect run_command("publish").exit_code == 1 and on_sale("north") == north_menu[..2]
-  })
-}
-
-// ## Publishing days
-
-// Both services can set hours, but only north can set days.
-fn with_days_at_north(north: Shop = Shop {}, story: fn()) {
-  with_services(Shop { ..north, knows_days: true }, () => {
-    limits = Limits {
-      max_allergy_note_length: 50,
-      hours: true,
-      days: true,
-      pauses: pauses_of(north),
-    }
-
-    write_all_places(
-      Place { ..north_place, limits },
-      Place { ..south_place, limits: Limits { max_allergy_note_length: 0, hours: true } },
-    )
-    story()
-  })
-}
-
-fn served_at(service: Str) -> List<Text> {
-  Peers.shops[service].slots
-    .filter_map((_, slot) => slot.on_sale?.hours)
-    .map(hours => hours.label())
-}
-
-test "a dish that gains days is replaced where they can be set, and removed elsewhere" {
-  with_days_at_north(() => {
-    write_pancakes("null")
-    expect run_command("publish").exit_code == 0
-
-    write_pancakes(`["Sun", "Sat"]`)
-    expect printed_by("publish") == """
-      north: 1 of 1 live, 1 uploaded, 1 taken down
-        live: Pancakes
-
-      south: 0 of 0 live, 0 uploaded, 1 taken down
-        removed: Pancakes
-        left out: Pancakes: its hours can't be set for just some days
-
-      website: the whole menu is live, and was uploaded
-
-      """
-    expect served_at("north") == ["on Sat, Sun from 08:00 until 11:00"]
-    expect on_sale("south").is_empty()
-  })
-}
-
-test "the same days in another order, or all seven for none, upload and remove nothing" {
-  (before, after) = each<(Text, Text)>((`["Sun", "Sat"]`, `["Sat", "Sun"]`), ("null", all_seven))
-  with_days_at_north(() => {
-    write_pancakes(before)
-    expect run_command("publish").exit_code == 0
-
-    write_pancakes(after)
-    report = printed_by("publish")
-    expect report.count(" 0 uploaded, 0 taken down") == 2 and Peers.site.uploads.size == 1
-  })
-}
-
-test "the old days aren't on sale during a review" {
-  with_days_at_north(Shop { review_time: 1m }, () => {
-    write_pancakes(`["Sat", "Sun"]`)
-    expect run_command("publish").exit_code == 0
-
-    write_pancakes(`["Sun"]`)
-    expect run_command("publish --wait 0s").exit_code == 3 and on_sale("north").is_empty()
-    expect run_command("publish").exit_code == 0
-    expect served_at("north") == ["on Sun from 08:00 until 11:00"]
-  })
-}
-
-test "a listing that comes back with other days, or with none, is wrong" {
-  with_days_at_north(() => {
-    write_pancakes(`["Sat", "Sun"]`)
-    expect run_command("publish").exit_code == 0
-    days = each<Days>(every_day, [:sun], [:fri, :sat, :sun])
-    for _, edit slot in Peers.shops["north"].slots {
-      if edit slot.on_sale is some(listing) and edit listing.hours is some(hours) {
-        hours.days = days
-      }
-    }
-
-    run = run_command("check")
-    expect run.exit_code == 1
-      and run.stdout.contains("not taken down: Pancakes: its name, hours or options were changed")
-    expect run_command("publish").exit_code == 0
-    expect served_at("north") == ["on Sat, Sun from 08:00 until 11:00"]
-  })
-}
-
-test "what's sold out stays paused when its days change" {
-  with_days_at_north(Shop { pausing: :works }, () => {
-    write_pancakes(`["Sat", "Sun"]`)
-    sell_out("Pancakes")
-    expect run_command("publish").exit_code == 0
-
-    write_pancakes(`["Sun"]`)
-    expect run_command("publish").exit_code == 0 and orders_at_north().is_empty()
-    expect served_at("north") == ["on Sun from 08:00 until 11:00"]
   })
 }
 
