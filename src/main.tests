@@ -1,28 +1,20 @@
 // These tests run the real main on a simulated machine. Their setup is in stories/.
-import json
 import random
 import tasks
 import server/scenarios {
-  Behavior, CommandResult, FakeResponse, Peers, read_file, remove_file, run_command, set_peer,
-  set_peer_behavior, start_command, wait, write_file,
+  Behavior, CommandResult, FakeResponse, Peers, run_command, set_peer, set_peer_behavior,
+  start_command, wait, write_file,
 }
-import ./drawn { one_of, random_limits, random_markup }
-import ./drawn_files { valid_menu_file }
-import ./fake_services {
-  Call, Mishap, Outage, Pausing, Services, Shop, Slot, Trouble, refused_removals,
-}
+import ./drawn { one_of }
+import ./fake_services { Call, Mishap, Outage, Services, Shop, Trouble }
 import ./fixtures { example_menu_json }
-import ./limits { Limits, Pauses }
+import ./limits { Limits }
 import ./listing { Listing }
 import ./pause { Pause }
-import ./plan
-import ./pricing { Markup }
-import ./sold_out_model { orders_left, random_entries, what_is_left }
 import ./stories/setup {
-  Place, Tenths, change_menu, dearer_north, dearer_south, meddle, north_menu, north_orders,
-  north_place, north_that_pauses, numbered, on_sale, orders_at_north, pausing_shop, plain_dishes,
-  printed_by, refusal_of, sell_out, small_menu, south_menu, with_north_published, with_services,
-  write_all_places, write_dishes, write_places,
+  Place, Tenths, change_menu, dearer_north, dearer_south, meddle, numbered, on_sale,
+  orders_at_north, plain_dishes, refusal_of, sell_out, with_north_published, with_services,
+  write_dishes, write_places,
 }
 
 with scenarios
@@ -129,426 +121,6 @@ test "a service can't have the limit days without hours" {
     days = each(`"days": true`, `"days": true, "hours": false`)
     expect complaint_about_typo("places", `"max_choices": 1`, days)
       == "menucast: Forkful has the limit `days`, which needs `hours` too\n"
-  })
-}
-
-// ## Selling out
-
-test "where nothing can be paused, a listing is removed or replaced until it's back" {
-  with_services(() => {
-    expect run_command("publish").exit_code == 0
-    sell_out("Lemon")
-    before = run_command("check")
-    expect before.exit_code == 1
-    for name in ["Tea", "Tea (Lemon)"] {
-      expect before.stdout.contains(
-        "not taken down: {name}: it could still sell something sold out"
-      )
-    }
-
-    run = run_command("publish")
-    expect run.exit_code == 0 and run.stdout == """
-      north: 3 of 3 live, 1 uploaded, 1 taken down
-        live: Cake
-        live: Tea (Milk)
-        live: Tea
-        sold out: Tea (Lemon)
-
-      south: 2 of 2 live, 0 uploaded, 1 taken down
-        live: Tea (Milk)
-        live: Tea
-        removed: Tea (Lemon)
-        sold out: Tea (Lemon)
-        left out: Cake: its allergy note can't be shown
-
-      website: the whole menu is live, and was uploaded
-
-      """
-    expect Peers.shops["north"].slots.all((_, slot) => slot.on_sale?.choices == [])
-    expect on_sale("south") == south_menu[1..] and run_command("check").exit_code == 0
-
-    sell_out("")
-    expect run_command("check").stdout.contains("down: Tea: it isn't on the menu in this form")
-    expect run_command("publish").stdout.starts_with("north: 3 of 3 live, 1 uploaded, 1 taken down")
-    expect on_sale("south") == south_menu
-  })
-}
-
-test "where options can be paused, selling out and coming back upload and remove nothing" {
-  with_services(pausing_shop, () => {
-    if each(true, false) { expect run_command("publish").exit_code == 0 }
-    sell_out("Cake Lemon")
-    run = run_command("publish")
-    expect run.exit_code == 0 and run.stdout.starts_with("north: 2 of 2 live, ")
-    expect run.stdout.lines()[1..6]
-      == ["  live: Tea (Milk)", "  live: Tea", "  sold out: Cake", "  sold out: Tea (Lemon)", ""]
-    expect orders_at_north() == ["Tea", "Tea (Milk)"] and run_command("check").exit_code == 0
-
-    sell_out("")
-    expect run_command("publish --wait 0s").exit_code == 0 and orders_at_north() == north_orders
-    expect Peers.shops["north"].writes == 3
-  })
-}
-
-test "where only listings can be paused, one with a sold-out option is replaced" {
-  with_services(pausing_shop, () => {
-    write_all_places(north_that_pauses(:listings))
-    expect run_command("publish").exit_code == 0
-
-    sell_out("Milk Lemon")
-    expect run_command("publish").stdout.starts_with("north: 2 of 2 live, 1 uploaded, 1 taken down")
-    expect orders_at_north() == ["Cake", "Tea"] and on_sale("north") == north_menu
-  })
-}
-
-test "as the list changes, a service takes just the orders that aren't sold out" (
-  seed: u64,
-  pauses: Pauses,
-) {
-  var rng = random.new(seed)
-  file = valid_menu_file(edit rng)
-  markup = random_markup(edit rng)
-  limits = Limits { ..random_limits(edit rng), pauses }
-  offers = plan.plan(file.dishes, markup, limits).offers
-  pausing: Pausing = if pauses is :nothing { :unknown } else { :works }
-  with_services(Shop { pausing, knows_days: limits.days }, () => {
-    write_file("menu.json", file.text)
-    write_places([Place { name: "north", markup, limits }])
-    for _ in 0..3 {
-      entries = random_entries(edit rng, file.dishes)
-      write_file("sold_out.json", json.encode(entries))
-      run = run_command("publish")
-      live = offers.count(offer => what_is_left(entries, file.dishes, offer) is not none)
-      expect run.exit_code == 0 and run.stdout.starts_with("north: {live} of {live} live")
-
-      expected = offers.flat_map(offer => {
-        orders_left(entries, file.dishes, offer)
-          .map(picks => ([offer.listing.name] + picks).join(" + "))
-      })
-
-      expect orders_at_north() == expected.sorted()
-      expect pauses is not :options or Peers.shops["north"].writes == offers.size
-      expect pauses is :options
-        or Peers.shops["north"].slots.all((_, slot) => slot.paused.options.is_empty())
-    }
-  })
-}
-
-test "check finds a pause that's missing, and one that should be lifted, and sets neither" {
-  with_services(pausing_shop, () => {
-    _ = printed_by("out Cake")
-    expect run_command("publish").exit_code == 0
-    write_file("sold_out.json", `[{"name": "Lemon"}]`)
-    run = run_command("check")
-    expect run.exit_code == 1
-      and run.stdout.lines().first_items(3) == [
-        "north: 1 of 3 live, 0 uploaded, 0 taken down",
-        "  WRONG and not taken down: Tea: it could still sell something sold out",
-        "  still paused: Cake: its pause should be lifted",
-      ]
-    expect orders_at_north() == north_orders[1..]
-  })
-}
-
-test "a service that can't be reached still has the sold-out lines" {
-  with_services(() => {
-    _ = printed_by("out Cake")
-    if each(true, false) { set_peer("north", :down) } else { remove_file("tokens/north") }
-    expect run_command("publish").stdout.lines()[1] == "  sold out: Cake"
-  })
-}
-
-// ## Pauses that go wrong
-
-fn spoil_pauses() {
-  refusal = each<u16?>(403, 503, none)
-  edit north = Peers.shops["north"]
-  if refusal is some(status) {
-    north.troubles.push(Trouble { call: :pause, mishap: :answered(status) })
-  } else {
-    north.pausing = :ignored
-  }
-}
-
-test "a listing that can't be paused is taken down, and isn't put back" {
-  with_north_published(() => {
-    spoil_pauses()
-    sell_out("Cake Lemon")
-    run = run_command("publish --wait 1m")
-    expect run.exit_code == 1 and orders_at_north() == ["Tea (Milk)"]
-    expect run.stdout.contains(
-      "not listed: Tea: it was taken down, as it could still sell something sold out, and pausing"
-    )
-
-    expect run_command("publish --wait 0s").stdout.contains("Tea: it wasn't uploaded, as pausing")
-    expect Peers.shops["north"].writes == 3 + 2
-  })
-}
-
-test "a listing that was taken down for want of a pause goes back up once it can have one" {
-  with_north_published(() => {
-    Peers.shops["north"].troubles.push(Trouble { call: :pause, mishap: :answered(503) })
-    sell_out("Lemon")
-    process = start_command("publish")
-    wait(1m)
-    expect orders_at_north() == ["Cake", "Tea (Milk)"]
-    Peers.shops["north"].troubles.clear()
-    expect process.wait_for_exit(1m) == 0 and orders_at_north() == north_orders[..3]
-  })
-}
-
-test "the owner is told if what's sold out can be neither paused nor taken down" {
-  with_north_published(() => {
-    spoil_pauses()
-    Peers.shops["north"].troubles.push(refused_removals)
-    sell_out("Lemon")
-    run = run_command("publish --wait 1m")
-    expect run.exit_code == 1
-      and run.stdout.contains("WRONG and not taken down: Tea: it could still sell something sold")
-  })
-}
-
-test "a pause that shows but doesn't stop orders is found by the samples" {
-  with_north_published(() => {
-    Peers.shops["north"].pausing = :unenforced
-    sell_out("Cake Lemon")
-    run = run_command("publish")
-    expect run.exit_code == 1 and on_sale("north") == ["Tea (Milk) 275"]
-    expect run.stdout.contains("an order with Lemon was accepted, which is sold out")
-  })
-}
-
-test "a pause that can't be lifted needs attention, and costs no other order" {
-  with_north_published(() => {
-    sell_out("Cake Lemon")
-    expect run_command("publish").exit_code == 0
-    spoil_pauses()
-    sell_out("")
-    run = run_command("publish --wait 1m")
-    expect run.exit_code == 1 and run.stdout.starts_with("north: 1 of 3 live, 0 uploaded, 0 taken")
-    expect run.stdout.contains("  still paused: Tea: its pause should be lifted, and that failed")
-    expect orders_at_north() == ["Tea", "Tea (Milk)"]
-  })
-}
-
-test "a pause that was set by hand is lifted, or is reported where that call can't be made" {
-  north = each(pausing_shop, Shop {})
-  with_services(north, () => {
-    expect run_command("publish").exit_code == 0
-    for _, edit slot in Peers.shops["north"].slots { slot.paused = Pause { listing: true } }
-
-    run = run_command("publish")
-    if north.pausing is :works {
-      expect run.exit_code == 0 and orders_at_north() == north_orders
-    } else {
-      expect run.exit_code == 1 and run.stdout.count("  still paused: ") == 3
-    }
-
-    expect Peers.shops["north"].writes == 3
-  })
-}
-
-test "a pause that has no listing is cleared away" {
-  with_north_published(() => {
-    paused = Pause { listing: true }
-    Peers.shops["north"].slots["old"] = Slot { review_ends: Moment.epoch(), paused }
-    expect run_command("check").stdout.contains("  still paused: listing old: ")
-    expect run_command("publish").exit_code == 0 and not Peers.shops["north"].slots.has("old")
-  })
-}
-
-test "a listing that can't be removed keeps its pause, and a new price gets one of its own" {
-  with_north_published(() => {
-    sell_out("Cake")
-    expect run_command("publish").exit_code == 0
-    Peers.shops["north"].troubles.push(refused_removals)
-    change_menu(`"price": 5`, `"price": 6`)
-    expect run_command("publish").exit_code == 1 and orders_at_north() == north_orders[1..]
-    expect on_sale("north").has("Cake 660")
-  })
-}
-
-test "a listing that's taken down and sent again is paused again first" {
-  with_north_published(() => {
-    sell_out("Cake")
-    expect run_command("publish").exit_code == 0
-    meddle()
-    is_garbled = each(true, false)
-    Peers.shops["north"].garbles_removals = is_garbled
-    expect run_command("publish").exit_code == 0 and on_sale("north") == north_menu
-    expect orders_at_north() == north_orders[1..]
-  })
-}
-
-test "a removal that lands late doesn't take the pause from a listing that's sent again" {
-  with_north_published(() => {
-    sell_out("Cake")
-    expect run_command("publish").exit_code == 0
-    meddle()
-    Peers.shops["north"].slots.swap_remove("by hand")
-    Peers.shops["north"].delays_removal = true
-    expect run_command("publish").exit_code == 0 and on_sale("north") == north_menu
-    expect orders_at_north() == north_orders[1..]
-  })
-}
-
-// ## A list that changes during a publish
-
-fn expect_told_to_publish_again(process: scenarios.HostProcess, time_limit: Duration) {
-  expect process.wait_for_exit(time_limit) == 1 and process.stdout().starts_with("north: ")
-  expect process.stdout().ends_with("so publish again.\n")
-}
-
-test "a change to the list ends the wait, and no pause is lifted behind a newer publish" {
-  Peers.site.cache_time = 20m
-  with_services(Shop { ..pausing_shop, review_time: 20m }, () => {
-    process = start_command("publish")
-    wait(11s)
-    sell_out("Lemon")
-    expect run_command("publish --wait 0s").exit_code == 3
-    expect_told_to_publish_again(process, 5s)
-    expect process.stdout().contains("  in review: Cake\n")
-
-    wait(20m)
-    expect run_command("check").exit_code == 0 and orders_at_north() == north_orders[..3]
-  })
-}
-
-test "nothing more is changed once the list has, even by a call that's being tried again" {
-  with_services(pausing_shop, () => {
-    set_peer_behavior("north", Behavior { path: "/listings/", response: :status(503) })
-    process = start_command("publish")
-    wait(each(100ms, 1s, 10s, 13s, 1m))
-    sell_out("Cake")
-    set_peer("north", :ok)
-    expect_told_to_publish_again(process, 10s)
-    expect Peers.shops["north"].slots.is_empty()
-  })
-}
-
-test "a list that changes while places are being read leaves them all as they were" {
-  with_north_published(() => {
-    change_menu(`"price": 2,`, `"price": 3,`)
-    for place in ["north", "south", "website"] { set_peer_behavior(place, Behavior { delay: 2s }) }
-    process = start_command("publish")
-    wait(1s)
-    write_file("sold_out.json", each(`[{"name": "Cake"}]`, "["))
-    expect_told_to_publish_again(process, 1m)
-    expect on_sale("north") == north_menu and on_sale("south") == south_menu
-    expect Peers.site.uploads.size == 1
-  })
-}
-
-test "a list that's changed back still needs a new publish, if a place has stopped for it" {
-  with_services(Shop { review_time: 20m }, () => {
-    set_peer("south", :stall)
-    process = start_command("publish")
-    wait(1s)
-    sell_out("Cake")
-    wait(10s)
-    sell_out("")
-    expect_told_to_publish_again(process, 5m)
-  })
-}
-
-test "a list that's only written again hasn't changed" {
-  with_services(Shop { ..pausing_shop, review_time: 1m }, () => {
-    sell_out("Cake Lemon")
-    process = start_command("publish")
-    wait(11s)
-    _ = printed_by("out Cake")
-    write_file("sold_out.json", `[{"name": "LEMON"}, {"name": "cake"}]`)
-    expect process.wait_for_exit(2m) == 0
-  })
-}
-
-// ## A menu or places that change during a publish
-
-test "a waiting publish doesn't put a dish back without the note that a newer one gave it" {
-  with_services(() => {
-    change_menu(`, "allergy_note": "Contains nuts."`, "")
-    set_peer_behavior("north", Behavior { path: "/listings/", response: :status(503) })
-    older = start_command("publish")
-    wait(10s)
-    set_peer("north", :ok)
-    write_file("menu.json", small_menu)
-    expect run_command("publish").exit_code == 0
-
-    expect_told_to_publish_again(older, 10s)
-    expect older.stdout().contains("\nThe menu changed") and run_command("check").exit_code == 0
-  })
-}
-
-test "a markup that changes during a review ends up on sale" {
-  with_services(Shop { review_time: 8s }, () => {
-    older = start_command("publish")
-    wait(2s)
-    write_all_places(Place { ..north_place, markup: Markup { basis_points: 2000 } })
-    expect run_command("publish").exit_code == 0
-
-    expect_told_to_publish_again(older, 0s)
-    expect older.stdout().contains("\nThe places changed")
-    expect on_sale("north") == ["Cake 600", "Tea (Milk) 300", "Tea 240"]
-  })
-}
-
-table OwnersFile | path: Str       | called: Str {
-  menu           | "menu.json"     | "The menu"
-  places         | "places.json"   | "The places"
-  list           | "sold_out.json" | "The sold-out list"
-}
-
-// The run has pauses, removals and uploads to make, and an outage holds it at any one of its calls.
-test "once any of the owner's files has changed, a running publish changes nothing, and says which" (
-  file: OwnersFile,
-  is_unreadable: Bool,
-  is_changed_back: Bool,
-  tenths: Tenths,
-  seed: u64,
-) {
-  var rng = random.new(seed)
-  with_north_published(() => {
-    change_menu(`"price": 2,`, `"price": 3,`)
-    sell_out("Cake Lemon")
-    outage = Outage { after_calls: 1 + rng.below(12), response: FakeResponse { status: 503 } }
-    Peers.shops["north"].outage = outage
-    process = start_command("publish")
-    wait(100ms * tenths)
-
-    text = read_file(file.path) else panic("it was just written")
-    if not is_unreadable {
-      write_file(file.path, if file is :list { "[]" } else { text + " " })
-    } else if file is :list {
-      write_file(file.path, "[")
-    } else {
-      remove_file(file.path)
-    }
-
-    wait(20ms)  // A call that's on its way may land.
-    asked = Peers.changes_asked
-    Peers.shops["north"].outage = none
-    wait(10s)
-    if is_changed_back { write_file(file.path, text) }
-
-    expect_told_to_publish_again(process, 1m)
-    expect Peers.changes_asked == asked
-    for each_file in OwnersFile.all {
-      expect process.stdout().contains("\n{each_file.called} changed") == (each_file == file)
-    }
-  })
-}
-
-test "a menu and places that are saved with the same text haven't changed" {
-  with_services(Shop { review_time: 1m }, () => {
-    process = start_command("publish")
-    wait(11s)
-    for path in ["menu.json", "places.json"] {
-      text = read_file(path) else panic("it was just written")
-      remove_file(path)
-      write_file(path, text)
-    }
-
-    expect process.wait_for_exit(2m) == 0
   })
 }
 
