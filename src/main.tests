@@ -1,5 +1,5 @@
-// These tests run the real main on a simulated machine. They preview the example, and
-// make mistakes in its files. Every other subject has a file in stories/.
+// These tests run the real main on a simulated machine. They preview the example, and make
+// mistakes in its files. Every other subject has a file in stories/.
 import server/scenarios { CommandResult, Peers, run_command, write_file }
 import ./fake_services { Services }
 import ./fixtures { example_menu_json }

@@ -6,7 +6,7 @@ import ../limits { Limits }
 import ../main { with_files }
 import ./setup {
   Place, north_place, on_sale, orders_at_north, pauses_of, printed_by, refusal_of, sell_out,
-  south_place, with_services, write_all_places,
+  south_place, with_services, write_dishes, write_all_places,
 }
 
 with scenarios
@@ -168,6 +168,21 @@ test "days that are empty, unknown or repeated are a mistake in the menu" {
   with_weekly_menu(() => {
     write_pancakes(each("[]", `["Mon", "Tues"]`, all_seven.replace("Sun", "Sat")))
     expect refusal_of("preview").starts_with(`menucast: in the menu, "dishes[0].hours.days`)
+  })
+}
+
+test "a combination can't serve a dish on a day when it isn't made" {
+  with_weekly_menu(() => {
+    dishes = `
+      {"name": "Roast", "price": 18, "hours": {"from": "12:00", "until": "16:00", "days": ["Sun"]}},
+      {"name": "Weekend deal", "price": 20,
+       "hours": {"from": "12:00", "until": "15:00", "days": ["Sat", "Sun"]},
+       "choices": [{"name": "Main", "options": [
+         {"name": "Beef", "serves": {"dish": "Roast"}}, {"name": "Salad"}]}]}
+      `
+    write_dishes([dishes])
+    expect refusal_of("preview")
+      == "menucast: in the menu, Weekend deal: Roast is only made on Sun from 12:00 until 16:00\n"
   })
 }
 

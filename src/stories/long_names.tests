@@ -1,25 +1,12 @@
 // What the preview shows of dishes whose names would be too long.
-import server/scenarios { Peers, write_file }
+import server/scenarios { Peers }
 import ../fake_services { Services }
 import ../fixtures { roomy }
 import ../limits { Limits }
-import ../main { with_files }
-import ./setup { Place, printed_by, ten_percent, write_dishes, write_places }
+import ./setup { Place, preview_of, ten_percent }
 
 with scenarios
 with Peers = Services {}
-
-fn preview_of(dishes: Str, services: [Place], sold_out: Str = "[]") -> Text {
-  var printed = ""
-  with_files([], () => {
-    write_dishes([dishes])
-    write_places(services)
-    write_file("sold_out.json", sold_out)
-    printed = printed_by("preview")
-  })
-
-  printed
-}
 
 fn quattro_formaggi(forbidden: Str = "[]") -> Text {
   dish = `
@@ -87,6 +74,26 @@ test "no extra gives way where the sizes fit in the name" {
       Quattro formaggi pizza (Large)  $16.00
         Contains milk.
         Extras, up to 2: Olives +$1.00, Ham +$2.00
+
+    """
+}
+
+test "each extra that gives way has the reason that's true of it" {
+  pizza = `
+    {"name": "Quattro formaggi pizza", "price": 12, "choices": [
+      {"name": "Size", "options": [{"name": "Small"}, {"name": "Large", "price": 4}]},
+      {"name": "Extras", "min": 0, "max": 3, "options": [
+        {"name": "Ham", "price": 2}, {"name": "Olives", "price": 1}, {"name": "Egg", "price": 1}]}],
+     "forbidden": [["Small", "Ham"], ["Large", "Olives"]]}
+    `
+  service = Place { name: "Dashly", limits: Limits { ..roomy, max_name_length: 28 } }
+  expect preview_of(pizza, [service]) == """
+    Dashly: 1 listing
+      Quattro formaggi pizza  $12.00
+        Size, pick 1: Small, Large +$4.00
+        Extras, up to 1: Egg +$1.00
+      left out: Quattro formaggi pizza (Ham): offering it would make a listing's name too long
+      left out: Quattro formaggi pizza (Olives): its name is too long
 
     """
 }

@@ -8,13 +8,14 @@ import ../drawn { random_limits, random_markup }
 import ../drawn_files { valid_menu_file }
 import ../fake_services { Pausing, Services, Shop, Slot, Trouble, refused_removals }
 import ../limits { Limits, Pauses }
+import ../main { with_files }
 import ../pause { Pause }
 import ../plan
 import ../sold_out_model { orders_left, random_entries, what_is_left }
 import ./setup {
   Place, change_menu, meddle, north_menu, north_orders, north_that_pauses, on_sale, orders_at_north,
   pausing_shop, printed_by, sell_out, south_menu, with_north_published, with_services,
-  write_all_places, write_places,
+  write_all_places, write_dishes, write_places,
 }
 
 with scenarios
@@ -153,6 +154,20 @@ test "a service that can't be reached still has the sold-out lines" {
     _ = printed_by("out Cake")
     if each(true, false) { set_peer("north", :down) } else { remove_file("tokens/north") }
     expect run_command("publish").stdout.lines()[1] == "  sold out: Cake"
+  })
+}
+
+test "a service with no token has just the reason and the sold-out lines" {
+  with_files([("sold_out.json", `[{"name": "cake"}]`)], () => {
+    write_dishes([`{"name": "Soup", "price": 6}`, `{"name": "Cake", "price": 5}`])
+    write_places([Place { name: "Dashly" }])
+    run = run_command("publish --wait 0s")
+    expect run.exit_code == 1 and run.stdout == """
+      Dashly: UNKNOWN what's live: its token can't be used: the token file: it can't be read: missing
+        sold out: Cake
+
+      """
+    expect printed_by("back --all") == "nothing is sold out\n"
   })
 }
 

@@ -61,6 +61,18 @@ pub fn write_places(services: [Place], has_website: Bool = false) {
 
 pub const ten_percent = Markup { basis_points: 1000 }
 
+pub fn preview_of(dishes: Str, services: [Place], sold_out: Str = "[]") -> Text {
+  var printed = ""
+  with_files([], () => {
+    write_dishes([dishes])
+    write_places(services)
+    write_file("sold_out.json", sold_out)
+    printed = printed_by("preview")
+  })
+
+  printed
+}
+
 // ## A small menu, with a website and two services
 
 pub const small_menu = `
