@@ -141,6 +141,22 @@ test "what's sold out is taken down once the wait is over, if its pause hasn't h
   })
 }
 
+test "so it is if the wait runs out while other listings are being removed" {
+  with_flat_north(() => {
+    names = numbered(60)
+    write_dishes(plain_dishes(names, 1))
+    expect run_command("publish").exit_code == 0
+    sell_out(names.join(" "))
+    Peers.shops["north"].troubles = [
+      Trouble { call: :pause, mishap: :dropped },
+      Trouble { call: :removal, mishap: :slow(2s) },
+    ]
+
+    run = run_command("publish --wait {each(4..10)}s")
+    expect run.exit_code == 1 and orders_at_north().is_empty()
+  })
+}
+
 // These are the times from before calls took turns: six batches that hang, or three and two reads.
 test "a service that answers nothing takes no longer for the turns" {
   (answers_reads, time_limit) = each((true, 340s), (false, 485s))
