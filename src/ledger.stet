@@ -3,7 +3,7 @@ import ./calls { Answer, Failure, put_off }
 import ./listing { Listing }
 import ./menu { Order }
 import ./pause { Pause }
-import ./service_api { Entry, Held }
+import ./service_api { CatalogEntry, Held }
 import ./stock { Item, Stock }
 import ./turns { Step, Turns }
 
@@ -12,10 +12,10 @@ const sells_sold_out = "it could still sell something sold out"
 
 pub data Ledger {
   can_pause: Bool,
-  shortages: Map<Text, Pause>,        // by name, what's sold out of each listing
-  wanted: Map<Text, Item>,            // by id, as are the other maps
-  entries: Map<Text, Entry> = Map(),  // as last read, but for the removals and pauses since
-  failures: Map<Text, Text> = Map(),  // what last went wrong with each
+  shortages: Map<Text, Pause>,               // by name, what's sold out of each listing
+  wanted: Map<Text, Item>,                   // by id, as are the other maps
+  entries: Map<Text, CatalogEntry> = Map(),  // as last read, but for the removals and pauses since
+  failures: Map<Text, Text> = Map(),         // what last went wrong with each
   pricings: Map<Text, Pricing> = Map(),
   pause_failures: Map<Text, Failure> = Map(),  // why each doesn't have the pause that it should
   just_paused: Set<Text> = Set(),  // the ids whose new pause hasn't been read back
@@ -43,7 +43,7 @@ pub fn Ledger.new(stock: Stock) -> Ledger {
 
 // Whether the service holds, on sale or in review, what the menu doesn't say, has priced it wrong,
 // or hasn't paused what's sold out.
-pub spec fn Ledger.is_wrong(self, id: Text, entry: Entry) -> Bool {
+pub spec fn Ledger.is_wrong(self, id: Text, entry: CatalogEntry) -> Bool {
   item = @wanted.get(id) else return true
   @pricings.get(id) is some(:wrong(_))
     or departs_from(item.offer.listing, entry.on_sale)
@@ -62,7 +62,7 @@ spec fn departs_from(wanted: Listing, held: Held) -> Bool {
 }
 
 // Returns why an entry mustn't stay on the service, or none if it may.
-pub fn Ledger.fault(self, id: Text, entry: Entry) -> Text? {
+pub fn Ledger.fault(self, id: Text, entry: CatalogEntry) -> Text? {
   claim (result is not none) == @is_wrong(id, entry)
 
   if @lasting_fault(id, entry) is some(fault) { return fault }
@@ -73,14 +73,14 @@ pub fn Ledger.fault(self, id: Text, entry: Entry) -> Text? {
 }
 
 // Returns a fault that no pause would mend.
-fn Ledger.lasting_fault(self, id: Text, entry: Entry) -> Text? {
+fn Ledger.lasting_fault(self, id: Text, entry: CatalogEntry) -> Text? {
   item = @wanted.get(id) else return @why_unwanted(entry)
   if @pricings.get(id) is some(:wrong(mistake)) { return mistake }
 
   difference(item.offer.listing, entry.on_sale) else difference(item.offer.listing, entry.in_review)
 }
 
-fn Ledger.why_unwanted(self, entry: Entry) -> Text {
+fn Ledger.why_unwanted(self, entry: CatalogEntry) -> Text {
   for held in [entry.on_sale, entry.in_review] {
     :listing(shown) = held else continue
     short = @shortages.get(shown.name) else continue
@@ -184,7 +184,7 @@ pub fn Ledger.to_upload(self) -> List<Text> {
 }
 
 // Whether a version is on sale that hasn't been seen to be priced right.
-fn Ledger.is_unpriced(self, id: Text, entry: Entry) -> Bool {
+fn Ledger.is_unpriced(self, id: Text, entry: CatalogEntry) -> Bool {
   entry.on_sale is not :nothing and @pricings.get(id) != :right(entry.on_sale, entry.paused)
 }
 
@@ -211,7 +211,7 @@ pub fn Ledger.awaited(self) -> Text? {
   if count == 0 { none } else { count.with_noun("listing", "listings") }
 }
 
-pub fn Ledger.note_read(edit self, take entries: Map<Text, Entry>) {
+pub fn Ledger.note_read(edit self, take entries: Map<Text, CatalogEntry>) {
   @entries = entries
   @unknown_because = none
 
@@ -229,7 +229,7 @@ pub fn Ledger.note_read(edit self, take entries: Map<Text, Entry>) {
 
 // Takes from a reading just what's wrong, or was, since the calls that are under way may have
 // overtaken the rest.
-pub fn Ledger.note_faults(edit self, read: Map<Text, Entry>) {
+pub fn Ledger.note_faults(edit self, read: Map<Text, CatalogEntry>) {
   for id in @to_take_down() {
     if read.get(id) is some(entry) { @entries[id] = entry } else { @entries.swap_remove(id) }
   }
@@ -264,7 +264,7 @@ pub fn Ledger.note_not_taken_down(edit self, id: Text, failure: Failure) {
 
 pub fn Ledger.note_paused(edit self, id: Text) {
   sent = @pause_for(id)
-  @entries.get_or_insert(id, Entry {}).paused = sent
+  @entries.get_or_insert(id, CatalogEntry {}).paused = sent
   @just_paused.add(id)
   @pause_failures.swap_remove(id)
 }
@@ -314,7 +314,7 @@ pub fn Ledger.dropped(self) -> List<Text> {
   Set.of(@taken_down.values()).difference(wanted).keys()
 }
 
-fn name_of(id: Text, entry: Entry) -> Text {
+fn name_of(id: Text, entry: CatalogEntry) -> Text {
   for held in [entry.on_sale, entry.in_review, entry.rejected?.listing else :nothing] {
     if held is :listing(listing) { return listing.name }
   }

@@ -10,9 +10,9 @@ pub type Api { client: web.Client }
 
 pub fn Api.new(take client: web.Client) -> Api { Api { client } }
 
-// What a service holds under one id. An upload is in review until it's rejected, or replaces what's
-// on sale. A pause holds for both, and may come before either.
-pub data Entry {
+// What a service's catalog holds under one id. An upload is in review until it's rejected, or
+// replaces what's on sale. A pause holds for both, and may come before either.
+pub data CatalogEntry {
   on_sale: Held = :nothing,
   in_review: Held = :nothing,
   rejected: Rejection? = none,
@@ -25,7 +25,9 @@ pub data Rejection { listing: Held, reason: Text }
 pub type Held = nothing | listing(Listing) | unreadable
 
 // Whether customers can order it, now or once a review ends.
-pub fn Entry.can_be_sold(self) -> Bool { @on_sale is not :nothing or @in_review is not :nothing }
+pub fn CatalogEntry.can_be_sold(self) -> Bool {
+  @on_sale is not :nothing or @in_review is not :nothing
+}
 
 data Catalog is Json { listings: List<RawEntry> }
 
@@ -51,14 +53,14 @@ fn paused(raw: RawJson?) -> Pause {
   json.try_decode<Pause>(value.text()) else Pause {}
 }
 
-pub fn Api.entries(self) -> Map<Text, Entry> {
+pub fn Api.entries(self) -> Map<Text, CatalogEntry> {
   // An expanded menu repeats each description many times, and can pass the usual limit on a body.
   request = web.Request { max_body: 1 << 30, decompress: true, timeout: 30s }
   catalog = @client.request("/listings", request).parse_json<Catalog>()
-  var entries = Map<Text, Entry>()
+  var entries = Map<Text, CatalogEntry>()
   for raw in catalog.listings {
     if entries.has(raw.id) { fail error.other("two of its listings have the same id") }
-    entries[raw.id] = Entry {
+    entries[raw.id] = CatalogEntry {
       on_sale: held(raw.on_sale),
       in_review: held(raw.in_review),
       rejected: raw.rejected.map(each => Rejection {

@@ -18,7 +18,7 @@ test "every field of an entry but its id may be missing or null" {
   if is_given(edit inner, "listing", text) { rejection.listing = :listing(pie) }
   if is_given(edit inner, "reason", `"rude"`) { rejection.reason = "rude" }
 
-  var entry = Entry {}, outer: List<Text> = [`"id": "a"`]
+  var entry = CatalogEntry {}, outer: List<Text> = [`"id": "a"`]
   if is_given(edit outer, "on_sale", text) { entry.on_sale = :listing(pie) }
   if is_given(edit outer, "in_review", text) { entry.in_review = :listing(pie) }
   if is_given(edit outer, "rejected", object(inner)) { entry.rejected = rejection }
@@ -38,7 +38,7 @@ test "a pause that makes no sense counts as none, and hides nothing else" {
   body = `{"listings": [{"id": "a", "paused": ` + nonsense + "}]}"
   with Http = web.FakeHttp { replies: [web.reply(200, body)] } {
     api = Api(web.Client { site: web.site("https://service.example") })
-    expect api.entries() == Map.of_pairs([(Text("a"), Entry {})])
+    expect api.entries() == Map.of_pairs([(Text("a"), CatalogEntry {})])
   }
 }
 

@@ -1,4 +1,5 @@
-// What's sold out, worked out slowly from the ticket's words. It calls none of the code's helpers.
+// What's sold out, worked out slowly from README.md's "Selling out". It calls none of the code's
+// helpers.
 import random
 import unicode
 import ./drawn { one_of, selections }

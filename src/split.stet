@@ -70,9 +70,9 @@ pub fn split(whole: Variant, target: Target, max_offers: Int) -> Attempt<Parts> 
         and has_reason(part.variant, part.reason, target.limits)
     }
 
-    (decided, step) = decide(next, target)
-    var variant = decided
-    match step {
+    (narrowed, decision) = decide(next, target)
+    var variant = narrowed
+    match decision {
       :drop => dead_ends += 1
       :omit(reason) => {
         dead_ends += 1
@@ -118,9 +118,9 @@ pub spec fn has_reason(variant: Variant, reason: Reason, limits: Limits) -> Bool
   rules.is_true(reason, variant.dish.value, variant.named(), limits)
 }
 
-type Step = drop | omit(Reason) | split_on(Text) | list
+type Decision = drop | omit(Reason) | split_on(Text) | list
 
-spec fn Step.suits(self, variant: Variant, target: Target) -> Bool {
+spec fn Decision.suits(self, variant: Variant, target: Target) -> Bool {
   match self {
     :drop => every order: Order {
       not (variant.covers(order) and rules.kitchen_makes(variant.dish.value, order))
@@ -132,29 +132,29 @@ spec fn Step.suits(self, variant: Variant, target: Target) -> Bool {
 }
 
 // Returns a part in the form that it's to take, and what to do with it.
-fn decide(part: Variant, target: Target) -> (Variant, Step) {
+fn decide(part: Variant, target: Target) -> (Variant, Decision) {
   claim is_narrowed(result.0, part) and result.1.suits(result.0, target)
 
   var narrowed = copy part
   narrowed.narrow()
-  step = next_step(narrowed, target)
-  if not target.shortens_names { return (narrowed, step) }
+  decision = decision_for(narrowed, target)
+  if not target.shortens_names { return (narrowed, decision) }
 
-  if step is :omit(:long_name) and shorten(part, narrowed, target) is some(shortened) {
+  if decision is :omit(:long_name) and shorten(part, narrowed, target) is some(shortened) {
     return shortened
   }
 
   // Splitting the part as it was keeps apart the options that a customer must take, which can leave
   // the name, from those that were split on, which tell one listing from another.
-  if step is :split_on(_) { (part, step) } else { (narrowed, step) }
+  if decision is :split_on(_) { (part, decision) } else { (narrowed, decision) }
 }
 
 // Takes out of the name the options that narrowing put there, and shows them as choices. It's none
 // if the service can't show enough of them for the name to fit.
-fn shorten(part: Variant, narrowed: Variant, target: Target) -> (Variant, Step)? {
+fn shorten(part: Variant, narrowed: Variant, target: Target) -> (Variant, Decision)? {
   proved require is_narrowed(narrowed, part)
-  claim if result is some((variant, step)) {
-    is_narrowed(variant, part) and step.suits(variant, target)
+  claim if result is some((variant, decision)) {
+    is_narrowed(variant, part) and decision.suits(variant, target)
   }
 
   limits = target.limits
@@ -180,7 +180,7 @@ fn shorten(part: Variant, narrowed: Variant, target: Target) -> (Variant, Step)?
   }
 
   if to_split is some(name) { return (part, :split_on(name)) }
-  (shown, next_step(shown, target))
+  (shown, decision_for(shown, target))
 }
 
 // For each choice, the options that a customer must take from it, if the service can show them all.
@@ -198,7 +198,7 @@ fn showable_musts(part: Variant, narrowed: Variant, target: Target) -> List<List
     .sorted_by(names => names.join(", ").char_count())
 }
 
-fn next_step(variant: Variant, target: Target) -> Step {
+fn decision_for(variant: Variant, target: Target) -> Decision {
   claim if result is :drop {
     every order: Order {
       not (variant.covers(order) and rules.kitchen_makes(variant.dish.value, order))

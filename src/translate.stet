@@ -200,7 +200,7 @@ fn is_never_made(dish: Frozen<Dish>, names: Frozen<Names>) -> Bool {
   }
 
   limits = Limits {
-    max_allergy_note_length: 1 << 56,
+    max_allergy_note_length: Size.largest(),  // This limit can't be left unset, as the others can.
     option_allergy_notes: true,
     priced_options: true,
     multiple_picks: true,
