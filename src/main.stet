@@ -8,7 +8,8 @@ import sockets
 import system
 import tasks
 import ./menu { Menu }
-import ./menu_file { Mistake }
+import ./menu_file
+import ./owners_input { Mistake }
 import ./page
 import ./places { Places }
 import ./report

@@ -2,19 +2,9 @@
 part menu_file_rules
 
 import json { Json }
-import unicode
 import ./menu { Choice, Dish, Hours, Menu, Option, Order, Serving }
+import ./owners_input { Line, Mistake, Price, repeated }
 import ./rules
-
-pub type Amount = Decimal(2)
-pub type Price = Amount where 0 <= it <= 1_000_000
-
-// Text that a customer sees on one line.
-pub type Line = Text where is_line(it), "must be one line of text that isn't blank"
-
-fn is_line(text: Str) -> Bool {
-  not unicode.trim(text).is_empty() and not text.chars.any(c => c.is_unsafe_to_print())
-}
 
 data MenuEntry is Json { restaurant: Line, currency: Line = "$", dishes: List<DishEntry> }
 
@@ -32,8 +22,6 @@ data DishEntry {
 data ChoiceEntry { name: Line, min: Size = 1, max: Size = 1, options: List<OptionEntry> }
 data OptionEntry { name: Line, price: Price = 0, allergy_note: Line?, serves: ServingEntry? }
 data ServingEntry { dish: Text, options: List<Text> = [] }
-
-pub data Mistake { message: Text }
 
 pub fn parse(source: [u8]) -> Menu {
   claim if succeeds {
@@ -75,20 +63,6 @@ fn read_dishes(entries: [DishEntry]) -> List<Dish> {
 
   prove every dish in plain { dishes.has(dish) }
   dishes
-}
-
-pub fn repeated(names: [Text]) -> Text? {
-  claim if result is none { rules.has_no_repeats(names) }
-
-  var seen = Set<Text>()
-  for at, name in names {
-    invariant rules.has_no_repeats(names[..at])
-      and every earlier in names[..at] { seen.has(unicode.name_key(earlier)) }
-
-    if not seen.add(unicode.name_key(name)) { return name }
-  }
-
-  none
 }
 
 fn DishEntry.is_combination(self) -> Bool {

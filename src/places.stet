@@ -7,7 +7,7 @@ import url
 import web
 import ./limits { Limits }
 import ./menu { Menu }
-import ./menu_file { Line, Mistake, Price, repeated }
+import ./owners_input { Line, Mistake, Price, repeated }
 import ./plan
 import ./pricing { Markup, Rounding }
 import ./translate { Translation, accounts_for }

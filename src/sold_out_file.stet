@@ -2,7 +2,7 @@
 import io
 import json
 import ./menu { Menu }
-import ./menu_file { Mistake }
+import ./owners_input { Mistake }
 import ./sold_out { Entry, SoldOut }
 
 pub type Change = add(List<Entry>) | remove(List<Entry>) | clear

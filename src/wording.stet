@@ -1,6 +1,6 @@
 // How prices and choices are put to people, on the website and in reports alike.
 import ./menu { Choice, Hours, Option }
-import ./menu_file { Amount }
+import ./owners_input { Amount }
 
 pub fn money(currency: Str, cents: Int) -> Text { "{currency}{Amount.units(cents)}" }
 
