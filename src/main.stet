@@ -58,13 +58,21 @@ Options is cli.Cli { command as "COMMAND" }
 Out is cli.Cli { names as "NAME", dish as "--dish DISH" }
 Back is cli.Cli { names as "NAME", dish as "--dish DISH" }
 
-fn read_menu(path: Path) -> Menu {
-  source = io.read(path) catch e { fail Mistake { message: "{e}" } }
+fn Options.menu_path(self) -> Path { @menu?.path() else "menu.json" }
+fn Options.places_path(self) -> Path { @places?.path() else "places.json" }
+fn Options.list_path(self) -> Path { @sold_out?.path() else "sold_out.json" }
+fn Options.tokens_path(self) -> Path { @tokens?.path() else "tokens" }
+
+fn read_menu(options: Options) -> Menu {
+  source = io.read(options.menu_path()) catch e { fail Mistake { message: "{e}" } }
   menu_file.parse(source) catch e { fail Mistake { message: "in the menu, {e.message}" } }
 }
 
-fn Options.menu_path(self) -> Path { @menu?.path() else "menu.json" }
-fn Options.places_path(self) -> Path { @places?.path() else "places.json" }
+fn read_menu_and_list(options: Options) -> (Menu, SoldOut) {
+  master = read_menu(options)
+  gone = sold_out_file.read(options.list_path(), master)
+  (master, gone)
+}
 
 fn read_places() -> Places {
   listed = settings.load(
@@ -79,31 +87,37 @@ fn read_places() -> Places {
 
 fn entries(names: [Text], dish: Text?) -> List<Entry> { names.map(name => Entry { name, dish }) }
 
-fn change_list(list: Path, master: Menu, asked: sold_out_file.Change) -> u8 {
-  lines = sold_out_file.change(list, master, asked).lines(master.dishes)
+fn change_list(options: Options, asked: sold_out_file.Change) -> u8 {
+  master = read_menu(options)
+  lines = sold_out_file.change(options.list_path(), master, asked).lines(master.dishes)
   if lines.is_empty() { Console.print("nothing is sold out") } else { print_sections([lines]) }
 
   0
 }
 
-fn preview(master: Menu, gone: SoldOut, listed: Places) -> u8 {
-  print_sections(listed.services.map(service => {
+fn preview(options: Options) -> u8 {
+  (master, gone) = read_menu_and_list(options)
+  print_sections(read_places().services.map(service => {
     report.preview(service.name, master, service.plan(master), gone)
   }))
 
   0
 }
 
-fn visit_places(
-  master: Menu,
-  menu: Snapshot,
-  places: Snapshot,
-  list: Path,
-  tokens: Path,
-  purpose: visit.Purpose,
-) -> u8 {
-  gone = sold_out_file.read(list, master)
-  watch = Watch { menu, places, list, began_with: gone }
+fn print_page(options: Options) -> u8 {
+  (master, gone) = read_menu_and_list(options)
+  Console.print(page.page(master, gone))
+  0
+}
+
+fn visit_places(options: Options, purpose: visit.Purpose) -> u8 {
+  texts: List<Snapshot> = [
+    Snapshot.of_text(:menu, options.menu_path()),
+    Snapshot.of_text(:places, options.places_path()),
+  ]
+  (master, gone) = read_menu_and_list(options)
+  watch = Watch { files: texts + [Snapshot.of_list(options.list_path(), gone)] }
+  tokens = options.tokens_path()
   visits = visit.prepare(master, gone, read_places())
 
   // The report tells of failed calls, so the client needn't log them.
@@ -137,22 +151,14 @@ fn run(options: Options) -> u8 {
       and website.publish never called
   }
 
-  menu = Snapshot.of(options.menu_path())
-  places = Snapshot.of(options.places_path())
-  master = read_menu(options.menu_path())
-  tokens = options.tokens?.path() else "tokens"
-  list = options.sold_out?.path() else "sold_out.json"
   match options.command {
-    :preview => preview(master, sold_out_file.read(list, master), read_places())
-    :page => {
-      Console.print(page.page(master, sold_out_file.read(list, master)))
-      0
-    }
-    :publish(given) => visit_places(master, menu, places, list, tokens, :publish(given.wait))
-    :check => visit_places(master, menu, places, list, tokens, :look)
-    :out(given) => change_list(list, master, :add(entries(given.names, given.dish)))
-    :back(given) if given.all => change_list(list, master, :clear)
-    :back(given) => change_list(list, master, :remove(entries(given.names, given.dish)))
+    :preview => preview(options)
+    :page => print_page(options)
+    :publish(given) => visit_places(options, :publish(given.wait))
+    :check => visit_places(options, :look)
+    :out(given) => change_list(options, :add(entries(given.names, given.dish)))
+    :back(given) if given.all => change_list(options, :clear)
+    :back(given) => change_list(options, :remove(entries(given.names, given.dish)))
   }
 }
 

@@ -10,8 +10,6 @@ import ./stock { Stock }
 import ./turns { Step }
 import ./watch { Watch }
 
-const poll_interval = 5s
-
 // How long after a try has failed it's taken that the service may still act on it.
 const settling_time = 1m
 
@@ -68,7 +66,7 @@ pub fn publish(
 
     if awaited != announced { announce(awaited) }
     announced = awaited
-    if not watch.sleep(min(poll_interval, time_left)) { return ledger }
+    if not watch.sleep_until_next_poll(time_left) { return ledger }
 
     // Failed pauses, removals and samples come round again above. Failed uploads have to be sent
     // anew.

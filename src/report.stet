@@ -123,14 +123,8 @@ pub fn outdated(changed: [Source]) -> Section {
 
   Section {
     verdict: :needs_attention,
-    lines: changed.map(source => Text(change_to(source))) + ["{at_stake}, so publish again."],
+    lines: changed.map(source => source.warning()) + ["{at_stake}, so publish again."],
   }
-}
-
-table change_to(source: Source) -> Str {
-  :menu   => "The menu changed, or couldn't be read again, so this report is of the old one."
-  :places => "The places changed, or couldn't be read again, so this report is of the old ones."
-  :list   => "The sold-out list changed, or couldn't be read again, so this report is of the old one."
 }
 
 pub fn worst(verdicts: [Verdict]) -> Verdict {

@@ -2,8 +2,6 @@
 import web
 import ./watch { Watch }
 
-const poll_interval = 5s
-
 pub type Outcome =
   | current(was_uploaded: Bool)
   | stale(was_uploaded: Bool)  // Customers see another page, or none.
@@ -33,7 +31,7 @@ pub fn publish(
 
     if not has_announced { announce("the new page to show") }
     has_announced = true
-    if not watch.sleep(min(poll_interval, time_left)) { return outcome }
+    if not watch.sleep_until_next_poll(time_left) { return outcome }
   }
 }
 
