@@ -7,15 +7,12 @@ import ./service_api { CatalogEntry, Held }
 import ./stock { Item, Stock }
 import ./turns { Step, Turns }
 
-const off_menu = "it isn't on the menu in this form"
-const sells_sold_out = "it could still sell something sold out"
-
 pub data Ledger {
   can_pause: Bool,
   shortages: Map<Text, Pause>,               // by name, what's sold out of each listing
   wanted: Map<Text, Item>,                   // by id, as are the other maps
   entries: Map<Text, CatalogEntry> = Map(),  // as last read, but for the removals and pauses since
-  failures: Map<Text, Text> = Map(),         // what last went wrong with each
+  remarks: Map<Text, Remark> = Map(),        // what last went wrong with each
   pricings: Map<Text, Pricing> = Map(),
   pause_failures: Map<Text, Failure> = Map(),  // why each doesn't have the pause that it should
   just_paused: Set<Text> = Set(),  // the ids whose new pause hasn't been read back
@@ -32,6 +29,24 @@ pub data Ledger {
 // How a listing's sample orders came out. `right` holds the version that was on sale at the time,
 // and its pause.
 pub type Pricing = right(Held, Pause) | wrong(Text) | unanswered(Failure)
+
+// Why an entry mustn't stay on the service.
+pub type Fault =
+  | off_menu
+  | sells_sold_out(pause_failure: Failure?)
+  | wrong_sample(mistake: Text)
+  | unreadable
+  | changed_note
+  | changed_price
+  | changed_terms
+
+// What last went wrong with a listing's upload or removal.
+pub type Remark =
+  | upload_failed(Failure)
+  | held_back(pause_failure: Failure?)
+  | taken_down(Fault)
+  | removal_failed(Failure)
+  | removal_ignored
 
 pub fn Ledger.new(stock: Stock) -> Ledger {
   Ledger {
@@ -51,6 +66,20 @@ pub spec fn Ledger.is_wrong(self, id: Text, entry: CatalogEntry) -> Bool {
     or (entry.can_be_sold() and not entry.paused.covers(item.pause))
 }
 
+// Whether it's approved on the right terms, with just what's sold out paused, and the samples of
+// that very version and pause were right.
+pub spec fn Ledger.is_in_order(self, id: Text) -> Bool {
+  @entries.get(id) is some(entry)
+    and entry.on_sale is :listing(_)
+    and not @is_wrong(id, entry)
+    and @pause_for(id).covers(entry.paused)
+    and @pricings.get(id) == :right(entry.on_sale, entry.paused)
+}
+
+pub spec fn Ledger.is_live(self, id: Text) -> Bool {
+  @is_in_order(id) and @entries.get(id) is some(entry) and not entry.paused.listing
+}
+
 spec fn departs_from(wanted: Listing, held: Held) -> Bool {
   held is :unreadable
     or (held is :listing(shown)
@@ -61,53 +90,51 @@ spec fn departs_from(wanted: Listing, held: Held) -> Bool {
         or shown.choices != wanted.choices))
 }
 
-// Returns why an entry mustn't stay on the service, or none if it may.
-pub fn Ledger.fault(self, id: Text, entry: CatalogEntry) -> Text? {
+// Returns none if the entry may stay.
+pub fn Ledger.fault(self, id: Text, entry: CatalogEntry) -> Fault? {
   claim (result is not none) == @is_wrong(id, entry)
 
   if @lasting_fault(id, entry) is some(fault) { return fault }
   if not entry.can_be_sold() or entry.paused.covers(@pause_for(id)) { return none }
-
-  failure = @pause_failures.get(id) else return sells_sold_out
-  "{sells_sold_out}, and pausing failed: {failure.why}"
+  :sells_sold_out(@pause_failures.get(id))
 }
 
 // Returns a fault that no pause would mend.
-fn Ledger.lasting_fault(self, id: Text, entry: CatalogEntry) -> Text? {
+fn Ledger.lasting_fault(self, id: Text, entry: CatalogEntry) -> Fault? {
   item = @wanted.get(id) else return @why_unwanted(entry)
-  if @pricings.get(id) is some(:wrong(mistake)) { return mistake }
+  if @pricings.get(id) is some(:wrong(mistake)) { return :wrong_sample(mistake) }
 
   difference(item.offer.listing, entry.on_sale) else difference(item.offer.listing, entry.in_review)
 }
 
-fn Ledger.why_unwanted(self, entry: CatalogEntry) -> Text {
+pub fn Ledger.why_unwanted(self, entry: CatalogEntry) -> Fault {
   for held in [entry.on_sale, entry.in_review] {
     :listing(shown) = held else continue
     short = @shortages.get(shown.name) else continue
     names = shown.choices.flat_map(choice => choice.options.map(option => option.name))
     needed = Pause { ..short, options: short.options.filter(name => names.has(name)) }
-    if not entry.paused.covers(needed) { return sells_sold_out }
+    if not entry.paused.covers(needed) { return :sells_sold_out(none) }
   }
 
-  off_menu
+  :off_menu
 }
 
-fn difference(wanted: Listing, held: Held) -> Text? {
+fn difference(wanted: Listing, held: Held) -> Fault? {
   match held {
     :nothing => none
-    :unreadable => "it can't be read back"
+    :unreadable => :unreadable
     :listing(shown) => {
       if shown.terms() == wanted.terms() { return none }
-      if shown.allergy_notes != wanted.allergy_notes { return "its allergy note was changed" }
-      if shown.price != wanted.price { return "its price was changed" }
-      "its name, hours or options were changed"
+      if shown.allergy_notes != wanted.allergy_notes { return :changed_note }
+      if shown.price != wanted.price { return :changed_price }
+      :changed_terms
     }
   }
 }
 
 pub fn Ledger.pause_for(self, id: Text) -> Pause { @wanted.get(id)?.pause else Pause {} }
 
-fn Ledger.has_right_pause(self, id: Text) -> Bool {
+pub fn Ledger.has_right_pause(self, id: Text) -> Bool {
   shown = @entries.get(id)?.paused else Pause {}
   shown.covers(@pause_for(id)) and @pause_for(id).covers(shown)
 }
@@ -184,7 +211,7 @@ pub fn Ledger.to_upload(self) -> List<Text> {
 }
 
 // Whether a version is on sale that hasn't been seen to be priced right.
-fn Ledger.is_unpriced(self, id: Text, entry: CatalogEntry) -> Bool {
+pub fn Ledger.is_unpriced(self, id: Text, entry: CatalogEntry) -> Bool {
   entry.on_sale is not :nothing and @pricings.get(id) != :right(entry.on_sale, entry.paused)
 }
 
@@ -253,13 +280,13 @@ fn Ledger.doubt_pause(edit self, id: Text) {
 fn Ledger.doubt_removals(edit self) {
   for id in @to_take_down() {
     if @taken_down.swap_remove(id) is none { continue }
-    @failures[id] = "the service agreed to take it down, but still has it"
+    @remarks[id] = :removal_ignored
   }
 }
 
 pub fn Ledger.note_not_taken_down(edit self, id: Text, failure: Failure) {
   if not failure.may_pass { @stuck.add(id) }
-  @failures[id] = "taking it down failed: {failure.why}"
+  @remarks[id] = :removal_failed(failure)
 }
 
 pub fn Ledger.note_paused(edit self, id: Text) {
@@ -277,49 +304,33 @@ pub fn Ledger.note_not_paused(edit self, id: Text, failure: Failure) {
 
 // An upload was put off for want of its pause. It's tried again if what's in the way may pass.
 pub fn Ledger.note_held_back(edit self, id: Text) {
-  failure = @pause_failures.get(id) else Failure {
-    why: "it couldn't be confirmed",
-    may_pass: not @stuck.has(id) and @pricings.get(id) is not some(:wrong(_)),
-  }
-
-  if failure.may_pass { @unsent.add(id) } else { @unsent.swap_remove(id) }
-  _ = @failures.get_or_insert(id, "it wasn't uploaded, as pausing failed: {failure.why}")
+  failure = @pause_failures.get(id)
+  may_pass =
+    failure?.may_pass else (not @stuck.has(id) and @pricings.get(id) is not some(:wrong(_)))
+  if may_pass { @unsent.add(id) } else { @unsent.swap_remove(id) }
+  _ = @remarks.get_or_insert(id, :held_back(failure))
 }
 
 // This comes before the call, so as not to hide a removal that's made before its answer is noted.
 pub fn Ledger.note_uploading(edit self, id: Text) {
   @unsent.swap_remove(id)
-  @failures.swap_remove(id)
+  @remarks.swap_remove(id)
 }
 
 pub fn Ledger.note_not_uploaded(edit self, id: Text, failure: Failure) {
   if failure.may_pass { @unsent.add(id) }
-  @failures[id] = "the upload wasn't confirmed: {failure.why}"
+  @remarks[id] = :upload_failed(failure)
 }
 
 pub fn Ledger.note_taken_down(edit self, id: Text) {
   entry = @entries.swap_remove(id) else panic("only entries are taken down")
-  @taken_down[id] = name_of(id, entry)
-  if @fault(id, entry) is some(fault) { @failures[id] = "it was taken down, as {fault}" }
+  @taken_down[id] = entry.name(id)
+  if @fault(id, entry) is some(fault) { @remarks[id] = :taken_down(fault) }
 
   // What only lacked a pause goes back up once it can have one.
   if @pause_failures.get(id)?.may_pass == true and @lasting_fault(id, entry) is none {
     @unsent.add(id)
   }
-}
-
-// The names that were taken down and aren't wanted in any form.
-pub fn Ledger.dropped(self) -> List<Text> {
-  wanted = Set.of(@wanted.map((_, item) => item.offer.listing.name))
-  Set.of(@taken_down.values()).difference(wanted).keys()
-}
-
-fn name_of(id: Text, entry: CatalogEntry) -> Text {
-  for held in [entry.on_sale, entry.in_review, entry.rejected?.listing else :nothing] {
-    if held is :listing(listing) { return listing.name }
-  }
-
-  "listing {id}"
 }
 
 // ## Taking turns
@@ -351,152 +362,5 @@ pub fn Ledger.note_turn<T: Owned>(
 // All that's known of a listing that's no longer wanted is its name, as in "Pizza (Large)".
 fn Ledger.dish_of(self, id: Text) -> Text {
   if @wanted.get(id) is some(item) { return item.offer.dish.name }
-  if @entries.get(id) is some(entry) { name_of(id, entry).cut_text(" (").0 } else { id }
-}
-
-// ## Where each listing stands
-
-pub table State   | label: Str {
-  wrong           | "WRONG and not taken down"
-  unchecked       | "on sale but unchecked"
-  pause_unchecked | "paused but unchecked"
-  still_paused    | "still paused"
-  missing         | "not listed"
-  rejected        | "rejected"
-  in_review       | "in review"
-  paused          | "paused"
-  live            | "live"
-}
-
-pub data Standing { name: Text, state: State, detail: Text? = none }
-
-pub fn Ledger.standings(self) -> List<Standing> {
-  // Whatever is wrong, and can still be sold, gets a warning.
-  claim every id, entry in @entries {
-    if @is_wrong(id, entry) and entry.can_be_sold() {
-      any standing in result { standing.state is :wrong }
-    }
-  }
-
-  claim every id, item in @wanted {
-    any standing in result {
-      standing.name == item.offer.listing.name
-        and (standing.state is not :live or @is_live(id))
-        and (standing.state is not :paused or @is_in_order(id))
-    }
-  }
-
-  // Nor is there a second line that calls it live.
-  claim every standing in result {
-    if standing.state is :live {
-      any id, item in @wanted { standing.name == item.offer.listing.name and @is_live(id) }
-    }
-  }
-
-  strays = @entries.filter_map((id, entry) => {
-    if @wanted.has(id) { return none }
-    name = name_of(id, entry)
-    if entry.can_be_sold() {
-      return Standing { name, state: :wrong, detail: @with_failure(id, @why_unwanted(entry)) }
-    }
-
-    if entry.paused.is_empty() { return none }
-    Standing { name, state: :still_paused, detail: @why_still_paused(id) }
-  })
-
-  strays + @wanted.map((id, item) => {
-    (state, detail) = @state_of(id, item.offer.listing)
-    Standing { name: item.offer.listing.name, state, detail }
-  })
-}
-
-// Whether it's approved on the right terms, with just what's sold out paused, and the samples of
-// that very version and pause were right.
-pub spec fn Ledger.is_in_order(self, id: Text) -> Bool {
-  @entries.get(id) is some(entry)
-    and entry.on_sale is :listing(_)
-    and not @is_wrong(id, entry)
-    and @pause_for(id).covers(entry.paused)
-    and @pricings.get(id) == :right(entry.on_sale, entry.paused)
-}
-
-pub spec fn Ledger.is_live(self, id: Text) -> Bool {
-  @is_in_order(id) and @entries.get(id) is some(entry) and not entry.paused.listing
-}
-
-fn Ledger.state_of(self, id: Text, wanted: Listing) -> (State, Text?) {
-  // A listing is only called live if it's on sale on the right terms, and its samples were right.
-  claim if result.0 is :live {
-    @entries.get(id) is some(entry)
-      and entry.on_sale is :listing(shown)
-      and @wanted.get(id) is some(item)
-      and shown.terms() == item.offer.listing.terms()
-      and @pricings.get(id) == :right(entry.on_sale, entry.paused)
-  }
-
-  claim result.0 is not :live or @is_live(id)
-  claim result.0 is not :paused or @is_in_order(id)
-  claim if @entries.get(id) is some(entry) and @is_wrong(id, entry) { result.0 is :wrong }
-
-  why_missing = @failures.get(id) else "the service doesn't show it"
-  entry = @entries.get(id) else return (:missing, why_missing)
-  if @fault(id, entry) is some(fault) { return (:wrong, @with_failure(id, fault)) }
-  if entry.can_be_sold() and not @has_right_pause(id) {
-    return (:still_paused, @why_still_paused(id))
-  }
-
-  is_paused = entry.paused.listing
-  if @is_unpriced(id, entry) {
-    return (
-      if is_paused { :pause_unchecked } else { :unchecked },
-      if @pricings.get(id) is some(:unanswered(failure)) { failure.why } else { none },
-    )
-  }
-
-  approved: State = if is_paused { :paused } else { :live }
-  if entry.on_sale == :listing(wanted) { return (approved, none) }
-
-  // What's on sale by now has the right terms, and can differ only in its wording.
-  has_old_wording = entry.on_sale is not :nothing
-  note: Text? = if has_old_wording and not is_paused {
-    "still on sale with its old wording"
-  } else {
-    none
-  }
-
-  if entry.in_review is not :nothing { return (:in_review, note) }
-
-  // A rejection that doesn't say what was rejected is taken to be of this version.
-  if entry.rejected is some(rejection)
-      and (rejection.listing == :listing(wanted) or rejection.listing is :nothing) {
-    return (
-      :rejected,
-      if note is some(more) { "{rejection.reason} ({more})" } else { rejection.reason },
-    )
-  }
-
-  if has_old_wording {
-    (approved, @with_failure(id, "its wording isn't the menu's"))
-  } else if entry.rejected is some(rejection) {
-    (:missing, @with_failure(id, "another version of it was rejected: {rejection.reason}"))
-  } else {
-    (:missing, why_missing)
-  }
-}
-
-fn Ledger.why_still_paused(self, id: Text) -> Text {
-  detail = "its pause should be lifted"
-  if not @can_pause {
-    return "{detail}, by hand, since this service's `pauses` is nothing"
-  }
-
-  if @pause_failures.get(id) is some(failure) {
-    "{detail}, and that failed: {failure.why}"
-  } else {
-    detail
-  }
-}
-
-fn Ledger.with_failure(self, id: Text, detail: Str) -> Text {
-  if @failures.get(id) is some(failure) { "{detail} ({failure})" } else { detail }
+  if @entries.get(id) is some(entry) { entry.name(id).cut_text(" (").0 } else { id }
 }

@@ -2,6 +2,7 @@ import ./fixtures { example_dish, roomy }
 import ./plan
 import ./pricing { Markup }
 import ./service_api { Rejection }
+import ./standing { standings }
 
 const soup = Listing {
   name: "Minestrone",
@@ -35,7 +36,7 @@ fn verdict(entry: CatalogEntry, pause: Pause = Pause {}) -> Text {
     "leave"
   }
 
-  "{ledger.standings()[0].state.name}, {action}"
+  "{standings(ledger)[0].state.name}, {action}"
 }
 
 test verdict {
@@ -83,20 +84,20 @@ test "a listing that isn't on the menu has to go" {
   var ledger = ledger_with(CatalogEntry { on_sale: same })
   ledger.entries["x"] = CatalogEntry { on_sale: :unreadable }
   expect ledger.to_take_down() == ["x"]
-  expect ledger.standings().map(each => each.name) == ["listing x", "Minestrone"]
+  expect standings(ledger).map(each => each.name) == ["listing x", "Minestrone"]
 }
 
 test "a stray listing is a danger while it's in review too, but not once it's rejected" {
   var ledger = ledger_with(CatalogEntry { on_sale: same })
   ledger.entries["x"] = CatalogEntry { in_review: dearer }
   ledger.entries["y"] = CatalogEntry { rejected: Rejection { listing: dearer, reason: "" } }
-  expect ledger.standings().map(each => each.state) == [:wrong, :live]
+  expect standings(ledger).map(each => each.state) == [:wrong, :live]
 }
 
 test "a listing that went on sale after the last pricing is unchecked, and is waited for" {
   var ledger = ledger_with(CatalogEntry { on_sale: same })
   ledger.pricings.clear()
-  expect ledger.standings()[0].state == :unchecked and ledger.awaited() == "1 listing"
+  expect standings(ledger)[0].state == :unchecked and ledger.awaited() == "1 listing"
 }
 
 test "the owner is told when new wording is rejected and the old stays on sale" {
@@ -105,11 +106,11 @@ test "the owner is told when new wording is rejected and the old stays on sale" 
     rejected: Rejection { listing: same, reason: "rude" },
   })
 
-  expect ledger.standings()[0].detail == "rude (still on sale with its old wording)"
+  expect standings(ledger)[0].detail == "rude (still on sale with its old wording)"
 }
 
 test "a rejection's reason reaches the owner, whatever it says was rejected" {
   listing = each(same, reworded, dearer, Held.unreadable, Held.nothing)
   ledger = ledger_with(CatalogEntry { rejected: Rejection { listing, reason: "rude" } })
-  expect ledger.standings()[0].detail is some(detail) and detail.contains("rude")
+  expect standings(ledger)[0].detail is some(detail) and detail.contains("rude")
 }

@@ -1,10 +1,11 @@
 // What the owner is told.
-import ./ledger { Ledger, Standing }
+import ./ledger { Ledger }
 import ./listing { Listing }
 import ./menu { Menu }
 import ./places { website_name }
 import ./omission { Omission }
 import ./sold_out { SoldOut }
+import ./standing { Standing, removed_names, standings }
 import ./translate { Translation }
 import ./watch { Source }
 import ./website { Outcome }
@@ -74,13 +75,13 @@ pub fn service(place: Str, ledger: Ledger, sold_out: [Text], omissions: [Omissio
       }
   }
 
-  standings = ledger.standings().sorted_by(standing => Int(standing.state))
-  rest = ledger.dropped().map(name => Text("  removed: {name}"))
+  all = standings(ledger).sorted_by(standing => Int(standing.state))
+  rest = removed_names(ledger).map(name => Text("  removed: {name}"))
     + indented(sold_out)
     + left_out(omissions)
   if ledger.unknown_because is some(why) {
     // What was last known to be wrong is still worth a warning.
-    wrong = standings.filter(standing => standing.state is :wrong)
+    wrong = all.filter(standing => standing.state is :wrong)
     section = failure(place, why)
     return Section {
       ..section,
@@ -88,16 +89,16 @@ pub fn service(place: Str, ledger: Ledger, sold_out: [Text], omissions: [Omissio
     }
   }
 
-  live = standings.count(standing => standing.state is :live)
+  live = all.count(standing => standing.state is :live)
   with_orders = ledger.wanted.count((_, item) => not item.pause.listing)
 
   // The sold-out lines speak for a listing that's paused as it should be.
-  shown = standings.filter(standing => standing.state is not :paused or standing.detail is not none)
+  shown = all.filter(standing => standing.state is not :paused or standing.detail is not none)
   heading: List<Text> = [
     "{place}: {live} of {with_orders} live, {ledger.uploaded} uploaded, {ledger.taken_down.size} taken down",
   ]
   Section {
-    verdict: worst(standings.map(standing => verdict_on(standing))),
+    verdict: worst(all.map(standing => verdict_on(standing))),
     lines: heading + shown.map(standing => standing_line(standing)) + rest,
   }
 }

@@ -29,6 +29,14 @@ pub fn CatalogEntry.can_be_sold(self) -> Bool {
   @on_sale is not :nothing or @in_review is not :nothing
 }
 
+pub fn CatalogEntry.name(self, id: Text) -> Text {
+  for version in [@on_sale, @in_review, @rejected?.listing else :nothing] {
+    if version is :listing(listing) { return listing.name }
+  }
+
+  "listing {id}"
+}
+
 data Catalog is Json { listings: List<RawEntry> }
 
 data RawEntry {
