@@ -1,31 +1,44 @@
-// What one run knows about one service. It makes no calls.
+// What one run knows about one service. It makes no calls, and only its `note_` methods change it.
 part ledger_decisions
 
 import ./calls { Answer, Failure, put_off }
 import ./listing { Listing }
 import ./menu { Order }
 import ./pause { Pause }
-import ./service_api { CatalogEntry, Held }
+import ./service_api { CatalogEntry, Held, Removal }
 import ./stock { Item, Stock }
 import ./turns { Step, Turns }
 
-pub data Ledger {
-  can_pause: Bool,
-  shortages: Map<Text, Pause>,               // by name, what's sold out of each listing
-  wanted: Map<Text, Item>,                   // by id, as are the other maps
-  entries: Map<Text, CatalogEntry> = Map(),  // as last read, but for the removals and pauses since
-  remarks: Map<Text, Remark> = Map(),        // what last went wrong with each
-  pricings: Map<Text, Pricing> = Map(),
-  pause_failures: Map<Text, Failure> = Map(),  // why each doesn't have the pause that it should
-  just_paused: Set<Text> = Set(),  // the ids whose new pause hasn't been read back
+// How long after a try has failed it's taken that the service may still act on it.
+const settling_time = 1m
+
+// Its maps and sets go by a listing's id, but for `shortages`.
+pub type Ledger {
+  // What the service is to hold.
+  pub readonly can_pause: Bool,
+  pub readonly wanted: Map<Text, Item>,
+  shortages: Map<Text, Pause>,  // by name, what's sold out of each listing
+
+  // What it holds, as last read, but for the removals and pauses since.
+  pub readonly entries: Map<Text, CatalogEntry> = Map(),
+  pub readonly unknown_because: Text? = none,     // why the last reading failed
+  pub readonly has_unread_changes: Bool = false,  // a pause or a removal since one was last tried
+  just_paused: Set<Text> = Set(),                 // those whose new pause hasn't been read back
+
+  // How its calls went. What's tried next goes by these alone, and each is about one kind of call.
+  pub readonly pricings: Map<Text, Pricing> = Map(),
+  // why each lacks the pause it should have
+  pub readonly pause_failures: Map<Text, Failure> = Map(),
+  pub readonly uploads_to_retry: Set<Text> = Set(),
+  refused_removals: Set<Text> = Set(),
   loose_removals: Map<Text, MonotonicTime> = Map(),  // when a try was made that may yet land
-  stuck: Set<Text> = Set(),  // the ids that it refused to take down
-  unsent: Set<Text> = Set(),  // the ids whose upload is worth trying again
-  turns: Map<Step, Turns> = Map.of(Step.all, step => (step, Turns())),
-  has_unread_changes: Bool = false,  // a pause or a removal since a reading was last tried
-  unknown_because: Text? = none,     // set if the entries couldn't be read back
-  uploaded: Int = 0,
-  taken_down: Map<Text, Text> = Map(),  // the name of each that has gone
+
+  // What the report tells. A remark can be out of date, so nothing is decided by one.
+  pub readonly remarks: Map<Text, Remark> = Map(),
+  pub readonly uploaded: Int = 0,
+  pub readonly taken_down: Map<Text, Text> = Map(),  // the name of each that has gone
+
+  pub readonly turns: Map<Step, Turns> = Map.of(Step.all, step => (step, Turns())),
 }
 
 // How a listing's sample orders came out. `right` holds the version that was on sale at the time,
@@ -58,13 +71,16 @@ pub fn Ledger.new(stock: Stock) -> Ledger {
   }
 }
 
+// ## Readings
+
 pub fn Ledger.note_read(edit self, take entries: Map<Text, CatalogEntry>) {
   @entries = entries
   @unknown_because = none
+  @has_unread_changes = false
 
   // An upload that went unanswered may have arrived all the same.
   due = Set.of(@to_upload())
-  @unsent.retain(id => due.has(id))
+  @uploads_to_retry.retain(id => due.has(id))
 
   for id in @just_paused.keys() { @doubt_pause(id) }
   for id in @pause_failures.keys() {
@@ -72,6 +88,11 @@ pub fn Ledger.note_read(edit self, take entries: Map<Text, CatalogEntry>) {
   }
 
   @doubt_removals()
+}
+
+pub fn Ledger.note_not_read(edit self, why: Text) {
+  @unknown_because = why
+  @has_unread_changes = false
 }
 
 // Takes from a reading just what's wrong, or was, since the calls that are under way may have
@@ -104,53 +125,76 @@ fn Ledger.doubt_removals(edit self) {
   }
 }
 
-pub fn Ledger.note_not_taken_down(edit self, id: Text, failure: Failure) {
-  if not failure.may_pass { @stuck.add(id) }
-  @remarks[id] = :removal_failed(failure)
-}
+// ## Pauses and samples
 
-pub fn Ledger.note_paused(edit self, id: Text) {
+pub fn Ledger.note_pause(edit self, id: Text, answer: Answer<()>) {
+  @has_unread_changes = true
+  if answer is :failed(failure) {
+    @pause_failures[id] = failure
+    return
+  }
+
   sent = @pause_for(id)
   @entries.get_or_insert(id, CatalogEntry {}).paused = sent
   @just_paused.add(id)
   @pause_failures.swap_remove(id)
 }
 
-// A pause that was put off counts as having failed only if one of its own dish's went unanswered.
-pub fn Ledger.note_not_paused(edit self, id: Text, failure: Failure) {
-  if failure == put_off and not @turns[:pause].silences().has(@dish_of(id)) { return }
-  @pause_failures[id] = failure
-}
+pub fn Ledger.note_pricing(edit self, id: Text, take pricing: Pricing) { @pricings[id] = pricing }
 
-// An upload was put off for want of its pause. It's tried again if what's in the way may pass.
-pub fn Ledger.note_held_back(edit self, id: Text) {
-  failure = @pause_failures.get(id)
-  may_pass =
-    failure?.may_pass else (not @stuck.has(id) and @pricings.get(id) is not some(:wrong(_)))
-  if may_pass { @unsent.add(id) } else { @unsent.swap_remove(id) }
-  _ = @remarks.get_or_insert(id, :held_back(failure))
-}
+// ## Removals
 
-// This comes before the call, so as not to hide a removal that's made before its answer is noted.
-pub fn Ledger.note_uploading(edit self, id: Text) {
-  @unsent.swap_remove(id)
-  @remarks.swap_remove(id)
-}
+pub fn Ledger.note_removal(edit self, id: Text, answer: Answer<Removal>, now: MonotonicTime) {
+  @has_unread_changes = true
+  if answer is not :ok(:settled) { @loose_removals[id] = now }
+  if answer is :failed(failure) {
+    if not failure.may_pass { @refused_removals.add(id) }
+    @remarks[id] = :removal_failed(failure)
+    return
+  }
 
-pub fn Ledger.note_not_uploaded(edit self, id: Text, failure: Failure) {
-  if failure.may_pass { @unsent.add(id) }
-  @remarks[id] = :upload_failed(failure)
-}
-
-pub fn Ledger.note_taken_down(edit self, id: Text) {
   entry = @entries.swap_remove(id) else panic("only entries are taken down")
   @taken_down[id] = entry.name(id)
   if @fault(id, entry) is some(fault) { @remarks[id] = :taken_down(fault) }
 
   // What only lacked a pause goes back up once it can have one.
   if @pause_failures.get(id)?.may_pass == true and @lasting_fault(id, entry) is none {
-    @unsent.add(id)
+    @uploads_to_retry.add(id)
   }
+}
+
+// Forgets the removals that are too old to land now.
+pub fn Ledger.note_time(edit self, now: MonotonicTime) {
+  @loose_removals.retain((_, tried) => now - tried < settling_time)
+}
+
+// ## Uploads
+
+// This comes before the call, so as not to hide a removal that's made before its answer is noted.
+pub fn Ledger.note_uploading(edit self, id: Text) {
+  @uploads_to_retry.swap_remove(id)
+  @remarks.swap_remove(id)
+}
+
+// If a wrong version was being taken down meanwhile, that removal may have landed second. The next
+// reading will tell.
+pub fn Ledger.note_uploaded(edit self, id: Text, raced_removal: Bool) {
+  @uploaded += 1
+  if raced_removal and not @refused_removals.has(id) { @uploads_to_retry.add(id) }
+}
+
+pub fn Ledger.note_not_uploaded(edit self, id: Text, failure: Failure) {
+  if failure.may_pass { @uploads_to_retry.add(id) }
+  @remarks[id] = :upload_failed(failure)
+}
+
+// An upload wasn't made, for want of its pause. It's tried again if what's in the way may pass.
+pub fn Ledger.note_held_back(edit self, id: Text) {
+  failure = @pause_failures.get(id)
+  stays_wrong = @refused_removals.has(id) or @pricings.get(id) is some(:wrong(_))
+  may_pass = failure?.may_pass else (not stays_wrong)
+  if may_pass { @uploads_to_retry.add(id) } else { @uploads_to_retry.swap_remove(id) }
+  _ = @remarks.get_or_insert(id, :held_back(failure))
 }
 
 // ## Taking turns
@@ -180,7 +224,7 @@ pub fn Ledger.note_turn<T: Owned>(
 }
 
 // All that's known of a listing that's no longer wanted is its name, as in "Pizza (Large)".
-fn Ledger.dish_of(self, id: Text) -> Text {
+pub fn Ledger.dish_of(self, id: Text) -> Text {
   if @wanted.get(id) is some(item) { return item.offer.dish.name }
   if @entries.get(id) is some(entry) { entry.name(id).cut_text(" (").0 } else { id }
 }

@@ -172,10 +172,10 @@ pub fn Ledger.to_price(self) -> List<Text> {
 pub fn Ledger.awaited(self) -> Text? {
   if @unknown_because is not none { return "an answer" }
 
-  count = @unsent.size + @entries.count((id, entry) => {
-    if @unsent.has(id) { return false }
+  count = @uploads_to_retry.size + @entries.count((id, entry) => {
+    if @uploads_to_retry.has(id) { return false }
     if @is_pause_due(id) { return true }
-    if @fault(id, entry) is not none { return not @stuck.has(id) }
+    if @fault(id, entry) is not none { return not @refused_removals.has(id) }
     was_refused = @pricings.get(id) is some(:unanswered(failure)) and not failure.may_pass
     entry.in_review is not :nothing or (@is_unpriced(id, entry) and not was_refused)
   })

@@ -10,9 +10,6 @@ import ./stock { Stock }
 import ./turns { Step }
 import ./watch { Watch }
 
-// How long after a try has failed it's taken that the service may still act on it.
-const settling_time = 1m
-
 // About how long a batch of calls takes if they hang.
 const batch_time = 1m
 
@@ -23,6 +20,8 @@ const look_interval = 3s
 
 // How long the lookout gives a pause, and how long it's given itself to finish once its step has.
 const moment = 3s
+
+type Upload = sent | held_back
 
 // Waits up to `wait` for reviews, and tells `announce` what it's waiting for.
 pub fn publish(
@@ -71,7 +70,7 @@ pub fn publish(
     // Failed pauses, removals and samples come round again above. Failed uploads have to be sent
     // anew.
     if ledger.unknown_because is none {
-      pause_and_upload(api, watch, edit ledger, ledger.unsent.keys())
+      pause_and_upload(api, watch, edit ledger, ledger.uploads_to_retry.keys())
     }
   }
 
@@ -100,9 +99,8 @@ pub fn look(api: Api, stock: Stock, currency: Str) -> Ledger {
 
 // Returns whether the service answered.
 fn read_back(api: Api, edit ledger: Ledger) -> Bool {
-  ledger.has_unread_changes = false
   entries = api.entries() catch e {
-    ledger.unknown_because = e.operator_message()
+    ledger.note_not_read(e.operator_message())
     return false
   }
 
@@ -175,7 +173,7 @@ fn keep_lookout(api: Api, watch: Watch, edit ledger: Ledger, being_paused: Set<T
 
     // If the service stays silent, the reading that follows the step will say so.
     entries = api.entries() catch _ { continue }
-    for id, mistake in Desk.mistakes() { ledger.pricings[id] = :wrong(mistake) }
+    for id, mistake in Desk.mistakes() { ledger.note_pricing(id, :wrong(mistake)) }
     ledger.note_faults(entries)
 
     Desk.set_acting(true)
@@ -212,13 +210,12 @@ fn set_pauses(api: Api, watch: Watch, edit ledger: Ledger, among: [Text]) {
   _ = read_back(api, edit ledger)
 }
 
+// A pause that was put off counts as having failed only if one of its own dish's went unanswered.
 fn note_pauses(edit ledger: Ledger, answers: [(Text, Answer<()>)]) {
+  silences = ledger.turns[:pause].silences()
   for (id, answer) in answers {
-    ledger.has_unread_changes = true
-    match answer {
-      :ok(_) => ledger.note_paused(id)
-      :failed(failure) => ledger.note_not_paused(id, failure)
-    }
+    if answer == :failed(put_off) and not silences.has(ledger.dish_of(id)) { continue }
+    ledger.note_pause(id, answer)
   }
 }
 
@@ -230,12 +227,7 @@ fn take_down_faulty(api: Api, edit ledger: Ledger, can_wait: Bool) {
   }
 
   for (id, answer) in take_turns(edit ledger, :removal, ids, (_, id) => api.take_down(id)) {
-    ledger.has_unread_changes = true
-    if answer is not :ok(true) { ledger.loose_removals[id] = Clock.monotonic() }
-    match answer {
-      :ok(_) => ledger.note_taken_down(id)
-      :failed(failure) => ledger.note_not_taken_down(id, failure)
-    }
+    ledger.note_removal(id, answer, Clock.monotonic())
   }
 }
 
@@ -243,8 +235,7 @@ fn take_down_faulty(api: Api, edit ledger: Ledger, can_wait: Bool) {
 fn pause_and_upload(api: Api, watch: Watch, edit ledger: Ledger, due: [Text]) {
   claim before Api.set_pause(_, _, _) { (old ledger).can_pause }
 
-  now = Clock.monotonic()
-  ledger.loose_removals.retain((_, tried) => now - tried < settling_time)
+  ledger.note_time(Clock.monotonic())
   set_pauses(api, watch, edit ledger, due.filter(id => not ledger.may_upload(id)))
   upload(api, watch, edit ledger, due)
 }
@@ -263,27 +254,21 @@ fn upload(api: Api, watch: Watch, edit ledger: Ledger, due: [Text]) {
   for id in ids { ledger.note_uploading(id) }
   answers = take_turns_with_lookout(api, watch, edit ledger, :upload, ids, (known, id) => {
     item = known.wanted[id]
-    if not item.pause.is_empty() and not Desk.begin_upload(id) { return false }
+    if not item.pause.is_empty() and not Desk.begin_upload(id) { return Upload.held_back }
     api.upload(item.offer) catch e {
       Desk.end_upload(id)
       fail e
     }
 
     Desk.end_upload(id)
-    true
+    Upload.sent
   })
 
   for (id, answer) in answers {
     match answer {
-      :ok(true) => {
-        ledger.uploaded += 1
-
-        // The wrong version's removal may have landed second. The next reading will tell.
-        if were_wrong.has(id) and Desk.is_withdrawn(id) and not ledger.stuck.has(id) {
-          ledger.unsent.add(id)
-        }
-      }
-      :ok(false) => ledger.note_held_back(id)
+      :ok(:sent) =>
+        ledger.note_uploaded(id, raced_removal: were_wrong.has(id) and Desk.is_withdrawn(id))
+      :ok(:held_back) => ledger.note_held_back(id)
       :failed(failure) => ledger.note_not_uploaded(id, failure)
     }
   }
@@ -304,10 +289,10 @@ fn price_samples(api: Api, watch: Watch, edit ledger: Ledger, currency: Str) {
 
 fn note_pricings(edit ledger: Ledger, answers: [(Text, Answer<Pricing>)]) {
   for (id, answer) in answers {
-    ledger.pricings[id] = match answer {
+    ledger.note_pricing(id, match answer {
       :ok(pricing) => pricing
       :failed(failure) => :unanswered(failure)
-    }
+    })
   }
 }
 

@@ -94,15 +94,18 @@ pub fn Api.set_pause(self, id: Str, wanted: Pause) {
   _ = @client.request("/listings/{id}/pause", web.Request { method: "PUT", body: :json(body) })
 }
 
-// Its pause goes with it. Returns false if there may be another try that's still on its way.
-pub fn Api.take_down(self, id: Str) -> Bool {
+// A removal that didn't succeed at its first try may have another that's still on its way.
+pub type Removal = settled | may_land_again
+
+// Its pause goes with it.
+pub fn Api.take_down(self, id: Str) -> Removal {
   response = @client.request("/listings/{id}", web.Request {
     method: "DELETE",
   }) catch error.Error { cause: :missing, .. } {
-    return false
+    return :may_land_again
   }
 
-  not response.maybe_duplicate
+  if response.maybe_duplicate { :may_land_again } else { :settled }
 }
 
 data QuoteRequest is Json { listing: Text, picks: List<Text> }
