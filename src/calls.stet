@@ -53,6 +53,11 @@ pub fn call_each<T: Owned>(
   answers
 }
 
+// Whether the last of these calls had no response, or was put off because others had none.
+pub fn ends_in_silence<T: Owned>(answers: [Answer<T>]) -> Bool {
+  answers.last() is some(:failed(last)) and (last.was_silent or last == put_off)
+}
+
 fn attempt<T: Owned>(call: fn() -> T fails error.Error) -> Answer<T> {
   :ok(call() catch e { return :failed(Failure.of(e)) })
 }

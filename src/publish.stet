@@ -1,10 +1,10 @@
 // Brings one ordering service into line with its translation of the menu.
 import error
 import tasks
-import ./calls { Answer, Failure, call_each, calls_at_once, put_off }
-import ./desk { Desk }
-import ./ledger { Ledger, Pricing }
-import ./samples { samples_under }
+import ./calls { Answer, call_each, calls_at_once, ends_in_silence, put_off }
+import ./interlock { Interlock }
+import ./ledger { Ledger }
+import ./sampling { collect_pricings, finish_sampling, sample_listing }
 import ./service_api { Api }
 import ./stock { Stock }
 import ./turns { Step }
@@ -18,8 +18,24 @@ const batch_time = 1m
 const first_look = 1s
 const look_interval = 3s
 
-// How long the lookout gives a pause, and how long it's given itself to finish once its step has.
-const moment = 3s
+// A pause that the lookout sets has failed if it takes longer than this.
+const pause_time_limit = 3s
+
+// How long a step that has ended waits for the lookout to finish what it's doing.
+const time_to_finish = 3s
+
+// Whether the lookout is in the middle of taking down or pausing what it has found.
+shared port Errand = Flag { set, is_set, changed }
+
+type Flag { is_up: Bool = false, notify: tasks.Notify }
+
+fn Flag.set(edit self, is_up: Bool) {
+  @is_up = is_up
+  @notify.wake_all()
+}
+
+fn Flag.is_set(self) -> Bool { @is_up }
+fn Flag.changed(self) -> tasks.Notify { @notify }
 
 type Upload = sent | held_back
 
@@ -90,10 +106,10 @@ pub fn look(api: Api, stock: Stock, currency: Str) -> Ledger {
   if not read_back(api, edit ledger) { return ledger }
 
   answers = take_turns(edit ledger, :sample, ledger.to_price(), (known, id) => {
-    price_listing(api, known, id, currency)
+    sample_listing(api, known, id, currency)
   })
 
-  note_pricings(edit ledger, answers)
+  finish_sampling(edit ledger, answers)
   ledger
 }
 
@@ -135,8 +151,8 @@ fn note_turns<T: Owned>(
 }
 
 // Like `take_turns`, but however long the calls take, whatever is wrong is taken down meanwhile.
-// The calls go by the ledger as it was at the start, and ask the Desk what has been taken down
-// since.
+// The calls go by the ledger as it was at the start, and ask the Interlock what has been taken
+// down since.
 fn take_turns_with_lookout<T: Owned>(
   api: Api,
   watch: Watch,
@@ -150,46 +166,53 @@ fn take_turns_with_lookout<T: Owned>(
   ids = ledger.in_turn(step, due)
   known = copy ledger
   being_paused = if step is :pause { Set.of(ids) } else { Set() }
-  Desk.begin_step()
-  (_, answers) = tasks.race(
-    () => keep_lookout(api, watch, edit ledger, being_paused),
-    () => {
-      answered = call_each(ids, id => call(known, id))
-      Desk.end_step()
-      is_silent = answered.last() is some(:failed(last)) and (last.was_silent or last == put_off)
-      if Desk.is_acting() and not is_silent { _ = tasks.sleep(moment) }
-      answered
-    },
-  )
+  Interlock.begin_step()
+  with Errand = Flag { notify: tasks.Notify.new() } {
+    (_, answers) = tasks.race(
+      () => keep_lookout(api, watch, edit ledger, being_paused),
+      () => {
+        answered = call_each(ids, id => call(known, id))
+        if not ends_in_silence(answered) { let_lookout_finish() }
+        answered
+      },
+    )
 
-  note_turns(edit ledger, step, ids, answers)
+    note_turns(edit ledger, step, ids, answers)
+  }
+}
+
+// The end of a step cancels the lookout. A removal that's cut short counts as one that may land
+// late, which can hold an upload back for a minute, so it's worth a short wait. That's only so
+// while the service is answering.
+fn let_lookout_finish() {
+  _ = Errand.changed().wait_until(time_to_finish, () => not Errand.is_set())
 }
 
 // It also ends the step, by returning, once one of the owner's files has changed.
 fn keep_lookout(api: Api, watch: Watch, edit ledger: Ledger, being_paused: Set<Text>) {
   var interval = first_look
-  while not Desk.is_step_over() and tasks.sleep(interval) is :woke and not watch.has_changed() {
+  while tasks.sleep(interval) is :woke and not watch.has_changed() {
     interval = look_interval
 
     // If the service stays silent, the reading that follows the step will say so.
     entries = api.entries() catch _ { continue }
-    for id, mistake in Desk.mistakes() { ledger.note_pricing(id, :wrong(mistake)) }
+    collect_pricings(edit ledger)
     ledger.note_faults(entries)
 
-    Desk.set_acting(true)
+    Errand.set(true)
     take_down_faulty(api, edit ledger, can_wait: true)
     unpaused =
       ledger.to_take_down().filter(id => ledger.awaits_pause(id) and not being_paused.has(id))
-    pause_in_a_moment(api, edit ledger, unpaused)
-    Desk.set_acting(false)
+    pause_quickly(api, edit ledger, unpaused)
+    Errand.set(false)
   }
 }
 
 // The lookout can't wait long, so it tries one batch, and a slow pause counts as a failed one.
-fn pause_in_a_moment(api: Api, edit ledger: Ledger, due: [Text]) {
+fn pause_quickly(api: Api, edit ledger: Ledger, due: [Text]) {
   ids = ledger.in_turn(:pause, due)
   answers = take_turns(edit ledger, :pause, ids.first_items(calls_at_once), (known, id) => {
-    tasks.limit_waits(moment, () => api.set_pause(id, known.pause_for(id)))
+    tasks.limit_waits(pause_time_limit, () => api.set_pause(id, known.pause_for(id)))
   })
 
   note_pauses(edit ledger, answers)
@@ -203,10 +226,10 @@ fn set_pauses(api: Api, watch: Watch, edit ledger: Ledger, among: [Text]) {
   if ids.is_empty() { return }
 
   answers = take_turns_with_lookout(api, watch, edit ledger, :pause, ids, (known, id) => {
-    if not Desk.is_withdrawn(id) { api.set_pause(id, known.pause_for(id)) }
+    if not Interlock.was_removed(id) { api.set_pause(id, known.pause_for(id)) }
   })
 
-  note_pauses(edit ledger, answers.filter(((id, _)) => not Desk.is_withdrawn(id)))
+  note_pauses(edit ledger, answers.filter(((id, _)) => not Interlock.was_removed(id)))
   _ = read_back(api, edit ledger)
 }
 
@@ -223,7 +246,7 @@ fn note_pauses(edit ledger: Ledger, answers: [(Text, Answer<()>)]) {
 fn take_down_faulty(api: Api, edit ledger: Ledger, can_wait: Bool) {
   var ids = List<Text>()
   for id in ledger.to_take_down() {
-    if not (can_wait and ledger.awaits_pause(id)) and Desk.withdraw(id) { ids.push(id) }
+    if not (can_wait and ledger.awaits_pause(id)) and Interlock.begin_removal(id) { ids.push(id) }
   }
 
   for (id, answer) in take_turns(edit ledger, :removal, ids, (_, id) => api.take_down(id)) {
@@ -254,20 +277,20 @@ fn upload(api: Api, watch: Watch, edit ledger: Ledger, due: [Text]) {
   for id in ids { ledger.note_uploading(id) }
   answers = take_turns_with_lookout(api, watch, edit ledger, :upload, ids, (known, id) => {
     item = known.wanted[id]
-    if not item.pause.is_empty() and not Desk.begin_upload(id) { return Upload.held_back }
+    if not item.pause.is_empty() and not Interlock.begin_upload(id) { return Upload.held_back }
     api.upload(item.offer) catch e {
-      Desk.end_upload(id)
+      Interlock.end_upload(id)
       fail e
     }
 
-    Desk.end_upload(id)
+    Interlock.end_upload(id)
     Upload.sent
   })
 
   for (id, answer) in answers {
     match answer {
       :ok(:sent) =>
-        ledger.note_uploaded(id, raced_removal: were_wrong.has(id) and Desk.is_withdrawn(id))
+        ledger.note_uploaded(id, raced_removal: were_wrong.has(id) and Interlock.was_removed(id))
       :ok(:held_back) => ledger.note_held_back(id)
       :failed(failure) => ledger.note_not_uploaded(id, failure)
     }
@@ -281,45 +304,8 @@ fn price_samples(api: Api, watch: Watch, edit ledger: Ledger, currency: Str) {
 
   due = ledger.to_price()
   answers = take_turns_with_lookout(api, watch, edit ledger, :sample, due, (known, id) => {
-    price_listing(api, known, id, currency)
+    sample_listing(api, known, id, currency)
   })
 
-  note_pricings(edit ledger, answers)
-}
-
-fn note_pricings(edit ledger: Ledger, answers: [(Text, Answer<Pricing>)]) {
-  for (id, answer) in answers {
-    ledger.note_pricing(id, match answer {
-      :ok(pricing) => pricing
-      :failed(failure) => :unanswered(failure)
-    })
-  }
-}
-
-// A sample that keeps failing mustn't hide a wrong one. So this goes on past one that's refused,
-// and after any other failure it begins with the next sample at its next turn.
-fn price_listing(api: Api, ledger: Ledger, id: Text, currency: Str) -> Pricing {
-  entry = ledger.entries[id]
-  samples = samples_under(ledger.wanted[id], entry.paused)
-  first = Desk.resume_at(id)
-  var refusal: Failure? = none
-  for at in first..first + samples.size {
-    sample = samples[at % samples.size]
-    quoted = api.quote(id, sample.picks) catch e {
-      if not Failure.of(e).may_pass {
-        refusal = refusal else Failure.of(e)
-        continue
-      }
-
-      Desk.note_resume_at(id, at + 1)
-      fail e
-    }
-
-    if sample.mistake_in(quoted, currency) is some(mistake) {
-      Desk.note_mistake(id, mistake)
-      return :wrong(mistake)
-    }
-  }
-
-  if refusal is some(failure) { :unanswered(failure) } else { :right(entry.on_sale, entry.paused) }
+  finish_sampling(edit ledger, answers)
 }

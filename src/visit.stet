@@ -3,12 +3,13 @@
 import io
 import system
 import ./calls
-import ./desk { Desk, Slips }
+import ./interlock { Bolts, Interlock }
 import ./menu { Menu }
 import ./page
 import ./places { Places, website_name }
 import ./publish
 import ./report { Section }
+import ./sampling { Sampling, Tray }
 import ./service_api { Api }
 import ./sold_out { SoldOut }
 import ./stock { Stock }
@@ -82,7 +83,7 @@ pub fn Visit.make(self, tokens: Path, purpose: Purpose, watch: Watch) -> Section
     })
     :listings(planned, stock, currency) => {
       api = Api(connection)
-      with Desk = Slips() {
+      with Sampling = Tray(), Interlock = Bolts() {
         ledger = match purpose {
           :look => publish.look(api, stock, currency)
           :publish(wait) =>
