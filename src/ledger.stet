@@ -1,13 +1,12 @@
 // What one run knows about one service. It makes no calls, and only its `note_` methods change it.
 part ledger_decisions
 
-import ./calls { Answer, Failure, put_off }
+import ./calls { Answer, Failure }
 import ./listing { Listing }
 import ./menu { Order }
 import ./pause { Pause }
 import ./service_api { CatalogEntry, Held, Removal }
 import ./stock { Item, Stock }
-import ./turns { Step, Turns }
 
 // How long after a try has failed it's taken that the service may still act on it.
 const settling_time = 1m
@@ -37,8 +36,6 @@ pub type Ledger {
   pub readonly remarks: Map<Text, Remark> = Map(),
   pub readonly uploaded: Int = 0,
   pub readonly taken_down: Map<Text, Text> = Map(),  // the name of each that has gone
-
-  pub readonly turns: Map<Step, Turns> = Map.of(Step.all, step => (step, Turns())),
 }
 
 // How a listing's sample orders came out. `right` holds the version that was on sale at the time,
@@ -195,36 +192,4 @@ pub fn Ledger.note_held_back(edit self, id: Text) {
   may_pass = failure?.may_pass else (not stays_wrong)
   if may_pass { @uploads_to_retry.add(id) } else { @uploads_to_retry.swap_remove(id) }
   _ = @remarks.get_or_insert(id, :held_back(failure))
-}
-
-// ## Taking turns
-
-pub fn Ledger.in_turn(self, step: Step, ids: [Text]) -> List<Text> {
-  claim every id in result { ids.has(id) } and every id in ids { result.has(id) }
-
-  @turns[step].in_order(ids, id => @dish_of(id))
-}
-
-// Returns the answer to go by. For a call that was put off, that's how it went at its last turn.
-pub fn Ledger.note_turn<T: Owned>(
-  edit self,
-  step: Step,
-  id: Text,
-  take answer: Answer<T>,
-) -> Answer<T> {
-  dish = @dish_of(id)
-  edit turns = @turns[step]
-  match answer {
-    :ok(_) => turns.note_success(id)
-    :failed(failure) if failure == put_off => return :failed(turns.last_failure(id) else put_off)
-    :failed(failure) => turns.note_failure(id, dish, failure)
-  }
-
-  answer
-}
-
-// All that's known of a listing that's no longer wanted is its name, as in "Pizza (Large)".
-pub fn Ledger.dish_of(self, id: Text) -> Text {
-  if @wanted.get(id) is some(item) { return item.offer.dish.name }
-  if @entries.get(id) is some(entry) { entry.name(id).cut_text(" (").0 } else { id }
 }
