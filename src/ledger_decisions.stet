@@ -100,9 +100,7 @@ pub fn Ledger.is_pause_due(self, id: Text) -> Bool {
 }
 
 // Whether its pause is still to have its turn.
-pub fn Ledger.awaits_pause(self, id: Text) -> Bool {
-  @is_pause_due(id) and not @pause_failures.has(id)
-}
+fn Ledger.awaits_pause(self, id: Text) -> Bool { @is_pause_due(id) and not @pause_failures.has(id) }
 
 // A listing with something sold out waits until its pause has been read back. Nor is it sent while
 // its id is being taken down, or while a removal may still land late, since that takes the pause
@@ -128,6 +126,14 @@ pub fn Ledger.to_take_down(self) -> List<Text> {
   claim every id, entry in @entries { result.has(id) == @is_wrong(id, entry) }
 
   @entries.keys().filter(id => @fault(id, @entries[id]) is not none)
+}
+
+// What's wrong only for want of a pause that's still to have its turn.
+pub fn Ledger.awaiting_pause(self) -> List<Text> { @to_take_down().filter(id => @awaits_pause(id)) }
+
+// The rest of what's wrong.
+pub fn Ledger.past_mending(self) -> List<Text> {
+  @to_take_down().filter(id => not @awaits_pause(id))
 }
 
 pub fn Ledger.to_upload(self) -> List<Text> {

@@ -36,50 +36,9 @@ pub fn publish(
   claim never uses Api.upload except [Run.upload]
 
   var run = Run { api, watch, currency, ledger: Ledger(stock) }
-  if not read_back(api, edit run.ledger) { return run.ledger }
-
-  // A listing that can sell something sold out is only taken down if it can't be paused.
-  run.set_pauses(run.ledger.entries.keys())
-
-  // What's out of date goes before any upload. It mustn't be sold during a review, and it takes up
-  // room.
-  run.take_down_faulty(can_wait: true)
-  run.pause_and_upload(run.ledger.to_upload())
-
-  started = Clock.monotonic()
-  var announced = "", can_wait = true
-  loop {
-    // Each listing is checked as soon as it's on sale, so that a wrong one isn't there for long.
-    if read_back(api, edit run.ledger) {
-      run.set_pauses(run.ledger.entries.keys())
-      run.price_samples()
-      time_to_remove = if run.turns[:removal].silences().is_empty() { 0s } else { batch_time }
-      can_wait = Clock.monotonic() - started + time_to_remove < wait
-      run.take_down_faulty(can_wait)
-      if run.ledger.has_unread_changes { _ = read_back(api, edit run.ledger) }
-    }
-
-    awaited = run.ledger.awaited() else return run.ledger
-    time_left = wait - (Clock.monotonic() - started)
-    if tasks.is_canceled() { return run.ledger }
-    if time_left <= 0s { break }
-
-    if awaited != announced { announce(awaited) }
-    announced = awaited
-    if not watch.sleep_until_next_poll(time_left) { return run.ledger }
-
-    // Failed pauses, removals and samples come round again above. Failed uploads have to be sent
-    // anew.
-    if run.ledger.unknown_because is none {
-      run.pause_and_upload(run.ledger.uploads_to_retry.keys())
-    }
-  }
-
-  // The wait may have run out just after something sold out was left to have its pause.
-  is_any_left = run.ledger.to_take_down().any(id => run.ledger.awaits_pause(id))
-  if can_wait and is_any_left and run.ledger.unknown_because is none {
-    run.take_down_faulty(can_wait: false)
-    _ = read_back(api, edit run.ledger)
+  if read_back(api, edit run.ledger) {
+    run.send_changes()
+    run.make_rounds(Clock.monotonic() + wait, announce)
   }
 
   run.ledger
@@ -95,6 +54,71 @@ pub fn look(api: Api, stock: Stock, currency: Str) -> Ledger {
   finish_sampling(edit ledger, List.filled_by(ids.size, at => (ids[at], answers[at])))
   ledger
 }
+
+// ## The rounds
+
+fn Run.send_changes(edit self) {
+  // A listing that can sell something sold out is only taken down if it can't be paused.
+  @set_pauses(@ledger.entries.keys())
+
+  // What's out of date goes before any upload. It mustn't be sold during a review, and it takes up
+  // room.
+  @take_down(@ledger.past_mending())
+  @pause_and_upload(@ledger.to_upload())
+}
+
+// Goes on until there's nothing to wait for, or the run has to stop.
+fn Run.make_rounds(edit self, deadline: MonotonicTime, announce: fn(Str)) {
+  var announced = ""
+  loop {
+    time_left = @check_and_mend(deadline)
+    awaited = @ledger.awaited() else return
+    if time_left <= 0s or tasks.is_canceled() { return }
+
+    if awaited != announced { announce(awaited) }
+    announced = awaited
+    if not @watch.sleep_until_next_poll(time_left) { return }
+
+    // Failed pauses, removals and samples come round again by themselves. Failed uploads have to be
+    // sent anew.
+    if @ledger.unknown_because is none { @pause_and_upload(@ledger.uploads_to_retry.keys()) }
+  }
+}
+
+// Each listing is checked as soon as it's on sale, so that a wrong one isn't there for long.
+// Returns the time that's left.
+fn Run.check_and_mend(edit self, deadline: MonotonicTime) -> Duration {
+  if not read_back(@api, edit @ledger) { return time_until(deadline) }
+
+  @set_pauses(@ledger.entries.keys())
+  @price_samples()
+  @take_down_by(deadline)
+}
+
+// Takes down what's wrong, but spares what awaits its pause if another round is to follow. Returns
+// the time that's left, so that the next round goes by the same reading of the clock.
+fn Run.take_down_by(edit self, deadline: MonotonicTime) -> Duration {
+  if time_until(deadline) > @time_for_removals() {
+    @take_down_and_read(@ledger.past_mending())
+    time_left = time_until(deadline)
+    if time_left > 0s or not @can_take_down_spared() { return time_left }
+  }
+
+  @take_down_and_read(@ledger.to_take_down())
+  time_until(deadline)
+}
+
+fn Run.time_for_removals(self) -> Duration {
+  if @turns[:removal].silences().is_empty() { 0s } else { batch_time }
+}
+
+fn Run.can_take_down_spared(self) -> Bool {
+  not tasks.is_canceled()
+    and @ledger.unknown_because is none
+    and not @ledger.awaiting_pause().is_empty()
+}
+
+fn time_until(deadline: MonotonicTime) -> Duration { deadline - Clock.monotonic() }
 
 // ## The steps
 
@@ -133,11 +157,15 @@ fn Run.note_pauses(edit self, answers: [(Text, Answer<()>)]) {
   }
 }
 
-// While the run `can_wait`, this spares a listing whose pause is still to have its turn.
-fn Run.take_down_faulty(edit self, can_wait: Bool) {
+fn Run.take_down_and_read(edit self, due: [Text]) {
+  @take_down(due)
+  if @ledger.has_unread_changes { _ = read_back(@api, edit @ledger) }
+}
+
+fn Run.take_down(edit self, due: [Text]) {
   var ids = List<Text>()
-  for id in @ledger.to_take_down() {
-    if not (can_wait and @ledger.awaits_pause(id)) and Interlock.begin_removal(id) { ids.push(id) }
+  for id in due {
+    if Interlock.begin_removal(id) { ids.push(id) }
   }
 
   for (id, answer) in @take_turns(:removal, ids, (known, id) => known.api.take_down(id)) {

@@ -53,10 +53,8 @@ fn Run.keep_lookout(edit self, being_paused: Set<Text>) {
     @ledger.note_faults(entries)
 
     Lookout.set_busy(true)
-    @take_down_faulty(can_wait: true)
-    unpaused =
-      @ledger.to_take_down().filter(id => @ledger.awaits_pause(id) and not being_paused.has(id))
-    @pause_quickly(unpaused)
+    @take_down(@ledger.past_mending())
+    @pause_quickly(@ledger.awaiting_pause().filter(id => not being_paused.has(id)))
     Lookout.set_busy(false)
   }
 }
