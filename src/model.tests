@@ -15,8 +15,8 @@ import ./omission { Omission, Reason }
 import ./plan
 import ./pricing { Markup }
 import ./samples { Sample, samples }
-import ./split { Target }
-import ./translate { Translation, translate }
+import ./split { Target, split }
+import ./translate { Translation, showable_part, translate }
 
 // ## The model
 
@@ -193,7 +193,7 @@ fn restoring(dish: Dish, omission: Omission, dropped: [Omission]) -> Frozen<Dish
 // counts the listings that its dish then takes, before any extra gives way to a name. A line about
 // a long name doesn't say whether its extra gave way, so it's tried with and without those.
 fn expect_no_room(dishes: [Dish], markup: Markup, limits: Limits, planned: Translation) {
-  target = Target { markup, limits, names: Frozen.of(Names(dishes)), shortens_names: true }
+  target = Target { markup, limits, names: Frozen.of(Names(dishes)), long_names: :worked_around }
   for dish in dishes {
     others = planned.offers.count(offer => offer.dish.name != dish.name)
     room = min(limits.max_listings_per_dish, (limits.max_listings else 9999) - others)
@@ -203,8 +203,8 @@ fn expect_no_room(dishes: [Dish], markup: Markup, limits: Limits, planned: Trans
     for_anything = planned.left_out.filter(omission => is_dropped_extra(dish, omission))
     for omission in for_room {
       expect [for_room, for_anything].any(dropped => {
-        translate(restoring(dish, omission, dropped), target, 600, minds_names: false).offers.size
-          > room
+        restored = showable_part(restoring(dish, omission, dropped), limits)
+        split(restored, target, 600) is :done(parts) and parts.listed.size > room
       })
     }
   }
@@ -315,11 +315,10 @@ fn reasons_against(planned: Translation, dish: Dish, options: [Option]) -> List<
 // one. It's that extra's, or has no extras at all.
 fn expect_had_to_give_way(dish: Dish, markup: Markup, limits: Limits, planned: Translation) {
   dropped = planned.left_out.filter(omission => is_dropped_extra(dish, omission))
-  target = Target { markup, limits, names: Frozen.of(Names([dish])) }
+  target = Target { markup, limits, names: Frozen.of(Names([dish])), long_names: :left_out }
   for omission in dropped {
     if omission.reason is not :lengthens_names { continue }
-    left_out =
-      translate(restoring(dish, omission, dropped), target, 600, minds_names: false).left_out
+    left_out = translate(restoring(dish, omission, dropped), target, 600).left_out
     expect left_out.any(each => each.reason is :long_name)
   }
 }
@@ -374,14 +373,16 @@ test "nothing is left out for a long name, if the service can show the dish as i
   }
 }
 
-test "where nothing would be left out for a long name, minding names changes nothing" (seed: u64) {
+test "where nothing would be left out for long names, working around them changes nothing" (
+  seed: u64,
+) {
   var rng = random.new(seed)
   for _ in 0..menus_per_run {
     dish = random_dish(edit rng, "A")
     limits = limits_with_short_names(edit rng)
     markup = random_markup(edit rng)
-    target = Target { markup, limits, names: Frozen.of(Names([dish])) }
-    usual = translate(Frozen.of(dish), target, limits.max_listings_per_dish, minds_names: false)
+    target = Target { markup, limits, names: Frozen.of(Names([dish])), long_names: :left_out }
+    usual = translate(Frozen.of(dish), target, limits.max_listings_per_dish)
     if usual.left_out.any(omission => omission.reason is :long_name) { continue }
 
     planned = plan.plan([dish], markup, limits)

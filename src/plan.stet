@@ -9,13 +9,13 @@ import ./translate {
   Translation, accounts_for, is_made_from, is_true_of, listings_without_extras, translate,
 }
 
-// Long names are only worked around for the dishes in `minded`, which a dish joins once it has lost
-// something to one. So that work can't disturb a service where every name fits.
+// Long names are only worked around for the dishes in `worked_around`, which a dish joins once it
+// has lost something to one. So that work can't disturb a service where every name fits.
 pub fn plan(
   dishes: [Dish],
   markup: Markup,
   limits: Limits,
-  minded: Set<Text> = Set(),
+  worked_around: Set<Text> = Set(),
 ) -> Translation {
   // Nothing goes missing quietly, and nothing is said to be left out that's on sale.
   claim if rules.have_distinct_names(dishes) {
@@ -50,7 +50,7 @@ pub fn plan(
   var reserved = List<Int>()
   for dish in shared {
     room = min(spare, limits.max_listings_per_dish)
-    needed = listings_without_extras(dish, target, room, minded.has(dish.name))
+    needed = listings_without_extras(dish, target_for(dish.name, target, worked_around), room)
     reserved.push(needed)
     spare -= needed
   }
@@ -70,7 +70,8 @@ pub fn plan(
     }
 
     spare += reserved[index]
-    part = translate(dish, target, min(spare, limits.max_listings_per_dish), minded.has(dish.name))
+    room = min(spare, limits.max_listings_per_dish)
+    part = translate(dish, target_for(dish.name, target, worked_around), room)
     spare -= part.offers.size
     prove every each in dishes {
       if every offer in part.offers { offer.dish.name != each.name }
@@ -97,6 +98,10 @@ pub fn plan(
   }
 
   too_long = whole.left_out.filter(omission => omission.reason is :long_name)
-  to_mind = minded.union(Set.of(too_long.map(omission => omission.dish)))
-  if to_mind.size == minded.size { whole } else { plan(dishes, markup, limits, to_mind) }
+  widened = worked_around.union(Set.of(too_long.map(omission => omission.dish)))
+  if widened.size == worked_around.size { whole } else { plan(dishes, markup, limits, widened) }
+}
+
+fn target_for(dish: Text, target: Target, worked_around: Set<Text>) -> Target {
+  Target { ..target, long_names: if worked_around.has(dish) { :worked_around } else { :left_out } }
 }

@@ -17,8 +17,15 @@ pub data Target {
   markup: Markup,
   limits: Limits,
   names: Frozen<Names>,
-  shortens_names: Bool = false,  // by leaving options that a customer must take as a choice
+  long_names: LongNames = :left_out,
 }
+
+// What becomes of a listing whose name would be too long. There are two ways around that. Splitting
+// shortens the name, by leaving options that a customer must take as a choice, and fit.stet has
+// extras give way.
+pub type LongNames = left_out | worked_around
+
+pub fn Target.leaving_out_long_names(self) -> Target { Target { ..self, long_names: :left_out } }
 
 pub data Parts { listed: List<Variant> = [], unlisted: List<Unlisted> = [] }
 pub data Unlisted { variant: Variant, reason: Reason }
@@ -138,7 +145,7 @@ fn decide(part: Variant, target: Target) -> (Variant, Decision) {
   var narrowed = copy part
   narrowed.narrow()
   decision = decision_for(narrowed, target)
-  if not target.shortens_names { return (narrowed, decision) }
+  if target.long_names is :left_out { return (narrowed, decision) }
 
   if decision is :omit(:long_name) and shorten(part, narrowed, target) is some(shortened) {
     return shortened

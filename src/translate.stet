@@ -1,8 +1,8 @@
 // Reshapes one dish to fit a service, and says what had to be left out.
-import ./fit { Dropped, Fit, fit, plain_listings }
-import ./limits { Limits, exceeds }
+import ./fit { Dropped, fit, options_in, without_extras }
+import ./limits { Limits }
 import ./menu { Dish, Order }
-import ./names { Names, name_with }
+import ./names { Names }
 import ./notes { can_show_notes }
 import ./offer { Offer }
 import ./omission { Omission, Reason }
@@ -36,14 +36,8 @@ pub spec fn is_true_of(omission: Omission, dish: Dish, limits: Limits) -> Bool {
 }
 
 // Lists as much of the dish as fits in `max_offers` listings. If that isn't all of it, it goes
-// without some of its extras. If it `minds_names`, they also give way to a name that's too long,
-// and options that a customer must take can stay out of one.
-pub fn translate(
-  dish: Frozen<Dish>,
-  target: Target,
-  max_offers: Size,
-  minds_names: Bool = true,
-) -> Translation {
+// without some of its extras.
+pub fn translate(dish: Frozen<Dish>, target: Target, max_offers: Size) -> Translation {
   claim accounts_for(result.offers, result.left_out, dish.value)
   claim result.offers.size <= max_offers
   claim every offer in result.offers { is_made_from(offer, dish.value, target) }
@@ -53,20 +47,16 @@ pub fn translate(
   if reason_to_omit(whole, target.limits) is some(reason) { return omit_whole(dish.value, reason) }
 
   hidden = options_with_hidden_notes(whole, target.limits)
-  Fit { shortens_names, dropped } = fit(whole.without(hidden), target, max_offers, minds_names)
-  attempt = translate_all(
-    whole.without(hidden + dropped.all()),
-    Target { ..target, shortens_names },
-    max_offers,
-  )
+  fitted = fit(whole.without(options_in(hidden)), target, max_offers)
+  dropped = hidden + fitted.dropped
+  attempt = translate_all(whole.without(options_in(dropped)), fitted.target, max_offers)
   Translation { offers, left_out: unlisted } = match take attempt {
     :done(all) => all
     :too_many_listings => return omit_whole(dish.value, :too_many_listings)
     :too_intricate => return omit_whole(dish.value, :too_intricate)
   }
 
-  left_out = omit_options(dish.value, hidden, :allergy_note)
-    + with_extras(dish.value, dropped, unlisted, target.limits)
+  left_out = all_omissions(dish.value, dropped, unlisted, target.limits)
   prove accounts_for(offers, left_out, dish.value)
   prove every omission in left_out { is_true_of(omission, dish.value, target.limits) }
   if offers.is_empty() {
@@ -182,15 +172,14 @@ fn omit_parts(dish: Dish, parts: Parts) -> List<Omission> {
 }
 
 // How many listings the dish takes with none of its extras, or 0 if splitting it is given up.
-pub fn listings_without_extras(
-  dish: Frozen<Dish>,
-  target: Target,
-  max_offers: Int,
-  minds_names: Bool,
-) -> Int {
+pub fn listings_without_extras(dish: Frozen<Dish>, target: Target, max_offers: Int) -> Int {
+  without_extras(showable_part(dish, target.limits), target, max_offers).listings.size
+}
+
+// The dish without the options whose notes the service can't show.
+pub fn showable_part(dish: Frozen<Dish>, limits: Limits) -> Variant {
   whole = Variant.whole(dish)
-  shown = whole.without(options_with_hidden_notes(whole, target.limits))
-  plain_listings(shown, target, max_offers, minds_names).1.size
+  whole.without(options_in(options_with_hidden_notes(whole, limits)))
 }
 
 // Whether not even a service that can show anything would list it.
@@ -220,61 +209,38 @@ fn omit_whole(dish: Dish, reason: Reason) -> Translation {
   Translation { left_out: [Omission { dish: dish.name, reason }] }
 }
 
-fn omit_options(dish: Dish, names: [Text], reason: Reason) -> List<Omission> {
-  claim every omission in result {
-    omission.dish == dish.name
-      and omission.reason == reason
-      and omission.options is [name]
-      and names.has(name)
-  }
-
-  claim every order: Order {
-    is_reported(result, dish.name, order) == any name in names { order.has(name) }
-  }
-
-  var omissions = List<Omission>()
-  for name in names {
-    omissions.push(Omission { dish: dish.name, options: [name], reason })
-  }
-
-  omissions
-}
-
-// Adds the lines about the extras that gave way to those about the parts that weren't listed.
-fn with_extras(
+// The lines about the options that were dropped, and those about the parts that weren't listed.
+// What gave way to a name comes last.
+fn all_omissions(
   dish: Dish,
-  dropped: Dropped,
+  dropped: [Dropped],
   unlisted: List<Omission>,
   limits: Limits,
 ) -> List<Omission> {
+  proved require every each in dropped { rules.is_true(each.reason, dish, [each.option], limits) }
   claim every omission in result { unlisted.has(omission) or is_true_of(omission, dish, limits) }
   claim every order: Order {
     is_reported(result, dish.name, order)
-      == (is_reported(unlisted, dish.name, order) or any name in dropped.all() { order.has(name) })
+      == (is_reported(unlisted, dish.name, order) or any each in dropped { order.has(each.option) })
   }
 
-  omit_options(dish, dropped.for_room, :too_many_listings)
-    + omit_options(dish, dropped.as_intricate, :too_intricate)
+  omit_options(dish, dropped.filter(each => not each.is_for_a_name()))
     + unlisted
-    + omit_for_names(dish, dropped.for_names, limits)
+    + omit_options(dish, dropped.filter(each => each.is_for_a_name()))
 }
 
-// An extra that gave way may fit in the dish's name, and only leave no room there for other
-// options.
-fn omit_for_names(dish: Dish, extras: [Text], limits: Limits) -> List<Omission> {
-  claim every omission in result { is_true_of(omission, dish, limits) }
+fn omit_options(dish: Dish, dropped: [Dropped]) -> List<Omission> {
+  claim every omission in result {
+    omission.dish == dish.name and any each in dropped {
+      omission.reason == each.reason and omission.options == [each.option]
+    }
+  }
+
   claim every order: Order {
-    is_reported(result, dish.name, order) == any name in extras { order.has(name) }
+    is_reported(result, dish.name, order) == any each in dropped { order.has(each.option) }
   }
 
-  var omissions = List<Omission>()
-  for name in extras {
-    is_long = exceeds(name_with(dish.name, [name]).char_count(), limits.max_name_length)
-    reason: Reason = if is_long { :long_name } else { :lengthens_names }
-    omissions.push(Omission { dish: dish.name, options: [name], reason })
-  }
-
-  omissions
+  dropped.map(each => Omission { dish: dish.name, options: [each.option], reason: each.reason })
 }
 
 // A part's options may also be sold in a listed part, beside one that this part goes without. So
@@ -313,13 +279,15 @@ fn omit_part(part: Unlisted, listed: [Variant]) -> Omission {
 }
 
 // Returns the options whose notes can be shown neither beside them nor on the dish.
-fn options_with_hidden_notes(whole: Variant, limits: Limits) -> List<Text> {
-  claim every name in result {
-    rules.is_true(:allergy_note, whole.dish.value, [name], limits)
+fn options_with_hidden_notes(whole: Variant, limits: Limits) -> List<Dropped> {
+  claim every each in result {
+    each.reason is :allergy_note
+      and rules.is_true(:allergy_note, whole.dish.value, [each.option], limits)
   }
 
   noted = whole.dish.options().filter(option => not option.allergy_notes.is_empty())
   noted
     .map(option => option.name)
     .filter(name => not can_show_notes(whole.dish.value, Set.of([name]), limits))
+    .map(option => Dropped { option, reason: :allergy_note })
 }

@@ -1,10 +1,13 @@
 import ./fixtures { example_dish, roomy }
 import ./menu { Choice, Hours, Option }
 
+fn target_for(dish: Dish, limits: Limits, markup: Markup = Markup {}) -> Target {
+  Target { markup, limits, names: Frozen.of(Names([dish])), long_names: :worked_around }
+}
+
 // One line for each listing, with its price and choices, and one for each omission.
 fn outline(dish: Dish, limits: Limits, markup: Markup = Markup {}) -> List<Text> {
-  translation =
-    translate(Frozen.of(dish), Target { markup, limits, names: Frozen.of(Names([dish])) }, 8)
+  translation = translate(Frozen.of(dish), target_for(dish, limits, markup), 8)
   listed = translation.offers.map(offer => {
     choices = offer.listing.choices.map(choice => {
       " [{choice.options.map(option => option.name).join(" ")}]"
@@ -124,7 +127,7 @@ test "a dish that's too hard to work out isn't said to take too many listings" {
   choices: List<Choice> = [Choice { name: "Toppings", min: each(0, 1), max: 3, options }]
   pizza = Dish { name: "Pizza", price: 900, choices }
   limits = Limits { max_allergy_note_length: 0, max_name_length: 25 }
-  target = Target { markup: Markup {}, limits, names: Frozen.of(Names([pizza])) }
+  target = target_for(pizza, limits)
   left_out = translate(Frozen.of(pizza), target, 500).left_out
   expect left_out.count(omission => omission.reason is :too_many_listings) == 0
 }
@@ -238,12 +241,7 @@ test "options don't stay a choice without their prices, their notes or all their
 
 test "a dish isn't lost for want of room for the listings that shorter names would add" {
   pizza = example_dish("Pizza")
-  target = Target {
-    markup: Markup {},
-    limits: Limits { ..roomy, max_name_length: 13 },
-    names: Frozen.of(Names([pizza])),
-  }
-
+  target = target_for(pizza, Limits { ..roomy, max_name_length: 13 })
   expect translate(Frozen.of(pizza), target, 1).offers.map(offer => offer.listing.name)
     == ["Pizza (Large)"]
 }
@@ -312,13 +310,8 @@ test "an extra isn't left out for want of room that a later extra has made" {
   var pizza = seafood_pizza(["Anchovies"], [])
   pizza.choices[0].options[1].name = "Large enough for two"
   pizza.choices[1].options.insert(0, Option { name: "Olives" })
-  target = Target {
-    markup: Markup {},
-    limits: Limits { ..terse, max_choices: 1, max_name_length: 15 },
-    names: Frozen.of(Names([pizza])),
-  }
-
-  translation = translate(Frozen.of(pizza), target, 1, minds_names: false)
+  target = target_for(pizza, Limits { ..terse, max_choices: 1, max_name_length: 15 })
+  translation = translate(Frozen.of(pizza), target.leaving_out_long_names(), 1)
   expect translation.offers[0].listing.choices[0].options.map(option => option.name)
     == ["Olives", "Anchovies"]
   expect translation.left_out.map(omission => omission.reason) == [:long_name]
