@@ -43,6 +43,8 @@ fn Run.take_turns_with_lookout<T: Owned>(
 
 // It also ends the step, by returning, once one of the owner's files has changed.
 fn Run.keep_lookout(edit self, being_paused: Set<Text>) {
+  claim before Api.set_pause(_, _, _) { (old self).ledger.can_pause }
+
   var interval = first_look
   while tasks.sleep(interval) is :woke and not @watch.has_changed() {
     interval = look_interval
