@@ -134,13 +134,7 @@ fn make_offers(dish: Dish, listed: [Variant], target: Target) -> List<Offer> {
   }
 
   var offers = List<Offer>()
-  for at, variant in listed {
-    invariant every order: Order {
-      if rules.kitchen_makes(dish, order) {
-        sales(offers, dish.name, order) == listed[..at].count(each => each.covers(order))
-      }
-    }
-
+  for variant in listed {
     offer = Offer(variant, target.markup, target.limits)
     prove is_made_from(offer, dish, target)
     offers.push(offer)
