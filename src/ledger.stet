@@ -26,8 +26,7 @@ pub type Ledger {
 
   // How its calls went. What's tried next goes by these alone, and each is about one kind of call.
   pub readonly pricings: Map<Text, Pricing> = Map(),
-  // why each lacks the pause it should have
-  pub readonly pause_failures: Map<Text, Failure> = Map(),
+  pub readonly pause_failures: Map<Text, Failure> = Map(),  // until the pause is as it should be
   pub readonly uploads_to_retry: Set<Text> = Set(),
   refused_removals: Set<Text> = Set(),
   loose_removals: Map<Text, MonotonicTime> = Map(),  // when a try was made that may yet land

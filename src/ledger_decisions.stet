@@ -129,10 +129,20 @@ pub fn Ledger.to_take_down(self) -> List<Text> {
 }
 
 // What's wrong only for want of a pause that's still to have its turn.
-pub fn Ledger.awaiting_pause(self) -> List<Text> { @to_take_down().filter(id => @awaits_pause(id)) }
+pub fn Ledger.awaiting_pause(self) -> List<Text> {
+  claim every id, entry in @entries {
+    result.has(id) == (@is_wrong(id, entry) and @awaits_pause(id))
+  }
+
+  @to_take_down().filter(id => @awaits_pause(id))
+}
 
 // The rest of what's wrong.
 pub fn Ledger.past_mending(self) -> List<Text> {
+  claim every id, entry in @entries {
+    result.has(id) == (@is_wrong(id, entry) and not @awaits_pause(id))
+  }
+
   @to_take_down().filter(id => not @awaits_pause(id))
 }
 
